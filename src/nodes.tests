@@ -1,9 +1,9 @@
 import server/scenarios { anonymous, kill, start, wait }
-import ./scenes { log_in, with_server }
+import ./scenes { signed_in, with_server }
 
 test "an administrator registers a node once, and it survives a crash" with scenarios {
   with_server(() => {
-    admin = log_in("root")
+    admin = signed_in("root")
     expect anonymous().post("/nodes", `{"name":"n1"}`).status() == 401
     expect admin.post("/nodes", `{"name":"../n1"}`).status() == 400
     expect admin.post("/nodes", `{"name":"n1"}`).text_at("key").starts_with("key_")
@@ -16,7 +16,7 @@ test "an administrator registers a node once, and it survives a crash" with scen
 
 test "an old session needs the password to register a node" with scenarios {
   with_server(() => {
-    admin = log_in("root")
+    admin = signed_in("root")
     wait(11m)
     expect admin.post("/nodes", `{"name":"n1"}`).status() == 403
     expect admin.post("/nodes", `{"name":"n1","password":"root password"}`).status() == 201

@@ -11,6 +11,11 @@ pub fn login_of(name: Str) -> Text {
   json.object().put("name", name).put("password", "{name} password").finish()
 }
 
-pub fn log_in(name: Str) -> TestClient {
+pub fn signed_in(name: Str) -> TestClient {
   as_user(name).with_login(anonymous().post("/login", login_of(name)))
+}
+
+pub fn new_researcher(admin: TestClient, name: Str) -> TestClient {
+  expect admin.post("/researchers", login_of(name)).status() == 201
+  signed_in(name)
 }
