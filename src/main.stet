@@ -10,11 +10,13 @@ import server/http
 import server/members
 import server/saved_state
 import ./accounts
+import ./check_ins
 import ./nodes
 import ./state { database }
 
 fn add_routes(edit router: http.Router<Text>) {
   accounts.add_routes(edit router)
+  check_ins.add_routes(edit router)
   nodes.add_routes(edit router)
   router.health("/healthz", () => true)
 }

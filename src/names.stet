@@ -13,3 +13,6 @@ fn is_name(text: Str) -> Bool {
 
 expect is_name("compute-001.ilifu") and is_name("t_nkosi") and is_name("n".repeat(64))
 expect not is_name(each("", "..", "a/b", "a b", "é", "n".repeat(65)))
+
+// A pipeline's name or a job's id, such as "nf-core/rnaseq@3.14" or "81234_7".
+pub type Label = Text where 1 <= it.size <= 200, "must be 1 to 200 bytes"

@@ -3,6 +3,7 @@ import error
 import json { Json }
 import server/account
 import server/api_keys
+import server/auth
 import server/http { Created, Reply, Request, Response, Staff }
 import server/members
 import server/verbs { Verbs }
@@ -13,7 +14,11 @@ import ./state { database, Node }
 const password_grace = 10m
 
 pub fn add_routes(edit router: http.Router<Text>) {
-  router.with(members.slow, group => group.write("POST /nodes", register))
+  router.write("DELETE /nodes/:name/key", revoke_key)
+  router.with(members.slow, group => {
+    group.write("POST /nodes", register)
+    group.write("POST /nodes/:name/key", replace_key)
+  })
 }
 
 data NewNode is Json { name: Name, password: account.Password? }
@@ -35,4 +40,33 @@ fn register(admin: Staff<Text>, request: Request, new: NewNode) -> Response {
       Created(Named { name: new.name }).respond()
     },
   )
+}
+
+data Confirmation is Json { password: account.Password? }
+
+fn replace_key(admin: Staff<Text>, request: Request, name: Name, sent: Confirmation) -> Response {
+  old_key = api_keys.list(database.members(), :team(name)).first()
+  api_keys.create(
+    request,
+    http.caller_of_staff(admin),
+    sent.password,
+    name,
+    database,
+    password_grace,
+    rights: :team(name),
+    max_keys: 1,  // Of two requests at once, one fails.
+    replaces: old_key.map(key => auth.Replaces { id: key.id }),
+    respond: (state, _, _) => {
+      if not state.nodes.has(name) { fail error.not_found() }
+      Created(Named { name }).respond()
+    },
+  )
+}
+
+fn revoke_key(admin: Staff<Text>, request: Request, name: Name) -> Response {
+  database.write(request, admin, (state, tx) => {
+    if not state.nodes.has(name) { fail error.not_found() }
+    api_keys.revoke_team_keys(edit tx, name)
+    http.empty(204)
+  })
 }

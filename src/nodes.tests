@@ -22,3 +22,21 @@ test "an old session needs the password to register a node" with scenarios {
     expect admin.post("/nodes", `{"name":"n1","password":"root password"}`).status() == 201
   })
 }
+
+test "a node's key stops working once it's replaced or revoked" with scenarios {
+  with_server(() => {
+    admin = signed_in("root")
+    first = scenes.new_node(admin, "n1")
+    second = scenes.key_holder(admin.post("/nodes/n1/key", `{}`))
+    expect scenes.send_jobs(first, []).status() == 401
+    expect scenes.send_jobs(second, []).status() == 200
+
+    expect admin.delete("/nodes/n1/key").status() == 204
+    expect scenes.send_jobs(second, []).status() == 401
+    third = scenes.key_holder(admin.post("/nodes/n1/key", `{}`))
+    expect scenes.send_jobs(third, []).status() == 200
+
+    expect admin.post("/nodes/n2/key", `{}`).status() == 404
+    expect admin.delete("/nodes/n2/key").status() == 404
+  })
+}

@@ -1,6 +1,7 @@
 // Helpers for the tests that run the real server on a simulated network, disk and clock.
 import json
-import server/scenarios { TestClient, anonymous, as_user }
+import server/scenarios { Reply, TestClient, anonymous, as_user }
+import ./job { Job, Outcome }
 import ./main
 
 pub fn with_server(scene: fn()) {
@@ -18,4 +19,23 @@ pub fn signed_in(name: Str) -> TestClient {
 pub fn new_researcher(admin: TestClient, name: Str) -> TestClient {
   expect admin.post("/researchers", login_of(name)).status() == 201
   signed_in(name)
+}
+
+// The client of the node whose key is in this reply.
+pub fn key_holder(reply: Reply) -> TestClient {
+  as_user(reply.text_at("name")).with_header("authorization", "Bearer {reply.text_at("key")}")
+}
+
+pub fn new_node(admin: TestClient, name: Str) -> TestClient {
+  key_holder(admin.post("/nodes", json.object().put("name", name).finish()))
+}
+
+// A job of Ann's that ran for a second, and finished this long ago.
+pub fn finished(id: Str, pipeline: Str, outcome: Outcome, ago: Duration) -> Job {
+  finished_at = Clock.now() - ago
+  Job { id, pipeline, researcher: "ann", outcome, started_at: finished_at - 1s, finished_at }
+}
+
+pub fn send_jobs(node: TestClient, jobs: [Job]) -> Reply {
+  node.post("/check-ins", json.object().put("jobs", jobs).finish())
 }
