@@ -1,0 +1,125 @@
+// A node's way out of service and back: draining, testing, probation.
+import json { Json }
+import ./names { Label }
+import ./policy { Policy }
+
+pub type Reason = failed_jobs | bad_readings | administrator
+
+pub data Testing { reason: Reason, test_id: Text, clean_tests: Size = 0 }
+
+// A node is quarantined while it's draining or testing.
+pub type Standing = in_service | draining(Reason) | testing(Testing) | on_probation(successes: Size)
+
+pub fn Standing.quarantine_reason(self) -> Reason? {
+  match self {
+    :draining(reason) => reason
+    :testing(testing) => testing.reason
+    :in_service | :on_probation(_) => none
+  }
+}
+
+pub fn Standing.is_quarantined(self) -> Bool { @quarantine_reason() is not none }
+
+// Whether the node takes one of the places that `Policy.max_quarantined` allows.
+pub fn Standing.is_held_automatically(self) -> Bool {
+  claim result == (@is_quarantined() and @quarantine_reason() != some(:administrator))
+
+  @quarantine_reason() is some(:failed_jobs | :bad_readings)
+}
+
+// The length of the node's current run of clean tests.
+pub fn Standing.clean_tests(self) -> Size {
+  if self is :testing(testing) { testing.clean_tests } else { 0 }
+}
+
+pub data TestResult is Json { id: Label, passed: Bool }
+
+// What one check-in shows about a node.
+pub data Findings {
+  suspicion: Reason? = none,
+  is_idle: Bool = false,
+  has_good_readings: Bool = true,
+  test: TestResult? = none,
+  new_successes: Size = 0,
+}
+
+// Whether these findings pass the very test that the node was asked to take.
+spec fn passes(standing: Standing, found: Findings) -> Bool {
+  standing is :testing(testing)
+    and found.test is some(test)
+    and test.id == testing.test_id
+    and test.passed
+    and found.has_good_readings
+}
+
+// Returns the node's standing after a check-in. `has_room` says whether automatic quarantine may
+// take one more node, and `new_test_id` is an id that no test has had.
+pub fn Standing.after(
+  self,
+  found: Findings,
+  limits: Policy,
+  has_room: Bool,
+  new_test_id: Str,
+) -> Standing {
+  // A working node is quarantined exactly when it's a suspect and there's room.
+  claim if not @is_quarantined() {
+    result.is_quarantined() == (found.suspicion is not none and has_room)
+  }
+
+  claim if result.is_held_automatically() { @is_held_automatically() or has_room }
+
+  // A quarantine ends exactly when a clean test completes the run, and it ends in probation.
+  claim if @is_quarantined() {
+    result.is_quarantined()
+      != (passes(self, found) and @clean_tests() + 1 >= limits.required_clean_tests)
+  }
+
+  claim if @is_quarantined() { result is not :in_service }
+
+  // Only a clean test lengthens the run, by one, and its id is then used up.
+  claim result.clean_tests() <= @clean_tests() + if passes(self, found) { 1 } else { 0 }
+  claim if passes(self, found) and result is :testing(next) { next.test_id == new_test_id }
+
+  // A failed test or a bad reading ends the run.
+  claim if not found.has_good_readings { result.clean_tests() == 0 }
+  claim if self is :testing(asked) and found.test is some(test) {
+    if test.id == asked.test_id and not test.passed { result.clean_tests() == 0 }
+  }
+
+  match self {
+    :in_service => if found.suspicion is some(reason) and has_room {
+      :draining(reason)
+    } else {
+      self
+    }
+    :draining(reason) => if found.is_idle {
+      :testing(Testing { reason, test_id: new_test_id })
+    } else {
+      self
+    }
+    :testing(testing) => testing.after(found, limits, new_test_id)
+    :on_probation(earlier) => {
+      successes = earlier + found.new_successes
+      match found.suspicion {
+        some(reason) if has_room => :draining(reason)
+        none if successes >= limits.probation_jobs => :in_service
+        else => :on_probation(successes)
+      }
+    }
+  }
+}
+
+fn Testing.after(self, found: Findings, limits: Policy, new_test_id: Str) -> Standing {
+  // A bad reading also spoils the test that's under way, so that one is replaced.
+  from_scratch = Testing { reason: @reason, test_id: new_test_id }
+  if not found.has_good_readings { return :testing(from_scratch) }
+
+  // A result with any other id is a repeat, or is of a test that was replaced.
+  test = found.test else return :testing(self)
+  if test.id != @test_id { return :testing(self) }
+  if not test.passed { return :testing(from_scratch) }
+
+  clean_tests = @clean_tests + 1
+  if clean_tests >= limits.required_clean_tests { return :on_probation(successes: 0) }
+  :testing(Testing { ..from_scratch, clean_tests })
+}

@@ -1,0 +1,48 @@
+const suspect = Findings { suspicion: :failed_jobs }
+
+fn next(standing: Standing, found: Findings, has_room: Bool = true) -> Standing {
+  standing.after(found, Policy {}, has_room, "new")
+}
+
+test "a suspect drains if there's room, and is tested once it's idle" {
+  expect next(:in_service, Findings {}) == :in_service
+  expect next(:in_service, suspect, has_room: false) == :in_service
+  expect next(:in_service, suspect) == :draining(:failed_jobs)
+  expect next(:draining(:failed_jobs), Findings {}) == :draining(:failed_jobs)
+  expect next(:draining(:failed_jobs), Findings { is_idle: true })
+    == :testing(Testing { reason: :failed_jobs, test_id: "new" })
+}
+
+test "probation ends after enough successes, but not for a suspect" {
+  expect next(:on_probation(3), Findings { new_successes: 1 }) == :on_probation(4)
+  expect next(:on_probation(4), Findings { new_successes: 1 }) == :in_service
+  relapse = Findings { ..suspect, new_successes: 1 }
+  expect next(:on_probation(4), relapse) == :draining(:failed_jobs)
+  expect next(:on_probation(4), relapse, has_room: false) == :on_probation(5)
+}
+
+type Event = pass | fail_test | pass_while_hot | run_hot | resend | stay_quiet
+
+test "a quarantine ends just when the latest tests were all clean" (events: List<Event>) {
+  required = each(1, 2, 3)
+  limits = Policy { required_clean_tests: required }
+  var standing: Standing = :testing(Testing { reason: :failed_jobs, test_id: "first" })
+  var were_clean = List<Bool>(), last_sent: TestResult? = none
+  for at, event in events {
+    :testing(asked) = standing else return
+    has_result = event is :pass | :fail_test | :pass_while_hot
+    is_hot = event is :pass_while_hot | :run_hot
+    if has_result {
+      last_sent = TestResult { id: asked.test_id, passed: event != :fail_test }
+    }
+
+    if has_result or is_hot { were_clean.push(event == :pass) }
+
+    test = if has_result or event == :resend { last_sent } else { none }
+    standing =
+      standing.after(Findings { test, has_good_readings: not is_hot }, limits, true, "{at}")
+    has_run =
+      were_clean.size >= required and were_clean.last_items(required).all(is_clean => is_clean)
+    expect if has_run { standing == :on_probation(0) } else { standing is :testing(_) }
+  }
+}
