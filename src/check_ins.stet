@@ -4,7 +4,9 @@ import json { Json }
 import server/api_keys
 import server/http { Request, Response, SignedIn }
 import server/verbs { Verbs }
+import ./health { Readings }
 import ./job { Job, TimeProblem }
+import ./standing { Findings, Reason, Standing, TestResult }
 import ./state { database, State }
 
 pub fn add_routes(edit router: http.Router<Text>) {
@@ -14,33 +16,94 @@ pub fn add_routes(edit router: http.Router<Text>) {
 
 type Jobs = List<Job> where it.size <= 1_000, "must have at most 1,000 jobs"
 
-pub data CheckIn is Json { jobs: Jobs = [] }
+pub data CheckIn is Json {
+  running_jobs: Size,
+  jobs: Jobs = [],
+  readings: Readings = Readings {},
+  test: TestResult? = none,
+}
+
+pub type Instruction = work | drain | run_diagnostics | work_on_probation
+
+table instruction_for(current: Standing) -> Instruction {
+  :in_service      => :work
+  :draining(_)     => :drain
+  :testing(_)      => :run_diagnostics
+  :on_probation(_) => :work_on_probation
+}
 
 pub data Rejection { id: Text, reason: TimeProblem }
-pub data Answer is Json { new_jobs: Size, rejected_jobs: List<Rejection> }
+
+pub data Answer is Json {
+  instruction: Instruction,
+  test_id: Text?,
+  new_jobs: Size,
+  rejected_jobs: List<Rejection>,
+}
 
 // The key says which node this is, so no node can speak for another.
 fn receive(caller: SignedIn<Text>, request: Request, report: CheckIn) -> Response {
   database.write(request, caller, (state, tx) => {
     name = api_keys.team_of(tx.members, caller) else fail error.new(401, code: "key_revoked")
-    http.json_of(200, check_in(edit state, name, report, tx.now))
+    http.json_of(200, check_in(edit state, name, report, tx.now, tx.new_id()))
   })
 }
 
-// A job with impossible times is rejected by itself. A wrong clock is one way of being sick, and
-// such a node still has to get its answer.
-pub fn check_in(edit state: State, name: Str, report: CheckIn, now: Moment) -> Answer {
+// Saves a node's report, and decides what the node does next.
+pub fn check_in(
+  edit state: State,
+  name: Str,
+  report: CheckIn,
+  now: Moment,
+  new_test_id: Str,
+) -> Answer {
   var node = state.nodes.get(name) else panic("a node that has a key is registered")
-  var new_jobs: Size = 0, rejected_jobs = List<Rejection>()
-  for reported in report.jobs {
+  (added, rejected_jobs) = record_jobs(edit state, name, report.jobs, now)
+
+  has_good_readings = report.readings.are_good(state.policy)
+  suspicion: Reason? = if has_good_readings { none } else { :bad_readings }
+  found = Findings {
+    suspicion,
+    is_idle: report.running_jobs == 0,
+    has_good_readings,
+    test: report.test,
+    new_successes: added.count(
+      it => it.outcome is :succeeded and node.is_since_return(it.started_at)
+    ),
+  }
+
+  has_room = state.held_automatically() < state.policy.max_quarantined
+  next = node.standing.after(found, state.policy, has_room, new_test_id)
+  if node.standing.is_quarantined() and not next.is_quarantined() { node.returned_at = now }
+  node.standing = next
+  node.checked_in_at = now
+  node.readings = report.readings
+  state.nodes.put(name, node)
+
+  Answer {
+    instruction: instruction_for(next),
+    test_id: if next is :testing(testing) { testing.test_id } else { none },
+    new_jobs: added.size,
+    rejected_jobs,
+  }
+}
+
+// Returns the jobs that are new, and those with impossible times. Those are rejected one by one,
+// since a wrong clock is one way of being sick, and such a node still has to get its instruction.
+fn record_jobs(
+  edit state: State,
+  name: Str,
+  jobs: [Job],
+  now: Moment,
+) -> (List<Job>, List<Rejection>) {
+  var added = List<Job>(), rejected = List<Rejection>()
+  for reported in jobs {
     if reported.time_problem(now) is some(reason) {
-      rejected_jobs.push(Rejection { id: reported.id, reason })
+      rejected.push(Rejection { id: reported.id, reason })
     } else if state.record(name, reported) {
-      new_jobs += 1
+      added.push(reported)
     }
   }
 
-  node.checked_in_at = now
-  state.nodes.put(name, node)
-  Answer { new_jobs, rejected_jobs }
+  (added, rejected)
 }

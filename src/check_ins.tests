@@ -1,5 +1,9 @@
-import server/scenarios { day, power_loss, start }
-import ./scenes { finished, new_node, new_researcher, send_jobs, signed_in, with_server }
+import tasks
+import server/scenarios { day, power_loss, start, wait }
+import ./scenes {
+  finished, idle, instruction, new_node, new_researcher, overheating, send_jobs, signed_in,
+  take_test, with_server,
+}
 
 test "a job that's reported again counts once, even after a power loss" with scenarios {
   with_server(() => {
@@ -38,5 +42,65 @@ test "only a node checks in, and its key does nothing else" with scenarios {
     expect send_jobs(admin, []).status() == 401
     expect send_jobs(new_researcher(admin, "ann"), []).status() == 401
     expect new_node(admin, "n1").post("/nodes", `{"name":"n2"}`).status() == 401
+  })
+}
+
+test "a hot node drains, passes three tests in a row, and serves its probation" with scenarios {
+  with_server(() => {
+    node = new_node(signed_in("root"), "n1")
+    expect instruction(node, idle) == "work"
+    expect instruction(node, overheating) == "drain"
+    expect instruction(node, `{"running_jobs":2}`) == "drain"
+    for passed in [true, true, false, true, true] {
+      expect take_test(node, passed) == "run_diagnostics"
+    }
+
+    expect take_test(node, passed: true) == "work_on_probation"
+
+    // Jobs from before its return, and repeats, don't shorten the probation.
+    wait(1m)
+    earlier = List.filled_by(5, i => finished("old-{i}", "rnaseq", :succeeded, ago: 1h))
+    later = List.filled_by(5, i => finished("new-{i}", "rnaseq", :succeeded, ago: 1s))
+    for jobs in [earlier[..], later[..4], later[..4]] {
+      expect send_jobs(node, jobs).text_at("instruction") == "work_on_probation"
+    }
+
+    expect send_jobs(node, later).text_at("instruction") == "work"
+  })
+}
+
+test "a clean test that's reported again counts once" with scenarios {
+  with_server(() => {
+    node = new_node(signed_in("root"), "n1")
+    expect instruction(node, overheating) == "drain"
+    report = scenes.test_report(node, passed: true)
+    for _ in 0..5 { expect instruction(node, report) == "run_diagnostics" }
+    expect take_test(node, passed: true) == "run_diagnostics"
+    expect take_test(node, passed: true) == "work_on_probation"
+  })
+}
+
+test "of four suspects that check in at once, two are drained" with scenarios {
+  with_server(() => {
+    admin = signed_in("root")
+    nodes = List.filled_by(4, i => new_node(admin, "n{i}"))
+    told = simulate(only: [], () => tasks.map_index(4, i => instruction(nodes[i], overheating)))
+    expect told.count(it => it == "drain") == 2 and told.count(it => it == "work") == 2
+  })
+}
+
+test "a node on probation frees its place, and needs one to be drained again" with scenarios {
+  with_server(() => {
+    admin = signed_in("root")
+    (a, b, c) = (new_node(admin, "a"), new_node(admin, "b"), new_node(admin, "c"))
+    expect instruction(a, overheating) == "drain" and instruction(b, overheating) == "drain"
+    expect instruction(c, overheating) == "work"
+
+    for _ in 0..3 { _ = take_test(a, passed: true) }
+    expect instruction(c, overheating) == "drain"
+    expect instruction(a, overheating) == "work_on_probation"
+
+    for _ in 0..3 { _ = take_test(b, passed: true) }
+    expect instruction(a, overheating) == "drain"
   })
 }

@@ -37,5 +37,23 @@ pub fn finished(id: Str, pipeline: Str, outcome: Outcome, ago: Duration) -> Job 
 }
 
 pub fn send_jobs(node: TestClient, jobs: [Job]) -> Reply {
-  node.post("/check-ins", json.object().put("jobs", jobs).finish())
+  node.post("/check-ins", json.object().put("running_jobs", 0).put("jobs", jobs).finish())
+}
+
+pub const idle = `{"running_jobs":0}`
+pub const overheating = `{"running_jobs":0,"readings":{"temperature_c":97.5}}`
+
+pub fn instruction(node: TestClient, report: Str) -> Text {
+  node.post("/check-ins", report).text_at("instruction")
+}
+
+// A report of the test that the node is now asked to take.
+pub fn test_report(node: TestClient, passed: Bool) -> Text {
+  id = node.post("/check-ins", idle).text_at("test_id")
+  test = json.object().put("id", id).put("passed", passed)
+  json.object().put("running_jobs", 0).object("test", test).finish()
+}
+
+pub fn take_test(node: TestClient, passed: Bool) -> Text {
+  instruction(node, test_report(node, passed))
 }

@@ -1,11 +1,35 @@
 // The stored data, and the rules that every change to it has to pass.
 import server/saved_state { Tx }
 import server/store
+import ./health { Readings }
 import ./job { Job, Outcome }
+import ./policy { Policy }
+import ./standing { Standing }
 
 pub const max_nodes = 1_000
 
-pub data Node { registered_at: Moment, checked_in_at: Moment? = none }
+pub data Node {
+  registered_at: Moment,
+  standing: Standing = :in_service,
+  returned_at: Moment? = none,  // when its latest quarantine ended
+  checked_in_at: Moment? = none,
+  readings: Readings = Readings {},
+}
+
+// A node that returns from quarantine has a fresh start, and is judged only by what it does next.
+pub fn Node.is_since_return(self, time: Moment) -> Bool {
+  if @returned_at is some(returned) { time >= returned } else { true }
+}
+
+pub data NodeIndexes { held: store.Index<Text> }
+
+const automatically = "automatically"
+
+pub NodeIndexes is store.Indexes<Text, Node> {
+  fn add_keys(edit self, _name: Text, node: Node) {
+    if node.standing.is_held_automatically() { @held.add(automatically) }
+  }
+}
 
 // A job that a node has reported. Its key is the node, the time that it finished and the job's id,
 // so a report that's sent again finds the first one.
@@ -13,13 +37,19 @@ pub data Run { pipeline: Text, researcher: Text, outcome: Outcome, started_at: M
 pub type RunKey = (Text, Moment, Text)
 
 pub type State {
-  pub nodes: store.Table<Text, Node> = store.Table(),  // by name
+  pub policy: Policy = Policy {},
+  pub nodes: store.Table<Text, Node, store.InMemory, NodeIndexes> = store.Table(),  // by name
   pub runs: store.Table<RunKey, Run> = store.Table(),
 }
 
 pub State is store.Tables
 
 pub const database = saved_state.Database<State>.new()
+
+// The number of nodes that automatic quarantine has removed.
+pub fn State.held_automatically(self) -> Int { @nodes.count_by(it => it.held, automatically) }
+
+pub fn State.is_within_limit(self) -> Bool { @held_automatically() <= @policy.max_quarantined }
 
 // Returns false if the node has already reported this job. The first report stands.
 pub fn State.record(edit self, node: Str, reported: Job) -> Bool {
@@ -30,12 +60,39 @@ pub fn State.record(edit self, node: Str, reported: Job) -> Bool {
   true
 }
 
+// Whether one change may do this to a node. Removing one would let it come back untested.
+fn skips_no_test(was: Node?, now: Node?, required: Int) -> Bool {
+  after = now?.standing else return false
+  before = was?.standing else return after is :in_service
+  most_clean_tests = before.clean_tests() + 1
+  if before.is_quarantined() and not after.is_quarantined() {
+    return before is :testing(_) and after is :on_probation(_) and most_clean_tests >= required
+  }
+
+  after.clean_tests() <= if before is :testing(_) { most_clean_tests } else { 0 }
+}
+
 pub State is saved_state.Stored {
   keeps_members = true
 
   fn rules(before: State, after: State, edit tx: Tx) {
     // A new table won't compile until it's listed here.
-    State { nodes, runs } = after
+    State { policy: _, nodes, runs } = after
+
+    kept_limit = tx.keeps_rule(
+      "automatic quarantine holds no more than the permitted number of nodes",
+      after.is_within_limit() or not before.is_within_limit(),
+    )
+
+    proved require kept_limit
+
+    required = before.policy.required_clean_tests
+    kept_tests = tx.keeps_rule(
+      "a quarantine ends only in probation, after the required clean tests",
+      nodes.all_changes(before.nodes, (_, was, now) => skips_no_test(was, now, required)),
+    )
+
+    proved require kept_tests
 
     tx.guard_rule("a reported job never changes", runs.all_old_rows(before.runs, _ => false))
 

@@ -1,0 +1,63 @@
+// These tests break each rule in `State.rules` on purpose. The routes never do, so nothing else
+// would notice if a rule were weakened or removed.
+import ./standing { Testing }
+
+fn is_allowed(before: State, make_edit: fn(edit State)) -> Bool {
+  var after = copy before, tx = saved_state.fake_tx("someone", Moment.epoch())
+  make_edit(edit after)
+  saved_state.run_rules(before, after, edit tx)
+  tx.broken_rule is none
+}
+
+fn State.set(edit self, name: Str, to: Standing) {
+  @nodes.put(name, Node { registered_at: Moment.epoch(), standing: to })
+}
+
+fn with_nodes(standings: [Standing]) -> State {
+  var state = State {}
+  for at, each_standing in standings { state.set("n{at}", each_standing) }
+  state
+}
+
+fn tested(clean_tests: Size) -> Standing {
+  :testing(Testing { reason: :failed_jobs, test_id: "t", clean_tests })
+}
+
+fn may_move(from: Standing, to: Standing) -> Bool {
+  is_allowed(with_nodes([from]), state => state.set("n0", to))
+}
+
+test "automatic quarantine holds no more than the permitted number of nodes" {
+  full = with_nodes([:draining(:bad_readings), tested(1), :in_service])
+  expect not is_allowed(full, state => state.set("n2", :draining(:failed_jobs)))
+  expect not is_allowed(full, state => state.policy.max_quarantined = 1)
+  expect is_allowed(full, state => state.set("n2", :draining(:administrator)))
+}
+
+test "a quarantine ends only in probation, after the required clean tests" {
+  expect may_move(tested(2), :on_probation(0)) and may_move(tested(1), tested(2))
+  expect not may_move(tested(2), :in_service)
+  expect not may_move(tested(1), :on_probation(0))
+  expect not may_move(tested(0), tested(2))
+  expect not may_move(:draining(:administrator), :on_probation(0))
+  expect not may_move(:draining(:administrator), tested(1))
+  expect not is_allowed(with_nodes([tested(0)]), state => state.nodes.remove("n0"))
+}
+
+test "a reported job never changes" {
+  var before = State {}
+  key: RunKey = ("n0", Moment.epoch(), "1")
+  run = Run { pipeline: "p", researcher: "ann", outcome: :failed, started_at: Moment.epoch() }
+  before.runs.put(key, run)
+  expect not is_allowed(before, state => state.runs.put(key, Run { ..run, outcome: :succeeded }))
+  expect not is_allowed(before, state => state.runs.remove(key))
+}
+
+test "there are at most 1,000 nodes" {
+  nearly_full = with_nodes(List.filled(999, Standing.in_service))
+  expect is_allowed(nearly_full, state => state.set("a", :in_service))
+  expect not is_allowed(
+    nearly_full,
+    state => for name in ["a", "b"] { state.set(name, :in_service) },
+  )
+}
