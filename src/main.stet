@@ -12,12 +12,14 @@ import server/saved_state
 import ./accounts
 import ./check_ins
 import ./nodes
+import ./policy_routes
 import ./state { database }
 
 fn add_routes(edit router: http.Router<Text>) {
   accounts.add_routes(edit router)
   check_ins.add_routes(edit router)
   nodes.add_routes(edit router)
+  policy_routes.add_routes(edit router)
   router.health("/healthz", () => true)
 }
 

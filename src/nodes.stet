@@ -14,6 +14,7 @@ import ./state { database, Node }
 const password_grace = 10m
 
 pub fn add_routes(edit router: http.Router<Text>) {
+  router.write("POST /nodes/:name/quarantine", quarantine)
   router.write("DELETE /nodes/:name/key", revoke_key)
   router.with(members.slow, group => {
     group.write("POST /nodes", register)
@@ -67,6 +68,17 @@ fn revoke_key(admin: Staff<Text>, request: Request, name: Name) -> Response {
   database.write(request, admin, (state, tx) => {
     if not state.nodes.has(name) { fail error.not_found() }
     api_keys.revoke_team_keys(edit tx, name)
+    http.empty(204)
+  })
+}
+
+// This takes none of automatic quarantine's places, and frees one if the node held it. The node
+// starts from draining, and returns as any other does.
+fn quarantine(admin: Staff<Text>, request: Request, name: Name) -> Response {
+  database.write(request, admin, (state, _) => {
+    var node = error.found(state.nodes.get(name))
+    node.standing = :draining(:administrator)
+    state.nodes.put(name, node)
     http.empty(204)
   })
 }

@@ -40,3 +40,19 @@ test "a node's key stops working once it's replaced or revoked" with scenarios {
     expect admin.delete("/nodes/n2/key").status() == 404
   })
 }
+
+test "an administrator's quarantine needs no place, and ends by the same tests" with scenarios {
+  with_server(() => {
+    admin = signed_in("root")
+    node = scenes.new_node(admin, "n1")
+    expect admin.patch("/policy", `{"max_quarantined":0}`).status() == 200
+    expect admin.post("/nodes/n2/quarantine", "").status() == 404
+    expect admin.post("/nodes/n1/quarantine", "").status() == 204
+    expect scenes.instruction(node, `{"running_jobs":1}`) == "drain"
+    for _ in 0..2 {
+      expect scenes.take_test(node, passed: true) == "run_diagnostics"
+    }
+
+    expect scenes.take_test(node, passed: true) == "work_on_probation"
+  })
+}
