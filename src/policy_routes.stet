@@ -14,6 +14,7 @@ fn show(_: Staff<Text>) -> Policy { database.state().policy }
 
 fn change(admin: Staff<Text>, request: Request, patch: http.Patch<Policy>) -> Response {
   database.write(request, admin, (state, _) => {
+    // allow(mass-assignment): an administrator may set every field.
     state.policy = patch.applied_to(state.policy)
 
     // The nodes over the limit could neither stay in quarantine nor leave it untested.
