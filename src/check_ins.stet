@@ -4,6 +4,7 @@ import json { Json }
 import server/api_keys
 import server/http { Request, Response, SignedIn }
 import server/verbs { Verbs }
+import ./evidence
 import ./health { Readings }
 import ./job { Job, TimeProblem }
 import ./standing { Findings, Reason, Standing, TestResult }
@@ -61,7 +62,16 @@ pub fn check_in(
   (added, rejected_jobs) = record_jobs(edit state, name, report.jobs, now)
 
   has_good_readings = report.readings.are_good(state.policy)
-  suspicion: Reason? = if has_good_readings { none } else { :bad_readings }
+  suspicion: Reason? = if node.standing.is_quarantined() {
+    none  // Only its tests matter now.
+  } else if not has_good_readings {
+    :bad_readings
+  } else if evidence.has_failed_too_often(state, name, node) {
+    :failed_jobs
+  } else {
+    none
+  }
+
   found = Findings {
     suspicion,
     is_idle: report.running_jobs == 0,

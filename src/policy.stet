@@ -2,6 +2,9 @@
 import json { Json }
 
 pub type RunLength = Int where 1 <= it <= 100
+pub type Margin = Int where 2 <= it <= 20
+pub type PeerCount = Int where it >= 1
+pub type Minutes = Int where 1 <= it <= 1_440
 
 pub data Policy is Json {
   // The most nodes that automatic quarantine may hold at once. 0 turns it off.
@@ -10,7 +13,15 @@ pub data Policy is Json {
   required_clean_tests: RunLength = 3,
   // The successful jobs that end a probation.
   probation_jobs: RunLength = 5,
+  // How far the failures that count against a node have to outnumber its successes.
+  failure_margin: Margin = 5,
+  // The other nodes that have to pass a pipeline before its failures count.
+  min_peers: PeerCount = 2,
+  // How near in time to a failure another node's run has to be, to be compared with it.
+  window_minutes: Minutes = 60,
   max_temperature_c: Int = 90,
   min_free_disk_mb: Size = 1_024,
   max_memory_errors: Size = 0,
 }
+
+pub fn Policy.window(self) -> Duration { 1m * @window_minutes }

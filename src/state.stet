@@ -36,10 +36,29 @@ pub NodeIndexes is store.Indexes<Text, Node> {
 pub data Run { pipeline: Text, researcher: Text, outcome: Outcome, started_at: Moment }
 pub type RunKey = (Text, Moment, Text)
 
+pub fn job_of(key: RunKey, run: Run) -> Job {
+  (_, finished_at, id) = key
+  Run { pipeline, researcher, outcome, started_at } = run
+  Job { id, pipeline, researcher, outcome, started_at, finished_at }
+}
+
+pub data RunIndexes {
+  by_pipeline: store.Index<(Text, Text, Moment)>,  // by pipeline, node and time
+  successes: store.Index<(Text, Moment)>,          // by pipeline and time
+}
+
+pub RunIndexes is store.Indexes<RunKey, Run> {
+  fn add_keys(edit self, key: RunKey, run: Run) {
+    (node, finished_at, _) = key
+    @by_pipeline.add((run.pipeline, node, finished_at))
+    if run.outcome is :succeeded { @successes.add((run.pipeline, finished_at)) }
+  }
+}
+
 pub type State {
   pub policy: Policy = Policy {},
   pub nodes: store.Table<Text, Node, store.InMemory, NodeIndexes> = store.Table(),  // by name
-  pub runs: store.Table<RunKey, Run> = store.Table(),
+  pub runs: store.Table<RunKey, Run, store.InMemory, RunIndexes> = store.Table(),
 }
 
 pub State is store.Tables
@@ -50,6 +69,24 @@ pub const database = saved_state.Database<State>.new()
 pub fn State.held_automatically(self) -> Int { @nodes.count_by(it => it.held, automatically) }
 
 pub fn State.is_within_limit(self) -> Bool { @held_automatically() <= @policy.max_quarantined }
+
+// One pipeline's runs on one node, in the order that they finished.
+pub fn State.runs_of(
+  self,
+  pipeline: Str,
+  node: Str,
+) -> store.Iter<RunKey, Run, store.InMemory, store.ByIndex<(Text, Text, Moment)>> {
+  claim not result.has_started
+
+  @runs.all_by(it => it.by_pipeline).under((pipeline, node))
+}
+
+// When the pipeline last succeeded on any node.
+pub fn State.last_success(self, pipeline: Str) -> Moment? {
+  latest = @runs.all_by(it => it.successes).under(pipeline).reversed().limit(1).keys()
+  (_, finished_at, _) = try latest.first()
+  finished_at
+}
 
 // Returns false if the node has already reported this job. The first report stands.
 pub fn State.record(edit self, node: Str, reported: Job) -> Bool {

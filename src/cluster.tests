@@ -1,0 +1,63 @@
+// A cluster without HTTP or a disk, for tests that need many jobs. Its clock counts seconds.
+import ./check_ins { Answer, CheckIn, Instruction }
+import ./job { Job, Outcome }
+import ./standing { TestResult }
+import ./state { Node, State }
+
+pub data Cluster { state: State = State {}, second: Int = 0, check_ins: Int = 0 }
+
+pub fn at(second: Int) -> Moment { Moment.from_seconds(1_800_000_000 + second) }
+
+pub fn Cluster.new(names: [Str]) -> Cluster {
+  var cluster = Cluster {}
+  for name in names {
+    cluster.state.nodes.insert(name, Node { registered_at: at(0) })
+  }
+
+  cluster
+}
+
+pub fn Cluster.send(edit self, name: Str, report: CheckIn) -> Answer {
+  @check_ins += 1
+  check_ins.check_in(edit @state, name, report, at(@second), "test-{@check_ins}")
+}
+
+// A job of Ann's that takes the next ten seconds.
+pub fn Cluster.next_job(edit self, pipeline: Str, outcome: Outcome) -> Job {
+  started_at = at(@second)
+  @second += 10
+  Job {
+    id: "{@second}",
+    pipeline,
+    researcher: "ann",
+    outcome,
+    started_at,
+    finished_at: at(@second),
+  }
+}
+
+// Runs jobs on a node one after another, and then has it check in.
+pub fn Cluster.run(
+  edit self,
+  name: Str,
+  pipeline: Str,
+  outcome: Outcome,
+  times: Int = 1,
+) -> Instruction {
+  var jobs = List<Job>()
+  for _ in 0..times { jobs.push(@next_job(pipeline, outcome)) }
+  @send(name, CheckIn { running_jobs: 0, jobs }).instruction
+}
+
+pub fn Cluster.ask(edit self, name: Str) -> Instruction {
+  @send(name, CheckIn { running_jobs: 0 }).instruction
+}
+
+// Has a quarantined node pass its tests.
+pub fn Cluster.repair(edit self, name: Str) {
+  @second += 10
+  var answer = @send(name, CheckIn { running_jobs: 0 })
+  while answer.test_id is some(id) {
+    answer = @send(name, CheckIn { running_jobs: 0, test: TestResult { id, passed: true } })
+  }
+}

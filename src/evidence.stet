@@ -1,0 +1,94 @@
+// Finds, among the stored jobs, the facts that ./blame decides by. Nothing that's worked out here
+// is saved, so a job that's reported late is taken into account.
+import ./blame { Mark, Peer }
+import ./job { Job, Outcome }
+import ./state { job_of, Node, State }
+
+// A node is judged by this many of its jobs, which is twice the largest `Policy.failure_margin`.
+const jobs_judged = 40
+
+// They're looked for among this many of its latest, since other writes wait for the search.
+const jobs_searched = 10_000
+
+const probation_margin = 2
+
+// How the node `name` did with the same pipeline around the time of `failure`.
+fn peer(state: State, name: Str, failure: Job) -> Peer {
+  (pipeline, time, window) = (failure.pipeline, failure.finished_at, state.policy.window())
+  var found = Peer {}
+  for row in state.runs_of(pipeline, name).before((pipeline, name, time)).reversed().limit(1) {
+    run = job_of(row.key(), row.value())
+    if run.finished_at >= time - window { found.before = run.outcome }
+  }
+
+  for row in state.runs_of(pipeline, name).from((pipeline, name, time)).limit(1) {
+    run = job_of(row.key(), row.value())
+    if run.started_at <= time + window { found.after = run.outcome }
+  }
+
+  found
+}
+
+// Every node but `name`, which is the one where the job failed.
+fn peers(state: State, name: Str, failure: Job) -> List<Peer> {
+  state.nodes.all().keys().filter(other => other != name).map(other => peer(state, other, failure))
+}
+
+// The node's latest jobs since it returned, latest first. It leaves out a failure whose pipeline
+// hasn't succeeded anywhere since. That one can't count yet, and a node that fails jobs quickly
+// always has enough of them to crowd out those that do.
+fn jobs_to_judge(state: State, name: Str, node: Node) -> List<Job> {
+  var found = List<Job>(), last_successes = Map<Text, Moment?>()
+  for row in state.runs.all().under(name).reversed().limit(jobs_searched) {
+    run = job_of(row.key(), row.value())
+    if found.size == jobs_judged or not node.is_since_return(run.finished_at) { break }
+    if run.outcome is :failed {
+      last_success =
+        last_successes.get_or_insert_by(run.pipeline, () => state.last_success(run.pipeline))
+      if not (last_success is some(time) and time >= run.finished_at) { continue }
+    }
+
+    found.push(run)
+  }
+
+  found
+}
+
+fn marks(state: State, name: Str, latest_first: [Job]) -> List<Mark> {
+  // Once a pipeline is found failing elsewhere, its failures in the window before are excused too.
+  // That saves asking every node about each of them.
+  var excused_from = Map<Text, Moment>(), found = List<Mark>()
+  for run in latest_first {
+    if run.outcome is :succeeded {
+      found.push(:success)
+    } else if excused_from.get(run.pipeline) is some(time) and run.finished_at >= time {
+      found.push(:excused)
+    } else {
+      others = peers(state, name, run)
+      if blame.fails_elsewhere(others) {
+        excused_from[run.pipeline] = run.finished_at - state.policy.window()
+      }
+
+      found.push(
+        if blame.works_elsewhere(others, state.policy.min_peers) { :against } else { :excused }
+      )
+    }
+  }
+
+  found
+}
+
+// Whether the node's failed jobs make it a suspect.
+pub fn has_failed_too_often(state: State, name: Str, node: Node) -> Bool {
+  margin = if node.standing is :on_probation(_) {
+    probation_margin
+  } else {
+    state.policy.failure_margin
+  }
+
+  jobs = jobs_to_judge(state, name, node)
+
+  // Most nodes would be clear even if every failure counted, and need no comparison.
+  at_worst = jobs.map(run => if run.outcome is :failed { Mark.against } else { Mark.success })
+  blame.is_suspect(at_worst, margin) and blame.is_suspect(marks(state, name, jobs), margin)
+}

@@ -1,0 +1,105 @@
+import ./check_ins { Instruction }
+import ./cluster { Cluster }
+
+const names: List<Str> = ["a", "b", "c", "d", "e", "f"]
+
+fn Cluster.succeed_on(edit self, nodes: [Str], pipeline: Str) {
+  for name in nodes { expect @run(name, pipeline, :succeeded) == :work }
+}
+
+fn Cluster.all_work(edit self) -> Bool { names.all(name => @ask(name) == :work) }
+
+test "a node is drained at its fifth failure of pipelines that work elsewhere" {
+  var site = Cluster(names)
+  expect site.run("a", "rnaseq", :succeeded, times: 500) == :work
+  for pipeline in ["rnaseq", "sarek"] {
+    expect site.run("a", pipeline, :failed, times: 2) == :work
+    site.succeed_on(["b", "c"], pipeline)
+  }
+
+  expect site.ask("a") == :work
+  expect site.run("a", "sarek", :failed) == :work
+  site.succeed_on(["b"], "sarek")
+  expect site.ask("a") == :drain
+}
+
+test "a flood of newer failures doesn't hide those that count" {
+  var site = Cluster(names)
+  _ = site.run("a", "rnaseq", :failed, times: 5)
+  site.succeed_on(["b", "c"], "rnaseq")
+  expect site.run("a", each("rnaseq", "broken"), :failed, times: 900) == :drain
+}
+
+test "two sick nodes don't cover for each other" {
+  var site = Cluster(names)
+  for name in ["a", "b"] { _ = site.run(name, "rnaseq", :failed, times: 50) }
+  site.succeed_on(["c", "d", "e"], "rnaseq")
+  expect site.ask("a") == :drain and site.ask("b") == :drain
+}
+
+test "a pipeline that breaks everywhere counts against no node, before or after it's mended" {
+  var site = Cluster(names)
+  site.succeed_on(names, "rnaseq")
+  for name in names { expect site.run(name, "rnaseq", :failed, times: 10) == :work }
+  for name in names {
+    site.succeed_on([name], "rnaseq")
+    expect site.all_work()
+  }
+}
+
+test "a broken pipeline doesn't add to the failures that count" {
+  var site = Cluster(names)
+  _ = site.run("a", "rnaseq", :failed, times: 4)
+  site.succeed_on(["b", "c"], "rnaseq")
+  for name in names { _ = site.run(name, "broken", :failed, times: 10) }
+  site.succeed_on(["b", "c", "d"], "broken")
+  expect site.all_work()
+}
+
+test "only runs within the window are compared with a failure" {
+  var site = Cluster(names)
+  gap = each(3_500, 3_700)
+  _ = site.run("a", "rnaseq", :failed, times: 5)
+  site.second += gap
+  site.succeed_on(["b", "c"], "rnaseq")
+  expect (site.ask("a") == :drain) == (gap < 3_600)
+
+  site.succeed_on(["e"], "sarek")
+  site.second += gap
+  _ = site.run("d", "sarek", :failed, times: 5)
+  site.succeed_on(["f"], "sarek")
+  expect (site.ask("d") == :drain) == (gap < 3_600)
+}
+
+test "a node on probation has a fresh start, and two failures send it back" {
+  var site = Cluster(names)
+  _ = site.run("a", "rnaseq", :failed, times: 5)
+  site.succeed_on(["b", "c"], "rnaseq")
+  expect site.ask("a") == :drain
+  site.repair("a")
+
+  for expected in [Instruction.work_on_probation, :drain] {
+    _ = site.run("a", "rnaseq", :failed)
+    site.succeed_on(["b"], "rnaseq")
+    expect site.ask("a") == expected
+  }
+}
+
+type Host = a | b | c | d | e | f
+type Step = good(Host) | broken(Host, u8) | pause(u16)
+type Steps = List<Step> where it.size <= 40
+
+test "however a broken pipeline's jobs fall, no node is drained" (steps: Steps) {
+  var site = Cluster(names)
+  if each(false, true) { site.succeed_on(names, "broken") }
+  for step in steps {
+    match step {
+      :good(host) => site.succeed_on([host.name], "good")
+      :broken(host, times) =>
+        expect site.run(host.name, "broken", :failed, Int(times % 16)) == :work
+      :pause(seconds) => site.second += seconds
+    }
+  }
+
+  expect site.all_work()
+}
