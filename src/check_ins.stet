@@ -64,8 +64,8 @@ pub fn check_in(
   has_good_readings = report.readings.are_good(state.policy)
   suspicion: Reason? = if node.standing.is_quarantined() {
     none  // Only its tests matter now.
-  } else if not has_good_readings {
-    :bad_readings
+  } else if not has_good_readings and not state.had_power_cut(now, now) {
+    :bad_readings  // In a power cut, it may be the cooling that has failed.
   } else if evidence.has_failed_too_often(state, name, node) {
     :failed_jobs
   } else {

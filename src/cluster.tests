@@ -2,7 +2,7 @@
 import ./check_ins { Answer, CheckIn, Instruction }
 import ./job { Job, Outcome }
 import ./standing { TestResult }
-import ./state { Node, State }
+import ./state { Node, PowerCut, State }
 
 pub data Cluster { state: State = State {}, second: Int = 0, check_ins: Int = 0 }
 
@@ -60,4 +60,8 @@ pub fn Cluster.repair(edit self, name: Str) {
   while answer.test_id is some(id) {
     answer = @send(name, CheckIn { running_jobs: 0, test: TestResult { id, passed: true } })
   }
+}
+
+pub fn Cluster.cut_power(edit self, from: Int, until: Int) {
+  @state.power_cuts.insert("{from}", PowerCut { from: at(from), until: at(until), note: "" })
 }

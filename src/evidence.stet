@@ -1,5 +1,5 @@
 // Finds, among the stored jobs, the facts that ./blame decides by. Nothing that's worked out here
-// is saved, so a job that's reported late is taken into account.
+// is saved, so a job or a power cut that's reported late is taken into account.
 import ./blame { Mark, Peer }
 import ./job { Job, Outcome }
 import ./state { job_of, Node, State }
@@ -12,18 +12,23 @@ const jobs_searched = 10_000
 
 const probation_margin = 2
 
-// How the node `name` did with the same pipeline around the time of `failure`.
+// How the node `name` did with the same pipeline around the time of `failure`. A run that was
+// lost to a power cut is neither for nor against it.
 fn peer(state: State, name: Str, failure: Job) -> Peer {
   (pipeline, time, window) = (failure.pipeline, failure.finished_at, state.policy.window())
   var found = Peer {}
   for row in state.runs_of(pipeline, name).before((pipeline, name, time)).reversed().limit(1) {
     run = job_of(row.key(), row.value())
-    if run.finished_at >= time - window { found.before = run.outcome }
+    if run.finished_at >= time - window and not state.was_lost_to_power_cut(run) {
+      found.before = run.outcome
+    }
   }
 
   for row in state.runs_of(pipeline, name).from((pipeline, name, time)).limit(1) {
     run = job_of(row.key(), row.value())
-    if run.started_at <= time + window { found.after = run.outcome }
+    if run.started_at <= time + window and not state.was_lost_to_power_cut(run) {
+      found.after = run.outcome
+    }
   }
 
   found
@@ -34,9 +39,9 @@ fn peers(state: State, name: Str, failure: Job) -> List<Peer> {
   state.nodes.all().keys().filter(other => other != name).map(other => peer(state, other, failure))
 }
 
-// The node's latest jobs since it returned, latest first. It leaves out a failure whose pipeline
-// hasn't succeeded anywhere since. That one can't count yet, and a node that fails jobs quickly
-// always has enough of them to crowd out those that do.
+// The node's latest jobs since it returned, latest first, without those lost to power cuts. It also
+// leaves out a failure whose pipeline hasn't succeeded anywhere since. That one can't count yet,
+// and a node that fails jobs quickly always has enough of them to crowd out those that do.
 fn jobs_to_judge(state: State, name: Str, node: Node) -> List<Job> {
   var found = List<Job>(), last_successes = Map<Text, Moment?>()
   for row in state.runs.all().under(name).reversed().limit(jobs_searched) {
@@ -46,6 +51,7 @@ fn jobs_to_judge(state: State, name: Str, node: Node) -> List<Job> {
       last_success =
         last_successes.get_or_insert_by(run.pipeline, () => state.last_success(run.pipeline))
       if not (last_success is some(time) and time >= run.finished_at) { continue }
+      if state.was_lost_to_power_cut(run) { continue }
     }
 
     found.push(run)

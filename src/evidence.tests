@@ -85,6 +85,26 @@ test "a node on probation has a fresh start, and two failures send it back" {
   }
 }
 
+test "failures in a power cut don't count against a node" {
+  var site = Cluster(names)
+  _ = site.run("a", "rnaseq", :failed, times: 5)
+  site.succeed_on(["b", "c"], "rnaseq")
+
+  // The last job ran from second 40 to second 50.
+  from = each(45, 50, 51)
+  site.cut_power(from, until: from + 2)
+  expect (site.ask("a") == :drain) == (from > 50)
+}
+
+test "other nodes' failures in a power cut don't cover for a node that stays broken" {
+  var site = Cluster(names)
+  for name in names { _ = site.run(name, "rnaseq", :failed) }
+  site.cut_power(0, until: site.second - 1)
+  _ = site.run("a", "rnaseq", :failed, times: 5)
+  site.succeed_on(["b", "c"], "rnaseq")
+  expect site.ask("a") == :drain
+}
+
 type Host = a | b | c | d | e | f
 type Step = good(Host) | broken(Host, u8) | pause(u16)
 type Steps = List<Step> where it.size <= 40

@@ -13,6 +13,7 @@ import ./accounts
 import ./check_ins
 import ./nodes
 import ./policy_routes
+import ./power_cuts
 import ./state { database }
 
 fn add_routes(edit router: http.Router<Text>) {
@@ -20,6 +21,7 @@ fn add_routes(edit router: http.Router<Text>) {
   check_ins.add_routes(edit router)
   nodes.add_routes(edit router)
   policy_routes.add_routes(edit router)
+  power_cuts.add_routes(edit router)
   router.health("/healthz", () => true)
 }
 

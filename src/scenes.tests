@@ -57,3 +57,9 @@ pub fn test_report(node: TestClient, passed: Bool) -> Text {
 pub fn take_test(node: TestClient, passed: Bool) -> Text {
   instruction(node, test_report(node, passed))
 }
+
+// A power cut between these times from now.
+pub fn power_cut(from: Duration, until: Duration) -> Text {
+  now = Clock.now()
+  json.object().put("from", now + from).put("until", now + until).finish()
+}

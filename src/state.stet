@@ -55,10 +55,19 @@ pub RunIndexes is store.Indexes<RunKey, Run> {
   }
 }
 
+// A power cut affects the whole center.
+pub data PowerCut { from: Moment, until: Moment, note: Text } where from < until
+pub data CutIndexes { by_end: store.Index<Moment> }
+
+pub CutIndexes is store.Indexes<Text, PowerCut> {
+  fn add_keys(edit self, _id: Text, cut: PowerCut) { @by_end.add(cut.until) }
+}
+
 pub type State {
   pub policy: Policy = Policy {},
   pub nodes: store.Table<Text, Node, store.InMemory, NodeIndexes> = store.Table(),  // by name
   pub runs: store.Table<RunKey, Run, store.InMemory, RunIndexes> = store.Table(),
+  pub power_cuts: store.Table<Text, PowerCut, store.InMemory, CutIndexes> = store.Table(),
 }
 
 pub State is store.Tables
@@ -88,6 +97,22 @@ pub fn State.last_success(self, pipeline: Str) -> Moment? {
   finished_at
 }
 
+// Whether the power was cut at any time from `start` to `end`. Cuts don't overlap, so of those that
+// ended no earlier than `start`, the first to end is also the first to begin.
+pub fn State.had_power_cut(self, start: Moment, end: Moment) -> Bool {
+  @power_cuts.all_by(it => it.by_end).from(start).limit(1).values().any(cut => cut.from <= end)
+}
+
+pub fn State.was_lost_to_power_cut(self, run: Job) -> Bool {
+  run.outcome is :failed and @had_power_cut(run.started_at, run.finished_at)
+}
+
+// One cut may begin just as another ends.
+pub fn State.overlaps_another_cut(self, id: Str, cut: PowerCut) -> Bool {
+  ending_later = @power_cuts.all_by(it => it.by_end).after(cut.from).to_list()
+  ending_later.any(((other_id, other)) => other_id != id and other.from < cut.until)
+}
+
 // Returns false if the node has already reported this job. The first report stands.
 pub fn State.record(edit self, node: Str, reported: Job) -> Bool {
   Job { id, pipeline, researcher, outcome, started_at, finished_at } = reported
@@ -114,7 +139,7 @@ pub State is saved_state.Stored {
 
   fn rules(before: State, after: State, edit tx: Tx) {
     // A new table won't compile until it's listed here.
-    State { policy: _, nodes, runs } = after
+    State { policy: _, nodes, runs, power_cuts } = after
 
     kept_limit = tx.keeps_rule(
       "automatic quarantine holds no more than the permitted number of nodes",
@@ -132,6 +157,12 @@ pub State is saved_state.Stored {
     proved require kept_tests
 
     tx.guard_rule("a reported job never changes", runs.all_old_rows(before.runs, _ => false))
+
+    are_apart = power_cuts.all_changes(before.power_cuts, (id, _, now) => {
+      not (now is some(cut) and after.overlaps_another_cut(id, cut))
+    })
+
+    tx.guard_rule("power cuts don't overlap", are_apart)
 
     tx.guard_rule(
       "there are at most 1,000 nodes",

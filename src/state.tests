@@ -53,6 +53,16 @@ test "a reported job never changes" {
   expect not is_allowed(before, state => state.runs.remove(key))
 }
 
+test "power cuts don't overlap" {
+  (noon, one) = (Moment.epoch() + 12h, Moment.epoch() + 13h)
+  var before = State {}
+  before.power_cuts.put("a", PowerCut { from: noon, until: one, note: "" })
+  (from, until) = each((noon - 1h, noon + 1s), (one - 1s, one + 1h), (noon - 1h, one + 1h))
+  cut = PowerCut { from, until, note: "" }
+  expect not is_allowed(before, state => state.power_cuts.put("b", cut))
+  expect is_allowed(before, state => state.power_cuts.put("a", cut))
+}
+
 test "there are at most 1,000 nodes" {
   nearly_full = with_nodes(List.filled(999, Standing.in_service))
   expect is_allowed(nearly_full, state => state.set("a", :in_service))
