@@ -7,6 +7,7 @@ import server/verbs { Verbs }
 import ./evidence
 import ./health { Readings }
 import ./job { Job, TimeProblem }
+import ./spells
 import ./standing { Findings, Reason, Standing, TestResult }
 import ./state { database, State }
 
@@ -84,6 +85,7 @@ pub fn check_in(
 
   has_room = state.held_automatically() < state.policy.max_quarantined
   next = node.standing.after(found, state.policy, has_room, new_test_id)
+  spells.update(edit state, name, node, next.quarantine_reason() else suspicion, now)
   if node.standing.is_quarantined() and not next.is_quarantined() { node.returned_at = now }
   node.standing = next
   node.checked_in_at = now

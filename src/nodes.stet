@@ -8,6 +8,7 @@ import server/http { Created, Reply, Request, Response, Staff }
 import server/members
 import server/verbs { Verbs }
 import ./names { Name }
+import ./spells
 import ./state { database, Node }
 
 // A key outlasts the session that made it, so an older session has to send its password too.
@@ -75,8 +76,9 @@ fn revoke_key(admin: Staff<Text>, request: Request, name: Name) -> Response {
 // This takes none of automatic quarantine's places, and frees one if the node held it. The node
 // starts from draining, and returns as any other does.
 fn quarantine(admin: Staff<Text>, request: Request, name: Name) -> Response {
-  database.write(request, admin, (state, _) => {
+  database.write(request, admin, (state, tx) => {
     var node = error.found(state.nodes.get(name))
+    spells.update(edit state, name, node, :administrator, tx.now)
     node.standing = :draining(:administrator)
     state.nodes.put(name, node)
     http.empty(204)

@@ -4,7 +4,7 @@ import server/store
 import ./health { Readings }
 import ./job { Job, Outcome }
 import ./policy { Policy }
-import ./standing { Standing }
+import ./standing { Reason, Standing }
 
 pub const max_nodes = 1_000
 
@@ -63,11 +63,15 @@ pub CutIndexes is store.Indexes<Text, PowerCut> {
   fn add_keys(edit self, _id: Text, cut: PowerCut) { @by_end.add(cut.until) }
 }
 
+// A time when a node was sick. Its key is the node and the time that it began.
+pub data Spell { reason: Reason, until: Moment? = none }
+
 pub type State {
   pub policy: Policy = Policy {},
   pub nodes: store.Table<Text, Node, store.InMemory, NodeIndexes> = store.Table(),  // by name
   pub runs: store.Table<RunKey, Run, store.InMemory, RunIndexes> = store.Table(),
   pub power_cuts: store.Table<Text, PowerCut, store.InMemory, CutIndexes> = store.Table(),
+  pub spells: store.Table<(Text, Moment), Spell> = store.Table(),
 }
 
 pub State is store.Tables
@@ -139,7 +143,7 @@ pub State is saved_state.Stored {
 
   fn rules(before: State, after: State, edit tx: Tx) {
     // A new table won't compile until it's listed here.
-    State { policy: _, nodes, runs, power_cuts } = after
+    State { policy: _, nodes, runs, power_cuts, spells: _ } = after
 
     kept_limit = tx.keeps_rule(
       "automatic quarantine holds no more than the permitted number of nodes",

@@ -1,0 +1,47 @@
+// Keeps the times when each node was sick, which tell researchers what to run again. A spell lasts
+// while the node is quarantined, or would be if there were room.
+import ./standing { Reason }
+import ./state { job_of, Node, Spell, State }
+
+// The search for a spell's start ends once it has passed this many more successes than failures.
+const successes_before_spell = 20
+
+// Starts, continues or ends the node's spell. `reason` is why it's now held to be sick, if it is.
+pub fn update(edit state: State, name: Str, node: Node, reason: Reason?, now: Moment) {
+  last = state.spells.all().under(name).reversed().limit(1).to_list().first()
+  if last is some((key, spell)) and spell.until is none {
+    if reason is none {
+      state.spells.put(key, Spell { ..spell, until: max(now, key.1) })
+    }
+
+    return
+  }
+
+  why = reason else return
+  var from = trouble_began(state, name, node, now)
+  if last?.1.until is some(ended) { from = max(from, ended) }  // Spells never overlap.
+  state.spells.put((name, from), Spell { reason: why })
+}
+
+// A node is found out some time after it falls sick. This goes back to its previous check-in, and
+// further if it was mostly failing its jobs by then.
+fn trouble_began(state: State, name: Str, node: Node, now: Moment) -> Moment {
+  var began = node.checked_in_at else now, lead = 0, best_lead = 0
+  for row in state.runs.all().under(name).reversed() {
+    run = job_of(row.key(), row.value())
+    if not node.is_since_return(run.finished_at) { break }
+    lead += if run.outcome is :failed { 1 } else { -1 }
+    if lead <= best_lead - successes_before_spell { break }
+    if lead > best_lead {
+      best_lead = lead
+      began = min(began, run.finished_at)
+    }
+  }
+
+  began
+}
+
+pub fn was_sick(state: State, name: Str, time: Moment) -> Bool {
+  latest = state.spells.all().under(name).through((name, time)).reversed().limit(1).values()
+  latest.any(spell => time <= (spell.until else time))
+}
