@@ -79,3 +79,39 @@ pub fn is_suspect(latest_first: [Mark], margin: Int) -> Bool {
 
   false
 }
+
+// What a researcher is told about a failure. `job` means that both the node and the pipeline were
+// working, so that the job's own input is the likeliest cause.
+pub table Cause | deserves_rerun: Bool {
+  power_cut     | true
+  node          | true
+  pipeline      | false
+  job           | false
+  undecided     | false
+}
+
+pub data Circumstances {
+  in_power_cut: Bool,
+  node_was_sick: Bool,
+  is_in_streak: Bool,  // The node failed this pipeline many times in a row.
+  fails_elsewhere: Bool,
+  works_elsewhere: Bool,
+}
+
+pub fn cause(of: Circumstances) -> Cause {
+  claim (result == :power_cut) == of.in_power_cut
+
+  // Nobody is sent to repeat a job that would fail on any node.
+  claim if of.fails_elsewhere and not of.in_power_cut { not result.deserves_rerun }
+
+  // Otherwise no job is written off because of a sick node.
+  claim if of.node_was_sick and not of.fails_elsewhere { result.deserves_rerun }
+
+  if of.in_power_cut { return :power_cut }
+  if of.fails_elsewhere { return :pipeline }
+  if of.node_was_sick { return :node }
+  if not of.works_elsewhere { return :undecided }
+
+  // A node can recover before the other nodes' jobs have finished, and then it has no spell.
+  if of.is_in_streak { :node } else { :job }
+}

@@ -1,8 +1,9 @@
 // Finds, among the stored jobs, the facts that ./blame decides by. Nothing that's worked out here
 // is saved, so a job or a power cut that's reported late is taken into account.
-import ./blame { Mark, Peer }
+import ./blame { Cause, Circumstances, Mark, Peer }
 import ./job { Job, Outcome }
-import ./state { job_of, Node, State }
+import ./spells
+import ./state { job_of, Node, Run, State }
 
 // A node is judged by this many of its jobs, which is twice the largest `Policy.failure_margin`.
 const jobs_judged = 40
@@ -12,31 +13,26 @@ const jobs_searched = 10_000
 
 const probation_margin = 2
 
-// How the node `name` did with the same pipeline around the time of `failure`. A run that was
-// lost to a power cut is neither for nor against it.
-fn peer(state: State, name: Str, failure: Job) -> Peer {
+// How the node `name` did with the same pipeline around the time of `failure`. A run that
+// `is_set_aside` is neither for nor against it.
+fn peer(state: State, name: Str, failure: Job, is_set_aside: fn(Job) -> Bool) -> Peer {
   (pipeline, time, window) = (failure.pipeline, failure.finished_at, state.policy.window())
   var found = Peer {}
   for row in state.runs_of(pipeline, name).before((pipeline, name, time)).reversed().limit(1) {
     run = job_of(row.key(), row.value())
-    if run.finished_at >= time - window and not state.was_lost_to_power_cut(run) {
-      found.before = run.outcome
-    }
+    if run.finished_at >= time - window and not is_set_aside(run) { found.before = run.outcome }
   }
 
   for row in state.runs_of(pipeline, name).from((pipeline, name, time)).limit(1) {
     run = job_of(row.key(), row.value())
-    if run.started_at <= time + window and not state.was_lost_to_power_cut(run) {
-      found.after = run.outcome
-    }
+    if run.started_at <= time + window and not is_set_aside(run) { found.after = run.outcome }
   }
 
   found
 }
 
-// Every node but `name`, which is the one where the job failed.
-fn peers(state: State, name: Str, failure: Job) -> List<Peer> {
-  state.nodes.all().keys().filter(other => other != name).map(other => peer(state, other, failure))
+fn other_nodes(state: State, name: Str) -> List<Text> {
+  state.nodes.all().keys().filter(other => other != name)
 }
 
 // The node's latest jobs since it returned, latest first, without those lost to power cuts. It also
@@ -70,7 +66,10 @@ fn marks(state: State, name: Str, latest_first: [Job]) -> List<Mark> {
     } else if excused_from.get(run.pipeline) is some(time) and run.finished_at >= time {
       found.push(:excused)
     } else {
-      others = peers(state, name, run)
+      others = other_nodes(state, name).map(other => {
+        peer(state, other, run, theirs => state.was_lost_to_power_cut(theirs))
+      })
+
       if blame.fails_elsewhere(others) {
         excused_from[run.pipeline] = run.finished_at - state.policy.window()
       }
@@ -97,4 +96,36 @@ pub fn has_failed_too_often(state: State, name: Str, node: Node) -> Bool {
   // Most nodes would be clear even if every failure counted, and need no comparison.
   at_worst = jobs.map(run => if run.outcome is :failed { Mark.against } else { Mark.success })
   blame.is_suspect(at_worst, margin) and blame.is_suspect(marks(state, name, jobs), margin)
+}
+
+// Whether the failure is one of at least `Policy.failure_margin` in a row, of its pipeline on its
+// node.
+fn is_in_streak(state: State, name: Str, failure: Job) -> Bool {
+  (pipeline, time, margin) = (failure.pipeline, failure.finished_at, state.policy.failure_margin)
+  earlier = state.runs_of(pipeline, name).before((pipeline, name, time)).reversed().limit(margin)
+  onward = state.runs_of(pipeline, name).from((pipeline, name, time)).limit(margin)
+  leading_failures(earlier.values()) + leading_failures(onward.values()) >= margin
+}
+
+fn leading_failures(runs: [Run]) -> Int {
+  runs.find_where(run => run.outcome is :succeeded) else runs.size
+}
+
+// Why a job failed on the node `name`, as far as is known now.
+pub fn cause_of(state: State, name: Str, failure: Job) -> Cause {
+  // Sick nodes can take most of a pipeline's jobs, and their failures say nothing about it.
+  others = other_nodes(state, name).map(other => {
+    peer(state, other, failure, theirs => {
+      state.was_lost_to_power_cut(theirs)
+        or (theirs.outcome is :failed and spells.was_sick(state, other, theirs.finished_at))
+    })
+  })
+
+  blame.cause(Circumstances {
+    in_power_cut: state.was_lost_to_power_cut(failure),
+    node_was_sick: spells.was_sick(state, name, failure.finished_at),
+    is_in_streak: is_in_streak(state, name, failure),
+    fails_elsewhere: blame.fails_elsewhere(others),
+    works_elsewhere: blame.works_elsewhere(others, state.policy.min_peers),
+  })
 }

@@ -105,6 +105,55 @@ test "other nodes' failures in a power cut don't cover for a node that stays bro
   expect site.ask("a") == :drain
 }
 
+// The cause of each of the node's failures, oldest first.
+fn Cluster.causes(self, name: Str) -> List<Cause> {
+  jobs = @state.runs.all().under(name).map(row => job_of(row.key(), row.value()))
+  jobs.filter(run => run.outcome is :failed).map(run => cause_of(@state, name, run))
+}
+
+test "all that a sick node ruined deserves another run, unless its pipeline is broken" {
+  var site = Cluster(names)
+  _ = site.run("a", "rare", :failed)
+  for name in ["a", "b"] { _ = site.run(name, "broken", :failed) }
+  _ = site.run("a", "rnaseq", :failed, times: 100)
+  site.succeed_on(["b", "c"], "rnaseq")
+  expect site.ask("a") == :drain
+  site.repair("a")
+  expect site.causes("a") == [Cause.node, :pipeline] + List.filled(100, Cause.node)
+}
+
+test "a pipeline that only sick nodes ran isn't called faulty" {
+  var site = Cluster(names)
+  for name in ["a", "b"] {
+    _ = site.run(name, "rare", :failed)
+    _ = site.run(name, "rnaseq", :failed, times: 5)
+  }
+
+  site.succeed_on(["c", "d", "e"], "rnaseq")
+  expect site.ask("a") == :drain and site.ask("b") == :drain
+  expect site.causes("a") == List.filled(6, Cause.node)
+}
+
+test "a few failures are put down to their jobs, and a streak to a node that has recovered" {
+  var site = Cluster(names)
+  times = each(4, 5)
+  _ = site.run("a", "rnaseq", :failed, times)
+  _ = site.run("a", "sarek", :succeeded, times: 50)
+  expect site.causes("a") == List.filled(times, Cause.undecided)
+
+  site.succeed_on(["b", "c"], "rnaseq")
+  expect site.all_work()
+  expect site.causes("a") == List.filled(times, if times == 5 { Cause.node } else { Cause.job })
+}
+
+test "failures in a power cut don't count against a pipeline" {
+  var site = Cluster(names)
+  for name in names { _ = site.run(name, "rnaseq", :failed) }
+  expect site.causes("f") == [:pipeline]
+  site.cut_power(0, until: 49)
+  expect site.causes("a") == [:power_cut] and site.causes("f") == [:undecided]
+}
+
 type Host = a | b | c | d | e | f
 type Step = good(Host) | broken(Host, u8) | pause(u16)
 type Steps = List<Step> where it.size <= 40

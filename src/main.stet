@@ -11,6 +11,7 @@ import server/members
 import server/saved_state
 import ./accounts
 import ./check_ins
+import ./failures
 import ./nodes
 import ./policy_routes
 import ./power_cuts
@@ -19,6 +20,7 @@ import ./state { database }
 fn add_routes(edit router: http.Router<Text>) {
   accounts.add_routes(edit router)
   check_ins.add_routes(edit router)
+  failures.add_routes(edit router)
   nodes.add_routes(edit router)
   policy_routes.add_routes(edit router)
   power_cuts.add_routes(edit router)

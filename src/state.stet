@@ -45,13 +45,17 @@ pub fn job_of(key: RunKey, run: Run) -> Job {
 pub data RunIndexes {
   by_pipeline: store.Index<(Text, Text, Moment)>,  // by pipeline, node and time
   successes: store.Index<(Text, Moment)>,          // by pipeline and time
+  failures: store.Index<(Text, Moment)>,           // by researcher and time
 }
 
 pub RunIndexes is store.Indexes<RunKey, Run> {
   fn add_keys(edit self, key: RunKey, run: Run) {
     (node, finished_at, _) = key
     @by_pipeline.add((run.pipeline, node, finished_at))
-    if run.outcome is :succeeded { @successes.add((run.pipeline, finished_at)) }
+    match run.outcome {
+      :succeeded => @successes.add((run.pipeline, finished_at))
+      :failed => @failures.add((run.researcher, finished_at))
+    }
   }
 }
 
