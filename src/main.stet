@@ -15,6 +15,7 @@ import ./failures
 import ./nodes
 import ./policy_routes
 import ./power_cuts
+import ./reports
 import ./state { database }
 
 fn add_routes(edit router: http.Router<Text>) {
@@ -24,6 +25,7 @@ fn add_routes(edit router: http.Router<Text>) {
   nodes.add_routes(edit router)
   policy_routes.add_routes(edit router)
   power_cuts.add_routes(edit router)
+  reports.add_routes(edit router)
   router.health("/healthz", () => true)
 }
 

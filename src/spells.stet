@@ -6,9 +6,19 @@ import ./state { job_of, Node, Spell, State }
 // The search for a spell's start ends once it has passed this many more successes than failures.
 const successes_before_spell = 20
 
+fn last_spell(state: State, name: Str) -> ((Text, Moment), Spell)? {
+  state.spells.all().under(name).reversed().limit(1).to_list().first()
+}
+
+// Why the node's spell began, if it's in one.
+pub fn current_reason(state: State, name: Str) -> Reason? {
+  (_, spell) = try last_spell(state, name)
+  if spell.until is none { spell.reason } else { none }
+}
+
 // Starts, continues or ends the node's spell. `reason` is why it's now held to be sick, if it is.
 pub fn update(edit state: State, name: Str, node: Node, reason: Reason?, now: Moment) {
-  last = state.spells.all().under(name).reversed().limit(1).to_list().first()
+  last = last_spell(state, name)
   if last is some((key, spell)) and spell.until is none {
     if reason is none {
       state.spells.put(key, Spell { ..spell, until: max(now, key.1) })

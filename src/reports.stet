@@ -1,0 +1,107 @@
+// What administrators see: the nodes, each node across pipelines, and each pipeline across nodes.
+import error
+import json { Json }
+import server/http { Request, Staff }
+import server/verbs { Verbs }
+import ./health { Readings }
+import ./job { Job }
+import ./names { Name }
+import ./spells
+import ./standing { Reason }
+import ./state { database, job_of, Node, State }
+
+// Tallies cover the jobs that finished this recently.
+const period = 24h
+
+pub fn add_routes(edit router: http.Router<Text>) {
+  router.read("GET /nodes", list_nodes)
+  router.read("GET /nodes/:name", show_node)
+  router.read("GET /pipelines/:name*", show_pipeline)
+}
+
+type Status = in_service | draining | testing | on_probation
+
+data NodeView {
+  name: Text,
+  status: Status,
+  // Why it's quarantined. A working node that has one is a suspect that there's no room for.
+  reason: Reason?,
+  clean_tests: Size?,
+  probation_successes: Size?,
+  checked_in_at: Moment?,
+  readings: Readings,
+}
+
+fn view(state: State, name: Str, node: Node) -> NodeView {
+  current = node.standing
+  NodeView {
+    name,
+    status: match current {
+      :in_service => :in_service
+      :draining(_) => :draining
+      :testing(_) => :testing
+      :on_probation(_) => :on_probation
+    },
+    reason: current.quarantine_reason() else spells.current_reason(state, name),
+    clean_tests: if current is :testing(testing) { testing.clean_tests } else { none },
+    probation_successes: if current is :on_probation(successes) { successes } else { none },
+    checked_in_at: node.checked_in_at,
+    readings: node.readings,
+  }
+}
+
+data NodeList is Json {
+  quarantined_automatically: Int,
+  max_quarantined: Int,
+  nodes: List<NodeView>,
+}
+
+fn list_nodes(_: Staff<Text>, request: Request) -> NodeList {
+  database.read(request, state => NodeList {
+    quarantined_automatically: state.held_automatically(),
+    max_quarantined: state.policy.max_quarantined,
+    nodes: state.nodes.all().map(row => view(state, row.key(), row.value())),
+  })
+}
+
+data Tally { succeeded: Int = 0, failed: Int = 0, lost_to_power_cuts: Int = 0 }
+
+fn Tally.add(edit self, state: State, run: Job) {
+  match run.outcome {
+    :succeeded => @succeeded += 1
+    :failed if state.was_lost_to_power_cut(run) => @lost_to_power_cuts += 1
+    :failed => @failed += 1
+  }
+}
+
+data NodeReport is Json { node: NodeView, pipelines: Map<Text, Tally> }
+
+fn show_node(_: Staff<Text>, request: Request, name: Name) -> NodeReport {
+  since = Clock.now() - period
+  database.read(request, state => {
+    node = error.found(state.nodes.get(name))
+    var pipelines = Map<Text, Tally>()
+    for row in state.runs.all().under(name).from((name, since)) {
+      run = job_of(row.key(), row.value())
+      pipelines.get_or_insert(run.pipeline, Tally {}).add(state, run)
+    }
+
+    NodeReport { node: view(state, name, node), pipelines }
+  })
+}
+
+data PipelineReport is Json { nodes: Map<Text, Tally> }
+
+fn show_pipeline(_: Staff<Text>, request: Request, name: http.WithSlashes) -> PipelineReport {
+  since = Clock.now() - period
+  database.read(request, state => {
+    var nodes = Map<Text, Tally>()
+    for node in state.nodes.all().keys() {
+      for row in state.runs_of(name.text, node).from((name.text, node, since)) {
+        nodes.get_or_insert(node, Tally {}).add(state, job_of(row.key(), row.value()))
+      }
+    }
+
+    PipelineReport { nodes }
+  })
+}

@@ -1,0 +1,48 @@
+import server/scenarios
+import ./scenes {
+  finished, idle, instruction, new_node, overheating, power_cut, send_jobs, signed_in, take_test,
+  with_server,
+}
+
+test "the list of nodes shows a suspect that there's no room for" with scenarios {
+  with_server(() => {
+    admin = signed_in("root")
+    nodes = ["a", "b", "c"].map(name => new_node(admin, name))
+    for node in nodes { _ = instruction(node, overheating) }
+    _ = take_test(nodes[0], passed: true)
+
+    list = admin.get("/nodes")
+    expect list.int_at("quarantined_automatically") == 2
+    expect list.text_at("nodes.0.status") == "testing" and list.int_at("nodes.0.clean_tests") == 1
+    expect list.text_at("nodes.1.status") == "draining"
+    expect list.text_at("nodes.2.status") == "in_service"
+    expect list.text_at("nodes.2.reason") == "bad_readings"
+    expect list.json_at("nodes.2.readings") == `{"temperature_c":97.5}`
+
+    _ = instruction(nodes[2], idle)
+    expect not admin.get("/nodes/c").contains("reason")
+  })
+}
+
+test "the last day's jobs are tallied by pipeline and by node" with scenarios {
+  with_server(() => {
+    admin = signed_in("root")
+    _ = send_jobs(new_node(admin, "a"), [
+      finished("1", "nf-core/sarek", :failed, ago: 25h),
+      finished("2", "nf-core/sarek", :failed, ago: 5h),
+      finished("3", "nf-core/sarek", :failed, ago: 1h),
+      finished("4", "blast", :succeeded, ago: 1h),
+    ])
+
+    _ = send_jobs(new_node(admin, "b"), [finished("5", "nf-core/sarek", :succeeded, ago: 5h)])
+    _ = admin.post("/power-cuts", power_cut(-6h, until: -4h))
+
+    failing = `{"succeeded":0,"failed":1,"lost_to_power_cuts":1}`
+    working = `{"succeeded":1,"failed":0,"lost_to_power_cuts":0}`
+    expect admin.get("/nodes/a").json_at("pipelines")
+      == "\{\"nf-core/sarek\":{failing},\"blast\":{working}}"
+    expect admin.get("/pipelines/nf-core%2Fsarek").json_at("nodes")
+      == "\{\"a\":{failing},\"b\":{working}}"
+    expect admin.get("/nodes/c").status() == 404
+  })
+}
