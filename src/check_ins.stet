@@ -67,7 +67,7 @@ pub fn check_in(
     none  // Only its tests matter now.
   } else if not has_good_readings and not state.had_power_cut(now, now) {
     :bad_readings  // In a power cut, it may be the cooling that has failed.
-  } else if evidence.has_failed_too_often(state, name, node) {
+  } else if evidence.has_failed_too_often(state, name, node, now) {
     :failed_jobs
   } else {
     none

@@ -38,9 +38,13 @@ fn other_nodes(state: State, name: Str) -> List<Text> {
 // The node's latest jobs since it returned, latest first, without those lost to power cuts. It also
 // leaves out a failure whose pipeline hasn't succeeded anywhere since. That one can't count yet,
 // and a node that fails jobs quickly always has enough of them to crowd out those that do.
-fn jobs_to_judge(state: State, name: Str, node: Node) -> List<Job> {
+fn jobs_to_judge(state: State, name: Str, node: Node, now: Moment) -> List<Job> {
   var found = List<Job>(), last_successes = Map<Text, Moment?>()
-  for row in state.runs.all().under(name).reversed().limit(jobs_searched) {
+  for row in state.runs.all()
+      .under(name)
+      .from((name, now - job.max_age))
+      .reversed()
+      .limit(jobs_searched) {
     run = job_of(row.key(), row.value())
     if found.size == jobs_judged or not node.is_since_return(run.finished_at) { break }
     if run.outcome is :failed {
@@ -84,14 +88,14 @@ fn marks(state: State, name: Str, latest_first: [Job]) -> List<Mark> {
 }
 
 // Whether the node's failed jobs make it a suspect.
-pub fn has_failed_too_often(state: State, name: Str, node: Node) -> Bool {
+pub fn has_failed_too_often(state: State, name: Str, node: Node, now: Moment) -> Bool {
   margin = if node.standing is :on_probation(_) {
     probation_margin
   } else {
     state.policy.failure_margin
   }
 
-  jobs = jobs_to_judge(state, name, node)
+  jobs = jobs_to_judge(state, name, node, now)
 
   // Most nodes would be clear even if every failure counted, and need no comparison.
   at_worst = jobs.map(run => if run.outcome is :failed { Mark.against } else { Mark.success })

@@ -5,6 +5,7 @@ import server/http { Request, SignedIn }
 import server/verbs { Verbs }
 import ./blame { Cause }
 import ./evidence
+import ./job
 import ./paging { Wanted }
 import ./state { database, job_of, Run, RunKey, State }
 
@@ -30,8 +31,10 @@ fn explained(state: State, key: RunKey, run: Run) -> Failure {
 // A researcher's failures are those that nodes reported under the name of their account.
 fn list(caller: SignedIn<Text>, request: Request, wanted: Wanted) -> FailureList {
   researcher = error.found(database.members().get(caller.id)).name
+  oldest = Clock.now() - job.max_age
   database.read(request, state => {
-    latest_first = state.runs.all_by(it => it.failures).under(researcher).reversed()
+    latest_first =
+      state.runs.all_by(it => it.failures).under(researcher).from((researcher, oldest)).reversed()
     page = latest_first.page(wanted.from, wanted.limit, (key, run) => explained(state, key, run))
     FailureList { failures: page.items, next: page.next }
   })

@@ -14,8 +14,12 @@ pub data Job is Json {
   finished_at: Moment,
 }
 
-// How long a job is kept after it has finished.
-pub const retention = 24h * 14
+// How long after it has finished a job is still accepted, judged and listed.
+pub const max_age = 24h * 14
+
+// It's kept for the longest `Policy.window` more. Otherwise the oldest failures would lose the runs
+// that they're compared with, and a broken pipeline could seem to have been working.
+pub const retention = max_age + 24h
 
 // How far a node's clock may run ahead. A success from the future would be taken to show that its
 // pipeline still works after each failure until then.
@@ -26,6 +30,6 @@ pub type TimeProblem = finished_before_start | in_the_future | too_old
 pub fn Job.time_problem(self, now: Moment) -> TimeProblem? {
   if @finished_at < @started_at { return :finished_before_start }
   if @finished_at > now + clock_tolerance { return :in_the_future }
-  if @finished_at < now - retention { return :too_old }
+  if @finished_at < now - max_age { return :too_old }
   none
 }

@@ -17,6 +17,7 @@ import ./policy_routes
 import ./power_cuts
 import ./reports
 import ./state { database }
+import ./sweep
 
 fn add_routes(edit router: http.Router<Text>) {
   accounts.add_routes(edit router)
@@ -26,6 +27,7 @@ fn add_routes(edit router: http.Router<Text>) {
   policy_routes.add_routes(edit router)
   power_cuts.add_routes(edit router)
   reports.add_routes(edit router)
+  sweep.add_to(edit router)
   router.health("/healthz", () => true)
 }
 

@@ -144,6 +144,7 @@ fn skips_no_test(was: Node?, now: Node?, required: Int) -> Bool {
 
 pub State is saved_state.Stored {
   keeps_members = true
+  keeps_jobs = true
 
   fn rules(before: State, after: State, edit tx: Tx) {
     // A new table won't compile until it's listed here.
@@ -164,7 +165,12 @@ pub State is saved_state.Stored {
 
     proved require kept_tests
 
-    tx.guard_rule("a reported job never changes", runs.all_old_rows(before.runs, _ => false))
+    cutoff = tx.now - job.retention
+    are_kept = runs.all_changes(before.runs, ((_, finished_at, _), was, now) => {
+      was is none or was == now or (now is none and finished_at < cutoff)
+    })
+
+    tx.guard_rule("a reported job never changes, and is removed only once it's old", are_kept)
 
     are_apart = power_cuts.all_changes(before.power_cuts, (id, _, now) => {
       not (now is some(cut) and after.overlaps_another_cut(id, cut))

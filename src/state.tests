@@ -44,13 +44,17 @@ test "a quarantine ends only in probation, after the required clean tests" {
   expect not is_allowed(with_nodes([tested(0)]), state => state.nodes.remove("n0"))
 }
 
-test "a reported job never changes" {
+test "a reported job never changes, and is removed only once it's old" {
   var before = State {}
   key: RunKey = ("n0", Moment.epoch(), "1")
   run = Run { pipeline: "p", researcher: "ann", outcome: :failed, started_at: Moment.epoch() }
   before.runs.put(key, run)
   expect not is_allowed(before, state => state.runs.put(key, Run { ..run, outcome: :succeeded }))
   expect not is_allowed(before, state => state.runs.remove(key))
+
+  old_key: RunKey = ("n0", Moment.epoch() - 24h * 15 - 1s, "0")
+  before.runs.put(old_key, run)
+  expect is_allowed(before, state => state.runs.remove(old_key))
 }
 
 test "power cuts don't overlap" {
