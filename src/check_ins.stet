@@ -6,10 +6,13 @@ import server/http { Request, Response, SignedIn }
 import server/verbs { Verbs }
 import ./evidence
 import ./health { Readings }
-import ./job { Job, TimeProblem }
+import ./job { Job, Problem }
 import ./spells
 import ./standing { Findings, Reason, Standing, TestResult }
-import ./state { database, State }
+import ./state { database, row_of, State }
+
+// The jobs that are kept for one node, so that a runaway can't fill the store.
+const jobs_per_node = 1_000_000
 
 pub fn add_routes(edit router: http.Router<Text>) {
   for_nodes = http.Options { caller_kinds: ["team_key"], max_body: 1 << 20 }
@@ -34,7 +37,7 @@ table instruction_for(current: Standing) -> Instruction {
   :on_probation(_) => :work_on_probation
 }
 
-pub data Rejection { id: Text, reason: TimeProblem }
+pub data Rejection { id: Text, reason: Problem }
 
 pub data Answer is Json {
   instruction: Instruction,
@@ -60,7 +63,7 @@ pub fn check_in(
   new_test_id: Str,
 ) -> Answer {
   var node = state.nodes.get(name) else panic("a node that has a key is registered")
-  (added, rejected_jobs) = record_jobs(edit state, name, report.jobs, now)
+  (added, rejected_jobs) = record_jobs(edit state, name, report.jobs, now, quota: jobs_per_node)
 
   has_good_readings = report.readings.are_good(state.policy)
   suspicion: Reason? = if node.standing.is_quarantined() {
@@ -100,19 +103,27 @@ pub fn check_in(
   }
 }
 
-// Returns the jobs that are new, and those with impossible times. Those are rejected one by one,
-// since a wrong clock is one way of being sick, and such a node still has to get its instruction.
+// Returns the jobs that are new, and those that can't be kept. They're rejected one by one, since a
+// wrong clock or a flood of jobs is a way of being sick, and such a node still needs its
+// instruction.
 fn record_jobs(
   edit state: State,
   name: Str,
   jobs: [Job],
   now: Moment,
+  quota: Int,
 ) -> (List<Job>, List<Rejection>) {
   var added = List<Job>(), rejected = List<Rejection>()
   for reported in jobs {
+    (key, run) = row_of(name, reported)
+    if state.runs.has(key) { continue }  // The first report stands.
+
     if reported.time_problem(now) is some(reason) {
       rejected.push(Rejection { id: reported.id, reason })
-    } else if state.record(name, reported) {
+    } else if state.runs.count_under(name) >= quota {
+      rejected.push(Rejection { id: reported.id, reason: :over_quota })
+    } else {
+      state.runs.insert(key, run)
       added.push(reported)
     }
   }

@@ -1,5 +1,6 @@
 import tasks
 import server/scenarios { day, power_loss, start, wait }
+import ./cluster { at, Cluster }
 import ./scenes {
   finished, idle, instruction, new_node, new_researcher, overheating, send_jobs, signed_in,
   take_test, with_server,
@@ -34,6 +35,15 @@ test "a job with impossible times is rejected, and the others are kept" with sce
     expect reply.json_at("rejected_jobs.1") == `{"id":"early","reason":"in_the_future"}`
     expect reply.json_at("rejected_jobs.2") == `{"id":"late","reason":"too_old"}`
   })
+}
+
+test "a node's jobs beyond its quota are rejected, and other nodes' aren't" {
+  var site = Cluster(["a", "b"])
+  jobs = List.filled_by(3, _ => site.next_job("rnaseq", :failed))
+  for name in ["a", "b"] {
+    (added, rejected) = record_jobs(edit site.state, name, jobs + jobs[..1], at(60), quota: 2)
+    expect added == jobs[..2] and rejected == [Rejection { id: jobs[2].id, reason: :over_quota }]
+  }
 }
 
 test "only a node checks in, and its key does nothing else" with scenarios {

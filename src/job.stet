@@ -25,9 +25,10 @@ pub const retention = max_age + 24h
 // pipeline still works after each failure until then.
 pub const clock_tolerance = 1m
 
-pub type TimeProblem = finished_before_start | in_the_future | too_old
+// Why a reported job isn't kept.
+pub type Problem = finished_before_start | in_the_future | too_old | over_quota
 
-pub fn Job.time_problem(self, now: Moment) -> TimeProblem? {
+pub fn Job.time_problem(self, now: Moment) -> Problem? {
   if @finished_at < @started_at { return :finished_before_start }
   if @finished_at > now + clock_tolerance { return :in_the_future }
   if @finished_at < now - max_age { return :too_old }

@@ -36,6 +36,11 @@ pub NodeIndexes is store.Indexes<Text, Node> {
 pub data Run { pipeline: Text, researcher: Text, outcome: Outcome, started_at: Moment }
 pub type RunKey = (Text, Moment, Text)
 
+pub fn row_of(node: Str, reported: Job) -> (RunKey, Run) {
+  Job { id, pipeline, researcher, outcome, started_at, finished_at } = reported
+  ((node, finished_at, id), Run { pipeline, researcher, outcome, started_at })
+}
+
 pub fn job_of(key: RunKey, run: Run) -> Job {
   (_, finished_at, id) = key
   Run { pipeline, researcher, outcome, started_at } = run
@@ -119,15 +124,6 @@ pub fn State.was_lost_to_power_cut(self, run: Job) -> Bool {
 pub fn State.overlaps_another_cut(self, id: Str, cut: PowerCut) -> Bool {
   ending_later = @power_cuts.all_by(it => it.by_end).after(cut.from).to_list()
   ending_later.any(((other_id, other)) => other_id != id and other.from < cut.until)
-}
-
-// Returns false if the node has already reported this job. The first report stands.
-pub fn State.record(edit self, node: Str, reported: Job) -> Bool {
-  Job { id, pipeline, researcher, outcome, started_at, finished_at } = reported
-  key: RunKey = (node, finished_at, id)
-  if @runs.has(key) { return false }
-  @runs.insert(key, Run { pipeline, researcher, outcome, started_at })
-  true
 }
 
 // Whether one change may do this to a node. Removing one would let it come back untested.
