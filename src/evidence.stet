@@ -13,19 +13,24 @@ const jobs_searched = 10_000
 
 const probation_margin = 2
 
+const sample_size = 32
+const min_failed_in_sample = 4
+
 // How the node `name` did with the same pipeline around the time of `failure`. A run that
 // `is_set_aside` is neither for nor against it.
-fn peer(state: State, name: Str, failure: Job, is_set_aside: fn(Job) -> Bool) -> Peer {
+fn peer(state: State, name: Str, failure: Job, is_set_aside: fn(Str, Job) -> Bool) -> Peer {
   (pipeline, time, window) = (failure.pipeline, failure.finished_at, state.policy.window())
   var found = Peer {}
   for row in state.runs_of(pipeline, name).before((pipeline, name, time)).reversed().limit(1) {
     run = job_of(row.key(), row.value())
-    if run.finished_at >= time - window and not is_set_aside(run) { found.before = run.outcome }
+    if run.finished_at >= time - window and not is_set_aside(name, run) {
+      found.before = run.outcome
+    }
   }
 
   for row in state.runs_of(pipeline, name).from((pipeline, name, time)).limit(1) {
     run = job_of(row.key(), row.value())
-    if run.started_at <= time + window and not is_set_aside(run) { found.after = run.outcome }
+    if run.started_at <= time + window and not is_set_aside(name, run) { found.after = run.outcome }
   }
 
   found
@@ -33,6 +38,27 @@ fn peer(state: State, name: Str, failure: Job, is_set_aside: fn(Job) -> Bool) ->
 
 fn other_nodes(state: State, name: Str) -> List<Text> {
   state.nodes.all().keys().filter(other => other != name)
+}
+
+// How each of `nodes` did. After an outage, every node has failures to ask about, and asking all
+// the others each time would swamp the server. So an evenly spread sample is asked first. It can
+// show that the pipeline was failing, but it takes all of the nodes to show that it was working.
+fn peers(
+  state: State,
+  nodes: [Text],
+  failure: Job,
+  is_set_aside: fn(Str, Job) -> Bool,
+) -> List<Peer> {
+  if nodes.size > sample_size {
+    sample = List.filled_by(sample_size, i => {
+      peer(state, nodes[i * nodes.size / sample_size], failure, is_set_aside)
+    })
+
+    has_enough = sample.count(it => it.failed_too()) >= min_failed_in_sample
+    if has_enough and blame.fails_elsewhere(sample) { return sample }
+  }
+
+  nodes.map(other => peer(state, other, failure, is_set_aside))
 }
 
 // The node's latest jobs since it returned, latest first, without those lost to power cuts. It also
@@ -60,31 +86,31 @@ fn jobs_to_judge(state: State, name: Str, node: Node, now: Moment) -> List<Job> 
   found
 }
 
-fn marks(state: State, name: Str, latest_first: [Job]) -> List<Mark> {
+// Marks the jobs one by one, until they show that the node is a suspect.
+fn show_suspect(state: State, name: Str, latest_first: [Job], margin: Int) -> Bool {
+  nodes = other_nodes(state, name)
+
   // Once a pipeline is found failing elsewhere, its failures in the window before are excused too.
-  // That saves asking every node about each of them.
-  var excused_from = Map<Text, Moment>(), found = List<Mark>()
+  var excused_from = Map<Text, Moment>(), marks = List<Mark>()
   for run in latest_first {
     if run.outcome is :succeeded {
-      found.push(:success)
+      marks.push(:success)
     } else if excused_from.get(run.pipeline) is some(time) and run.finished_at >= time {
-      found.push(:excused)
+      marks.push(:excused)
     } else {
-      others = other_nodes(state, name).map(other => {
-        peer(state, other, run, theirs => state.was_lost_to_power_cut(theirs))
-      })
-
+      others = peers(state, nodes, run, (_, theirs) => state.was_lost_to_power_cut(theirs))
       if blame.fails_elsewhere(others) {
         excused_from[run.pipeline] = run.finished_at - state.policy.window()
       }
 
-      found.push(
+      marks.push(
         if blame.works_elsewhere(others, state.policy.min_peers) { :against } else { :excused }
       )
+      if blame.is_suspect(marks, margin) { return true }
     }
   }
 
-  found
+  false
 }
 
 // Whether the node's failed jobs make it a suspect.
@@ -99,7 +125,7 @@ pub fn has_failed_too_often(state: State, name: Str, node: Node, now: Moment) ->
 
   // Most nodes would be clear even if every failure counted, and need no comparison.
   at_worst = jobs.map(run => if run.outcome is :failed { Mark.against } else { Mark.success })
-  blame.is_suspect(at_worst, margin) and blame.is_suspect(marks(state, name, jobs), margin)
+  blame.is_suspect(at_worst, margin) and show_suspect(state, name, jobs, margin)
 }
 
 // Whether the failure is one of at least `Policy.failure_margin` in a row, of its pipeline on its
@@ -118,11 +144,9 @@ fn leading_failures(runs: [Run]) -> Int {
 // Why a job failed on the node `name`, as far as is known now.
 pub fn cause_of(state: State, name: Str, failure: Job) -> Cause {
   // Sick nodes can take most of a pipeline's jobs, and their failures say nothing about it.
-  others = other_nodes(state, name).map(other => {
-    peer(state, other, failure, theirs => {
-      state.was_lost_to_power_cut(theirs)
-        or (theirs.outcome is :failed and spells.was_sick(state, other, theirs.finished_at))
-    })
+  others = peers(state, other_nodes(state, name), failure, (other, theirs) => {
+    state.was_lost_to_power_cut(theirs)
+      or (theirs.outcome is :failed and spells.was_sick(state, other, theirs.finished_at))
   })
 
   blame.cause(Circumstances {

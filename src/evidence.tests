@@ -37,6 +37,17 @@ test "two sick nodes don't cover for each other" {
   expect site.ask("a") == :drain and site.ask("b") == :drain
 }
 
+test "a sick rack in a large cluster isn't mistaken for a broken pipeline" {
+  many = List.filled_by(100, i => "n{i.zero_pad(2)}")
+  var site = Cluster(many.map(name => name[..]))
+  sick = each(20, 90)
+  for name in many[..sick] { _ = site.run(name, "rnaseq", :failed) }
+  _ = site.run("n00", "rnaseq", :failed, times: 4)
+  for name in many[sick..] { _ = site.run(name, "rnaseq", :succeeded) }
+  expect (site.ask("n00") == :drain) == (sick == 20)
+  expect site.causes("n00") == List.filled(5, if sick == 20 { Cause.node } else { Cause.pipeline })
+}
+
 test "a pipeline that breaks everywhere counts against no node, before or after it's mended" {
   var site = Cluster(names)
   site.succeed_on(names, "rnaseq")

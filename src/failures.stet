@@ -9,7 +9,10 @@ import ./job
 import ./paging { Wanted }
 import ./state { database, job_of, Run, RunKey, State }
 
-pub fn add_routes(edit router: http.Router<Text>) { router.read("GET /failures", list) }
+pub fn add_routes(edit router: http.Router<Text>) {
+  // In a large cluster, a full page can take a second.
+  router.with(http.Options { slow: :cut }, group => group.read("GET /failures", list))
+}
 
 data Failure {
   id: Text,

@@ -1,0 +1,113 @@
+#!/usr/bin/env python3
+"""Runs the built server at its largest sizes: 1,000 nodes, full check-ins and full pages."""
+import http.client
+import json
+import os
+import subprocess
+import time
+from datetime import datetime, timezone
+
+NODES = [f"node-{i:04}" for i in range(1000)]
+PIPELINES = [f"pipeline-{i}" for i in range(40)]
+ADMIN = {"name": "root", "password": "the root password"}
+ANN = {"name": "ann", "password": "ann's own password"}
+NOW = time.time()
+slowest = {}
+
+
+def start():
+    settings = {"ADMIN_NAME": ADMIN["name"], "ADMIN_PASSWORD": ADMIN["password"]}
+    server = subprocess.Popen(
+        [os.environ["PROGRAM"]],
+        env=os.environ | settings,
+        stdout=subprocess.PIPE,
+        stderr=open("server.log", "a"),
+    )
+    assert server.stdout.readline(), "the server didn't start"
+    return server, http.client.HTTPConnection("127.0.0.1", int(os.environ["PORT"]), timeout=60)
+
+
+def call(what, token, method, path, body=None):
+    headers = {"content-type": "application/json"}
+    if token:
+        headers["authorization"] = f"Bearer {token}"
+    began = time.monotonic()
+    connection.request(method, path, body and json.dumps(body), headers)
+    response = connection.getresponse()
+    text = response.read()
+    slowest[what] = max(slowest.get(what, 0), time.monotonic() - began)
+    assert response.status < 300, (what, response.status, text)
+    return json.loads(text)
+
+
+def job(id, pipeline, outcome, ago, researcher="ann"):
+    started, finished = (
+        datetime.fromtimestamp(NOW - seconds, timezone.utc).isoformat() for seconds in (ago + 1, ago)
+    )
+    return dict(
+        id=id, pipeline=pipeline, researcher=researcher, outcome=outcome,
+        started_at=started, finished_at=finished,
+    )
+
+
+def check_in(what, node, jobs):
+    answer = call(what, keys[node], "POST", "/check-ins", {"running_jobs": 1, "jobs": jobs})
+    assert answer["new_jobs"] == len(jobs), answer
+    return answer["instruction"]
+
+
+def causes():
+    page = call("a page of failures", ann, "GET", "/failures?limit=200")
+    return [failure["cause"] for failure in page["failures"]]
+
+
+server, connection = start()
+try:
+    admin = call("log in", None, "POST", "/login", ADMIN)["token"]
+    call("add a researcher", admin, "POST", "/researchers", ANN)
+    ann = call("log in", None, "POST", "/login", ANN)["token"]
+    keys = {node: call("register", admin, "POST", "/nodes", {"name": node})["key"] for node in NODES}
+
+    # The shared storage fails, and takes every pipeline with it. Then it's mended.
+    for node in NODES:
+        jobs = [job(p, p, "failed", 2000 - i) for i, p in enumerate(PIPELINES)]
+        assert check_in("everything is failing", node, jobs) == "work"
+    for node in NODES[:3]:
+        jobs = [job(p, p, "succeeded", 1500) for p in PIPELINES]
+        assert check_in("success", node, jobs) == "work"
+    for node in NODES[3:23]:
+        assert check_in("after everything failed", node, []) == "work"
+    assert causes() == ["pipeline"] * 200
+
+    # One node swallows 20,000 jobs with the longest names, which then succeed on all the others.
+    longest = "p" * 200
+    for batch in range(20):
+        jobs = [
+            job(f"{batch}-{i}".ljust(200, "x"), longest, "failed", 1000 - batch - i / 1000, "r" * 64)
+            for i in range(1000)
+        ]
+        assert check_in("the largest check-in", NODES[0], jobs) == "work"
+    jobs = [job(str(i), longest, "failed", 500) for i in range(200)]
+    assert check_in("the largest check-in", NODES[0], jobs) == "work"
+    for node in NODES[1:]:
+        jobs = [job("before", longest, "succeeded", 1100), job("after", longest, "succeeded", 100)]
+        assert check_in("after everything failed", node, jobs) == "work"
+    assert check_in("a sick node is found", NODES[0], []) == "drain"
+
+    # All of that is really on the disk.
+    server.kill()
+    server.wait()
+    server, connection = start()
+    assert check_in("draining", NODES[0], []) == "drain"
+    assert causes() == ["node"] * 200
+    assert call("all nodes", admin, "GET", "/nodes")["quarantined_automatically"] == 1
+    tallies = call("one node", admin, "GET", f"/nodes/{NODES[0]}")["pipelines"]
+    assert tallies[longest]["failed"] == 20_200
+    assert len(call("one pipeline", admin, "GET", f"/pipelines/{longest}")["nodes"]) == 1000
+
+    server.terminate()
+    assert server.wait(timeout=30) == 0, "the server didn't stop cleanly"
+finally:
+    server.kill()
+    for what, seconds in slowest.items():
+        print(f"{seconds * 1000:6.0f} ms  {what}")
