@@ -1,9 +1,9 @@
 // The two comparisons: a pipeline across nodes, and a node across pipelines.
 import ./job { Outcome }
 
-// How one other node did with a pipeline around the time of a failure: its last run that finished
-// before then, and its first from then on. Looking both ways keeps a pipeline that has just broken,
-// or has since been mended, from seeming to work.
+// How one other node did with a pipeline just before a failure, and just after it. Looking both
+// ways keeps a pipeline that has just broken, or has since been mended, from seeming to work. A
+// success is only `after` if it both began and finished no earlier than the failed job.
 pub data Peer { before: Outcome? = none, after: Outcome? = none }
 
 pub fn Peer.failed_too(self) -> Bool { @before == some(:failed) or @after == some(:failed) }

@@ -13,6 +13,9 @@ const jobs_searched = 10_000
 
 const probation_margin = 2
 
+// The most of another node's jobs that are looked through for one that began after a failure.
+const max_jobs_at_once = 1_000
+
 const sample_size = 32
 const min_failed_in_sample = 4
 
@@ -28,9 +31,17 @@ fn peer(state: State, name: Str, failure: Job, is_set_aside: fn(Str, Job) -> Boo
     }
   }
 
-  for row in state.runs_of(pipeline, name).from((pipeline, name, time)).limit(1) {
+  for row in state.runs_of(pipeline, name).from((pipeline, name, time)).limit(max_jobs_at_once) {
     run = job_of(row.key(), row.value())
+
+    // A job that began before the failed one may have begun before the pipeline broke.
+    if run.outcome is :succeeded and run.started_at < failure.started_at {
+      found.before = found.before else :succeeded
+      continue
+    }
+
     if run.started_at <= time + window and not is_set_aside(name, run) { found.after = run.outcome }
+    break
   }
 
   found
@@ -65,7 +76,7 @@ fn peers(
 // leaves out a failure whose pipeline hasn't succeeded anywhere since. That one can't count yet,
 // and a node that fails jobs quickly always has enough of them to crowd out those that do.
 fn jobs_to_judge(state: State, name: Str, node: Node, now: Moment) -> List<Job> {
-  var found = List<Job>(), last_successes = Map<Text, Moment?>()
+  var found = List<Job>(), good_starts = Map<Text, Moment?>()
   for row in state.runs.all()
       .under(name)
       .from((name, now - job.max_age))
@@ -74,9 +85,9 @@ fn jobs_to_judge(state: State, name: Str, node: Node, now: Moment) -> List<Job> 
     run = job_of(row.key(), row.value())
     if found.size == jobs_judged or not node.is_since_return(run.finished_at) { break }
     if run.outcome is :failed {
-      last_success =
-        last_successes.get_or_insert_by(run.pipeline, () => state.last_success(run.pipeline))
-      if not (last_success is some(time) and time >= run.finished_at) { continue }
+      good_start =
+        good_starts.get_or_insert_by(run.pipeline, () => state.last_good_start(run.pipeline))
+      if not (good_start is some(time) and time >= run.started_at) { continue }
       if state.was_lost_to_power_cut(run) { continue }
     }
 

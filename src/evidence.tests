@@ -1,5 +1,5 @@
-import ./check_ins { Instruction }
-import ./cluster { Cluster }
+import ./check_ins { CheckIn, Instruction }
+import ./cluster { at, Cluster }
 
 const names: List<Str> = ["a", "b", "c", "d", "e", "f"]
 
@@ -56,6 +56,23 @@ test "a pipeline that breaks everywhere counts against no node, before or after 
     site.succeed_on([name], "rnaseq")
     expect site.all_work()
   }
+}
+
+test "jobs that were already running when a pipeline broke don't show that it works" {
+  var site = Cluster(names)
+  site.second = 100
+  _ = site.run("a", "rnaseq", :failed, times: 20)
+  for name in names[1..] {
+    long_job = Job { ..site.next_job("rnaseq", :succeeded), started_at: at(0) }
+    _ = site.send(name, CheckIn { running_jobs: 0, jobs: [long_job] })
+  }
+
+  expect site.all_work()
+
+  // The next job that begins shows whether it does.
+  outcome = each(Outcome.succeeded, :failed)
+  _ = site.run("b", "rnaseq", outcome)
+  expect (site.ask("a") == :drain) == (outcome == :succeeded)
 }
 
 test "a broken pipeline doesn't add to the failures that count" {

@@ -49,7 +49,7 @@ pub fn job_of(key: RunKey, run: Run) -> Job {
 
 pub data RunIndexes {
   by_pipeline: store.Index<(Text, Text, Moment)>,  // by pipeline, node and time
-  successes: store.Index<(Text, Moment)>,          // by pipeline and time
+  successes: store.Index<(Text, Moment)>,          // by pipeline and starting time
   failures: store.Index<(Text, Moment)>,           // by researcher and time
 }
 
@@ -58,7 +58,7 @@ pub RunIndexes is store.Indexes<RunKey, Run> {
     (node, finished_at, _) = key
     @by_pipeline.add((run.pipeline, node, finished_at))
     match run.outcome {
-      :succeeded => @successes.add((run.pipeline, finished_at))
+      :succeeded => @successes.add((run.pipeline, run.started_at))
       :failed => @failures.add((run.researcher, finished_at))
     }
   }
@@ -103,11 +103,10 @@ pub fn State.runs_of(
   @runs.all_by(it => it.by_pipeline).under((pipeline, node))
 }
 
-// When the pipeline last succeeded on any node.
-pub fn State.last_success(self, pipeline: Str) -> Moment? {
-  latest = @runs.all_by(it => it.successes).under(pipeline).reversed().limit(1).keys()
-  (_, finished_at, _) = try latest.first()
-  finished_at
+// The latest time that a run of the pipeline began and went on to succeed, on any node.
+pub fn State.last_good_start(self, pipeline: Str) -> Moment? {
+  latest = @runs.all_by(it => it.successes).under(pipeline).reversed().limit(1).values()
+  latest.first()?.started_at
 }
 
 // Whether the power was cut at any time from `start` to `end`. Cuts don't overlap, so of those that
