@@ -62,6 +62,18 @@ pub fn check_in(
   now: Moment,
   new_test_id: Str,
 ) -> Answer {
+  // The rules in ./state are about what's saved, so the node has to be told just that.
+  claim state.nodes.row(name) is some(saved)
+    and (result.instruction is :work) == (saved.standing is :in_service)
+    and (result.instruction is :drain | :run_diagnostics) == saved.standing.is_quarantined()
+
+  // A quarantine that begins here counts toward the limit.
+  claim if (old state).nodes.row(name) is some(was) and state.nodes.row(name) is some(saved) {
+    if saved.standing.is_quarantined() and not was.standing.is_quarantined() {
+      saved.standing.is_held_automatically()
+    }
+  }
+
   var node = state.nodes.get(name) else panic("a node that has a key is registered")
   (added, rejected_jobs) = record_jobs(edit state, name, report.jobs, now, quota: jobs_per_node)
 

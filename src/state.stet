@@ -88,9 +88,20 @@ pub State is store.Tables
 pub const database = saved_state.Database<State>.new()
 
 // The number of nodes that automatic quarantine has removed.
-pub fn State.held_automatically(self) -> Int { @nodes.count_by(it => it.held, automatically) }
+pub fn State.held_automatically(self) -> Int {
+  spec counted = @nodes.rows_with(it => it.held, automatically)
+  claim result == min(counted.size(), 1 << 50)
+  claim every name: Text {
+    counted.has(name) == (@nodes.row(name) is some(node) and node.standing.is_held_automatically())
+  }
+
+  @nodes.count_by(it => it.held, automatically)
+}
 
 pub fn State.is_within_limit(self) -> Bool { @held_automatically() <= @policy.max_quarantined }
+
+// `State.rules` keeps this true from then on.
+pub proof fn starts_within_limit() { claim State {}.is_within_limit() }
 
 // One pipeline's runs on one node, in the order that they finished.
 pub fn State.runs_of(
