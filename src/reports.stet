@@ -15,8 +15,12 @@ const period = 24h
 
 pub fn add_routes(edit router: http.Router<Text>) {
   router.read("GET /nodes", list_nodes)
-  router.read("GET /nodes/:name", show_node)
-  router.read("GET /pipelines/:name*", show_pipeline)
+
+  // Tallying a million jobs takes about a second.
+  router.with(http.Options { slow: :cut }, group => {
+    group.read("GET /nodes/:name", show_node)
+    group.read("GET /pipelines/:name*", show_pipeline)
+  })
 }
 
 type Status = in_service | draining | testing | on_probation
