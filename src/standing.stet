@@ -18,7 +18,11 @@ pub fn Standing.quarantine_reason(self) -> Reason? {
   }
 }
 
-pub fn Standing.is_quarantined(self) -> Bool { @quarantine_reason() is not none }
+pub fn Standing.is_quarantined(self) -> Bool {
+  claim result == (self is :draining(_) | :testing(_))
+
+  @quarantine_reason() is not none
+}
 
 // Whether the node takes one of the places that `Policy.max_quarantined` allows.
 pub fn Standing.is_held_automatically(self) -> Bool {
