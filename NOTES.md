@@ -3,10 +3,12 @@
 ## Open questions
 SPEC.md is a brief, so these are decided here until the owner says otherwise.
 
-- **What does "fails everywhere" mean?** It's judged at the time of each failure, with one vote for
-  each other node. A failure counts against its node only if the pipeline was working on more than
-  two thirds of the others, and has since succeeded on one of them. So a sick node that alone runs a
-  pipeline is caught only by its health readings.
+- **What does "fails everywhere" mean?** It's judged at the time of each failure, by the vote that
+  README.md describes. A pipeline that broke on only a node or two, and was mended within the window,
+  can't be told from sick nodes, and does count. So can a batch of bad inputs that lands on one node.
+- **Is rule 1 worth a delay?** A node that has just broken looks the same as the first node to meet a
+  pipeline that has just broken. Here the node keeps working until a job of that pipeline has begun
+  and succeeded elsewhere, which takes as long as that job does. Bad readings drain it at once.
 - **May the permitted number be lowered below the nodes that are already out?** No, since either
   rule 2 or rule 3 would break. An administrator first takes some of those quarantines over.
 - **Does a power cut that's declared late free a node that was quarantined for it?** No. Rule 3 has
@@ -20,3 +22,25 @@ SPEC.md is a brief, so these are decided here until the owner says otherwise.
 5. A job or a test that's reported twice counts once, and one that was acknowledged isn't lost.
 6. Researchers see only their own failures, a node speaks only for itself, and only administrators
    change the policy or declare power cuts.
+
+## Other rules
+- A node is judged only when it checks in, and a free place goes to the first suspect that does.
+- It's judged by at most 40 jobs, found among its latest 10,000 since it last left quarantine.
+- Once a failure is put down to its pipeline, the node's failures of it in the window before are too.
+- With over 32 other nodes, a sample of 32 can show that a pipeline is failing, if at least 4 failed.
+- Nodes on probation, and those quarantined by hand, don't count toward the permitted number.
+- A suspect on probation that there's no room for stays on probation.
+- Only jobs that began after a node's return count toward ending its probation.
+- Quarantining a node by hand starts its tests again. It isn't a hold: the node returns if it passes.
+- A node is never removed. To retire one, quarantine it by hand and revoke its key.
+- The clean tests that a node needs are those that the policy requires when it reports its last one.
+- A bad reading during testing ends the run and replaces the test, even in a power cut.
+- Bad readings during a power cut don't make a node a suspect.
+- A power cut covers the whole center, and may be declared before or after. Cuts can't overlap.
+- A node is sick from its previous check-in, or from when it began mostly failing if that's earlier,
+  until it's neither quarantined nor a suspect.
+- A report of a job is a repeat if its node, id and finishing time are the same. The first one stands.
+- A job is rejected if it finished before it began, over a minute from now or over 14 days ago, or if
+  its node has 1,000,000 stored. The rest of the check-in still counts.
+- Jobs are judged and listed for 14 days, and removed after 15.
+- Failures go to the account with exactly the reported name, even one that's made or remade later.
