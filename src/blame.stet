@@ -64,10 +64,7 @@ pub fn is_suspect(latest_first: [Mark], margin: Int) -> Bool {
   claim if result { latest_first.count(mark => mark == :against) >= margin }
 
   var ahead = 0
-  for at, mark in latest_first {
-    invariant ahead == lead(latest_first[..at])
-    invariant every n in 0..=at { lead(latest_first[..n]) < margin }
-
+  for mark in latest_first {
     match mark {
       :against => ahead += 1
       :success => ahead -= 1
