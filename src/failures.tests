@@ -1,6 +1,9 @@
-import server/scenarios
-import ./job { Job }
-import ./scenes { finished, new_node, new_researcher, power_cut, send_jobs, signed_in, with_server }
+import server/scenarios { TestClient }
+import ./job { Job, Outcome }
+import ./scenes {
+  finished, idle, instruction, new_node, new_researcher, power_cut, send_jobs, signed_in,
+  with_server,
+}
 
 test "a researcher is told which failures to run again" with scenarios {
   with_server(() => {
@@ -53,5 +56,117 @@ test "researchers see only their own failures, even with another's cursor" with 
         expect owners.all(owner => owner == client.name or not reply.body.contains("\"{owner}-"))
       }
     }
+  })
+}
+
+// A job of rnaseq, whose times count from three hours before `now`.
+fn rnaseq(now: Moment, outcome: Outcome, from: Duration, until: Duration) -> Job {
+  Job {
+    id: "{from}",
+    pipeline: "rnaseq",
+    researcher: "ann",
+    outcome,
+    started_at: now - 3h + from,
+    finished_at: now - 3h + until,
+  }
+}
+
+// Five jobs that begin a minute apart, and each fail after ten seconds.
+fn quick_failures(now: Moment, from: Duration) -> List<Job> {
+  List.filled_by(5, i => rnaseq(now, :failed, from + 1m * i, until: from + 1m * i + 10s))
+}
+
+data Site { admin: TestClient, ann: TestClient, a: TestClient, b: TestClient, c: TestClient }
+
+fn Site.new() -> Site {
+  admin = signed_in("root")
+  ann = new_researcher(admin, "ann")
+  Site { admin, ann, a: new_node(admin, "a"), b: new_node(admin, "b"), c: new_node(admin, "c") }
+}
+
+// b and c make each of these reports. Then a fails from minute 8 to 12, and b succeeds afterward.
+fn Site.fail_on_a_after(self, now: Moment, reports: [List<Job>]) {
+  for jobs in reports {
+    for node in [@b, @c] { _ = send_jobs(node, jobs) }
+  }
+
+  _ = send_jobs(@a, quick_failures(now, from: 8m))
+  _ = send_jobs(@b, [rnaseq(now, :succeeded, 20m, until: 50m)])
+}
+
+fn Site.instructions(self) -> List<Text> { [@a, @b, @c].map(node => instruction(node, idle)) }
+
+// How many of Ann's failures have each node, cause and advice.
+fn Site.advice(self) -> Map<Text, Int> {
+  page = @ann.get("/failures")
+  var counts = Map<Text, Int>()
+  for i in 0..page.int_at("failures.size") {
+    (node, cause) = (page.text_at("failures.{i}.node"), page.text_at("failures.{i}.cause"))
+    counts.increment("{node} {cause} {page.json_at("failures.{i}.rerun")}")
+  }
+
+  counts
+}
+
+fn advice(on_a: Str, on_others: Str, each_other: Int = 5) -> Map<Text, Int> {
+  Map.of_pairs([("a {on_a}", 5), ("b {on_others}", each_other), ("c {on_others}", each_other)])
+}
+
+test "jobs from before a bad release don't hide its failures by ending well" with scenarios {
+  until = each(7m, 9m + 30s)
+  with_server(() => {
+    (site, now) = (Site(), Clock.now())
+    site.fail_on_a_after(now, [
+      quick_failures(now, from: 1m),
+      [rnaseq(now, :succeeded, -30m, until)],
+    ])
+    expect site.instructions() == ["work", "work", "work"]
+    expect site.advice() == advice("pipeline false", "pipeline false")
+  })
+}
+
+test "jobs from after a bad release don't hide its slow failures" with scenarios {
+  with_server(() => {
+    (site, now) = (Site(), Clock.now())
+    _ = send_jobs(site.a, quick_failures(now, from: 1m))
+    jobs = [rnaseq(now, :failed, 6m, until: 45m), rnaseq(now, :succeeded, 20m, until: 40m)]
+    for node in [site.b, site.c] { _ = send_jobs(node, jobs) }
+    expect site.instructions() == ["work", "work", "work"]
+    expect site.advice() == advice("pipeline false", "pipeline false", each_other: 1)
+  })
+}
+
+test "a node that fails alone is drained, whatever else was running" with scenarios {
+  with_server(() => {
+    (site, now) = (Site(), Clock.now())
+    site.fail_on_a_after(now, [[rnaseq(now, :succeeded, -30m, until: 7m)]])
+    expect site.instructions() == ["drain", "work", "work"]
+    expect site.advice() == Map.of_pairs([("a node true", 5)])
+  })
+}
+
+test "a node that fails after a bad release was mended is drained" with scenarios {
+  with_server(() => {
+    (site, now) = (Site(), Clock.now())
+    site.fail_on_a_after(now, [
+      quick_failures(now, from: 1m),
+      [rnaseq(now, :succeeded, -30m, until: 7m)],
+      [rnaseq(now, :succeeded, 6m, until: 7m + 30s)],
+    ])
+    expect site.instructions() == ["drain", "work", "work"]
+    expect site.advice() == advice("node true", "pipeline false")
+  })
+}
+
+test "a power cut isn't mistaken for a bad release" with scenarios {
+  with_server(() => {
+    (site, now) = (Site(), Clock.now())
+    expect site.admin.post("/power-cuts", power_cut(30s - 3h, until: 6m - 3h)).status() == 201
+    site.fail_on_a_after(now, [
+      quick_failures(now, from: 1m),
+      [rnaseq(now, :succeeded, -30m, until: 7m)],
+    ])
+    expect site.instructions() == ["drain", "work", "work"]
+    expect site.advice() == advice("node true", "power_cut true")
   })
 }
