@@ -1,8 +1,13 @@
 // Generated histories, with overlapping jobs and power cuts, set against a plain model of the rules
 // in README.md. The model has no indexes or shortcuts, and calls none of the real code.
+import random { Rng }
+import ./blame { Cause }
 import ./check_ins { CheckIn }
 import ./cluster { at, Cluster }
+import ./evidence
 import ./job { Job, Outcome }
+import ./policy { Policy }
+import ./state { row_of, Spell }
 
 type Host = a | b | c | d
 type Pipeline = rnaseq | sarek
@@ -132,5 +137,102 @@ test "a pipeline that breaks drains no node, in whatever order its jobs are repo
     run = ran(number, drawn, if is_hit { :failed } else { :succeeded })
     expect not site.is_drained_by(run.host, [run.job])
     expect Host.all.all(host => not site.is_drained_by(host, []))
+  }
+}
+
+// The tests below say what must never happen, and know nothing of votes. They draw from a seed,
+// since they need busier histories than generated lists give.
+data Timeline { rng: Rng, nodes: List<Text>, runs: List<(Text, Job)> = [] }
+
+fn Timeline.new(seed: u64) -> Timeline {
+  var rng = random.new(seed)
+  nodes = List.filled_by([3, 3, 4, 5, 8, 40][rng.below(6)], i => "n{i}")
+  Timeline { rng, nodes }
+}
+
+// Adds a job that begins in these seconds, and takes anything from no time to several windows.
+fn Timeline.add(edit self, node: Str, outcome: Outcome, from: Int, through: Int) -> Job {
+  start = @rng.between(from, through)
+  longest = [1, 20, 200][@rng.below(3)]
+  job = Job {
+    id: "{@runs.size}",
+    pipeline: "rnaseq",
+    researcher: "ann",
+    outcome,
+    started_at: at(start),
+    finished_at: at(start + @rng.between(0, longest)),
+  }
+
+  @runs.push((node, job))
+  job
+}
+
+// A cluster that has stored the whole history, and has judged nobody by it yet.
+fn Timeline.site(self) -> Cluster {
+  var site = Cluster(@nodes.map(name => name[..]))
+  site.second = 1_000
+  site.state.policy = Policy { ..new_site().state.policy, max_quarantined: @nodes.size }
+  for (node, job) in @runs {
+    (key, run) = row_of(node, job)
+    site.state.runs.insert(key, run)
+  }
+
+  site
+}
+
+test "a stretch in which every job failed counts against no node, whatever else ran" (seed: u64) {
+  for round in 0..10 {
+    var timeline = Timeline(seed +% u64(round))
+    end = 200 + [0, 20, 20, 150][timeline.rng.below(4)]
+    for node in copy timeline.nodes {
+      for _ in 0..timeline.rng.between(1, 4) { _ = timeline.add(node, :failed, 200, end) }
+
+      // Only the other nodes fail outside the stretch, so n0 has nothing else against it.
+      for (from, through) in [(100, 199), (195, 199), (end + 1, end + 5), (end + 1, end + 100)] {
+        outcome: Outcome = if node != "n0" and timeline.rng.chance(0.1) {
+          :failed
+        } else {
+          :succeeded
+        }
+
+        if timeline.rng.chance(0.7) { _ = timeline.add(node, outcome, from, through) }
+      }
+    }
+
+    var site = timeline.site()
+    cut = timeline.rng.between(150, 500)
+    site.cut_power(cut, until: cut + 3)
+    lost = Model { runs: [], cut: (at(cut), at(cut + 3)) }
+    sick = timeline.nodes[1..].filter(_ => timeline.rng.chance(0.4))
+    for node in sick {
+      site.state.spells.put((node, at(0)), Spell { reason: :bad_readings })
+    }
+
+    // The window may be taken from either end of a slow failure.
+    is_from_start = timeline.rng.chance(0.5)
+    var may_count = 0
+    for (node, failure) in timeline.runs {
+      if node != "n0" or failure.outcome == :succeeded or lost.is_lost(failure) { continue }
+      from = (if is_from_start { failure.started_at } else { failure.finished_at }) - window
+      near = timeline.runs.filter(((other, run)) => {
+        other != node
+          and run.finished_at >= from
+          and run.started_at <= failure.finished_at + window
+          and not lost.is_lost(run)
+      })
+
+      hit = near.filter(((_, run)) => at(200) <= run.started_at <= at(end)).map(it => it.0)
+      if not near.all(((other, _)) => hit.has(other)) {
+        may_count += 1
+      } else if hit.any(other => not sick.has(other)) {
+        expect evidence.cause_of(site.state, node, failure) == Cause.pipeline
+      }
+    }
+
+    if timeline.rng.chance(0.5) {
+      _ = site.state.nodes.update("n0", node => { node.standing = :on_probation(successes: 0) })
+    }
+
+    if may_count < margin { expect site.ask("n0") != :drain }
   }
 }
