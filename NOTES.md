@@ -1,32 +1,35 @@
 # Notes
 
 ## Open questions
-SPEC.md is a brief, so these are decided here until the owner says otherwise.
-
-- **What does "fails everywhere" mean?** It's judged at the time of each failure, by the vote that
-  README.md describes. A pipeline that broke on only a node or two, and was mended within the window,
-  can't be told from sick nodes, and does count. So can a batch of bad inputs that lands on one node.
-- **Is rule 1 worth a delay?** A node that has just broken looks the same as the first node to meet a
-  pipeline that has just broken. Here the node keeps working until a job of that pipeline has begun
-  and succeeded elsewhere, which takes as long as that job does. Bad readings drain it at once.
-- **May the permitted number be lowered below the nodes that are already out?** No, since either
-  rule 2 or rule 3 would break. An administrator first takes some of those quarantines over.
-- **Does a power cut that's declared late free a node that was quarantined for it?** No. Rule 3 has
-  no exceptions, so the node still takes its tests.
+- **Should a bad release shield a node when only some of the others met it?** That's required when
+  all of them did. Here each one that did votes that the pipeline failed, so that one node that was
+  busy with an old job can't get a healthy one drained. So among three nodes, one such vote is enough.
 
 ## Rules that must always hold
-1. A pipeline that fails everywhere never counts against a node.
+1. A pipeline that fails everywhere never counts against a node, whatever else was running at the time.
 2. Automatic quarantine never removes more than the permitted number of nodes.
 3. A quarantined node returns to full service only after the required run of consecutive clean tests.
 4. A job that was lost to a declared power cut counts against neither its node nor its pipeline.
 5. A job or a test that's reported twice counts once, and one that was acknowledged isn't lost.
 6. Researchers see only their own failures, a node speaks only for itself, and only administrators
    change the policy or declare power cuts.
+7. A node that keeps failing pipelines which work elsewhere is still drained when there's room.
 
 ## Other rules
+- "Fails everywhere" is judged at the time of each failure, by the vote that README.md describes. A
+  pipeline that broke on only a node or two, and was mended within the window, can't be told from
+  sick nodes, and does count. So can a batch of bad inputs that lands on one node.
+- A node that has just broken keeps working until a job of that pipeline has begun and succeeded
+  elsewhere, which takes as long as that job does. Bad readings drain it at once.
+- The permitted number can't be lowered below the nodes that are already out. An administrator first
+  takes some of those quarantines over.
+- A power cut that's declared late frees no node that was quarantined for it.
 - A node is judged only when it checks in, and a free place goes to the first suspect that does.
 - It's judged by at most 40 jobs, found among its latest 10,000 since it last left quarantine.
-- Once a failure is put down to its pipeline, the node's failures of it in the window before are too.
+- Once the runs just before and after a failure put it down to its pipeline, the node's failures of it
+  in the window before don't count either. A stretch excuses only the failures that began in it.
+- A failure in the same stretch is within the window if any of its run is that near any of this one.
+- A node that failed in the stretch only while it was sick has no vote on the cause.
 - With over 32 other nodes, a sample of 32 can show that a pipeline is failing, if at least 4 failed.
 - Nodes on probation, and those quarantined by hand, don't count toward the permitted number.
 - A suspect on probation that there's no room for stays on probation.

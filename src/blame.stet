@@ -4,9 +4,13 @@ import ./job { Outcome }
 // How one other node did with a pipeline just before a failure, and just after it. Looking both
 // ways keeps a pipeline that has just broken, or has since been mended, from seeming to work. A
 // success is only `after` if it both began and finished no earlier than the failed job.
-pub data Peer { before: Outcome? = none, after: Outcome? = none }
+// Those two runs may both be from outside a bad release, so it also says whether the node failed a
+// job in the same stretch, as ./stretch defines it.
+pub data Peer { before: Outcome? = none, after: Outcome? = none, failed_in_stretch: Bool = false }
 
-pub fn Peer.failed_too(self) -> Bool { @before == some(:failed) or @after == some(:failed) }
+pub fn Peer.failed_too(self) -> Bool {
+  @before == some(:failed) or @after == some(:failed) or @failed_in_stretch
+}
 
 pub fn Peer.passed(self) -> Bool {
   (@before is not none or @after is not none) and not @failed_too()
@@ -17,7 +21,10 @@ pub fn Peer.passed(self) -> Bool {
 pub fn works_elsewhere(peers: [Peer], min_peers: Int) -> Bool {
   // A pipeline that failed on every node that ran it never counts, whatever else it did there.
   claim if every peer in peers {
-    peer.before == some(:failed) or peer.after == some(:failed) or peer == Peer {}
+    peer.before == some(:failed)
+      or peer.after == some(:failed)
+      or peer.failed_in_stretch
+      or peer == Peer {}
   } {
     not result
   }
@@ -27,7 +34,7 @@ pub fn works_elsewhere(peers: [Peer], min_peers: Int) -> Bool {
 
   // One that succeeded on enough other nodes, and failed on none, does count.
   claim if peers.size >= max(min_peers, 1) and every peer in peers {
-    peer.before != some(:failed) and peer.after == some(:succeeded)
+    peer.before != some(:failed) and peer.after == some(:succeeded) and not peer.failed_in_stretch
   } {
     result
   }
@@ -40,6 +47,11 @@ pub fn works_elsewhere(peers: [Peer], min_peers: Int) -> Bool {
 
 // Whether the pipeline was also failing on at least half of the other nodes that ran it.
 pub fn fails_elsewhere(peers: [Peer]) -> Bool {
+  // If every node that votes failed in the stretch, it doesn't matter what else they ran.
+  claim if every peer in peers { peer.failed_in_stretch or peer == Peer {} } {
+    result == any peer in peers { peer.failed_in_stretch }
+  }
+
   failed = peers.count(peer => peer.failed_too())
   failed > 0 and failed >= peers.count(peer => peer.passed())
 }

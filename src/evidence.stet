@@ -4,6 +4,7 @@ import ./blame { Cause, Circumstances, Mark, Peer }
 import ./job { Job, Outcome }
 import ./spells
 import ./state { job_of, Node, Run, State }
+import ./stretch { Stretch }
 
 // A node is judged by this many of its jobs, which is twice the largest `Policy.failure_margin`.
 const jobs_judged = 40
@@ -19,14 +20,24 @@ const max_jobs_at_once = 1_000
 const sample_size = 32
 const min_failed_in_sample = 4
 
-// How the node `name` did with the same pipeline around the time of `failure`. A run that
-// `is_set_aside` is neither for nor against it.
-fn peer(state: State, name: Str, failure: Job, is_set_aside: fn(Str, Job) -> Bool) -> Peer {
+// Whose failures are compared. Those that were lost to a power cut never are.
+type Witnesses = all_nodes | healthy_nodes
+
+// Whether this run of the node `name` is neither for nor against its pipeline.
+fn is_set_aside(state: State, name: Str, run: Job, witnesses: Witnesses) -> Bool {
+  state.was_lost_to_power_cut(run)
+    or (witnesses is :healthy_nodes
+      and run.outcome is :failed
+      and spells.was_sick(state, name, run.finished_at))
+}
+
+// How the node `name` did in its runs of the same pipeline just before `failure`, and just after.
+fn nearest_runs(state: State, name: Str, failure: Job, witnesses: Witnesses) -> Peer {
   (pipeline, time, window) = (failure.pipeline, failure.finished_at, state.policy.window())
   var found = Peer {}
   for row in state.runs_of(pipeline, name).before((pipeline, name, time)).reversed().limit(1) {
     run = job_of(row.key(), row.value())
-    if run.finished_at >= time - window and not is_set_aside(name, run) {
+    if run.finished_at >= time - window and not is_set_aside(state, name, run, witnesses) {
       found.before = run.outcome
     }
   }
@@ -40,11 +51,27 @@ fn peer(state: State, name: Str, failure: Job, is_set_aside: fn(Str, Job) -> Boo
       continue
     }
 
-    if run.started_at <= time + window and not is_set_aside(name, run) { found.after = run.outcome }
+    if run.started_at <= time + window and not is_set_aside(state, name, run, witnesses) {
+      found.after = run.outcome
+    }
+
     break
   }
 
   found
+}
+
+// How the node `name` did with the same pipeline around the time of `failure`.
+fn peer(state: State, name: Str, failure: Job, around: Stretch, witnesses: Witnesses) -> Peer {
+  nearest = nearest_runs(state, name, failure, witnesses)
+  if nearest.failed_too() { return nearest }
+  match around.failures_on(state, name) {
+    :no_failures => nearest
+
+    // Its failures are set aside, but it didn't pass either.
+    :only_while_sick if witnesses is :healthy_nodes => Peer {}
+    :only_while_sick | :while_healthy => Peer { ..nearest, failed_in_stretch: true }
+  }
 }
 
 fn other_nodes(state: State, name: Str) -> List<Text> {
@@ -54,22 +81,18 @@ fn other_nodes(state: State, name: Str) -> List<Text> {
 // How each of `nodes` did. After an outage, every node has failures to ask about, and asking all
 // the others each time would swamp the server. So an evenly spread sample is asked first. It can
 // show that the pipeline was failing, but it takes all of the nodes to show that it was working.
-fn peers(
-  state: State,
-  nodes: [Text],
-  failure: Job,
-  is_set_aside: fn(Str, Job) -> Bool,
-) -> List<Peer> {
+fn peers(state: State, nodes: [Text], failure: Job, witnesses: Witnesses) -> List<Peer> {
+  around = Stretch(state, failure)
   if nodes.size > sample_size {
     sample = List.filled_by(sample_size, i => {
-      peer(state, nodes[i * nodes.size / sample_size], failure, is_set_aside)
+      peer(state, nodes[i * nodes.size / sample_size], failure, around, witnesses)
     })
 
     has_enough = sample.count(it => it.failed_too()) >= min_failed_in_sample
     if has_enough and blame.fails_elsewhere(sample) { return sample }
   }
 
-  nodes.map(other => peer(state, other, failure, is_set_aside))
+  nodes.map(other => peer(state, other, failure, around, witnesses))
 }
 
 // The node's latest jobs since it returned, latest first, without those lost to power cuts. It also
@@ -101,7 +124,8 @@ fn jobs_to_judge(state: State, name: Str, node: Node, now: Moment) -> List<Job> 
 fn show_suspect(state: State, name: Str, latest_first: [Job], margin: Int) -> Bool {
   nodes = other_nodes(state, name)
 
-  // Once a pipeline is found failing elsewhere, its failures in the window before are excused too.
+  // Once the nearest runs show a pipeline failing elsewhere, its failures in the window before are
+  // excused too. A stretch excuses only its own, since the pipeline was working before it.
   var excused_from = Map<Text, Moment>(), marks = List<Mark>()
   for run in latest_first {
     if run.outcome is :succeeded {
@@ -109,8 +133,8 @@ fn show_suspect(state: State, name: Str, latest_first: [Job], margin: Int) -> Bo
     } else if excused_from.get(run.pipeline) is some(time) and run.finished_at >= time {
       marks.push(:excused)
     } else {
-      others = peers(state, nodes, run, (_, theirs) => state.was_lost_to_power_cut(theirs))
-      if blame.fails_elsewhere(others) {
+      others = peers(state, nodes, run, :all_nodes)
+      if blame.fails_elsewhere(others.map(it => Peer { ..it, failed_in_stretch: false })) {
         excused_from[run.pipeline] = run.finished_at - state.policy.window()
       }
 
@@ -155,10 +179,7 @@ fn leading_failures(runs: [Run]) -> Int {
 // Why a job failed on the node `name`, as far as is known now.
 pub fn cause_of(state: State, name: Str, failure: Job) -> Cause {
   // Sick nodes can take most of a pipeline's jobs, and their failures say nothing about it.
-  others = peers(state, other_nodes(state, name), failure, (other, theirs) => {
-    state.was_lost_to_power_cut(theirs)
-      or (theirs.outcome is :failed and spells.was_sick(state, other, theirs.finished_at))
-  })
+  others = peers(state, other_nodes(state, name), failure, :healthy_nodes)
 
   blame.cause(Circumstances {
     in_power_cut: state.was_lost_to_power_cut(failure),

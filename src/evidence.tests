@@ -1,5 +1,6 @@
 import ./check_ins { CheckIn, Instruction }
 import ./cluster { at, Cluster }
+import ./state { row_of, Spell }
 
 const names: List<Str> = ["a", "b", "c", "d", "e", "f"]
 
@@ -199,4 +200,94 @@ test "however a broken pipeline's jobs fall, no node is drained" (steps: Steps) 
   }
 
   expect site.all_work()
+}
+
+// Stores a job of rnaseq that ran between these minutes, and judges nobody by it yet.
+fn Cluster.store(edit self, name: Str, outcome: Outcome, from: Int, until: Int) {
+  (started_at, finished_at) = (at(from * 60), at(until * 60))
+  job = Job { ..@next_job("rnaseq", outcome), started_at, finished_at }
+  (key, run) = row_of(name, job)
+  @state.runs.insert(key, run)
+  @second = max(@second, until * 60)
+}
+
+// Node a fails five jobs at minute 8. On each of the others, the runs that finish nearest to those
+// are successes, and no job that succeeded began between minutes -200 and 20.
+fn failing_on_a(others: [Str]) -> Cluster {
+  var site = Cluster(names)
+  for _ in 0..5 { site.store("a", :failed, 8, until: 8) }
+  for name in others {
+    site.store(name, :succeeded, -200, until: 7)
+    site.store(name, :succeeded, 20, until: 30)
+  }
+
+  site
+}
+
+test "a failure in the same stretch shields a node if any of its run was within the window" {
+  (from, until, is_within) = each(
+    (-53, -53, false),
+    (-52, -52, true),
+    (-150, -52, true),
+    (-150, 150, true),
+    (19, 150, true),
+    (20, 150, false),  // These two began along with a success, so they're outside the stretch.
+    (-200, 1, false),
+  )
+
+  var site = failing_on_a(["b", "c"])
+  for name in ["b", "c"] {
+    site.store(name, :failed, from, until)
+    site.store(name, :failed, -100, until: -99)
+  }
+
+  expect (site.ask("a") == :work) == is_within
+  expect site.causes("a") == List.filled(5, if is_within { Cause.pipeline } else { Cause.node })
+}
+
+test "a node that began no job during a bad release doesn't outvote those that did" {
+  var site = failing_on_a(["b", "c", "d"])
+  for name in ["b", "c"] { site.store(name, :failed, 1, until: 1) }
+  expect site.all_work() and site.causes("a") == List.filled(5, Cause.pipeline)
+}
+
+test "a power cut or a spell later in a stretch doesn't hide the failures before it" {
+  var site = failing_on_a(["b", "c"])
+  is_cut = each(true, false)
+  if is_cut { site.cut_power(3 * 60, until: 6 * 60) }
+  for name in ["b", "c"] {
+    for minute in 2..=6 { site.store(name, :failed, minute, until: minute) }
+    if not is_cut {
+      site.state.spells.put((name, at(3 * 60)), Spell { reason: :bad_readings })
+    }
+  }
+
+  expect site.ask("a") == :work and site.causes("a") == List.filled(5, Cause.pipeline)
+}
+
+test "a bad release is put down to its pipeline if one healthy node failed it too" {
+  var site = failing_on_a(["b", "c", "d"])
+  sick = each(2, 3)
+  for i, name in ["b", "c", "d"] {
+    site.store(name, :failed, 1, until: 1)
+    if i < sick {
+      site.state.spells.put((name, at(0)), Spell { reason: :bad_readings })
+    }
+  }
+
+  expect site.ask("a") == :work
+  expect site.causes("a")
+    == List.filled(5, if sick == 2 { Cause.pipeline } else { Cause.undecided })
+}
+
+test "a bad release doesn't excuse what a node failed while the pipeline was working" {
+  var site = failing_on_a(["b", "c"])
+  for _ in 0..5 { site.store("a", :failed, -10, until: -10) }
+  for name in ["b", "c"] {
+    site.store(name, :succeeded, -5, until: -4)
+    site.store(name, :failed, 1, until: 1)
+  }
+
+  expect site.ask("a") == :drain
+  expect site.causes("a") == List.filled(5, Cause.node) + List.filled(5, Cause.pipeline)
 }

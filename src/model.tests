@@ -59,6 +59,16 @@ fn Model.is_lost(self, run: Job) -> Bool {
     and run.finished_at >= from
 }
 
+// Whether every job of the pipeline failed, of those that began from the one job to the other.
+fn Model.share_stretch(self, one: Job, other: Job) -> Bool {
+  (from, through) = (min(one.started_at, other.started_at), max(one.started_at, other.started_at))
+  @runs.all(it => {
+    it.job.pipeline != one.pipeline
+      or it.job.outcome == :failed
+      or not (from <= it.job.started_at <= through)
+  })
+}
+
 // Returns how many other nodes passed and failed, and whether one that passed did so afterward.
 fn Model.votes(self, failure: Job) -> (Int, Int, Bool) {
   var passed = 0, failed = 0, has_passed_since = false
@@ -78,7 +88,13 @@ fn Model.votes(self, failure: Job) -> (Int, Int, Bool) {
     next = onward[in_flight..].first_items(1)
       .filter(it => it.started_at <= time + window and not @is_lost(it))
 
-    seen = previous + onward[..in_flight] + next
+    in_stretch = runs
+      .filter(it => @share_stretch(failure, it) and not @is_lost(it))
+      .filter(
+        it => it.finished_at >= failure.started_at - window and it.started_at <= time + window
+      )
+
+    seen = previous + onward[..in_flight] + next + in_stretch
     if seen.any(it => it.outcome == :failed) {
       failed += 1
     } else if not seen.is_empty() {

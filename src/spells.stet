@@ -51,7 +51,13 @@ fn trouble_began(state: State, name: Str, node: Node, now: Moment) -> Moment {
   began
 }
 
+// If the node was sick at `time`, when that spell began.
+pub fn sick_since(state: State, name: Str, time: Moment) -> Moment? {
+  latest = state.spells.all().under(name).through((name, time)).reversed().limit(1).to_list()
+  ((_, from), spell) = try latest.first()
+  if time <= (spell.until else time) { from } else { none }
+}
+
 pub fn was_sick(state: State, name: Str, time: Moment) -> Bool {
-  latest = state.spells.all().under(name).through((name, time)).reversed().limit(1).values()
-  latest.any(spell => time <= (spell.until else time))
+  sick_since(state, name, time) is not none
 }

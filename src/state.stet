@@ -48,18 +48,24 @@ pub fn job_of(key: RunKey, run: Run) -> Job {
 }
 
 pub data RunIndexes {
-  by_pipeline: store.Index<(Text, Text, Moment)>,  // by pipeline, node and time
-  successes: store.Index<(Text, Moment)>,          // by pipeline and starting time
-  failures: store.Index<(Text, Moment)>,           // by researcher and time
+  by_pipeline: store.Index<(Text, Text, Moment)>,   // by pipeline, node and time
+  starts: store.Index<(Text, Text, Text, Moment)>,  // by outcome, pipeline, node and starting time
+  failed_ends: store.Index<(Text, Text, Moment)>,   // by pipeline, node and time
+  successes: store.Index<(Text, Moment)>,           // by pipeline and starting time
+  failures: store.Index<(Text, Moment)>,            // by researcher and time
 }
 
 pub RunIndexes is store.Indexes<RunKey, Run> {
   fn add_keys(edit self, key: RunKey, run: Run) {
     (node, finished_at, _) = key
     @by_pipeline.add((run.pipeline, node, finished_at))
+    @starts.add((run.outcome.name, run.pipeline, node, run.started_at))
     match run.outcome {
       :succeeded => @successes.add((run.pipeline, run.started_at))
-      :failed => @failures.add((run.researcher, finished_at))
+      :failed => {
+        @failures.add((run.researcher, finished_at))
+        @failed_ends.add((run.pipeline, node, finished_at))
+      }
     }
   }
 }
@@ -114,16 +120,38 @@ pub fn State.runs_of(
   @runs.all_by(it => it.by_pipeline).under((pipeline, node))
 }
 
+// One pipeline's runs on one node that had this outcome and began before `time`, last begun first.
+pub fn State.begun_before(
+  self,
+  outcome: Outcome,
+  pipeline: Str,
+  node: Str,
+  time: Moment,
+) -> store.Iter<RunKey, Run, store.InMemory, store.ByIndex<(Text, Text, Text, Moment)>> {
+  claim not result.has_started
+
+  @runs
+    .all_by(it => it.starts)
+    .under((outcome.name, pipeline, node))
+    .before((outcome.name, pipeline, node, time))
+    .reversed()
+}
+
 // The latest time that a run of the pipeline began and went on to succeed, on any node.
 pub fn State.last_good_start(self, pipeline: Str) -> Moment? {
   latest = @runs.all_by(it => it.successes).under(pipeline).reversed().limit(1).values()
   latest.first()?.started_at
 }
 
-// Whether the power was cut at any time from `start` to `end`. Cuts don't overlap, so of those that
-// ended no earlier than `start`, the first to end is also the first to begin.
+// When the first power cut began, of those at any time from `start` to `end`. Cuts don't overlap,
+// so of those that ended no earlier than `start`, the first to end is also the first to begin.
+pub fn State.power_cut_from(self, start: Moment, end: Moment) -> Moment? {
+  from = try @power_cuts.all_by(it => it.by_end).from(start).limit(1).values().first()?.from
+  if from <= end { from } else { none }
+}
+
 pub fn State.had_power_cut(self, start: Moment, end: Moment) -> Bool {
-  @power_cuts.all_by(it => it.by_end).from(start).limit(1).values().any(cut => cut.from <= end)
+  @power_cut_from(start, end) is not none
 }
 
 pub fn State.was_lost_to_power_cut(self, run: Job) -> Bool {
