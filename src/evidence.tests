@@ -291,3 +291,16 @@ test "a bad release doesn't excuse what a node failed while the pipeline was wor
   expect site.ask("a") == :drain
   expect site.causes("a") == List.filled(5, Cause.node) + List.filled(5, Cause.pipeline)
 }
+
+test "an earlier failure doesn't shield a node once a job begun after it has succeeded" {
+  var site = Cluster(names)
+  until = each(7, 10, 40, 60)
+  for minute in 8..=12 { site.store("a", :failed, minute, until: minute) }
+  for name in ["b", "c"] {
+    site.store(name, :failed, 5, until: 5)
+    site.store(name, :succeeded, 6, until)
+  }
+
+  site.store("b", :succeeded, 20, until: 50)
+  expect site.ask("a") == :drain and site.causes("a") == List.filled(5, Cause.node)
+}
