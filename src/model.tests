@@ -166,10 +166,17 @@ fn Timeline.new(seed: u64) -> Timeline {
   Timeline { rng, nodes }
 }
 
-// Adds a job that begins in these seconds, and takes anything from no time to several windows.
-fn Timeline.add(edit self, node: Str, outcome: Outcome, from: Int, through: Int) -> Job {
+// Adds a job that begins in these seconds, and takes no longer than one of `lengths`.
+fn Timeline.add(
+  edit self,
+  node: Str,
+  outcome: Outcome,
+  from: Int,
+  through: Int,
+  lengths: [Int] = [1, 20, 200],
+) -> Job {
   start = @rng.between(from, through)
-  longest = [1, 20, 200][@rng.below(3)]
+  longest = lengths[@rng.below(lengths.size)]
   job = Job {
     id: "{@runs.size}",
     pipeline: "rnaseq",
@@ -250,5 +257,30 @@ test "a stretch in which every job failed counts against no node, whatever else 
     }
 
     if may_count < margin { expect site.ask("n0") != :drain }
+  }
+}
+
+test "a sick node is drained if the others have succeeded since they last failed" (seed: u64) {
+  for round in 0..10 {
+    var timeline = Timeline(seed +% u64(round))
+    for node in timeline.nodes[1..].map(name => copy name) {
+      var last_failed = 190
+      for _ in 0..timeline.rng.between(0, 3) {
+        failure = timeline.add(node, :failed, 100, 199, lengths: [0, 20])
+        last_failed = max(last_failed, (failure.finished_at - at(0)).seconds())
+      }
+
+      _ = timeline.add(node, :succeeded, 100, 220)
+      _ = timeline.add(node, :succeeded, last_failed + 1, 220)
+    }
+
+    // Node n0 may also have met the others' trouble, in a job that ends at any time.
+    if timeline.rng.chance(0.5) { _ = timeline.add("n0", :failed, 150, 199, lengths: [100]) }
+    for _ in 0..margin { _ = timeline.add("n0", :failed, 221, 230, lengths: [0, 20]) }
+    _ = timeline.add("n1", :succeeded, 251, 260)
+
+    var site = timeline.site()
+    site.state.policy.window_minutes = 5
+    expect site.ask("n0") == :drain
   }
 }
