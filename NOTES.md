@@ -4,6 +4,9 @@
 - **Should a bad release shield a node when only some of the others met it?** That's required when
   all of them did. Here each one that did votes that the pipeline failed, so that one node that was
   busy with an old job can't get a healthy one drained. So among three nodes, one such vote is enough.
+- **Is a job begun "between two failures" if the earlier one was still running?** Here the earlier
+  failure is the one that ended first, and the job has to end no sooner than it did. Otherwise an
+  outage that killed every running job could drain a node.
 
 ## Rules that must always hold
 1. A pipeline that fails everywhere never counts against a node, whatever else was running at the time.

@@ -80,9 +80,11 @@ The answer has `new_jobs`, `rejected_jobs` with their reasons, and an `instructi
 **A pipeline across nodes.** For each failure, every other node that ran the pipeline within
 `window_minutes` has one vote. It passes unless its run just before or just after failed too, or it
 failed a job in the same *stretch*: a time in which every job of the pipeline that began, on any
-node, failed. So a bad release is seen however the jobs from before and after it end. The failure
-counts against its node if at least `min_peers` pass, they're more than two thirds of the votes, and
-one of them succeeded with a job that began and finished no earlier than the failed one.
+node, failed. So a bad release is seen however the jobs from before and after it end. Outside the
+stretch, a node's earlier failure is forgotten once a job that it began between the two failures has
+succeeded. The failure counts against its node if at least `min_peers` pass, they're more than two
+thirds of the votes, and one of them succeeded with a job that began and finished no earlier than
+the failed one.
 
 **A node across pipelines.** A node is a suspect if, counting back from its latest job, the failures
 that count outnumber its successes by `failure_margin`. So is one with a reading past its limit.

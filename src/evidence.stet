@@ -31,6 +31,15 @@ fn is_set_aside(state: State, name: Str, run: Job, witnesses: Witnesses) -> Bool
       and spells.was_sick(state, name, run.finished_at))
 }
 
+// Whether the node began a job after its `failed` one and before `time`, which has since succeeded.
+// One that ended first shows nothing, since an outage may then have killed all that was running.
+fn has_succeeded_since(state: State, name: Str, failed: Job, time: Moment) -> Bool {
+  latest = state.begun_before(:succeeded, failed.pipeline, name, time).limit(1)
+  latest.map(row => job_of(row.key(), row.value())).any(run => {
+    run.started_at > failed.started_at and run.finished_at >= failed.finished_at
+  })
+}
+
 // How the node `name` did in its runs of the same pipeline just before `failure`, and just after.
 fn nearest_runs(state: State, name: Str, failure: Job, witnesses: Witnesses) -> Peer {
   (pipeline, time, window) = (failure.pipeline, failure.finished_at, state.policy.window())
@@ -38,7 +47,8 @@ fn nearest_runs(state: State, name: Str, failure: Job, witnesses: Witnesses) -> 
   for row in state.runs_of(pipeline, name).before((pipeline, name, time)).reversed().limit(1) {
     run = job_of(row.key(), row.value())
     if run.finished_at >= time - window and not is_set_aside(state, name, run, witnesses) {
-      found.before = run.outcome
+      is_past = run.outcome is :failed and has_succeeded_since(state, name, run, time)
+      found.before = if is_past { :succeeded } else { run.outcome }
     }
   }
 

@@ -304,3 +304,15 @@ test "an earlier failure doesn't shield a node once a job begun after it has suc
   site.store("b", :succeeded, 20, until: 50)
   expect site.ask("a") == :drain and site.causes("a") == List.filled(5, Cause.node)
 }
+
+test "an outage that kills every running job counts against no node" {
+  var site = Cluster(names)
+  for _ in 0..5 { site.store("a", :failed, 8, until: 11) }
+  for name in ["b", "c"] {
+    site.store(name, :failed, 1, until: 10)
+    site.store(name, :succeeded, 2, until: 3)
+    site.store(name, :succeeded, 20, until: 30)
+  }
+
+  expect site.all_work() and site.causes("a") == List.filled(5, Cause.pipeline)
+}

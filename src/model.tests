@@ -84,6 +84,15 @@ fn Model.votes(self, failure: Job) -> (Int, Int, Bool) {
       .filter(it => it.finished_at < time)
       .last_items(1)
       .filter(it => it.finished_at >= time - window and not @is_lost(it))
+      .map(it => {
+        since = runs
+          .filter(run => run.outcome == :succeeded and it.started_at < run.started_at < time)
+          .sorted_by(run => run.started_at)
+          .last_items(1)
+          .filter(run => run.finished_at >= it.finished_at)
+
+        since.first() else it
+      })
 
     next = onward[in_flight..].first_items(1)
       .filter(it => it.started_at <= time + window and not @is_lost(it))
