@@ -233,6 +233,7 @@ test "a failure in the same stretch shields a node if any of its run was within 
     (19, 150, true),
     (20, 150, false),  // These two began along with a success, so they're outside the stretch.
     (-200, 1, false),
+    (-1_000_000_000, 1, false),
   )
 
   var site = failing_on_a(["b", "c"])

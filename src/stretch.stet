@@ -4,8 +4,8 @@ import ./job { Job }
 import ./spells
 import ./state { job_of, State }
 
-// It covers the jobs that began after `opens` and before `closes`, as far as they're within the
-// window: they began before `closes`, and finished no earlier than `window_from`.
+// Only its part within the failure's window matters. That's the jobs that began after `opens` and
+// before `closes`, and finished no earlier than `window_from`.
 pub type Stretch { pipeline: Text, opens: Moment?, closes: Moment, window_from: Moment }
 
 // The stretch is empty if a job that succeeded began at the same moment as the failed one.
@@ -22,40 +22,43 @@ pub fn Stretch.new(state: State, failure: Job) -> Stretch {
   }
 }
 
+fn Stretch.had_opened(self, time: Moment) -> Bool {
+  not (@opens is some(opened) and time <= opened)
+}
+
+// What a node failed in a stretch, apart from jobs that were lost to power cuts.
 pub type Failures = no_failures | only_while_sick | while_healthy
 
-// Whether the node `name` failed a job in the stretch, apart from those lost to power cuts. A node
-// can fail thousands in a cut or a spell, so the search jumps over each of those.
+fn Failures.add(edit self, state: State, name: Str, run: Job) {
+  if self is :while_healthy or state.was_lost_to_power_cut(run) { return }
+  was_sick = [run.started_at, run.finished_at].any(time => spells.was_sick(state, name, time))
+  self = if was_sick { :only_while_sick } else { :while_healthy }
+}
+
 pub fn Stretch.failures_on(self, state: State, name: Str) -> Failures {
-  var found = Failures.no_failures, is_any_left: Bool? = none
+  var found = Failures.no_failures
   var latest_first = state.begun_before(:failed, @pipeline, name, @closes)
-  while latest_first.next() is some(row) {
+  while found is not :while_healthy and latest_first.next() is some(row) {
     run = job_of(row.key(), row.value())
-    if @opens is some(time) and run.started_at <= time { break }
-    if run.finished_at < @window_from {
-      // A job that began before this one is in the window only if it was running as that opened.
-      is_any_left = is_any_left else was_failing_at(state, @pipeline, name, @window_from)
-      if is_any_left == some(false) { break }
-    } else if state.power_cut_from(run.started_at, run.finished_at) is some(from) {
-      if from <= run.started_at {
-        latest_first = state.begun_before(:failed, @pipeline, name, from)
+    if not @had_opened(run.started_at) { break }
+    if run.started_at < @window_from {
+      for early in state.failures_spanning(@pipeline, name, @window_from) {
+        if @had_opened(early.started_at) { found.add(state, name, early) }
       }
-    } else if spells.sick_since(state, name, run.started_at) is some(from) {
-      found = :only_while_sick
+
+      break
+    }
+
+    found.add(state, name, run)
+
+    // A node can fail thousands of jobs in one cut or spell, and the rest would add nothing.
+    if state.power_cut_from(run.started_at, run.started_at) is some(from) {
       latest_first = state.begun_before(:failed, @pipeline, name, from)
-    } else if spells.was_sick(state, name, run.finished_at) {
-      found = :only_while_sick
-    } else {
-      return :while_healthy
+    } else if found is :only_while_sick
+        and spells.sick_since(state, name, run.started_at) is some(from) {
+      latest_first = state.begun_before(:failed, @pipeline, name, from)
     }
   }
 
   found
-}
-
-// Whether a job that began on the node before `time` failed then or later. Counting visits no rows.
-fn was_failing_at(state: State, pipeline: Str, name: Str, time: Moment) -> Bool {
-  ended =
-    state.runs.all_by(it => it.failed_ends).under((pipeline, name)).before((pipeline, name, time))
-  state.begun_before(:failed, pipeline, name, time).count() > ended.count()
 }
