@@ -10,7 +10,7 @@ Build it with `stet build`, and start it with its first administrator:
     ADMIN_NAME=root ADMIN_PASSWORD='a long password' tmp/main
 
 It listens on `HOST` and `PORT` (127.0.0.1:8080), and keeps its data in the folder `DATA` (data/).
-A million stored jobs take about 100 MB of memory.
+A million stored jobs take about 150 MB of memory.
 
 In this example, n1 fails five jobs of a pipeline that then succeeds on n2 and n3. So n1 is told to
 drain, and Ann is told to run the five again.
@@ -121,8 +121,9 @@ Proved, taking the store's word for what it does:
 - The instruction that's worked out for a node is `work` only if it's in full service, and is `drain`
   or `run_diagnostics` just when it's quarantined.
 - A failure doesn't count if every node that voted failed too, or if none has succeeded since.
-  Failures that don't count never make up the margin. Finding the votes among the stored jobs, and
-  leaving out power cuts, are only tested, on examples and against a plain model.
+  Failures that don't count never make up the margin. Finding the votes and the stretches among the
+  stored jobs, and leaving out power cuts, are only tested: on examples, against a plain model, and
+  on drawn histories of bad releases and sick nodes.
 - Outside a power cut, a rerun is never advised for a pipeline that's found to fail elsewhere, and
   otherwise always is for a node that's found to have been sick. Finding those out is only tested.
 

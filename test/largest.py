@@ -40,10 +40,12 @@ def call(what, token, method, path, body=None):
     return json.loads(text)
 
 
-def job(id, pipeline, outcome, ago, researcher="ann"):
-    started, finished = (
-        datetime.fromtimestamp(NOW - seconds, timezone.utc).isoformat() for seconds in (ago + 1, ago)
-    )
+def time_at(ago):
+    return datetime.fromtimestamp(NOW - ago, timezone.utc).isoformat()
+
+
+def job(id, pipeline, outcome, ago, researcher="ann", length=1):
+    started, finished = time_at(ago + length), time_at(ago)
     return dict(
         id=id, pipeline=pipeline, researcher=researcher, outcome=outcome,
         started_at=started, finished_at=finished,
@@ -104,6 +106,45 @@ try:
     tallies = call("one node", admin, "GET", f"/nodes/{NODES[0]}")["pipelines"]
     assert tallies[longest]["failed"] == 20_200
     assert len(call("one pipeline", admin, "GET", f"/pipelines/{longest}")["nodes"]) == 1000
+
+    # Every node failed 100 jobs of a pipeline long before the window, and 100 in a power cut. Those
+    # are in the same stretch as one node's later failures, but they don't shield it.
+    call("a power cut", admin, "POST", "/power-cuts", {"from": time_at(99), "until": time_at(90)})
+    for node in NODES[2:]:
+        jobs = [job(str(i), "flood", "failed", ago) for ago in (9000, 95) for i in range(100)]
+        jobs.append(job("old", "flood", "succeeded", 85, length=9900))
+        jobs.append(job("new", "flood", "succeeded", 70))
+        assert check_in("a flood of failures", node, jobs) == "work"
+    jobs = [job(str(i), "flood", "failed", 80) for i in range(200)]
+    assert check_in("a sick node is found", NODES[1], jobs) == "drain"
+    assert causes() == ["node"] * 200
+
+    # A bad release fails on every node, and on each a job from before it then ends well.
+    for node in NODES[3:]:
+        jobs = [
+            job("bad", "release", "failed", 60),
+            job("old", "release", "succeeded", 55, length=900),
+            job("new", "release", "succeeded", 40),
+        ]
+        assert check_in("a bad release", node, jobs) == "work"
+    call("make room", admin, "PATCH", "/policy", {"max_quarantined": 3})
+    jobs = [job(str(i), "release", "failed", 50) for i in range(200)]
+    assert check_in("a bad release", NODES[2], jobs) == "work"
+    assert causes() == ["pipeline"] * 200
+
+    # One slow failure runs into the window, from before 300,000 others, and ends before the cut.
+    for batch in range(300):
+        jobs = [job(f"{batch}-{i}", "slow", "failed", 9000 - batch - i / 1000) for i in range(1000)]
+        assert check_in("a flood of failures", NODES[3], jobs) == "work"
+    jobs = [
+        job("slow", "slow", "failed", 200, length=9700),
+        job("old", "slow", "succeeded", 25, length=9990),
+    ]
+    assert check_in("a flood of failures", NODES[3], jobs) == "work"
+    assert check_in("success", NODES[4], [job("new", "slow", "succeeded", 10)]) == "work"
+    jobs = [job(str(i), "slow", "failed", 20) for i in range(200)]
+    assert check_in("after a flood", NODES[5], jobs) == "work"
+    assert causes() == ["pipeline"] * 200
 
     server.terminate()
     assert server.wait(timeout=30) == 0, "the server didn't stop cleanly"
