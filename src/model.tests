@@ -70,7 +70,7 @@ fn Model.share_stretch(self, one: Job, other: Job) -> Bool {
 }
 
 // Returns how many other nodes passed and failed, and whether one that passed did so afterward.
-fn Model.votes(self, failure: Job) -> (Int, Int, Bool) {
+fn Model.votes(self, failure: Job, counts_stretch: Bool) -> (Int, Int, Bool) {
   var passed = 0, failed = 0, has_passed_since = false
   time = failure.finished_at
   for host in [Host.b, :c, :d] {
@@ -98,7 +98,7 @@ fn Model.votes(self, failure: Job) -> (Int, Int, Bool) {
       .filter(it => it.started_at <= time + window and not @is_lost(it))
 
     in_stretch = runs
-      .filter(it => @share_stretch(failure, it) and not @is_lost(it))
+      .filter(it => counts_stretch and @share_stretch(failure, it) and not @is_lost(it))
       .filter(
         it => it.finished_at >= failure.started_at - window and it.started_at <= time + window
       )
@@ -136,10 +136,11 @@ test "a node is drained when the model says so" (own: History, others: History, 
       continue
     }
 
-    (passed, failed, has_passed_since) = model.votes(run)
+    (passed, failed, has_passed_since) = model.votes(run, counts_stretch: true)
     if has_passed_since and passed * 3 > (passed + failed) * 2 { lead += 1 }
     if lead >= margin { is_suspect = true }
-    if not is_suspect and failed >= max(passed, 1) { has_seen_broken_pipeline = true }
+    (near_passed, near_failed, _) = model.votes(run, counts_stretch: false)
+    if not is_suspect and near_failed >= max(near_passed, 1) { has_seen_broken_pipeline = true }
   }
 
   var site = new_site()
