@@ -32,7 +32,7 @@
 - Once the runs just before and after a failure put it down to its pipeline, the node's failures of it
   in the window before don't count either. A stretch excuses only the failures that began in it.
 - A failure in the same stretch is within the window if any of its run is that near any of this one.
-- A node that failed in the stretch only while it was sick has no vote on the cause.
+- A node has no vote on the cause if it was sick as each of its failures in the stretch began or ended.
 - With over 32 other nodes, a sample of 32 can show that a pipeline is failing, if at least 4 failed.
 - Nodes on probation, and those quarantined by hand, don't count toward the permitted number.
 - A suspect on probation that there's no room for stays on probation.

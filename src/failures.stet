@@ -10,7 +10,7 @@ import ./paging { Wanted }
 import ./state { database, job_of, Run, RunKey, State }
 
 pub fn add_routes(edit router: http.Router<Text>) {
-  // In a large cluster, a full page can take a second.
+  // In a large cluster, a full page can take a few seconds.
   router.with(http.Options { slow: :cut }, group => group.read("GET /failures", list))
 }
 
