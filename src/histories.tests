@@ -1,0 +1,286 @@
+// Generated histories, with overlapping jobs and power cuts. The first tests set the service
+// against the plain model in model.tests, and the rest say what must never happen.
+import random { Rng }
+import ./blame { Cause }
+import ./check_ins { CheckIn }
+import ./cluster { at, Cluster }
+import ./evidence
+import ./job { Job, Outcome }
+import ./model { Model, Ran }
+import ./policy { Policy }
+import ./state { row_of, Spell }
+
+type Host = a | b | c | d
+type Pipeline = rnaseq | sarek
+type Second = Int where 0 <= it <= 150
+type Length = Int where 0 <= it <= 40
+data Drawn { host: Host, pipeline: Pipeline, start: Second, length: Length, is_unusual: Bool }
+type History = List<Drawn> where it.size <= 30
+
+const window = 1m
+const margin = 2
+
+fn ran(id: Int, drawn: Drawn, failed: Bool) -> Ran {
+  (start, end) = (drawn.start, drawn.start + drawn.length)
+  Ran { id, node: Int(drawn.host), pipeline: Int(drawn.pipeline), failed, start, end }
+}
+
+fn name_of(node: Int) -> Text { "n{node.zero_pad(2)}" }
+
+fn job_of(run: Ran) -> Job {
+  Job {
+    id: run.id.zero_pad(4),
+    pipeline: Pipeline.all[run.pipeline].name,
+    researcher: "ann",
+    outcome: if run.failed { :failed } else { :succeeded },
+    started_at: at(run.start),
+    finished_at: at(run.end),
+  }
+}
+
+fn new_site() -> Cluster {
+  var site = Cluster(["a", "b", "c", "d"])
+  site.second = 200
+  site.state.policy.window_minutes = 1
+  site.state.policy.failure_margin = margin
+  site.state.policy.min_peers = 1
+  site
+}
+
+fn Cluster.is_drained_by(edit self, host: Host, jobs: [Job]) -> Bool {
+  @send(host.name, CheckIn { running_jobs: 1, jobs }).instruction == :drain
+}
+
+// The service's cluster, holding what the model holds. It has judged nobody by it yet.
+fn site_of(model: Model) -> Cluster {
+  names = List.filled_by(model.nodes, name_of)
+  var site = Cluster(names.map(name => name[..]))
+  site.second = 1_000
+  site.state.policy = model.policy
+  for (from, until) in model.cuts { site.cut_power(from, until) }
+  for run in model.runs {
+    (key, row) = row_of(name_of(run.node), job_of(run))
+    site.state.runs.insert(key, row)
+  }
+
+  site
+}
+
+test "a node is drained just when the model says so" (own: History, others: History, cut: Second?) {
+  var model = Model { policy: new_site().state.policy, nodes: Host.all.size }
+  if cut is some(second) { model.cuts.push((second, second + 10)) }
+
+  // Node a mostly fails and the others mostly succeed, so that both answers come up.
+  for drawn in own {
+    failed = not (drawn.is_unusual and drawn.length % 2 == 1)
+    model.runs.push(ran(model.runs.size, Drawn { ..drawn, host: :a }, failed))
+  }
+
+  for drawn in others.filter(it => it.host != :a) {
+    model.runs.push(ran(model.runs.size, drawn, failed: drawn.is_unusual and drawn.length % 4 == 1))
+  }
+
+  var site = site_of(model)
+  expect (site.ask(name_of(0)) == :drain) == model.has_failed_too_often(0)
+}
+
+fn pick(edit rng: Rng, choices: [Int]) -> Int { choices[rng.below(choices.size)] }
+
+// The sizes of cluster include those at which a sample begins to be asked.
+fn draw_model(edit rng: Rng) -> Model {
+  policy = Policy {
+    max_quarantined: 50,
+    failure_margin: pick(edit rng, [2, 2, 3, 5]),
+    min_peers: pick(edit rng, [1, 1, 2, 3]),
+    window_minutes: pick(edit rng, [1, 1, 2, 10]),
+  }
+
+  Model { policy, nodes: pick(edit rng, [1, 2, 3, 3, 4, 4, 5, 7, 10, 33, 34, 45]) }
+}
+
+// A history with sick nodes, a bad release, bad inputs and power cuts. Its times are often
+// multiples of ten or thirty seconds, so that they tie, and fall on the edges of windows.
+fn draw_history(edit rng: Rng) -> Model {
+  var model = draw_model(edit rng)
+  tick = pick(edit rng, [1, 10, 30])
+  for from in 0..300 by 100 {
+    start = from + rng.below(50).round_up(tick)
+    if rng.chance(0.25) { model.cuts.push((start, start + pick(edit rng, [1, 30]))) }
+  }
+
+  (sick_in_ten, bad_inputs_in_ten) = (pick(edit rng, [0, 1, 3]), pick(edit rng, [0, 0, 1, 4]))
+  released_at = rng.below(300)
+  mended_at = released_at + pick(edit rng, [0, 30, 100])
+  for node in 0..model.nodes {
+    is_sick = node == 0 or rng.below(10) < sick_in_ten
+    for _ in 0..pick(edit rng, if node == 0 { [4, 10, 20, 70] } else { [0, 2, 4, 8] }) {
+      (pipeline, start) = (pick(edit rng, [0, 0, 0, 1]), rng.below(300).round_up(tick))
+      end = start + rng.below(pick(edit rng, [1, 20, 20, 200])).round_up(tick)
+      failed = (is_sick and rng.chance(0.7))
+        or (pipeline == 0 and released_at <= start < mended_at)
+        or rng.below(10) < bad_inputs_in_ten
+
+      model.runs.push(Ran { id: model.runs.size, node, pipeline, failed, start, end })
+    }
+  }
+
+  model
+}
+
+test "in a cluster of any size, the nodes that are drained are those that the model drains" (
+  seed: u64,
+) {
+  var rng = random.new(seed)
+  for _ in 0..5 {
+    model = draw_history(edit rng)
+    var site = site_of(model)
+    for node in 0..min(model.nodes, 5) {
+      expect (site.ask(name_of(node)) == :drain) == model.has_failed_too_often(node)
+    }
+  }
+}
+
+test "a pipeline that breaks drains no node, in whatever order its jobs are reported" (
+  history: History,
+  broke_at: Second,
+  kills_running_jobs: Bool,
+) {
+  var site = new_site()
+  for number, drawn in history {
+    is_hit = drawn.start + (if kills_running_jobs { drawn.length } else { 0 }) >= broke_at
+    expect not site.is_drained_by(drawn.host, [job_of(ran(number, drawn, failed: is_hit))])
+    expect Host.all.all(host => not site.is_drained_by(host, []))
+  }
+}
+
+// The tests below say what must never happen, and know nothing of votes. They draw from a seed,
+// since they need busier histories than generated lists give.
+data Timeline { rng: Rng, nodes: List<Text>, runs: List<(Text, Job)> = [] }
+
+fn Timeline.new(seed: u64) -> Timeline {
+  var rng = random.new(seed)
+  nodes = List.filled_by([3, 3, 4, 5, 8, 40][rng.below(6)], i => "n{i}")
+  Timeline { rng, nodes }
+}
+
+// Adds a job that begins in these seconds, and takes no longer than one of `lengths`.
+fn Timeline.add(
+  edit self,
+  node: Str,
+  outcome: Outcome,
+  from: Int,
+  through: Int,
+  lengths: [Int] = [1, 20, 200],
+) -> Job {
+  start = @rng.between(from, through)
+  longest = lengths[@rng.below(lengths.size)]
+  job = Job {
+    id: "{@runs.size}",
+    pipeline: "rnaseq",
+    researcher: "ann",
+    outcome,
+    started_at: at(start),
+    finished_at: at(start + @rng.between(0, longest)),
+  }
+
+  @runs.push((node, job))
+  job
+}
+
+// A cluster that has stored the whole history, and has judged nobody by it yet.
+fn Timeline.site(self) -> Cluster {
+  var site = Cluster(@nodes.map(name => name[..]))
+  site.second = 1_000
+  site.state.policy = Policy { ..new_site().state.policy, max_quarantined: @nodes.size }
+  for (node, job) in @runs {
+    (key, run) = row_of(node, job)
+    site.state.runs.insert(key, run)
+  }
+
+  site
+}
+
+fn is_lost(run: Job, cut: Int) -> Bool {
+  run.outcome == :failed and run.started_at <= at(cut + 3) and run.finished_at >= at(cut)
+}
+
+test "a stretch in which every job failed counts against no node, whatever else ran" (seed: u64) {
+  for round in 0..10 {
+    var timeline = Timeline(seed +% u64(round))
+    end = 200 + [0, 20, 20, 150][timeline.rng.below(4)]
+    for node in copy timeline.nodes {
+      for _ in 0..timeline.rng.between(1, 4) { _ = timeline.add(node, :failed, 200, end) }
+
+      // Only the other nodes fail outside the stretch, so n0 has nothing else against it.
+      for (from, through) in [(100, 199), (195, 199), (end + 1, end + 5), (end + 1, end + 100)] {
+        outcome: Outcome = if node != "n0" and timeline.rng.chance(0.1) {
+          :failed
+        } else {
+          :succeeded
+        }
+
+        if timeline.rng.chance(0.7) { _ = timeline.add(node, outcome, from, through) }
+      }
+    }
+
+    var site = timeline.site()
+    cut = timeline.rng.between(150, 500)
+    site.cut_power(cut, until: cut + 3)
+    sick = timeline.nodes[1..].filter(_ => timeline.rng.chance(0.4))
+    for node in sick {
+      site.state.spells.put((node, at(0)), Spell { reason: :bad_readings })
+    }
+
+    // The window may be taken from either end of a slow failure.
+    is_from_start = timeline.rng.chance(0.5)
+    var may_count = 0
+    for (node, failure) in timeline.runs {
+      if node != "n0" or failure.outcome == :succeeded or is_lost(failure, cut) { continue }
+      from = (if is_from_start { failure.started_at } else { failure.finished_at }) - window
+      near = timeline.runs.filter(((other, run)) => {
+        other != node
+          and run.finished_at >= from
+          and run.started_at <= failure.finished_at + window
+          and not is_lost(run, cut)
+      })
+
+      hit = near.filter(((_, run)) => at(200) <= run.started_at <= at(end)).map(it => it.0)
+      if not near.all(((other, _)) => hit.has(other)) {
+        may_count += 1
+      } else if hit.any(other => not sick.has(other)) {
+        expect evidence.cause_of(site.state, node, failure) == Cause.pipeline
+      }
+    }
+
+    if timeline.rng.chance(0.5) {
+      _ = site.state.nodes.update("n0", node => { node.standing = :on_probation(successes: 0) })
+    }
+
+    if may_count < margin { expect site.ask("n0") != :drain }
+  }
+}
+
+test "a sick node is drained if the others have succeeded since they last failed" (seed: u64) {
+  for round in 0..10 {
+    var timeline = Timeline(seed +% u64(round))
+    for node in timeline.nodes[1..].map(name => copy name) {
+      var last_failed = 190
+      for _ in 0..timeline.rng.between(0, 3) {
+        failure = timeline.add(node, :failed, 100, 199, lengths: [0, 20])
+        last_failed = max(last_failed, (failure.finished_at - at(0)).seconds())
+      }
+
+      _ = timeline.add(node, :succeeded, 100, 220)
+      _ = timeline.add(node, :succeeded, last_failed + 1, 220)
+    }
+
+    // Node n0 may also have met the others' trouble, in a job that ends at any time.
+    if timeline.rng.chance(0.5) { _ = timeline.add("n0", :failed, 150, 199, lengths: [100]) }
+    for _ in 0..margin { _ = timeline.add("n0", :failed, 221, 230, lengths: [0, 20]) }
+    _ = timeline.add("n1", :succeeded, 251, 260)
+
+    var site = timeline.site()
+    site.state.policy.window_minutes = 5
+    expect site.ask("n0") == :drain
+  }
+}
