@@ -26,7 +26,10 @@
   elsewhere, which takes as long as that job does. Bad readings drain it at once.
 - The permitted number can't be lowered below the nodes that are already out. An administrator first
   takes some of those quarantines over.
-- A power cut that's declared late frees no node that was quarantined for it.
+- A power cut that's declared late frees no node that was quarantined for it, and doesn't change when
+  a node was held to be sick.
+- A job that was lost to a power cut neither adds to a node's failures in a row nor ends them, though
+  only 1,000 jobs each way are looked through. Nor does it make a node sick from any earlier.
 - A node is judged only when it checks in, and a free place goes to the first suspect that does.
 - It's judged by at most 40 jobs, found among its latest 10,000 since it last left quarantine.
 - Once the runs just before and after a failure put it down to its pipeline, the node's failures of it

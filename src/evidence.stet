@@ -3,7 +3,7 @@
 import ./blame { Cause, Circumstances, Mark, Peer }
 import ./job { Job, Outcome }
 import ./spells
-import ./state { job_of, Node, Run, State }
+import ./state { job_of, Node, RunsOnNode, State }
 import ./stretch { Stretch }
 
 // A node is judged by this many of its jobs, which is twice the largest `Policy.failure_margin`.
@@ -14,7 +14,8 @@ const jobs_searched = 10_000
 
 const probation_margin = 2
 
-// The most of another node's jobs that are looked through for one that began after a failure.
+// The most of a node's jobs that are looked through for one that began after a failure, or for one
+// that wasn't lost to a power cut.
 const max_jobs_at_once = 1_000
 
 const sample_size = 32
@@ -174,16 +175,24 @@ pub fn has_failed_too_often(state: State, name: Str, node: Node, now: Moment) ->
 }
 
 // Whether the failure is one of at least `Policy.failure_margin` in a row, of its pipeline on its
-// node.
+// node. Those that were lost to a power cut neither add to the row nor end it.
 fn is_in_streak(state: State, name: Str, failure: Job) -> Bool {
-  (pipeline, time, margin) = (failure.pipeline, failure.finished_at, state.policy.failure_margin)
-  earlier = state.runs_of(pipeline, name).before((pipeline, name, time)).reversed().limit(margin)
-  onward = state.runs_of(pipeline, name).from((pipeline, name, time)).limit(margin)
-  leading_failures(earlier.values()) + leading_failures(onward.values()) >= margin
+  (pipeline, time) = (failure.pipeline, failure.finished_at)
+  earlier = state.runs_of(pipeline, name).before((pipeline, name, time)).reversed()
+  onward = state.runs_of(pipeline, name).from((pipeline, name, time))
+  leading_failures(state, earlier) + leading_failures(state, onward) >= state.policy.failure_margin
 }
 
-fn leading_failures(runs: [Run]) -> Int {
-  runs.find_where(run => run.outcome is :succeeded) else runs.size
+// It stops counting at the margin.
+fn leading_failures(state: State, take runs: RunsOnNode) -> Int {
+  var count = 0
+  for row in runs.limit(max_jobs_at_once) {
+    run = job_of(row.key(), row.value())
+    if run.outcome is :succeeded or count == state.policy.failure_margin { break }
+    if not state.was_lost_to_power_cut(run) { count += 1 }
+  }
+
+  count
 }
 
 // Why a job failed on the node `name`, as far as is known now.

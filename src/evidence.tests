@@ -183,6 +183,21 @@ test "failures in a power cut don't count against a pipeline" {
   expect site.causes("a") == [:power_cut] and site.causes("f") == [:undecided]
 }
 
+test "jobs that were lost to a power cut neither make up a node's streak nor end one" {
+  var site = Cluster(names)
+  times = each(1, 2, 3)
+  _ = site.run("a", "rnaseq", :failed, times: 2)
+  _ = site.run("a", "rnaseq", :failed, times: 30)
+  site.cut_power(21, until: site.second - 1)
+  _ = site.run("a", "rnaseq", :failed, times)
+  _ = site.run("a", "sarek", :succeeded, times: 50)
+  site.succeed_on(["b", "c"], "rnaseq")
+
+  cause: Cause = if times == 3 { :node } else { :job }
+  expect site.causes("a")
+    == List.filled(2, cause) + List.filled(30, Cause.power_cut) + List.filled(times, cause)
+}
+
 type Host = a | b | c | d | e | f
 type Step = good(Host) | broken(Host, u8) | pause(u16)
 type Steps = List<Step> where it.size <= 40

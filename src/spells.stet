@@ -34,12 +34,21 @@ pub fn update(edit state: State, name: Str, node: Node, reason: Reason?, now: Mo
 }
 
 // A node is found out some time after it falls sick. This goes back to its previous check-in, and
-// further if it was mostly failing its jobs by then.
+// further if it was mostly failing its jobs by then, apart from those lost to power cuts.
 fn trouble_began(state: State, name: Str, node: Node, now: Moment) -> Moment {
   var began = node.checked_in_at else now, lead = 0, best_lead = 0
+
+  // The cuts are walked along with the jobs, since a million lookups would run out of CPU time.
+  var cuts = state.power_cuts.all_by(it => it.by_end).reversed()
+  var cut = cuts.next()?.value()
   for row in state.runs.all().under(name).reversed() {
     run = job_of(row.key(), row.value())
     if not node.is_since_return(run.finished_at) { break }
+    while cut is some(later) and later.from > run.finished_at { cut = cuts.next()?.value() }
+    if run.outcome is :failed and cut is some(latest) and latest.until >= run.started_at {
+      continue
+    }
+
     lead += if run.outcome is :failed { 1 } else { -1 }
     if lead <= best_lead - successes_before_spell { break }
     if lead > best_lead {

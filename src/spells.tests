@@ -36,3 +36,13 @@ test "a suspect that there's no room for has a spell, from its previous check-in
   expect [100, 300, 400, 9_000].all(second => site.was_sick("a", second))
   expect not site.was_sick("a", each(99, 301, 399))
 }
+
+test "jobs that were lost to a power cut don't take a spell back to it" {
+  var site = Cluster(["a"])
+  site.cut_power(0, until: 299)
+  _ = site.run("a", "rnaseq", :failed, times: 30)
+  _ = site.run("a", "rnaseq", :succeeded, times: 10)  // until second 400
+  site.second = 460
+  expect site.send("a", out_of_disk).instruction == :drain
+  expect not site.was_sick("a", 399) and site.was_sick("a", 400)
+}

@@ -119,12 +119,10 @@ pub fn State.is_within_limit(self) -> Bool { @held_automatically() <= @policy.ma
 // `State.rules` keeps this true from then on.
 pub proof fn starts_within_limit() { claim State {}.is_within_limit() }
 
+pub type RunsOnNode = store.Iter<RunKey, Run, store.InMemory, store.ByIndex<(Text, Text, Moment)>>
+
 // One pipeline's runs on one node, in the order that they finished.
-pub fn State.runs_of(
-  self,
-  pipeline: Str,
-  node: Str,
-) -> store.Iter<RunKey, Run, store.InMemory, store.ByIndex<(Text, Text, Moment)>> {
+pub fn State.runs_of(self, pipeline: Str, node: Str) -> RunsOnNode {
   claim not result.has_started
 
   @runs.all_by(it => it.by_pipeline).under((pipeline, node))

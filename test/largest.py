@@ -1,55 +1,10 @@
 #!/usr/bin/env python3
 """Runs the built server at its largest sizes: 1,000 nodes, full check-ins and full pages."""
-import http.client
-import json
-import os
-import subprocess
-import time
-from datetime import datetime, timezone
+from service import ADMIN, call, job, print_slowest, start, time_at
 
 NODES = [f"node-{i:04}" for i in range(1000)]
 PIPELINES = [f"pipeline-{i}" for i in range(40)]
-ADMIN = {"name": "root", "password": "the root password"}
 ANN = {"name": "ann", "password": "ann's own password"}
-NOW = time.time()
-slowest = {}
-
-
-def start():
-    settings = {"ADMIN_NAME": ADMIN["name"], "ADMIN_PASSWORD": ADMIN["password"]}
-    server = subprocess.Popen(
-        [os.environ["PROGRAM"]],
-        env=os.environ | settings,
-        stdout=subprocess.PIPE,
-        stderr=open("server.log", "a"),
-    )
-    assert server.stdout.readline(), "the server didn't start"
-    return server, http.client.HTTPConnection("127.0.0.1", int(os.environ["PORT"]), timeout=60)
-
-
-def call(what, token, method, path, body=None):
-    headers = {"content-type": "application/json"}
-    if token:
-        headers["authorization"] = f"Bearer {token}"
-    began = time.monotonic()
-    connection.request(method, path, body and json.dumps(body), headers)
-    response = connection.getresponse()
-    text = response.read()
-    slowest[what] = max(slowest.get(what, 0), time.monotonic() - began)
-    assert response.status < 300, (what, response.status, text)
-    return json.loads(text)
-
-
-def time_at(ago):
-    return datetime.fromtimestamp(NOW - ago, timezone.utc).isoformat()
-
-
-def job(id, pipeline, outcome, ago, researcher="ann", length=1):
-    started, finished = time_at(ago + length), time_at(ago)
-    return dict(
-        id=id, pipeline=pipeline, researcher=researcher, outcome=outcome,
-        started_at=started, finished_at=finished,
-    )
 
 
 def check_in(what, node, jobs):
@@ -63,7 +18,7 @@ def causes():
     return [failure["cause"] for failure in page["failures"]]
 
 
-server, connection = start()
+server = start()
 try:
     admin = call("log in", None, "POST", "/login", ADMIN)["token"]
     call("add a researcher", admin, "POST", "/researchers", ANN)
@@ -99,7 +54,7 @@ try:
     # All of that is really on the disk.
     server.kill()
     server.wait()
-    server, connection = start()
+    server = start()
     assert check_in("draining", NODES[0], []) == "drain"
     assert causes() == ["node"] * 200
     assert call("all nodes", admin, "GET", "/nodes")["quarantined_automatically"] == 1
@@ -150,5 +105,4 @@ try:
     assert server.wait(timeout=30) == 0, "the server didn't stop cleanly"
 finally:
     server.kill()
-    for what, seconds in slowest.items():
-        print(f"{seconds * 1000:6.0f} ms  {what}")
+    print_slowest()
