@@ -5,9 +5,11 @@ import ./blame { Cause }
 import ./check_ins { CheckIn }
 import ./cluster { at, Cluster }
 import ./evidence
+import ./health { Readings }
 import ./job { Job, Outcome }
-import ./model { Model, Ran }
+import ./model { Model, Ran, Report }
 import ./policy { Policy }
+import ./standing { TestResult }
 import ./state { row_of, Spell }
 
 type Host = a | b | c | d
@@ -53,7 +55,7 @@ fn Cluster.is_drained_by(edit self, host: Host, jobs: [Job]) -> Bool {
 
 // The service's cluster, holding what the model holds. It has judged nobody by it yet.
 fn site_of(model: Model) -> Cluster {
-  names = List.filled_by(model.nodes, name_of)
+  names = List.filled_by(model.nodes.size, name_of)
   var site = Cluster(names.map(name => name[..]))
   site.second = 1_000
   site.state.policy = model.policy
@@ -67,7 +69,7 @@ fn site_of(model: Model) -> Cluster {
 }
 
 test "a node is drained just when the model says so" (own: History, others: History, cut: Second?) {
-  var model = Model { policy: new_site().state.policy, nodes: Host.all.size }
+  var model = Model(new_site().state.policy, Host.all.size)
   if cut is some(second) { model.cuts.push((second, second + 10)) }
 
   // Node a mostly fails and the others mostly succeed, so that both answers come up.
@@ -90,12 +92,14 @@ fn pick(edit rng: Rng, choices: [Int]) -> Int { choices[rng.below(choices.size)]
 fn draw_model(edit rng: Rng) -> Model {
   policy = Policy {
     max_quarantined: 50,
+    required_clean_tests: pick(edit rng, [1, 1, 2, 3]),
+    probation_jobs: pick(edit rng, [1, 2, 5]),
     failure_margin: pick(edit rng, [2, 2, 3, 5]),
     min_peers: pick(edit rng, [1, 1, 2, 3]),
     window_minutes: pick(edit rng, [1, 1, 2, 10]),
   }
 
-  Model { policy, nodes: pick(edit rng, [1, 2, 3, 3, 4, 4, 5, 7, 10, 33, 34, 45]) }
+  Model(policy, pick(edit rng, [1, 2, 3, 3, 4, 4, 5, 7, 10, 33, 34, 45]))
 }
 
 // A history with sick nodes, a bad release, bad inputs and power cuts. Its times are often
@@ -111,7 +115,7 @@ fn draw_history(edit rng: Rng) -> Model {
   (sick_in_ten, bad_inputs_in_ten) = (pick(edit rng, [0, 1, 3]), pick(edit rng, [0, 0, 1, 4]))
   released_at = rng.below(300)
   mended_at = released_at + pick(edit rng, [0, 30, 100])
-  for node in 0..model.nodes {
+  for node in 0..model.nodes.size {
     is_sick = node == 0 or rng.below(10) < sick_in_ten
     for _ in 0..pick(edit rng, if node == 0 { [4, 10, 20, 70] } else { [0, 2, 4, 8] }) {
       (pipeline, start) = (pick(edit rng, [0, 0, 0, 1]), rng.below(300).round_up(tick))
@@ -134,8 +138,64 @@ test "in a cluster of any size, the nodes that are drained are those that the mo
   for _ in 0..5 {
     model = draw_history(edit rng)
     var site = site_of(model)
-    for node in 0..min(model.nodes, 5) {
+    for node in 0..min(model.nodes.size, 5) {
       expect (site.ask(name_of(node)) == :drain) == model.has_failed_too_often(node)
+    }
+  }
+}
+
+fn draw_report(edit rng: Rng, finished: [Ran]) -> Report {
+  Report {
+    // A job may be reported late, or again.
+    jobs: finished.filter(_ => rng.chance(0.7)),
+    is_idle: rng.chance(0.8),
+    is_hot: rng.chance(0.06),
+    passed: if rng.chance(0.9) { rng.chance(0.85) } else { none },
+  }
+}
+
+fn check_in_of(report: Report, test_id: Text?) -> CheckIn {
+  CheckIn {
+    running_jobs: if report.is_idle { 0 } else { 1 },
+    jobs: report.jobs.map(job_of),
+    readings: Readings { temperature_c: if report.is_hot { 91.0 } else { 90.0 } },
+    test: report.passed.map(passed => TestResult { id: test_id else "unasked", passed }),
+  }
+}
+
+test "as a history is reported, nodes and researchers are told what the model says" (seed: u64) {
+  var rng = random.new(seed)
+  history = draw_history(edit rng)
+  policy = Policy { ..history.policy, max_quarantined: pick(edit rng, [0, 1, 2, 50]) }
+  var model = Model(policy, history.nodes.size)
+  var site = site_of(model), test_ids = List<Text?>.filled(model.nodes.size, none)
+  for now in 30..=540 by 30 {
+    site.second = now
+    for (from, until) in history.cuts {
+      if model.cuts.has((from, until)) or rng.chance(0.7) { continue }
+      model.cuts.push((from, until))
+      site.cut_power(from, until)
+    }
+
+    for node in 0..model.nodes.size {
+      if rng.chance(if node < 5 { 0.1 } else { 0.7 }) { continue }
+      report = draw_report(edit rng, history.jobs_on(node).filter(it => it.end <= now))
+      sent = check_in_of(report, test_ids[node])
+
+      // If the check-in is sent again, its test isn't a new one.
+      for news in [report, Report { ..report, passed: none }].first_items(pick(edit rng, [
+        1, 1, 2,
+      ])) {
+        answer = site.send(name_of(node), sent)
+        expect answer.new_jobs == model.check_in(node, news, now)
+        expect answer.instruction == model.nodes[node].told
+        test_ids[node] = answer.test_id
+      }
+    }
+
+    for failure in rng.sample(model.runs.filter(it => it.failed), 2) {
+      expect evidence.cause_of(site.state, name_of(failure.node), job_of(failure))
+        == model.cause(failure)
     }
   }
 }

@@ -1,11 +1,31 @@
 // A plain model of the rules in README.md and NOTES.md, which histories.tests compares the service
 // with. It has no indexes or shortcuts, and calls none of the real code. Its times are in seconds.
+import ./blame { Cause }
+import ./check_ins { Instruction }
 import ./policy { Policy }
 
 // A node is its place in `Model.nodes`, which is also the order of the nodes' names.
 pub data Ran { id: Int, node: Int, pipeline: Int, failed: Bool, start: Int, end: Int }
 
-pub data Model { policy: Policy, nodes: Int, runs: List<Ran> = [], cuts: List<(Int, Int)> = [] }
+// `progress` counts a node's clean tests, or its successes on probation.
+pub data Machine {
+  told: Instruction = :work,
+  progress: Int = 0,
+  returned_at: Int = Int.min_value(),
+  checked_in_at: Int? = none,
+  spells: List<(Int, Int?)> = [],
+}
+
+pub data Model {
+  policy: Policy,
+  nodes: List<Machine>,
+  runs: List<Ran> = [],
+  cuts: List<(Int, Int)> = [],
+}
+
+pub fn Model.new(policy: Policy, nodes: Size) -> Model {
+  Model { policy, nodes: List.filled(nodes, Machine {}) }
+}
 
 fn Model.window(self) -> Int { 60 * @policy.window_minutes }
 
@@ -14,8 +34,18 @@ pub fn Model.jobs_on(self, node: Int) -> List<Ran> {
   @runs.filter(it => it.node == node).sorted_by(it => (it.end, it.id))
 }
 
-fn Model.is_lost(self, run: Ran) -> Bool {
-  run.failed and @cuts.any(((from, until)) => run.start <= until and run.end >= from)
+fn Model.jobs_since_return(self, node: Int) -> List<Ran> {
+  @jobs_on(node).filter(it => it.end >= @nodes[node].returned_at)
+}
+
+fn Model.had_cut(self, start: Int, end: Int) -> Bool {
+  @cuts.any(((from, until)) => start <= until and end >= from)
+}
+
+fn Model.is_lost(self, run: Ran) -> Bool { run.failed and @had_cut(run.start, run.end) }
+
+fn Model.was_sick(self, node: Int, time: Int) -> Bool {
+  @nodes[node].spells.any(((from, until)) => from <= time <= (until else time))
 }
 
 // Whether every job of the pipeline failed, of those that began from the one job to the other.
@@ -30,17 +60,22 @@ data Vote { ran_nearby: Bool, failed_nearby: Bool, failed_in_stretch: Bool, ran_
 fn Vote.failed(self) -> Bool { @failed_nearby or @failed_in_stretch }
 fn Vote.passed(self) -> Bool { @ran_nearby and not @failed() }
 
-fn Model.vote(self, node: Int, failure: Ran) -> Vote {
+// A sick node's failures say nothing about a cause.
+fn Model.is_heard(self, run: Ran, on_cause: Bool) -> Bool {
+  not @is_lost(run) and not (on_cause and run.failed and @was_sick(run.node, run.end))
+}
+
+fn Model.vote(self, node: Int, failure: Ran, on_cause: Bool) -> Vote {
   runs = @jobs_on(node).filter(it => it.pipeline == failure.pipeline)
   (from, through) = (failure.end - @window(), failure.end + @window())
   onward = runs.filter(it => it.end >= failure.end)
   in_flight = onward.find_where(it => it.failed or it.start >= failure.start) else onward.size
-  next = onward[in_flight..].first_items(1).filter(it => it.start <= through and not @is_lost(it))
+  next = onward[in_flight..].first_items(1).filter(it => it.start <= through and @is_heard(it, on_cause))
 
   previous = runs
     .filter(it => it.end < failure.end)
     .last_items(1)
-    .filter(it => it.end >= from and not @is_lost(it))
+    .filter(it => it.end >= from and @is_heard(it, on_cause))
     .map(it => {
       since = runs
         .filter(run => not run.failed and it.start < run.start < failure.end)
@@ -56,19 +91,23 @@ fn Model.vote(self, node: Int, failure: Ran) -> Vote {
     .filter(it => it.end >= failure.start - @window() and it.start <= through)
 
   nearby = previous + onward[..in_flight] + next
+  heard = in_stretch.filter(it => {
+    @is_heard(it, on_cause) and not (on_cause and @was_sick(node, it.start))
+  })
+
   Vote {
-    ran_nearby: not nearby.is_empty(),
+    ran_nearby: not nearby.is_empty() and (in_stretch.is_empty() or not heard.is_empty()),
     failed_nearby: nearby.any(it => it.failed),
-    failed_in_stretch: not in_stretch.is_empty(),
+    failed_in_stretch: not heard.is_empty(),
     ran_since: not next.is_empty(),
   }
 }
 
 // The votes of all the other nodes, or of a sample that shows the pipeline to be failing.
-fn Model.votes(self, failure: Ran) -> List<Vote> {
+fn Model.votes(self, failure: Ran, on_cause: Bool) -> List<Vote> {
   var votes = List<Vote>()
-  for node in 0..@nodes {
-    if node != failure.node { votes.push(@vote(node, failure)) }
+  for node in 0..@nodes.size {
+    if node != failure.node { votes.push(@vote(node, failure, on_cause)) }
   }
 
   if votes.size <= 32 { return votes }
@@ -93,7 +132,8 @@ fn Model.has_succeeded_since(self, failure: Ran) -> Bool {
 }
 
 pub fn Model.has_failed_too_often(self, node: Int) -> Bool {
-  judged = @jobs_on(node).filter(it => not @is_lost(it) and @has_succeeded_since(it)).last_items(40)
+  margin = if @nodes[node].told == :work_on_probation { 2 } else { @policy.failure_margin }
+  judged = @jobs_since_return(node).filter(it => not @is_lost(it) and @has_succeeded_since(it)).last_items(40)
 
   // `broken` has the failures that the runs just before and after put down to their pipelines.
   var lead = 0, broken = List<Ran>()
@@ -101,12 +141,91 @@ pub fn Model.has_failed_too_often(self, node: Int) -> Bool {
     if not run.failed {
       lead -= 1
     } else if not broken.any(it => it.pipeline == run.pipeline and run.end >= it.end - @window()) {
-      votes = @votes(run)
+      votes = @votes(run, on_cause: false)
       if half_failed(votes.map(it => Vote { ..it, failed_in_stretch: false })) { broken.push(run) }
       if @show_it_works(votes) { lead += 1 }
-      if lead >= @policy.failure_margin { return true }
+      if lead >= margin { return true }
     }
   }
 
   false
+}
+
+fn Model.failures_in_a_row(self, failure: Ran) -> Int {
+  runs = @jobs_on(failure.node).filter(it => it.pipeline == failure.pipeline and not @is_lost(it))
+
+  // Of jobs that end together, the row goes on from the first.
+  at = runs.count(it => it.end < failure.end)
+  from = runs[..at].find_last_where(it => not it.failed).map(it => it + 1) else 0
+  (at - from) + (runs[at..].find_where(it => not it.failed) else runs.size - at)
+}
+
+pub fn Model.cause(self, failure: Ran) -> Cause {
+  if @is_lost(failure) { return :power_cut }
+  votes = @votes(failure, on_cause: true)
+  if half_failed(votes) { return :pipeline }
+  if @was_sick(failure.node, failure.end) { return :node }
+  if not @show_it_works(votes) { return :undecided }
+  if @failures_in_a_row(failure) >= @policy.failure_margin { :node } else { :job }
+}
+
+// Counting back, it began mostly failing where its failures were first furthest ahead.
+fn Model.sick_from(self, node: Int, now: Int) -> Int {
+  var from = @nodes[node].checked_in_at else now, leads: List<Int> = [0]
+  for run in reverse @jobs_since_return(node).filter(it => not @is_lost(it)) {
+    lead = leads[leads.size - 1] + if run.failed { 1 } else { -1 }
+    if leads.any(it => it - lead >= 20) { break }
+    if leads.all(it => it < lead) { from = min(from, run.end) }
+    leads.push(lead)
+  }
+
+  max(from, @nodes[node].spells.last()?.1 else from)
+}
+
+// `passed` is the result of the test that the node was last asked to take, if it reports that one.
+pub data Report { jobs: List<Ran>, is_idle: Bool, is_hot: Bool, passed: Bool? }
+
+fn Machine.is_out(self) -> Bool { @told is :drain | :run_diagnostics }
+
+fn Machine.begin(edit self, told: Instruction) { (@told, @progress) = (told, 0) }
+
+// Returns the number of jobs that are new.
+pub fn Model.check_in(edit self, node: Int, report: Report, now: Int) -> Int {
+  var machine = @nodes[node], new_jobs = 0
+  for run in report.jobs {
+    if @runs.has(run) { continue }
+    @runs.push(run)
+    new_jobs += 1
+    if machine.told == :work_on_probation and not run.failed and run.start >= machine.returned_at {
+      machine.progress += 1
+    }
+  }
+
+  is_suspect = not machine.is_out()
+    and ((report.is_hot and not @had_cut(now, now)) or @has_failed_too_often(node))
+
+  match machine.told {
+    :work | :work_on_probation => if is_suspect {
+      if @nodes.count(it => it.is_out()) < @policy.max_quarantined { machine.begin(:drain) }
+    } else if machine.progress >= @policy.probation_jobs {
+      machine.begin(:work)
+    }
+    :drain => if report.is_idle { machine.begin(:run_diagnostics) }
+    :run_diagnostics => {
+      if report.passed == true { machine.progress += 1 }
+      if report.passed == false or report.is_hot { machine.progress = 0 }
+      if machine.progress >= @policy.required_clean_tests {
+        machine.begin(:work_on_probation)
+        machine.returned_at = now
+      }
+    }
+  }
+
+  is_sick = is_suspect or machine.is_out()
+  open = machine.spells.find_where(((_, until)) => until is none)
+  if is_sick and open is none { machine.spells.push((@sick_from(node, now), none)) }
+  if not is_sick and open is some(at) { machine.spells[at].1 = now }
+  machine.checked_in_at = now
+  @nodes[node] = machine
+  new_jobs
 }
