@@ -16,7 +16,11 @@
 5. A job or a test that's reported twice counts once, and one that was acknowledged isn't lost.
 6. Researchers see only their own failures, a node speaks only for itself, and only administrators
    change the policy or declare power cuts.
-7. A node that keeps failing pipelines which work elsewhere is still drained when there's room.
+7. A node that keeps failing pipelines which work elsewhere is still drained when there's room. They
+   work elsewhere only while more than two thirds of the other nodes that run them pass, and at least
+   `min_peers`. So sick nodes that make up a third of a node's peers cover for it, however long that
+   lasts: 1 of 4 or 3 of 10 are drained for their jobs, but 2 of 4 or 4 of 10 aren't. Nor are those
+   that make up half of a sample's votes (below). Bad readings and administrators still drain them.
 
 ## Other rules
 - "Fails everywhere" is judged at the time of each failure, by the vote that README.md describes. A
@@ -34,6 +38,9 @@
 - It's judged by at most 40 jobs, found among its latest 10,000 since it last left quarantine.
 - Once the runs just before and after a failure put it down to its pipeline, the node's failures of it
   in the window before don't count either. A stretch excuses only the failures that began in it.
+- Only the last successful job that a node began between two failures can make it forget the first.
+- If a node's run just before or after a failure was lost to a power cut, the one beyond it isn't
+  looked at, so the node may have no vote.
 - A failure in the same stretch is within the window if any of its run is that near any of this one.
 - A node has no vote on the cause if it was sick as each of its failures in the stretch began or ended.
 - With over 32 other nodes, a sample of 32 can show that a pipeline is failing, if at least 4 failed.

@@ -38,6 +38,63 @@ test "two sick nodes don't cover for each other" {
   expect site.ask("a") == :drain and site.ask("b") == :drain
 }
 
+// Every ten minutes for five hours, each node that's still working runs a job, which fails if the
+// node is sick. Returns how many nodes were drained, none of which may be healthy.
+fn drained_in_five_hours(nodes: Size, is_sick: fn(Int) -> Bool) -> Int {
+  many = List.filled_by(nodes, i => "n{i.zero_pad(2)}")
+  var site = Cluster(many.map(name => name[..])), drained = Set<Int>()
+  for minute in 0..300 by 10 {
+    for i, name in many {
+      if drained.has(i) { continue }
+      site.second = 60 * minute + i
+      if site.run(name, "rnaseq", if is_sick(i) { :failed } else { :succeeded }) == :work {
+        continue
+      }
+
+      expect is_sick(i)
+      drained.add(i)
+    }
+  }
+
+  drained.size
+}
+
+test "sick nodes are drained only while more than two thirds of the others are healthy" {
+  set_time_limit(120s)
+  (nodes, most_sick) =
+    each((2, 0), (3, 1), (4, 1), (5, 2), (7, 2), (8, 3), (10, 3), (11, 4), (16, 5))
+  for sick in 1..=nodes {
+    expect drained_in_five_hours(nodes, i => i < sick)
+      == if sick <= most_sick { min(sick, 2) } else { 0 }
+  }
+}
+
+test "sick nodes that make up half of a node's sample cover for it" {
+  many = List.filled_by(65, i => "n{i.zero_pad(2)}")
+  var site = Cluster(many.map(name => name[..]))
+  _ = site.run("n64", "rnaseq", :failed, times: 5)
+
+  // Every second one of the others is in its sample.
+  sick = each(15, 16)
+  for i, name in many[..64] {
+    _ = site.run(name, "rnaseq", if i % 2 == 0 and i < 2 * sick { :failed } else { :succeeded })
+  }
+
+  expect (site.ask("n64") == :drain) == (sick == 15)
+}
+
+test "of two sick nodes among four, one is drained once the other has stopped taking jobs" {
+  var site = Cluster(["a", "b", "c", "d"])
+  for name in ["a", "b"] { _ = site.run(name, "rnaseq", :failed, times: 5) }
+  site.succeed_on(["c", "d"], "rnaseq")
+  expect site.ask("a") == :work and site.causes("a") == List.filled(5, Cause.undecided)
+
+  site.second += 3_600
+  _ = site.run("a", "rnaseq", :failed, times: 5)
+  site.succeed_on(["c", "d"], "rnaseq")
+  expect site.ask("a") == :drain
+}
+
 test "a sick rack in a large cluster isn't mistaken for a broken pipeline" {
   many = List.filled_by(100, i => "n{i.zero_pad(2)}")
   var site = Cluster(many.map(name => name[..]))

@@ -70,7 +70,8 @@ fn Model.vote(self, node: Int, failure: Ran, on_cause: Bool) -> Vote {
   (from, through) = (failure.end - @window(), failure.end + @window())
   onward = runs.filter(it => it.end >= failure.end)
   in_flight = onward.find_where(it => it.failed or it.start >= failure.start) else onward.size
-  next = onward[in_flight..].first_items(1).filter(it => it.start <= through and @is_heard(it, on_cause))
+  next =
+    onward[in_flight..].first_items(1).filter(it => it.start <= through and @is_heard(it, on_cause))
 
   previous = runs
     .filter(it => it.end < failure.end)
@@ -133,7 +134,9 @@ fn Model.has_succeeded_since(self, failure: Ran) -> Bool {
 
 pub fn Model.has_failed_too_often(self, node: Int) -> Bool {
   margin = if @nodes[node].told == :work_on_probation { 2 } else { @policy.failure_margin }
-  judged = @jobs_since_return(node).filter(it => not @is_lost(it) and @has_succeeded_since(it)).last_items(40)
+  judged = @jobs_since_return(node)
+    .filter(it => not @is_lost(it) and @has_succeeded_since(it))
+    .last_items(40)
 
   // `broken` has the failures that the runs just before and after put down to their pipelines.
   var lead = 0, broken = List<Ran>()
