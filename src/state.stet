@@ -173,11 +173,22 @@ pub fn State.last_good_start(self, pipeline: Str) -> Moment? {
 // When the first power cut began, of those at any time from `start` to `end`. Cuts don't overlap,
 // so of those that ended no earlier than `start`, the first to end is also the first to begin.
 pub fn State.power_cut_from(self, start: Moment, end: Moment) -> Moment? {
-  from = try @power_cuts.all_by(it => it.by_end).from(start).limit(1).values().first()?.from
-  if from <= end { from } else { none }
+  claim if result is some(from) {
+    any id: Text {
+      @power_cuts.row(id) is some(cut) and cut.from == from and from <= end and start <= cut.until
+    }
+  }
+
+  claim if @has_cuts_apart() and @has_cut_during(start, end) { result is not none }
+
+  (_, first) = try @power_cuts.all_by(it => it.by_end).from(start).limit(1).to_list().first()
+  if first.from <= end { first.from } else { none }
 }
 
 pub fn State.had_power_cut(self, start: Moment, end: Moment) -> Bool {
+  claim if result { @has_cut_during(start, end) }
+  claim if @has_cuts_apart() and @has_cut_during(start, end) { result }
+
   @power_cut_from(start, end) is not none
 }
 
@@ -187,9 +198,35 @@ pub fn State.was_lost_to_power_cut(self, run: Job) -> Bool {
 
 // One cut may begin just as another ends.
 pub fn State.overlaps_another_cut(self, id: Str, cut: PowerCut) -> Bool {
+  claim result == any other_id: Text {
+    other_id != id
+      and @power_cuts.row(other_id) is some(other)
+      and other.from < cut.until
+      and cut.from < other.until
+  }
+
   ending_later = @power_cuts.all_by(it => it.by_end).after(cut.from).to_list()
   ending_later.any(((other_id, other)) => other_id != id and other.from < cut.until)
 }
+
+pub spec fn State.has_cut_during(self, start: Moment, end: Moment) -> Bool {
+  any id: Text {
+    @power_cuts.row(id) is some(cut) and cut.from <= end and start <= cut.until
+  }
+}
+
+pub spec fn State.has_cuts_apart(self) -> Bool {
+  every one_id: Text {
+    every other_id: Text {
+      if @power_cuts.row(one_id) is some(one) and @power_cuts.row(other_id) is some(other) {
+        one_id == other_id or one.until <= other.from or other.until <= one.from
+      }
+    }
+  }
+}
+
+// `State.rules` keeps this true from then on.
+pub proof fn starts_with_cuts_apart() { claim State {}.has_cuts_apart() }
 
 // Whether one change may do this to a node. Removing one would let it come back untested.
 fn skips_no_test(was: Node?, now: Node?, required: Int) -> Bool {
@@ -238,6 +275,9 @@ pub State is saved_state.Stored {
     })
 
     tx.guard_rule("power cuts don't overlap", are_apart)
+    if not tx.skips_proof {
+      proved require if before.has_cuts_apart() { after.has_cuts_apart() }
+    }
 
     tx.guard_rule(
       "there are at most 1,000 nodes",
