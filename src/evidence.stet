@@ -35,10 +35,9 @@ fn is_set_aside(state: State, name: Str, run: Job, witnesses: Witnesses) -> Bool
 // Whether the node began a job after its `failed` one and before `time`, which has since succeeded.
 // One that ended first shows nothing, since an outage may then have killed all that was running.
 fn has_succeeded_since(state: State, name: Str, failed: Job, time: Moment) -> Bool {
-  latest = state.begun_before(:succeeded, failed.pipeline, name, time).limit(1)
-  latest.map(row => job_of(row.key(), row.value())).any(run => {
-    run.started_at > failed.started_at and run.finished_at >= failed.finished_at
-  })
+  ((_, finished_at, _), run) =
+    state.last_begun(:succeeded, failed.pipeline, name, time) else return false
+  run.started_at > failed.started_at and finished_at >= failed.finished_at
 }
 
 // How the node `name` did in its runs of the same pipeline just before `failure`, and just after.

@@ -1,4 +1,6 @@
 // The stored data, and the rules that every change to it has to pass.
+part starts
+
 import server/saved_state { Tx }
 import server/store
 import ./health { Readings }
@@ -48,33 +50,23 @@ pub fn job_of(key: RunKey, run: Run) -> Job {
 }
 
 pub data RunIndexes {
-  by_pipeline: store.Index<(Text, Text, Moment)>,   // by pipeline, node and time
-  starts: store.Index<(Text, Text, Text, Moment)>,  // by outcome, pipeline, node and starting time
-  successes: store.Index<(Text, Moment)>,           // by pipeline and starting time
-  failures: store.Index<(Text, Moment)>,            // by researcher and time
-
-  // By pipeline, node, `length_class` and starting time.
-  failure_lengths: store.Index<(Text, Text, Int, Moment)>,
-}
-
-// The least power of eight that's more than the seconds that a job ran for.
-fn length_class(started_at: Moment, finished_at: Moment) -> Int {
-  var seconds = 1
-  while seconds <= (finished_at - started_at).seconds() { seconds *= 8 }
-  seconds
+  by_pipeline: store.Index<(Text, Text, Moment)>,  // by pipeline, node and time
+  starts: store.Index<(Text, Moment)>,             // by `series` and starting time
+  successes: store.Index<(Text, Moment)>,          // by pipeline and starting time
+  failures: store.Index<(Text, Moment)>,           // by researcher and time
+  failure_lengths: store.Index<(Text, Int)>,       // by `series` and `place`
 }
 
 pub RunIndexes is store.Indexes<RunKey, Run> {
   fn add_keys(edit self, key: RunKey, run: Run) {
     (node, finished_at, _) = key
     @by_pipeline.add((run.pipeline, node, finished_at))
-    @starts.add((run.outcome.name, run.pipeline, node, run.started_at))
+    @starts.add((series(run.outcome, run.pipeline, node), run.started_at))
     match run.outcome {
       :succeeded => @successes.add((run.pipeline, run.started_at))
       :failed => {
         @failures.add((run.researcher, finished_at))
-        class = length_class(run.started_at, finished_at)
-        @failure_lengths.add((run.pipeline, node, class, run.started_at))
+        @failure_lengths.add((series(:failed, run.pipeline, node), place_of(key, run)))
       }
     }
   }
@@ -126,42 +118,6 @@ pub fn State.runs_of(self, pipeline: Str, node: Str) -> RunsOnNode {
   claim not result.has_started
 
   @runs.all_by(it => it.by_pipeline).under((pipeline, node))
-}
-
-// One pipeline's runs on one node that had this outcome and began before `time`, last begun first.
-pub fn State.begun_before(
-  self,
-  outcome: Outcome,
-  pipeline: Str,
-  node: Str,
-  time: Moment,
-) -> store.Iter<RunKey, Run, store.InMemory, store.ByIndex<(Text, Text, Text, Moment)>> {
-  claim not result.has_started
-
-  @runs
-    .all_by(it => it.starts)
-    .under((outcome.name, pipeline, node))
-    .before((outcome.name, pipeline, node, time))
-    .reversed()
-}
-
-// One pipeline's failures on one node that began before `time`, and finished then or later. Each
-// class is searched only as far back as its jobs can run, so a flood of short ones is passed over.
-pub fn State.failures_spanning(self, pipeline: Str, node: Str, time: Moment) -> List<Job> {
-  var found = List<Job>(), class = 0
-  loop {
-    longer =
-      @runs.all_by(it => it.failure_lengths).under((pipeline, node)).after((pipeline, node, class))
-    ((_, finished_at, _), next) = longer.limit(1).to_list().first() else return found
-    class = length_class(next.started_at, finished_at)
-    for row in @runs
-        .all_by(it => it.failure_lengths)
-        .from((pipeline, node, class, time - 1s * class))
-        .before((pipeline, node, class, time)) {
-      run = job_of(row.key(), row.value())
-      if run.finished_at >= time { found.push(run) }
-    }
-  }
 }
 
 // The latest time that a run of the pipeline began and went on to succeed, on any node.

@@ -36,27 +36,32 @@ fn Failures.add(edit self, state: State, name: Str, run: Job) {
 }
 
 pub fn Stretch.failures_on(self, state: State, name: Str) -> Failures {
-  var found = Failures.no_failures
-  var latest_first = state.begun_before(:failed, @pipeline, name, @closes)
-  while found is not :while_healthy and latest_first.next() is some(row) {
-    run = job_of(row.key(), row.value())
-    if not @had_opened(run.started_at) { break }
-    if run.started_at < @window_from {
-      for early in state.failures_spanning(@pipeline, name, @window_from) {
-        if @had_opened(early.started_at) { found.add(state, name, early) }
+  var found = Failures.no_failures, before = @closes
+  while state.last_begun(:failed, @pipeline, name, before) is some((key, run)) {
+    began = run.started_at
+    if not @had_opened(began) { break }
+    if began < @window_from {
+      for (early_key, early) in state.failures_spanning(@pipeline, name, @window_from) {
+        if @had_opened(early.started_at) { found.add(state, name, job_of(early_key, early)) }
       }
 
       break
     }
 
-    found.add(state, name, run)
+    found.add(state, name, job_of(key, run))
+    if found is :while_healthy { break }
 
     // A node can fail thousands of jobs in one cut or spell, and the rest would add nothing.
-    if state.power_cut_from(run.started_at, run.started_at) is some(from) {
-      latest_first = state.begun_before(:failed, @pipeline, name, from)
-    } else if found is :only_while_sick
-        and spells.sick_since(state, name, run.started_at) is some(from) {
-      latest_first = state.begun_before(:failed, @pipeline, name, from)
+    if state.power_cut_from(began, began) is some(from) {
+      before = from
+    } else if found is :only_while_sick and spells.sick_since(state, name, began) is some(from) {
+      before = from
+    } else {
+      for (tied_key, tied) in state.failures_begun_at(@pipeline, name, began) {
+        if tied_key != key { found.add(state, name, job_of(tied_key, tied)) }
+      }
+
+      before = began
     }
   }
 
