@@ -1,4 +1,4 @@
-// Finds one pipeline's runs on one node by when they began. A proof can follow a range of an index
+// Finds a pipeline's runs by when they began. A proof can follow a range of an index
 // only if its keys have two parts, so `series` and `place` each join several.
 part of state
 
@@ -217,4 +217,84 @@ pub fn State.failures_spanning(
   }
 
   found
+}
+
+// When the row at `key` began, if it's a run of the pipeline that succeeded.
+pub spec fn State.good_start_at(self, key: RunKey, pipeline: Str) -> Moment? {
+  run = try @runs.row(key)
+  if run.outcome is :succeeded and run.pipeline == pipeline { run.started_at } else { none }
+}
+
+// The latest time up to `time` that a run of the pipeline began and went on to succeed, on any
+// node.
+pub fn State.good_start_through(self, pipeline: Str, time: Moment) -> Moment? {
+  claim if result is some(last) {
+    last <= time and any key: RunKey { @good_start_at(key, pipeline) == some(last) }
+  }
+
+  claim every key: RunKey {
+    if @good_start_at(key, pipeline) is some(began) and began <= time {
+      result is some(last) and began <= last
+    }
+  }
+
+  all = @runs.all_by(it => it.successes).under(pipeline)
+  spec all_rows = all.plan.rows
+  earlier = all.through((pipeline, time))
+  spec earlier_rows = earlier.plan.rows
+  found = earlier.reversed().limit(1).to_list()
+  proof if found.first() is some((key, run)) {
+    prove @good_start_at(key, pipeline) == some(run.started_at)
+    prove run.started_at <= time
+  }
+
+  prove every key: RunKey {
+    if @good_start_at(key, pipeline) is some(began) and began <= time {
+      found.size > 0 and began <= found[0].1.started_at
+    }
+  } by {
+    prove if @runs.row(key) is some(run) { all_rows.get(key) == some(run) }
+    prove if @runs.row(key) is some(run) { earlier_rows.get(key) == some(run) }
+    prove found.size > 0
+  }
+
+  found.first()?.1.started_at
+}
+
+// The earliest such time in this range.
+pub fn State.good_start_between(self, pipeline: Str, from: Moment, until: Moment) -> Moment? {
+  claim if result is some(first) {
+    from <= first < until and any key: RunKey { @good_start_at(key, pipeline) == some(first) }
+  }
+
+  claim every key: RunKey {
+    if @good_start_at(key, pipeline) is some(began) and from <= began < until {
+      result is some(first) and first <= began
+    }
+  }
+
+  onward = @runs.all_by(it => it.successes).from((pipeline, from))
+  spec onward_rows = onward.plan.rows
+  between = onward.before((pipeline, until))
+  spec between_rows = between.plan.rows
+  found = between.limit(1).to_list()
+  proof if found.first() is some((key, run)) {
+    prove @good_start_at(key, pipeline) == some(run.started_at)
+    prove from <= run.started_at < until
+  }
+
+  prove every key: RunKey {
+    if @good_start_at(key, pipeline) is some(began) and from <= began < until {
+      found.size > 0 and found[0].1.started_at <= began
+    }
+  } by {
+    prove if @runs.row(key) is some(run) { onward_rows.get(key) == some(run) }
+    prove if @runs.row(key) is some(run) { between_rows.get(key) == some(run) }
+    prove found.size > 0
+    prove if @runs.row(key) is some(run) {
+      (pipeline, found[0].1.started_at) <= (pipeline, run.started_at)
+    }
+  }
+
+  found.first()?.1.started_at
 }

@@ -181,8 +181,15 @@ pub spec fn State.has_cuts_apart(self) -> Bool {
   }
 }
 
+// What the searches take for granted.
+pub spec fn State.is_valid(self) -> Bool {
+  @has_cuts_apart() and every key: RunKey {
+    if @runs.row(key) is some(run) { run.started_at <= key.1 }
+  }
+}
+
 // `State.rules` keeps this true from then on.
-pub proof fn starts_with_cuts_apart() { claim State {}.has_cuts_apart() }
+pub proof fn starts_valid() { claim State {}.is_valid() }
 
 // Whether one change may do this to a node. Removing one would let it come back untested.
 fn skips_no_test(was: Node?, now: Node?, required: Int) -> Bool {
@@ -231,14 +238,15 @@ pub State is saved_state.Stored {
     })
 
     tx.guard_rule("power cuts don't overlap", are_apart)
-    if not tx.skips_proof {
-      proved require if before.has_cuts_apart() { after.has_cuts_apart() }
-    }
 
     tx.guard_rule(
       "there are at most 1,000 nodes",
       nodes.size() <= max_nodes,
       message: "There are too many nodes.",
     )
+
+    if not tx.skips_proof {
+      proved require if before.is_valid() { after.is_valid() }
+    }
   }
 }
