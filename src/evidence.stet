@@ -2,8 +2,9 @@
 // is saved, so a job or a power cut that's reported late is taken into account.
 import ./blame { Cause, Circumstances, Mark, Peer }
 import ./job { Job, Outcome }
+import ./record
 import ./spells
-import ./state { job_of, Node, RunsOnNode, State }
+import ./state { job_of, Node, RunKey, RunsOnNode, State }
 import ./stretch { Stretch }
 
 // A node is judged by this many of its jobs, which is twice the largest `Policy.failure_margin`.
@@ -40,20 +41,52 @@ fn has_succeeded_since(state: State, name: Str, failed: Job, time: Moment) -> Bo
   run.started_at > failed.started_at and finished_at >= failed.finished_at
 }
 
+// Whether all that the vote says is borne out by the stored jobs of the node `name`.
+spec fn is_borne_out(state: State, name: Str, failure: Job, vote: Peer) -> Bool {
+  (vote.after != some(:succeeded) or record.succeeded_since(state, failure, name))
+    and (not vote.failed_too() or record.failed_nearby(state, failure, name))
+}
+
+// Whether it also leaves out no failure in the stretch.
+spec fn is_fair(state: State, name: Str, failure: Job, vote: Peer) -> Bool {
+  is_borne_out(state, name, failure, vote)
+    and not (vote.passed() and record.failed_in_stretch(state, failure, name))
+}
+
+// What the claims below take for granted, and is true of any failure that's stored.
+spec fn can_weigh(state: State, failure: Job) -> Bool {
+  state.is_valid() and failure.started_at <= failure.finished_at
+}
+
+fn is_in_window(run: Job, time: Moment, window: Duration) -> Bool {
+  run.finished_at >= time - window and run.started_at < time + window + 1us
+}
+
 // How the node `name` did in its runs of the same pipeline just before `failure`, and just after.
 fn nearest_runs(state: State, name: Str, failure: Job, witnesses: Witnesses) -> Peer {
+  claim if can_weigh(state, failure) { is_borne_out(state, name, failure, result) }
+
   (pipeline, time, window) = (failure.pipeline, failure.finished_at, state.policy.window())
   var found = Peer {}
   for row in state.runs_of(pipeline, name).before((pipeline, name, time)).reversed().limit(1) {
+    invariant if can_weigh(state, failure) { is_borne_out(state, name, failure, found) }
+
     run = job_of(row.key(), row.value())
-    if run.finished_at >= time - window and not is_set_aside(state, name, run, witnesses) {
+    prove state.run_at(row.key(), run.outcome, pipeline, name) == some(row.value())
+    if is_in_window(run, time, window) and not is_set_aside(state, name, run, witnesses) {
       is_past = run.outcome is :failed and has_succeeded_since(state, name, run, time)
       found.before = if is_past { :succeeded } else { run.outcome }
     }
   }
 
   for row in state.runs_of(pipeline, name).from((pipeline, name, time)).limit(max_jobs_at_once) {
+    invariant if can_weigh(state, failure) { is_borne_out(state, name, failure, found) }
+
     run = job_of(row.key(), row.value())
+    prove state.runs.row(row.key()) == some(row.value())
+    prove row.value().pipeline == pipeline
+    prove row.key().0 == name
+    prove state.run_at(row.key(), run.outcome, pipeline, name) == some(row.value())
 
     // A job that began before the failed one may have begun before the pipeline broke.
     if run.outcome is :succeeded and run.started_at < failure.started_at {
@@ -61,7 +94,7 @@ fn nearest_runs(state: State, name: Str, failure: Job, witnesses: Witnesses) -> 
       continue
     }
 
-    if run.started_at <= time + window and not is_set_aside(state, name, run, witnesses) {
+    if is_in_window(run, time, window) and not is_set_aside(state, name, run, witnesses) {
       found.after = run.outcome
     }
 
@@ -73,6 +106,10 @@ fn nearest_runs(state: State, name: Str, failure: Job, witnesses: Witnesses) -> 
 
 // How the node `name` did with the same pipeline around the time of `failure`.
 fn peer(state: State, name: Str, failure: Job, around: Stretch, witnesses: Witnesses) -> Peer {
+  claim if can_weigh(state, failure) and around.is_around(state, failure) {
+    is_fair(state, name, failure, result)
+  }
+
   nearest = nearest_runs(state, name, failure, witnesses)
   if nearest.failed_too() { return nearest }
   match around.failures_on(state, name) {
@@ -92,6 +129,12 @@ fn other_nodes(state: State, name: Str) -> List<Text> {
 // the others each time would swamp the server. So an evenly spread sample is asked first. It can
 // show that the pipeline was failing, but it takes all of the nodes to show that it was working.
 fn peers(state: State, nodes: [Text], failure: Job, witnesses: Witnesses) -> List<Peer> {
+  claim if can_weigh(state, failure) {
+    every vote in result {
+      any node in nodes { is_fair(state, node, failure, vote) }
+    }
+  }
+
   around = Stretch(state, failure)
   if nodes.size > sample_size {
     sample = List.filled_by(sample_size, i => {
@@ -109,12 +152,24 @@ fn peers(state: State, nodes: [Text], failure: Job, witnesses: Witnesses) -> Lis
 // leaves out a failure whose pipeline hasn't succeeded anywhere since. That one can't count yet,
 // and a node that fails jobs quickly always has enough of them to crowd out those that do.
 fn jobs_to_judge(state: State, name: Str, node: Node, now: Moment) -> List<Job> {
+  claim record.are_stored(state, name, result)
+  claim if state.is_valid() {
+    every run in result {
+      run.outcome is :succeeded or not state.has_cut_during(run.started_at, run.finished_at)
+    }
+  }
+
   var found = List<Job>(), good_starts = Map<Text, Moment?>()
   for row in state.runs.all()
       .under(name)
       .from((name, now - job.max_age))
       .reversed()
       .limit(jobs_searched) {
+    invariant record.are_stored(state, name, found)
+    invariant every earlier in found {
+      not _rest.rows_left().has((name, earlier.finished_at, earlier.id))
+    }
+
     run = job_of(row.key(), row.value())
     if found.size == jobs_judged or not node.is_since_return(run.finished_at) { break }
     if run.outcome is :failed {
@@ -132,12 +187,25 @@ fn jobs_to_judge(state: State, name: Str, node: Node, now: Moment) -> List<Job> 
 
 // Marks the jobs one by one, until they show that the node is a suspect.
 fn show_suspect(state: State, name: Str, latest_first: [Job], margin: Int) -> Bool {
+  require margin >= 1
+  claim if result and every run in latest_first { can_weigh(state, run) } {
+    latest_first.count(
+      run => run.outcome is :failed and not record.fails_everywhere(state, name, run)
+    ) >= margin
+  }
+
   nodes = other_nodes(state, name)
 
   // Once the nearest runs show a pipeline failing elsewhere, its failures in the window before are
   // excused too. A stretch excuses only its own, since the pipeline was working before it.
   var excused_from = Map<Text, Moment>(), marks = List<Mark>()
-  for run in latest_first {
+  for at, run in latest_first {
+    invariant if every each in latest_first { can_weigh(state, each) } {
+      marks.count(mark => mark == :against) <= latest_first[..at].count(
+        each => each.outcome is :failed and not record.fails_everywhere(state, name, each)
+      )
+    }
+
     if run.outcome is :succeeded {
       marks.push(:success)
     } else if excused_from.get(run.pipeline) is some(time) and run.finished_at >= time {
@@ -148,9 +216,9 @@ fn show_suspect(state: State, name: Str, latest_first: [Job], margin: Int) -> Bo
         excused_from[run.pipeline] = run.finished_at - state.policy.window()
       }
 
-      marks.push(
-        if blame.works_elsewhere(others, state.policy.min_peers) { :against } else { :excused }
-      )
+      counts = blame.works_elsewhere(others, state.policy.min_peers)
+      prove if counts and can_weigh(state, run) { not record.fails_everywhere(state, name, run) }
+      marks.push(if counts { :against } else { :excused })
       if blame.is_suspect(marks, margin) { return true }
     }
   }
@@ -160,6 +228,16 @@ fn show_suspect(state: State, name: Str, latest_first: [Job], margin: Int) -> Bo
 
 // Whether the node's failed jobs make it a suspect.
 pub fn has_failed_too_often(state: State, name: Str, node: Node, now: Moment) -> Bool {
+  // Failures of a pipeline that fails everywhere, and those in power cuts, never make up the
+  // margin.
+  claim if result and state.is_valid() {
+    record.has_against(
+      state,
+      name,
+      if node.standing is :on_probation(_) { 2 } else { state.policy.failure_margin },
+    )
+  }
+
   margin = if node.standing is :on_probation(_) {
     probation_margin
   } else {
@@ -196,6 +274,24 @@ fn leading_failures(state: State, take runs: RunsOnNode) -> Int {
 
 // Why a job failed on the node `name`, as far as is known now.
 pub fn cause_of(state: State, name: Str, failure: Job) -> Cause {
+  spec is_known =
+    state.is_valid() and failure.outcome is :failed and record.is_stored(state, name, failure)
+  claim if is_known {
+    (result == :power_cut) == state.has_cut_during(failure.started_at, failure.finished_at)
+  }
+
+  // A pipeline is blamed only for a failure near this one, on another node and outside any cut.
+  claim if is_known and result == :pipeline {
+    any other: Text {
+      other != name and record.failed_nearby(state, failure, other)
+    }
+  }
+
+  // One that fails everywhere isn't put down to the job, nor to a node that wasn't sick.
+  claim if is_known and record.fails_everywhere(state, name, failure) {
+    result != :job and (result != :node or spells.was_sick(state, name, failure.finished_at))
+  }
+
   // Sick nodes can take most of a pipeline's jobs, and their failures say nothing about it.
   others = peers(state, other_nodes(state, name), failure, :healthy_nodes)
 
