@@ -36,9 +36,10 @@ fn is_set_aside(state: State, name: Str, run: Job, witnesses: Witnesses) -> Bool
 // Whether the node began a job after its `failed` one and before `time`, which has since succeeded.
 // One that ended first shows nothing, since an outage may then have killed all that was running.
 fn has_succeeded_since(state: State, name: Str, failed: Job, time: Moment) -> Bool {
-  ((_, finished_at, _), run) =
-    state.last_begun(:succeeded, failed.pipeline, name, time) else return false
-  run.started_at > failed.started_at and finished_at >= failed.finished_at
+  state.last_begun(:succeeded, failed.pipeline, name, time, most: 1)
+    .any((((_, finished_at, _), run)) => {
+      run.started_at > failed.started_at and finished_at >= failed.finished_at
+    })
 }
 
 // Whether all that the vote says is borne out by the stored jobs of the node `name`.

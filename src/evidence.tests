@@ -338,6 +338,18 @@ test "a power cut or a spell later in a stretch doesn't hide the failures before
   expect site.ask("a") == :work and site.causes("a") == List.filled(5, Cause.pipeline)
 }
 
+test "any number of jobs that a power cut killed don't hide a failure from before it" {
+  var site = failing_on_a(["b", "c"])
+  site.cut_power(6 * 60, until: 6 * 60 + 30)
+  (killed, at_once) = (each(1, 32, 33, 34, 100), each(1, 100))
+  for name in ["b", "c"] {
+    for i in 0..killed { site.store(name, :failed, 5 - i / at_once, until: 6) }
+    site.store(name, :failed, 5 - (killed - 1) / at_once, until: 5)
+  }
+
+  expect site.ask("a") == :work and site.causes("a") == List.filled(5, Cause.pipeline)
+}
+
 test "a bad release is put down to its pipeline if one healthy node failed it too" {
   var site = failing_on_a(["b", "c", "d"])
   sick = each(2, 3)

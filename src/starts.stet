@@ -19,21 +19,22 @@ pub spec fn State.run_at(self, key: RunKey, outcome: Outcome, pipeline: Str, nod
   if run.outcome == outcome and run.pipeline == pipeline and key.0 == node { run } else { none }
 }
 
-// Of one pipeline's runs on one node that had this outcome, the last that began before `time`.
+// Of one pipeline's runs on one node that had this outcome, the last few that began before `time`,
+// last begun first.
 pub fn State.last_begun(
   self,
   outcome: Outcome,
   pipeline: Str,
   node: Str,
   time: Moment,
-) -> (RunKey, Run)? {
-  claim if result is some((key, run)) {
-    @run_at(key, outcome, pipeline, node) == some(run) and run.started_at < time
-  }
-
+  most: Int,
+) -> List<(RunKey, Run)> {
+  require 1 <= most <= 1_000
+  claim every (key, run) in result { @run_at(key, outcome, pipeline, node) == some(run) }
   claim every key: RunKey {
     if @run_at(key, outcome, pipeline, node) is some(run) and run.started_at < time {
-      result is some((_, last)) and run.started_at <= last.started_at
+      result.has((key, run))
+        or (result.size == most and run.started_at <= result[most - 1].1.started_at)
     }
   }
 
@@ -42,25 +43,27 @@ pub fn State.last_begun(
   spec in_series = all.plan.rows
   earlier = all.before((wanted[..], time))
   spec in_range = earlier.plan.rows
-  found = earlier.reversed().limit(1).to_list()
-  proof if found.size > 0 {
-    (key, run) = found[0]
+  found = earlier.reversed().limit(most).to_list()
+  prove every (key, run) in found { @run_at(key, outcome, pipeline, node) == some(run) } by {
     prove series(run.outcome, run.pipeline, key.0) == wanted
     series_are_apart(outcome, pipeline, node, key, run)
-    prove run.started_at < time
   }
 
   prove every key: RunKey {
     if @run_at(key, outcome, pipeline, node) is some(run) and run.started_at < time {
-      found.size > 0 and run.started_at <= found[0].1.started_at
+      found.has((key, run))
+        or (found.size == most and run.started_at <= found[most - 1].1.started_at)
     }
   } by {
     prove if @runs.row(key) is some(run) { in_series.get(key) == some(run) }
     prove if @runs.row(key) is some(run) { in_range.get(key) == some(run) }
-    prove found.size > 0
+    prove found.any(row => row.0 == key) or found.size == most
+    prove if @runs.row(key) is some(run) and not found.any(row => row.0 == key) {
+      (wanted, run.started_at) <= (wanted, found[most - 1].1.started_at)
+    }
   }
 
-  found.first()
+  found
 }
 
 // One pipeline's failures on one node that began at exactly `time`.

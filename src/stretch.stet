@@ -5,6 +5,8 @@ import ./record
 import ./spells
 import ./state { Run, RunKey, State }
 
+const failures_at_once = 32
+
 // Only its part within the failure's window matters. That's the jobs that began after `opens` and
 // before `closes`, and finished no earlier than `window_from`.
 pub type Stretch { pipeline: Text, opens: Moment?, closes: Moment, window_from: Moment }
@@ -96,42 +98,42 @@ pub fn Stretch.failures_on(self, state: State, name: Str) -> Failures {
     (result is not :no_failures) == any key: RunKey { @has_failure(state, name, key) }
   }
 
-  var found = Failures.no_failures, before = @closes
-  while state.last_begun(:failed, @pipeline, name, before) is some((key, run)) {
+  // The first failure usually settles it, so more are fetched only if it doesn't.
+  var found = Failures.no_failures, before = @closes, most = 1
+  loop {
+    invariant 1 <= most <= failures_at_once
     invariant if state.is_valid() and found is not :no_failures {
-      any other: RunKey { @has_failure(state, name, other) }
+      any key: RunKey { @has_failure(state, name, key) }
     }
 
     invariant if state.is_valid() and found is :no_failures {
-      every other: RunKey {
-        if @has_failure(state, name, other) and state.runs.row(other) is some(it) {
-          it.started_at < before
+      every key: RunKey {
+        if @has_failure(state, name, key) and state.runs.row(key) is some(run) {
+          run.started_at < before
         }
       }
     }
 
-    began = run.started_at
-    if not @had_opened(began) { break }
+    rows = state.last_begun(:failed, @pipeline, name, before, most)
+    found = found.and_then(@weigh_all(state, rows))
+    if found is :while_healthy or rows.size < most { return found }
+
+    began = rows[most - 1].1.started_at
+    if not @had_opened(began) { return found }
     if began < @window_from {
       return found.and_then(
         @weigh_all(state, state.failures_spanning(@pipeline, name, @window_from))
       )
     }
 
-    found = found.and_then(@weigh(state, key, run))
-    if found is :while_healthy { break }
-
     // A node can fail thousands of jobs in one cut or spell, and the rest would add nothing.
     if state.power_cut_from(began, began) is some(from) {
-      before = from
+      (before, most) = (from, 1)
     } else if found is :only_while_sick and spells.sick_since(state, name, began) is some(from) {
-      before = from
+      (before, most) = (from, 1)
     } else {
       found = found.and_then(@weigh_all(state, state.failures_begun_at(@pipeline, name, began)))
-      if found is :while_healthy { break }
-      before = began
+      (before, most) = (began, failures_at_once)
     }
   }
-
-  found
 }
