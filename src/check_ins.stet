@@ -9,7 +9,7 @@ import ./health { Readings }
 import ./job { Job, Problem }
 import ./spells
 import ./standing { Findings, Reason, Standing, TestResult }
-import ./state { database, row_of, State }
+import ./state { database, row_of, RunKey, State }
 
 // The jobs that are kept for one node, so that a runaway can't fill the store.
 const jobs_per_node = 1_000_000
@@ -74,6 +74,41 @@ pub fn check_in(
     }
   }
 
+  // No job is dropped in silence, none that's stored is lost, and only new ones are counted.
+  claim every reported in report.jobs {
+    is_stored(state, name, reported) or result.rejected_jobs.any(it => it.id == reported.id)
+  }
+
+  claim adds_only(old state, state, name, report.jobs)
+  claim result.new_jobs == state.runs.size() - (old state).runs.size()
+
+  // So a job that's sent again doesn't shorten a probation.
+  claim if (old state).nodes.row(name)?.standing is some(:on_probation(earlier)) {
+    match state.nodes.row(name)?.standing {
+      some(:on_probation(successes)) => successes <= earlier + result.new_jobs
+      some(:in_service) => state.policy.probation_jobs <= earlier + result.new_jobs
+      else => true
+    }
+  }
+
+  // A test counts only under the id that the node was given, and it's then given the new one.
+  claim if (old state).nodes.row(name) is some(was) and state.nodes.row(name) is some(saved) {
+    if saved.standing.clean_tests() > was.standing.clean_tests()
+        or (was.standing.is_quarantined() and not saved.standing.is_quarantined()) {
+      was.standing is :testing(asked)
+        and report.test is some(test)
+        and test.id == asked.test_id
+        and test.passed
+        and (saved.standing is :on_probation(_)
+          or (saved.standing is :testing(next) and next.test_id == new_test_id))
+    }
+  }
+
+  claim state.nodes.row(name) is some(saved) and match saved.standing {
+    :testing(testing) => result.test_id is some(id) and id == testing.test_id
+    else => result.test_id is none
+  }
+
   var node = state.nodes.get(name) else panic("a node that has a key is registered")
   (added, rejected_jobs) = record_jobs(edit state, name, report.jobs, now, quota: jobs_per_node)
 
@@ -115,6 +150,27 @@ pub fn check_in(
   }
 }
 
+spec fn is_stored(state: State, name: Str, reported: Job) -> Bool {
+  state.runs.row((name, reported.finished_at, reported.id)) is not none
+}
+
+// Whether every row of `before` is as it was, and each new one is one of `jobs`, under `name`.
+spec fn adds_only(before: State, after: State, name: Str, jobs: [Job]) -> Bool {
+  every key: RunKey {
+    after.runs.row(key) == before.runs.row(key)
+      or (before.runs.row(key) is none
+        and key.0 == name
+        and after.runs.row(key) is some(run)
+        and any reported in jobs {
+          (reported.finished_at, reported.id) == (key.1, key.2)
+            and reported.pipeline == run.pipeline
+            and reported.researcher == run.researcher
+            and reported.outcome == run.outcome
+            and reported.started_at == run.started_at
+        })
+  }
+}
+
 // Returns the jobs that are new, and those that can't be kept. They're rejected one by one, since a
 // wrong clock or a flood of jobs is a way of being sick, and such a node still needs its
 // instruction.
@@ -125,8 +181,28 @@ fn record_jobs(
   now: Moment,
   quota: Int,
 ) -> (List<Job>, List<Rejection>) {
+  claim identical(state, State { ..old state, runs: state.runs })
+  claim if (old state).is_valid() { state.is_valid() }
+  claim adds_only(old state, state, name, jobs)
+  claim result.0.size == state.runs.size() - (old state).runs.size()
+
+  // A job is left out only for its times or for the quota, and the node is told so.
+  claim every reported in jobs {
+    is_stored(state, name, reported)
+      or (result.1.any(it => it.id == reported.id)
+        and (reported.time_problem(now) is not none or state.runs.count_under(name) >= quota))
+  }
+
   var added = List<Job>(), rejected = List<Rejection>()
-  for reported in jobs {
+  for at, reported in jobs {
+    invariant adds_only(old state, state, name, jobs)
+    invariant added.size == state.runs.size() - (old state).runs.size()
+    invariant every earlier in jobs[..at] {
+      is_stored(state, name, earlier)
+        or (rejected.any(it => it.id == earlier.id)
+          and (earlier.time_problem(now) is not none or state.runs.count_under(name) >= quota))
+    }
+
     (key, run) = row_of(name, reported)
     if state.runs.has(key) { continue }  // The first report stands.
 

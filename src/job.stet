@@ -29,6 +29,9 @@ pub const clock_tolerance = 1m
 pub type Problem = finished_before_start | in_the_future | too_old | over_quota
 
 pub fn Job.time_problem(self, now: Moment) -> Problem? {
+  claim (result is none)
+    == (@started_at <= @finished_at and now - 24h * 14 <= @finished_at <= now + 1m)
+
   if @finished_at < @started_at { return :finished_before_start }
   if @finished_at > now + clock_tolerance { return :in_the_future }
   if @finished_at < now - max_age { return :too_old }

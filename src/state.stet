@@ -231,7 +231,9 @@ pub State is saved_state.Stored {
       was is none or was == now or (now is none and finished_at < cutoff)
     })
 
-    tx.guard_rule("a reported job never changes, and is removed only once it's old", are_kept)
+    kept_jobs =
+      tx.keeps_rule("a reported job never changes, and is removed only once it's old", are_kept)
+    proved require kept_jobs
 
     are_apart = power_cuts.all_changes(before.power_cuts, (id, _, now) => {
       not (now is some(cut) and after.overlaps_another_cut(id, cut))

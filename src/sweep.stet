@@ -2,7 +2,7 @@
 import server/http
 import server/jobs
 import ./job
-import ./state { database, State }
+import ./state { database, RunKey, State }
 
 // Other writes wait for a sweep, so it leaves any more rows than this to the next one.
 const rows_per_sweep = 10_000
@@ -14,10 +14,18 @@ pub fn add_to(edit router: http.Router<Text>) {
 }
 
 fn sweep(edit state: State, now: Moment, max_rows: Int) {
+  claim keeps_recent(old state, state, now - job.retention)
+
   cutoff = now - job.retention
   var left = max_rows
   for name in state.nodes.all().keys() {
+    invariant keeps_recent(old state, state, cutoff)
+
     for key in state.runs.all().under(name).before((name, cutoff)).limit(left).keys() {
+      invariant keeps_recent(old state, state, cutoff)
+
+      // The range sees to this too, but a proof can't follow it.
+      if key.1 >= cutoff { break }
       state.runs.remove(key)
       left -= 1
     }
@@ -32,5 +40,11 @@ fn sweep(edit state: State, now: Moment, max_rows: Int) {
         left -= 1
       }
     }
+  }
+}
+
+spec fn keeps_recent(before: State, after: State, cutoff: Moment) -> Bool {
+  every key: RunKey {
+    after.runs.row(key) == before.runs.row(key) or (after.runs.row(key) is none and key.1 < cutoff)
   }
 }
