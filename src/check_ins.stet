@@ -7,6 +7,7 @@ import server/verbs { Verbs }
 import ./evidence
 import ./health { Readings }
 import ./job { Job, Problem }
+import ./record
 import ./spells
 import ./standing { Findings, Reason, Standing, TestResult }
 import ./state { database, row_of, RunKey, State }
@@ -72,6 +73,35 @@ pub fn check_in(
     if saved.standing.is_quarantined() and not was.standing.is_quarantined() {
       saved.standing.is_held_automatically()
     }
+  }
+
+  // A working node is drained just when it's a suspect and there's room.
+  claim if (old state).is_valid()
+      and (old state).nodes.row(name) is some(was)
+      and not was.standing.is_quarantined() {
+    (result.instruction is :drain)
+      == ((old state).held_automatically() < state.policy.max_quarantined
+        and (has_bad_readings(state, report, now)
+          or evidence.has_failed_too_often(
+            with_jobs(old state, name, report.jobs, now),
+            name,
+            was,
+            now,
+          )))
+  }
+
+  // Whatever the search found, it's never drained for a power cut or a pipeline that fails
+  // everywhere.
+  claim if (old state).is_valid()
+      and (old state).nodes.row(name) is some(was)
+      and not was.standing.is_quarantined()
+      and result.instruction is :drain {
+    has_bad_readings(state, report, now)
+      or record.has_against(
+        state,
+        name,
+        if was.standing is :on_probation(_) { 2 } else { state.policy.failure_margin },
+      )
   }
 
   // No job is dropped in silence, none that's stored is lost, and only new ones are counted.
@@ -148,6 +178,17 @@ pub fn check_in(
     new_jobs: added.size,
     rejected_jobs,
   }
+}
+
+spec fn has_bad_readings(state: State, report: CheckIn, now: Moment) -> Bool {
+  not report.readings.are_good(state.policy) and not state.has_cut_during(now, now)
+}
+
+// The state that a node is judged in, for the claims above.
+fn with_jobs(state: State, name: Str, jobs: [Job], now: Moment) -> State {
+  var after = copy state
+  _ = record_jobs(edit after, name, jobs, now, quota: jobs_per_node)
+  after
 }
 
 spec fn is_stored(state: State, name: Str, reported: Job) -> Bool {
