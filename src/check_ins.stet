@@ -49,6 +49,12 @@ pub data Answer is Json {
 
 // The key says which node this is, so no node can speak for another.
 fn receive(caller: SignedIn<Text>, request: Request, report: CheckIn) -> Response {
+  claim before check_in(_, name, _, _, _) {
+    any api_keys.team_of(_, asker) returned team {
+      asker.id == caller.id and team is some(own) and own == name
+    }
+  }
+
   database.write(request, caller, (state, tx) => {
     name = api_keys.team_of(tx.members, caller) else fail error.new(401, code: "key_revoked")
     http.json_of(200, check_in(edit state, name, report, tx.now, tx.new_id()))
@@ -102,6 +108,13 @@ pub fn check_in(
         name,
         if was.standing is :on_probation(_) { 2 } else { state.policy.failure_margin },
       )
+  }
+
+  // A node changes only its own standing, spells and jobs.
+  claim state.policy == (old state).policy and identical(state.power_cuts, (old state).power_cuts)
+  claim state.nodes.differs_only_at((old state).nodes, name)
+  claim every key: (Text, Moment) {
+    key.0 == name or state.spells.row(key) == (old state).spells.row(key)
   }
 
   // No job is dropped in silence, none that's stored is lost, and only new ones are counted.

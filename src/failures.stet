@@ -2,6 +2,7 @@
 import error
 import json { Json }
 import server/http { Request, SignedIn }
+import server/members
 import server/verbs { Verbs }
 import ./blame { Cause }
 import ./evidence
@@ -26,19 +27,49 @@ data Failure {
 data FailureList is Json { failures: List<Failure>, next: Text? }
 
 fn explained(state: State, key: RunKey, run: Run) -> Failure {
+  claim (result.node, result.finished_at, result.id) == key and result.pipeline == run.pipeline
+
   (node, finished_at, id) = key
   cause = evidence.cause_of(state, node, job_of(key, run))
   Failure { id, pipeline: run.pipeline, node, finished_at, cause, rerun: cause.deserves_rerun }
 }
 
+// Whether it's one of the researcher's stored failures, as it was reported.
+spec fn is_own(state: State, researcher: Str, shown: Failure) -> Bool {
+  state.runs.row((shown.node, shown.finished_at, shown.id)) is some(run)
+    and run.researcher == researcher
+    and run.outcome is :failed
+    and run.pipeline == shown.pipeline
+}
+
+// It can't refuse, since a refusal could give away another researcher's job.
+fn page_of(state: State, researcher: Str, oldest: Moment, wanted: Wanted) -> FailureList
+    fails nothing {
+  claim every shown in result.failures { is_own(state, researcher, shown) }
+
+  latest_first =
+    state.runs.all_by(it => it.failures).under(researcher).from((researcher, oldest)).reversed()
+
+  // The index has only these rows, but a proof can't tell that of a page.
+  page = latest_first.page<(RunKey, Run)>(wanted.from, wanted.limit, (key, run) => {
+    if run.researcher == researcher and run.outcome is :failed { (key, run) } else { none }
+  })
+
+  FailureList {
+    failures: page.items.map(((key, run)) => explained(state, key, run)),
+    next: page.next,
+  }
+}
+
 // A researcher's failures are those that nodes reported under the name of their account.
 fn list(caller: SignedIn<Text>, request: Request, wanted: Wanted) -> FailureList {
+  claim before page_of(_, researcher, _, _) {
+    any members.Members.get(_, id) returned account {
+      id == caller.id and account?.name == researcher
+    }
+  }
+
   researcher = error.found(database.members().get(caller.id)).name
   oldest = Clock.now() - job.max_age
-  database.read(request, state => {
-    latest_first =
-      state.runs.all_by(it => it.failures).under(researcher).from((researcher, oldest)).reversed()
-    page = latest_first.page(wanted.from, wanted.limit, (key, run) => explained(state, key, run))
-    FailureList { failures: page.items, next: page.next }
-  })
+  database.read(request, state => page_of(state, researcher, oldest, wanted))
 }

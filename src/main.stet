@@ -19,6 +19,18 @@ import ./reports
 import ./state { database }
 import ./sweep
 
+// Only these routes are open to anyone but an administrator, and only the first two to strangers.
+claim before http.Router.adds(_, route, _) {
+  route.entry is :staff
+    or route.text == "POST /login"
+    or route.text == "GET /healthz"
+    or (route.entry is :credential
+      and route.text is "POST /logout" | "POST /password" | "GET /failures" | "POST /check-ins")
+}
+
+// No other code can speak for a node.
+claim never uses check_ins.check_in except [check_ins.receive]
+
 fn add_routes(edit router: http.Router<Text>) {
   accounts.add_routes(edit router)
   check_ins.add_routes(edit router)

@@ -18,6 +18,10 @@ pub fn current_reason(state: State, name: Str) -> Reason? {
 
 // Starts, continues or ends the node's spell. `reason` is why it's now held to be sick, if it is.
 pub fn update(edit state: State, name: Str, node: Node, reason: Reason?, now: Moment) {
+  claim every key: (Text, Moment) {
+    key.0 == name or state.spells.row(key) == (old state).spells.row(key)
+  }
+
   last = last_spell(state, name)
   if last is some((key, spell)) and spell.until is none {
     if reason is none {
