@@ -1,4 +1,5 @@
-import server/scenarios { TestClient }
+import server/scenarios { TestClient, anonymous }
+import server/two_worlds
 import ./job { Job, Outcome }
 import ./scenes {
   finished, idle, instruction, new_node, new_researcher, power_cut, send_jobs, signed_in,
@@ -56,6 +57,45 @@ test "researchers see only their own failures, even with another's cursor" with 
         expect owners.all(owner => owner == client.name or not reply.body.contains("\"{owner}-"))
       }
     }
+  })
+}
+
+// Bo has a failure of rnaseq on each of two nodes. Returns Ann, Bo and one of the nodes.
+fn with_failures_of_bo() -> (TestClient, TestClient, TestClient) {
+  admin = signed_in("root")
+  (ann, bo) = (new_researcher(admin, "ann"), new_researcher(admin, "bo"))
+  nodes = [new_node(admin, "a"), new_node(admin, "b")]
+  for i, node in nodes {
+    _ = send_jobs(node, [
+      Job { ..finished("of-bo", "rnaseq", :failed, ago: 1m + 2m * i), researcher: "bo" },
+    ])
+  }
+
+  (ann, bo, nodes[0])
+}
+
+test "Bo can't tell that Ann had a failure, by a reply, a cursor or a refusal" with scenarios {
+  two_worlds.run(with_server, worlds => {
+    (ann, bo, node) = with_failures_of_bo()
+    failure = finished("of-ann", "sarek", :failed, ago: 2m)
+    _ = worlds.secretly(owner: ann, outsiders: [bo, anonymous()], () => send_jobs(node, [failure]))
+    worlds.also_get(["/failures?limit=1", "/failures?limit=2"])
+  })
+}
+
+// Its outcome does go into the causes that Bo is given.
+test "Bo can't tell whose job his was compared with, or which" with scenarios {
+  two_worlds.run(with_server, worlds => {
+    (ann, bo, node) = with_failures_of_bo()
+    failure = finished("of-ann", "rnaseq", :failed, ago: 2m)
+    _ = worlds.secretly_either(
+      owner: ann,
+      outsiders: [bo, anonymous()],
+      () => send_jobs(node, [failure]),
+      () => send_jobs(node, [Job { ..failure, id: "of-cy", researcher: "cy" }]),
+    )
+
+    worlds.also_get(["/failures?limit=1", "/failures?limit=2"])
   })
 }
 

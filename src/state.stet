@@ -3,6 +3,7 @@ part starts
 
 import server/saved_state { Tx }
 import server/store
+import ./accounts { admin_role }
 import ./health { Readings }
 import ./job { Job, Outcome }
 import ./policy { Policy }
@@ -234,6 +235,13 @@ pub State is saved_state.Stored {
     kept_jobs =
       tx.keeps_rule("a reported job never changes, and is removed only once it's old", are_kept)
     proved require kept_jobs
+
+    is_left_alone = after.policy == before.policy
+      and power_cuts.all_changes(before.power_cuts, (_, _, _) => false)
+    tx.guard_rule(
+      "only an administrator changes the policy or a power cut",
+      is_left_alone or tx.role >= admin_role,
+    )
 
     are_apart = power_cuts.all_changes(before.power_cuts, (id, _, now) => {
       not (now is some(cut) and after.overlaps_another_cut(id, cut))

@@ -2,8 +2,8 @@
 // would notice if a rule were weakened or removed.
 import ./standing { Testing }
 
-fn is_allowed(before: State, make_edit: fn(edit State)) -> Bool {
-  var after = copy before, tx = saved_state.fake_tx("someone", Moment.epoch())
+fn is_allowed(before: State, make_edit: fn(edit State), role: Int = admin_role) -> Bool {
+  var after = copy before, tx = saved_state.fake_tx("someone", Moment.epoch(), role)
   make_edit(edit after)
   saved_state.run_rules(before, after, edit tx)
   tx.broken_rule is none
@@ -65,6 +65,21 @@ test "power cuts don't overlap" {
   cut = PowerCut { from, until, note: "" }
   expect not is_allowed(before, state => state.power_cuts.put("b", cut))
   expect is_allowed(before, state => state.power_cuts.put("a", cut))
+}
+
+test "only an administrator changes the policy or a power cut" {
+  cut = PowerCut { from: Moment.epoch(), until: Moment.epoch() + 1h, note: "" }
+  var before = State {}
+  before.power_cuts.put("a", cut)
+  later = PowerCut { ..cut, from: cut.until, until: cut.until + 1h }
+  for role in [0, admin_role] {
+    is_admin = role == admin_role
+    expect is_allowed(before, state => state.policy.min_peers = 9, role) == is_admin
+    expect is_allowed(before, state => state.power_cuts.put(each("a", "b"), later), role)
+      == is_admin
+    expect is_allowed(before, state => state.power_cuts.remove("a"), role) == is_admin
+    expect is_allowed(before, state => state.set("n0", :in_service), role)
+  }
 }
 
 test "there are at most 1,000 nodes" {
