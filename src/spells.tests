@@ -46,3 +46,15 @@ test "jobs that were lost to a power cut don't take a spell back to it" {
   expect site.send("a", out_of_disk).instruction == :drain
   expect not site.was_sick("a", 399) and site.was_sick("a", 400)
 }
+
+test "a spell goes back to a failure unless any of its run was in a power cut" {
+  var site = Cluster(["a"])
+  (from, until, is_lost) =
+    each((90, 99, false), (90, 100, true), (110, 120, true), (111, 120, false))
+  for (start, end) in [(0, 10), (from, until), (900, 999)] { site.cut_power(start, end) }
+  site.second = 100
+  _ = site.run("a", "rnaseq", :failed)  // until second 110
+  site.second = 200
+  expect site.ask("a") == :work and site.send("a", out_of_disk).instruction == :drain
+  expect site.was_sick("a", 110) != is_lost
+}
