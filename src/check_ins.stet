@@ -3,6 +3,7 @@ import error
 import json { Json }
 import server/api_keys
 import server/http { Request, Response, SignedIn }
+import server/saved_state
 import server/verbs { Verbs }
 import ./evidence
 import ./health { Readings }
@@ -55,6 +56,9 @@ fn receive(caller: SignedIn<Text>, request: Request, report: CheckIn) -> Respons
     }
   }
 
+  // It's answered only once its report has been saved.
+  claim if succeeds { saved_state.Database<State>.write returned _ }
+
   database.write(request, caller, (state, tx) => {
     name = api_keys.team_of(tx.members, caller) else fail error.new(401, code: "key_revoked")
     http.json_of(200, check_in(edit state, name, report, tx.now, tx.new_id()))
@@ -96,8 +100,7 @@ pub fn check_in(
           )))
   }
 
-  // Whatever the search found, it's never drained for a power cut or a pipeline that fails
-  // everywhere.
+  // It's never drained for jobs lost to a power cut, or for a pipeline that fails everywhere.
   claim if (old state).is_valid()
       and (old state).nodes.row(name) is some(was)
       and not was.standing.is_quarantined()
@@ -117,11 +120,14 @@ pub fn check_in(
     key.0 == name or state.spells.row(key) == (old state).spells.row(key)
   }
 
-  // No job is dropped in silence, none that's stored is lost, and only new ones are counted.
+  // A job is left out only for its times or for the quota, and the node is told so.
   claim every reported in report.jobs {
-    is_stored(state, name, reported) or result.rejected_jobs.any(it => it.id == reported.id)
+    is_stored(state, name, reported)
+      or (result.rejected_jobs.any(it => it.id == reported.id)
+        and (reported.time_problem(now) is not none or state.runs.count_under(name) >= 1_000_000))
   }
 
+  // None that's stored is lost, and only new ones are counted.
   claim adds_only(old state, state, name, report.jobs)
   claim result.new_jobs == state.runs.size() - (old state).runs.size()
 
@@ -239,8 +245,6 @@ fn record_jobs(
   claim if (old state).is_valid() { state.is_valid() }
   claim adds_only(old state, state, name, jobs)
   claim result.0.size == state.runs.size() - (old state).runs.size()
-
-  // A job is left out only for its times or for the quota, and the node is told so.
   claim every reported in jobs {
     is_stored(state, name, reported)
       or (result.1.any(it => it.id == reported.id)

@@ -36,10 +36,10 @@ fn is_set_aside(state: State, name: Str, run: Job, witnesses: Witnesses) -> Bool
 // Whether the node began a job after its `failed` one and before `time`, which has since succeeded.
 // One that ended first shows nothing, since an outage may then have killed all that was running.
 fn has_succeeded_since(state: State, name: Str, failed: Job, time: Moment) -> Bool {
-  state.last_begun(:succeeded, failed.pipeline, name, time, most: 1)
-    .any((((_, finished_at, _), run)) => {
-      run.started_at > failed.started_at and finished_at >= failed.finished_at
-    })
+  latest = state.last_begun(:succeeded, failed.pipeline, name, time, most: 1)
+  latest.map(((key, run)) => job_of(key, run)).any(run => {
+    run.started_at > failed.started_at and run.finished_at >= failed.finished_at
+  })
 }
 
 // Whether all that the vote says is borne out by the stored jobs of the node `name`.
@@ -59,6 +59,7 @@ spec fn can_weigh(state: State, failure: Job) -> Bool {
   state.is_valid() and failure.started_at <= failure.finished_at
 }
 
+// The times are to the microsecond, so this includes both ends.
 fn is_in_window(run: Job, time: Moment, window: Duration) -> Bool {
   run.finished_at >= time - window and run.started_at < time + window + 1us
 }
@@ -229,8 +230,7 @@ fn show_suspect(state: State, name: Str, latest_first: [Job], margin: Int) -> Bo
 
 // Whether the node's failed jobs make it a suspect.
 pub fn has_failed_too_often(state: State, name: Str, node: Node, now: Moment) -> Bool {
-  // Failures of a pipeline that fails everywhere, and those in power cuts, never make up the
-  // margin.
+  // Jobs lost to a power cut, and a pipeline that fails everywhere, never make up the margin.
   claim if result and state.is_valid() {
     record.has_against(
       state,

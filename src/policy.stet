@@ -24,4 +24,9 @@ pub data Policy is Json {
   max_memory_errors: Size = 0,
 }
 
-pub fn Policy.window(self) -> Duration { 1m * @window_minutes }
+pub fn Policy.window(self) -> Duration {
+  // The searches and their claims both call this, so only this claim would notice a mistake in it.
+  claim result.micros() == 60_000_000 * @window_minutes
+
+  1m * @window_minutes
+}
