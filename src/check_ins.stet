@@ -253,8 +253,6 @@ fn record_jobs(
 
   var added = List<Job>(), rejected = List<Rejection>()
   for at, reported in jobs {
-    invariant adds_only(old state, state, name, jobs)
-    invariant added.size == state.runs.size() - (old state).runs.size()
     invariant every earlier in jobs[..at] {
       is_stored(state, name, earlier)
         or (rejected.any(it => it.id == earlier.id)

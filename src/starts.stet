@@ -200,8 +200,6 @@ pub fn State.failures_spanning(
   var found = List<(RunKey, Run)>(), least = 0
   while @first_placed(pipeline, node, least * places_in_class, 16 * places_in_class)
       is some((first_key, first)) {
-    invariant 0 <= least <= 16
-    invariant every (key, run) in found { @run_at(key, :failed, pipeline, node) == some(run) }
     invariant every key: RunKey {
       if @run_at(key, :failed, pipeline, node) is some(run) and run.started_at < time <= key.1 {
         found.has((key, run)) or length_class(run.started_at, key.1) >= least

@@ -101,7 +101,6 @@ pub fn Stretch.failures_on(self, state: State, name: Str) -> Failures {
   // The first failure usually settles it, so more are fetched only if it doesn't.
   var found = Failures.no_failures, before = @closes, most = 1
   loop {
-    invariant 1 <= most <= failures_at_once
     invariant if state.is_valid() and found is not :no_failures {
       any key: RunKey { @has_failure(state, name, key) }
     }

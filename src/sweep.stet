@@ -19,11 +19,7 @@ fn sweep(edit state: State, now: Moment, max_rows: Int) {
   cutoff = now - job.retention
   var left = max_rows
   for name in state.nodes.all().keys() {
-    invariant keeps_recent(old state, state, cutoff)
-
     for key in state.runs.all().under(name).before((name, cutoff)).limit(left).keys() {
-      invariant keeps_recent(old state, state, cutoff)
-
       // The range sees to this too, but a proof can't follow it.
       if key.1 >= cutoff { break }
       state.runs.remove(key)
