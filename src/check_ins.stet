@@ -148,8 +148,17 @@ pub fn check_in(
         and report.test is some(test)
         and test.id == asked.test_id
         and test.passed
+        and report.readings.are_good(state.policy)
         and (saved.standing is :on_probation(_)
           or (saved.standing is :testing(next) and next.test_id == new_test_id))
+    }
+  }
+
+  // A failed test or a bad reading ends the run.
+  claim if (old state).nodes.row(name)?.standing is some(:testing(asked)) {
+    if not report.readings.are_good(state.policy)
+        or (report.test is some(test) and test.id == asked.test_id and not test.passed) {
+      state.nodes.row(name)?.standing is some(:testing(next)) and next.clean_tests == 0
     }
   }
 
