@@ -7,6 +7,9 @@
 - **Is a job begun "between two failures" if the earlier one was still running?** Here the earlier
   failure is the one that ended first, and the job has to end no sooner than it did. Otherwise an
   outage that killed every running job could drain a node.
+- **Should a job that was lost to a power cut hide the run beyond it?** Here, if another node's run
+  just before or after a failure was lost, the next one along isn't looked at, since thousands may lie
+  between. The lost job casts no vote, but that node may then have none, or pass by its other run.
 
 ## Rules that must always hold
 1. A pipeline that fails everywhere never counts against a node, whatever else was running at the time.
@@ -39,8 +42,6 @@
 - Once the runs just before and after a failure put it down to its pipeline, the node's failures of it
   in the window before don't count either. A stretch excuses only the failures that began in it.
 - Only the last successful job that a node began between two failures can make it forget the first.
-- If a node's run just before or after a failure was lost to a power cut, the one beyond it isn't
-  looked at, so the node may have no vote.
 - A failure in the same stretch is within the window if any of its run is that near any of this one.
 - A node has no vote on the cause if it was sick as each of its failures in the stretch began or ended.
 - With over 32 other nodes, a sample of 32 can show that a pipeline is failing, if at least 4 failed.
@@ -59,4 +60,5 @@
 - A job is rejected if it finished before it began, over a minute from now or over 14 days ago, or if
   its node has 1,000,000 stored. The rest of the check-in still counts.
 - Jobs are judged and listed for 14 days, and removed after 15.
+- A cause depends on how other researchers' jobs ended, though it never says whose or which they were.
 - Failures go to the account with exactly the reported name, even one that's made or remade later.

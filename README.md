@@ -111,24 +111,62 @@ A failure's cause is the first of these that fits. It can change as more is repo
 | `undecided` | No | There's too little to compare it with so far |
 
 ## What's proved, and what's tested
-Proved, taking the store's word for what it does:
-- No route or background job puts more nodes in automatic quarantine than the policy permits. That a
-  suspect is quarantined whenever there's room is only tested.
-- No route or background job ends a quarantine except into probation, after the required run of
-  clean tests. A run grows only by a pass, with good readings, of the test that was asked for, and a
-  failed test or a bad reading ends it. That readings are compared with the right limits, and that
-  test ids never repeat, are only tested.
-- The instruction that's worked out for a node is `work` only if it's in full service, and is `drain`
-  or `run_diagnostics` just when it's quarantined.
-- A failure doesn't count if every node that voted failed too, or if none has succeeded since.
-  Failures that don't count never make up the margin. Finding the votes and the stretches among the
-  stored jobs, and leaving out power cuts, are only tested: on examples, against a plain model, and
-  on drawn histories of bad releases and sick nodes.
-- Outside a power cut, a rerun is never advised for a pipeline that's found to fail elsewhere, and
-  otherwise always is for a node that's found to have been sick. Finding those out is only tested.
+The numbers are those of the rules in NOTES.md. The proofs take the store's word for what it does,
+and the server library's for who a caller is. They're about calls that finish, so they don't rule
+out a panic or running out of CPU time.
 
-Checked at every change: a stored job is never altered or removed early, power cuts don't overlap,
-and there are at most 1,000 nodes.
+**1. A pipeline that fails everywhere.** Proved from the stored jobs to the instruction: a check-in
+with good readings drains a node only if it has `failure_margin` stored failures (two on probation)
+whose pipelines weren't failing everywhere. For each, some other node succeeded within the window
+with a job begun no earlier, and failed nothing within the window in the same stretch, outside a
+power cut. A failure whose pipeline fails everywhere is never put down to its job, nor to its node
+unless that was held to be sick then. That those failures are recent and outnumber the node's
+successes, and that a bad release is given the cause `pipeline`, are only tested.
 
-Only tested: who may call and see what, that repeats count once, that what's acknowledged survives
-crashes and power losses, the length of probation, and speed with 1,000 nodes.
+**2. The limit.** Proved: no route or background job puts more nodes in automatic quarantine than
+the policy permits.
+
+**3. Clean tests.** Proved: no route or background job ends a quarantine except into probation,
+after the required run of clean tests. A run grows only by a pass, with good readings, of the test
+that was asked for, and a failed test or a bad reading ends it. A node is told `work` only if it's
+in full service, and `drain` or `run_diagnostics` just when it's quarantined. That readings are
+compared with the right limits, and which successes count toward ending a probation, are only
+tested.
+
+**4. Power cuts.** Proved: cuts never overlap, and a failure is given the cause `power_cut` just
+when it overlapped one. No such failure is among those that rule 1 needs to drain a node. A node
+votes that a pipeline failed only if it has a failure within the window that wasn't in a cut. Bad
+readings in a cut drain nobody. That lost jobs don't add to a node's failures in a row, or make it
+sick from any earlier, is only tested.
+
+**5. Repeats and losses.** Proved: a check-in stores each of its jobs unless it says that it
+rejected that one, which it does only for the job's times or the quota. It's answered only after the
+store has saved it. A job that's stored already changes no row and isn't counted as new, and a
+probation moves on by no more than the new jobs. No route or background job alters a stored job, or
+removes one before it's 15 days old. A clean test counts only under the id that the node was given,
+and that id is then replaced. That new ids never repeat, and that what's saved survives crashes and
+power losses, are only tested.
+
+**6. Who may do and see what.** Proved: every route needs an administrator, except to log in or out,
+change a password, check in, list failures and ask `/healthz`. A check-in is made for the node whose
+key was sent, and changes no other node, nor the policy or a cut. Each failure in a list was
+reported under the name of the caller's account. That only administrators change the policy or a cut
+is also checked at every change. Only tested: that researchers aren't taken for administrators, that
+a node's key does nothing else, that a list leaves nothing out, and that no cursor, cause or refusal
+tells a researcher another's job id or name. Causes do reflect how others' jobs ended.
+
+**7. Draining.** Proved: a working node is told to drain just when there's room, and it either has a
+bad reading outside a power cut or is found to have failed too often. A vote finds that a pipeline
+works if enough nodes voted, all of them passed, and each has succeeded since. That the search finds
+those votes, and so finds a node that has failed too often, is only tested. So is where the rule
+stops.
+
+**Advice.** Proved: outside a power cut, a rerun is never advised for a pipeline that's found to
+fail elsewhere, and otherwise always is for a node that's found to have been sick. A pipeline is
+blamed only if another node failed it within the window. When a node was sick is only tested.
+
+Of what's only tested, the drains, instructions and causes are compared with a plain model, which
+has to give exactly the same answers, on drawn histories of 1 to 45 nodes. It leaves out quarantines
+by hand, a policy that changes, a job's age, and the limits of 1,000 and 10,000 jobs on a search.
+The scripts in test/ try 1,000 nodes, and a million jobs on one. That there are at most 1,000 nodes
+is checked at every change.
