@@ -1,5 +1,6 @@
 import ./check_ins { CheckIn, Instruction }
 import ./cluster { at, Cluster }
+import ./health { Readings }
 import ./state { row_of, Spell }
 
 const names: List<Str> = ["a", "b", "c", "d", "e", "f"]
@@ -218,6 +219,19 @@ test "a pipeline that only sick nodes ran isn't called faulty" {
   site.succeed_on(["c", "d", "e"], "rnaseq")
   expect site.ask("a") == :drain and site.ask("b") == :drain
   expect site.causes("a") == List.filled(6, Cause.node)
+}
+
+test "bad readings don't make the nodes answer for a pipeline that broke hours before" {
+  var site = Cluster(names)
+  for name in names { _ = site.run(name, "broken", :failed, times: 30) }
+  site.second += 7_200
+  _ = site.run("a", "rnaseq", :failed)
+  for name in names { _ = site.run(name, "rnaseq", :succeeded, times: 10) }
+  for name in names {
+    _ = site.send(name, CheckIn { running_jobs: 0, readings: Readings { temperature_c: 99.0 } })
+  }
+
+  expect site.causes("a") == List.filled(30, Cause.pipeline) + [Cause.job]
 }
 
 test "a few failures are put down to their jobs, and a streak to a node that has recovered" {
