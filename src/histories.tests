@@ -9,6 +9,7 @@ import ./health { Readings }
 import ./job { Job, Outcome }
 import ./model { Model, Ran, Report }
 import ./policy { Policy }
+import ./spells
 import ./standing { TestResult }
 import ./state { row_of, Spell }
 
@@ -231,12 +232,13 @@ fn Timeline.add(
   from: Int,
   through: Int,
   lengths: [Int] = [1, 20, 200],
+  pipeline: Str = "rnaseq",
 ) -> Job {
   start = @rng.between(from, through)
   longest = lengths[@rng.below(lengths.size)]
   job = Job {
     id: "{@runs.size}",
-    pipeline: "rnaseq",
+    pipeline,
     researcher: "ann",
     outcome,
     started_at: at(start),
@@ -342,5 +344,50 @@ test "a sick node is drained if the others have succeeded since they last failed
     var site = timeline.site()
     site.state.policy.window_minutes = 5
     expect site.ask("n0") == :drain
+  }
+}
+
+// The cluster once these nodes have overheated, some time after the last job.
+fn Timeline.overheated(self, hot: [Text]) -> Cluster {
+  var site = @site()
+  for node in hot { _ = site.ask(node) }
+  site.second += 10
+  for node in hot {
+    _ = site.send(node, CheckIn { running_jobs: 0, readings: Readings { temperature_c: 99.0 } })
+  }
+
+  site
+}
+
+test "no failure is put down to a node because a pipeline once failed everywhere" (seed: u64) {
+  for round in 0..5 {
+    var timeline = Timeline(seed +% u64(round))
+    for node in copy timeline.nodes {
+      for from in [0, 700] {
+        for _ in 0..timeline.rng.between(0, 4) {
+          failed = node == "n0" and timeline.rng.chance(0.4)
+          _ = timeline.add(node, if failed { :failed } else { :succeeded }, from, from + 60, [20])
+        }
+      }
+    }
+
+    hot = timeline.nodes.filter(_ => timeline.rng.chance(0.8))
+    without = timeline.overheated(hot)
+    for node in copy timeline.nodes {
+      for _ in 0..timeline.rng.between(1, 6) {
+        _ = timeline.add(node, :failed, 400, 430, lengths: [20], pipeline: "sarek")
+      }
+    }
+
+    site = timeline.overheated(hot)
+    for (node, run) in timeline.runs {
+      if run.outcome == :failed and evidence.cause_of(site.state, node, run) == :node {
+        expect evidence.cause_of(without.state, node, run) == Cause.node
+      }
+
+      if spells.was_sick(site.state, node, run.finished_at) {
+        expect spells.was_sick(without.state, node, run.finished_at)
+      }
+    }
   }
 }
