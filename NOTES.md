@@ -55,7 +55,10 @@
 - Bad readings during a power cut don't make a node a suspect.
 - A power cut covers the whole center, and may be declared before or after. Cuts can't overlap.
 - A node is sick from its previous check-in, or from when it began mostly failing if that's earlier,
-  until it's neither quarantined nor a suspect.
+  until it's neither quarantined nor a suspect. A failure that other healthy nodes shared, and none
+  passed, isn't part of "mostly failing". It's inside the spell only if the node's own failures began
+  straight after it, within the window, or before it. Only the latest 2,000 failures are put to that
+  vote (200,000 ÷ the nodes, with over 100). Earlier ones go the way that most of their pipeline's did.
 - A report of a job is a repeat if its node, id and finishing time are the same. The first one stands.
 - A job is rejected if it finished before it began, over a minute from now or over 14 days ago, or if
   its node has 1,000,000 stored. The rest of the check-in still counts.

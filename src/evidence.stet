@@ -123,9 +123,13 @@ fn peer(state: State, name: Str, failure: Job, around: Stretch, witnesses: Witne
   }
 }
 
-fn other_nodes(state: State, name: Str) -> List<Text> {
+pub fn other_nodes(state: State, name: Str) -> List<Text> {
   state.nodes.all().keys().filter(other => other != name)
 }
+
+// The most of a node's jobs that one search may put to the vote. Other writes wait for it, and each
+// vote may ask every node.
+pub fn most_compared(state: State) -> Int { 200_000 / max(state.nodes.size(), 100) }
 
 // How each of `nodes` did. After an outage, every node has failures to ask about, and asking all
 // the others each time would swamp the server. So an evenly spread sample is asked first. It can
@@ -148,6 +152,12 @@ fn peers(state: State, nodes: [Text], failure: Job, witnesses: Witnesses) -> Lis
   }
 
   nodes.map(other => peer(state, other, failure, around, witnesses))
+}
+
+// Whether some of `nodes` failed the pipeline too while they were healthy, and none passed it.
+pub fn failed_everywhere(state: State, nodes: [Text], failure: Job) -> Bool {
+  votes = peers(state, nodes, failure, :healthy_nodes)
+  votes.any(it => it.failed_too()) and not votes.any(it => it.passed())
 }
 
 // The node's latest jobs since it returned, latest first, without those lost to power cuts. It also

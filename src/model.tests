@@ -172,13 +172,25 @@ pub fn Model.cause(self, failure: Ran) -> Cause {
   if @failures_in_a_row(failure) >= @policy.failure_margin { :node } else { :job }
 }
 
+fn Model.failed_everywhere(self, run: Ran) -> Bool {
+  if not run.failed { return false }
+  votes = @votes(run, on_cause: true).filter(it => it.failed() or it.passed())
+  not votes.is_empty() and votes.all(it => it.failed())
+}
+
 // Counting back, it began mostly failing where its failures were first furthest ahead.
 fn Model.sick_from(self, node: Int, now: Int) -> Int {
-  var from = @nodes[node].checked_in_at else now, leads: List<Int> = [0]
+  var from = @nodes[node].checked_in_at else now, leads: List<Int> = [0], furthest: Ran? = none
   for run in reverse @jobs_since_return(node).filter(it => not @is_lost(it)) {
+    if @failed_everywhere(run) {
+      is_next = furthest is some(own) and run.end >= own.end - @window()
+      if is_next and leads.last() == leads.max() { from = min(from, run.end) }
+      continue
+    }
+
     lead = leads[leads.size - 1] + if run.failed { 1 } else { -1 }
     if leads.any(it => it - lead >= 20) { break }
-    if leads.all(it => it < lead) { from = min(from, run.end) }
+    if leads.all(it => it < lead) { (from, furthest) = (min(from, run.end), run) }
     leads.push(lead)
   }
 

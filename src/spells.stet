@@ -1,5 +1,7 @@
 // Keeps the times when each node was sick, which tell researchers what to run again. A spell lasts
 // while the node is quarantined, or would be if there were room.
+import ./evidence
+import ./job { Job }
 import ./standing { Reason }
 import ./state { job_of, Node, Spell, State }
 
@@ -37,10 +39,29 @@ pub fn update(edit state: State, name: Str, node: Node, reason: Reason?, now: Mo
   state.spells.put((name, from), Spell { reason: why })
 }
 
+// Picks out the failures of one node whose pipelines were failing everywhere. `leads` says how far
+// those have outnumbered the rest, for each pipeline.
+type Inquiry { others: List<Text>, votes_left: Int, leads: Map<Text, Int> = Map() }
+
+// Once the votes have run out, a failure goes the way that most of its pipeline's did.
+fn Inquiry.excuses(edit self, state: State, failure: Job) -> Bool {
+  if @votes_left == 0 { return (@leads.get(failure.pipeline) else 0) > 0 }
+
+  @votes_left -= 1
+  is_excused = evidence.failed_everywhere(state, @others, failure)
+  @leads.get_or_insert(failure.pipeline, 0) += if is_excused { 1 } else { -1 }
+  is_excused
+}
+
 // A node is found out some time after it falls sick. This goes back to its previous check-in, and
-// further if it was mostly failing its jobs by then, apart from those lost to power cuts.
+// further if it was mostly failing its jobs by then, apart from those that were lost to power cuts
+// or whose pipelines were failing everywhere.
 fn trouble_began(state: State, name: Str, node: Node, now: Moment) -> Moment {
-  var began = node.checked_in_at else now, lead = 0, best_lead = 0
+  var began = node.checked_in_at else now, lead = 0, best_lead = 0, failing_from: Moment? = none
+  var inquiry = Inquiry {
+    others: evidence.other_nodes(state, name),
+    votes_left: evidence.most_compared(state),
+  }
 
   // The cuts are walked along with the jobs, since a million lookups would run out of CPU time.
   var cuts = state.power_cuts.all_by(it => it.by_end).reversed()
@@ -53,10 +74,18 @@ fn trouble_began(state: State, name: Str, node: Node, now: Moment) -> Moment {
       continue
     }
 
+    if run.outcome is :failed and inquiry.excuses(state, run) {
+      // If the node's own failures came straight after it, it may have run only on sick nodes.
+      is_near = failing_from is some(time) and run.finished_at >= time - state.policy.window()
+      if is_near and lead == best_lead { began = min(began, run.finished_at) }
+      continue
+    }
+
     lead += if run.outcome is :failed { 1 } else { -1 }
     if lead <= best_lead - successes_before_spell { break }
     if lead > best_lead {
       best_lead = lead
+      failing_from = run.finished_at
       began = min(began, run.finished_at)
     }
   }

@@ -1,6 +1,7 @@
 import ./check_ins { CheckIn }
 import ./cluster { at, Cluster }
 import ./health { Readings }
+import ./job { Outcome }
 
 const out_of_disk = CheckIn { running_jobs: 0, readings: Readings { free_disk_mb: 0 } }
 
@@ -57,4 +58,15 @@ test "a spell goes back to a failure unless any of its run was in a power cut" {
   site.second = 200
   expect site.ask("a") == :work and site.send("a", out_of_disk).instruction == :drain
   expect site.was_sick("a", 110) != is_lost
+}
+
+test "a flood of failures takes a spell back unless its pipeline was failing everywhere" {
+  var site = Cluster(["a", "b"])
+  site.state.policy.window_minutes = 1_440
+  (times, elsewhere) = (each(1, 900), each(Outcome.failed, :succeeded))
+  _ = site.run("b", "rnaseq", elsewhere)
+  for _ in 0..3 { _ = site.run("a", "rnaseq", :failed, times) }  // from second 20
+  site.second += 10
+  expect site.ask("a") == :work and site.send("a", out_of_disk).instruction == :drain
+  expect site.was_sick("a", 20) == (elsewhere == :succeeded)
 }
