@@ -246,6 +246,17 @@ test "a few failures are put down to their jobs, and a streak to a node that has
   expect site.causes("a") == List.filled(times, if times == 5 { Cause.node } else { Cause.job })
 }
 
+test "a bad release doesn't make up a node's streak" {
+  var site = Cluster(names)
+  met_by = each(4, 6)
+  site.succeed_on(names, "rnaseq")
+  for name in names[..met_by] { _ = site.run(name, "rnaseq", :failed, times: 4) }
+  site.second += 7_200
+  _ = site.run("a", "rnaseq", :failed)
+  site.succeed_on(["b", "c"], "rnaseq")
+  expect site.causes("a") == List.filled(4, Cause.pipeline) + [Cause.job]
+}
+
 test "failures in a power cut don't count against a pipeline" {
   var site = Cluster(names)
   for name in names { _ = site.run(name, "rnaseq", :failed) }
