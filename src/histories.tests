@@ -371,11 +371,13 @@ test "no failure is put down to a node because a pipeline once failed everywhere
       }
     }
 
-    hot = timeline.nodes.filter(_ => timeline.rng.chance(0.8))
+    share = [0.0, 0.5, 1.0][timeline.rng.below(3)]
+    hot = timeline.nodes.filter(_ => timeline.rng.chance(share))
     without = timeline.overheated(hot)
+    pipeline = if timeline.rng.chance(0.5) { "rnaseq" } else { "sarek" }
     for node in copy timeline.nodes {
       for _ in 0..timeline.rng.between(1, 6) {
-        _ = timeline.add(node, :failed, 400, 430, lengths: [20], pipeline: "sarek")
+        _ = timeline.add(node, :failed, 400, 430, lengths: [20], pipeline)
       }
     }
 
