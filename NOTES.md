@@ -37,6 +37,7 @@
   a node was held to be sick.
 - A job that was lost to a power cut neither adds to a node's failures in a row nor ends them, though
   only 1,000 jobs each way are looked through. Nor does it make a node sick from any earlier.
+- A failure that's put down to its pipeline ends the node's failures in a row.
 - A node is judged only when it checks in, and a free place goes to the first suspect that does.
 - It's judged by at most 40 jobs, found among its latest 10,000 since it last left quarantine.
 - Once the runs just before and after a failure put it down to its pipeline, the node's failures of it
@@ -45,6 +46,7 @@
 - A failure in the same stretch is within the window if any of its run is that near any of this one.
 - A node has no vote on the cause if it was sick as each of its failures in the stretch began or ended.
 - With over 32 other nodes, a sample of 32 can show that a pipeline is failing, if at least 4 failed.
+  For the rest of a row of failures, it can also show that it wasn't, if at least 4 passed.
 - Nodes on probation, and those quarantined by hand, don't count toward the permitted number.
 - A suspect on probation that there's no room for stays on probation.
 - Only jobs that began after a node's return count toward ending its probation.

@@ -102,7 +102,7 @@ pub table Cause | deserves_rerun: Bool {
 pub data Circumstances {
   in_power_cut: Bool,
   node_was_sick: Bool,
-  is_in_streak: Bool,  // The node failed this pipeline many times in a row.
+  is_in_streak: Bool,  // The node failed this pipeline many times in a row while it worked.
   fails_elsewhere: Bool,
   works_elsewhere: Bool,
 }

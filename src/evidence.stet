@@ -20,7 +20,7 @@ const probation_margin = 2
 const max_jobs_at_once = 1_000
 
 const sample_size = 32
-const min_failed_in_sample = 4
+const min_votes_in_sample = 4
 
 // Whose failures are compared. Those that were lost to a power cut never are.
 type Witnesses = all_nodes | healthy_nodes
@@ -134,7 +134,14 @@ pub fn most_compared(state: State) -> Int { 200_000 / max(state.nodes.size(), 10
 // How each of `nodes` did. After an outage, every node has failures to ask about, and asking all
 // the others each time would swamp the server. So an evenly spread sample is asked first. It can
 // show that the pipeline was failing, but it takes all of the nodes to show that it was working.
-fn peers(state: State, nodes: [Text], failure: Job, witnesses: Witnesses) -> List<Peer> {
+// If `is_rough`, the sample can also show that it wasn't failing.
+fn peers(
+  state: State,
+  nodes: [Text],
+  failure: Job,
+  witnesses: Witnesses,
+  is_rough: Bool = false,
+) -> List<Peer> {
   claim if can_weigh(state, failure) {
     every vote in result {
       any node in nodes { is_fair(state, node, failure, vote) }
@@ -147,8 +154,13 @@ fn peers(state: State, nodes: [Text], failure: Job, witnesses: Witnesses) -> Lis
       peer(state, nodes[i * nodes.size / sample_size], failure, around, witnesses)
     })
 
-    has_enough = sample.count(it => it.failed_too()) >= min_failed_in_sample
-    if has_enough and blame.fails_elsewhere(sample) { return sample }
+    is_enough = if blame.fails_elsewhere(sample) {
+      sample.count(it => it.failed_too()) >= min_votes_in_sample
+    } else {
+      is_rough and sample.count(it => it.passed()) >= min_votes_in_sample
+    }
+
+    if is_enough { return sample }
   }
 
   nodes.map(other => peer(state, other, failure, around, witnesses))
@@ -156,7 +168,7 @@ fn peers(state: State, nodes: [Text], failure: Job, witnesses: Witnesses) -> Lis
 
 // Whether some of `nodes` failed the pipeline too while they were healthy, and none passed it.
 pub fn failed_everywhere(state: State, nodes: [Text], failure: Job) -> Bool {
-  votes = peers(state, nodes, failure, :healthy_nodes)
+  votes = peers(state, nodes, failure, :healthy_nodes, is_rough: true)
   votes.any(it => it.failed_too()) and not votes.any(it => it.passed())
 }
 
@@ -263,21 +275,24 @@ pub fn has_failed_too_often(state: State, name: Str, node: Node, now: Moment) ->
 }
 
 // Whether the failure is one of at least `Policy.failure_margin` in a row, of its pipeline on its
-// node. Those that were lost to a power cut neither add to the row nor end it.
-fn is_in_streak(state: State, name: Str, failure: Job) -> Bool {
-  (pipeline, time) = (failure.pipeline, failure.finished_at)
+// node. Those that were lost to a power cut neither add to the row nor end it, and one that was
+// failing on the other `nodes` too ends it.
+fn is_in_streak(state: State, name: Str, nodes: [Text], failure: Job) -> Bool {
+  (pipeline, time, margin) = (failure.pipeline, failure.finished_at, state.policy.failure_margin)
   earlier = state.runs_of(pipeline, name).before((pipeline, name, time)).reversed()
   onward = state.runs_of(pipeline, name).from((pipeline, name, time))
-  leading_failures(state, earlier) + leading_failures(state, onward) >= state.policy.failure_margin
+  needed = margin - leading_failures(state, nodes, onward, most: margin)
+  leading_failures(state, nodes, earlier, most: needed) == needed
 }
 
-// It stops counting at the margin.
-fn leading_failures(state: State, take runs: RunsOnNode) -> Int {
+fn leading_failures(state: State, nodes: [Text], take runs: RunsOnNode, most: Int) -> Int {
   var count = 0
   for row in runs.limit(max_jobs_at_once) {
     run = job_of(row.key(), row.value())
-    if run.outcome is :succeeded or count == state.policy.failure_margin { break }
-    if not state.was_lost_to_power_cut(run) { count += 1 }
+    if run.outcome is :succeeded or count == most { break }
+    if state.was_lost_to_power_cut(run) { continue }
+    if blame.fails_elsewhere(peers(state, nodes, run, :healthy_nodes, is_rough: true)) { break }
+    count += 1
   }
 
   count
@@ -304,13 +319,19 @@ pub fn cause_of(state: State, name: Str, failure: Job) -> Cause {
   }
 
   // Sick nodes can take most of a pipeline's jobs, and their failures say nothing about it.
-  others = peers(state, other_nodes(state, name), failure, :healthy_nodes)
+  nodes = other_nodes(state, name)
+  others = peers(state, nodes, failure, :healthy_nodes)
+  node_was_sick = spells.was_sick(state, name, failure.finished_at)
+  works_elsewhere = blame.works_elsewhere(others, state.policy.min_peers)
 
   blame.cause(Circumstances {
     in_power_cut: state.was_lost_to_power_cut(failure),
-    node_was_sick: spells.was_sick(state, name, failure.finished_at),
-    is_in_streak: is_in_streak(state, name, failure),
+    node_was_sick,
+    // It takes more votes, so it's looked for only where it can decide.
+    is_in_streak: works_elsewhere
+      and not node_was_sick
+      and is_in_streak(state, name, nodes, failure),
     fails_elsewhere: blame.fails_elsewhere(others),
-    works_elsewhere: blame.works_elsewhere(others, state.policy.min_peers),
+    works_elsewhere,
   })
 }

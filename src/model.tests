@@ -104,8 +104,9 @@ fn Model.vote(self, node: Int, failure: Ran, on_cause: Bool) -> Vote {
   }
 }
 
-// The votes of all the other nodes, or of a sample that shows the pipeline to be failing.
-fn Model.votes(self, failure: Ran, on_cause: Bool) -> List<Vote> {
+// The votes of all the other nodes, or of a sample that shows the pipeline to be failing. For the
+// rest of a failure's row, a sample can also show that it wasn't.
+fn Model.votes(self, failure: Ran, on_cause: Bool, in_row: Bool = false) -> List<Vote> {
   var votes = List<Vote>()
   for node in 0..@nodes.size {
     if node != failure.node { votes.push(@vote(node, failure, on_cause)) }
@@ -113,6 +114,7 @@ fn Model.votes(self, failure: Ran, on_cause: Bool) -> List<Vote> {
 
   if votes.size <= 32 { return votes }
   sample = List.filled_by(32, i => votes[i * votes.size / 32])
+  if in_row and sample.count(it => it.passed()) >= 4 and not half_failed(sample) { return sample }
   if sample.count(it => it.failed()) >= 4 and half_failed(sample) { sample } else { votes }
 }
 
@@ -159,8 +161,12 @@ fn Model.failures_in_a_row(self, failure: Ran) -> Int {
 
   // Of jobs that end together, the row goes on from the first.
   at = runs.count(it => it.end < failure.end)
-  from = runs[..at].find_last_where(it => not it.failed).map(it => it + 1) else 0
-  (at - from) + (runs[at..].find_where(it => not it.failed) else runs.size - at)
+  from = runs[..at].find_last_where(it => @ends_row(it)).map(it => it + 1) else 0
+  (at - from) + (runs[at..].find_where(it => @ends_row(it)) else runs.size - at)
+}
+
+fn Model.ends_row(self, run: Ran) -> Bool {
+  not run.failed or half_failed(@votes(run, on_cause: true, in_row: true))
 }
 
 pub fn Model.cause(self, failure: Ran) -> Cause {
