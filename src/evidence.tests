@@ -426,3 +426,31 @@ test "an outage that kills every running job counts against no node" {
 
   expect site.all_work() and site.causes("a") == List.filled(5, Cause.pipeline)
 }
+
+test "a job that was lost to a power cut doesn't hide the success after it" {
+  var site = Cluster(names)
+  site.cut_power(10 * 60, until: 15 * 60)
+  for _ in 0..5 { site.store("a", :failed, 8, until: 8) }
+  lost_at = each(10, 16)
+  for name in ["b", "c"] {
+    site.store(name, :failed, 0, until: lost_at)
+    site.store(name, :succeeded, 20, until: 30)
+  }
+
+  expect site.ask("a") == :drain and site.causes("a") == List.filled(5, Cause.node)
+}
+
+test "a job that was lost to a power cut doesn't hide the failure before it" {
+  var site = Cluster(names)
+  site.cut_power(10 * 60, until: 15 * 60)
+  site.store("a", :succeeded, 16, until: 17)
+  for _ in 0..5 { site.store("a", :failed, 18, until: 18) }
+  lost_at = each(10, 16)
+  for name in ["b", "c"] {
+    site.store(name, :failed, 8, until: 8)
+    site.store(name, :failed, 9, until: lost_at)
+    site.store(name, :succeeded, 20, until: 30)
+  }
+
+  expect site.ask("a") == :work and site.causes("a") == List.filled(5, Cause.pipeline)
+}
