@@ -393,3 +393,29 @@ test "no failure is put down to a node because a pipeline once failed everywhere
     }
   }
 }
+
+test "the jobs that a power cut killed change nothing that anyone else is told" (seed: u64) {
+  var rng = random.new(seed)
+  for _ in 0..5 {
+    var history = draw_history(edit rng)
+    from = rng.below(300)
+    until = from + pick(edit rng, [1, 10, 30])
+    history.cuts = [(from, until)]
+
+    // Nothing ends well while the power is off.
+    for edit run in history.runs {
+      if from <= run.end <= until { run.failed = true }
+    }
+
+    spared = history.runs.filter(it => not it.failed or it.end < from or it.start > until)
+    var site = site_of(history), without = site_of(Model { ..history, runs: spared })
+    for node in 0..min(history.nodes.size, 5) {
+      expect site.ask(name_of(node)) == without.ask(name_of(node))
+    }
+
+    for failure in rng.sample(spared.filter(it => it.failed), 10) {
+      (node, job) = (name_of(failure.node), job_of(failure))
+      expect evidence.cause_of(site.state, node, job) == evidence.cause_of(without.state, node, job)
+    }
+  }
+}
