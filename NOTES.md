@@ -7,9 +7,6 @@
 - **Is a job begun "between two failures" if the earlier one was still running?** Here the earlier
   failure is the one that ended first, and the job has to end no sooner than it did. Otherwise an
   outage that killed every running job could drain a node.
-- **Should a job that was lost to a power cut hide the run beyond it?** Here, if another node's run
-  just before or after a failure was lost, the next one along isn't looked at, since thousands may lie
-  between. The lost job casts no vote, but that node may then have none, or pass by its other run.
 
 ## Rules that must always hold
 1. A pipeline that fails everywhere never counts against a node, whatever else was running at the time.
@@ -37,6 +34,8 @@
   a node was held to be sick.
 - A job that was lost to a power cut neither adds to a node's failures in a row nor ends them, though
   only 1,000 jobs each way are looked through. Nor does it make a node sick from any earlier.
+- Nor is it a node's run just before or after a failure. If it ended during the cut, that run is looked
+  for from the cut's far side, so a job that ended well in between is passed over too.
 - A failure that's put down to its pipeline ends the node's failures in a row.
 - A node is judged only when it checks in, and a free place goes to the first suspect that does.
 - It's judged by at most 40 jobs, found among its latest 10,000 since it last left quarantine.

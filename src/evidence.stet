@@ -27,10 +27,9 @@ type Witnesses = all_nodes | healthy_nodes
 
 // Whether this run of the node `name` is neither for nor against its pipeline.
 fn is_set_aside(state: State, name: Str, run: Job, witnesses: Witnesses) -> Bool {
-  state.was_lost_to_power_cut(run)
-    or (witnesses is :healthy_nodes
-      and run.outcome is :failed
-      and spells.was_sick(state, name, run.finished_at))
+  witnesses is :healthy_nodes
+    and run.outcome is :failed
+    and spells.was_sick(state, name, run.finished_at)
 }
 
 // Whether the node began a job after its `failed` one and before `time`, which has since succeeded.
@@ -64,43 +63,90 @@ fn is_in_window(run: Job, time: Moment, window: Duration) -> Bool {
   run.finished_at >= time - window and run.started_at < time + window + 1us
 }
 
-// How the node `name` did in its runs of the same pipeline just before `failure`, and just after.
-fn nearest_runs(state: State, name: Str, failure: Job, witnesses: Witnesses) -> Peer {
-  claim if can_weigh(state, failure) { is_borne_out(state, name, failure, result) }
+// Whether `run` is a stored job of the pipeline on the node `name`, which no power cut accounts
+// for.
+spec fn is_comparable(state: State, name: Str, pipeline: Str, run: Job) -> Bool {
+  record.is_stored(state, name, run)
+    and run.pipeline == pipeline
+    and (run.outcome is :succeeded or not state.has_cut_during(run.started_at, run.finished_at))
+}
 
-  (pipeline, time, window) = (failure.pipeline, failure.finished_at, state.policy.window())
-  var found = Peer {}
-  for row in state.runs_of(pipeline, name).before((pipeline, name, time)).reversed().limit(1) {
-    invariant if can_weigh(state, failure) { is_borne_out(state, name, failure, found) }
+// The node's last run of the pipeline to end before `time` and within the failure's window, apart
+// from those that were lost to power cuts.
+fn run_before(state: State, name: Str, failure: Job, time: Moment) -> Job? {
+  claim if state.is_valid() and result is some(run) {
+    is_comparable(state, name, failure.pipeline, run)
+      and run.finished_at >= failure.finished_at - state.policy.window()
+  }
 
+  pipeline = failure.pipeline
+  earlier = state.runs_of(pipeline, name).before((pipeline, name, time)).reversed()
+  for row in earlier.limit(max_jobs_at_once) {
     run = job_of(row.key(), row.value())
     prove state.run_at(row.key(), run.outcome, pipeline, name) == some(row.value())
-    if is_in_window(run, time, window) and not is_set_aside(state, name, run, witnesses) {
-      is_past = run.outcome is :failed and has_succeeded_since(state, name, run, time)
-      found.before = if is_past { :succeeded } else { run.outcome }
+    if run.finished_at < failure.finished_at - state.policy.window() { break }
+    if not state.was_lost_to_power_cut(run) { return run }
+
+    // A node can fail thousands of jobs in one cut.
+    if state.power_cut_at(run.finished_at) is some(cut) {
+      return run_before(state, name, failure, cut.from)
     }
   }
 
-  for row in state.runs_of(pipeline, name).from((pipeline, name, time)).limit(max_jobs_at_once) {
-    invariant if can_weigh(state, failure) { is_borne_out(state, name, failure, found) }
+  none
+}
 
+// A job that began before the failed one may have begun before the pipeline broke, so if it ends
+// well, it isn't the run after. It only shows that the node was running the pipeline.
+data Onward { next: Job?, had_older_success: Bool }
+
+// The same for its first run to end at `time` or later, whether or not that's within the window.
+fn run_after(state: State, name: Str, failure: Job, time: Moment) -> Onward {
+  claim if state.is_valid() and result.next is some(run) {
+    is_comparable(state, name, failure.pipeline, run)
+      and (run.outcome is :failed or run.started_at >= failure.started_at)
+  }
+
+  pipeline = failure.pipeline
+  var had_older_success = false
+  for row in state.runs_of(pipeline, name).from((pipeline, name, time)).limit(max_jobs_at_once) {
     run = job_of(row.key(), row.value())
     prove state.runs.row(row.key()) == some(row.value())
     prove row.value().pipeline == pipeline
     prove row.key().0 == name
     prove state.run_at(row.key(), run.outcome, pipeline, name) == some(row.value())
-
-    // A job that began before the failed one may have begun before the pipeline broke.
     if run.outcome is :succeeded and run.started_at < failure.started_at {
-      found.before = found.before else :succeeded
-      continue
+      had_older_success = true
+    } else if not state.was_lost_to_power_cut(run) {
+      return Onward { next: run, had_older_success }
+    } else if state.power_cut_at(run.finished_at) is some(cut) {
+      rest = run_after(state, name, failure, cut.until + 1us)
+      return Onward { ..rest, had_older_success: had_older_success or rest.had_older_success }
     }
+  }
 
-    if is_in_window(run, time, window) and not is_set_aside(state, name, run, witnesses) {
-      found.after = run.outcome
-    }
+  Onward { next: none, had_older_success }
+}
 
-    break
+// How the node `name` did in its runs of the same pipeline just before `failure`, and just after.
+fn nearest_runs(state: State, name: Str, failure: Job, witnesses: Witnesses) -> Peer {
+  claim if can_weigh(state, failure) { is_borne_out(state, name, failure, result) }
+
+  (time, window) = (failure.finished_at, state.policy.window())
+  var found = Peer {}
+  if run_before(state, name, failure, time) is some(run)
+      and is_in_window(run, time, window)
+      and not is_set_aside(state, name, run, witnesses) {
+    is_past = run.outcome is :failed and has_succeeded_since(state, name, run, time)
+    found.before = if is_past { :succeeded } else { run.outcome }
+  }
+
+  onward = run_after(state, name, failure, time)
+  if onward.had_older_success { found.before = found.before else :succeeded }
+  if onward.next is some(run)
+      and is_in_window(run, time, window)
+      and not is_set_aside(state, name, run, witnesses) {
+    found.after = run.outcome
   }
 
   found

@@ -62,20 +62,34 @@ fn Vote.passed(self) -> Bool { @ran_nearby and not @failed() }
 
 // A sick node's failures say nothing about a cause.
 fn Model.is_heard(self, run: Ran, on_cause: Bool) -> Bool {
-  not @is_lost(run) and not (on_cause and run.failed and @was_sick(run.node, run.end))
+  not (on_cause and run.failed and @was_sick(run.node, run.end))
+}
+
+// Going through `runs`, it leaves out each that was lost, and the rest of any cut that one ended
+// in.
+fn Model.past_cuts(self, runs: [Ran]) -> List<Ran> {
+  var kept = List<Ran>(), passed = List<(Int, Int)>()
+  for run in runs {
+    if passed.any(((from, until)) => from <= run.end <= until) { continue }
+    if not @is_lost(run) { kept.push(run) }
+    if run.failed {
+      passed += @cuts.filter(((from, until)) => from <= run.end <= until)
+    }
+  }
+
+  kept
 }
 
 fn Model.vote(self, node: Int, failure: Ran, on_cause: Bool) -> Vote {
   runs = @jobs_on(node).filter(it => it.pipeline == failure.pipeline)
   (from, through) = (failure.end - @window(), failure.end + @window())
-  onward = runs.filter(it => it.end >= failure.end)
+  onward = @past_cuts(runs.filter(it => it.end >= failure.end))
   in_flight = onward.find_where(it => it.failed or it.start >= failure.start) else onward.size
   next =
     onward[in_flight..].first_items(1).filter(it => it.start <= through and @is_heard(it, on_cause))
 
-  previous = runs
-    .filter(it => it.end < failure.end)
-    .last_items(1)
+  previous = @past_cuts(runs.filter(it => it.end < failure.end).reversed())
+    .first_items(1)
     .filter(it => it.end >= from and @is_heard(it, on_cause))
     .map(it => {
       since = runs

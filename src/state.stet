@@ -142,6 +142,12 @@ pub fn State.power_cut_from(self, start: Moment, end: Moment) -> Moment? {
   if first.from <= end { first.from } else { none }
 }
 
+// The power cut that was under way at `time`.
+pub fn State.power_cut_at(self, time: Moment) -> PowerCut? {
+  first = try @power_cuts.all_by(it => it.by_end).from(time).limit(1).values().first()
+  if first.from <= time { first } else { none }
+}
+
 pub fn State.had_power_cut(self, start: Moment, end: Moment) -> Bool {
   claim if result { @has_cut_during(start, end) }
   claim if @has_cuts_apart() and @has_cut_during(start, end) { result }
