@@ -454,3 +454,20 @@ test "a job that was lost to a power cut doesn't hide the failure before it" {
 
   expect site.ask("a") == :work and site.causes("a") == List.filled(5, Cause.pipeline)
 }
+
+test "a few quick successes don't hide a node that fails most of its jobs" {
+  var site = Cluster(names)
+  quick = each("fastqc", "rnaseq")
+
+  // For four hours it fails nine jobs in ten, each of which takes two hours on the others.
+  for _ in 0..144 {
+    _ = site.run("a", "rnaseq", :failed, times: 9)
+    _ = site.run("a", quick, :succeeded)
+  }
+
+  for name in ["b", "c"] {
+    for minute in 0..=120 by 10 { site.store(name, :succeeded, minute, until: minute + 120) }
+  }
+
+  expect site.ask("a") == :drain
+}
