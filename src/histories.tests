@@ -419,3 +419,39 @@ test "the jobs that a power cut killed change nothing that anyone else is told" 
     }
   }
 }
+
+test "a node that mostly fails is drained, however long the others' jobs take" (seed: u64) {
+  var timeline = Timeline(seed)
+  length = [0, 30, 150, 400][timeline.rng.below(4)]
+  for node in timeline.nodes[1..].map(name => copy name) {
+    for start in 0..=(950 - length) by 50 {
+      (started_at, finished_at) = (at(start), at(start + length))
+      timeline.runs.push(
+        (
+          node,
+          Job {
+            id: "{start}",
+            pipeline: "rnaseq",
+            researcher: "ann",
+            outcome: :succeeded,
+            started_at,
+            finished_at,
+          },
+        )
+      )
+    }
+  }
+
+  share = [0.0, 0.05, 0.2][timeline.rng.below(3)]
+  pipeline = if timeline.rng.chance(0.5) { "rnaseq" } else { "fastqc" }
+  for second in 0..950 {
+    if timeline.rng.chance(share) {
+      _ = timeline.add("n0", :succeeded, second, second, lengths: [0], pipeline)
+    } else {
+      _ = timeline.add("n0", :failed, second, second, lengths: [0])
+    }
+  }
+
+  var site = timeline.site()
+  expect site.ask("n0") == :drain
+}
