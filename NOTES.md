@@ -38,7 +38,9 @@
   for from the cut's far side, so a job that ended well in between is passed over too.
 - A failure that's put down to its pipeline ends the node's failures in a row.
 - A node is judged only when it checks in, and a free place goes to the first suspect that does.
-- It's judged by at most 40 jobs, found among its latest 10,000 since it last left quarantine.
+- It's judged by at most 2,000 jobs (200,000 ÷ the nodes, with over 100), found among its latest 10,000
+  since it last left quarantine. The count back stops once the failures that don't count are 40 ahead
+  of those that do. A failure is passed over until a job begun since has succeeded on another node.
 - Once the runs just before and after a failure put it down to its pipeline, the node's failures of it
   in the window before don't count either. A stretch excuses only the failures that began in it.
 - Only the last successful job that a node began between two failures can make it forget the first.
@@ -58,8 +60,8 @@
 - A node is sick from its previous check-in, or from when it began mostly failing if that's earlier,
   until it's neither quarantined nor a suspect. A failure that other healthy nodes shared, and none
   passed, isn't part of "mostly failing". It's inside the spell only if the node's own failures began
-  straight after it, within the window, or before it. Only the latest 2,000 failures are put to that
-  vote (200,000 ÷ the nodes, with over 100). Earlier ones go the way that most of their pipeline's did.
+  straight after it, within the window, or before it. Only as many failures are put to that vote as
+  a node can be judged by. Earlier ones go the way that most of their pipeline's did.
 - A report of a job is a repeat if its node, id and finishing time are the same. The first one stands.
 - A job is rejected if it finished before it began, over a minute from now or over 14 days ago, or if
   its node has 1,000,000 stored. The rest of the check-in still counts.

@@ -7,11 +7,13 @@ import ./spells
 import ./state { job_of, Node, RunKey, RunsOnNode, State }
 import ./stretch { Stretch }
 
-// A node is judged by this many of its jobs, which is twice the largest `Policy.failure_margin`.
-const jobs_judged = 40
-
-// They're looked for among this many of its latest, since other writes wait for the search.
+// The jobs that a node is judged by are looked for among this many of its latest, since other
+// writes wait for the search.
 const jobs_searched = 10_000
+
+// A node is let off once its failures that don't count are this far ahead of those that do. It's
+// twice the largest `Policy.failure_margin`.
+const max_excused = 40
 
 const probation_margin = 2
 
@@ -219,9 +221,11 @@ pub fn failed_everywhere(state: State, nodes: [Text], failure: Job) -> Bool {
 }
 
 // The node's latest jobs since it returned, latest first, without those lost to power cuts. It also
-// leaves out a failure whose pipeline hasn't succeeded anywhere since. That one can't count yet,
-// and a node that fails jobs quickly always has enough of them to crowd out those that do.
-fn jobs_to_judge(state: State, name: Str, node: Node, now: Moment) -> List<Job> {
+// leaves out a failure whose pipeline hasn't succeeded elsewhere since. That one can't count yet,
+// and a node that fails jobs quickly always has enough of them to crowd out those that do. The list
+// ends where the failures could last reach `margin` if they all counted, so for most nodes it's
+// empty.
+fn jobs_to_judge(state: State, name: Str, node: Node, now: Moment, margin: Int) -> List<Job> {
   claim record.are_stored(state, name, result)
   claim if state.is_valid() {
     every run in result {
@@ -229,7 +233,8 @@ fn jobs_to_judge(state: State, name: Str, node: Node, now: Moment) -> List<Job> 
     }
   }
 
-  var found = List<Job>(), good_starts = Map<Text, Moment?>()
+  most = most_compared(state)
+  var found = List<Job>(), good_starts = Map<Text, Moment?>(), lead = 0, needed = 0
   for row in state.runs.all()
       .under(name)
       .from((name, now - job.max_age))
@@ -241,18 +246,30 @@ fn jobs_to_judge(state: State, name: Str, node: Node, now: Moment) -> List<Job> 
     }
 
     run = job_of(row.key(), row.value())
-    if found.size == jobs_judged or not node.is_since_return(run.finished_at) { break }
+    if found.size == most or not node.is_since_return(run.finished_at) { break }
     if run.outcome is :failed {
       good_start =
-        good_starts.get_or_insert_by(run.pipeline, () => state.last_good_start(run.pipeline))
+        good_starts.get_or_insert_by(run.pipeline, () => last_good_start(state, run.pipeline, name))
       if not (good_start is some(time) and time >= run.started_at) { continue }
       if state.was_lost_to_power_cut(run) { continue }
     }
 
+    lead += if run.outcome is :failed { 1 } else { -1 }
     found.push(run)
+    if lead >= margin { needed = found.size }
   }
 
+  found.truncate(needed)
   found
+}
+
+// The latest time that a run of the pipeline began and went on to succeed, on any node but `name`.
+fn last_good_start(state: State, pipeline: Str, name: Str) -> Moment? {
+  for row in state.runs.all_by(it => it.successes).under(pipeline).reversed().limit(jobs_searched) {
+    if row.key().0 != name { return row.value().started_at }
+  }
+
+  none
 }
 
 // Marks the jobs one by one, until they show that the node is a suspect.
@@ -268,7 +285,7 @@ fn show_suspect(state: State, name: Str, latest_first: [Job], margin: Int) -> Bo
 
   // Once the nearest runs show a pipeline failing elsewhere, its failures in the window before are
   // excused too. A stretch excuses only its own, since the pipeline was working before it.
-  var excused_from = Map<Text, Moment>(), marks = List<Mark>()
+  var excused_from = Map<Text, Moment>(), marks = List<Mark>(), excused_lead = 0
   for at, run in latest_first {
     invariant if every each in latest_first { can_weigh(state, each) } {
       marks.count(mark => mark == :against) <= latest_first[..at].count(
@@ -280,6 +297,7 @@ fn show_suspect(state: State, name: Str, latest_first: [Job], margin: Int) -> Bo
       marks.push(:success)
     } else if excused_from.get(run.pipeline) is some(time) and run.finished_at >= time {
       marks.push(:excused)
+      excused_lead += 1
     } else {
       others = peers(state, nodes, run, :all_nodes)
       if blame.fails_elsewhere(others.map(it => Peer { ..it, failed_in_stretch: false })) {
@@ -289,8 +307,11 @@ fn show_suspect(state: State, name: Str, latest_first: [Job], margin: Int) -> Bo
       counts = blame.works_elsewhere(others, state.policy.min_peers)
       prove if counts and can_weigh(state, run) { not record.fails_everywhere(state, name, run) }
       marks.push(if counts { :against } else { :excused })
+      excused_lead += if counts { -1 } else { 1 }
       if blame.is_suspect(marks, margin) { return true }
     }
+
+    if excused_lead == max_excused { break }
   }
 
   false
@@ -313,11 +334,8 @@ pub fn has_failed_too_often(state: State, name: Str, node: Node, now: Moment) ->
     state.policy.failure_margin
   }
 
-  jobs = jobs_to_judge(state, name, node, now)
-
-  // Most nodes would be clear even if every failure counted, and need no comparison.
-  at_worst = jobs.map(run => if run.outcome is :failed { Mark.against } else { Mark.success })
-  blame.is_suspect(at_worst, margin) and show_suspect(state, name, jobs, margin)
+  jobs = jobs_to_judge(state, name, node, now, margin)
+  not jobs.is_empty() and show_suspect(state, name, jobs, margin)
 }
 
 // Whether the failure is one of at least `Policy.failure_margin` in a row, of its pipeline on its

@@ -471,3 +471,22 @@ test "a few quick successes don't hide a node that fails most of its jobs" {
 
   expect site.ask("a") == :drain
 }
+
+test "a node that has recovered is a suspect until its successes catch up" {
+  var site = Cluster(names)
+  times = each(95, 96)
+  _ = site.run("a", "rnaseq", :failed, times: 100)
+  _ = site.run("a", "sarek", :succeeded, times)
+  site.succeed_on(["b", "c"], "rnaseq")
+  expect (site.ask("a") == :drain) == (times == 95)
+}
+
+test "the count back stops behind forty failures that don't count" {
+  var site = Cluster(names)
+  times = each(39, 40)
+  _ = site.run("a", "rnaseq", :failed, times: 5)
+  _ = site.run("a", "rare", :failed, times)
+  site.succeed_on(["b"], "rare")
+  site.succeed_on(["b", "c"], "rnaseq")
+  expect (site.ask("a") == :drain) == (times == 39)
+}

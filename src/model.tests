@@ -145,26 +145,28 @@ fn Model.show_it_works(self, votes: [Vote]) -> Bool {
 }
 
 fn Model.has_succeeded_since(self, failure: Ran) -> Bool {
-  @runs.any(it => it.pipeline == failure.pipeline and not it.failed and it.start >= failure.start)
+  elsewhere = @runs.filter(it => it.node != failure.node and it.pipeline == failure.pipeline)
+  elsewhere.any(it => not it.failed and it.start >= failure.start)
 }
 
 pub fn Model.has_failed_too_often(self, node: Int) -> Bool {
   margin = if @nodes[node].told == :work_on_probation { 2 } else { @policy.failure_margin }
   judged = @jobs_since_return(node)
-    .filter(it => not @is_lost(it) and @has_succeeded_since(it))
-    .last_items(40)
+    .filter(it => not it.failed or (not @is_lost(it) and @has_succeeded_since(it)))
 
   // `broken` has the failures that the runs just before and after put down to their pipelines.
-  var lead = 0, broken = List<Ran>()
+  var successes = 0, failures = 0, counted = 0, broken = List<Ran>()
   for run in reverse judged {
-    if not run.failed {
-      lead -= 1
-    } else if not broken.any(it => it.pipeline == run.pipeline and run.end >= it.end - @window()) {
+    if run.failed { failures += 1 } else { successes += 1 }
+    if run.failed
+        and not broken.any(it => it.pipeline == run.pipeline and run.end >= it.end - @window()) {
       votes = @votes(run, on_cause: false)
       if half_failed(votes.map(it => Vote { ..it, failed_in_stretch: false })) { broken.push(run) }
-      if @show_it_works(votes) { lead += 1 }
-      if lead >= margin { return true }
+      if @show_it_works(votes) { counted += 1 }
     }
+
+    if counted - successes >= margin { return true }
+    if (failures - counted) - counted >= 40 { break }
   }
 
   false

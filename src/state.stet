@@ -121,12 +121,6 @@ pub fn State.runs_of(self, pipeline: Str, node: Str) -> RunsOnNode {
   @runs.all_by(it => it.by_pipeline).under((pipeline, node))
 }
 
-// The latest time that a run of the pipeline began and went on to succeed, on any node.
-pub fn State.last_good_start(self, pipeline: Str) -> Moment? {
-  latest = @runs.all_by(it => it.successes).under(pipeline).reversed().limit(1).values()
-  latest.first()?.started_at
-}
-
 // When the first power cut began, of those at any time from `start` to `end`. Cuts don't overlap,
 // so of those that ended no earlier than `start`, the first to end is also the first to begin.
 pub fn State.power_cut_from(self, start: Moment, end: Moment) -> Moment? {
