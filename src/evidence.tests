@@ -490,3 +490,14 @@ test "the count back stops behind forty failures that don't count" {
   site.succeed_on(["b", "c"], "rnaseq")
   expect (site.ask("a") == :drain) == (times == 39)
 }
+
+test "a long job keeps its vote when one from after the window ends first" {
+  var site = Cluster(names)
+  for _ in 0..5 { site.store("a", :failed, 8, until: 8) }
+  for name in ["b", "c"] {
+    site.store(name, :succeeded, 10, until: 300)
+    site.store(name, :succeeded, 200, until: 210)
+  }
+
+  expect site.ask("a") == :drain and site.causes("a") == List.filled(5, Cause.node)
+}
