@@ -455,3 +455,25 @@ test "a node that mostly fails is drained, however long the others' jobs take" (
   var site = timeline.site()
   expect site.ask("n0") == :drain
 }
+
+test "jobs that began after a failure's window don't change its cause" (seed: u64) {
+  for round in 0..10 {
+    var timeline = Timeline(seed +% u64(round))
+    failure = timeline.add("n0", :failed, 100, 100, lengths: [0])
+    others = timeline.nodes[1..].map(name => copy name)
+    for node in others {
+      outcome: Outcome = if timeline.rng.chance(0.2) { :failed } else { :succeeded }
+      _ = timeline.add(node, outcome, 50, 160, lengths: [20, 500])
+    }
+
+    cause = evidence.cause_of(timeline.site().state, "n0", failure)
+    for node in others {
+      for _ in 0..timeline.rng.between(0, 3) {
+        outcome: Outcome = if timeline.rng.chance(0.5) { :failed } else { :succeeded }
+        _ = timeline.add(node, outcome, 161, 300)
+      }
+    }
+
+    expect evidence.cause_of(timeline.site().state, "n0", failure) == cause
+  }
+}
