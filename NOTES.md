@@ -43,6 +43,8 @@
   of those that do. A failure is passed over until a job begun since has succeeded on another node.
 - Once the runs just before and after a failure put it down to its pipeline, the node's failures of it
   in the window before don't count either. A stretch excuses only the failures that began in it.
+- If a node's next run to end began after the window, its run just after is one that this overtook. Of
+  its successes, only the last that it began by the window's end is looked at.
 - Only the last successful job that a node began between two failures can make it forget the first.
 - A failure in the same stretch is within the window if any of its run is that near any of this one.
 - A node has no vote on the cause if it was sick as each of its failures in the stretch began or ended.

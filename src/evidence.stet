@@ -102,14 +102,14 @@ fn run_before(state: State, name: Str, failure: Job, time: Moment) -> Job? {
 // well, it isn't the run after. It only shows that the node was running the pipeline.
 data Onward { next: Job?, had_older_success: Bool }
 
-// The same for its first run to end at `time` or later, whether or not that's within the window.
+// The same for its first run to end at `time` or later, of those that began within the window.
 fn run_after(state: State, name: Str, failure: Job, time: Moment) -> Onward {
   claim if state.is_valid() and result.next is some(run) {
     is_comparable(state, name, failure.pipeline, run)
       and (run.outcome is :failed or run.started_at >= failure.started_at)
   }
 
-  pipeline = failure.pipeline
+  (pipeline, past_window) = (failure.pipeline, failure.finished_at + state.policy.window() + 1us)
   var had_older_success = false
   for row in state.runs_of(pipeline, name).from((pipeline, name, time)).limit(max_jobs_at_once) {
     run = job_of(row.key(), row.value())
@@ -120,7 +120,9 @@ fn run_after(state: State, name: Str, failure: Job, time: Moment) -> Onward {
     if run.outcome is :succeeded and run.started_at < failure.started_at {
       had_older_success = true
     } else if not state.was_lost_to_power_cut(run) {
-      return Onward { next: run, had_older_success }
+      if run.started_at < past_window { return Onward { next: run, had_older_success } }
+      rest = still_running(state, name, failure, past_window)
+      return Onward { ..rest, had_older_success: had_older_success or rest.had_older_success }
     } else if state.power_cut_at(run.finished_at) is some(cut) {
       rest = run_after(state, name, failure, cut.until + 1us)
       return Onward { ..rest, had_older_success: had_older_success or rest.had_older_success }
@@ -128,6 +130,30 @@ fn run_after(state: State, name: Str, failure: Job, time: Moment) -> Onward {
   }
 
   Onward { next: none, had_older_success }
+}
+
+// The same among the runs that were under way at `time`, which any number of later ones may have
+// overtaken. Of those that ended well, only the last to begin is looked at.
+fn still_running(state: State, name: Str, failure: Job, time: Moment) -> Onward {
+  claim if state.is_valid() and result.next is some(run) {
+    is_comparable(state, name, failure.pipeline, run)
+      and (run.outcome is :failed or run.started_at >= failure.started_at)
+  }
+
+  var found = Onward { next: none, had_older_success: false }
+  rows = state.last_begun(:succeeded, failure.pipeline, name, time, most: 1)
+    + state.failures_spanning(failure.pipeline, name, time)
+  for (key, row) in rows {
+    run = job_of(key, row)
+    if run.finished_at < failure.finished_at or state.was_lost_to_power_cut(run) { continue }
+    if run.outcome is :succeeded and run.started_at < failure.started_at {
+      found.had_older_success = true
+    } else if not (found.next is some(next) and next.finished_at < run.finished_at) {
+      found.next = run
+    }
+  }
+
+  found
 }
 
 // How the node `name` did in its runs of the same pipeline just before `failure`, and just after.

@@ -83,10 +83,20 @@ fn Model.past_cuts(self, runs: [Ran]) -> List<Ran> {
 fn Model.vote(self, node: Int, failure: Ran, on_cause: Bool) -> Vote {
   runs = @jobs_on(node).filter(it => it.pipeline == failure.pipeline)
   (from, through) = (failure.end - @window(), failure.end + @window())
-  onward = @past_cuts(runs.filter(it => it.end >= failure.end))
+  var onward = @past_cuts(runs.filter(it => it.end >= failure.end))
+
+  // A run from after the window gives way to those that it overtook.
+  if onward.find_where(it => it.failed or it.start >= failure.start) is some(at)
+      and onward[at].start > through {
+    begun = runs.filter(it => it.start <= through and not @is_lost(it)).sorted_by(it => it.start)
+    overtaken = begun.filter(it => it.failed and it.end > through)
+      + begun.filter(it => not it.failed).last_items(1).filter(it => it.end >= failure.end)
+    onward =
+      onward[..at] + overtaken.sorted_by(it => (it.failed or it.start >= failure.start, it.end))
+  }
+
   in_flight = onward.find_where(it => it.failed or it.start >= failure.start) else onward.size
-  next =
-    onward[in_flight..].first_items(1).filter(it => it.start <= through and @is_heard(it, on_cause))
+  next = onward[in_flight..].first_items(1).filter(it => @is_heard(it, on_cause))
 
   previous = @past_cuts(runs.filter(it => it.end < failure.end).reversed())
     .first_items(1)
