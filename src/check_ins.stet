@@ -17,7 +17,7 @@ import ./state { database, row_of, RunKey, State }
 const jobs_per_node = 1_000_000
 
 pub fn add_routes(edit router: http.Router<Text>) {
-  for_nodes = http.Options { caller_kinds: ["team_key"], max_body: 1 << 20 }
+  for_nodes = http.Options { caller_kinds: ["team_key"], max_body: 1 << 20, cpu: evidence.max_cpu }
   router.with(for_nodes, group => group.write("POST /check-ins", receive))
 }
 

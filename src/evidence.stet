@@ -17,6 +17,10 @@ const max_excused = 40
 
 const probation_margin = 2
 
+// For a route that puts failures to the vote. That takes seconds among 1,000 crowded nodes, and a
+// request that was stopped would only be sent again.
+pub const max_cpu = 20s
+
 // The most of a node's jobs that are looked through for one that began after a failure, or for one
 // that wasn't lost to a power cut.
 const max_jobs_at_once = 1_000
@@ -205,8 +209,16 @@ pub fn other_nodes(state: State, name: Str) -> List<Text> {
 // vote may ask every node.
 pub fn most_compared(state: State) -> Int { 200_000 / max(state.nodes.size(), 100) }
 
+// An evenly spread sample of `nodes`, or all of them if they're few.
+fn sample_of(nodes: [Text]) -> List<Text> {
+  claim every node in result { nodes.has(node) }
+
+  size = min(nodes.size, sample_size)
+  List.filled_by(size, i => nodes[i * nodes.size / size])
+}
+
 // How each of `nodes` did. After an outage, every node has failures to ask about, and asking all
-// the others each time would swamp the server. So an evenly spread sample is asked first. It can
+// the others each time would swamp the server. So a sample is asked first. It can
 // show that the pipeline was failing, but it takes all of the nodes to show that it was working.
 // If `is_rough`, the sample can also show that it wasn't failing.
 fn peers(
@@ -224,10 +236,7 @@ fn peers(
 
   around = Stretch(state, failure)
   if nodes.size > sample_size {
-    sample = List.filled_by(sample_size, i => {
-      peer(state, nodes[i * nodes.size / sample_size], failure, around, witnesses)
-    })
-
+    sample = sample_of(nodes).map(other => peer(state, other, failure, around, witnesses))
     is_enough = if blame.fails_elsewhere(sample) {
       sample.count(it => it.failed_too()) >= min_votes_in_sample
     } else {
@@ -242,7 +251,13 @@ fn peers(
 
 // Whether some of `nodes` failed the pipeline too while they were healthy, and none passed it.
 pub fn failed_everywhere(state: State, nodes: [Text], failure: Job) -> Bool {
-  votes = peers(state, nodes, failure, :healthy_nodes, is_rough: true)
+  // For a sick node's failures, the first node that's asked usually settles it.
+  around = Stretch(state, failure)
+  if sample_of(nodes).any(other => peer(state, other, failure, around, :healthy_nodes).passed()) {
+    return false
+  }
+
+  votes = peers(state, nodes, failure, :healthy_nodes)
   votes.any(it => it.failed_too()) and not votes.any(it => it.passed())
 }
 

@@ -7,6 +7,7 @@ import server/auth
 import server/http { Created, Reply, Request, Response, Staff }
 import server/members
 import server/verbs { Verbs }
+import ./evidence
 import ./names { Name }
 import ./spells
 import ./state { database, Node }
@@ -15,7 +16,10 @@ import ./state { database, Node }
 const password_grace = 10m
 
 pub fn add_routes(edit router: http.Router<Text>) {
-  router.write("POST /nodes/:name/quarantine", quarantine)
+  router.with(http.Options { cpu: evidence.max_cpu }, group => {
+    group.write("POST /nodes/:name/quarantine", quarantine)
+  })
+
   router.write("DELETE /nodes/:name/key", revoke_key)
   router.with(members.slow, group => {
     group.write("POST /nodes", register)
