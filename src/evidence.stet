@@ -82,7 +82,6 @@ spec fn is_comparable(state: State, name: Str, pipeline: Str, run: Job) -> Bool 
 fn run_before(state: State, name: Str, failure: Job, time: Moment) -> Job? {
   claim if state.is_valid() and result is some(run) {
     is_comparable(state, name, failure.pipeline, run)
-      and run.finished_at >= failure.finished_at - state.policy.window()
   }
 
   pipeline = failure.pipeline
@@ -95,6 +94,7 @@ fn run_before(state: State, name: Str, failure: Job, time: Moment) -> Job? {
 
     // A node can fail thousands of jobs in one cut.
     if state.power_cut_at(run.finished_at) is some(cut) {
+      // allow(may-not-terminate): each call starts beyond one more cut.
       return run_before(state, name, failure, cut.from)
     }
   }
@@ -106,7 +106,12 @@ fn run_before(state: State, name: Str, failure: Job, time: Moment) -> Job? {
 // well, it isn't the run after. It only shows that the node was running the pipeline.
 data Onward { next: Job?, had_older_success: Bool }
 
-// The same for its first run to end at `time` or later, of those that began within the window.
+fn Onward.after(take self, had_older_success: Bool) -> Onward {
+  Onward { ..self, had_older_success: had_older_success or @had_older_success }
+}
+
+// The node's first run of the pipeline to end at `time` or later, of those that began within the
+// failure's window and weren't lost to power cuts.
 fn run_after(state: State, name: Str, failure: Job, time: Moment) -> Onward {
   claim if state.is_valid() and result.next is some(run) {
     is_comparable(state, name, failure.pipeline, run)
@@ -125,11 +130,10 @@ fn run_after(state: State, name: Str, failure: Job, time: Moment) -> Onward {
       had_older_success = true
     } else if not state.was_lost_to_power_cut(run) {
       if run.started_at < past_window { return Onward { next: run, had_older_success } }
-      rest = still_running(state, name, failure, past_window)
-      return Onward { ..rest, had_older_success: had_older_success or rest.had_older_success }
+      return still_running(state, name, failure, past_window).after(had_older_success)
     } else if state.power_cut_at(run.finished_at) is some(cut) {
-      rest = run_after(state, name, failure, cut.until + 1us)
-      return Onward { ..rest, had_older_success: had_older_success or rest.had_older_success }
+      // allow(may-not-terminate): each call starts beyond one more cut.
+      return run_after(state, name, failure, cut.until + 1us).after(had_older_success)
     }
   }
 
@@ -164,6 +168,7 @@ fn still_running(state: State, name: Str, failure: Job, time: Moment) -> Onward 
 fn nearest_runs(state: State, name: Str, failure: Job, witnesses: Witnesses) -> Peer {
   claim if can_weigh(state, failure) { is_borne_out(state, name, failure, result) }
 
+  // The searches keep to the window too, but a proof can't follow their ranges.
   (time, window) = (failure.finished_at, state.policy.window())
   var found = Peer {}
   if run_before(state, name, failure, time) is some(run)
@@ -218,9 +223,9 @@ fn sample_of(nodes: [Text]) -> List<Text> {
 }
 
 // How each of `nodes` did. After an outage, every node has failures to ask about, and asking all
-// the others each time would swamp the server. So a sample is asked first. It can
-// show that the pipeline was failing, but it takes all of the nodes to show that it was working.
-// If `is_rough`, the sample can also show that it wasn't failing.
+// the others each time would swamp the server. So a sample is asked first. It can show that the
+// pipeline was failing, but it takes all of the nodes to show that it was working. If `is_rough`,
+// the sample can also show that it wasn't failing.
 fn peers(
   state: State,
   nodes: [Text],
