@@ -223,7 +223,8 @@ test "a pipeline that only sick nodes ran isn't called faulty" {
 
 test "bad readings don't make the nodes answer for a pipeline that broke hours before" {
   var site = Cluster(names)
-  for name in names { _ = site.run(name, "broken", :failed, times: 30) }
+  site.succeed_on(names, "broken")
+  for name in names[..each(6, 5)] { _ = site.run(name, "broken", :failed, times: 30) }
   site.second += 7_200
   _ = site.run("a", "rnaseq", :failed)
   for name in names { _ = site.run(name, "rnaseq", :succeeded, times: 10) }
@@ -244,6 +245,18 @@ test "a few failures are put down to their jobs, and a streak to a node that has
   site.succeed_on(["b", "c"], "rnaseq")
   expect site.all_work()
   expect site.causes("a") == List.filled(times, if times == 5 { Cause.node } else { Cause.job })
+}
+
+test "bad readings do show a sick rack's failures for what they were" {
+  var site = Cluster(names)
+  for name in names[..5] { _ = site.run(name, "rnaseq", :failed, times: 5) }
+  site.succeed_on(["f"], "rnaseq")
+  expect site.all_work() and site.causes("a") == List.filled(5, Cause.pipeline)
+  for name in names[..5] {
+    _ = site.send(name, CheckIn { running_jobs: 0, readings: Readings { temperature_c: 99.0 } })
+  }
+
+  expect site.causes("a") == List.filled(5, Cause.node)
 }
 
 test "a bad release doesn't make up a node's streak" {

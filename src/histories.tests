@@ -373,9 +373,16 @@ test "no failure is put down to a node because a pipeline once failed everywhere
 
     share = [0.0, 0.5, 1.0][timeline.rng.below(3)]
     hot = timeline.nodes.filter(_ => timeline.rng.chance(share))
-    without = timeline.overheated(hot)
     pipeline = if timeline.rng.chance(0.5) { "rnaseq" } else { "sarek" }
-    for node in copy timeline.nodes {
+
+    // One node may have run the pipeline just before it broke, and not while it was broken.
+    spared = if timeline.nodes.size > 3 and timeline.rng.chance(0.5) { "n3" } else { "" }
+    if spared != "" {
+      _ = timeline.add(spared, :succeeded, 380, 399, lengths: [20], pipeline)
+    }
+
+    without = timeline.overheated(hot)
+    for node in timeline.nodes.filter(name => name != spared) {
       for _ in 0..timeline.rng.between(1, 6) {
         _ = timeline.add(node, :failed, 400, 430, lengths: [20], pipeline)
       }
