@@ -49,7 +49,7 @@
 - A failure in the same stretch is within the window if any of its run is that near any of this one.
 - A node has no vote on the cause if it was sick as each of its failures in the stretch began or ended.
 - With over 32 other nodes, a sample of 32 can show that a pipeline is failing, if at least 4 failed.
-  For the rest of a row of failures, it can also show that it wasn't, if at least 4 passed.
+  For a row of failures or a spell's start, it can also show that it wasn't, if at least 4 passed.
 - Nodes on probation, and those quarantined by hand, don't count toward the permitted number.
 - A suspect on probation that there's no room for stays on probation.
 - Only jobs that began after a node's return count toward ending its probation.
@@ -60,10 +60,11 @@
 - Bad readings during a power cut don't make a node a suspect.
 - A power cut covers the whole center, and may be declared before or after. Cuts can't overlap.
 - A node is sick from its previous check-in, or from when it began mostly failing if that's earlier,
-  until it's neither quarantined nor a suspect. A failure that other healthy nodes shared, and none
-  passed, isn't part of "mostly failing". It's inside the spell only if the node's own failures began
-  straight after it, within the window, or before it. Only as many failures are put to that vote as
-  a node can be judged by. Earlier ones go the way that most of their pipeline's did.
+  until it's neither quarantined nor a suspect.
+- A failure isn't part of "mostly failing" if at least half of the healthy nodes' votes failed too, and
+  none passed with a job begun since. But a spell takes it in if the node's own failures came straight
+  after, within the window. Only as many failures are put to that vote as a node can be judged by, and
+  earlier ones go the way that most of their pipeline's did.
 - A report of a job is a repeat if its node, id and finishing time are the same. The first one stands.
 - A job is rejected if it finished before it began, over a minute from now or over 14 days ago, or if
   its node has 1,000,000 stored. The rest of the check-in still counts.

@@ -16,6 +16,8 @@ pub fn Peer.passed(self) -> Bool {
   (@before is not none or @after is not none) and not @failed_too()
 }
 
+pub fn Peer.passed_since(self) -> Bool { @passed() and @after is not none }
+
 // Whether the pipeline was working on the other nodes, so that its failure counts against this one.
 // Each has one vote, so a node that fails hundreds of jobs can't make a pipeline look faulty.
 pub fn works_elsewhere(peers: [Peer], min_peers: Int) -> Bool {
@@ -41,7 +43,7 @@ pub fn works_elsewhere(peers: [Peer], min_peers: Int) -> Bool {
 
   passed = peers.count(peer => peer.passed())
   failed = peers.count(peer => peer.failed_too())
-  has_passed_since = peers.any(peer => peer.passed() and peer.after is not none)
+  has_passed_since = peers.any(peer => peer.passed_since())
   has_passed_since and passed >= min_peers and passed > 2 * failed
 }
 

@@ -254,16 +254,16 @@ fn peers(
   nodes.map(other => peer(state, other, failure, around, witnesses))
 }
 
-// Whether some of `nodes` failed the pipeline too while they were healthy, and none passed it.
+// Whether the pipeline was failing on the healthy ones among `nodes`, and none has passed it since.
 pub fn failed_everywhere(state: State, nodes: [Text], failure: Job) -> Bool {
   // For a sick node's failures, the first node that's asked usually settles it.
   around = Stretch(state, failure)
-  if sample_of(nodes).any(other => peer(state, other, failure, around, :healthy_nodes).passed()) {
-    return false
+  for other in sample_of(nodes) {
+    if peer(state, other, failure, around, :healthy_nodes).passed_since() { return false }
   }
 
-  votes = peers(state, nodes, failure, :healthy_nodes)
-  votes.any(it => it.failed_too()) and not votes.any(it => it.passed())
+  votes = peers(state, nodes, failure, :healthy_nodes, is_rough: true)
+  blame.fails_elsewhere(votes) and not votes.any(it => it.passed_since())
 }
 
 // The node's latest jobs since it returned, latest first, without those lost to power cuts. It also

@@ -128,9 +128,9 @@ fn Model.vote(self, node: Int, failure: Ran, on_cause: Bool) -> Vote {
   }
 }
 
-// The votes of all the other nodes, or of a sample that shows the pipeline to be failing. For the
-// rest of a failure's row, a sample can also show that it wasn't.
-fn Model.votes(self, failure: Ran, on_cause: Bool, in_row: Bool = false) -> List<Vote> {
+// The votes of all the other nodes, or of a sample that shows the pipeline to be failing. For a row
+// of failures or a spell, a sample can also show that it wasn't.
+fn Model.votes(self, failure: Ran, on_cause: Bool, is_rough: Bool = false) -> List<Vote> {
   var votes = List<Vote>()
   for node in 0..@nodes.size {
     if node != failure.node { votes.push(@vote(node, failure, on_cause)) }
@@ -138,7 +138,7 @@ fn Model.votes(self, failure: Ran, on_cause: Bool, in_row: Bool = false) -> List
 
   if votes.size <= 32 { return votes }
   sample = List.filled_by(32, i => votes[i * votes.size / 32])
-  if in_row and sample.count(it => it.passed()) >= 4 and not half_failed(sample) { return sample }
+  if is_rough and sample.count(it => it.passed()) >= 4 and not half_failed(sample) { return sample }
   if sample.count(it => it.failed()) >= 4 and half_failed(sample) { sample } else { votes }
 }
 
@@ -192,7 +192,7 @@ fn Model.failures_in_a_row(self, failure: Ran) -> Int {
 }
 
 fn Model.ends_row(self, run: Ran) -> Bool {
-  not run.failed or half_failed(@votes(run, on_cause: true, in_row: true))
+  not run.failed or half_failed(@votes(run, on_cause: true, is_rough: true))
 }
 
 pub fn Model.cause(self, failure: Ran) -> Cause {
@@ -206,8 +206,8 @@ pub fn Model.cause(self, failure: Ran) -> Cause {
 
 fn Model.failed_everywhere(self, run: Ran) -> Bool {
   if not run.failed { return false }
-  votes = @votes(run, on_cause: true).filter(it => it.failed() or it.passed())
-  not votes.is_empty() and votes.all(it => it.failed())
+  votes = @votes(run, on_cause: true, is_rough: true)
+  half_failed(votes) and not votes.any(it => it.passed() and it.ran_since)
 }
 
 // Counting back, it began mostly failing where its failures were first furthest ahead.
