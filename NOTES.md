@@ -7,6 +7,16 @@
 - **Is a job begun "between two failures" if the earlier one was still running?** Here the earlier
   failure is the one that ended first, and the job has to end no sooner than it did. Otherwise an
   outage that killed every running job could drain a node.
+- **Should one malformed job cost a node its whole check-in?** Here it does, with a 400 that names the
+  field, until the node leaves that job out. A pipeline's name of over 200 bytes is enough, or a login
+  with an @. The alternative is to list it in `rejected_jobs`, as for a wrong time.
+- **Should a wrong clock make a node a suspect?** Here a node that's over a minute ahead has its new
+  jobs rejected, so it can fail them all and keep working.
+- **Should a power cut that's declared late free a node that was quarantined for it?** Here the node
+  still takes its tests, as rule 3 asks, and holds one of the places meanwhile.
+- **Are the limits on finding a sick node acceptable?** It isn't drained for its jobs while a third of
+  its peers are sick too (rule 7). Nor is it while, in the time that one job takes elsewhere, it keeps
+  running over 10,000, or succeeding with half as many as it can be judged by (below).
 
 ## Rules that must always hold
 1. A pipeline that fails everywhere never counts against a node, whatever else was running at the time.
@@ -34,13 +44,14 @@
   a node was held to be sick.
 - A job that was lost to a power cut neither adds to a node's failures in a row nor ends them, though
   only 1,000 jobs each way are looked through. Nor does it make a node sick from any earlier.
-- Nor is it a node's run just before or after a failure. If it ended during the cut, that run is looked
-  for from the cut's far side, so a job that ended well in between is passed over too.
+- A lost job is never a node's run just before or after a failure. If it ended during the cut, that run
+  is looked for from the cut's far side, so a job that ended well in between is passed over too.
 - A failure that's put down to its pipeline ends the node's failures in a row.
 - A node is judged only when it checks in, and a free place goes to the first suspect that does.
 - It's judged by at most 2,000 jobs (200,000 ÷ the nodes, with over 100), found among its latest 10,000
   since it last left quarantine. The count back stops once the failures that don't count are 40 ahead
   of those that do. A failure is passed over until a job begun since has succeeded on another node.
+- A node that has recovered by itself is a suspect until its successes catch up with its failures.
 - Once the runs just before and after a failure put it down to its pipeline, the node's failures of it
   in the window before don't count either. A stretch excuses only the failures that began in it.
 - If a node's next run to end began after the window, its run just after is one that this overtook. Of
@@ -71,3 +82,4 @@
 - Jobs are judged and listed for 14 days, and removed after 15.
 - A cause depends on how other researchers' jobs ended, though it never says whose or which they were.
 - Failures go to the account with exactly the reported name, even one that's made or remade later.
+- A pipeline with `.` or `..` between its slashes, as in ./main.nf, is tallied only under its nodes.

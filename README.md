@@ -10,7 +10,9 @@ Build it with `stet build`, and start it with its first administrator:
     ADMIN_NAME=root ADMIN_PASSWORD='a long password' tmp/main
 
 It listens on `HOST` and `PORT` (127.0.0.1:8080), and keeps its data in the folder `DATA` (data/).
-A million stored jobs take about 150 MB of memory.
+A million stored jobs take about 150 MB of memory. Judging a failing node takes longer the more jobs
+of its pipeline run at once. With 128 on each of 1,000 nodes, its check-in can take 4 seconds, for
+which all other writes wait, and a researcher has to ask for short pages.
 
 In this example, n1 fails five jobs of a pipeline that then succeeds on n2 and n3. So n1 is told to
 drain, and Ann is told to run the five again.
@@ -67,6 +69,9 @@ check-in again. Only `running_jobs`, the number of researchers' jobs still on th
 | `readings` | Any of `temperature_c`, `free_disk_mb` and `memory_errors` (uncorrected, since the last check-in) |
 | `test` | The result of its diagnostics, as in `{"id":"…","passed":true}` |
 
+A job's `id` and `pipeline` have 1 to 200 bytes. Its `researcher` has up to 64 letters, digits, dots,
+dashes or underscores. If any field is malformed, the whole check-in gets a 400 that names it.
+
 The answer has `new_jobs`, `rejected_jobs` with their reasons, and an `instruction`:
 
 | Instruction | The node should |
@@ -121,7 +126,8 @@ whose pipelines weren't failing everywhere. For each, some other node succeeded 
 with a job begun no earlier, and failed nothing within the window in the same stretch, outside a
 power cut. A failure whose pipeline fails everywhere is never put down to its job, nor to its node
 unless that was held to be sick then. That those failures are recent and outnumber the node's
-successes, and that a bad release is given the cause `pipeline`, are only tested.
+successes, that a bad release is given the cause `pipeline`, and that it neither makes a node sick
+from any earlier nor adds to its failures in a row, are only tested.
 
 **2. The limit.** Proved: no route or background job puts more nodes in automatic quarantine than
 the policy permits.
@@ -136,8 +142,8 @@ tested.
 **4. Power cuts.** Proved: cuts never overlap, and a failure is given the cause `power_cut` just
 when it overlapped one. No such failure is among those that rule 1 needs to drain a node. A node
 votes that a pipeline failed only if it has a failure within the window that wasn't in a cut. Bad
-readings in a cut drain nobody. That lost jobs don't add to a node's failures in a row, or make it
-sick from any earlier, is only tested.
+readings in a cut drain nobody. That lost jobs don't add to a node's failures in a row, make it sick
+from any earlier, or hide another run from a vote, is only tested.
 
 **5. Repeats and losses.** Proved: a check-in stores each of its jobs unless it says that it
 rejected that one, which it does only for the job's times or the quota. It's answered only after the
@@ -167,6 +173,6 @@ blamed only if another node failed it within the window. When a node was sick is
 
 Of what's only tested, the drains, instructions and causes are compared with a plain model, which
 has to give exactly the same answers, on drawn histories of 1 to 45 nodes. It leaves out quarantines
-by hand, a policy that changes, a job's age, and the limits of 1,000 and 10,000 jobs on a search.
-The scripts in test/ try 1,000 nodes, and a million jobs on one. That there are at most 1,000 nodes
-is checked at every change.
+by hand, a policy that changes, a job's age, and the limits of 200 to 10,000 jobs on a search.
+The scripts in test/ try 1,000 nodes with 128 jobs at once, and a million jobs on one. That there are
+at most 1,000 nodes is checked at every change.
