@@ -1,22 +1,11 @@
 # Notes
 
 ## Open questions
-- **Should a bad release shield a node when only some of the others met it?** That's required when
-  all of them did. Here each one that did votes that the pipeline failed, so that one node that was
-  busy with an old job can't get a healthy one drained. So among three nodes, one such vote is enough.
-- **Is a job begun "between two failures" if the earlier one was still running?** Here the earlier
-  failure is the one that ended first, and the job has to end no sooner than it did. Otherwise an
-  outage that killed every running job could drain a node.
 - **Should one malformed job cost a node its whole check-in?** Here it does, with a 400 that names the
   field, until the node leaves that job out. A pipeline's name of over 200 bytes is enough, or a login
   with an @. The alternative is to list it in `rejected_jobs`, as for a wrong time.
 - **Should a wrong clock make a node a suspect?** Here a node that's over a minute ahead has its new
   jobs rejected, so it can fail them all and keep working.
-- **Should a power cut that's declared late free a node that was quarantined for it?** Here the node
-  still takes its tests, as rule 3 asks, and holds one of the places meanwhile.
-- **Are the limits on finding a sick node acceptable?** It isn't drained for its jobs while a third of
-  its peers are sick too (rule 7). Nor is it while, in the time that one job takes elsewhere, it keeps
-  running over 10,000, or succeeding with half as many as it can be judged by (below).
 
 ## Rules that must always hold
 1. A pipeline that fails everywhere never counts against a node, whatever else was running at the time.
@@ -36,12 +25,14 @@
 - "Fails everywhere" is judged at the time of each failure, by the vote that README.md describes. A
   pipeline that broke on only a node or two, and was mended within the window, can't be told from
   sick nodes, and does count. So can a batch of bad inputs that lands on one node.
+- A bad release can shield a node though only some of the others met it. Each one that did votes that
+  the pipeline failed, so among three nodes, one such vote is enough.
 - A node that has just broken keeps working until a job of that pipeline has begun and succeeded
   elsewhere, which takes as long as that job does. Bad readings drain it at once.
 - The permitted number can't be lowered below the nodes that are already out. An administrator first
   takes some of those quarantines over.
 - A power cut that's declared late frees no node that was quarantined for it, and doesn't change when
-  a node was held to be sick.
+  a node was held to be sick. The node still takes its tests, and holds one of the places meanwhile.
 - A job that was lost to a power cut neither adds to a node's failures in a row nor ends them, though
   only 1,000 jobs each way are looked through. Nor does it make a node sick from any earlier.
 - A lost job is never a node's run just before or after a failure. If it ended during the cut, that run
@@ -51,12 +42,15 @@
 - It's judged by at most 2,000 jobs (200,000 ÷ the nodes, with over 100), found among its latest 10,000
   since it last left quarantine. The count back stops once the failures that don't count are 40 ahead
   of those that do. A failure is passed over until a job begun since has succeeded on another node.
+- So a node isn't drained for its jobs while, in the time that one job takes elsewhere, it keeps running
+  over 10,000, or succeeding with half as many as it can be judged by.
 - A node that has recovered by itself is a suspect until its successes catch up with its failures.
 - Once the runs just before and after a failure put it down to its pipeline, the node's failures of it
   in the window before don't count either. A stretch excuses only the failures that began in it.
 - If a node's next run to end began after the window, its run just after is one that this overtook. Of
   its successes, only the last that it began by the window's end is looked at.
 - Only the last successful job that a node began between two failures can make it forget the first.
+  The first is the one that ended first, and the job has to end no sooner than it did.
 - A failure in the same stretch is within the window if any of its run is that near any of this one.
 - A node has no vote on the cause if it was sick as each of its failures in the stretch began or ended.
 - With over 32 other nodes, a sample of 32 can show that a pipeline is failing, if at least 4 failed.

@@ -12,7 +12,8 @@ Build it with `stet build`, and start it with its first administrator:
 It listens on `HOST` and `PORT` (127.0.0.1:8080), and keeps its data in the folder `DATA` (data/).
 A million stored jobs take about 150 MB of memory. Judging a failing node takes longer the more jobs
 of its pipeline run at once. With 128 on each of 1,000 nodes, its check-in can take 4 seconds, for
-which all other writes wait, and a researcher has to ask for short pages.
+which all other writes wait, and a researcher has to ask for short pages. When 400 of 1,000 nodes had
+each failed 990 jobs in a row, one round of check-ins took 105 seconds.
 
 In this example, n1 fails five jobs of a pipeline that then succeeds on n2 and n3. So n1 is told to
 drain, and Ann is told to run the five again.
