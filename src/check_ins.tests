@@ -2,8 +2,8 @@ import tasks
 import server/scenarios { day, power_loss, start, wait }
 import ./cluster { at, Cluster }
 import ./scenes {
-  finished, idle, instruction, new_node, new_researcher, overheating, send_jobs, signed_in,
-  take_test, with_server,
+  finished, idle, instruction, new_node, new_researcher, overheating, ran, report_of, send_entries,
+  send_jobs, signed_in, take_test, with_server,
 }
 
 test "a job that's reported again counts once, even after a power loss" with scenarios {
@@ -112,5 +112,85 @@ test "a node on probation frees its place, and needs one to be drained again" wi
 
     for _ in 0..3 { _ = take_test(b, passed: true) }
     expect instruction(a, overheating) == "drain"
+  })
+}
+
+// The job's JSON, with this JSON text as one of its fields, or without the field if that's none.
+fn with_field(good: Job, name: Str, value: Str?) -> Text {
+  var members = json.Parts.of(json.encode(good)), entry = json.object()
+  while members.next_member() is some((other, kept)) {
+    if other != name { entry = entry.raw(other, kept) }
+  }
+
+  if value is some(text) { entry = entry.raw(name, text) }
+  entry.finish()
+}
+
+test "a failing node is drained though one of its jobs is malformed" with scenarios {
+  with_server(() => {
+    admin = signed_in("root")
+    for name in ["b", "c"] {
+      _ = send_jobs(new_node(admin, name), [ran(name, :succeeded, 10m, until: 20m)])
+    }
+
+    failures = List.filled_by(5, i => ran("{i}", :failed, 1m * (i + 1), until: 1m * (i + 1) + 1s))
+    of_bob = with_field(ran("x", :failed, 6m, until: 7m), "researcher", `"bob@uct.ac.za"`)
+    a = new_node(admin, "a")
+    reply = send_entries(a, failures.map(it => json.encode(it)) + [of_bob])
+    expect reply.status() == 200 and reply.text_at("instruction") == "drain"
+    expect reply.int_at("new_jobs") == 5 and reply.int_at("rejected_jobs.size") == 1
+    expect reply.json_at("rejected_jobs.0").starts_with(`{"id":"x","reason":"malformed","index":5,`)
+    expect reply.text_at("rejected_jobs.0.message").contains("researcher")
+
+    listed = new_researcher(admin, "ann").get("/failures")
+    expect listed.int_at("failures.size") == 5
+    for i in 0..5 { expect listed.text_at("failures.{i}.cause") == "node" }
+  })
+}
+
+test "malformed jobs are listed in the order sent, and can be sent again once mended"
+    with scenarios {
+  with_server(() => {
+    node = new_node(signed_in("root"), "a")
+    good = ran("good", :succeeded, 0m, until: 1m)
+    entries: List<Text> = [
+      "7",
+      with_field(Job { ..good, id: "1" }, "outcome", `"cancelled"`),
+      with_field(good, "id", json.quote("x".repeat(201))),
+      with_field(Job { ..good, id: "3" }, "exit_code", "0"),
+      json.encode(finished("4", "rnaseq", :failed, ago: day * 15)),
+      json.encode(good),
+    ]
+
+    reply = send_entries(node, entries)
+    expect reply.status() == 200 and reply.text_at("instruction") == "work"
+    expect reply.int_at("new_jobs") == 1 and reply.int_at("rejected_jobs.size") == 5
+    for i, (begins, word) in [
+      (`{"reason":"malformed","index":0,`, "object"),
+      (`{"id":"1","reason":"malformed","index":1,`, "outcome"),
+      (`{"reason":"malformed","index":2,`, "id"),
+      (`{"id":"3","reason":"malformed","index":3,`, "exit_code"),
+    ] {
+      expect reply.json_at("rejected_jobs.{i}").starts_with(begins)
+      expect reply.text_at("rejected_jobs.{i}.message").contains(word)
+    }
+
+    expect reply.json_at("rejected_jobs.4") == `{"id":"4","reason":"too_old"}`
+    mended = entries.map(entry => entry.replace("cancelled", "failed"))
+    expect send_entries(node, mended).int_at("new_jobs") == 1
+  })
+}
+
+test "a check-in with over 1,000 entries or a bad field of its own is refused whole"
+    with scenarios {
+  with_server(() => {
+    admin = signed_in("root")
+    node = new_node(admin, "a")
+    before = admin.get("/nodes/a").body
+    good = List.filled_by(1_000, i => json.encode(ran("{i}", :succeeded, 0m, until: 1m)))
+    expect send_entries(node, good + ["7"]).status() == 400
+    negative = json.object().put("running_jobs", -1).raw_list("jobs", good[..1]).finish()
+    expect node.post("/check-ins", negative).status() == 400
+    expect admin.get("/nodes/a").body == before
   })
 }

@@ -36,6 +36,21 @@ pub fn finished(id: Str, pipeline: Str, outcome: Outcome, ago: Duration) -> Job 
   Job { id, pipeline, researcher: "ann", outcome, started_at: finished_at - 1s, finished_at }
 }
 
+// Ann's job of rnaseq, which ran between these times from three hours ago.
+pub fn ran(id: Str, outcome: Outcome, from: Duration, until: Duration) -> Job {
+  job = finished(id, "rnaseq", outcome, ago: 3h - until)
+  Job { ..job, started_at: job.finished_at - (until - from) }
+}
+
+// An idle node's report, with these JSON texts as its jobs.
+pub fn report_of(entries: [Text]) -> json.Writer {
+  json.object().put("running_jobs", 0).raw_list("jobs", entries)
+}
+
+pub fn send_entries(node: TestClient, entries: [Text]) -> Reply {
+  node.post("/check-ins", report_of(entries).finish())
+}
+
 pub fn send_jobs(node: TestClient, jobs: [Job]) -> Reply {
   node.post("/check-ins", json.object().put("running_jobs", 0).put("jobs", jobs).finish())
 }
