@@ -1,3 +1,4 @@
+import random { Rng }
 import tasks
 import server/scenarios { day, power_loss, start, wait }
 import ./cluster { at, Cluster }
@@ -192,5 +193,110 @@ test "a check-in with over 1,000 entries or a bad field of its own is refused wh
     negative = json.object().put("running_jobs", -1).raw_list("jobs", good[..1]).finish()
     expect node.post("/check-ins", negative).status() == 400
     expect admin.get("/nodes/a").body == before
+  })
+}
+
+// An entry that isn't a job, with the id that it should be listed under, and what its message
+// names.
+data Spoiled { entry: Text, id: Text?, named: Text }
+
+fn spoil(edit rng: Rng, good: Job) -> Spoiled {
+  fields = ["id", "pipeline", "researcher", "outcome", "started_at", "finished_at"]
+  field = fields[rng.below(fields.size)]
+
+  // No field can be any of these.
+  values: List<Text> = [
+    "7",
+    "1e999",
+    "null",
+    "true",
+    "[]",
+    `""`,
+    `"\ud83d"`,
+    `[{"a":1,"a":2}]`,
+    json.quote("x".repeat(201)),
+    "[".repeat(11_000) + "]".repeat(11_000),
+  ]
+
+  value = values[rng.below(values.size)]
+  id: Text? = if field == "id" { none } else { good.id }
+  match rng.below(6) {
+    0 => Spoiled { entry: value, id: none, named: "jobs" }
+    1 => Spoiled { entry: with_field(good, "exit_code", value), id: good.id, named: "exit_code" }
+    2 => Spoiled { entry: with_field(good, field, none), id, named: field }
+    3 => {
+      encoded = json.encode(good)
+      twice = "\{\"{field}\":{json.parse(encoded).at(field).json()},{encoded[1..]}"
+      Spoiled { entry: twice, id, named: field }
+    }
+    else => Spoiled { entry: with_field(good, field, value), id, named: field }
+  }
+}
+
+// It may be a repeat, or have times that are rejected.
+fn draw_job(edit rng: Rng, now: Moment) -> Job {
+  finished_at = now
+    - if rng.chance(0.1) { [day * 15, -2h][rng.below(2)] } else { 1m * rng.below(4) }
+  Job {
+    id: "{rng.below(9)}",
+    pipeline: "rnaseq",
+    researcher: "ann",
+    outcome: if rng.chance(0.8) { :failed } else { :succeeded },
+    started_at: finished_at + if rng.chance(0.1) { 1s } else { 0s },
+    finished_at,
+  }
+}
+
+test "each malformed entry is listed, and the rest counts as if it hadn't been sent" (seed: u64)
+    with scenarios {
+  with_server(() => {
+    var rng = random.new(seed)
+    (admin, now) = (signed_in("root"), Clock.now())
+    for name in ["b", "c"] {
+      passed = ["rnaseq", "sarek"].map(it => finished(it, it, :succeeded, ago: -10s))
+      _ = send_jobs(new_node(admin, name), passed)
+    }
+
+    // The twin sends the same jobs, of a pipeline of its own, and none of the malformed entries.
+    (node, twin) = (new_node(admin, "a"), new_node(admin, "twin"))
+    for _ in 0..3 {
+      var entries = List<Text>(), jobs = List<Job>(), spoiled = List<(Int, Spoiled)>()
+      for index in 0..rng.below(12) {
+        drawn = draw_job(edit rng, now)
+        if rng.chance(0.4) {
+          bad = spoil(edit rng, drawn)
+          entries.push(bad.entry)
+          spoiled.push((index, bad))
+        } else {
+          entries.push(json.encode(drawn))
+          jobs.push(Job { ..drawn, pipeline: "sarek" })
+        }
+      }
+
+      reply = send_entries(node, entries)
+      expect reply.status() == 200
+      var others = List<Text>(), listed = 0
+      for i in 0..reply.int_at("rejected_jobs.size") {
+        rejection = json.parse(reply.json_at("rejected_jobs.{i}"))
+        if rejection.at("reason").text() != "malformed" {
+          others.push(rejection.json())
+          continue
+        }
+
+        (index, bad) = spoiled[listed]
+        expect rejection.at("index").int() == index and rejection.at("id").opt_text() == bad.id
+        expect rejection.at("message").text().contains(bad.named)
+        listed += 1
+      }
+
+      expected = send_jobs(twin, jobs)
+      expect listed == spoiled.size and json.raw_list(others) == expected.json_at("rejected_jobs")
+      for field in ["instruction", "new_jobs"] {
+        expect reply.json_at(field) == expected.json_at(field)
+      }
+    }
+
+    expect admin.get("/nodes/a").json_at("pipelines")
+      == admin.get("/nodes/twin").json_at("pipelines").replace("sarek", "rnaseq")
   })
 }
