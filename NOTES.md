@@ -1,9 +1,8 @@
 # Notes
 
 ## Open questions
-- **Should one malformed job cost a node its whole check-in?** Here it does, with a 400 that names the
-  field, until the node leaves that job out. A pipeline's name of over 200 bytes is enough, or a login
-  with an @. The alternative is to list it in `rejected_jobs`, as for a wrong time.
+- **Should bytes that aren't JSON be forgiven inside a job?** Here a body that isn't JSON in UTF-8 has
+  no entries, and gets a 400 as a whole. So a node's agent has to escape the names that it sends.
 - **Should a wrong clock make a node a suspect?** Here a node that's over a minute ahead has its new
   jobs rejected, so it can fail them all and keep working.
 
@@ -20,6 +19,8 @@
    `min_peers`. So sick nodes that make up a third of a node's peers cover for it, however long that
    lasts: 1 of 4 or 3 of 10 are drained for their jobs, but 2 of 4 or 4 of 10 aren't. Nor are those
    that make up half of a sample's votes (below). Bad readings and administrators still drain them.
+8. Every job in a check-in that's answered is stored or listed as rejected, and a malformed one changes
+   neither what becomes of the others nor the node's instruction.
 
 ## Other rules
 - "Fails everywhere" is judged at the time of each failure, by the vote that README.md describes. A
@@ -73,6 +74,8 @@
 - A report of a job is a repeat if its node, id and finishing time are the same. The first one stands.
 - A job is rejected if it finished before it began, over a minute from now or over 14 days ago, or if
   its node has 1,000,000 stored. The rest of the check-in still counts.
+- A job that has a field twice is malformed, and if that's its `id`, it's listed without one. Only the
+  first thing that's wrong with a job is named.
 - Jobs are judged and listed for 14 days, and removed after 15.
 - A cause depends on how other researchers' jobs ended, though it never says whose or which they were.
 - Failures go to the account with exactly the reported name, even one that's made or remade later.

@@ -71,7 +71,9 @@ check-in again. Only `running_jobs`, the number of researchers' jobs still on th
 | `test` | The result of its diagnostics, as in `{"id":"…","passed":true}` |
 
 A job's `id` and `pipeline` have 1 to 200 bytes. Its `researcher` has up to 64 letters, digits, dots,
-dashes or underscores. If any field is malformed, the whole check-in gets a 400 that names it.
+dashes or underscores. A malformed job is rejected alone, though it counts toward the 1,000. It's listed
+with the reason `malformed`, its `index` from 0, a `message` that names the field, and its `id` if that's
+valid. If anything else is malformed, or the body isn't JSON, the whole check-in gets a 400.
 
 The answer has `new_jobs`, `rejected_jobs` with their reasons, and an `instruction`:
 
@@ -146,8 +148,7 @@ votes that a pipeline failed only if it has a failure within the window that was
 readings in a cut drain nobody. That lost jobs don't add to a node's failures in a row, make it sick
 from any earlier, or hide another run from a vote, is only tested.
 
-**5. Repeats and losses.** Proved: a check-in stores each of its jobs unless it says that it
-rejected that one, which it does only for the job's times or the quota. It's answered only after the
+**5. Repeats and losses.** Proved: a check-in is answered only after the
 store has saved it. A job that's stored already changes no row and isn't counted as new, and a
 probation moves on by no more than the new jobs. No route or background job alters a stored job, or
 removes one before it's 15 days old. A clean test counts only under the id that the node was given,
@@ -167,6 +168,11 @@ bad reading outside a power cut or is found to have failed too often. A vote fin
 works if enough nodes voted, all of them passed, and each has succeeded since. That the search finds
 those votes, and so finds a node that has failed too often, is only tested. So is where the rule
 stops.
+
+**8. Malformed jobs.** Proved, once the body has been read: each entry is stored or listed as rejected.
+Only well-formed jobs are stored, and one of those is left out only for its own times or the quota.
+Reading the body, what a rejection says, and that a malformed entry leaves the instruction as it would
+have been, are only tested.
 
 **Advice.** Proved: outside a power cut, a rerun is never advised for a pipeline that's found to
 fail elsewhere, and otherwise always is for a node that's found to have been sick. A pipeline is

@@ -7,7 +7,7 @@ import server/saved_state
 import server/verbs { Verbs }
 import ./evidence
 import ./health { Readings }
-import ./job { Job, Problem }
+import ./job { Entry, Job, Problem }
 import ./record
 import ./spells
 import ./standing { Findings, Reason, Standing, TestResult }
@@ -21,11 +21,11 @@ pub fn add_routes(edit router: http.Router<Text>) {
   router.with(for_nodes, group => group.write("POST /check-ins", receive))
 }
 
-type Jobs = List<Job> where it.size <= 1_000, "must have at most 1,000 jobs"
+type Entries = List<Entry> where it.size <= 1_000, "must have at most 1,000 jobs"
 
 pub data CheckIn is Json {
   running_jobs: Size,
-  jobs: Jobs = [],
+  jobs: Entries = [],
   readings: Readings = Readings {},
   test: TestResult? = none,
 }
@@ -39,7 +39,8 @@ table instruction_for(current: Standing) -> Instruction {
   :on_probation(_) => :work_on_probation
 }
 
-pub data Rejection { id: Text, reason: Problem }
+// Only a malformed entry has an `index` and a `message`, or can lack an `id`.
+pub data Rejection { id: Text?, reason: Problem, index: Size? = none, message: Text? = none }
 
 pub data Answer is Json {
   instruction: Instruction,
@@ -49,7 +50,12 @@ pub data Answer is Json {
 }
 
 // The key says which node this is, so no node can speak for another.
-fn receive(caller: SignedIn<Text>, request: Request, report: CheckIn) -> Response {
+fn receive(
+  caller: SignedIn<Text>,
+  request: Request,
+  body: http.Body,
+  sent: http.Later<CheckIn>,
+) -> Response {
   claim before check_in(_, name, _, _, _) {
     any api_keys.team_of(_, asker) returned team {
       asker.id == caller.id and team is some(own) and own == name
@@ -59,10 +65,23 @@ fn receive(caller: SignedIn<Text>, request: Request, report: CheckIn) -> Respons
   // It's answered only once its report has been saved.
   claim if succeeds { saved_state.Database<State>.write returned _ }
 
+  report = read_report(body, sent)
   database.write(request, caller, (state, tx) => {
     name = api_keys.team_of(tx.members, caller) else fail error.new(401, code: "key_revoked")
     http.json_of(200, check_in(edit state, name, report, tx.now, tx.new_id()))
   })
+}
+
+// Once all else has passed, the library still refuses a body that repeats a name, or is nested too
+// deeply, inside an entry. That's no reason to refuse more than the entry.
+fn read_report(body: http.Body, sent: http.Later<CheckIn>) -> CheckIn {
+  sent.read() catch refusal {
+    flaw = json.find_error(body.bytes, from_request: true) else fail refusal
+    is_in_entry = flaw.cause is :duplicate_name | :too_deep
+      and flaw.public_message() == refusal.public_message()
+    if not is_in_entry { fail refusal }
+    json.decode<CheckIn>(body.bytes) catch _ { fail refusal }
+  }
 }
 
 // Saves a node's report, and decides what the node does next.
@@ -120,12 +139,8 @@ pub fn check_in(
     key.0 == name or state.spells.row(key) == (old state).spells.row(key)
   }
 
-  // A job is left out only for its times or for the quota, and the node is told so.
-  claim every reported in report.jobs {
-    is_stored(state, name, reported)
-      or (result.rejected_jobs.any(it => it.id == reported.id)
-        and (reported.time_problem(now) is not none or state.runs.count_under(name) >= 1_000_000))
-  }
+  // Every entry is stored, or else the node is told that it wasn't.
+  claim accounts_for(state, name, report.jobs, result.rejected_jobs, now, quota: 1_000_000)
 
   // None that's stored is lost, and only new ones are counted.
   claim adds_only(old state, state, name, report.jobs)
@@ -213,9 +228,9 @@ spec fn has_bad_readings(state: State, report: CheckIn, now: Moment) -> Bool {
 }
 
 // The state that a node is judged in, for the claims above.
-fn with_jobs(state: State, name: Str, jobs: [Job], now: Moment) -> State {
+fn with_jobs(state: State, name: Str, entries: [Entry], now: Moment) -> State {
   var after = copy state
-  _ = record_jobs(edit after, name, jobs, now, quota: jobs_per_node)
+  _ = record_jobs(edit after, name, entries, now, quota: jobs_per_node)
   after
 }
 
@@ -223,15 +238,37 @@ spec fn is_stored(state: State, name: Str, reported: Job) -> Bool {
   state.runs.row((name, reported.finished_at, reported.id)) is not none
 }
 
-// Whether every row of `before` is as it was, and each new one is one of `jobs`, under `name`.
-spec fn adds_only(before: State, after: State, name: Str, jobs: [Job]) -> Bool {
+// Whether each entry is stored or listed. One that's well formed is left out only for its own times
+// or for the quota.
+spec fn accounts_for(
+  state: State,
+  name: Str,
+  entries: [Entry],
+  rejected: [Rejection],
+  now: Moment,
+  quota: Int,
+) -> Bool {
+  every index in 0..entries.size {
+    match entries[index] {
+      :malformed(_) =>
+        rejected.any(it => it.reason == :malformed and it.index is some(at) and at == index)
+      :job(reported) => is_stored(state, name, reported)
+        or (rejected.any(it => it.id == reported.id and it.reason != :malformed)
+          and (reported.time_problem(now) is not none or state.runs.count_under(name) >= quota))
+    }
+  }
+}
+
+// Whether every row of `before` is as it was, and each new one is a job in `entries`, under `name`.
+spec fn adds_only(before: State, after: State, name: Str, entries: [Entry]) -> Bool {
   every key: RunKey {
     after.runs.row(key) == before.runs.row(key)
       or (before.runs.row(key) is none
         and key.0 == name
         and after.runs.row(key) is some(run)
-        and any reported in jobs {
-          (reported.finished_at, reported.id) == (key.1, key.2)
+        and any entry in entries {
+          entry is :job(reported)
+            and (reported.finished_at, reported.id) == (key.1, key.2)
             and reported.pipeline == run.pipeline
             and reported.researcher == run.researcher
             and reported.outcome == run.outcome
@@ -246,26 +283,32 @@ spec fn adds_only(before: State, after: State, name: Str, jobs: [Job]) -> Bool {
 fn record_jobs(
   edit state: State,
   name: Str,
-  jobs: [Job],
+  entries: [Entry],
   now: Moment,
   quota: Int,
 ) -> (List<Job>, List<Rejection>) {
   claim identical(state, State { ..old state, runs: state.runs })
   claim if (old state).is_valid() { state.is_valid() }
-  claim adds_only(old state, state, name, jobs)
+  claim adds_only(old state, state, name, entries)
   claim result.0.size == state.runs.size() - (old state).runs.size()
-  claim every reported in jobs {
-    is_stored(state, name, reported)
-      or (result.1.any(it => it.id == reported.id)
-        and (reported.time_problem(now) is not none or state.runs.count_under(name) >= quota))
-  }
+  claim accounts_for(state, name, entries, result.1, now, quota)
 
   var added = List<Job>(), rejected = List<Rejection>()
-  for at, reported in jobs {
-    invariant every earlier in jobs[..at] {
-      is_stored(state, name, earlier)
-        or (rejected.any(it => it.id == earlier.id)
-          and (earlier.time_problem(now) is not none or state.runs.count_under(name) >= quota))
+  for index, entry in entries {
+    invariant accounts_for(state, name, entries[..index], rejected, now, quota)
+
+    reported = match entry {
+      :job(well_formed) => well_formed
+      :malformed(it) => {
+        rejected.push(Rejection {
+          id: it.id(),
+          reason: :malformed,
+          index,
+          message: it.message(index),
+        })
+
+        continue
+      }
     }
 
     (key, run) = row_of(name, reported)

@@ -1,7 +1,7 @@
 import random { Rng }
 import tasks
 import server/scenarios { day, power_loss, start, wait }
-import ./cluster { at, Cluster }
+import ./cluster { at, Cluster, entries_of }
 import ./scenes {
   finished, idle, instruction, new_node, new_researcher, overheating, ran, report_of, send_entries,
   send_jobs, signed_in, take_test, with_server,
@@ -42,7 +42,8 @@ test "a node's jobs beyond its quota are rejected, and other nodes' aren't" {
   var site = Cluster(["a", "b"])
   jobs = List.filled_by(3, _ => site.next_job("rnaseq", :failed))
   for name in ["a", "b"] {
-    (added, rejected) = record_jobs(edit site.state, name, jobs + jobs[..1], at(60), quota: 2)
+    (added, rejected) =
+      record_jobs(edit site.state, name, entries_of(jobs + jobs[..1]), at(60), quota: 2)
     expect added == jobs[..2] and rejected == [Rejection { id: jobs[2].id, reason: :over_quota }]
   }
 }
@@ -193,6 +194,26 @@ test "a check-in with over 1,000 entries or a bad field of its own is refused wh
     negative = json.object().put("running_jobs", -1).raw_list("jobs", good[..1]).finish()
     expect node.post("/check-ins", negative).status() == 400
     expect admin.get("/nodes/a").body == before
+  })
+}
+
+test "a malformed entry doesn't excuse a mistake in the rest of the body" with scenarios {
+  with_server(() => {
+    node = new_node(signed_in("root"), "a")
+    for entry in ["7", `{"id":"1","id":"2"}`, "[".repeat(11_000) + "]".repeat(11_000)] {
+      for rest in [
+        `"readings":{}`,
+        `"running_jobs":0,"running_jobs":0`,
+        `"running_jobs":0,"uptime":7`,
+        `"running_jobs":0,"uptime":{"a":1,"a":2}`,
+        `"running_jobs":0,"\ud83d":7`,
+        `"running_jobs":0,"readings":{"temperature_c":"NaN"}`,
+        `"running_jobs":0,"test":{"id":"\ud83d","passed":true}`,
+        `"running_jobs":0,`,
+      ] {
+        expect node.post("/check-ins", "\{\"jobs\":[{entry}],{rest}}").status() == 400
+      }
+    }
   })
 }
 

@@ -1,6 +1,6 @@
 // A cluster without HTTP or a disk, for tests that need many jobs. Its clock counts seconds.
 import ./check_ins { Answer, CheckIn, Instruction }
-import ./job { Job, Outcome }
+import ./job { Entry, Job, Outcome }
 import ./standing { TestResult }
 import ./state { Node, PowerCut, State }
 
@@ -16,6 +16,8 @@ pub fn Cluster.new(names: [Str]) -> Cluster {
 
   cluster
 }
+
+pub fn entries_of(jobs: [Job]) -> List<Entry> { jobs.map(it => Entry.job(it)) }
 
 pub fn Cluster.send(edit self, name: Str, report: CheckIn) -> Answer {
   @check_ins += 1
@@ -46,7 +48,7 @@ pub fn Cluster.run(
 ) -> Instruction {
   var jobs = List<Job>()
   for _ in 0..times { jobs.push(@next_job(pipeline, outcome)) }
-  @send(name, CheckIn { running_jobs: 0, jobs }).instruction
+  @send(name, CheckIn { running_jobs: 0, jobs: entries_of(jobs) }).instruction
 }
 
 pub fn Cluster.ask(edit self, name: Str) -> Instruction {

@@ -123,7 +123,7 @@ test "jobs that were already running when a pipeline broke don't show that it wo
   _ = site.run("a", "rnaseq", :failed, times: 20)
   for name in names[1..] {
     long_job = Job { ..site.next_job("rnaseq", :succeeded), started_at: at(0) }
-    _ = site.send(name, CheckIn { running_jobs: 0, jobs: [long_job] })
+    _ = site.send(name, CheckIn { running_jobs: 0, jobs: [:job(long_job)] })
   }
 
   expect site.all_work()

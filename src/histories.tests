@@ -3,7 +3,7 @@
 import random { Rng }
 import ./blame { Cause }
 import ./check_ins { CheckIn }
-import ./cluster { at, Cluster }
+import ./cluster { at, Cluster, entries_of }
 import ./evidence
 import ./health { Readings }
 import ./job { Job, Outcome }
@@ -51,7 +51,7 @@ fn new_site() -> Cluster {
 }
 
 fn Cluster.is_drained_by(edit self, host: Host, jobs: [Job]) -> Bool {
-  @send(host.name, CheckIn { running_jobs: 1, jobs }).instruction == :drain
+  @send(host.name, CheckIn { running_jobs: 1, jobs: entries_of(jobs) }).instruction == :drain
 }
 
 // The service's cluster, holding what the model holds. It has judged nobody by it yet.
@@ -158,7 +158,7 @@ fn draw_report(edit rng: Rng, finished: [Ran]) -> Report {
 fn check_in_of(report: Report, test_id: Text?) -> CheckIn {
   CheckIn {
     running_jobs: if report.is_idle { 0 } else { 1 },
-    jobs: report.jobs.map(job_of),
+    jobs: entries_of(report.jobs.map(job_of)),
     readings: Readings { temperature_c: if report.is_hot { 91.0 } else { 90.0 } },
     test: report.passed.map(passed => TestResult { id: test_id else "unasked", passed }),
   }

@@ -1,5 +1,5 @@
 // Jobs, as nodes report them.
-import json { Json }
+import json { Json, RawJson }
 import ./names { Label, Name }
 
 pub type Outcome = succeeded | failed
@@ -14,6 +14,43 @@ pub data Job is Json {
   finished_at: Moment,
 }
 
+// One of a check-in's `jobs`. Any JSON value is read as one, so that it can't spoil the others.
+pub type Entry = job(Job) | malformed(Malformed)
+
+// `field` is empty if it's the whole value that's wrong.
+pub data Malformed { sent: RawJson, field: Text, complaint: Text }
+
+pub Entry is StandIn {
+  fn stand_in(self) -> RawJson {
+    match self {
+      :job(job) => json.encode_raw(job)
+      :malformed(malformed) => malformed.sent
+    }
+  }
+
+  fn from_stand_in(take sent: RawJson) -> Entry? {
+    claim result is not none
+
+    job = json.decode_strict<Job>(sent.text()) catch e {
+      return :malformed(Malformed { sent, field: e.path, complaint: "{e.reason}" })
+    }
+
+    :job(job)
+  }
+}
+
+data Identified is Json { id: RawJson }
+
+// Its id, if that's valid. It's picked out first, since a strict reader would stop at the rest.
+pub fn Malformed.id(self) -> Label? {
+  found = try json.try_decode<Identified>(@sent.text())
+  json.decode_strict<Label>(found.id.text()) catch _ { return none }
+}
+
+pub fn Malformed.message(self, index: Int) -> Text {
+  "jobs[{index}]{if @field.is_empty() { "" } else { "." }}{@field}: {@complaint}"
+}
+
 // How long after it has finished a job is still accepted, judged and listed.
 pub const max_age = 24h * 14
 
@@ -26,7 +63,7 @@ pub const retention = max_age + 24h
 pub const clock_tolerance = 1m
 
 // Why a reported job isn't kept.
-pub type Problem = finished_before_start | in_the_future | too_old | over_quota
+pub type Problem = malformed | finished_before_start | in_the_future | too_old | over_quota
 
 pub fn Job.time_problem(self, now: Moment) -> Problem? {
   claim (result is none)
