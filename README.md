@@ -74,6 +74,8 @@ A job's `id` and `pipeline` have 1 to 200 bytes. Its `researcher` has up to 64 l
 dashes or underscores. A malformed job is rejected alone, though it counts toward the 1,000. It's listed
 with the reason `malformed`, its `index` from 0, a `message` that names the field, and its `id` if that's
 valid. If anything else is malformed, or the body isn't JSON, the whole check-in gets a 400.
+Once a node has had a job rejected, for any reason, both views of it have `rejected_at`, which is the
+time of the latest such check-in.
 
 The answer has `new_jobs`, `rejected_jobs` with their reasons, and an `instruction`:
 

@@ -142,6 +142,12 @@ pub fn check_in(
   // Every entry is stored, or else the node is told that it wasn't.
   claim accounts_for(state, name, report.jobs, result.rejected_jobs, now, quota: 1_000_000)
 
+  // Administrators are told too.
+  claim (old state).nodes.row(name) is some(was)
+    and state.nodes.row(name) is some(saved)
+    and saved.rejected_at
+      == if result.rejected_jobs.is_empty() { was.rejected_at } else { some(now) }
+
   // None that's stored is lost, and only new ones are counted.
   claim adds_only(old state, state, name, report.jobs)
   claim result.new_jobs == state.runs.size() - (old state).runs.size()
@@ -212,6 +218,7 @@ pub fn check_in(
   if node.standing.is_quarantined() and not next.is_quarantined() { node.returned_at = now }
   node.standing = next
   node.checked_in_at = now
+  if not rejected_jobs.is_empty() { node.rejected_at = now }
   node.readings = report.readings
   state.nodes.put(name, node)
 

@@ -33,6 +33,7 @@ data NodeView {
   clean_tests: Size?,
   probation_successes: Size?,
   checked_in_at: Moment?,
+  rejected_at: Moment?,
   readings: Readings,
 }
 
@@ -50,6 +51,7 @@ fn view(state: State, name: Str, node: Node) -> NodeView {
     clean_tests: if current is :testing(testing) { testing.clean_tests } else { none },
     probation_successes: if current is :on_probation(successes) { successes } else { none },
     checked_in_at: node.checked_in_at,
+    rejected_at: node.rejected_at,
     readings: node.readings,
   }
 }

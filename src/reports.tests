@@ -1,7 +1,8 @@
-import server/scenarios
+import json
+import server/scenarios { day, kill, start, wait }
 import ./scenes {
-  finished, idle, instruction, new_node, overheating, power_cut, send_jobs, signed_in, take_test,
-  with_server,
+  finished, idle, instruction, new_node, overheating, power_cut, send_entries, send_jobs, signed_in,
+  take_test, with_server,
 }
 
 test "the list of nodes shows a suspect that there's no room for" with scenarios {
@@ -44,5 +45,27 @@ test "the last day's jobs are tallied by pipeline and by node" with scenarios {
     expect admin.get("/pipelines/nf-core%2Fsarek").json_at("nodes")
       == "\{\"a\":{failing},\"b\":{working}}"
     expect admin.get("/nodes/c").status() == 404
+  })
+}
+
+test "both views show when a node last had a job rejected, even after a restart" with scenarios {
+  with_server(() => {
+    admin = signed_in("root")
+    (a, b) = (new_node(admin, "a"), new_node(admin, "b"))
+    good = finished("1", "rnaseq", :succeeded, ago: 1h)
+    for node in [a, b] { _ = send_jobs(node, [good, good]) }
+    expect not admin.get("/nodes").contains("rejected_at")
+
+    for entry in ["7", json.encode(finished("2", "rnaseq", :failed, ago: day * 15))] {
+      _ = send_entries(a, [entry])
+      time = admin.get("/nodes/a").text_at("node.checked_in_at")
+      wait(1m)
+      _ = instruction(a, idle)
+      kill()
+      start([])
+      expect admin.get("/nodes/a").text_at("node.rejected_at") == time
+      expect admin.get("/nodes").text_at("nodes.0.rejected_at") == time
+      expect not admin.get("/nodes/b").contains("rejected_at")
+    }
   })
 }

@@ -17,6 +17,7 @@ pub data Node {
   returned_at: Moment? = none,  // when its latest quarantine ended
   checked_in_at: Moment? = none,
   readings: Readings = Readings {},
+  rejected_at: Moment? = none,  // its latest check-in that had a job rejected
 }
 
 // A node that returns from quarantine has a fresh start, and is judged only by what it does next.
