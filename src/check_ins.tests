@@ -1,10 +1,11 @@
 import random { Rng }
 import tasks
-import server/scenarios { day, power_loss, start, wait }
+import server/scenarios { Reply, TestClient, day, power_loss, start, wait }
 import ./cluster { at, Cluster, entries_of }
+import ./job { Outcome }
 import ./scenes {
-  finished, idle, instruction, new_node, new_researcher, overheating, ran, report_of, send_entries,
-  send_jobs, signed_in, take_test, with_server,
+  finished, idle, instruction, new_node, new_researcher, overheating, power_cut, ran, report_of,
+  send_entries, send_jobs, signed_in, take_test, with_server,
 }
 
 test "a job that's reported again counts once, even after a power loss" with scenarios {
@@ -319,5 +320,81 @@ test "each malformed entry is listed, and the rest counts as if it hadn't been s
 
     expect admin.get("/nodes/a").json_at("pipelines")
       == admin.get("/nodes/twin").json_at("pipelines").replace("sarek", "rnaseq")
+  })
+}
+
+fn future_job(id: Str = "early", outcome: Outcome = :succeeded) -> Text {
+  json.encode(ran(id, outcome, 5h, until: 5h))
+}
+
+test "a node whose clock is ahead is drained, however its jobs ended" with scenarios {
+  with_server(() => {
+    outcome = each(Outcome.all)
+    jobs = List.filled_by(200, i => future_job("{i}", outcome))
+    reply = send_entries(new_node(signed_in("root"), "a"), jobs)
+    expect reply.int_at("rejected_jobs.size") == 200 and reply.text_at("instruction") == "drain"
+  })
+}
+
+test "wrong clocks count toward the permitted number, and are let off in a power cut"
+    with scenarios {
+  with_server(() => {
+    admin = signed_in("root")
+    is_cut = each(false, true)
+    if is_cut {
+      expect admin.post("/power-cuts", power_cut(-3h, until: 2h)).status() == 201
+    }
+
+    nodes = ["a", "b", "c"].map(name => new_node(admin, name))
+    told = nodes.map(node => send_entries(node, [future_job()]).text_at("instruction"))
+    list = admin.get("/nodes")
+    if is_cut {
+      expect told == ["work", "work", "work"] and not list.contains("reason")
+    } else {
+      expect told == ["drain", "drain", "work"] and list.int_at("quarantined_automatically") == 2
+      for i in 0..3 { expect list.text_at("nodes.{i}.reason") == "wrong_clock" }
+    }
+
+    expect instruction(nodes[2], idle) == "work" and not admin.get("/nodes/c").contains("reason")
+  })
+}
+
+test "bad readings come before a wrong clock, and that before failed jobs" with scenarios {
+  with_server(() => {
+    admin = signed_in("root")
+    for name in ["b", "c"] {
+      _ = send_jobs(new_node(admin, name), [ran(name, :succeeded, 10m, until: 20m)])
+    }
+
+    (failed, degrees, reason) =
+      each((0, 105, "bad_readings"), (5, 105, "bad_readings"), (5, 40, "wrong_clock"))
+    failures = List.filled_by(failed, i => json.encode(ran("{i}", :failed, 1m, until: 2m)))
+    readings = json.object().put("temperature_c", degrees)
+    report = report_of(failures + ["7", future_job()]).object("readings", readings).finish()
+    expect instruction(new_node(admin, "a"), report) == "drain"
+    expect admin.get("/nodes/a").text_at("node.reason") == reason
+  })
+}
+
+// Passes the test that the node is now asked to take, and reports `entries` along with it.
+fn pass_with(node: TestClient, entries: [Text]) -> Reply {
+  test =
+    json.object().put("id", node.post("/check-ins", idle).text_at("test_id")).put("passed", true)
+  node.post("/check-ins", report_of(entries).object("test", test).finish())
+}
+
+test "a wrong clock ends a run of clean tests, and a malformed job doesn't" with scenarios {
+  with_server(() => {
+    admin = signed_in("root")
+    node = new_node(admin, "a")
+    expect send_entries(node, [future_job()]).text_at("instruction") == "drain"
+    _ = pass_with(node, [])
+    third = pass_with(node, []).text_at("test_id")
+    reply = pass_with(node, [future_job()])
+    expect reply.text_at("instruction") == "run_diagnostics" and reply.text_at("test_id") != third
+    expect admin.get("/nodes/a").int_at("node.clean_tests") == 0
+    for expected in ["run_diagnostics", "run_diagnostics", "work_on_probation"] {
+      expect pass_with(node, ["7"]).text_at("instruction") == expected
+    }
   })
 }
