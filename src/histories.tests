@@ -1,13 +1,14 @@
 // Generated histories, with overlapping jobs and power cuts. The first tests set the service
 // against the plain model in model.tests, and the rest say what must never happen.
+import json
 import random { Rng }
 import ./blame { Cause }
 import ./check_ins { CheckIn }
 import ./cluster { at, Cluster, entries_of }
 import ./evidence
 import ./health { Readings }
-import ./job { Job, Outcome }
-import ./model { Model, Ran, Report }
+import ./job { Entry, Job, Malformed, Outcome }
+import ./model { Model, Ran, Report, Stray }
 import ./policy { Policy }
 import ./spells
 import ./standing { TestResult }
@@ -149,16 +150,29 @@ fn draw_report(edit rng: Rng, finished: [Ran]) -> Report {
   Report {
     // A job may be reported late, or again.
     jobs: finished.filter(_ => rng.chance(0.7)),
+    strays: Stray.all.filter(_ => rng.chance(0.04)),
     is_idle: rng.chance(0.8),
     is_hot: rng.chance(0.06),
     passed: if rng.chance(0.9) { rng.chance(0.85) } else { none },
   }
 }
 
-fn check_in_of(report: Report, test_id: Text?) -> CheckIn {
+fn entry_of(stray: Stray, now: Int) -> Entry {
+  (start, end) = match stray {
+    :from_the_future => (now, now + 61)
+    :too_old => (-15 * 86_400, now - 14 * 86_400 - 1)
+    :backward => (now + 62, now + 61)
+    :malformed =>
+      return :malformed(Malformed { sent: json.encode_raw(7), field: "", complaint: "" })
+  }
+
+  :job(job_of(Ran { id: 0, node: 0, pipeline: 0, failed: now % 60 == 0, start, end }))
+}
+
+fn check_in_of(report: Report, test_id: Text?, now: Int) -> CheckIn {
   CheckIn {
     running_jobs: if report.is_idle { 0 } else { 1 },
-    jobs: entries_of(report.jobs.map(job_of)),
+    jobs: entries_of(report.jobs.map(job_of)) + report.strays.map(it => entry_of(it, now)),
     readings: Readings { temperature_c: if report.is_hot { 91.0 } else { 90.0 } },
     test: report.passed.map(passed => TestResult { id: test_id else "unasked", passed }),
   }
@@ -181,7 +195,7 @@ test "as a history is reported, nodes and researchers are told what the model sa
     for node in 0..model.nodes.size {
       if rng.chance(if node < 5 { 0.1 } else { 0.7 }) { continue }
       report = draw_report(edit rng, history.jobs_on(node).filter(it => it.end <= now))
-      sent = check_in_of(report, test_ids[node])
+      sent = check_in_of(report, test_ids[node], now)
 
       // If the check-in is sent again, its test isn't a new one.
       for news in [report, Report { ..report, passed: none }].first_items(pick(edit rng, [

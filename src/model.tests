@@ -229,8 +229,11 @@ fn Model.sick_from(self, node: Int, now: Int) -> Int {
   max(from, @nodes[node].spells.last()?.1 else from)
 }
 
+// A job that's reported, and can't be kept.
+pub type Stray = from_the_future | too_old | backward | malformed
+
 // `passed` is the result of the test that the node was last asked to take, if it reports that one.
-pub data Report { jobs: List<Ran>, is_idle: Bool, is_hot: Bool, passed: Bool? }
+pub data Report { jobs: List<Ran>, strays: List<Stray>, is_idle: Bool, is_hot: Bool, passed: Bool? }
 
 fn Machine.is_out(self) -> Bool { @told is :drain | :run_diagnostics }
 
@@ -248,8 +251,9 @@ pub fn Model.check_in(edit self, node: Int, report: Report, now: Int) -> Int {
     }
   }
 
+  looks_unwell = report.is_hot or report.strays.has(:from_the_future)
   is_suspect = not machine.is_out()
-    and ((report.is_hot and not @had_cut(now, now)) or @has_failed_too_often(node))
+    and ((looks_unwell and not @had_cut(now, now)) or @has_failed_too_often(node))
 
   match machine.told {
     :work | :work_on_probation => if is_suspect {
@@ -260,7 +264,7 @@ pub fn Model.check_in(edit self, node: Int, report: Report, now: Int) -> Int {
     :drain => if report.is_idle { machine.begin(:run_diagnostics) }
     :run_diagnostics => {
       if report.passed == true { machine.progress += 1 }
-      if report.passed == false or report.is_hot { machine.progress = 0 }
+      if report.passed == false or looks_unwell { machine.progress = 0 }
       if machine.progress >= @policy.required_clean_tests {
         machine.begin(:work_on_probation)
         machine.returned_at = now
