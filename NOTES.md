@@ -3,12 +3,11 @@
 ## Open questions
 - **Should bytes that aren't JSON be forgiven inside a job?** Here a body that isn't JSON in UTF-8 has
   no entries, and gets a 400 as a whole. So a node's agent has to escape the names that it sends.
-- **Should a wrong clock make a node a suspect?** Here a node that's over a minute ahead has its new
-  jobs rejected, so it can fail them all and keep working.
 
 ## Rules that must always hold
 1. A pipeline that fails everywhere never counts against a node, whatever else was running at the time.
-2. Automatic quarantine never removes more than the permitted number of nodes.
+2. Automatic quarantine never removes more than the permitted number of nodes, counting those with
+   wrong clocks.
 3. A quarantined node returns to full service only after the required run of consecutive clean tests.
 4. A job that was lost to a declared power cut counts against neither its node nor its pipeline.
 5. A job or a test that's reported twice counts once, and one that was acknowledged isn't lost.
@@ -18,7 +17,8 @@
    work elsewhere only while more than two thirds of the other nodes that run them pass, and at least
    `min_peers`. So sick nodes that make up a third of a node's peers cover for it, however long that
    lasts: 1 of 4 or 3 of 10 are drained for their jobs, but 2 of 4 or 4 of 10 aren't. Nor are those
-   that make up half of a sample's votes (below). Bad readings and administrators still drain them.
+   that make up half of a sample's votes (below). Bad readings, wrong clocks and administrators still
+   drain them.
 8. Every job in a check-in that's answered is stored or listed as rejected, and a malformed one changes
    neither what becomes of the others nor the node's instruction.
 
@@ -29,7 +29,7 @@
 - A bad release can shield a node though only some of the others met it. Each one that did votes that
   the pipeline failed, so among three nodes, one such vote is enough.
 - A node that has just broken keeps working until a job of that pipeline has begun and succeeded
-  elsewhere, which takes as long as that job does. Bad readings drain it at once.
+  elsewhere, which takes as long as that job does. Bad readings or a wrong clock drain it at once.
 - The permitted number can't be lowered below the nodes that are already out. An administrator first
   takes some of those quarantines over.
 - A power cut that's declared late frees no node that was quarantined for it, and doesn't change when
@@ -64,6 +64,11 @@
 - The clean tests that a node needs are those that the policy requires when it reports its last one.
 - A bad reading during testing ends the run and replaces the test, even in a power cut.
 - Bad readings during a power cut don't make a node a suspect.
+- A check-in that has a job rejected as `in_the_future` acts in every way as one with a bad reading. So
+  it's the time of the check-in that a power cut has to cover, and not the job's.
+- No other rejection makes a node a suspect, even if that job was also from the future.
+- A node keeps the reason that it was quarantined for. A suspect that there's no room for keeps the one
+  that it became a suspect for.
 - A power cut covers the whole center, and may be declared before or after. Cuts can't overlap.
 - A node is sick from its previous check-in, or from when it began mostly failing if that's earlier,
   until it's neither quarantined nor a suspect.

@@ -97,7 +97,10 @@ thirds of the votes, and one of them succeeded with a job that began and finishe
 the failed one.
 
 **A node across pipelines.** A node is a suspect if, counting back from its latest job, the failures
-that count outnumber its successes by `failure_margin`. So is one with a reading past its limit.
+that count outnumber its successes by `failure_margin`. So is one with a reading past its limit, or
+with a *wrong clock*, which means that its check-in has a job rejected as `in_the_future`. Its `reason`
+is the first of `bad_readings`, `wrong_clock` and `failed_jobs` that fits.
+
 A failed job that overlapped a power cut is left out of both comparisons.
 
 | Policy | Default | |
@@ -126,29 +129,29 @@ and the server library's for who a caller is. They're about calls that finish, s
 out a panic or running out of CPU time.
 
 **1. A pipeline that fails everywhere.** Proved from the stored jobs to the instruction: a check-in
-with good readings drains a node only if it has `failure_margin` stored failures (two on probation)
-whose pipelines weren't failing everywhere. For each, some other node succeeded within the window
-with a job begun no earlier, and failed nothing within the window in the same stretch, outside a
-power cut. A failure whose pipeline fails everywhere is never put down to its job, nor to its node
-unless that was held to be sick then. That those failures are recent and outnumber the node's
-successes, that a bad release is given the cause `pipeline`, and that it neither makes a node sick
-from any earlier nor adds to its failures in a row, are only tested.
+with good readings and no wrong clock drains a node only if it has `failure_margin` stored failures
+(two on probation) whose pipelines weren't failing everywhere. For each, some other node succeeded
+within the window with a job begun no earlier, and failed nothing within the window in the same
+stretch, outside a power cut. A failure whose pipeline fails everywhere is never put down to its
+job, nor to its node unless that was held to be sick then. That those failures are recent and
+outnumber the node's successes, that a bad release is given the cause `pipeline`, and that it
+neither makes a node sick from any earlier nor adds to its failures in a row, are only tested.
 
 **2. The limit.** Proved: no route or background job puts more nodes in automatic quarantine than
-the policy permits.
+the policy permits, counting those with wrong clocks.
 
 **3. Clean tests.** Proved: no route or background job ends a quarantine except into probation,
-after the required run of clean tests. A run grows only by a pass, with good readings, of the test
-that was asked for, and a failed test or a bad reading ends it. A node is told `work` only if it's
-in full service, and `drain` or `run_diagnostics` just when it's quarantined. That readings are
-compared with the right limits, and which successes count toward ending a probation, are only
-tested.
+after the required run of clean tests. A run grows only by a pass, with good readings and no wrong
+clock, of the test that was asked for, and a failed test, a bad reading or a wrong clock ends it. A
+node is told `work` only if it's in full service, and `drain` or `run_diagnostics` just when it's
+quarantined. That readings are compared with the right limits, and which successes count toward
+ending a probation, are only tested.
 
 **4. Power cuts.** Proved: cuts never overlap, and a failure is given the cause `power_cut` just
 when it overlapped one. No such failure is among those that rule 1 needs to drain a node. A node
 votes that a pipeline failed only if it has a failure within the window that wasn't in a cut. Bad
-readings in a cut drain nobody. That lost jobs don't add to a node's failures in a row, make it sick
-from any earlier, or hide another run from a vote, is only tested.
+readings or a wrong clock in a cut drain nobody. That lost jobs don't add to a node's failures in a
+row, make it sick from any earlier, or hide another run from a vote, is only tested.
 
 **5. Repeats and losses.** Proved: a check-in is answered only after the
 store has saved it. A job that's stored already changes no row and isn't counted as new, and a
@@ -166,10 +169,10 @@ a node's key does nothing else, that a list leaves nothing out, and that no curs
 tells a researcher another's job id or name. Causes do reflect how others' jobs ended.
 
 **7. Draining.** Proved: a working node is told to drain just when there's room, and it either has a
-bad reading outside a power cut or is found to have failed too often. A vote finds that a pipeline
-works if enough nodes voted, all of them passed, and each has succeeded since. That the search finds
-those votes, and so finds a node that has failed too often, is only tested. So is where the rule
-stops.
+bad reading or a wrong clock outside a power cut or is found to have failed too often. A vote finds
+that a pipeline works if enough nodes voted, all of them passed, and each has succeeded since. That
+the search finds those votes, and so finds a node that has failed too often, is only tested. So is
+where the rule stops.
 
 **8. Malformed jobs.** Proved, once the body has been read: each entry is stored or listed as rejected.
 Only well-formed jobs are stored, and one of those is left out only for its own times or the quota.

@@ -110,7 +110,7 @@ pub fn check_in(
       and not was.standing.is_quarantined() {
     (result.instruction is :drain)
       == ((old state).held_automatically() < state.policy.max_quarantined
-        and (has_bad_readings(state, report, now)
+        and (is_unwell_outside_cut(old state, name, report, now)
           or evidence.has_failed_too_often(
             with_jobs(old state, name, report.jobs, now),
             name,
@@ -124,7 +124,7 @@ pub fn check_in(
       and (old state).nodes.row(name) is some(was)
       and not was.standing.is_quarantined()
       and result.instruction is :drain {
-    has_bad_readings(state, report, now)
+    is_unwell_outside_cut(old state, name, report, now)
       or record.has_against(
         state,
         name,
@@ -169,15 +169,15 @@ pub fn check_in(
         and report.test is some(test)
         and test.id == asked.test_id
         and test.passed
-        and report.readings.are_good(state.policy)
+        and not is_unwell(old state, name, report, now)
         and (saved.standing is :on_probation(_)
           or (saved.standing is :testing(next) and next.test_id == new_test_id))
     }
   }
 
-  // A failed test or a bad reading ends the run.
+  // A failed test, a bad reading or a wrong clock ends the run.
   claim if (old state).nodes.row(name)?.standing is some(:testing(asked)) {
-    if not report.readings.are_good(state.policy)
+    if is_unwell(old state, name, report, now)
         or (report.test is some(test) and test.id == asked.test_id and not test.passed) {
       state.nodes.row(name)?.standing is some(:testing(next)) and next.clean_tests == 0
     }
@@ -192,10 +192,12 @@ pub fn check_in(
   (added, rejected_jobs) = record_jobs(edit state, name, report.jobs, now, quota: jobs_per_node)
 
   has_good_readings = report.readings.are_good(state.policy)
+  looks_well = has_good_readings and not rejected_jobs.any(it => it.reason == :in_the_future)
   suspicion: Reason? = if node.standing.is_quarantined() {
     none  // Only its tests matter now.
-  } else if not has_good_readings and not state.had_power_cut(now, now) {
-    :bad_readings  // In a power cut, it may be the cooling that has failed.
+  } else if not looks_well and not state.had_power_cut(now, now) {
+    // In a power cut, it may be the cooling or the time server that has failed.
+    if has_good_readings { :wrong_clock } else { :bad_readings }
   } else if evidence.has_failed_too_often(state, name, node, now) {
     :failed_jobs
   } else {
@@ -205,7 +207,7 @@ pub fn check_in(
   found = Findings {
     suspicion,
     is_idle: report.running_jobs == 0,
-    has_good_readings,
+    looks_well,
     test: report.test,
     new_successes: added.count(
       it => it.outcome is :succeeded and node.is_since_return(it.started_at)
@@ -230,8 +232,22 @@ pub fn check_in(
   }
 }
 
-spec fn has_bad_readings(state: State, report: CheckIn, now: Moment) -> Bool {
-  not report.readings.are_good(state.policy) and not state.has_cut_during(now, now)
+// Whether one of these is a new job that finished over a minute from now, and not before it began.
+spec fn is_ahead(state: State, name: Str, entries: [Entry], now: Moment) -> Bool {
+  any entry in entries {
+    entry is :job(reported)
+      and reported.finished_at > now + 1m
+      and reported.finished_at >= reported.started_at
+      and not is_stored(state, name, reported)
+  }
+}
+
+spec fn is_unwell(state: State, name: Str, report: CheckIn, now: Moment) -> Bool {
+  not report.readings.are_good(state.policy) or is_ahead(state, name, report.jobs, now)
+}
+
+spec fn is_unwell_outside_cut(state: State, name: Str, report: CheckIn, now: Moment) -> Bool {
+  is_unwell(state, name, report, now) and not state.has_cut_during(now, now)
 }
 
 // The state that a node is judged in, for the claims above.
@@ -299,10 +315,16 @@ fn record_jobs(
   claim adds_only(old state, state, name, entries)
   claim result.0.size == state.runs.size() - (old state).runs.size()
   claim accounts_for(state, name, entries, result.1, now, quota)
+  claim result.1.any(it => it.reason == :in_the_future) == is_ahead(old state, name, entries, now)
 
   var added = List<Job>(), rejected = List<Rejection>()
   for index, entry in entries {
     invariant accounts_for(state, name, entries[..index], rejected, now, quota)
+    invariant rejected.any(it => it.reason == :in_the_future)
+      == is_ahead(old state, name, entries[..index], now)
+    invariant every key: RunKey {
+      key.1 <= now + 1m or state.runs.row(key) == (old state).runs.row(key)
+    }
 
     reported = match entry {
       :job(well_formed) => well_formed

@@ -97,7 +97,14 @@ test "of four suspects that check in at once, two are drained" with scenarios {
   with_server(() => {
     admin = signed_in("root")
     nodes = List.filled_by(4, i => new_node(admin, "n{i}"))
-    told = simulate(only: [], () => tasks.map_index(4, i => instruction(nodes[i], overheating)))
+    ahead = each(0, 2, 4)
+    reports = List.filled_by(4, i => if i < ahead {
+      report_of([future_job()]).finish()
+    } else {
+      overheating
+    })
+
+    told = simulate(only: [], () => tasks.map_index(4, i => instruction(nodes[i], reports[i])))
     expect told.count(it => it == "drain") == 2 and told.count(it => it == "work") == 2
   })
 }

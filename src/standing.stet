@@ -3,7 +3,7 @@ import json { Json }
 import ./names { Label }
 import ./policy { Policy }
 
-pub type Reason = failed_jobs | bad_readings | administrator
+pub type Reason = failed_jobs | bad_readings | wrong_clock | administrator
 
 pub data Testing { reason: Reason, test_id: Text, clean_tests: Size = 0 }
 
@@ -28,7 +28,7 @@ pub fn Standing.is_quarantined(self) -> Bool {
 pub fn Standing.is_held_automatically(self) -> Bool {
   claim result == (@is_quarantined() and @quarantine_reason() != some(:administrator))
 
-  @quarantine_reason() is some(:failed_jobs | :bad_readings)
+  @quarantine_reason() is some(:failed_jobs | :bad_readings | :wrong_clock)
 }
 
 // The length of the node's current run of clean tests.
@@ -42,7 +42,7 @@ pub data TestResult is Json { id: Label, passed: Bool }
 pub data Findings {
   suspicion: Reason? = none,
   is_idle: Bool = false,
-  has_good_readings: Bool = true,
+  looks_well: Bool = true,  // It has neither a bad reading nor a wrong clock.
   test: TestResult? = none,
   new_successes: Size = 0,
 }
@@ -53,7 +53,7 @@ spec fn passes(standing: Standing, found: Findings) -> Bool {
     and found.test is some(test)
     and test.id == testing.test_id
     and test.passed
-    and found.has_good_readings
+    and found.looks_well
 }
 
 // Returns the node's standing after a check-in. `has_room` says whether automatic quarantine may
@@ -84,8 +84,8 @@ pub fn Standing.after(
   claim result.clean_tests() <= @clean_tests() + if passes(self, found) { 1 } else { 0 }
   claim if passes(self, found) and result is :testing(next) { next.test_id == new_test_id }
 
-  // A failed test or a bad reading ends the run.
-  claim if not found.has_good_readings { result.clean_tests() == 0 }
+  // A failed test, a bad reading or a wrong clock ends the run.
+  claim if not found.looks_well { result.clean_tests() == 0 }
   claim if self is :testing(asked) and found.test is some(test) {
     if test.id == asked.test_id and not test.passed { result.clean_tests() == 0 }
   }
@@ -114,9 +114,9 @@ pub fn Standing.after(
 }
 
 fn Testing.after(self, found: Findings, limits: Policy, new_test_id: Str) -> Standing {
-  // A bad reading also spoils the test that's under way, so that one is replaced.
+  // Looking unwell also spoils the test that's under way, so that one is replaced.
   from_scratch = Testing { reason: @reason, test_id: new_test_id }
-  if not found.has_good_readings { return :testing(from_scratch) }
+  if not found.looks_well { return :testing(from_scratch) }
 
   // A result with any other id is a repeat, or is of a test that was replaced.
   test = found.test else return :testing(self)

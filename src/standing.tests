@@ -39,8 +39,7 @@ test "a quarantine ends just when the latest tests were all clean" (events: List
     if has_result or is_hot { were_clean.push(event == :pass) }
 
     test = if has_result or event == :resend { last_sent } else { none }
-    standing =
-      standing.after(Findings { test, has_good_readings: not is_hot }, limits, true, "{at}")
+    standing = standing.after(Findings { test, looks_well: not is_hot }, limits, true, "{at}")
     has_run =
       were_clean.size >= required and were_clean.last_items(required).all(is_clean => is_clean)
     expect if has_run { standing == :on_probation(0) } else { standing is :testing(_) }

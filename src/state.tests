@@ -30,6 +30,7 @@ fn may_move(from: Standing, to: Standing) -> Bool {
 test "automatic quarantine holds no more than the permitted number of nodes" {
   full = with_nodes([:draining(:bad_readings), tested(1), :in_service])
   expect not is_allowed(full, state => state.set("n2", :draining(:failed_jobs)))
+  expect not is_allowed(full, state => state.set("n2", :draining(:wrong_clock)))
   expect not is_allowed(full, state => state.policy.max_quarantined = 1)
   expect is_allowed(full, state => state.set("n2", :draining(:administrator)))
 }
