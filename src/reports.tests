@@ -1,8 +1,8 @@
 import json
 import server/scenarios { day, kill, start, wait }
 import ./scenes {
-  finished, idle, instruction, new_node, overheating, power_cut, send_entries, send_jobs, signed_in,
-  take_test, with_server,
+  finished, idle, instruction, new_node, new_researcher, overheating, power_cut, send_entries,
+  send_jobs, signed_in, take_test, with_server,
 }
 
 test "the list of nodes shows a suspect that there's no room for" with scenarios {
@@ -67,5 +67,24 @@ test "both views show when a node last had a job rejected, even after a restart"
       expect admin.get("/nodes").text_at("nodes.0.rejected_at") == time
       expect not admin.get("/nodes/b").contains("rejected_at")
     }
+  })
+}
+
+test "an administrator looks up ./main.nf by a query" with scenarios {
+  with_server(() => {
+    admin = signed_in("root")
+    _ = send_jobs(new_node(admin, "a"), [finished("1", "./main.nf", :failed, ago: 1h)])
+    _ = send_jobs(new_node(admin, "b"), [finished("2", "./main.nf", :succeeded, ago: 1h)])
+    path = "/pipelines?name=.%2Fmain.nf"
+    reply = admin.get(path)
+    expect reply.status() == 200
+    expect reply.int_at("nodes.a.failed") == 1 and reply.int_at("nodes.b.succeeded") == 1
+    expect admin.get("/pipelines?name=..").json_at("nodes") == `{}`
+    for query in ["", "?name=", "?name=%FF", "?name={"x".repeat(201)}"] {
+      expect admin.get("/pipelines{query}").status() == 400
+    }
+
+    expect new_researcher(admin, "ann").get(path).status() == 403
+    expect admin.get("/pipelines/.%2Fmain.nf").status() == 400
   })
 }
