@@ -1,5 +1,6 @@
 import json
 import server/scenarios { day, kill, start, wait }
+import ./names { Label }
 import ./scenes {
   finished, idle, instruction, new_node, new_researcher, overheating, power_cut, send_entries,
   send_jobs, signed_in, take_test, with_server,
@@ -87,4 +88,23 @@ test "an administrator looks up ./main.nf by a query" with scenarios {
     expect new_researcher(admin, "ann").get(path).status() == 403
     expect admin.get("/pipelines/.%2Fmain.nf").status() == 400
   })
+}
+
+fn expect_to_look_up(pipelines: [Text]) {
+  admin = signed_in("root")
+  node = new_node(admin, "a")
+  for i, name in pipelines {
+    expect send_jobs(node, [finished("{i}", name, :failed, ago: 1h)]).int_at("new_jobs") == 1
+    expect admin.get("/pipelines?name={name.percent_encode()}").body
+      == `{"nodes":{"a":{"succeeded":0,"failed":1,"lost_to_power_cuts":0}}}`
+  }
+}
+
+test "any pipeline that a job may have can be looked up" (name: Label) with scenarios {
+  with_server(() => expect_to_look_up([name]))
+}
+
+test "a pipeline can be looked up whatever a URL would make of its name" with scenarios {
+  odd: List<Text> = ["..", "a/../b", "//", " a ", "%2F", "a&name=b", "null", "é".repeat(100)]
+  with_server(() => expect_to_look_up(odd + List.filled_by(128, code => "{Char(u8(code))}")))
 }
