@@ -84,4 +84,3 @@
 - Jobs are judged and listed for 14 days, and removed after 15.
 - A cause depends on how other researchers' jobs ended, though it never says whose or which they were.
 - Failures go to the account with exactly the reported name, even one that's made or remade later.
-- A pipeline with `.` or `..` between its slashes, as in ./main.nf, is tallied only under its nodes.

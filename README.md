@@ -58,6 +58,7 @@ pages take `limit` (up to 200), and `from`, which is the previous page's `next`.
 | Admin | `POST /nodes/:name/quarantine` | Quarantines a node by hand |
 | Admin | `GET /nodes` | Each node's status. One that's working and has a `reason` is a suspect that there's no room for |
 | Admin | `GET /nodes/:name`, `GET /pipelines/:name` | The last day's outcomes by pipeline, or by node. Send a slash as %2F |
+| Admin | `GET /pipelines?name=…` | The same for any pipeline, even one such as ./main.nf, which a path can't hold |
 | Admin | `GET`, `POST /power-cuts`; `PUT`, `DELETE /power-cuts/:id` | A cut has `from`, `until` and an optional `note` |
 | Admin | `GET`, `PATCH /policy` | See below |
 

@@ -24,6 +24,7 @@ fn set_up_customer(name: Str) -> Customer {
   ago = 1h * (2 + 2 * admin.get("/power-cuts").int_at("power_cuts.size"))  // Cuts can't overlap.
   _ = admin.post("/power-cuts", power_cut(-ago, until: 1h - ago))
   _ = admin.get("/pipelines/of-{name}")
+  _ = admin.get("/pipelines?name=of-{name}")
 
   Customer {
     people: [researcher],

@@ -5,7 +5,7 @@ import server/http { Request, Staff }
 import server/verbs { Verbs }
 import ./health { Readings }
 import ./job { Job }
-import ./names { Name }
+import ./names { Label, Name }
 import ./spells
 import ./standing { Reason }
 import ./state { database, job_of, Node, State }
@@ -20,6 +20,7 @@ pub fn add_routes(edit router: http.Router<Text>) {
   router.with(http.Options { slow: :cut }, group => {
     group.read("GET /nodes/:name", show_node)
     group.read("GET /pipelines/:name*", show_pipeline)
+    group.read("GET /pipelines", find_pipeline)
   })
 }
 
@@ -99,11 +100,22 @@ fn show_node(_: Staff<Text>, request: Request, name: Name) -> NodeReport {
 data PipelineReport is Json { nodes: Map<Text, Tally> }
 
 fn show_pipeline(_: Staff<Text>, request: Request, name: http.WithSlashes) -> PipelineReport {
+  report_on(request, name.text)
+}
+
+// A path can't hold every name, such as ./main.nf.
+data Named is http.Query { name: Label }
+
+fn find_pipeline(_: Staff<Text>, request: Request, wanted: Named) -> PipelineReport {
+  report_on(request, wanted.name)
+}
+
+fn report_on(request: Request, pipeline: Str) -> PipelineReport {
   since = Clock.now() - period
   database.read(request, state => {
     var nodes = Map<Text, Tally>()
     for node in state.nodes.all().keys() {
-      for row in state.runs_of(name.text, node).from((name.text, node, since)) {
+      for row in state.runs_of(pipeline, node).from((pipeline, node, since)) {
         nodes.get_or_insert(node, Tally {}).add(state, job_of(row.key(), row.value()))
       }
     }
