@@ -212,7 +212,12 @@ pub fn other_nodes(state: State, name: Str) -> List<Text> {
 
 // The most of a node's jobs that one search may put to the vote. Other writes wait for it, and each
 // vote may ask every node.
-pub fn most_compared(state: State) -> Int { 200_000 / max(state.nodes.size(), 100) }
+pub fn most_compared(state: State) -> Int {
+  // With too few, a node's own successes would crowd out its failures.
+  claim if state.nodes.size() <= 1_000 { result >= 200 }
+
+  200_000 / max(state.nodes.size(), 100)
+}
 
 // An evenly spread sample of `nodes`, or all of them if they're few.
 fn sample_of(nodes: [Text]) -> List<Text> {

@@ -1,5 +1,5 @@
 import ./check_ins { CheckIn, Instruction }
-import ./cluster { at, Cluster }
+import ./cluster { at, Cluster, entries_of }
 import ./health { Readings }
 import ./state { row_of, Spell }
 
@@ -513,4 +513,36 @@ test "a long job keeps its vote when one from after the window ends first" {
   }
 
   expect site.ask("a") == :drain and site.causes("a") == List.filled(5, Cause.node)
+}
+
+// The nodes a, b and c, and enough others to make up the number.
+fn cluster_of(nodes: Int) -> Cluster {
+  all = List.filled_by(nodes, i => if i < 3 { "{names[i]}" } else { "n{i}" })
+  Cluster(all.map(name => name[..]))
+}
+
+test "a node that mostly fails is drained in a cluster of any size" {
+  var site = cluster_of(each(3, 100, 101, 1_000)), jobs = List<Job>()
+  for name in ["b", "c"] { site.store(name, :succeeded, 60, until: 120) }
+  for minute in 0..=118 by 2 {
+    for i in 0..10 {
+      quick = site.next_job("rnaseq", if i < 9 { :failed } else { :succeeded })
+      second = 60 * minute + i
+      jobs.push(Job { ..quick, started_at: at(second), finished_at: at(second + 1) })
+    }
+  }
+
+  expect site.send("a", CheckIn { running_jobs: 0, jobs: entries_of(jobs) }).instruction == :drain
+}
+
+test "a node is judged by as many jobs as its cluster's size allows" {
+  (nodes, judged) = each((3, 2_000), (101, 1_980), (400, 500), (1_000, 200))
+  var site = cluster_of(nodes)
+
+  // Counting back, it takes twice its successes and five more jobs to reach the margin.
+  times = (judged - 5) / 2 + each(0, 1)
+  for _ in 0..(times + 5) { site.store("a", :failed, 1, until: 1) }
+  for _ in 0..times { site.store("a", :succeeded, 2, until: 2) }
+  for name in ["b", "c"] { site.store(name, :succeeded, 10, until: 20) }
+  expect (site.ask("a") == :drain) == (2 * times + 5 <= judged)
 }
