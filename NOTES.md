@@ -48,8 +48,8 @@
 - A node that has recovered by itself is a suspect until its successes catch up with its failures.
 - Once the runs just before and after a failure put it down to its pipeline, the node's failures of it
   in the window before don't count either. A stretch excuses only the failures that began in it.
-- If a node's next run to end began after the window, its run just after is one that this overtook. Of
-  its successes, only the last that it began by the window's end is looked at.
+- If a node's next run to end began after the window, its run just after is the first to end of those
+  that this overtook. Of its successes, only the last that it began by the window's end is looked at.
 - Only the last successful job that a node began between two failures can make it forget the first.
   The first is the one that ended first, and the job has to end no sooner than it did.
 - A failure in the same stretch is within the window if any of its run is that near any of this one.

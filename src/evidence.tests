@@ -546,3 +546,13 @@ test "a node is judged by as many jobs as its cluster's size allows" {
   for name in ["b", "c"] { site.store(name, :succeeded, 10, until: 20) }
   expect (site.ask("a") == :drain) == (2 * times + 5 <= judged)
 }
+
+test "a success that was overtaken is the run just after, if it ends before a failure that was too" {
+  var site = cluster_of(3)
+  site.store("a", :failed, 0, until: 1)
+  site.store("c", :succeeded, 10, until: 20)
+  site.store("b", :succeeded, 50, until: 100)
+  site.store("b", :failed, 55, until: 110)
+  site.store("b", :succeeded, 70, until: 75)
+  expect site.causes("a") == [Cause.job]
+}

@@ -498,3 +498,22 @@ test "jobs that began after a failure's window don't change its cause" (seed: u6
     expect evidence.cause_of(timeline.site().state, "n0", failure) == cause
   }
 }
+
+test "of a node's runs that were overtaken, the first to end is its run just after" (seed: u64) {
+  var timeline = Timeline { rng: random.new(seed), nodes: ["n0", "n1", "n2"] }
+  failure = timeline.add("n0", :failed, 100, 100, lengths: [0])
+  _ = timeline.add("n1", :succeeded, 101, 101, lengths: [0])
+
+  // These begin within the window, and end in any order after one that began beyond it.
+  _ = timeline.add("n2", each(Outcome.all), 161, 170, lengths: [20])
+  ends = timeline.rng.sample(List.filled_by(700, i => 200 + i), timeline.rng.between(2, 5))
+  good_end = pick(edit timeline.rng, ends)
+  for end in ends {
+    outcome: Outcome = if end == good_end { :succeeded } else { :failed }
+    started_at = at(timeline.rng.between(102, 160))
+    timeline.runs.push(("n2", Job { ..failure, outcome, started_at, finished_at: at(end) }))
+  }
+
+  expect evidence.cause_of(timeline.site().state, "n0", failure)
+    == if ends.min() == good_end { Cause.job } else { Cause.pipeline }
+}
