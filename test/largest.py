@@ -61,6 +61,13 @@ try:
     tallies = call("one node", admin, "GET", f"/nodes/{NODES[0]}")["pipelines"]
     assert tallies[longest]["failed"] == 20_200
     assert len(call("one pipeline", admin, "GET", f"/pipelines/{longest}")["nodes"]) == 1000
+    assert len(call("one pipeline", admin, "GET", f"/pipelines?name={longest}")["nodes"]) == 1000
+
+    # A body of nearly 1 MiB has nothing but malformed jobs.
+    jobs = [job(str(i).ljust(200, "x"), "p" * 650, "failed", 1) for i in range(1000)]
+    answer = call("all malformed", keys[NODES[1]], "POST", "/check-ins", {"running_jobs": 1, "jobs": jobs})
+    listed = [(rejection["index"], rejection["id"]) for rejection in answer["rejected_jobs"]]
+    assert answer["instruction"] == "work" and listed == [(i, it["id"]) for i, it in enumerate(jobs)]
 
     # Every node failed 100 jobs of a pipeline long before the window, and 100 in a power cut. Those
     # are in the same stretch as one node's later failures, but they don't shield it.
