@@ -154,12 +154,12 @@ votes that a pipeline failed only if it has a failure within the window that was
 readings or a wrong clock in a cut drain nobody. That lost jobs don't add to a node's failures in a
 row, make it sick from any earlier, or hide another run from a vote, is only tested.
 
-**5. Repeats and losses.** Proved: a check-in is answered only after the
-store has saved it. A job that's stored already changes no row and isn't counted as new, and a
-probation moves on by no more than the new jobs. No route or background job alters a stored job, or
-removes one before it's 15 days old. A clean test counts only under the id that the node was given,
-and that id is then replaced. That new ids never repeat, and that what's saved survives crashes and
-power losses, are only tested.
+**5. Repeats and losses.** Proved: a check-in is answered only after the store has saved it. A job
+that's stored already changes no row and isn't counted as new, and a probation moves on by no more
+than the new jobs. No route or background job alters a stored job, or removes one before it's 15
+days old. A clean test counts only under the id that the node was given, and that id is then
+replaced. That new ids never repeat, and that what's saved survives crashes and power losses, are
+only tested.
 
 **6. Who may do and see what.** Proved: every route needs an administrator, except to log in or out,
 change a password, check in, list failures and ask `/healthz`. A check-in is made for the node whose
@@ -172,13 +172,13 @@ tells a researcher another's job id or name. Causes do reflect how others' jobs 
 **7. Draining.** Proved: a working node is told to drain just when there's room, and it either has a
 bad reading or a wrong clock outside a power cut or is found to have failed too often. A vote finds
 that a pipeline works if enough nodes voted, all of them passed, and each has succeeded since. That
-the search finds those votes, and so finds a node that has failed too often, is only tested. So is
-where the rule stops.
+the search finds those votes, and so finds a node that has failed too often, is only tested. So are
+where the rule stops, and which reason a suspect is given.
 
-**8. Malformed jobs.** Proved, once the body has been read: each entry is stored or listed as rejected.
-Only well-formed jobs are stored, and one of those is left out only for its own times or the quota.
-Reading the body, what a rejection says, and that a malformed entry leaves the instruction as it would
-have been, are only tested.
+**8. Malformed jobs.** Proved, once the body has been read: each entry is stored or listed as
+rejected. Only well-formed jobs are stored, and one of those is left out only for its own times or
+the quota. Reading the body, what a rejection says, and that a malformed entry leaves the
+instruction as it would have been, are only tested.
 
 **Advice.** Proved: outside a power cut, a rerun is never advised for a pipeline that's found to
 fail elsewhere, and otherwise always is for a node that's found to have been sick. A pipeline is
