@@ -296,6 +296,13 @@ fn jobs_to_judge(state: State, name: Str, node: Node, now: Moment, margin: Int) 
       not _rest.rows_left().has((name, earlier.finished_at, earlier.id))
     }
 
+    // Without this, the claim about power cuts takes a long search.
+    invariant if state.is_valid() {
+      every kept in found {
+        kept.outcome is :succeeded or not state.has_cut_during(kept.started_at, kept.finished_at)
+      }
+    }
+
     run = job_of(row.key(), row.value())
     if found.size == most or not node.is_since_return(run.finished_at) { break }
     if run.outcome is :failed {
