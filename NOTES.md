@@ -1,8 +1,12 @@
 # Notes
 
 ## Open questions
-- **Should bytes that aren't JSON be forgiven inside a job?** Here a body that isn't JSON in UTF-8 has
-  no entries, and gets a 400 as a whole. So a node's agent has to escape the names that it sends.
+- **May jobs that were lost to a power cut push a success out of a node's last 200?** The failures that
+  it cleared would then join the burst, against rule 9. So here lost jobs take places among the 200, but
+  a success that only they pushed out still clears the failures that began no later.
+- **Does "count against it, by today's vote" mean each failure's own vote?** Here it does. Draining also
+  excuses a node's failures in the window before one that's put down to its pipeline (below). Slowing
+  doesn't, so those can slow a node that they wouldn't drain.
 
 ## Rules that must always hold
 1. A pipeline that fails everywhere never counts against a node, whatever else was running at the time.
@@ -21,6 +25,14 @@
    drain them.
 8. Every job in a check-in that's answered is stored or listed as rejected, and a malformed one changes
    neither what becomes of the others nor the node's instruction.
+9. One pipeline that fails everywhere is never enough to slow a node, whichever node reports first.
+   Jobs lost to a declared power cut never help to slow one.
+10. Given the same reports, every node gets the same instruction and status as it would with slowing
+    turned off.
+11. A working node whose burst meets either condition in README.md is given the pace in that very answer,
+    however full quarantine is, unless slowing is turned off. A quarantined node is never slowed.
+12. Once a check-in has left a node slowed, no failure in that burst is ever put down to its job, and
+    each that's undecided deserves another run.
 
 ## Other rules
 - "Fails everywhere" is judged at the time of each failure, by the vote that README.md describes. A
@@ -29,7 +41,8 @@
 - A bad release can shield a node though only some of the others met it. Each one that did votes that
   the pipeline failed, so among three nodes, one such vote is enough.
 - A node that has just broken keeps working until a job of that pipeline has begun and succeeded
-  elsewhere, which takes as long as that job does. Bad readings or a wrong clock drain it at once.
+  elsewhere, which takes as long as that job does, though it may be slowed meanwhile. Bad readings or a
+  wrong clock drain it at once.
 - The permitted number can't be lowered below the nodes that are already out. An administrator first
   takes some of those quarantines over.
 - A power cut that's declared late frees no node that was quarantined for it, and doesn't change when
@@ -47,7 +60,8 @@
   over 10,000, or succeeding with half as many as it can be judged by.
 - A node that has recovered by itself is a suspect until its successes catch up with its failures.
 - Once the runs just before and after a failure put it down to its pipeline, the node's failures of it
-  in the window before don't count either. A stretch excuses only the failures that began in it.
+  in the window before don't count toward draining it either. A stretch excuses only the failures that
+  began in it.
 - If a node's next run to end began after the window, its run just after is the first to end of those
   that this overtook. Of its successes, only the last that it began by the window's end is looked at.
 - Only the last successful job that a node began between two failures can make it forget the first.
@@ -76,6 +90,12 @@
   none passed with a job begun since. But a spell takes it in if the node's own failures came straight
   after, within the window. Only as many failures are put to that vote as a node can be judged by, and
   earlier ones go the way that most of their pipeline's did.
+- A job is within a burst's 14 days, and since the node's return, if it ended then, whenever it began.
+  Of jobs that ended together, the one whose id sorts last is the latest.
+- A failure is no warning if a sample shows that its pipeline is failing.
+- A slowed node is shown as slowed until its next check-in or a quarantine by hand, even if it's silent,
+  or `pace_minutes` has been set to 0 meanwhile.
+- A body that isn't JSON in UTF-8 gets a 400 as a whole, even if the bad bytes are inside one job.
 - A report of a job is a repeat if its node, id and finishing time are the same. The first one stands.
 - A job is rejected if it finished before it began, over a minute from now or over 14 days ago, or if
   its node has 1,000,000 stored. The rest of the check-in still counts.
