@@ -58,6 +58,11 @@ pub fn fails_elsewhere(peers: [Peer]) -> Bool {
   failed > 0 and failed >= peers.count(peer => peer.passed())
 }
 
+// Whether the failure is a warning about its node, which takes less than to count against it.
+pub fn warns(peers: [Peer]) -> Bool {
+  peers.count(peer => peer.passed()) > peers.count(peer => peer.failed_too())
+}
+
 // What one of a node's jobs says about the node. A failure is `excused` unless its pipeline
 // works elsewhere.
 pub type Mark = success | against | excused

@@ -9,6 +9,7 @@ import ./evidence
 import ./health { Readings }
 import ./job { Entry, Job, Problem }
 import ./record
+import ./slowing
 import ./spells
 import ./standing { Findings, Reason, Standing, TestResult }
 import ./state { database, row_of, RunKey, State }
@@ -44,6 +45,7 @@ pub data Rejection { id: Text?, reason: Problem, index: Size? = none, message: T
 
 pub data Answer is Json {
   instruction: Instruction,
+  pace_minutes: Size?,
   test_id: Text?,
   new_jobs: Size,
   rejected_jobs: List<Rejection>,
@@ -219,6 +221,8 @@ pub fn check_in(
   spells.update(edit state, name, node, next.quarantine_reason() else suspicion, now)
   if node.standing.is_quarantined() and not next.is_quarantined() { node.returned_at = now }
   node.standing = next
+  is_slowed = slowing.should_slow(state, name, node, now)
+  node.slowed_since = if is_slowed { node.slowed_since else now } else { none }
   node.checked_in_at = now
   if not rejected_jobs.is_empty() { node.rejected_at = now }
   node.readings = report.readings
@@ -226,6 +230,7 @@ pub fn check_in(
 
   Answer {
     instruction: instruction_for(next),
+    pace_minutes: if is_slowed { state.policy.pace_minutes } else { none },
     test_id: if next is :testing(testing) { testing.test_id } else { none },
     new_jobs: added.size,
     rejected_jobs,

@@ -29,7 +29,7 @@ const sample_size = 32
 const min_votes_in_sample = 4
 
 // Whose failures are compared. Those that were lost to a power cut never are.
-type Witnesses = all_nodes | healthy_nodes
+pub type Witnesses = all_nodes | healthy_nodes
 
 // Whether this run of the node `name` is neither for nor against its pipeline.
 fn is_set_aside(state: State, name: Str, run: Job, witnesses: Witnesses) -> Bool {
@@ -231,7 +231,7 @@ fn sample_of(nodes: [Text]) -> List<Text> {
 // the others each time would swamp the server. So a sample is asked first. It can show that the
 // pipeline was failing, but it takes all of the nodes to show that it was working. If `is_rough`,
 // the sample can also show that it wasn't failing.
-fn peers(
+pub fn peers(
   state: State,
   nodes: [Text],
   failure: Job,
@@ -375,6 +375,11 @@ fn show_suspect(state: State, name: Str, latest_first: [Job], margin: Int) -> Bo
   false
 }
 
+// How many failures it takes to drain or slow the node.
+pub fn margin_for(state: State, node: Node) -> Int {
+  if node.standing is :on_probation(_) { probation_margin } else { state.policy.failure_margin }
+}
+
 // Whether the node's failed jobs make it a suspect.
 pub fn has_failed_too_often(state: State, name: Str, node: Node, now: Moment) -> Bool {
   // Jobs lost to a power cut, and a pipeline that fails everywhere, never make up the margin.
@@ -386,12 +391,7 @@ pub fn has_failed_too_often(state: State, name: Str, node: Node, now: Moment) ->
     )
   }
 
-  margin = if node.standing is :on_probation(_) {
-    probation_margin
-  } else {
-    state.policy.failure_margin
-  }
-
+  margin = margin_for(state, node)
   jobs = jobs_to_judge(state, name, node, now, margin)
   not jobs.is_empty() and show_suspect(state, name, jobs, margin)
 }

@@ -84,6 +84,7 @@ fn quarantine(admin: Staff<Text>, request: Request, name: Name) -> Response {
     var node = error.found(state.nodes.get(name))
     spells.update(edit state, name, node, :administrator, tx.now)
     node.standing = :draining(:administrator)
+    node.slowed_since = none
     state.nodes.put(name, node)
     http.empty(204)
   })

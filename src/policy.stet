@@ -5,6 +5,8 @@ pub type RunLength = Int where 1 <= it <= 100
 pub type Margin = Int where 2 <= it <= 20
 pub type PeerCount = Int where it >= 1
 pub type Minutes = Int where 1 <= it <= 1_440
+pub type Pace = Int where 0 <= it <= 60
+pub type Seconds = Int where 1 <= it <= 3_600
 
 pub data Policy is Json {
   // The most nodes that automatic quarantine may hold at once. 0 turns it off.
@@ -19,6 +21,10 @@ pub data Policy is Json {
   min_peers: PeerCount = 2,
   // How near in time to a failure another node's run has to be, to be compared with it.
   window_minutes: Minutes = 60,
+  // A slowed node starts at most one job in this long. 0 turns slowing off.
+  pace_minutes: Pace = 10,
+  // The longest that a failure in a node's burst may have lasted.
+  quick_seconds: Seconds = 60,
   max_temperature_c: Int = 90,
   min_free_disk_mb: Size = 1_024,
   max_memory_errors: Size = 0,

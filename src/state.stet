@@ -17,7 +17,8 @@ pub data Node {
   returned_at: Moment? = none,  // when its latest quarantine ended
   checked_in_at: Moment? = none,
   readings: Readings = Readings {},
-  rejected_at: Moment? = none,  // its latest check-in that had a job rejected
+  rejected_at: Moment? = none,   // its latest check-in that had a job rejected
+  slowed_since: Moment? = none,  // the check-in that began its present slowing
 }
 
 // A node that returns from quarantine has a fresh start, and is judged only by what it does next.
@@ -227,6 +228,15 @@ pub State is saved_state.Stored {
     )
 
     proved require kept_tests
+
+    kept_pace = tx.keeps_rule(
+      "a quarantined node is never slowed",
+      nodes.all_changes(before.nodes, (_, _, now) => {
+        not (now is some(node) and node.standing.is_quarantined() and node.slowed_since is not none)
+      }),
+    )
+
+    proved require kept_pace
 
     cutoff = tx.now - job.retention
     are_kept = runs.all_changes(before.runs, ((_, finished_at, _), was, now) => {

@@ -45,6 +45,13 @@ test "a quarantine ends only in probation, after the required clean tests" {
   expect not is_allowed(with_nodes([tested(0)]), state => state.nodes.remove("n0"))
 }
 
+test "a quarantined node is never slowed" {
+  current = each(Standing.in_service, :on_probation(0), :draining(:administrator), tested(0))
+  slowed = Node { registered_at: Moment.epoch(), standing: current, slowed_since: Moment.epoch() }
+  expect is_allowed(with_nodes([current]), state => state.nodes.put("n0", slowed))
+    == (current is :in_service | :on_probation(_))
+}
+
 test "a reported job never changes, and is removed only once it's old" {
   var before = State {}
   key: RunKey = ("n0", Moment.epoch(), "1")

@@ -1,0 +1,63 @@
+// Slows a node that fails jobs quickly. That takes less evidence than draining it does, so nothing
+// that drains a node or holds it to be sick may depend on this.
+import ./blame
+import ./evidence
+import ./job { Job }
+import ./state { job_of, Node, State }
+
+// A burst is found among this many of a node's latest jobs.
+const latest_jobs = 200
+
+// The node's quick failures that began after all of its latest successes did, latest first.
+fn burst_of(state: State, name: Str, node: Node, now: Moment) -> List<Job> {
+  quick = 1s * state.policy.quick_seconds
+  var burst = List<Job>(), good_start: Moment? = none
+  for row in state.runs.all()
+      .under(name)
+      .from((name, now - job.max_age))
+      .reversed()
+      .limit(latest_jobs) {
+    run = job_of(row.key(), row.value())
+    if not node.is_since_return(run.finished_at) { break }
+
+    // The rest began too early to matter, so a healthy node's search is short.
+    if not is_after(run.finished_at, good_start) { break }
+    if run.outcome is :succeeded {
+      if is_after(run.started_at, good_start) { good_start = run.started_at }
+    } else if run.finished_at - run.started_at <= quick and not state.was_lost_to_power_cut(run) {
+      burst.push(run)
+    }
+  }
+
+  burst.filter(it => is_after(it.started_at, good_start))
+}
+
+fn is_after(time: Moment, other: Moment?) -> Bool { not (other is some(it) and time <= it) }
+
+// Whether at least `margin` of the failures remain, whichever one pipeline is left out.
+fn are_spread(failures: [Job], margin: Int) -> Bool {
+  failures.size >= margin
+    and failures.all(one => failures.count(it => it.pipeline != one.pipeline) >= margin)
+}
+
+// Whether the burst has enough warnings, or enough failures that count against the node.
+fn is_alarming(state: State, name: Str, burst: [Job], margin: Int) -> Bool {
+  if burst.size < margin { return false }
+
+  nodes = evidence.other_nodes(state, name)
+  var warnings = List<Job>(), counted = 0
+  for failure in burst {
+    votes = evidence.peers(state, nodes, failure, :all_nodes)
+    if blame.warns(votes) { warnings.push(failure) }
+    if blame.works_elsewhere(votes, state.policy.min_peers) { counted += 1 }
+    if counted >= margin or are_spread(warnings, margin) { return true }
+  }
+
+  false
+}
+
+// Whether a check-in leaves the node slowed. `node` has its new standing.
+pub fn should_slow(state: State, name: Str, node: Node, now: Moment) -> Bool {
+  if state.policy.pace_minutes == 0 or node.standing.is_quarantined() { return false }
+  is_alarming(state, name, burst_of(state, name, node, now), evidence.margin_for(state, node))
+}

@@ -1,0 +1,173 @@
+import json
+import server/scenarios { Reply, TestClient, kill, start, wait }
+import ./job { Outcome }
+import ./scenes { finished, new_node, send_jobs, signed_in, take_test, test_report, with_server }
+
+// A server with the nodes a, b and c. Its jobs' times count from `zero`, three hours ago.
+data Center { zero: Moment, admin: TestClient, a: TestClient, b: TestClient, c: TestClient }
+
+// The pipelines p, q and r have each just succeeded on b and c.
+fn with_center(scene: fn(Center)) {
+  with_server(() => {
+    admin = signed_in("root")
+    (a, b, c) = (new_node(admin, "a"), new_node(admin, "b"), new_node(admin, "c"))
+    center = Center { zero: Clock.now() - 3h, admin, a, b, c }
+    center.succeed_on([b, c], -30m, until: 0m)
+    scene(center)
+  })
+}
+
+fn Center.ran(self, pipeline: Str, outcome: Outcome, from: Duration, until: Duration) -> Job {
+  (started_at, finished_at) = (@zero + from, @zero + until)
+  Job { id: "{pipeline} at {from}", pipeline, researcher: "ann", outcome, started_at, finished_at }
+}
+
+fn Center.quick(self, pipeline: Str, from: Duration) -> Job {
+  @ran(pipeline, :failed, from, from + 1s)
+}
+
+const pipelines: List<Str> = ["p", "q", "r"]
+
+fn Center.eight(self) -> List<Job> {
+  List.filled_by(8, i => @quick(pipelines[i % 3], 1m * (i + 1)))
+}
+
+fn Center.succeed_on(self, nodes: [TestClient], from: Duration, until: Duration) {
+  for node in nodes {
+    _ = send_jobs(node, pipelines.map(it => @ran(it, :succeeded, from, until)))
+  }
+}
+
+fn Center.set(self, field: Str, value: Int) -> Int {
+  @admin.patch("/policy", json.object().put(field, value).finish()).status()
+}
+
+// The answer's instruction, and its pace if it has one.
+fn orders(answer: Reply) -> Text {
+  if not answer.contains("pace_minutes") { return answer.text_at("instruction") }
+  "{answer.text_at("instruction")} every {answer.int_at("pace_minutes")}"
+}
+
+fn told(node: TestClient, jobs: [Job]) -> Text { orders(send_jobs(node, jobs)) }
+
+fn restart() {
+  kill()
+  start([])
+}
+
+test "a node is slowed by its eighth quick failure of three pipelines" with scenarios {
+  with_center(center => {
+    expect told(center.a, center.eight()[..7]) == "work"
+
+    expect told(center.a, center.eight()[7..]) == "work every 10"
+    restart()
+    expect told(center.a, []) == "work every 10"
+  })
+}
+
+test "only a success that began after the burst ends the slowing" with scenarios {
+  with_center(center => {
+    is_on = each(true, false)
+    if not is_on { expect center.set("pace_minutes", 0) == 200 }
+    slowed = if is_on { "work every 10" } else { "work" }
+    expect told(center.a, center.eight()) == slowed
+    expect told(center.a, [center.ran("p", :succeeded, -20m, 9m)]) == slowed
+    expect told(center.a, [center.ran("p", :succeeded, 11m, 40m)]) == "work"
+  })
+}
+
+test "it takes five warnings without the worst pipeline, among the last 200 jobs" with scenarios {
+  with_center(center => {
+    of_p = List.filled_by(100, i => center.quick("p", 1m + 5s * i))
+    of_q = List.filled_by(4, i => center.quick("q", 11m + 1m * i))
+    expect told(center.a, of_p + of_q) == "work"
+    expect told(center.a, [center.quick("q", 15m)]) == "work every 10"
+
+    more = List.filled_by(196, i => center.quick("p", 16m + 4s * i))
+    expect told(center.a, more[..195]) == "work every 10"
+    expect told(center.a, more[195..]) == "work"
+  })
+}
+
+test "a node is no longer slowed once as many others fail as pass" with scenarios {
+  with_center(center => {
+    expect told(center.a, center.eight()) == "work every 10"
+    expect told(center.b, center.eight()) == "work"
+    expect told(center.a, []) == "work"
+  })
+}
+
+test "two sick nodes of four are both slowed" with scenarios {
+  with_center(center => {
+    center.succeed_on([new_node(center.admin, "d")], -30m, until: 0m)
+    for node in [center.a, center.b, center.a] {
+      expect told(node, center.eight()) == "work every 10"
+    }
+  })
+}
+
+test "a suspect is slowed until there's room to drain it" with scenarios {
+  with_center(center => {
+    expect center.set("max_quarantined", 0) == 200
+    expect told(center.a, List.filled_by(5, i => center.quick("p", 1m * (i + 1)))) == "work"
+    for node in [center.b, center.c] {
+      _ = send_jobs(node, [center.ran("p", :succeeded, 10m, 20m)])
+    }
+
+    expect told(center.a, []) == "work every 10"
+    expect center.admin.get("/nodes/a").text_at("node.reason") == "failed_jobs"
+
+    expect center.set("max_quarantined", 1) == 200
+    expect told(center.a, []) == "drain"
+  })
+}
+
+test "a failure that lasted over a minute isn't in the burst" with scenarios {
+  with_center(center => {
+    last = center.ran("q", :failed, 8m, 9m + each(1us, 1s))
+    expect told(center.a, center.eight()[..7] + [last]) == "work"
+    expect center.set("quick_seconds", 61) == 200
+    expect told(center.a, []) == "work every 10"
+  })
+}
+
+test "a power cut that's declared late takes a failure out of the burst" with scenarios {
+  with_center(center => {
+    expect told(center.a, center.eight()[..7] + [center.ran("q", :failed, 8m, 9m)])
+      == "work every 10"
+    cut = json.object().put("from", center.zero + 7.5m).put("until", center.zero + 9m)
+    expect center.admin.post("/power-cuts", cut.finish()).status() == 201
+    expect told(center.a, []) == "work"
+  })
+}
+
+test "quarantine ends a slowing, and on probation two warnings are enough" with scenarios {
+  with_center(center => {
+    expect center.set("window_minutes", 1_440) == 200
+    expect told(center.a, center.eight()) == "work every 10"
+    expect center.admin.post("/nodes/a/quarantine", "").status() == 204
+    expect told(center.a, []) == "run_diagnostics"
+    for _ in 0..2 { _ = take_test(center.a, passed: true) }
+    expect orders(center.a.post("/check-ins", test_report(center.a, passed: true)))
+      == "work_on_probation"
+
+    wait(1m)
+    failures = pipelines.map(it => finished(it, it, :failed, ago: 1s))
+    expect told(center.a, failures[..2]) == "work_on_probation"
+    expect told(center.a, failures[2..]) == "work_on_probation every 10"
+  })
+}
+
+test "the policy sets the pace, and 0 turns slowing off" with scenarios {
+  with_center(center => {
+    for pace in [-1, 61] { expect center.set("pace_minutes", pace) == 400 }
+    for seconds in [0, 3_601] { expect center.set("quick_seconds", seconds) == 400 }
+    expect told(center.a, center.eight()) == "work every 10"
+
+    expect center.set("pace_minutes", 60) == 200
+    expect told(center.a, []) == "work every 60"
+
+    expect center.set("pace_minutes", 0) == 200
+    expect told(center.a, []) == "work"
+  })
+}
