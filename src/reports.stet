@@ -35,6 +35,7 @@ data NodeView {
   probation_successes: Size?,
   checked_in_at: Moment?,
   rejected_at: Moment?,
+  slowed_since: Moment?,
   readings: Readings,
 }
 
@@ -53,6 +54,7 @@ fn view(state: State, name: Str, node: Node) -> NodeView {
     probation_successes: if current is :on_probation(successes) { successes } else { none },
     checked_in_at: node.checked_in_at,
     rejected_at: node.rejected_at,
+    slowed_since: node.slowed_since,
     readings: node.readings,
   }
 }
@@ -60,6 +62,7 @@ fn view(state: State, name: Str, node: Node) -> NodeView {
 data NodeList is Json {
   quarantined_automatically: Int,
   max_quarantined: Int,
+  slowed: Int,
   nodes: List<NodeView>,
 }
 
@@ -67,6 +70,7 @@ fn list_nodes(_: Staff<Text>, request: Request) -> NodeList {
   database.read(request, state => NodeList {
     quarantined_automatically: state.held_automatically(),
     max_quarantined: state.policy.max_quarantined,
+    slowed: state.nodes.all().values().count(node => node.slowed_since is not none),
     nodes: state.nodes.all().map(row => view(state, row.key(), row.value())),
   })
 }

@@ -50,6 +50,17 @@ fn orders(answer: Reply) -> Text {
 
 fn told(node: TestClient, jobs: [Job]) -> Text { orders(send_jobs(node, jobs)) }
 
+fn Center.slowed(self) -> Int { @admin.get("/nodes").int_at("slowed") }
+
+// When a's slowing began, by both views of it.
+fn Center.slowed_since(self) -> Text? {
+  view = @admin.get("/nodes/a")
+  expect @admin.get("/nodes").json_at("nodes.0") == view.json_at("node")
+  if view.contains("slowed_since") { view.text_at("node.slowed_since") } else { none }
+}
+
+fn Center.checked_in_at(self) -> Text { @admin.get("/nodes/a").text_at("node.checked_in_at") }
+
 fn restart() {
   kill()
   start([])
@@ -60,8 +71,16 @@ test "a node is slowed by its eighth quick failure of three pipelines" with scen
     expect told(center.a, center.eight()[..7]) == "work"
 
     expect told(center.a, center.eight()[7..]) == "work every 10"
-    restart()
-    expect told(center.a, []) == "work every 10"
+    began = center.checked_in_at()
+    if each(false, true) {
+      restart()
+      wait(1m)
+      expect told(center.a, []) == "work every 10"
+    }
+
+    expect center.slowed_since() == began and center.slowed() == 1
+    expect not center.admin.get("/nodes/a").contains("reason")
+    expect center.admin.get("/nodes").int_at("quarantined_automatically") == 0
   })
 }
 
@@ -73,6 +92,7 @@ test "only a success that began after the burst ends the slowing" with scenarios
     expect told(center.a, center.eight()) == slowed
     expect told(center.a, [center.ran("p", :succeeded, -20m, 9m)]) == slowed
     expect told(center.a, [center.ran("p", :succeeded, 11m, 40m)]) == "work"
+    expect center.slowed_since() is none
   })
 }
 
@@ -103,6 +123,8 @@ test "two sick nodes of four are both slowed" with scenarios {
     for node in [center.a, center.b, center.a] {
       expect told(node, center.eight()) == "work every 10"
     }
+
+    expect center.slowed() == 2
   })
 }
 
@@ -119,6 +141,7 @@ test "a suspect is slowed until there's room to drain it" with scenarios {
 
     expect center.set("max_quarantined", 1) == 200
     expect told(center.a, []) == "drain"
+    expect center.slowed_since() is none
   })
 }
 
@@ -146,6 +169,7 @@ test "quarantine ends a slowing, and on probation two warnings are enough" with 
     expect center.set("window_minutes", 1_440) == 200
     expect told(center.a, center.eight()) == "work every 10"
     expect center.admin.post("/nodes/a/quarantine", "").status() == 204
+    expect center.slowed() == 0 and center.slowed_since() is none
     expect told(center.a, []) == "run_diagnostics"
     for _ in 0..2 { _ = take_test(center.a, passed: true) }
     expect orders(center.a.post("/check-ins", test_report(center.a, passed: true)))
@@ -155,6 +179,7 @@ test "quarantine ends a slowing, and on probation two warnings are enough" with 
     failures = pipelines.map(it => finished(it, it, :failed, ago: 1s))
     expect told(center.a, failures[..2]) == "work_on_probation"
     expect told(center.a, failures[2..]) == "work_on_probation every 10"
+    expect center.slowed_since() == center.checked_in_at()
   })
 }
 
@@ -163,11 +188,13 @@ test "the policy sets the pace, and 0 turns slowing off" with scenarios {
     for pace in [-1, 61] { expect center.set("pace_minutes", pace) == 400 }
     for seconds in [0, 3_601] { expect center.set("quick_seconds", seconds) == 400 }
     expect told(center.a, center.eight()) == "work every 10"
+    began = center.checked_in_at()
 
+    wait(1m)
     expect center.set("pace_minutes", 60) == 200
-    expect told(center.a, []) == "work every 60"
+    expect told(center.a, []) == "work every 60" and center.slowed_since() == began
 
     expect center.set("pace_minutes", 0) == 200
-    expect told(center.a, []) == "work"
+    expect told(center.a, []) == "work" and center.slowed() == 0
   })
 }
