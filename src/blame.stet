@@ -110,6 +110,7 @@ pub data Circumstances {
   in_power_cut: Bool,
   node_was_sick: Bool,
   is_in_streak: Bool,  // The node failed this pipeline many times in a row while it worked.
+  was_in_burst: Bool,  // A check-in left the node slowed, with this failure in its burst.
   fails_elsewhere: Bool,
   works_elsewhere: Bool,
 }
@@ -118,10 +119,10 @@ pub fn cause(of: Circumstances) -> Cause {
   claim (result == :power_cut) == of.in_power_cut
 
   // Nobody is sent to repeat a job that would fail on any node.
-  claim if of.fails_elsewhere and not of.in_power_cut { not result.deserves_rerun }
+  claim if of.fails_elsewhere and not of.in_power_cut { not advises_rerun(result, of.was_in_burst) }
 
   // Otherwise no job is written off because of a sick node.
-  claim if of.node_was_sick and not of.fails_elsewhere { result.deserves_rerun }
+  claim if of.node_was_sick and not of.fails_elsewhere { advises_rerun(result, of.was_in_burst) }
 
   if of.in_power_cut { return :power_cut }
   if of.fails_elsewhere { return :pipeline }
@@ -129,5 +130,10 @@ pub fn cause(of: Circumstances) -> Cause {
   if not of.works_elsewhere { return :undecided }
 
   // A node can recover before the other nodes' jobs have finished, and then it has no spell.
-  if of.is_in_streak { :node } else { :job }
+  if of.is_in_streak or of.was_in_burst { :node } else { :job }
+}
+
+// A slowed node's failures are worth running again even before there's enough to decide them by.
+pub fn advises_rerun(found: Cause, was_in_burst: Bool) -> Bool {
+  found.deserves_rerun or (found == :undecided and was_in_burst)
 }

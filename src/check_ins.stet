@@ -221,7 +221,7 @@ pub fn check_in(
   spells.update(edit state, name, node, next.quarantine_reason() else suspicion, now)
   if node.standing.is_quarantined() and not next.is_quarantined() { node.returned_at = now }
   node.standing = next
-  is_slowed = slowing.should_slow(state, name, node, now)
+  is_slowed = slowing.decide(edit state, name, node, now)
   node.slowed_since = if is_slowed { node.slowed_since else now } else { none }
   node.checked_in_at = now
   if not rejected_jobs.is_empty() { node.rejected_at = now }

@@ -4,7 +4,7 @@ import ./blame { Cause, Circumstances, Mark, Peer }
 import ./job { Job, Outcome }
 import ./record
 import ./spells
-import ./state { job_of, Node, RunKey, RunsOnNode, State }
+import ./state { job_of, key_of, Node, RunKey, RunsOnNode, State }
 import ./stretch { Stretch }
 
 // The jobs that a node is judged by are looked for among this many of its latest, since other
@@ -453,6 +453,7 @@ pub fn cause_of(state: State, name: Str, failure: Job) -> Cause {
     is_in_streak: works_elsewhere
       and not node_was_sick
       and is_in_streak(state, name, nodes, failure),
+    was_in_burst: state.slowed_failures.has(key_of(name, failure)),
     fails_elsewhere: blame.fails_elsewhere(others),
     works_elsewhere,
   })

@@ -31,7 +31,8 @@ fn explained(state: State, key: RunKey, run: Run) -> Failure {
 
   (node, finished_at, id) = key
   cause = evidence.cause_of(state, node, job_of(key, run))
-  Failure { id, pipeline: run.pipeline, node, finished_at, cause, rerun: cause.deserves_rerun }
+  rerun = blame.advises_rerun(cause, was_in_burst: state.slowed_failures.has(key))
+  Failure { id, pipeline: run.pipeline, node, finished_at, cause, rerun }
 }
 
 // Whether it's one of the researcher's stored failures, as it was reported.

@@ -3,7 +3,7 @@
 import ./blame
 import ./evidence
 import ./job { Job }
-import ./state { job_of, Node, State }
+import ./state { job_of, key_of, Node, State }
 
 // A burst is found among this many of a node's latest jobs.
 const latest_jobs = 200
@@ -56,8 +56,18 @@ fn is_alarming(state: State, name: Str, burst: [Job], margin: Int) -> Bool {
   false
 }
 
-// Whether a check-in leaves the node slowed. `node` has its new standing.
-pub fn should_slow(state: State, name: Str, node: Node, now: Moment) -> Bool {
+// Returns whether a check-in leaves the node slowed, and if so remembers its burst for the
+// researchers. `node` has its new standing.
+pub fn decide(edit state: State, name: Str, node: Node, now: Moment) -> Bool {
   if state.policy.pace_minutes == 0 or node.standing.is_quarantined() { return false }
-  is_alarming(state, name, burst_of(state, name, node, now), evidence.margin_for(state, node))
+
+  burst = burst_of(state, name, node, now)
+  if not is_alarming(state, name, burst, evidence.margin_for(state, node)) { return false }
+
+  for failure in burst {
+    key = key_of(name, failure)
+    if not state.slowed_failures.has(key) { state.slowed_failures.insert(key, ()) }
+  }
+
+  true
 }

@@ -1,17 +1,28 @@
 import json
+import tasks
 import server/scenarios { Reply, TestClient, kill, start, wait }
+import ./blame { Cause }
 import ./job { Outcome }
-import ./scenes { finished, new_node, send_jobs, signed_in, take_test, test_report, with_server }
+import ./scenes {
+  finished, new_node, new_researcher, send_jobs, signed_in, take_test, test_report, with_server,
+}
 
 // A server with the nodes a, b and c. Its jobs' times count from `zero`, three hours ago.
-data Center { zero: Moment, admin: TestClient, a: TestClient, b: TestClient, c: TestClient }
+data Center {
+  zero: Moment,
+  admin: TestClient,
+  ann: TestClient,
+  a: TestClient,
+  b: TestClient,
+  c: TestClient,
+}
 
 // The pipelines p, q and r have each just succeeded on b and c.
 fn with_center(scene: fn(Center)) {
   with_server(() => {
     admin = signed_in("root")
     (a, b, c) = (new_node(admin, "a"), new_node(admin, "b"), new_node(admin, "c"))
-    center = Center { zero: Clock.now() - 3h, admin, a, b, c }
+    center = Center { zero: Clock.now() - 3h, admin, ann: new_researcher(admin, "ann"), a, b, c }
     center.succeed_on([b, c], -30m, until: 0m)
     scene(center)
   })
@@ -61,6 +72,19 @@ fn Center.slowed_since(self) -> Text? {
 
 fn Center.checked_in_at(self) -> Text { @admin.get("/nodes/a").text_at("node.checked_in_at") }
 
+// The cause of each of Ann's failures and whether to run it again, latest first.
+fn Center.advice(self) -> List<(Cause, Bool)> {
+  page = @ann.get("/failures?limit=200")
+  List.filled_by(page.int_at("failures.size"), i => {
+    cause = Cause.from_name(page.text_at("failures.{i}.cause")) else panic("an unknown cause")
+    (cause, page.json_at("failures.{i}.rerun") == "true")
+  })
+}
+
+fn times(count: Size, cause: Cause, rerun: Bool) -> List<(Cause, Bool)> {
+  List.filled(count, (cause, rerun))
+}
+
 fn restart() {
   kill()
   start([])
@@ -69,6 +93,7 @@ fn restart() {
 test "a node is slowed by its eighth quick failure of three pipelines" with scenarios {
   with_center(center => {
     expect told(center.a, center.eight()[..7]) == "work"
+    expect center.advice() == times(7, :undecided, rerun: false)
 
     expect told(center.a, center.eight()[7..]) == "work every 10"
     began = center.checked_in_at()
@@ -81,6 +106,7 @@ test "a node is slowed by its eighth quick failure of three pipelines" with scen
     expect center.slowed_since() == began and center.slowed() == 1
     expect not center.admin.get("/nodes/a").contains("reason")
     expect center.admin.get("/nodes").int_at("quarantined_automatically") == 0
+    expect center.advice() == times(8, :undecided, rerun: true)
   })
 }
 
@@ -93,6 +119,10 @@ test "only a success that began after the burst ends the slowing" with scenarios
     expect told(center.a, [center.ran("p", :succeeded, -20m, 9m)]) == slowed
     expect told(center.a, [center.ran("p", :succeeded, 11m, 40m)]) == "work"
     expect center.slowed_since() is none
+
+    restart()
+    center.succeed_on([center.b, center.c], 12m, until: 30m)
+    expect center.advice() == times(8, if is_on { :node } else { :job }, rerun: is_on)
   })
 }
 
@@ -114,6 +144,7 @@ test "a node is no longer slowed once as many others fail as pass" with scenario
     expect told(center.a, center.eight()) == "work every 10"
     expect told(center.b, center.eight()) == "work"
     expect told(center.a, []) == "work"
+    expect center.advice() == times(16, :pipeline, rerun: false)
   })
 }
 
@@ -161,6 +192,7 @@ test "a power cut that's declared late takes a failure out of the burst" with sc
     cut = json.object().put("from", center.zero + 7.5m).put("until", center.zero + 9m)
     expect center.admin.post("/power-cuts", cut.finish()).status() == 201
     expect told(center.a, []) == "work"
+    expect center.advice() == times(1, :power_cut, rerun: true) + times(7, :undecided, rerun: true)
   })
 }
 
@@ -196,5 +228,34 @@ test "the policy sets the pace, and 0 turns slowing off" with scenarios {
 
     expect center.set("pace_minutes", 0) == 200
     expect told(center.a, []) == "work" and center.slowed() == 0
+    expect center.advice() == times(8, :undecided, rerun: true)
+  })
+}
+
+test "each check-in of a slowed node adds its whole burst to the reruns, and nothing else"
+    with scenarios {
+  with_center(center => {
+    expect told(center.a, center.eight()) == "work every 10"
+    later = [center.quick("rare", 9m), center.ran("p", :failed, 10m, 12m)]
+    expect told(center.a, later) == "work every 10"
+    expect center.advice() == times(1, :undecided, rerun: false) + times(9, :undecided, rerun: true)
+  })
+}
+
+test "whatever fails, nodes that check in at once keep the slowing that they were told of"
+    with scenarios {
+  set_time_limit(5m)
+  with_center(center => {
+    center.succeed_on([new_node(center.admin, "d")], -30m, until: 0m)
+    sick = [center.a, center.b]
+    replies = simulate(() => tasks.map_index(2, i => send_jobs(sick[i], center.eight())))
+    for i, reply in replies {
+      if reply.end is not :status(200) { continue }
+      expect orders(reply) == "work every 10"
+      expect center.admin.get("/nodes/{sick[i].name}").contains("slowed_since")
+    }
+
+    // Two of the three others pass, so all that was saved was saved with its slowing.
+    expect center.advice() == times(8 * center.slowed(), :undecided, rerun: true)
   })
 }

@@ -41,6 +41,8 @@ pub NodeIndexes is store.Indexes<Text, Node> {
 pub data Run { pipeline: Text, researcher: Text, outcome: Outcome, started_at: Moment }
 pub type RunKey = (Text, Moment, Text)
 
+pub fn key_of(node: Str, run: Job) -> RunKey { (node, run.finished_at, run.id) }
+
 pub fn row_of(node: Str, reported: Job) -> (RunKey, Run) {
   Job { id, pipeline, researcher, outcome, started_at, finished_at } = reported
   ((node, finished_at, id), Run { pipeline, researcher, outcome, started_at })
@@ -92,6 +94,8 @@ pub type State {
   pub runs: store.Table<RunKey, Run, store.InMemory, RunIndexes> = store.Table(),
   pub power_cuts: store.Table<Text, PowerCut, store.InMemory, CutIndexes> = store.Table(),
   pub spells: store.Table<(Text, Moment), Spell> = store.Table(),
+  // The failures that were in their node's burst when a check-in left it slowed.
+  pub slowed_failures: store.Table<RunKey, ()> = store.Table(),
 }
 
 pub State is store.Tables
@@ -212,7 +216,7 @@ pub State is saved_state.Stored {
 
   fn rules(before: State, after: State, edit tx: Tx) {
     // A new table won't compile until it's listed here.
-    State { policy: _, nodes, runs, power_cuts, spells: _ } = after
+    State { policy: _, nodes, runs, power_cuts, spells: _, slowed_failures } = after
 
     kept_limit = tx.keeps_rule(
       "automatic quarantine holds no more than the permitted number of nodes",
@@ -246,6 +250,15 @@ pub State is saved_state.Stored {
     kept_jobs =
       tx.keeps_rule("a reported job never changes, and is removed only once it's old", are_kept)
     proved require kept_jobs
+
+    kept_bursts = tx.keeps_rule(
+      "a failure in a slowed node's burst is remembered until it's old",
+      slowed_failures.all_changes(before.slowed_failures, ((_, finished_at, _), _, now) => {
+        now is not none or finished_at < cutoff
+      }),
+    )
+
+    proved require kept_bursts
 
     is_left_alone = after.policy == before.policy
       and power_cuts.all_changes(before.power_cuts, (_, _, _) => false)

@@ -65,6 +65,14 @@ test "a reported job never changes, and is removed only once it's old" {
   expect is_allowed(before, state => state.runs.remove(old_key))
 }
 
+test "a failure in a slowed node's burst is remembered until it's old" {
+  (age, is_old) = each((24h * 15, false), (24h * 15 + 1s, true))
+  key: RunKey = ("n0", Moment.epoch() - age, "1")
+  var before = State {}
+  before.slowed_failures.put(key, ())
+  expect is_allowed(before, state => state.slowed_failures.remove(key)) == is_old
+}
+
 test "power cuts don't overlap" {
   (noon, one) = (Moment.epoch() + 12h, Moment.epoch() + 13h)
   var before = State {}

@@ -23,6 +23,7 @@ fn sweep(edit state: State, now: Moment, max_rows: Int) {
       // The range sees to this too, but a proof can't follow it.
       if key.1 >= cutoff { break }
       state.runs.remove(key)
+      state.slowed_failures.remove(key)
       left -= 1
     }
 

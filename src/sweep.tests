@@ -22,6 +22,19 @@ test "a sweep removes old jobs a batch at a time, and spells once they've long b
   expect site.state.spells.size() == 0
 }
 
+test "a slowed node's failures are forgotten along with their jobs" {
+  var site = Cluster(["a", "b"])
+  for pipeline in ["rnaseq", "sarek"] {
+    _ = site.run("b", pipeline, :succeeded)
+    _ = site.run("a", pipeline, :failed, times: 5)
+  }
+
+  sweep(edit site.state, at(15 * one_day), max_rows: 100)
+  expect site.state.slowed_failures.size() == 10
+  sweep(edit site.state, at(16 * one_day), max_rows: 100)
+  expect site.state.slowed_failures.size() == 0
+}
+
 test "a pipeline that once failed everywhere doesn't count as its runs age" {
   var site = Cluster(["a", "b", "c"])
   for name in ["b", "c", "a"] { _ = site.run(name, "rnaseq", :failed, times: 5) }
