@@ -55,6 +55,10 @@ pub fn Cluster.ask(edit self, name: Str) -> Instruction {
   @send(name, CheckIn { running_jobs: 0 }).instruction
 }
 
+pub fn Cluster.is_slowed(edit self, name: Str) -> Bool {
+  @send(name, CheckIn { running_jobs: 0 }).pace_minutes is not none
+}
+
 // Has a quarantined node pass its tests.
 pub fn Cluster.repair(edit self, name: Str) {
   @second += 10

@@ -3,7 +3,7 @@
 import json
 import random { Rng }
 import ./blame { Cause }
-import ./check_ins { CheckIn }
+import ./check_ins { Answer, CheckIn }
 import ./cluster { at, Cluster, entries_of }
 import ./evidence
 import ./health { Readings }
@@ -12,7 +12,7 @@ import ./model { Model, Ran, Report, Stray }
 import ./policy { Policy }
 import ./spells
 import ./standing { TestResult }
-import ./state { row_of, Spell }
+import ./state { key_of, row_of, Spell }
 
 type Host = a | b | c | d
 type Pipeline = rnaseq | sarek
@@ -34,7 +34,7 @@ fn name_of(node: Int) -> Text { "n{node.zero_pad(2)}" }
 fn job_of(run: Ran) -> Job {
   Job {
     id: run.id.zero_pad(4),
-    pipeline: Pipeline.all[run.pipeline].name,
+    pipeline: "pipeline-{run.pipeline}",
     researcher: "ann",
     outcome: if run.failed { :failed } else { :succeeded },
     started_at: at(run.start),
@@ -204,14 +204,85 @@ test "as a history is reported, nodes and researchers are told what the model sa
         answer = site.send(name_of(node), sent)
         expect answer.new_jobs == model.check_in(node, news, now)
         expect answer.instruction == model.nodes[node].told
+        slowed_since = model.nodes[node].slowed_since
+        expect answer.pace_minutes == slowed_since.map(_ => policy.pace_minutes)
+        expect site.state.nodes.get(name_of(node))?.slowed_since == slowed_since.map(at)
         test_ids[node] = answer.test_id
       }
     }
 
     for failure in rng.sample(model.runs.filter(it => it.failed), 2) {
-      expect evidence.cause_of(site.state, name_of(failure.node), job_of(failure))
-        == model.cause(failure)
+      (name, job) = (name_of(failure.node), job_of(failure))
+      expect evidence.cause_of(site.state, name, job) == model.cause(failure)
+      expect site.state.slowed_failures.has(key_of(name, job))
+        == model.nodes[failure.node].in_bursts.has(failure)
     }
+  }
+}
+
+// A history of three pipelines, in which some nodes break for good.
+fn draw_breakdown(edit rng: Rng) -> Model {
+  var model = draw_history(edit rng)
+  model.policy.max_quarantined = 0
+  model.policy.quick_seconds = pick(edit rng, [1, 10, 30, 3_600])
+  (broke_at, broken_in_ten) = (rng.below(200), pick(edit rng, [0, 2, 3, 5]))
+  is_broken = List.filled_by(model.nodes.size, node => node == 0 or rng.below(10) < broken_in_ten)
+  share_moved = [0.0, 0.5, 1.0][rng.below(3)]
+  for edit run in model.runs {
+    if rng.chance(share_moved) { run.pipeline = rng.below(3) }
+    if is_broken[run.node] and run.start >= broke_at { run.failed = true }
+  }
+
+  model
+}
+
+test "in a cluster of any size, the nodes that are slowed are those that the model slows" (
+  seed: u64,
+) {
+  var rng = random.new(seed)
+  for _ in 0..3 {
+    model = draw_breakdown(edit rng)
+    var site = site_of(model)
+    for node in 0..min(model.nodes.size, 5) {
+      expect site.is_slowed(name_of(node)) == model.is_slowed(node)
+    }
+  }
+}
+
+test "slowing changes no instruction, status or spell" (seed: u64) {
+  var rng = random.new(seed)
+  history = draw_breakdown(edit rng)
+  policy = Policy { ..history.policy, max_quarantined: pick(edit rng, [0, 1, 50]) }
+  var site = site_of(Model { ..history, policy, runs: [] })
+  var unslowed =
+    site_of(Model { ..history, policy: Policy { ..policy, pace_minutes: 0 }, runs: [] })
+  var test_ids = List<Text?>.filled(history.nodes.size, none)
+  for now in 30..=540 by 30 {
+    (site.second, unslowed.second) = (now, now)
+    for node in 0..history.nodes.size {
+      if rng.chance(if node < 5 { 0.1 } else { 0.7 }) { continue }
+      report = draw_report(edit rng, history.jobs_on(node).filter(it => it.end <= now))
+      (name, sent) = (name_of(node), check_in_of(report, test_ids[node], now))
+      answer = site.send(name, sent)
+      expect unslowed.send(name, sent) == Answer { ..answer, pace_minutes: none }
+      expect unslowed.state.nodes.get(name)?.standing == site.state.nodes.get(name)?.standing
+      test_ids[node] = answer.test_id
+    }
+
+    expect unslowed.state.spells.all().to_list() == site.state.spells.all().to_list()
+  }
+}
+
+test "a pipeline that breaks slows no node, whichever reports first" (seed: u64) {
+  var rng = random.new(seed)
+  history = draw_breakdown(edit rng)
+  (broke_at, kills_running_jobs) = (rng.below(300), rng.chance(0.5))
+  var site = site_of(Model { ..history, runs: [] })
+  for run in rng.sample(history.runs, history.runs.size) {
+    failed =
+      run.pipeline == 0 and (if kills_running_jobs { run.end } else { run.start }) >= broke_at
+    sent = CheckIn { running_jobs: 1, jobs: entries_of([job_of(Ran { ..run, failed })]) }
+    expect site.send(name_of(run.node), sent).pace_minutes is none
   }
 }
 

@@ -14,6 +14,8 @@ pub data Machine {
   returned_at: Int = Int.min_value(),
   checked_in_at: Int? = none,
   spells: List<(Int, Int?)> = [],
+  slowed_since: Int? = none,
+  in_bursts: List<Ran> = [],  // of the check-ins that left it slowed
 }
 
 pub data Model {
@@ -159,8 +161,12 @@ fn Model.has_succeeded_since(self, failure: Ran) -> Bool {
   elsewhere.any(it => not it.failed and it.start >= failure.start)
 }
 
+fn Model.margin(self, node: Int) -> Int {
+  if @nodes[node].told == :work_on_probation { 2 } else { @policy.failure_margin }
+}
+
 pub fn Model.has_failed_too_often(self, node: Int) -> Bool {
-  margin = if @nodes[node].told == :work_on_probation { 2 } else { @policy.failure_margin }
+  margin = @margin(node)
   judged = @jobs_since_return(node)
     .filter(it => not it.failed or (not @is_lost(it) and @has_succeeded_since(it)))
 
@@ -182,6 +188,27 @@ pub fn Model.has_failed_too_often(self, node: Int) -> Bool {
   false
 }
 
+fn Model.burst(self, node: Int) -> List<Ran> {
+  jobs = @jobs_since_return(node)
+  jobs
+    .filter(it => it.failed and it.end - it.start <= @policy.quick_seconds and not @is_lost(it))
+    .filter(it => jobs.all(other => other.failed or other.start < it.start))
+}
+
+pub fn Model.is_slowed(self, node: Int) -> Bool {
+  if @policy.pace_minutes == 0 or @nodes[node].is_out() { return false }
+
+  var warnings = List<Ran>(), counted = 0
+  for run in @burst(node) {
+    votes = @votes(run, on_cause: false)
+    if votes.count(it => it.passed()) > votes.count(it => it.failed()) { warnings.push(run) }
+    if @show_it_works(votes) { counted += 1 }
+  }
+
+  of_worst = warnings.map(one => warnings.count(it => it.pipeline == one.pipeline)).max() else 0
+  max(warnings.size - of_worst, counted) >= @margin(node)
+}
+
 fn Model.failures_in_a_row(self, failure: Ran) -> Int {
   runs = @jobs_on(failure.node).filter(it => it.pipeline == failure.pipeline and not @is_lost(it))
 
@@ -201,6 +228,7 @@ pub fn Model.cause(self, failure: Ran) -> Cause {
   if half_failed(votes) { return :pipeline }
   if @was_sick(failure.node, failure.end) { return :node }
   if not @show_it_works(votes) { return :undecided }
+  if @nodes[failure.node].in_bursts.has(failure) { return :node }
   if @failures_in_a_row(failure) >= @policy.failure_margin { :node } else { :job }
 }
 
@@ -278,5 +306,12 @@ pub fn Model.check_in(edit self, node: Int, report: Report, now: Int) -> Int {
   if not is_sick and open is some(at) { machine.spells[at].1 = now }
   machine.checked_in_at = now
   @nodes[node] = machine
+  if @is_slowed(node) {
+    @nodes[node].slowed_since = machine.slowed_since else now
+    for run in @burst(node) { @nodes[node].in_bursts.push_unique(run) }
+  } else {
+    @nodes[node].slowed_since = none
+  }
+
   new_jobs
 }
