@@ -11,20 +11,24 @@ const latest_jobs = 200
 // The node's quick failures that began after all of its latest successes did, latest first.
 fn burst_of(state: State, name: Str, node: Node, now: Moment) -> List<Job> {
   quick = 1s * state.policy.quick_seconds
-  var burst = List<Job>(), good_start: Moment? = none
-  for row in state.runs.all()
-      .under(name)
-      .from((name, now - job.max_age))
-      .reversed()
-      .limit(latest_jobs) {
+  var burst = List<Job>(), good_start: Moment? = none, seen = 0, lost = 0
+  for row in state.runs.all().under(name).from((name, now - job.max_age)).reversed() {
     run = job_of(row.key(), row.value())
-    if not node.is_since_return(run.finished_at) { break }
+    if seen - lost == latest_jobs or not node.is_since_return(run.finished_at) { break }
 
     // The rest began too early to matter, so a healthy node's search is short.
     if not is_after(run.finished_at, good_start) { break }
+
+    // Lost jobs mustn't help to slow a node, so a success that they pushed out still clears.
+    is_pushed_out = seen >= latest_jobs
+    if is_pushed_out and burst.all(it => it.started_at > run.finished_at) { break }
+
+    seen += 1
     if run.outcome is :succeeded {
       if is_after(run.started_at, good_start) { good_start = run.started_at }
-    } else if run.finished_at - run.started_at <= quick and not state.was_lost_to_power_cut(run) {
+    } else if state.was_lost_to_power_cut(run) {
+      lost += 1
+    } else if run.finished_at - run.started_at <= quick and not is_pushed_out {
       burst.push(run)
     }
   }

@@ -1,7 +1,10 @@
 import json
+import random
 import tasks
 import server/scenarios { Reply, TestClient, kill, start, wait }
 import ./blame { Cause }
+import ./check_ins { CheckIn }
+import ./cluster { at, Cluster, entries_of }
 import ./job { Outcome }
 import ./scenes {
   finished, new_node, new_researcher, send_jobs, signed_in, take_test, test_report, with_server,
@@ -258,4 +261,72 @@ test "whatever fails, nodes that check in at once keep the slowing that they wer
     // Two of the three others pass, so all that was saved was saved with its slowing.
     expect center.advice() == times(8 * center.slowed(), :undecided, rerun: true)
   })
+}
+
+// These jobs run between two seconds of a `Cluster`, and are of p and q in turn.
+fn batch(count: Size, outcome: Outcome, from: Int, until: Int) -> List<Job> {
+  List.filled_by(count, i => Job {
+    id: "{outcome} at {from}, {i}",
+    pipeline: pipelines[i % 2],
+    researcher: "ann",
+    outcome,
+    started_at: at(from),
+    finished_at: at(until),
+  })
+}
+
+// A cluster in which p and q have succeeded on b, and a has then reported these jobs.
+fn site_after(jobs: [Job]) -> Cluster {
+  var site = Cluster(["a", "b"])
+  site.second = 1_000
+  site.cut_power(500, until: 600)
+  for (name, sent) in [("b", batch(2, :succeeded, 0, 10)), ("a", copy jobs)] {
+    _ = site.send(name, CheckIn { running_jobs: 0, jobs: entries_of(sent) })
+  }
+
+  site
+}
+
+fn is_slowed_by(jobs: [Job]) -> Bool {
+  var site = site_after(jobs)
+  site.is_slowed("a")
+}
+
+test "a burst lasts fourteen days" {
+  var site = site_after(batch(10, :failed, 100, 110))
+  site.second = 110 + 14 * 86_400
+  expect site.is_slowed("a")
+  site.second += 1
+  expect not site.is_slowed("a")
+}
+
+test "a success among the last 200 jobs clears the failures that began no later" {
+  failures = batch(10, :failed, 100, 110)
+  expect is_slowed_by(batch(1, :succeeded, 99, 105) + failures)
+
+  cleared = batch(1, :succeeded, 100, 105) + failures
+  expect not is_slowed_by(cleared + batch(189, :failed, 200, 300))
+  expect is_slowed_by(cleared + batch(190, :failed, 200, 300))
+}
+
+test "lost jobs take places among the last 200, but don't hide a success" {
+  failures = batch(10, :failed, 100, 110)
+  expect is_slowed_by(failures + batch(190, :failed, 500, 501))
+  expect not is_slowed_by(failures + batch(191, :failed, 500, 501))
+  expect not is_slowed_by(batch(1, :succeeded, 100, 105) + failures + batch(190, :failed, 500, 501))
+}
+
+test "jobs that were lost to a power cut never help to slow a node" (seed: u64) {
+  var rng = random.new(seed), spared = List<Job>(), lost = List<Job>()
+  for _ in 0..rng.between(1, 6) {
+    outcome: Outcome = if rng.chance(0.7) { :failed } else { :succeeded }
+    from = rng.between(100, 130)
+    spared += batch(rng.between(1, 10), outcome, from, from + rng.below(70))
+  }
+
+  for _ in 0..rng.between(1, 2) {
+    lost += batch(rng.between(85, 100), :failed, rng.between(400, 510), rng.between(510, 610))
+  }
+
+  expect is_slowed_by(spared) or not is_slowed_by(spared + lost)
 }
