@@ -1,5 +1,7 @@
 // Finds, among the stored jobs, the facts that ./blame decides by. Nothing that's worked out here
 // is saved, so a job or a power cut that's reported late is taken into account.
+part poll
+
 import ./blame { Cause, Circumstances, Mark, Peer }
 import ./job { Job, Outcome }
 import ./record
@@ -29,7 +31,7 @@ const sample_size = 32
 const min_votes_in_sample = 4
 
 // Whose failures are compared. Those that were lost to a power cut never are.
-pub type Witnesses = all_nodes | healthy_nodes
+type Witnesses = all_nodes | healthy_nodes
 
 // Whether this run of the node `name` is neither for nor against its pipeline.
 fn is_set_aside(state: State, name: Str, run: Job, witnesses: Witnesses) -> Bool {
@@ -231,7 +233,7 @@ fn sample_of(nodes: [Text]) -> List<Text> {
 // the others each time would swamp the server. So a sample is asked first. It can show that the
 // pipeline was failing, but it takes all of the nodes to show that it was working. If `is_rough`,
 // the sample can also show that it wasn't failing.
-pub fn peers(
+fn peers(
   state: State,
   nodes: [Text],
   failure: Job,

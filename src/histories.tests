@@ -249,6 +249,21 @@ test "in a cluster of any size, the nodes that are slowed are those that the mod
   }
 }
 
+test "a poll's shortcuts change the outcome of no vote" (seed: u64) {
+  var rng = random.new(seed)
+  model = draw_breakdown(edit rng)
+  state = site_of(model).state
+  for burst in model.jobs_on(0).filter(it => it.failed).chunks(pick(edit rng, [1, 1, 5, 70])) {
+    var poll = evidence.Poll(state, name_of(0), burst.map(job_of))
+    for run in reverse burst {
+      odds = pick(edit rng, [1, 2])
+      votes = poll.votes(state, job_of(run), odds)
+      expect blame.works_elsewhere(votes, model.policy.min_peers) == model.counts(run)
+      if odds == 1 { expect blame.warns(votes) == model.is_warning(run) }
+    }
+  }
+}
+
 test "slowing changes no instruction, status or spell" (seed: u64) {
   var rng = random.new(seed)
   history = draw_breakdown(edit rng)

@@ -195,16 +195,18 @@ fn Model.burst(self, node: Int) -> List<Ran> {
     .filter(it => jobs.all(other => other.failed or other.start < it.start))
 }
 
+pub fn Model.is_warning(self, failure: Ran) -> Bool {
+  votes = @votes(failure, on_cause: false)
+  votes.count(it => it.passed()) > votes.count(it => it.failed())
+}
+
+pub fn Model.counts(self, failure: Ran) -> Bool { @show_it_works(@votes(failure, on_cause: false)) }
+
 pub fn Model.is_slowed(self, node: Int) -> Bool {
   if @policy.pace_minutes == 0 or @nodes[node].is_out() { return false }
 
-  var warnings = List<Ran>(), counted = 0
-  for run in @burst(node) {
-    votes = @votes(run, on_cause: false)
-    if votes.count(it => it.passed()) > votes.count(it => it.failed()) { warnings.push(run) }
-    if @show_it_works(votes) { counted += 1 }
-  }
-
+  warnings = @burst(node).filter(it => @is_warning(it))
+  counted = @burst(node).count(it => @counts(it))
   of_worst = warnings.map(one => warnings.count(it => it.pipeline == one.pipeline)).max() else 0
   max(warnings.size - of_worst, counted) >= @margin(node)
 }

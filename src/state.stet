@@ -127,6 +127,20 @@ pub fn State.runs_of(self, pipeline: Str, node: Str) -> RunsOnNode {
   @runs.all_by(it => it.by_pipeline).under((pipeline, node))
 }
 
+// The nodes on which a run of the pipeline finished at `since` or later. It reads one row for each
+// node that has any.
+pub fn State.nodes_that_ran(self, pipeline: Str, since: Moment) -> List<Text> {
+  var found = List<Text>()
+  var latest = @runs.all_by(it => it.by_pipeline).under(pipeline).reversed().limit(1).keys()
+  while latest.pop() is some((node, finished_at, _)) {
+    earlier = @runs.all_by(it => it.by_pipeline).under(pipeline).before((pipeline, node))
+    latest = earlier.reversed().limit(1).keys()
+    if finished_at >= since { found.push(node) }
+  }
+
+  found
+}
+
 // When the first power cut began, of those at any time from `start` to `end`. Cuts don't overlap,
 // so of those that ended no earlier than `start`, the first to end is also the first to begin.
 pub fn State.power_cut_from(self, start: Moment, end: Moment) -> Moment? {

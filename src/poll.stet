@@ -1,0 +1,69 @@
+// Puts a burst's failures to the same vote as `peers` does, but asks fewer nodes. Each check-in may
+// need 200 votes, and other writes wait for them.
+part of evidence
+
+// None of the failures' windows opens before `since`, so only a node that has run a pipeline since
+// then can vote on it. `voters` has those, for each pipeline that a sample didn't settle.
+pub type Poll {
+  name: Text,
+  since: Moment,
+  sample: List<Text>,
+  voters: Map<Text, List<Text>> = Map(),
+}
+
+// For these failures of the node `name`.
+pub fn Poll.new(state: State, name: Str, failures: [Job]) -> Poll {
+  earliest = failures.map(it => it.started_at).min() else panic("there's a failure to vote on")
+  nodes = other_nodes(state, name)
+  Poll {
+    name,
+    since: earliest - state.policy.window(),
+    sample: if nodes.size > sample_size { sample_of(nodes) } else { [] },
+  }
+}
+
+// The votes on a failure. Unless more than `odds` nodes pass for each that fails, it may return
+// just enough of them to show that.
+pub fn Poll.votes(edit self, state: State, failure: Job, odds: Int) -> List<Peer> {
+  around = Stretch(state, failure)
+  sample = ask(state, edit @sample, failure, around, odds: 1)
+  if blame.fails_elsewhere(sample) and sample.count(it => it.failed_too()) >= min_votes_in_sample {
+    return sample
+  }
+
+  pipeline = failure.pipeline
+  edit voters = @voters.get_or_insert_by(pipeline, () => voters_on(state, @name, pipeline, @since))
+  ask(state, edit voters, failure, around, odds)
+}
+
+// Asks `nodes` in turn, until too many have failed for the rest to beat the odds. Those that failed
+// are moved to the front, since they're likely to settle the next vote too.
+fn ask(state: State, edit nodes: [Text], failure: Job, around: Stretch, odds: Int) -> List<Peer> {
+  var votes = List<Peer>(), failed = 0, may_pass = nodes.size
+  for at in 0..nodes.size {
+    vote = peer(state, nodes[at], failure, around, :all_nodes)
+    votes.push(vote)
+    if not vote.passed() { may_pass -= 1 }
+    if vote.failed_too() {
+      nodes.swap(failed, at)
+      failed += 1
+    }
+
+    if failed >= min_votes_in_sample and may_pass <= odds * failed { break }
+  }
+
+  votes
+}
+
+// The nodes but `name` that have finished a job of the pipeline since then. If every such job
+// failed, no node could pass, so none is worth asking.
+fn voters_on(state: State, name: Str, pipeline: Str, since: Moment) -> List<Text> {
+  nodes = state.nodes_that_ran(pipeline, since).filter(other => other != name)
+  for other in nodes {
+    for row in state.runs_of(pipeline, other).from((pipeline, other, since)).reversed() {
+      if row.value().outcome is :succeeded { return nodes }
+    }
+  }
+
+  []
+}
