@@ -2,11 +2,12 @@
 // is saved, so a job or a power cut that's reported late is taken into account.
 part poll
 
+import server/store
 import ./blame { Cause, Circumstances, Mark, Peer }
 import ./job { Job, Outcome }
 import ./record
 import ./spells
-import ./state { job_of, key_of, Node, RunKey, RunsOnNode, State }
+import ./state { job_of, key_of, Node, Run, RunKey, RunsOnNode, State }
 import ./stretch { Stretch }
 
 // The jobs that a node is judged by are looked for among this many of its latest, since other
@@ -173,6 +174,14 @@ fn nearest_runs(state: State, name: Str, failure: Job, witnesses: Witnesses) -> 
   // The searches keep to the window too, but a proof can't follow their ranges.
   (time, window) = (failure.finished_at, state.policy.window())
   var found = Peer {}
+  onward = run_after(state, name, failure, time)
+  if onward.next is some(run)
+      and is_in_window(run, time, window)
+      and not is_set_aside(state, name, run, witnesses) {
+    found.after = run.outcome
+    if run.outcome is :failed { return found }  // The run before can't change this vote.
+  }
+
   if run_before(state, name, failure, time) is some(run)
       and is_in_window(run, time, window)
       and not is_set_aside(state, name, run, witnesses) {
@@ -180,14 +189,7 @@ fn nearest_runs(state: State, name: Str, failure: Job, witnesses: Witnesses) -> 
     found.before = if is_past { :succeeded } else { run.outcome }
   }
 
-  onward = run_after(state, name, failure, time)
   if onward.had_older_success { found.before = found.before else :succeeded }
-  if onward.next is some(run)
-      and is_in_window(run, time, window)
-      and not is_set_aside(state, name, run, witnesses) {
-    found.after = run.outcome
-  }
-
   found
 }
 

@@ -256,10 +256,10 @@ test "a poll's shortcuts change the outcome of no vote" (seed: u64) {
   for burst in model.jobs_on(0).filter(it => it.failed).chunks(pick(edit rng, [1, 1, 5, 70])) {
     var poll = evidence.Poll(state, name_of(0), burst.map(job_of))
     for run in reverse burst {
-      odds = pick(edit rng, [1, 2])
-      votes = poll.votes(state, job_of(run), odds)
+      question = evidence.Question.all[rng.below(2)]
+      votes = poll.votes(state, job_of(run), question)
       expect blame.works_elsewhere(votes, model.policy.min_peers) == model.counts(run)
-      if odds == 1 { expect blame.warns(votes) == model.is_warning(run) }
+      if question == :warns { expect blame.warns(votes) == model.is_warning(run) }
     }
   }
 }

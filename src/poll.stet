@@ -22,9 +22,17 @@ pub fn Poll.new(state: State, name: Str, failures: [Job]) -> Poll {
   }
 }
 
-// The votes on a failure. Unless more than `odds` nodes pass for each that fails, it may return
-// just enough of them to show that.
-pub fn Poll.votes(edit self, state: State, failure: Job, odds: Int) -> List<Peer> {
+// What's asked about a failure. For a yes, over `odds` nodes have to pass for each that fails.
+pub table Question | odds: Int {
+  warns            | 1
+  counts           | 2
+}
+
+// The votes on a failure. If the answer is no, it returns only as many as it takes to say so. Those
+// for `:warns` also show whether it counts.
+pub fn Poll.votes(edit self, state: State, failure: Job, question: Question) -> List<Peer> {
+  if question is :counts and successes_since(state, failure).limit(1).count() == 0 { return [] }
+
   around = Stretch(state, failure)
   sample = ask(state, edit @sample, failure, around, odds: 1)
   if blame.fails_elsewhere(sample) and sample.count(it => it.failed_too()) >= min_votes_in_sample {
@@ -33,7 +41,36 @@ pub fn Poll.votes(edit self, state: State, failure: Job, odds: Int) -> List<Peer
 
   pipeline = failure.pipeline
   edit voters = @voters.get_or_insert_by(pipeline, () => voters_on(state, @name, pipeline, @since))
-  ask(state, edit voters, failure, around, odds)
+  if question is :counts
+      and (voters.size < state.policy.min_peers or not has_passed_since(state, failure, around)) {
+    return []
+  }
+
+  ask(state, edit voters, failure, around, question.odds)
+}
+
+type Successes = store.Iter<RunKey, Run, store.InMemory, store.ByIndex<(Text, Moment)>>
+
+// The successes of the failure's pipeline that began no earlier than it did, and within its window.
+fn successes_since(state: State, failure: Job) -> Successes {
+  (pipeline, past_window) = (failure.pipeline, failure.finished_at + state.policy.window() + 1us)
+  state.runs
+    .all_by(it => it.successes)
+    .from((pipeline, failure.started_at))
+    .before((pipeline, past_window))
+}
+
+// Whether a node that ran one of those passes. Until one does, the failure can't count.
+fn has_passed_since(state: State, failure: Job, around: Stretch) -> Bool {
+  var asked = Set<Text>()
+  for row in successes_since(state, failure) {
+    node = row.key().0
+    if asked.has(node) { continue }
+    if peer(state, node, failure, around, :all_nodes).passed_since() { return true }
+    asked.add(node)
+  }
+
+  false
 }
 
 // Asks `nodes` in turn, until too many have failed for the rest to beat the odds. Those that failed

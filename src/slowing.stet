@@ -44,13 +44,6 @@ fn are_spread(failures: [Job], margin: Int) -> Bool {
     and failures.all(one => failures.count(it => it.pipeline != one.pipeline) >= margin)
 }
 
-// A failure can't count until a job of its pipeline has begun within the window after, and
-// succeeded.
-fn has_success_since(state: State, failure: Job) -> Bool {
-  past_window = failure.finished_at + state.policy.window() + 1us
-  state.good_start_between(failure.pipeline, failure.started_at, past_window) is not none
-}
-
 // Whether the burst has enough warnings, or enough failures that count against the node.
 fn is_alarming(state: State, name: Str, burst: [Job], margin: Int) -> Bool {
   if burst.size < margin { return false }
@@ -61,10 +54,7 @@ fn is_alarming(state: State, name: Str, burst: [Job], margin: Int) -> Bool {
   for failure in burst {
     // Votes are costly, and one pipeline's warnings beyond the margin make no difference.
     needs_warning = may_spread and warnings.count(it => it.pipeline == failure.pipeline) < margin
-    if not needs_warning and not has_success_since(state, failure) { continue }
-
-    // It takes over one pass for each failed vote to warn, and over two to count.
-    votes = poll.votes(state, failure, odds: if needs_warning { 1 } else { 2 })
+    votes = poll.votes(state, failure, if needs_warning { :warns } else { :counts })
     if needs_warning and blame.warns(votes) { warnings.push(failure) }
     if blame.works_elsewhere(votes, state.policy.min_peers) { counted += 1 }
     if counted >= margin or are_spread(warnings, margin) { return true }

@@ -3,11 +3,13 @@
 from service import ADMIN, call, job, print_slowest, start, time_at
 
 AT_ONCE = 128
+keys = {}
 
 
 def check_in(what, node, jobs):
-    key = call("register", admin, "POST", "/nodes", {"name": node})["key"]
-    answer = call(what, key, "POST", "/check-ins", {"running_jobs": 1, "jobs": jobs})
+    if node not in keys:
+        keys[node] = call("register", admin, "POST", "/nodes", {"name": node})["key"]
+    answer = call(what, keys[node], "POST", "/check-ins", {"running_jobs": 1, "jobs": jobs})
     assert answer["new_jobs"] == len(jobs), answer
     return answer["instruction"]
 
@@ -31,6 +33,13 @@ try:
 
     jobs = [job(str(n), "p", "failed", 4500 + n) for n in range(200)]
     assert check_in("among older jobs that end well", "on-p", jobs) == "work"
+
+    # All the others pass these, but they're too few. Asking them about each would take too long.
+    call("more peers than there are", admin, "PATCH", "/policy", {"min_peers": 1000})
+    jobs = [job(str(n), "q", "failed", 200 + n / 10) for n in range(200)]
+    assert check_in("a burst that can't count", "on-p", jobs) == "work"
+    call("the usual peers", admin, "PATCH", "/policy", {"min_peers": 2})
+
     for pipeline in "qr":
         jobs = [job(str(n), pipeline, "failed", 200 + n / 10) for n in range(200)]
         assert check_in(f"among lost jobs of {pipeline}", f"on-{pipeline}", jobs) == "drain"
