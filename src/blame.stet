@@ -124,6 +124,9 @@ pub fn cause(of: Circumstances) -> Cause {
   // Otherwise no job is written off because of a sick node.
   claim if of.node_was_sick and not of.fails_elsewhere { advises_rerun(result, of.was_in_burst) }
 
+  // Nor because of a slowed one.
+  claim if of.was_in_burst and not of.fails_elsewhere { advises_rerun(result, of.was_in_burst) }
+
   if of.in_power_cut { return :power_cut }
   if of.fails_elsewhere { return :pipeline }
   if of.node_was_sick { return :node }

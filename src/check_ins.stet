@@ -134,11 +134,44 @@ pub fn check_in(
       )
   }
 
+  // It's given the policy's pace just when it's saved as slowed, which dates from the first time.
+  claim (old state).nodes.row(name) is some(was)
+    and state.nodes.row(name) is some(saved)
+    and match result.pace_minutes {
+      some(pace) => pace == state.policy.pace_minutes
+        and pace > 0
+        and saved.slowed_since == some(was.slowed_since else now)
+      none => saved.slowed_since is none
+    }
+
+  // A node whose burst is found to call for it is slowed in this very answer, by its new standing.
+  claim before slowing.decide(_, _, _, _) { record_jobs returned _ }
+  claim state.nodes.row(name) is some(saved)
+    and any slowing.decide(_, asked, judged, _) returned is_slowed {
+      asked == name
+        and judged.standing == saved.standing
+        and judged.returned_at == saved.returned_at
+        and is_slowed == (result.pace_minutes is not none)
+    }
+
+  // It's never slowed for jobs lost to a power cut, or for one pipeline that fails everywhere.
+  claim if (old state).is_valid() and result.pace_minutes is not none {
+    record.may_slow(
+      state,
+      name,
+      if result.instruction is :work_on_probation { 2 } else { state.policy.failure_margin },
+    )
+  }
+
   // A node changes only its own standing, spells and jobs.
   claim state.policy == (old state).policy and identical(state.power_cuts, (old state).power_cuts)
   claim state.nodes.differs_only_at((old state).nodes, name)
   claim every key: (Text, Moment) {
     key.0 == name or state.spells.row(key) == (old state).spells.row(key)
+  }
+
+  claim every key: RunKey {
+    key.0 == name or state.slowed_failures.row(key) == (old state).slowed_failures.row(key)
   }
 
   // Every entry is stored, or else the node is told that it wasn't.

@@ -444,6 +444,10 @@ pub fn cause_of(state: State, name: Str, failure: Job) -> Cause {
     result != :job and (result != :node or spells.was_sick(state, name, failure.finished_at))
   }
 
+  claim if state.slowed_failures.row((name, failure.finished_at, failure.id)) is not none {
+    result != :job
+  }
+
   // Sick nodes can take most of a pipeline's jobs, and their failures say nothing about it.
   nodes = other_nodes(state, name)
   others = peers(state, nodes, failure, :healthy_nodes)

@@ -29,6 +29,11 @@ data FailureList is Json { failures: List<Failure>, next: Text? }
 fn explained(state: State, key: RunKey, run: Run) -> Failure {
   claim (result.node, result.finished_at, result.id) == key and result.pipeline == run.pipeline
 
+  spec was_in_burst = state.slowed_failures.row(key) is not none
+  claim if was_in_burst { result.cause != :job }
+  claim result.rerun
+    == (result.cause is :power_cut | :node or (result.cause is :undecided and was_in_burst))
+
   (node, finished_at, id) = key
   cause = evidence.cause_of(state, node, job_of(key, run))
   rerun = blame.advises_rerun(cause, was_in_burst: state.slowed_failures.has(key))

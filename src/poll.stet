@@ -5,11 +5,14 @@ part of evidence
 // None of the failures' windows opens before `since`, so only a node that has run a pipeline since
 // then can vote on it. `voters` has those, for each pipeline that a sample didn't settle.
 pub type Poll {
-  name: Text,
+  pub readonly name: Text,
   since: Moment,
   sample: List<Text>,
   voters: Map<Text, List<Text>> = Map(),
 }
+  // A node has no vote on its own failures.
+  claim not @sample.has(@name)
+  claim every _, nodes in @voters { not nodes.has(@name) }
 
 // For these failures of the node `name`.
 pub fn Poll.new(state: State, name: Str, failures: [Job]) -> Poll {
@@ -31,6 +34,13 @@ pub table Question | odds: Int {
 // The votes on a failure. If the answer is no, it returns only as many as it takes to say so. Those
 // for `:warns` also show whether it counts.
 pub fn Poll.votes(edit self, state: State, failure: Job, question: Question) -> List<Peer> {
+  claim @name == old @name
+  claim if can_weigh(state, failure) {
+    every vote in result {
+      any node: Text { node != @name and is_fair(state, node, failure, vote) }
+    }
+  }
+
   if question is :counts and successes_since(state, failure).limit(1).count() == 0 { return [] }
 
   around = Stretch(state, failure)
@@ -76,6 +86,13 @@ fn has_passed_since(state: State, failure: Job, around: Stretch) -> Bool {
 // Asks `nodes` in turn, until too many have failed for the rest to beat the odds. Those that failed
 // are moved to the front, since they're likely to settle the next vote too.
 fn ask(state: State, edit nodes: [Text], failure: Job, around: Stretch, odds: Int) -> List<Peer> {
+  claim every node in nodes { (old nodes).has(node) }
+  claim if can_weigh(state, failure) and around.is_around(state, failure) {
+    every vote in result {
+      any node in old nodes { is_fair(state, node, failure, vote) }
+    }
+  }
+
   var votes = List<Peer>(), failed = 0, may_pass = nodes.size
   for at in 0..nodes.size {
     vote = peer(state, nodes[at], failure, around, :all_nodes)

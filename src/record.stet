@@ -1,5 +1,5 @@
-// What the stored rows show, in the words of the claims about rules 1 and 4. These speak of every
-// row, and share nothing with the searches that they describe.
+// What the stored rows show, in the words of the claims about rules 1, 4 and 9. These speak of
+// every row, and share nothing with the searches that they describe.
 import ./job { Job }
 import ./state { RunKey, State }
 
@@ -83,5 +83,28 @@ pub spec fn are_stored(state: State, name: Str, jobs: [Job]) -> Bool {
 pub spec fn has_against(state: State, name: Str, least: Int) -> Bool {
   any jobs: List<Job> {
     are_stored(state, name, jobs) and jobs.count(job => may_count(state, name, job)) >= least
+  }
+}
+
+// Whether the job failed quickly, and no power cut accounts for it.
+pub spec fn failed_quickly(state: State, run: Job) -> Bool {
+  run.outcome is :failed
+    and (run.finished_at - run.started_at).micros() <= 1_000_000 * state.policy.quick_seconds
+    and not state.has_cut_during(run.started_at, run.finished_at)
+}
+
+// Whether at least this many of the jobs remain, whichever one pipeline is left out.
+pub spec fn outlast_any_pipeline(jobs: [Job], least: Int) -> Bool {
+  every left_out: Text { jobs.count(job => job.pipeline != left_out) >= least }
+}
+
+// Whether rule 9 lets the node be slowed. It has this many quick failures that aren't any one
+// pipeline's doing, or this many that may count against it.
+pub spec fn may_slow(state: State, name: Str, least: Int) -> Bool {
+  any jobs: List<Job> {
+    are_stored(state, name, jobs)
+      and (every job in jobs { failed_quickly(state, job) })
+      and (outlast_any_pipeline(jobs, least)
+        or jobs.count(job => may_count(state, name, job)) >= least)
   }
 }

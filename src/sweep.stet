@@ -15,6 +15,10 @@ pub fn add_to(edit router: http.Router<Text>) {
 
 fn sweep(edit state: State, now: Moment, max_rows: Int) {
   claim keeps_recent(old state, state, now - job.retention)
+  claim every key: RunKey {
+    key.1 < now - job.retention
+      or state.slowed_failures.row(key) == (old state).slowed_failures.row(key)
+  }
 
   cutoff = now - job.retention
   var left = max_rows
