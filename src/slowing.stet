@@ -75,6 +75,7 @@ fn is_alarming(state: State, name: Str, burst: [Job], margin: Int) -> Bool {
   var poll = evidence.Poll(state, name, burst)
   var warnings = List<Job>(), counted = 0
   for at, failure in burst {
+    // Warnings are only gathered from a burst that's spread over pipelines itself.
     invariant may_spread or warnings.is_empty()
     invariant poll.name == name
     invariant if state.is_valid()
