@@ -1,8 +1,8 @@
 # Bad Node or Bad Job
 
 An HTTP service that works out whether failed computations point to a sick machine or a faulty
-pipeline. It tells suspect nodes to drain, test themselves and return on probation, and tells
-researchers which of their failures deserve another run.
+pipeline. It slows nodes that fail jobs quickly, tells suspects to drain, test themselves and return
+on probation, and tells researchers which of their failures deserve another run.
 
 ## Running it
 Build it with `stet build`, and start it with its first administrator:
@@ -11,9 +11,11 @@ Build it with `stet build`, and start it with its first administrator:
 
 It listens on `HOST` and `PORT` (127.0.0.1:8080), and keeps its data in the folder `DATA` (data/).
 A million stored jobs take about 150 MB of memory. Judging a failing node takes longer the more jobs
-of its pipeline run at once. With 128 on each of 1,000 nodes, its check-in can take 4 seconds, for
+of its pipeline run at once. With 128 on each of 1,000 nodes, its check-in can take 8 seconds, for
 which all other writes wait, and a researcher has to ask for short pages. When 400 of 1,000 nodes had
-each failed 990 jobs in a row, one round of check-ins took 105 seconds.
+each failed 990 jobs in a row, one round of check-ins took 105 seconds, and deciding whether to slow
+them adds about half as much again. After an outage on 1,000 nodes, that decision takes about 10 ms a
+check-in. A check-in that needs over 20 seconds gets a 422, and `pace_minutes` 0 spares it that work.
 
 In this example, n1 fails five jobs of a pipeline that then succeeds on n2 and n3. So n1 is told to
 drain, and Ann is told to run the five again.
@@ -56,7 +58,7 @@ pages take `limit` (up to 200), and `from`, which is the previous page's `next`.
 | Admin | `POST /nodes` | Takes `name`, and returns the node's `key`, once. Ten minutes after logging in, it needs your `password` too |
 | Admin | `POST`, `DELETE /nodes/:name/key` | Replaces the key in the same way, or revokes it |
 | Admin | `POST /nodes/:name/quarantine` | Quarantines a node by hand |
-| Admin | `GET /nodes` | Each node's status. One that's working and has a `reason` is a suspect that there's no room for |
+| Admin | `GET /nodes` | Each node's status. One that's working and has a `reason` is a suspect that there's no room for. `slowed` counts those that have `slowed_since` |
 | Admin | `GET /nodes/:name`, `GET /pipelines/:name` | The last day's outcomes by pipeline, or by node. Send a slash as %2F |
 | Admin | `GET /pipelines?name=…` | The same for any pipeline, even one such as ./main.nf, which a path can't hold |
 | Admin | `GET`, `POST /power-cuts`; `PUT`, `DELETE /power-cuts/:id` | A cut has `from`, `until` and an optional `note` |
@@ -87,6 +89,9 @@ The answer has `new_jobs`, `rejected_jobs` with their reasons, and an `instructi
 | `run_diagnostics` | Take no jobs, test itself, and report the result under the answer's `test_id` |
 | `work_on_probation` | Take jobs again. Two failures that count are now enough to drain it |
 
+A slowed node's answer also has `pace_minutes`, and it should start at most one job in that many minutes.
+Both views of it have `slowed_since`, the time of the check-in that began its present slowing.
+
 ## How it decides
 **A pipeline across nodes.** For each failure, every other node that ran the pipeline within
 `window_minutes` has one vote. It passes unless its run just before or just after failed too, or it
@@ -104,6 +109,21 @@ is the first of `bad_readings`, `wrong_clock` and `failed_jobs` that fits.
 
 A failed job that overlapped a power cut is left out of both comparisons.
 
+**Slowing.** Take the last 200 of a node's jobs to end, within 14 days and since it last left
+quarantine. Its *burst* is the failures among them that lasted at most `quick_seconds`, weren't lost to
+a power cut, and began later than every success among them began. One of those is a *warning* if more
+nodes pass than fail in its vote, which takes neither `min_peers` nor a success begun since. Each
+check-in decides afresh, once the node's new status is settled. A node in service or on probation is
+slowed just when either of these holds, with two in place of `failure_margin` on probation:
+- At least `failure_margin` warnings remain, whichever one pipeline is left out.
+- At least `failure_margin` of its burst count against it.
+
+Any quarantine ends a slowing at once. Slowing is a precaution: it takes no place in quarantine, makes
+no node a suspect or sick, and changes no vote. Any number of nodes may be slowed. It has three limits:
+- When several pipelines break together, the first nodes to report may be slowed until others fail too.
+- A node that's given only one pipeline still waits for a success elsewhere.
+- A slowed node may take longer to be drained, since it fails fewer jobs.
+
 | Policy | Default | |
 |-|-|-|
 | `max_quarantined` | 2 | The most nodes in automatic quarantine. 0 turns it off |
@@ -112,6 +132,8 @@ A failed job that overlapped a power cut is left out of both comparisons.
 | `failure_margin` | 5 | From 2 to 20 |
 | `min_peers` | 2 | At least 1 |
 | `window_minutes` | 60 | From 1 to 1,440 |
+| `pace_minutes` | 10 | From 0 to 60. 0 slows nobody |
+| `quick_seconds` | 60 | From 1 to 3,600 |
 | `max_temperature_c`, `min_free_disk_mb`, `max_memory_errors` | 90, 1024, 0 | The limits on readings |
 
 A failure's cause is the first of these that fits. It can change as more is reported.
@@ -123,6 +145,9 @@ A failure's cause is the first of these that fits. It can change as more is repo
 | `node` | Yes | The node was sick then, or failed a working pipeline `failure_margin` times in a row |
 | `job` | No | The node and the pipeline were both working, so look at the job's input |
 | `undecided` | No | There's too little to compare it with so far |
+
+Once a check-in has left a node slowed, each failure in that burst has the cause `node` in place of
+`job`, and deserves a rerun while it's `undecided`. That's for good, even after the node recovers.
 
 ## What's proved, and what's tested
 The numbers are those of the rules in NOTES.md. The proofs take the store's word for what it does,
@@ -180,12 +205,31 @@ rejected. Only well-formed jobs are stored, and one of those is left out only fo
 the quota. Reading the body, what a rejection says, and that a malformed entry leaves the
 instruction as it would have been, are only tested.
 
+**9. What can't slow a node.** Proved from the stored jobs to the answer: a node is given a pace only
+if it has `failure_margin` quick failures outside any power cut (two on probation), which either remain
+whichever one pipeline is left out, or are of pipelines that weren't failing everywhere. That they're
+in its burst, that the first kind are warnings, and that lost jobs don't help by hiding a success, are
+only tested.
+
+**10. The same instruction.** Proved: the step that decides on slowing changes nothing but the record
+of slowed nodes' failures. That nodes get the same instructions and statuses with slowing turned off is
+only tested, by sending the same drawn reports to two clusters.
+
+**11. The pace.** Proved: an answer has the policy's pace just when slowing is on, the check-in leaves
+the node working, and its burst is found to meet a condition. The node is then saved as slowed, since
+the check-in that began it. No route or background job leaves a quarantined node slowed. Finding the
+burst, and whether it meets a condition, are only tested. So is what administrators see.
+
+**12. A slowed node's failures.** Proved: slowing a node records just the burst that was found, and no
+route or background job forgets such a failure before it's 15 days old. One that's recorded is never
+put down to its job, and an undecided failure deserves a rerun just when it's recorded.
+
 **Advice.** Proved: outside a power cut, a rerun is never advised for a pipeline that's found to
 fail elsewhere, and otherwise always is for a node that's found to have been sick. A pipeline is
 blamed only if another node failed it within the window. When a node was sick is only tested.
 
-Of what's only tested, the drains, instructions and causes are compared with a plain model, which
-has to give exactly the same answers, on drawn histories of 1 to 45 nodes. It leaves out quarantines
-by hand, a policy that changes, a job's age, and the limits of 200 to 10,000 jobs on a search.
-The scripts in test/ try 1,000 nodes with 128 jobs at once, and a million jobs on one. That there are
-at most 1,000 nodes is checked at every change.
+Of what's only tested, the drains, slowings, instructions and causes are compared with a plain model,
+which has to give exactly the same answers, on drawn histories of 1 to 45 nodes. It leaves out
+quarantines by hand, a policy that changes, a job's age, and the limits of 200 to 10,000 jobs on a search.
+The scripts in test/ try 1,000 nodes with 128 jobs at once or with full bursts, and a million jobs on
+one. That there are at most 1,000 nodes is checked at every change.
