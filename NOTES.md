@@ -1,12 +1,12 @@
 # Notes
 
 ## Open questions
-- **May jobs that were lost to a power cut push a success out of a node's last 200?** The failures that
-  it cleared would then join the burst, against rule 9. So here lost jobs take places among the 200, but
-  a success that only they pushed out still clears the failures that began no later.
-- **Does "count against it, by today's vote" mean each failure's own vote?** Here it does. Draining also
-  excuses a node's failures in the window before one that's put down to its pipeline (below). Slowing
-  doesn't, so those can slow a node that they wouldn't drain.
+- **What should ending a maintenance do to a node that's quarantined?** Going straight back to work would
+  break rule 3, so here it goes back to `draining`, and takes all of its tests from the start. That goes
+  for one that was quarantined by hand during the maintenance too.
+- **And if its place in automatic quarantine has gone meanwhile?** It takes none during the maintenance,
+  and taking one too many afterward would break rule 2. So here it's then quarantined by hand, with the
+  reason `administrator`. If there's room, it takes a place again and keeps its reason.
 
 ## Rules that must always hold
 1. A pipeline that fails everywhere never counts against a node, whatever else was running at the time.
@@ -30,9 +30,12 @@
 10. Given the same reports, every node gets the same instruction and status as it would with slowing
     turned off.
 11. A working node whose burst meets either condition in README.md is given the pace in that very answer,
-    however full quarantine is, unless slowing is turned off. A quarantined node is never slowed.
+    however full quarantine is, unless slowing is turned off. A node that's quarantined or in maintenance
+    is never slowed.
 12. Once a check-in has left a node slowed, no failure in that burst is ever put down to its job, and
     each that's undecided deserves another run.
+13. A node in maintenance is never told to take jobs.
+14. Only an administrator begins or ends a maintenance.
 
 ## Other rules
 - "Fails everywhere" is judged at the time of each failure, by the vote that README.md describes. A
@@ -70,10 +73,13 @@
 - A node has no vote on the cause if it was sick as each of its failures in the stretch began or ended.
 - With over 32 other nodes, a sample of 32 can show that a pipeline is failing, if at least 4 failed.
   For a row of failures or a spell's start, it can also show that it wasn't, if at least 4 passed.
-- Nodes on probation, and those quarantined by hand, don't count toward the permitted number.
+- Nodes on probation or in maintenance, and those quarantined by hand, don't count toward the permitted
+  number.
 - A suspect on probation that there's no room for stays on probation.
-- Only jobs that began after a node's return count toward ending its probation.
+- Only jobs that began after a node's return count toward ending its probation, and not those that were
+  first reported during a maintenance.
 - Quarantining a node by hand starts its tests again. It isn't a hold: the node returns if it passes.
+  Nor does it end a maintenance.
 - A node is never removed. To retire one, quarantine it by hand and revoke its key.
 - The clean tests that a node needs are those that the policy requires when it reports its last one.
 - A bad reading during testing ends the run and replaces the test, even in a power cut.
@@ -81,8 +87,8 @@
 - A check-in that has a job rejected as `in_the_future` acts in every way as one with a bad reading. So
   it's the time of the check-in that a power cut has to cover, and not the job's.
 - No other rejection makes a node a suspect, even if that job was also from the future.
-- A node keeps the reason that it was quarantined for. A suspect that there's no room for keeps the one
-  that it became a suspect for.
+- A node keeps the reason that it was quarantined for, unless it loses its place during a maintenance.
+  A suspect that there's no room for keeps the one that it became a suspect for.
 - A power cut covers the whole center, and may be declared before or after. Cuts can't overlap.
 - A node is sick from its previous check-in, or from when it began mostly failing if that's earlier,
   until it's neither quarantined nor a suspect.
@@ -92,9 +98,17 @@
   earlier ones go the way that most of their pipeline's did.
 - A job is within a burst's 14 days, and since the node's return, if it ended then, whenever it began.
   Of jobs that ended together, the one whose id sorts last is the latest.
+- Lost jobs take places among a node's last 200, but a success that only they pushed out still clears
+  the failures that began no later.
+- For slowing, a failure counts against its node by its own vote. So one that draining excuses, for being
+  in the window before one that's put down to its pipeline, can still help to slow the node.
 - A failure is no warning if a sample shows that its pipeline is failing.
-- A slowed node is shown as slowed until its next check-in or a quarantine by hand, even if it's silent,
-  or `pace_minutes` has been set to 0 meanwhile.
+- A slowed node is shown as slowed until its next check-in, a quarantine by hand or a maintenance, even if
+  it's silent, or `pace_minutes` has been set to 0 meanwhile.
+- A node in maintenance still shows any `reason` or `probation_successes` that it has. One that's a
+  suspect or quarantined is sick throughout, and a test that it reports counts for nothing.
+- Ending a maintenance isn't a return from quarantine, so it gives the node no fresh start.
+- A check-in that repeats an `idempotency-key` gets the first answer, unless its node is in maintenance.
 - A body that isn't JSON in UTF-8 gets a 400 as a whole, even if the bad bytes are inside one job.
 - A report of a job is a repeat if its node, id and finishing time are the same. The first one stands.
 - A job is rejected if it finished before it began, over a minute from now or over 14 days ago, or if
