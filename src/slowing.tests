@@ -1,97 +1,12 @@
 import json
 import random
 import tasks
-import server/scenarios { Reply, TestClient, kill, start, wait }
-import ./blame { Cause }
+import server/scenarios { wait }
 import ./check_ins { CheckIn }
 import ./cluster { at, Cluster, entries_of }
 import ./job { Outcome }
-import ./scenes {
-  finished, new_node, new_researcher, send_jobs, signed_in, take_test, test_report, with_server,
-}
-
-// A server with the nodes a, b and c. Its jobs' times count from `zero`, three hours ago.
-data Center {
-  zero: Moment,
-  admin: TestClient,
-  ann: TestClient,
-  a: TestClient,
-  b: TestClient,
-  c: TestClient,
-}
-
-// The pipelines p, q and r have each just succeeded on b and c.
-fn with_center(scene: fn(Center)) {
-  with_server(() => {
-    admin = signed_in("root")
-    (a, b, c) = (new_node(admin, "a"), new_node(admin, "b"), new_node(admin, "c"))
-    center = Center { zero: Clock.now() - 3h, admin, ann: new_researcher(admin, "ann"), a, b, c }
-    center.succeed_on([b, c], -30m, until: 0m)
-    scene(center)
-  })
-}
-
-fn Center.ran(self, pipeline: Str, outcome: Outcome, from: Duration, until: Duration) -> Job {
-  (started_at, finished_at) = (@zero + from, @zero + until)
-  Job { id: "{pipeline} at {from}", pipeline, researcher: "ann", outcome, started_at, finished_at }
-}
-
-fn Center.quick(self, pipeline: Str, from: Duration) -> Job {
-  @ran(pipeline, :failed, from, from + 1s)
-}
-
-const pipelines: List<Str> = ["p", "q", "r"]
-
-fn Center.eight(self) -> List<Job> {
-  List.filled_by(8, i => @quick(pipelines[i % 3], 1m * (i + 1)))
-}
-
-fn Center.succeed_on(self, nodes: [TestClient], from: Duration, until: Duration) {
-  for node in nodes {
-    _ = send_jobs(node, pipelines.map(it => @ran(it, :succeeded, from, until)))
-  }
-}
-
-fn Center.set(self, field: Str, value: Int) -> Int {
-  @admin.patch("/policy", json.object().put(field, value).finish()).status()
-}
-
-// The answer's instruction, and its pace if it has one.
-fn orders(answer: Reply) -> Text {
-  if not answer.contains("pace_minutes") { return answer.text_at("instruction") }
-  "{answer.text_at("instruction")} every {answer.int_at("pace_minutes")}"
-}
-
-fn told(node: TestClient, jobs: [Job]) -> Text { orders(send_jobs(node, jobs)) }
-
-fn Center.slowed(self) -> Int { @admin.get("/nodes").int_at("slowed") }
-
-// When a's slowing began, by both views of it.
-fn Center.slowed_since(self) -> Text? {
-  view = @admin.get("/nodes/a")
-  expect @admin.get("/nodes").json_at("nodes.0") == view.json_at("node")
-  if view.contains("slowed_since") { view.text_at("node.slowed_since") } else { none }
-}
-
-fn Center.checked_in_at(self) -> Text { @admin.get("/nodes/a").text_at("node.checked_in_at") }
-
-// The cause of each of Ann's failures and whether to run it again, latest first.
-fn Center.advice(self) -> List<(Cause, Bool)> {
-  page = @ann.get("/failures?limit=200")
-  List.filled_by(page.int_at("failures.size"), i => {
-    cause = Cause.from_name(page.text_at("failures.{i}.cause")) else panic("an unknown cause")
-    (cause, page.json_at("failures.{i}.rerun") == "true")
-  })
-}
-
-fn times(count: Size, cause: Cause, rerun: Bool) -> List<(Cause, Bool)> {
-  List.filled(count, (cause, rerun))
-}
-
-fn restart() {
-  kill()
-  start([])
-}
+import ./scenes { finished, new_node, send_jobs, take_test, test_report }
+import ./three_nodes { orders, pipelines, restart, times, told, with_center }
 
 test "a node is slowed by its eighth quick failure of three pipelines" with scenarios {
   with_center(center => {
