@@ -33,11 +33,12 @@ pub data CheckIn is Json {
 
 pub type Instruction = work | drain | run_diagnostics | work_on_probation
 
-table instruction_for(current: Standing) -> Instruction {
-  :in_service      => :work
-  :draining(_)     => :drain
-  :testing(_)      => :run_diagnostics
-  :on_probation(_) => :work_on_probation
+table instruction_for(is_in_maintenance: Bool, current: Standing) -> Instruction {
+  true  | _                => :drain
+  false | :in_service      => :work
+  false | :draining(_)     => :drain
+  false | :testing(_)      => :run_diagnostics
+  false | :on_probation(_) => :work_on_probation
 }
 
 // Only a malformed entry has an `index` and a `message`, or can lack an `id`.
@@ -226,34 +227,38 @@ pub fn check_in(
   var node = state.nodes.get(name) else panic("a node that has a key is registered")
   (added, rejected_jobs) = record_jobs(edit state, name, report.jobs, now, quota: jobs_per_node)
 
-  has_good_readings = report.readings.are_good(state.policy)
-  looks_well = has_good_readings and not rejected_jobs.any(it => it.reason == :in_the_future)
-  suspicion: Reason? = if node.standing.is_quarantined() {
-    none  // Only its tests matter now.
-  } else if not looks_well and not state.had_power_cut(now, now) {
-    // In a power cut, it may be the cooling or the time server that has failed.
-    if has_good_readings { :wrong_clock } else { :bad_readings }
-  } else if evidence.has_failed_too_often(state, name, node, now) {
-    :failed_jobs
-  } else {
-    none
+  // A node in maintenance isn't judged, so it keeps its standing and any spell that it's in.
+  if not node.is_in_maintenance() {
+    has_good_readings = report.readings.are_good(state.policy)
+    looks_well = has_good_readings and not rejected_jobs.any(it => it.reason == :in_the_future)
+    suspicion: Reason? = if node.standing.is_quarantined() {
+      none  // Only its tests matter now.
+    } else if not looks_well and not state.had_power_cut(now, now) {
+      // In a power cut, it may be the cooling or the time server that has failed.
+      if has_good_readings { :wrong_clock } else { :bad_readings }
+    } else if evidence.has_failed_too_often(state, name, node, now) {
+      :failed_jobs
+    } else {
+      none
+    }
+
+    found = Findings {
+      suspicion,
+      is_idle: report.running_jobs == 0,
+      looks_well,
+      test: report.test,
+      new_successes: added.count(
+        it => it.outcome is :succeeded and node.is_since_return(it.started_at)
+      ),
+    }
+
+    has_room = state.held_automatically() < state.policy.max_quarantined
+    next = node.standing.after(found, state.policy, has_room, new_test_id)
+    spells.update(edit state, name, node, next.quarantine_reason() else suspicion, now)
+    if node.standing.is_quarantined() and not next.is_quarantined() { node.returned_at = now }
+    node.standing = next
   }
 
-  found = Findings {
-    suspicion,
-    is_idle: report.running_jobs == 0,
-    looks_well,
-    test: report.test,
-    new_successes: added.count(
-      it => it.outcome is :succeeded and node.is_since_return(it.started_at)
-    ),
-  }
-
-  has_room = state.held_automatically() < state.policy.max_quarantined
-  next = node.standing.after(found, state.policy, has_room, new_test_id)
-  spells.update(edit state, name, node, next.quarantine_reason() else suspicion, now)
-  if node.standing.is_quarantined() and not next.is_quarantined() { node.returned_at = now }
-  node.standing = next
   is_slowed = slowing.decide(edit state, name, node, now)
   node.slowed_since = if is_slowed { node.slowed_since else now } else { none }
   node.checked_in_at = now
@@ -261,10 +266,15 @@ pub fn check_in(
   node.readings = report.readings
   state.nodes.put(name, node)
 
+  instruction = instruction_for(node.is_in_maintenance(), node.standing)
   Answer {
-    instruction: instruction_for(next),
+    instruction,
     pace_minutes: if is_slowed { state.policy.pace_minutes } else { none },
-    test_id: if next is :testing(testing) { testing.test_id } else { none },
+    test_id: if instruction is :run_diagnostics and node.standing is :testing(testing) {
+      testing.test_id
+    } else {
+      none
+    },
     new_jobs: added.size,
     rejected_jobs,
   }

@@ -12,6 +12,7 @@ import server/saved_state
 import ./accounts
 import ./check_ins
 import ./failures
+import ./maintenance
 import ./nodes
 import ./policy_routes
 import ./power_cuts
@@ -35,6 +36,7 @@ fn add_routes(edit router: http.Router<Text>) {
   accounts.add_routes(edit router)
   check_ins.add_routes(edit router)
   failures.add_routes(edit router)
+  maintenance.add_routes(edit router)
   nodes.add_routes(edit router)
   policy_routes.add_routes(edit router)
   power_cuts.add_routes(edit router)

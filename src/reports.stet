@@ -7,7 +7,7 @@ import ./health { Readings }
 import ./job { Job }
 import ./names { Label, Name }
 import ./spells
-import ./standing { Reason }
+import ./standing { Reason, Standing }
 import ./state { database, job_of, Node, State }
 
 // Tallies cover the jobs that finished this recently.
@@ -24,7 +24,15 @@ pub fn add_routes(edit router: http.Router<Text>) {
   })
 }
 
-type Status = in_service | draining | testing | on_probation
+type Status = in_service | draining | testing | on_probation | in_maintenance
+
+table status_of(is_in_maintenance: Bool, current: Standing) -> Status {
+  true  | _                => :in_maintenance
+  false | :in_service      => :in_service
+  false | :draining(_)     => :draining
+  false | :testing(_)      => :testing
+  false | :on_probation(_) => :on_probation
+}
 
 data NodeView {
   name: Text,
@@ -36,6 +44,7 @@ data NodeView {
   checked_in_at: Moment?,
   rejected_at: Moment?,
   slowed_since: Moment?,
+  maintenance_since: Moment?,
   readings: Readings,
 }
 
@@ -43,18 +52,14 @@ fn view(state: State, name: Str, node: Node) -> NodeView {
   current = node.standing
   NodeView {
     name,
-    status: match current {
-      :in_service => :in_service
-      :draining(_) => :draining
-      :testing(_) => :testing
-      :on_probation(_) => :on_probation
-    },
+    status: status_of(node.is_in_maintenance(), current),
     reason: current.quarantine_reason() else spells.current_reason(state, name),
     clean_tests: if current is :testing(testing) { testing.clean_tests } else { none },
     probation_successes: if current is :on_probation(successes) { successes } else { none },
     checked_in_at: node.checked_in_at,
     rejected_at: node.rejected_at,
     slowed_since: node.slowed_since,
+    maintenance_since: node.maintenance_since,
     readings: node.readings,
   }
 }

@@ -100,6 +100,7 @@ pub spec fn is_due(state: State, name: Str, node: Node, now: Moment) -> Bool {
   margin = if node.standing is :on_probation(_) { 2 } else { state.policy.failure_margin }
   state.policy.pace_minutes > 0
     and node.standing is :in_service | :on_probation(_)
+    and node.maintenance_since is none
     and is_alarming(state, name, burst_of(state, name, node, now), margin)
 }
 
@@ -123,7 +124,7 @@ pub fn decide(edit state: State, name: Str, node: Node, now: Moment) -> Bool {
         or (result and burst_of(old state, name, node, now).any(run => key_of(name, run) == key)))
   }
 
-  if state.policy.pace_minutes == 0 or node.standing.is_quarantined() { return false }
+  if state.policy.pace_minutes == 0 or not node.is_working() { return false }
 
   burst = burst_of(state, name, node, now)
   if not is_alarming(state, name, burst, evidence.margin_for(state, node)) { return false }

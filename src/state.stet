@@ -19,7 +19,12 @@ pub data Node {
   readings: Readings = Readings {},
   rejected_at: Moment? = none,   // its latest check-in that had a job rejected
   slowed_since: Moment? = none,  // the check-in that began its present slowing
+  // During a maintenance, `standing` is what the node will go back to.
+  maintenance_since: Moment? = none,
 }
+
+pub fn Node.is_in_maintenance(self) -> Bool { @maintenance_since is not none }
+pub fn Node.is_working(self) -> Bool { not (@standing.is_quarantined() or @is_in_maintenance()) }
 
 // A node that returns from quarantine has a fresh start, and is judged only by what it does next.
 pub fn Node.is_since_return(self, time: Moment) -> Bool {
@@ -248,9 +253,9 @@ pub State is saved_state.Stored {
     proved require kept_tests
 
     kept_pace = tx.keeps_rule(
-      "a quarantined node is never slowed",
+      "a node that's quarantined or in maintenance is never slowed",
       nodes.all_changes(before.nodes, (_, _, now) => {
-        not (now is some(node) and node.standing.is_quarantined() and node.slowed_since is not none)
+        not (now is some(node) and not node.is_working() and node.slowed_since is not none)
       }),
     )
 

@@ -52,6 +52,18 @@ test "a quarantined node is never slowed" {
     == (current is :in_service | :on_probation(_))
 }
 
+test "a node in maintenance is never slowed" {
+  since: Moment? = each(none, some(Moment.epoch()))
+  node = Node {
+    registered_at: Moment.epoch(),
+    maintenance_since: Moment.epoch(),
+    slowed_since: since,
+  }
+
+  expect is_allowed(with_nodes([:in_service]), state => state.nodes.put("n0", node))
+    == (since is none)
+}
+
 test "a reported job never changes, and is removed only once it's old" {
   var before = State {}
   key: RunKey = ("n0", Moment.epoch(), "1")

@@ -1,0 +1,157 @@
+import json
+import server/scenarios { TestClient, wait }
+import ./scenes { finished, idle, instruction, report_of, send_jobs, take_test }
+import ./three_nodes { Center, restart, times, told, with_center, with_new_center }
+
+fn Center.begin_maintenance(self, name: Str) {
+  expect @admin.post("/nodes/{name}/maintenance", "").status() == 204
+}
+
+fn Center.end_maintenance(self, name: Str) {
+  expect @admin.delete("/nodes/{name}/maintenance").status() == 204
+}
+
+// What both views show of a.
+fn Center.view(self) -> Text {
+  shown = @admin.get("/nodes/a").json_at("node")
+  expect @admin.get("/nodes").json_at("nodes.0") == shown
+  shown
+}
+
+fn Center.shows(self, field: Str) -> Text? { json.parse(@view()).at(field).opt_text() }
+fn Center.held(self) -> Int { @admin.get("/nodes").int_at("quarantined_automatically") }
+
+fn at_temperature(degrees: Int, entries: [Text] = []) -> Text {
+  report_of(entries).object("readings", json.object().put("temperature_c", degrees)).finish()
+}
+
+// Reports this many new successes.
+fn succeed(node: TestClient, count: Size) -> Text {
+  wait(1m)
+  told(node, List.filled_by(count, i => finished("{i}", "p", :succeeded, ago: 1s)))
+}
+
+test "a node stays out until its maintenance ends, and then comes straight back" with scenarios {
+  with_new_center(center => {
+    before = Clock.now()
+    center.begin_maintenance("a")
+    began = center.shows("maintenance_since")
+    expect before - 1ms
+      <= json.parse(center.view()).at("maintenance_since").decode<Moment>()
+      <= Clock.now()
+
+    for report in [`{"running_jobs":3}`, idle, idle, idle, idle, idle] {
+      wait(1m)
+      expect center.a.post("/check-ins", report).body
+        == `{"instruction":"drain","new_jobs":0,"rejected_jobs":[]}`
+    }
+
+    expect center.shows("status") == "in_maintenance" and center.shows("reason") is none
+    shown = center.view()
+    center.begin_maintenance("a")
+    restart()
+    expect center.view() == shown and center.shows("maintenance_since") == began
+    expect told(center.a, []) == "drain" and told(center.b, []) == "work"
+
+    for _ in 0..2 {
+      center.end_maintenance("a")
+      expect center.shows("status") == "in_service"
+      expect not center.view().contains("maintenance_since")
+      expect told(center.a, []) == "work"
+      restart()
+    }
+  })
+}
+
+test "nodes in maintenance take no place in quarantine" with scenarios {
+  with_new_center(center => {
+    expect center.set("max_quarantined", 1) == 200
+    for name in ["a", "b"] { center.begin_maintenance(name) }
+    expect center.held() == 0
+    expect instruction(center.c, at_temperature(95)) == "drain"
+    expect center.admin.get("/nodes/c").text_at("node.reason") == "bad_readings"
+    expect center.held() == 1
+  })
+}
+
+test "no reading or clock makes a node in maintenance a suspect" with scenarios {
+  with_new_center(center => {
+    center.begin_maintenance("a")
+    early = json.encode(finished("early", "p", :succeeded, ago: -2h))
+    answer = center.a.post("/check-ins", at_temperature(95, [early]))
+    expect answer.text_at("instruction") == "drain"
+    expect answer.text_at("rejected_jobs.0.reason") == "in_the_future"
+    expect center.view().contains(`"readings":{"temperature_c":95}`)
+    expect center.shows("rejected_at") == center.checked_in_at() and center.shows("reason") is none
+
+    center.end_maintenance("a")
+    expect instruction(center.a, idle) == "work"
+  })
+}
+
+test "jobs get their causes during a maintenance, and are judged after it" with scenarios {
+  with_new_center(center => {
+    for node in [center.b, center.c] {
+      _ = send_jobs(node, [center.ran("p", :succeeded, 10m, 20m)])
+    }
+
+    center.begin_maintenance("a")
+    failures = List.filled_by(5, i => center.quick("p", 1m * (i + 1)))
+    expect told(center.a, failures[..4]) == "drain"
+    expect center.advice() == times(4, :job, rerun: false)
+    expect told(center.a, failures[4..]) == "drain"
+    expect center.advice() == times(5, :node, rerun: true)
+    expect center.shows("reason") is none and center.held() == 0
+
+    center.end_maintenance("a")
+    expect told(center.a, []) == "drain" and center.shows("reason") == "failed_jobs"
+  })
+}
+
+test "a maintenance ends a slowing at once, and it begins afresh afterward" with scenarios {
+  with_center(center => {
+    expect told(center.a, center.eight()) == "work every 10"
+    center.begin_maintenance("a")
+    expect center.slowed() == 0 and center.slowed_since() is none
+    expect told(center.a, []) == "drain" and center.slowed() == 0
+    expect center.advice() == times(8, :undecided, rerun: true)
+
+    center.end_maintenance("a")
+    wait(1m)
+    expect told(center.a, []) == "work every 10"
+    expect center.slowed_since() == center.checked_in_at()
+  })
+}
+
+test "a probation goes on from the successes that it had when the maintenance began"
+    with scenarios {
+  with_new_center(center => {
+    expect instruction(center.a, at_temperature(95)) == "drain"
+    for _ in 0..3 { _ = take_test(center.a, passed: true) }
+    expect succeed(center.a, 2) == "work_on_probation"
+
+    center.begin_maintenance("a")
+    expect succeed(center.a, each(0, 5)) == "drain"
+    restart()
+    center.end_maintenance("a")
+    expect center.shows("status") == "on_probation"
+    expect center.view().contains(`"probation_successes":2`)
+    expect told(center.a, []) == "work_on_probation"
+    expect succeed(center.a, 2) == "work_on_probation" and succeed(center.a, 1) == "work"
+  })
+}
+
+test "a suspect stays one until it's judged after its maintenance" with scenarios {
+  with_new_center(center => {
+    expect center.set("max_quarantined", 0) == 200
+    expect instruction(center.a, at_temperature(95)) == "work"
+    expect center.shows("reason") == "bad_readings"
+
+    center.begin_maintenance("a")
+    expect instruction(center.a, at_temperature(40)) == "drain"
+    expect center.shows("reason") == "bad_readings"
+
+    center.end_maintenance("a")
+    expect instruction(center.a, at_temperature(40)) == "work" and center.shows("reason") is none
+  })
+}
