@@ -1,5 +1,5 @@
 import json
-import server/scenarios { TestClient, wait }
+import server/scenarios { TestClient, anonymous, wait }
 import ./scenes { finished, idle, instruction, report_of, send_jobs, take_test }
 import ./three_nodes { Center, restart, times, told, with_center, with_new_center }
 
@@ -153,5 +153,20 @@ test "a suspect stays one until it's judged after its maintenance" with scenario
 
     center.end_maintenance("a")
     expect instruction(center.a, at_temperature(40)) == "work" and center.shows("reason") is none
+  })
+}
+
+test "only an administrator begins or ends a maintenance, and only of a known node" with scenarios {
+  with_new_center(center => {
+    if each(false, true) { center.begin_maintenance("a") }
+    before = center.view()
+    for method in ["POST", "DELETE"] {
+      for (caller, status) in [(center.ann, 403), (center.a, 401), (anonymous(), 401)] {
+        expect caller.call(method, "/nodes/a/maintenance", "").status() == status
+        expect center.view() == before
+      }
+
+      expect center.admin.call(method, "/nodes/zz/maintenance", "").status() == 404
+    }
   })
 }

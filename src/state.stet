@@ -286,6 +286,15 @@ pub State is saved_state.Stored {
       is_left_alone or tx.role >= admin_role,
     )
 
+    same_maintenance = nodes.all_changes(before.nodes, (_, was, now) => {
+      was?.maintenance_since == now?.maintenance_since
+    })
+
+    tx.guard_rule(
+      "only an administrator begins or ends a maintenance",
+      same_maintenance or tx.role >= admin_role,
+    )
+
     are_apart = power_cuts.all_changes(before.power_cuts, (id, _, now) => {
       not (now is some(cut) and after.overlaps_another_cut(id, cut))
     })

@@ -110,6 +110,16 @@ test "only an administrator changes the policy or a power cut" {
   }
 }
 
+test "only an administrator begins or ends a maintenance" {
+  times: List<Moment?> = [none, Moment.epoch(), Moment.epoch() + 1s]
+  (was, now, role) = (each(times), each(times), each(0, admin_role))
+  var before = State {}
+  before.nodes.put("n0", Node { registered_at: Moment.epoch(), maintenance_since: was })
+  changed = Node { registered_at: Moment.epoch() + 1s, maintenance_since: now }
+  expect is_allowed(before, state => state.nodes.put("n0", changed), role)
+    == (was == now or role == admin_role)
+}
+
 test "there are at most 1,000 nodes" {
   nearly_full = with_nodes(List.filled(999, Standing.in_service))
   expect is_allowed(nearly_full, state => state.set("a", :in_service))
