@@ -252,8 +252,7 @@ pub fn check_in(
       ),
     }
 
-    has_room = state.held_automatically() < state.policy.max_quarantined
-    next = node.standing.after(found, state.policy, has_room, new_test_id)
+    next = node.standing.after(found, state.policy, state.has_room(), new_test_id)
     spells.update(edit state, name, node, next.quarantine_reason() else suspicion, now)
     if node.standing.is_quarantined() and not next.is_quarantined() { node.returned_at = now }
     node.standing = next

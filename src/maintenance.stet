@@ -28,6 +28,8 @@ pub fn begin(edit state: State, name: Str, now: Moment) {
   var node = error.found(state.nodes.get(name))
   if node.is_in_maintenance() { return }
 
+  // A quarantine outlasts the maintenance, and earlier tests say nothing of the mended machine.
+  if node.standing.quarantine_reason() is some(reason) { node.standing = :draining(reason) }
   node.maintenance_since = now
   node.slowed_since = none
   state.nodes.put(name, node)
@@ -36,6 +38,11 @@ pub fn begin(edit state: State, name: Str, now: Moment) {
 pub fn end(edit state: State, name: Str) {
   var node = error.found(state.nodes.get(name))
   if not node.is_in_maintenance() { return }
+
+  // If its place has gone, it can neither take one too many nor go back to work untested.
+  if node.standing.is_held_automatically() and not state.has_room() {
+    node.standing = :draining(:administrator)
+  }
 
   node.maintenance_since = none
   state.nodes.put(name, node)

@@ -1,6 +1,6 @@
 import json
 import server/scenarios { TestClient, anonymous, wait }
-import ./scenes { finished, idle, instruction, report_of, send_jobs, take_test }
+import ./scenes { finished, idle, instruction, report_of, send_jobs, take_test, test_report }
 import ./three_nodes { Center, restart, times, told, with_center, with_new_center }
 
 fn Center.begin_maintenance(self, name: Str) {
@@ -168,5 +168,75 @@ test "only an administrator begins or ends a maintenance, and only of a known no
 
       expect center.admin.call(method, "/nodes/zz/maintenance", "").status() == 404
     }
+  })
+}
+
+fn expect_three_tests(node: TestClient) {
+  for next in ["run_diagnostics", "run_diagnostics", "work_on_probation"] {
+    expect take_test(node, passed: true) == next
+  }
+}
+
+test "a quarantined node takes all of its tests after its maintenance" with scenarios {
+  with_new_center(center => {
+    expect instruction(center.a, at_temperature(95)) == "drain"
+    for _ in 0..each(0, 2) { _ = take_test(center.a, passed: true) }
+    under_way = test_report(center.a, passed: true)
+
+    center.begin_maintenance("a")
+    answer = center.a.post("/check-ins", under_way)
+    expect answer.text_at("instruction") == "drain" and not answer.contains("test_id")
+    restart()
+    expect center.shows("status") == "in_maintenance" and center.shows("reason") == "bad_readings"
+    expect center.held() == 0
+
+    center.end_maintenance("a")
+    expect center.shows("status") == "draining" and center.shows("reason") == "bad_readings"
+    expect center.held() == 1
+    expect instruction(center.a, under_way) == "run_diagnostics"
+    expect_three_tests(center.a)
+  })
+}
+
+test "a quarantined node whose place has gone comes back quarantined by hand" with scenarios {
+  with_new_center(center => {
+    expect center.set("max_quarantined", 1) == 200
+    expect instruction(center.a, at_temperature(95)) == "drain"
+    center.begin_maintenance("a")
+    is_taken = each(true, false)
+    if is_taken {
+      expect instruction(center.b, at_temperature(95)) == "drain"
+    } else {
+      expect center.set("max_quarantined", 0) == 200
+    }
+
+    center.end_maintenance("a")
+    expect center.shows("status") == "draining" and center.shows("reason") == "administrator"
+    expect center.held() == if is_taken { 1 } else { 0 }
+    expect_three_tests(center.a)
+  })
+}
+
+test "a quarantine by hand waits for the maintenance to end" with scenarios {
+  with_new_center(center => {
+    center.begin_maintenance("a")
+    expect center.admin.post("/nodes/a/quarantine", "").status() == 204
+    for _ in 0..2 { expect told(center.a, []) == "drain" }
+    expect center.shows("status") == "in_maintenance" and center.shows("reason") == "administrator"
+
+    center.end_maintenance("a")
+    expect center.held() == 0
+    expect_three_tests(center.a)
+  })
+}
+
+test "ending a maintenance that hasn't begun leaves a node's tests and place alone" with scenarios {
+  with_new_center(center => {
+    expect center.set("max_quarantined", 1) == 200
+    expect instruction(center.a, at_temperature(95)) == "drain"
+    _ = take_test(center.a, passed: true)
+    before = center.view()
+    center.end_maintenance("a")
+    expect center.view() == before and center.held() == 1
   })
 }

@@ -24,7 +24,7 @@ pub fn Standing.is_quarantined(self) -> Bool {
   @quarantine_reason() is not none
 }
 
-// Whether the node takes one of the places that `Policy.max_quarantined` allows.
+// Whether it's a quarantine that `Policy.max_quarantined` limits.
 pub fn Standing.is_held_automatically(self) -> Bool {
   claim result == (@is_quarantined() and @quarantine_reason() != some(:administrator))
 

@@ -26,6 +26,11 @@ pub data Node {
 pub fn Node.is_in_maintenance(self) -> Bool { @maintenance_since is not none }
 pub fn Node.is_working(self) -> Bool { not (@standing.is_quarantined() or @is_in_maintenance()) }
 
+// Whether the node takes one of the places that `Policy.max_quarantined` allows.
+pub fn Node.takes_a_place(self) -> Bool {
+  @standing.is_held_automatically() and not @is_in_maintenance()
+}
+
 // A node that returns from quarantine has a fresh start, and is judged only by what it does next.
 pub fn Node.is_since_return(self, time: Moment) -> Bool {
   if @returned_at is some(returned) { time >= returned } else { true }
@@ -37,7 +42,7 @@ const automatically = "automatically"
 
 pub NodeIndexes is store.Indexes<Text, Node> {
   fn add_keys(edit self, _name: Text, node: Node) {
-    if node.standing.is_held_automatically() { @held.add(automatically) }
+    if node.takes_a_place() { @held.add(automatically) }
   }
 }
 
@@ -112,12 +117,16 @@ pub fn State.held_automatically(self) -> Int {
   spec counted = @nodes.rows_with(it => it.held, automatically)
   claim result == min(counted.size(), 1 << 50)
   claim every name: Text {
-    counted.has(name) == (@nodes.row(name) is some(node) and node.standing.is_held_automatically())
+    counted.has(name)
+      == (@nodes.row(name) is some(node)
+        and node.standing.is_held_automatically()
+        and node.maintenance_since is none)
   }
 
   @nodes.count_by(it => it.held, automatically)
 }
 
+pub fn State.has_room(self) -> Bool { @held_automatically() < @policy.max_quarantined }
 pub fn State.is_within_limit(self) -> Bool { @held_automatically() <= @policy.max_quarantined }
 
 // `State.rules` keeps this true from then on.

@@ -35,6 +35,22 @@ test "automatic quarantine holds no more than the permitted number of nodes" {
   expect is_allowed(full, state => state.set("n2", :draining(:administrator)))
 }
 
+test "a node gives up its place for a maintenance, and can't take one too many afterward" {
+  out = Node {
+    registered_at: Moment.epoch(),
+    standing: tested(0),
+    maintenance_since: Moment.epoch(),
+  }
+
+  var before = with_nodes([tested(0), tested(0), :in_service])
+  before.nodes.put("n0", out)
+  expect is_allowed(before, state => state.set("n2", :draining(:failed_jobs)))
+  expect is_allowed(before, state => state.set("n0", tested(0)))
+
+  before.set("n2", :draining(:failed_jobs))
+  expect not is_allowed(before, state => state.set("n0", tested(0)))
+}
+
 test "a quarantine ends only in probation, after the required clean tests" {
   expect may_move(tested(2), :on_probation(0)) and may_move(tested(1), tested(2))
   expect not may_move(tested(2), :in_service)
