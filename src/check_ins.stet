@@ -3,6 +3,7 @@ import error
 import json { Json }
 import server/api_keys
 import server/http { Request, Response, SignedIn }
+import server/rules
 import server/saved_state
 import server/verbs { Verbs }
 import ./evidence
@@ -69,10 +70,19 @@ fn receive(
   claim if succeeds { saved_state.Database<State>.write returned _ }
 
   report = read_report(body, sent)
-  database.write(request, caller, (state, tx) => {
+
+  // The stored answer to a repeated idempotency key may be from before the maintenance.
+  var author = rules.caller(caller)
+  if is_in_maintenance(caller) { author = author.ignore_idempotency_key() }
+  database.write(request, author, (state, tx) => {
     name = api_keys.team_of(tx.members, caller) else fail error.new(401, code: "key_revoked")
     http.json_of(200, check_in(edit state, name, report, tx.now, tx.new_id()))
   })
+}
+
+fn is_in_maintenance(caller: SignedIn<Text>) -> Bool {
+  name = api_keys.team_of(database.members(), caller) else return false
+  database.state().nodes.get(name) is some(node) and node.is_in_maintenance()
 }
 
 // Once all else has passed, the library still refuses a body that repeats a name, or is nested too

@@ -240,3 +240,19 @@ test "ending a maintenance that hasn't begun leaves a node's tests and place alo
     expect center.view() == before and center.held() == 1
   })
 }
+
+test "a check-in that repeats an idempotency key is told to drain during a maintenance"
+    with scenarios {
+  with_new_center(center => {
+    retrying = center.a.with_header("idempotency-key", "0f8fad5b-d9cb-469f-a165-70867728950e")
+    jobs = [center.quick("p", 1m)]
+    first = send_jobs(retrying, jobs)
+    expect first.text_at("instruction") == "work" and send_jobs(retrying, jobs).body == first.body
+
+    center.begin_maintenance("a")
+    expect send_jobs(retrying, jobs).body
+      == `{"instruction":"drain","new_jobs":0,"rejected_jobs":[]}`
+    center.end_maintenance("a")
+    expect told(retrying, jobs) == "work"
+  })
+}
