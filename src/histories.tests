@@ -8,6 +8,7 @@ import ./cluster { at, Cluster, entries_of }
 import ./evidence
 import ./health { Readings }
 import ./job { Entry, Job, Malformed, Outcome }
+import ./maintenance
 import ./model { Model, Ran, Report, Stray }
 import ./policy { Policy }
 import ./spells
@@ -178,12 +179,23 @@ fn check_in_of(report: Report, test_id: Text?, now: Int) -> CheckIn {
   }
 }
 
+// Begins or ends a maintenance, whether or not the node is in one.
+fn Cluster.set_maintenance(edit self, node: Int, is_on: Bool) {
+  name = name_of(node)
+  if is_on {
+    maintenance.begin(edit @state, name, at(@second))
+  } else {
+    maintenance.end(edit @state, name)
+  }
+}
+
 test "as a history is reported, nodes and researchers are told what the model says" (seed: u64) {
   var rng = random.new(seed)
   history = draw_history(edit rng)
   policy = Policy { ..history.policy, max_quarantined: pick(edit rng, [0, 1, 2, 50]) }
   var model = Model(policy, history.nodes.size)
   var site = site_of(model), test_ids = List<Text?>.filled(model.nodes.size, none)
+  upkeep = [0.0, 0.15, 0.5][rng.below(3)]
   for now in 30..=540 by 30 {
     site.second = now
     for (from, until) in history.cuts {
@@ -193,6 +205,13 @@ test "as a history is reported, nodes and researchers are told what the model sa
     }
 
     for node in 0..model.nodes.size {
+      if rng.chance(upkeep) {
+        is_on = rng.chance(0.3)
+        site.set_maintenance(node, is_on)
+        if is_on { model.begin_maintenance(node) } else { model.end_maintenance(node) }
+      }
+
+      expect site.state.held_automatically() == model.places_taken()
       if rng.chance(if node < 5 { 0.1 } else { 0.7 }) { continue }
       report = draw_report(edit rng, history.jobs_on(node).filter(it => it.end <= now))
       sent = check_in_of(report, test_ids[node], now)
@@ -203,7 +222,7 @@ test "as a history is reported, nodes and researchers are told what the model sa
       ])) {
         answer = site.send(name_of(node), sent)
         expect answer.new_jobs == model.check_in(node, news, now)
-        expect answer.instruction == model.nodes[node].told
+        expect answer.instruction == model.nodes[node].instruction()
         slowed_since = model.nodes[node].slowed_since
         expect answer.pace_minutes == slowed_since.map(_ => policy.pace_minutes)
         expect site.state.nodes.get(name_of(node))?.slowed_since == slowed_since.map(at)
@@ -272,9 +291,16 @@ test "slowing changes no instruction, status or spell" (seed: u64) {
   var unslowed =
     site_of(Model { ..history, policy: Policy { ..policy, pace_minutes: 0 }, runs: [] })
   var test_ids = List<Text?>.filled(history.nodes.size, none)
+  upkeep = [0.0, 0.15][rng.below(2)]
   for now in 30..=540 by 30 {
     (site.second, unslowed.second) = (now, now)
     for node in 0..history.nodes.size {
+      if rng.chance(upkeep) {
+        is_on = rng.chance(0.3)
+        site.set_maintenance(node, is_on)
+        unslowed.set_maintenance(node, is_on)
+      }
+
       if rng.chance(if node < 5 { 0.1 } else { 0.7 }) { continue }
       report = draw_report(edit rng, history.jobs_on(node).filter(it => it.end <= now))
       (name, sent) = (name_of(node), check_in_of(report, test_ids[node], now))

@@ -7,7 +7,8 @@ import ./policy { Policy }
 // A node is its place in `Model.nodes`, which is also the order of the nodes' names.
 pub data Ran { id: Int, node: Int, pipeline: Int, failed: Bool, start: Int, end: Int }
 
-// `progress` counts a node's clean tests, or its successes on probation.
+// `progress` counts a node's clean tests, or its successes on probation. `told` is what it's told
+// outside a maintenance.
 pub data Machine {
   told: Instruction = :work,
   progress: Int = 0,
@@ -16,6 +17,9 @@ pub data Machine {
   spells: List<(Int, Int?)> = [],
   slowed_since: Int? = none,
   in_bursts: List<Ran> = [],  // of the check-ins that left it slowed
+  is_in_maintenance: Bool = false,
+  // Its present quarantine doesn't count toward the permitted number.
+  has_lost_place: Bool = false,
 }
 
 pub data Model {
@@ -269,6 +273,26 @@ fn Machine.is_out(self) -> Bool { @told is :drain | :run_diagnostics }
 
 fn Machine.begin(edit self, told: Instruction) { (@told, @progress) = (told, 0) }
 
+pub fn Machine.instruction(self) -> Instruction {
+  if @is_in_maintenance { :drain } else { @told }
+}
+
+pub fn Model.places_taken(self) -> Int {
+  @nodes.count(it => it.is_out() and not it.is_in_maintenance and not it.has_lost_place)
+}
+
+pub fn Model.begin_maintenance(edit self, node: Int) {
+  @nodes[node].is_in_maintenance = true
+  @nodes[node].slowed_since = none
+}
+
+pub fn Model.end_maintenance(edit self, node: Int) {
+  if not @nodes[node].is_in_maintenance { return }
+  @nodes[node].is_in_maintenance = false
+  if @nodes[node].is_out() { @nodes[node].begin(:drain) }
+  if @places_taken() > @policy.max_quarantined { @nodes[node].has_lost_place = true }
+}
+
 // Returns the number of jobs that are new.
 pub fn Model.check_in(edit self, node: Int, report: Report, now: Int) -> Int {
   var machine = @nodes[node], new_jobs = 0
@@ -281,13 +305,18 @@ pub fn Model.check_in(edit self, node: Int, report: Report, now: Int) -> Int {
     }
   }
 
+  if machine.is_in_maintenance {
+    @nodes[node].checked_in_at = now
+    return new_jobs
+  }
+
   looks_unwell = report.is_hot or report.strays.has(:from_the_future)
   is_suspect = not machine.is_out()
     and ((looks_unwell and not @had_cut(now, now)) or @has_failed_too_often(node))
 
   match machine.told {
     :work | :work_on_probation => if is_suspect {
-      if @nodes.count(it => it.is_out()) < @policy.max_quarantined { machine.begin(:drain) }
+      if @places_taken() < @policy.max_quarantined { machine.begin(:drain) }
     } else if machine.progress >= @policy.probation_jobs {
       machine.begin(:work)
     }
@@ -298,6 +327,7 @@ pub fn Model.check_in(edit self, node: Int, report: Report, now: Int) -> Int {
       if machine.progress >= @policy.required_clean_tests {
         machine.begin(:work_on_probation)
         machine.returned_at = now
+        machine.has_lost_place = false
       }
     }
   }
