@@ -1,4 +1,6 @@
 import json
+import random
+import tasks
 import server/scenarios { TestClient, anonymous, wait }
 import ./scenes { finished, idle, instruction, report_of, send_jobs, take_test, test_report }
 import ./three_nodes { Center, restart, times, told, with_center, with_new_center }
@@ -254,5 +256,98 @@ test "a check-in that repeats an idempotency key is told to drain during a maint
       == `{"instruction":"drain","new_jobs":0,"rejected_jobs":[]}`
     center.end_maintenance("a")
     expect told(retrying, jobs) == "work"
+  })
+}
+
+type Step = begin | end | quarantine | overheat | pass_test | fail_test
+
+// What a node's own answers and its administrator's calls say of it. It has at least `owed` clean
+// tests to come.
+data Seen { is_out: Bool = false, owed: Int = 0, test_id: Text = "unasked" }
+
+test "no order of steps gets a node work too soon, or overfills quarantine" (seed: u64)
+    with scenarios {
+  with_new_center(center => {
+    expect center.set("max_quarantined", 1) == 200 and center.set("required_clean_tests", 2) == 200
+    var rng = random.new(seed), nodes = [Seen {}, Seen {}]
+    steps: List<Step> = Step.all + [:end, :pass_test, :pass_test, :pass_test, :pass_test]
+    for _ in 0..40 {
+      (at, step) = (rng.below(2), steps[rng.below(steps.size)])
+      client = if at == 0 { center.a } else { center.b }
+      edit seen = nodes[at]
+      match step {
+        :begin => center.begin_maintenance(client.name)
+        :end => center.end_maintenance(client.name)
+        :quarantine => {
+          expect center.admin.post("/nodes/{client.name}/quarantine", "").status() == 204
+          seen.owed = 2
+        }
+        :overheat | :pass_test | :fail_test => {
+          test = json.object().put("id", seen.test_id).put("passed", step == :pass_test)
+          report = if step == :overheat {
+            at_temperature(95)
+          } else {
+            report_of([]).object("test", test).finish()
+          }
+
+          answer = json.parse(client.post("/check-ins", report).body)
+          order = answer.at("instruction").text()
+          if seen.is_out {
+            expect order == "drain"
+            continue
+          }
+
+          seen.owed = if order == "drain" or (seen.owed > 0 and step != :pass_test) {
+            2
+          } else {
+            max(seen.owed - 1, 0)
+          }
+
+          if seen.owed > 0 { expect order is "drain" | "run_diagnostics" }
+          seen.test_id = answer.at("test_id").opt_text() else seen.test_id
+        }
+      }
+
+      if step is :begin | :end { seen.is_out = step == :begin }
+      views = json.parse(center.admin.get("/nodes").json_at("nodes"))
+      expect views.root().items().list().count(it => {
+        it.at("status").text() is "draining" | "testing"
+          and it.at("reason").text() != "administrator"
+      }) <= 1
+    }
+  })
+}
+
+test "whatever fails, a maintenance that was acknowledged keeps its node out" with scenarios {
+  set_time_limit(5m)
+  with_new_center(center => {
+    replies = simulate(() => tasks.map_index(3, i => if i == 0 {
+      center.admin.post("/nodes/a/maintenance", "")
+    } else {
+      send_jobs(center.a, [center.quick("p", 1m * i)])
+    }))
+
+    is_out = center.shows("status") == "in_maintenance"
+    expect is_out or replies[0].end is not :status(204)
+    expect told(center.a, []) == if is_out { "drain" } else { "work" }
+  })
+}
+
+test "a node that comes back and a suspect that checks in don't both get the last place"
+    with scenarios {
+  with_new_center(center => {
+    expect center.set("max_quarantined", 1) == 200
+    expect instruction(center.a, at_temperature(95)) == "drain"
+    center.begin_maintenance("a")
+    replies = simulate(only: [], () => tasks.map_index(2, i => if i == 0 {
+      center.admin.delete("/nodes/a/maintenance")
+    } else {
+      center.b.post("/check-ins", at_temperature(95))
+    }))
+
+    expect replies[0].status() == 204 and center.held() == 1
+    expect center.shows("status") == "draining"
+    expect (replies[1].text_at("instruction") == "drain")
+      == (center.shows("reason") == "administrator")
   })
 }
