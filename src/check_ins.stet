@@ -107,20 +107,37 @@ pub fn check_in(
 ) -> Answer {
   // The rules in ./state are about what's saved, so the node has to be told just that.
   claim state.nodes.row(name) is some(saved)
-    and (result.instruction is :work) == (saved.standing is :in_service)
-    and (result.instruction is :drain | :run_diagnostics) == saved.standing.is_quarantined()
+    and (result.instruction is :work)
+      == (saved.standing is :in_service and saved.maintenance_since is none)
+    and (result.instruction is :drain | :run_diagnostics)
+      == (saved.standing.is_quarantined() or saved.maintenance_since is not none)
+
+  // No check-in begins or ends a maintenance.
+  claim state.nodes.row(name)?.maintenance_since == (old state).nodes.row(name)?.maintenance_since
+
+  // During one, the node is only ever told to drain, and nothing that it reports is judged.
+  claim if (old state).nodes.row(name) is some(was) and was.maintenance_since is not none {
+    result.instruction is :drain
+      and result.pace_minutes is none
+      and result.test_id is none
+      and state.nodes.row(name) is some(saved)
+      and saved.standing == was.standing
+      and saved.returned_at == was.returned_at
+      and identical(state.spells, (old state).spells)
+  }
 
   // A quarantine that begins here counts toward the limit.
   claim if (old state).nodes.row(name) is some(was) and state.nodes.row(name) is some(saved) {
     if saved.standing.is_quarantined() and not was.standing.is_quarantined() {
-      saved.standing.is_held_automatically()
+      saved.standing.is_held_automatically() and saved.maintenance_since is none
     }
   }
 
   // A working node is drained just when it's a suspect and there's room.
   claim if (old state).is_valid()
       and (old state).nodes.row(name) is some(was)
-      and not was.standing.is_quarantined() {
+      and not was.standing.is_quarantined()
+      and was.maintenance_since is none {
     (result.instruction is :drain)
       == ((old state).held_automatically() < state.policy.max_quarantined
         and (is_unwell_outside_cut(old state, name, report, now)
@@ -136,6 +153,7 @@ pub fn check_in(
   claim if (old state).is_valid()
       and (old state).nodes.row(name) is some(was)
       and not was.standing.is_quarantined()
+      and was.maintenance_since is none
       and result.instruction is :drain {
     is_unwell_outside_cut(old state, name, report, now)
       or record.has_against(
@@ -162,6 +180,7 @@ pub fn check_in(
       asked == name
         and judged.standing == saved.standing
         and judged.returned_at == saved.returned_at
+        and judged.maintenance_since == saved.maintenance_since
         and is_slowed == (result.pace_minutes is not none)
     }
 
@@ -221,8 +240,10 @@ pub fn check_in(
     }
   }
 
-  // A failed test, a bad reading or a wrong clock ends the run.
-  claim if (old state).nodes.row(name)?.standing is some(:testing(asked)) {
+  // A failed test, a bad reading or a wrong clock ends the run. So does beginning a maintenance.
+  claim if (old state).nodes.row(name) is some(was)
+      and was.standing is :testing(asked)
+      and was.maintenance_since is none {
     if is_unwell(old state, name, report, now)
         or (report.test is some(test) and test.id == asked.test_id and not test.passed) {
       state.nodes.row(name)?.standing is some(:testing(next)) and next.clean_tests == 0
@@ -230,7 +251,8 @@ pub fn check_in(
   }
 
   claim state.nodes.row(name) is some(saved) and match saved.standing {
-    :testing(testing) => result.test_id is some(id) and id == testing.test_id
+    :testing(testing) if saved.maintenance_since is none =>
+      result.test_id is some(id) and id == testing.test_id
     else => result.test_id is none
   }
 
