@@ -108,6 +108,23 @@ try:
     assert check_in("after a flood", NODES[5], jobs) == "work"
     assert causes() == ["pipeline"] * 200
 
+    # Every node is in maintenance at once, across a restart. The two that were quarantined stay so.
+    for node in NODES:
+        call("maintenance", admin, "POST", f"/nodes/{node}/maintenance")
+    server.kill()
+    server.wait()
+    server = start()
+    jobs = [job(str(i).ljust(200, "x"), longest, "failed", 5, "r" * 64) for i in range(1000)]
+    assert check_in("the largest check-in", NODES[6], jobs) == "drain"
+    listed = call("all nodes", admin, "GET", "/nodes")
+    assert [it["status"] for it in listed["nodes"]] == ["in_maintenance"] * 1000
+    assert listed["quarantined_automatically"] == listed["slowed"] == 0
+    for node in NODES:
+        call("maintenance", admin, "DELETE", f"/nodes/{node}/maintenance")
+    listed = call("all nodes", admin, "GET", "/nodes")
+    assert [it["status"] for it in listed["nodes"]] == ["draining"] * 2 + ["in_service"] * 998
+    assert listed["quarantined_automatically"] == 2
+
     server.terminate()
     assert server.wait(timeout=30) == 0, "the server didn't stop cleanly"
 finally:

@@ -35,7 +35,7 @@ def call(what, token, method, path, body=None):
     text = response.read()
     slowest[what] = max(slowest.get(what, 0), time.monotonic() - began)
     assert response.status < 300, (what, response.status, text)
-    return json.loads(text)
+    return None if response.status == 204 else json.loads(text)
 
 
 def time_at(ago):
