@@ -58,6 +58,7 @@ pages take `limit` (up to 200), and `from`, which is the previous page's `next`.
 | Admin | `POST /nodes` | Takes `name`, and returns the node's `key`, once. Ten minutes after logging in, it needs your `password` too |
 | Admin | `POST`, `DELETE /nodes/:name/key` | Replaces the key in the same way, or revokes it |
 | Admin | `POST /nodes/:name/quarantine` | Quarantines a node by hand |
+| Admin | `POST`, `DELETE /nodes/:name/maintenance` | Begins or ends a node's maintenance. Doing either again changes nothing |
 | Admin | `GET /nodes` | Each node's status. One that's working and has a `reason` is a suspect that there's no room for. `slowed` counts those that have `slowed_since` |
 | Admin | `GET /nodes/:name`, `GET /pipelines/:name` | The last day's outcomes by pipeline, or by node. Send a slash as %2F |
 | Admin | `GET /pipelines?name=…` | The same for any pipeline, even one such as ./main.nf, which a path can't hold |
@@ -85,12 +86,25 @@ The answer has `new_jobs`, `rejected_jobs` with their reasons, and an `instructi
 | Instruction | The node should |
 |-|-|
 | `work` | Take jobs |
-| `drain` | Take no new jobs, and check in until it has none running |
+| `drain` | Take no new jobs, and keep checking in |
 | `run_diagnostics` | Take no jobs, test itself, and report the result under the answer's `test_id` |
 | `work_on_probation` | Take jobs again. Two failures that count are now enough to drain it |
 
 A slowed node's answer also has `pace_minutes`, and it should start at most one job in that many minutes.
 Both views of it have `slowed_since`, the time of the check-in that began its present slowing.
+
+## Maintenance
+A node in maintenance is told to `drain` at every check-in, even when it's idle, until an administrator
+ends the maintenance. Both views show the status `in_maintenance`, and `maintenance_since`. Its jobs are
+stored, and vote and get causes as usual, but it isn't judged: nothing that it reports makes it a
+suspect, or clears one. It isn't slowed, and takes no place in quarantine, so any number may be out.
+
+It then goes straight back into service, or on with its probation from the successes that it had. Its
+next check-in is judged as usual, on its jobs from before and during the maintenance too.
+
+Maintenance is no way out of quarantine. A node that was quarantined, before or during it, goes back to
+`draining` and takes all of its tests. If it needs a place in automatic quarantine and none is left, it's
+quarantined by hand instead, with the reason `administrator`.
 
 ## How it decides
 **A pipeline across nodes.** For each failure, every other node that ran the pipeline within
@@ -118,8 +132,9 @@ slowed just when either of these holds, with two in place of `failure_margin` on
 - At least `failure_margin` warnings remain, whichever one pipeline is left out.
 - At least `failure_margin` of its burst count against it.
 
-Any quarantine ends a slowing at once. Slowing is a precaution: it takes no place in quarantine, makes
-no node a suspect or sick, and changes no vote. Any number of nodes may be slowed. It has three limits:
+Any quarantine or maintenance ends a slowing at once. Slowing is a precaution: it takes no place in
+quarantine, makes no node a suspect or sick, and changes no vote. Any number of nodes may be slowed. It
+has three limits:
 - When several pipelines break together, the first nodes to report may be slowed until others fail too.
 - A node that's given only one pipeline still waits for a success elsewhere.
 - A slowed node may take longer to be drained, since it fails fewer jobs.
@@ -152,10 +167,10 @@ Once a check-in has left a node slowed, each failure in that burst has the cause
 ## What's proved, and what's tested
 The numbers are those of the rules in NOTES.md. The proofs take the store's word for what it does,
 and the server library's for who a caller is. They're about calls that finish, so they don't rule
-out a panic or running out of CPU time.
+out a panic or running out of CPU time. A *working* node is neither quarantined nor in maintenance.
 
 **1. A pipeline that fails everywhere.** Proved from the stored jobs to the instruction: a check-in
-with good readings and no wrong clock drains a node only if it has `failure_margin` stored failures
+with good readings and no wrong clock drains a working node only if it has `failure_margin` stored failures
 (two on probation) whose pipelines weren't failing everywhere. For each, some other node succeeded
 within the window with a job begun no earlier, and failed nothing within the window in the same
 stretch, outside a power cut. A failure whose pipeline fails everywhere is never put down to its
@@ -164,14 +179,14 @@ outnumber the node's successes, that a bad release is given the cause `pipeline`
 neither makes a node sick from any earlier nor adds to its failures in a row, are only tested.
 
 **2. The limit.** Proved: no route or background job puts more nodes in automatic quarantine than
-the policy permits, counting those with wrong clocks.
+the policy permits, counting those with wrong clocks, and not those in maintenance.
 
 **3. Clean tests.** Proved: no route or background job ends a quarantine except into probation,
 after the required run of clean tests. A run grows only by a pass, with good readings and no wrong
-clock, of the test that was asked for, and a failed test, a bad reading or a wrong clock ends it. A
-node is told `work` only if it's in full service, and `drain` or `run_diagnostics` just when it's
-quarantined. That readings are compared with the right limits, and which successes count toward
-ending a probation, are only tested.
+clock, of the test that was asked for, and a failed test, a bad reading, a wrong clock or beginning a
+maintenance ends it. A node is told `work` only if it's in full service, and `drain` or
+`run_diagnostics` just when it's quarantined or in maintenance. That readings are compared with the
+right limits, and which successes count toward ending a probation, are only tested.
 
 **4. Power cuts.** Proved: cuts never overlap, and a failure is given the cause `power_cut` just
 when it overlapped one. No such failure is among those that rule 1 needs to drain a node. A node
@@ -217,19 +232,29 @@ only tested, by sending the same drawn reports to two clusters.
 
 **11. The pace.** Proved: an answer has the policy's pace just when slowing is on, the check-in leaves
 the node working, and its burst is found to meet a condition. The node is then saved as slowed, since
-the check-in that began it. No route or background job leaves a quarantined node slowed. Finding the
-burst, and whether it meets a condition, are only tested. So is what administrators see.
+the check-in that began it. No route or background job leaves a node slowed that isn't working. Finding
+the burst, and whether it meets a condition, are only tested. So is what administrators see.
 
 **12. A slowed node's failures.** Proved: slowing a node records just the burst that was found, and no
 route or background job forgets such a failure before it's 15 days old. One that's recorded is never
 put down to its job, and an undecided failure deserves a rerun just when it's recorded.
+
+**13. A node in maintenance.** Proved: whatever it reports, it's told to `drain`, with no test or pace,
+and its check-in changes neither its standing nor when it was sick. Beginning and ending a maintenance
+change nothing but that node, and not when it was sick. One that isn't quarantined goes back to just the
+standing that it had. Only tested: that a repeated `idempotency-key` doesn't get it an answer from before
+the maintenance, and what administrators see.
+
+**14. Who begins and ends it.** Proved: both routes need an administrator, and no check-in begins or ends
+a maintenance. That nothing else does so without an administrator is checked at every change.
 
 **Advice.** Proved: outside a power cut, a rerun is never advised for a pipeline that's found to
 fail elsewhere, and otherwise always is for a node that's found to have been sick. A pipeline is
 blamed only if another node failed it within the window. When a node was sick is only tested.
 
 Of what's only tested, the drains, slowings, instructions and causes are compared with a plain model,
-which has to give exactly the same answers, on drawn histories of 1 to 45 nodes. It leaves out
-quarantines by hand, a policy that changes, a job's age, and the limits of 200 to 10,000 jobs on a search.
+which has to give exactly the same answers, on drawn histories of 1 to 45 nodes, with maintenances. It
+leaves out the route that quarantines by hand, a policy that changes, a job's age, and the limits of 200
+to 10,000 jobs on a search.
 The scripts in test/ try 1,000 nodes with 128 jobs at once or with full bursts, and a million jobs on
 one. That there are at most 1,000 nodes is checked at every change.
