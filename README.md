@@ -167,19 +167,29 @@ Once a check-in has left a node slowed, each failure in that burst has the cause
 ## What's proved, and what's tested
 The numbers are those of the rules in NOTES.md. The proofs take the store's word for what it does,
 and the server library's for who a caller is. They're about calls that finish, so they don't rule
-out a panic or running out of CPU time. A *working* node is neither quarantined nor in maintenance.
+out a panic or running out of CPU time. That the routes pass on reports, instructions and causes
+unchanged is only tested. A *working* node is neither quarantined nor in maintenance.
 
-**1. A pipeline that fails everywhere.** Proved from the stored jobs to the instruction: a check-in
-with good readings and no wrong clock drains a working node only if it has `failure_margin` stored failures
-(two on probation) whose pipelines weren't failing everywhere. For each, some other node succeeded
-within the window with a job begun no earlier, and failed nothing within the window in the same
-stretch, outside a power cut. A failure whose pipeline fails everywhere is never put down to its
-job, nor to its node unless that was held to be sick then. That those failures are recent and
-outnumber the node's successes, that a bad release is given the cause `pipeline`, and that it
-neither makes a node sick from any earlier nor adds to its failures in a row, are only tested.
+What's proved of a node's answer doesn't cover a check-in that repeats an `idempotency-key`. For a day,
+that can get the stored answer, so a node that has since been quarantined or slowed may still be told to
+`work`, with no pace. Give each new check-in a new key, or none.
+
+**1. A pipeline that fails everywhere.** In the proofs, a pipeline *fails everywhere* unless some other
+node succeeded within the window with a job begun no earlier, and failed nothing within the window in the
+same stretch, outside a power cut. So they don't cover a bad release that even one such node escaped.
+
+Proved from the stored jobs to the instruction: a check-in with good readings and no wrong clock drains a
+working node only if it has `failure_margin` stored failures (two on probation) whose pipelines weren't
+failing everywhere. A failure whose pipeline fails everywhere is never put down to its job, nor to its
+node unless that was held to be sick then. Only tested: that the failures which drain a node are recent,
+outnumber its successes, and each take `min_peers` and over two thirds of the votes. It's also only tested
+that a bad release is given the cause `pipeline`, and neither makes a node sick from any earlier nor adds
+to its failures in a row.
 
 **2. The limit.** Proved: no route or background job puts more nodes in automatic quarantine than
-the policy permits, counting those with wrong clocks, and not those in maintenance.
+the policy permits, counting those with wrong clocks. That leaves out nodes in maintenance, and those
+that come back from it still quarantined and find no place. So more than the limit can be out, though
+nobody quarantined one by hand.
 
 **3. Clean tests.** Proved: no route or background job ends a quarantine except into probation,
 after the required run of clean tests. A run grows only by a pass, with good readings and no wrong
@@ -188,11 +198,12 @@ maintenance ends it. A node is told `work` only if it's in full service, and `dr
 `run_diagnostics` just when it's quarantined or in maintenance. That readings are compared with the
 right limits, and which successes count toward ending a probation, are only tested.
 
-**4. Power cuts.** Proved: cuts never overlap, and a failure is given the cause `power_cut` just
-when it overlapped one. No such failure is among those that rule 1 needs to drain a node. A node
+**4. Power cuts.** Proved: a failure is given the cause `power_cut` just when it overlapped a declared
+cut. No such failure is among those that rule 1 needs to drain a node. A node
 votes that a pipeline failed only if it has a failure within the window that wasn't in a cut. Bad
 readings or a wrong clock in a cut drain nobody. That lost jobs don't add to a node's failures in a
-row, make it sick from any earlier, or hide another run from a vote, is only tested.
+row, make it sick from any earlier, or hide another run from a vote, is only tested. That cuts never
+overlap each other is checked at every change.
 
 **5. Repeats and losses.** Proved: a check-in is answered only after the store has saved it. A job
 that's stored already changes no row and isn't counted as new, and a probation moves on by no more
@@ -221,10 +232,10 @@ the quota. Reading the body, what a rejection says, and that a malformed entry l
 instruction as it would have been, are only tested.
 
 **9. What can't slow a node.** Proved from the stored jobs to the answer: a node is given a pace only
-if it has `failure_margin` quick failures outside any power cut (two on probation), which either remain
-whichever one pipeline is left out, or are of pipelines that weren't failing everywhere. That they're
-in its burst, that the first kind are warnings, and that lost jobs don't help by hiding a success, are
-only tested.
+if it has `failure_margin` quick failures outside any power cut (two on probation). Either that many
+remain when any one pipeline is left out, or that many are of pipelines that weren't failing everywhere.
+Only tested: that they're in its burst, that the first kind are warnings, and that lost jobs don't help
+by hiding a success.
 
 **10. The same instruction.** Proved: the step that decides on slowing changes nothing but the record
 of slowed nodes' failures. That nodes get the same instructions and statuses with slowing turned off is
@@ -240,10 +251,10 @@ route or background job forgets such a failure before it's 15 days old. One that
 put down to its job, and an undecided failure deserves a rerun just when it's recorded.
 
 **13. A node in maintenance.** Proved: whatever it reports, it's told to `drain`, with no test or pace,
-and its check-in changes neither its standing nor when it was sick. Beginning and ending a maintenance
-change nothing but that node, and not when it was sick. One that isn't quarantined goes back to just the
-standing that it had. Only tested: that a repeated `idempotency-key` doesn't get it an answer from before
-the maintenance, and what administrators see.
+and its check-in changes neither the status that it will go back to nor when it was sick. Beginning and
+ending a maintenance change nothing but that node, and not when it was sick. One that isn't quarantined
+goes back to the status and probation successes that it had. Only tested: that a repeated
+`idempotency-key` doesn't get it an answer from before the maintenance, and what administrators see.
 
 **14. Who begins and ends it.** Proved: both routes need an administrator, and no check-in begins or ends
 a maintenance. That nothing else does so without an administrator is checked at every change.
