@@ -1,12 +1,7 @@
 # Notes
 
 ## Open questions
-- **What should ending a maintenance do to a node that's quarantined?** Going straight back to work would
-  break rule 3, so here it goes back to `draining`, and takes all of its tests from the start. That goes
-  for one that was quarantined by hand during the maintenance too.
-- **And if its place in automatic quarantine has gone meanwhile?** It takes none during the maintenance,
-  and taking one too many afterward would break rule 2. So here it's then quarantined by hand, with the
-  reason `administrator`. If there's room, it takes a place again and keeps its reason.
+None.
 
 ## Rules that must always hold
 1. A pipeline that fails everywhere never counts against a node, whatever else was running at the time.
