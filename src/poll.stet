@@ -52,7 +52,8 @@ pub fn Poll.votes(edit self, state: State, failure: Job, question: Question) -> 
   pipeline = failure.pipeline
   edit voters = @voters.get_or_insert_by(pipeline, () => voters_on(state, @name, pipeline, @since))
   if question is :counts
-      and (voters.size < state.policy.min_peers or not has_passed_since(state, failure, around)) {
+      and (voters.size < state.policy.min_peers
+        or not has_passed_since(state, voters, failure, around)) {
     return []
   }
 
@@ -70,17 +71,25 @@ fn successes_since(state: State, failure: Job) -> Successes {
     .before((pipeline, past_window))
 }
 
-// Whether a node that ran one of those passes. Until one does, the failure can't count.
-fn has_passed_since(state: State, failure: Job, around: Stretch) -> Bool {
+// Whether one of the `voters` ran one of those, and passes. Until one does, the failure can't
+// count.
+fn has_passed_since(state: State, voters: [Text], failure: Job, around: Stretch) -> Bool {
   var asked = Set<Text>()
-  for row in successes_since(state, failure) {
+  for row in successes_since(state, failure).limit(voters.size) {
     node = row.key().0
     if asked.has(node) { continue }
     if peer(state, node, failure, around, :all_nodes).passed_since() { return true }
     asked.add(node)
   }
 
-  false
+  // A busy cluster has far more successes than nodes, so the rest are looked for node by node.
+  if successes_since(state, failure).count() <= voters.size { return false }
+  past_window = failure.finished_at + state.policy.window() + 1us
+  voters.any(node => {
+    latest = state.last_begun(:succeeded, failure.pipeline, node, past_window, most: 1)
+    latest.any(((_, run)) => run.started_at >= failure.started_at)
+      and peer(state, node, failure, around, :all_nodes).passed_since()
+  })
 }
 
 // Asks `nodes` in turn, until too many have failed for the rest to beat the odds. Those that failed
@@ -110,12 +119,14 @@ fn ask(state: State, edit nodes: [Text], failure: Job, around: Stretch, odds: In
 }
 
 // The nodes but `name` that have finished a job of the pipeline since then. If every such job
-// failed, no node could pass, so none is worth asking.
+// failed, no node could pass, so none is worth asking. But asking is quicker than reading a flood.
 fn voters_on(state: State, name: Str, pipeline: Str, since: Moment) -> List<Text> {
   nodes = state.nodes_that_ran(pipeline, since).filter(other => other != name)
   for other in nodes {
+    var seen = 0
     for row in state.runs_of(pipeline, other).from((pipeline, other, since)).reversed() {
-      if row.value().outcome is :succeeded { return nodes }
+      seen += 1
+      if row.value().outcome is :succeeded or seen > max_jobs_at_once { return nodes }
     }
   }
 

@@ -245,3 +245,24 @@ test "jobs that were lost to a power cut never help to slow a node" (seed: u64) 
 
   expect is_slowed_by(spared) or not is_slowed_by(spared + lost)
 }
+
+test "a busy node that failed too doesn't hide a success since on another" {
+  var site = Cluster(["a", "b", "c", "d", "e"])
+  site.second = 5_000
+  site.state.policy.max_quarantined = 0
+  (began, is_since) = each((99, false), (300, true), (3_710, true), (3_711, false))
+  failures = batch(10, :failed, 100, 110)
+  for (name, jobs) in [
+    ("b", failures + batch(100, :succeeded, 200, 210)),
+    ("c", batch(2, :succeeded, 0, 10)),
+    ("d", batch(2, :succeeded, 0, 10)),
+    ("e", batch(2, :succeeded, began, 4_000)),
+    ("a", copy failures),
+  ] {
+    _ = site.send(name, CheckIn { running_jobs: 0, jobs: entries_of(jobs) })
+  }
+
+  // Five warnings remain without either pipeline, so at this margin they have to count.
+  site.state.policy.failure_margin = 6
+  expect site.is_slowed("a") == is_since
+}
