@@ -5,14 +5,6 @@ import server/scenarios { TestClient, anonymous, wait }
 import ./scenes { finished, idle, instruction, report_of, send_jobs, take_test, test_report }
 import ./three_nodes { Center, restart, times, told, with_center, with_new_center }
 
-fn Center.begin_maintenance(self, name: Str) {
-  expect @admin.post("/nodes/{name}/maintenance", "").status() == 204
-}
-
-fn Center.end_maintenance(self, name: Str) {
-  expect @admin.delete("/nodes/{name}/maintenance").status() == 204
-}
-
 // What both views show of a.
 fn Center.view(self) -> Text {
   shown = @admin.get("/nodes/a").json_at("node")

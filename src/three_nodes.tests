@@ -56,6 +56,18 @@ pub fn Center.set(self, field: Str, value: Int) -> Int {
   @admin.patch("/policy", json.object().put(field, value).finish()).status()
 }
 
+pub fn Center.begin_maintenance(self, name: Str) {
+  expect @admin.post("/nodes/{name}/maintenance", "").status() == 204
+}
+
+pub fn Center.end_maintenance(self, name: Str) {
+  expect @admin.delete("/nodes/{name}/maintenance").status() == 204
+}
+
+pub fn Center.quarantine(self, name: Str) {
+  expect @admin.post("/nodes/{name}/quarantine", "").status() == 204
+}
+
 // The answer's instruction, and its pace if it has one.
 pub fn orders(answer: Reply) -> Text {
   if not answer.contains("pace_minutes") { return answer.text_at("instruction") }
