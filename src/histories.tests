@@ -228,6 +228,11 @@ test "as a history is reported, nodes and researchers are told what the model sa
         expect site.state.nodes.get(name_of(node))?.slowed_since == slowed_since.map(at)
         test_ids[node] = answer.test_id
       }
+
+      for second in 0..now by 5 {
+        expect spells.was_sick(site.state, name_of(node), at(second))
+          == model.was_sick(node, second)
+      }
     }
 
     for failure in rng.sample(model.runs.filter(it => it.failed), 2) {

@@ -15,6 +15,8 @@ pub data Machine {
   returned_at: Int = Int.min_value(),
   checked_in_at: Int? = none,
   spells: List<(Int, Int?)> = [],
+  found_sick_at: Int? = none,       // during a spell
+  has_late_failures: Bool = false,  // that its spell hasn't been dated by yet
   slowed_since: Int? = none,
   in_bursts: List<Ran> = [],  // of the check-ins that left it slowed
   is_in_maintenance: Bool = false,
@@ -50,7 +52,7 @@ fn Model.had_cut(self, start: Int, end: Int) -> Bool {
 
 fn Model.is_lost(self, run: Ran) -> Bool { run.failed and @had_cut(run.start, run.end) }
 
-fn Model.was_sick(self, node: Int, time: Int) -> Bool {
+pub fn Model.was_sick(self, node: Int, time: Int) -> Bool {
   @nodes[node].spells.any(((from, until)) => from <= time <= (until else time))
 }
 
@@ -244,10 +246,11 @@ fn Model.failed_everywhere(self, run: Ran) -> Bool {
   half_failed(votes) and not votes.any(it => it.passed() and it.ran_since)
 }
 
-// Counting back, it began mostly failing where its failures were first furthest ahead.
-fn Model.sick_from(self, node: Int, now: Int) -> Int {
-  var from = @nodes[node].checked_in_at else now, leads: List<Int> = [0], furthest: Ran? = none
-  for run in reverse @jobs_since_return(node).filter(it => not @is_lost(it)) {
+// Counting back from when it was `found`, it began mostly failing where its failures were first
+// furthest ahead. It was sick by `latest` in any case.
+fn Model.sick_from(self, node: Int, found: Int, latest: Int) -> Int {
+  var from = latest, leads: List<Int> = [0], furthest: Ran? = none
+  for run in reverse @jobs_since_return(node).filter(it => it.end <= found and not @is_lost(it)) {
     if @failed_everywhere(run) {
       is_next = furthest is some(own) and run.end >= own.end - @window()
       if is_next and leads.last() == leads.max() { from = min(from, run.end) }
@@ -260,7 +263,7 @@ fn Model.sick_from(self, node: Int, now: Int) -> Int {
     leads.push(lead)
   }
 
-  max(from, @nodes[node].spells.last()?.1 else from)
+  max(from, @nodes[node].spells.filter_map(it => it.1).last() else from)
 }
 
 // A job that's reported, and can't be kept.
@@ -300,6 +303,13 @@ pub fn Model.check_in(edit self, node: Int, report: Report, now: Int) -> Int {
     if @runs.has(run) { continue }
     @runs.push(run)
     new_jobs += 1
+    if run.failed
+        and not @is_lost(run)
+        and machine.found_sick_at is some(found)
+        and run.end <= found {
+      machine.has_late_failures = true
+    }
+
     if machine.told == :work_on_probation and not run.failed and run.start >= machine.returned_at {
       machine.progress += 1
     }
@@ -307,6 +317,7 @@ pub fn Model.check_in(edit self, node: Int, report: Report, now: Int) -> Int {
 
   if machine.is_in_maintenance {
     @nodes[node].checked_in_at = now
+    @nodes[node].has_late_failures = machine.has_late_failures
     return new_jobs
   }
 
@@ -334,8 +345,20 @@ pub fn Model.check_in(edit self, node: Int, report: Report, now: Int) -> Int {
 
   is_sick = is_suspect or machine.is_out()
   open = machine.spells.find_where(((_, until)) => until is none)
-  if is_sick and open is none { machine.spells.push((@sick_from(node, now), none)) }
-  if not is_sick and open is some(at) { machine.spells[at].1 = now }
+  if machine.has_late_failures and open is some(at) and machine.found_sick_at is some(found) {
+    machine.spells[at].0 = @sick_from(node, found, latest: machine.spells[at].0)
+    machine.has_late_failures = false
+  }
+
+  if is_sick and open is none {
+    machine.spells.push((@sick_from(node, now, latest: machine.checked_in_at else now), none))
+    machine.found_sick_at = now
+  }
+
+  if not is_sick and open is some(at) {
+    (machine.spells[at].1, machine.found_sick_at) = (now, none)
+  }
+
   machine.checked_in_at = now
   @nodes[node] = machine
   if @is_slowed(node) {

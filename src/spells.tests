@@ -1,10 +1,12 @@
 import json
+import random { Rng }
 import server/scenarios
 import ./check_ins { CheckIn }
-import ./cluster { at, Cluster }
+import ./cluster { at, Cluster, entries_of }
 import ./health { Readings }
 import ./job { Outcome }
 import ./scenes { instruction, report_of, send_jobs, take_test }
+import ./state { row_of }
 import ./three_nodes { Center, restart, times, told, with_new_center }
 
 const out_of_disk = CheckIn { running_jobs: 0, readings: Readings { free_disk_mb: 0 } }
@@ -175,4 +177,77 @@ test "late failures count if they come with the last clean test, but not after i
     expect told(center.a, center.sixteen()) == "work_on_probation"
     expect center.advice() == times(16, if is_in_time { :node } else { :job }, rerun: is_in_time)
   })
+}
+
+// Up to 9,000 jobs in the order that they ended, by second 9,000. They come in runs that mostly
+// fail or mostly succeed, and many end together.
+fn draw_backlog(edit rng: Rng) -> List<Job> {
+  var jobs = List<Job>()
+  (at_once, longest) = ([1, 7][rng.below(2)], [10, 1_500, 1_500][rng.below(3)])
+  for _ in 0..6 {
+    pipeline = if rng.chance(0.2) { "broken" } else { "rnaseq" }
+    (share, most) = if rng.chance(0.75) { (0.9, longest) } else { (0.1, 40) }
+    for _ in 0..rng.between(most / 2, most) {
+      failed = pipeline == "broken" or rng.chance(share)
+      (id, time) = (jobs.size.zero_pad(4), at(jobs.size / at_once))
+      outcome: Outcome = if failed { :failed } else { :succeeded }
+      jobs.push(Job {
+        id,
+        pipeline,
+        researcher: "ann",
+        outcome,
+        started_at: time,
+        finished_at: time,
+      })
+    }
+  }
+
+  jobs
+}
+
+fn Cluster.store(edit self, name: Str, jobs: [Job]) {
+  for job in jobs {
+    (key, run) = row_of(name, job)
+    @state.runs.insert(key, run)
+  }
+}
+
+// When a is sick from, if it runs out of disk now.
+fn Cluster.fall_sick(edit self) -> Moment {
+  expect @send("a", out_of_disk).instruction == :drain
+  sick_since(@state, "a", at(@second)) else panic("a node that's drained is sick")
+}
+
+test "in whatever order a backlog comes, a node is sick from as early as if it had come in time" (
+  seed: u64,
+) {
+  set_time_limit(120s)
+  var rng = random.new(seed), in_time = Cluster(["a", "b"])
+  jobs = draw_backlog(edit rng)
+  in_time.second = 9_000
+  in_time.state.policy.window_minutes = [1, 1_440][rng.below(2)]
+  in_time.store("b", [in_time.next_job("rnaseq", :succeeded), in_time.next_job("broken", :failed)])
+  cut = rng.below(3_000)
+  in_time.cut_power(cut, until: cut + 50)
+
+  // Latest first, earliest first, or shuffled, with a few jobs far out of their places.
+  (direction, blur) = (rng.between(-1, 1), [1, 200][rng.below(2)])
+  places = List.filled_by(jobs.size, i => {
+    (direction * if rng.chance(0.001) { rng.below(jobs.size) } else { i }) + rng.below(blur)
+  })
+
+  sent = List.filled_by(jobs.size, i => i).sorted_by(i => places[i]).map(i => jobs[i])
+  known = rng.below(30)
+  in_time.store("a", sent[..known])
+  var late = copy in_time
+  var earliest = late.fall_sick()
+  for batch in sent[known..].chunks(jobs.size / 9 + 1) {
+    late.second += 60
+    _ = late.send("a", CheckIn { running_jobs: 1, jobs: entries_of(batch) })
+
+    in_time.store("a", batch)
+    var twin = copy in_time
+    earliest = min(earliest, twin.fall_sick())
+    expect sick_since(late.state, "a", at(late.second)) == earliest
+  }
 }
