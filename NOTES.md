@@ -31,6 +31,8 @@ None.
     each that's undecided deserves another run.
 13. A node in maintenance is never told to take jobs.
 14. Only an administrator begins or ends a maintenance.
+15. A sick node's failures aren't blamed on their input just because they were reported while it was
+    quarantined.
 
 ## Other rules
 - "Fails everywhere" is judged at the time of each failure, by the vote that README.md describes. A
@@ -87,6 +89,8 @@ None.
 - A power cut covers the whole center, and may be declared before or after. Cuts can't overlap.
 - A node is sick from its previous check-in, or from when it began mostly failing if that's earlier,
   until it's neither quarantined nor a suspect.
+- A sickness is dated again only for a late failure of the node's own that wasn't lost to a power cut, and
+  by the votes and cuts as they then stand. One that began under a release that didn't do so never is.
 - A failure isn't part of "mostly failing" if at least half of the healthy nodes' votes failed too, and
   none passed with a job begun since. But a spell takes it in if the node's own failures came straight
   after, within the window. Only as many failures are put to that vote as a node can be judged by, and

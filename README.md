@@ -123,6 +123,12 @@ is the first of `bad_readings`, `wrong_clock` and `failed_jobs` that fits.
 
 A failed job that overlapped a power cut is left out of both comparisons.
 
+**Late reports.** A suspect or a quarantined node is *sick* from when it began mostly failing. Jobs that
+ended before it was found sick, and are reported while it still is, date that as if they'd been known
+then. The date only moves earlier, and never into an earlier spell of sickness. Jobs sent during a
+maintenance count from the first check-in afterward. The check-in at which a node recovers is its last
+chance: jobs sent after that come too late, and their failures may get the cause `job`.
+
 **Slowing.** Take the last 200 of a node's jobs to end, within 14 days and since it last left
 quarantine. Its *burst* is the failures among them that lasted at most `quick_seconds`, weren't lost to
 a power cut, and began later than every success among them began. One of those is a *warning* if more

@@ -260,7 +260,9 @@ pub fn check_in(
   (added, rejected_jobs) = record_jobs(edit state, name, report.jobs, now, quota: jobs_per_node)
 
   // A node in maintenance isn't judged, so it keeps its standing and any spell that it's in.
-  if not node.is_in_maintenance() {
+  if node.is_in_maintenance() {
+    spells.note_jobs(edit state, name, added)
+  } else {
     has_good_readings = report.readings.are_good(state.policy)
     looks_well = has_good_readings and not rejected_jobs.any(it => it.reason == :in_the_future)
     suspicion: Reason? = if node.standing.is_quarantined() {
@@ -285,6 +287,8 @@ pub fn check_in(
     }
 
     next = node.standing.after(found, state.policy, state.has_room(), new_test_id)
+    spells.note_jobs(edit state, name, added)
+    spells.redate(edit state, name, node)  // first, since this check-in may end the spell
     spells.update(edit state, name, node, next.quarantine_reason() else suspicion, now)
     if node.standing.is_quarantined() and not next.is_quarantined() { node.returned_at = now }
     node.standing = next

@@ -1,12 +1,9 @@
 // Keeps the times when each node was sick, which tell researchers what to run again. A spell lasts
 // while the node is quarantined, or would be if there were room.
-import ./evidence
 import ./job { Job }
+import ./onset { Onset }
 import ./standing { Reason }
-import ./state { job_of, Node, Spell, State }
-
-// The search for a spell's start ends once it has passed this many more successes than failures.
-const successes_before_spell = 20
+import ./state { Node, Spell, State }
 
 fn last_spell(state: State, name: Str) -> ((Text, Moment), Spell)? {
   state.spells.all().under(name).reversed().limit(1).to_list().first()
@@ -19,6 +16,7 @@ pub fn current_reason(state: State, name: Str) -> Reason? {
 }
 
 // Starts, continues or ends the node's spell. `reason` is why it's now held to be sick, if it is.
+// A spell goes back at least to the node's previous check-in, but never into the spell before.
 pub fn update(edit state: State, name: Str, node: Node, reason: Reason?, now: Moment) {
   claim every key: (Text, Moment) {
     key.0 == name or state.spells.row(key) == (old state).spells.row(key)
@@ -28,69 +26,45 @@ pub fn update(edit state: State, name: Str, node: Node, reason: Reason?, now: Mo
   if last is some((key, spell)) and spell.until is none {
     if reason is none {
       state.spells.put(key, Spell { ..spell, until: max(now, key.1) })
+      state.onsets.remove(name)
     }
 
     return
   }
 
   why = reason else return
-  var from = trouble_began(state, name, node, now)
-  if last?.1.until is some(ended) { from = max(from, ended) }  // Spells never overlap.
+  var onset = Onset(state, name, now)
+  from = onset.find(state, name, node, latest: node.checked_in_at else now, earliest: last?.1.until)
   state.spells.put((name, from), Spell { reason: why })
+  state.onsets.put(name, onset)
 }
 
-// Picks out the failures of one node whose pipelines were failing everywhere. `leads` says how far
-// those have outnumbered the rest, for each pipeline.
-type Inquiry { others: List<Text>, votes_left: Int, leads: Map<Text, Int> = Map() }
+// Notes which of the node's new jobs ended before it was found sick, for `redate`.
+pub fn note_jobs(edit state: State, name: Str, added: [Job]) {
+  claim identical(state, State { ..old state, onsets: state.onsets })
 
-// Once the votes have run out, a failure goes the way that most of its pipeline's did.
-fn Inquiry.excuses(edit self, state: State, failure: Job) -> Bool {
-  if @votes_left == 0 { return (@leads.get(failure.pipeline) else 0) > 0 }
-
-  @votes_left -= 1
-  is_excused = evidence.failed_everywhere(state, @others, failure)
-  @leads.get_or_insert(failure.pipeline, 0) += if is_excused { 1 } else { -1 }
-  is_excused
+  var onset = state.onsets.get(name) else return
+  late = added.filter(it => it.finished_at <= onset.found_at)
+  if late.is_empty() { return }
+  onset.note(state, late)
+  state.onsets.put(name, onset)
 }
 
-// A node is found out some time after it falls sick. This goes back to its previous check-in, and
-// further if it was mostly failing its jobs by then, apart from those that were lost to power cuts
-// or whose pipelines were failing everywhere.
-fn trouble_began(state: State, name: Str, node: Node, now: Moment) -> Moment {
-  var began = node.checked_in_at else now, lead = 0, best_lead = 0, failing_from: Moment? = none
-  var inquiry = Inquiry {
-    others: evidence.other_nodes(state, name),
-    votes_left: evidence.most_compared(state),
+// Takes the node's spell back to when it would have begun, had its late jobs been known in time.
+pub fn redate(edit state: State, name: Str, node: Node) {
+  claim identical(state, State { ..old state, spells: state.spells, onsets: state.onsets })
+  claim every key: (Text, Moment) {
+    key.0 == name or state.spells.row(key) == (old state).spells.row(key)
   }
 
-  // The cuts are walked along with the jobs, since a million lookups would run out of CPU time.
-  var cuts = state.power_cuts.all_by(it => it.by_end).reversed()
-  var cut = cuts.next()?.value()
-  for row in state.runs.all().under(name).reversed() {
-    run = job_of(row.key(), row.value())
-    if not node.is_since_return(run.finished_at) { break }
-    while cut is some(later) and later.from > run.finished_at { cut = cuts.next()?.value() }
-    if run.outcome is :failed and cut is some(latest) and latest.until >= run.started_at {
-      continue
-    }
-
-    if run.outcome is :failed and inquiry.excuses(state, run) {
-      // If the node's own failures came straight after it, it may have run only on sick nodes.
-      is_near = failing_from is some(time) and run.finished_at >= time - state.policy.window()
-      if is_near and lead == best_lead { began = min(began, run.finished_at) }
-      continue
-    }
-
-    lead += if run.outcome is :failed { 1 } else { -1 }
-    if lead <= best_lead - successes_before_spell { break }
-    if lead > best_lead {
-      best_lead = lead
-      failing_from = run.finished_at
-      began = min(began, run.finished_at)
-    }
-  }
-
-  began
+  var onset = state.onsets.get(name) else return
+  if not onset.has_late_failures { return }
+  ((_, from), spell) = last_spell(state, name) else panic("a node that has an onset is in a spell")
+  earlier = state.spells.all().under(name).before((name, from)).reversed().limit(1).values()
+  began = onset.find(state, name, node, latest: from, earliest: earlier.first()?.until)
+  state.spells.remove((name, from))
+  state.spells.put((name, began), spell)
+  state.onsets.put(name, onset)
 }
 
 // If the node was sick at `time`, when that spell began.

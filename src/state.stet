@@ -6,6 +6,7 @@ import server/store
 import ./accounts { admin_role }
 import ./health { Readings }
 import ./job { Job, Outcome }
+import ./onset { Onset }
 import ./policy { Policy }
 import ./standing { Reason, Standing }
 
@@ -104,6 +105,8 @@ pub type State {
   pub runs: store.Table<RunKey, Run, store.InMemory, RunIndexes> = store.Table(),
   pub power_cuts: store.Table<Text, PowerCut, store.InMemory, CutIndexes> = store.Table(),
   pub spells: store.Table<(Text, Moment), Spell> = store.Table(),
+  // By node, for the spells that are under way. One from before these were kept has none.
+  pub onsets: store.Table<Text, Onset> = store.Table(),
   // The failures that were in their node's burst when a check-in left it slowed.
   pub slowed_failures: store.Table<RunKey, ()> = store.Table(),
 }
@@ -244,7 +247,7 @@ pub State is saved_state.Stored {
 
   fn rules(before: State, after: State, edit tx: Tx) {
     // A new table won't compile until it's listed here.
-    State { policy: _, nodes, runs, power_cuts, spells: _, slowed_failures } = after
+    State { policy: _, nodes, runs, power_cuts, spells: _, onsets: _, slowed_failures } = after
 
     kept_limit = tx.keeps_rule(
       "automatic quarantine holds no more than the permitted number of nodes",
