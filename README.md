@@ -15,7 +15,9 @@ of its pipeline run at once. With 128 on each of 1,000 nodes, its check-in can t
 which all other writes wait, and a researcher has to ask for short pages. When 400 of 1,000 nodes had
 each failed 990 jobs in a row, one round of check-ins took 105 seconds, and deciding whether to slow
 them adds about half as much again. After an outage on 1,000 nodes, that decision takes about 10 ms a
-check-in. A check-in that needs over 20 seconds gets a 422, and `pace_minutes` 0 spares it that work.
+check-in. A sick node's backlog of late jobs is taken about as fast as they can be stored, unless its
+pipelines were failing everywhere. Each check-in of that can then take half a second.
+A check-in that needs over 20 seconds gets a 422, and `pace_minutes` 0 spares it that work.
 
 In this example, n1 fails five jobs of a pipeline that then succeeds on n2 and n3. So n1 is told to
 drain, and Ann is told to run the five again.

@@ -44,10 +44,7 @@ pub fn note_jobs(edit state: State, name: Str, added: [Job]) {
   claim identical(state, State { ..old state, onsets: state.onsets })
 
   var onset = state.onsets.get(name) else return
-  late = added.filter(it => it.finished_at <= onset.found_at)
-  if late.is_empty() { return }
-  onset.note(state, late)
-  state.onsets.put(name, onset)
+  if onset.note(state, added) { state.onsets.put(name, onset) }
 }
 
 // Takes the node's spell back to when it would have begun, had its late jobs been known in time.

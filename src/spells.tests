@@ -183,7 +183,7 @@ test "late failures count if they come with the last clean test, but not after i
 // fail or mostly succeed, and many end together.
 fn draw_backlog(edit rng: Rng) -> List<Job> {
   var jobs = List<Job>()
-  (at_once, longest) = ([1, 7][rng.below(2)], [10, 1_500, 1_500][rng.below(3)])
+  (at_once, longest) = ([1, 7, 400][rng.below(3)], [10, 1_500, 1_500][rng.below(3)])
   for _ in 0..6 {
     pipeline = if rng.chance(0.2) { "broken" } else { "rnaseq" }
     (share, most) = if rng.chance(0.75) { (0.9, longest) } else { (0.1, 40) }
@@ -230,10 +230,12 @@ test "in whatever order a backlog comes, a node is sick from as early as if it h
   cut = rng.below(3_000)
   in_time.cut_power(cut, until: cut + 50)
 
-  // Latest first, earliest first, or shuffled, with a few jobs far out of their places.
-  (direction, blur) = (rng.between(-1, 1), [1, 200][rng.below(2)])
+  // Latest first, earliest first, or shuffled. The successes may all come together, at any point.
+  (direction, blur) = ([-1, -1, 0, 1][rng.below(4)], [1, 200][rng.below(2)])
+  together: Int? = if rng.chance(0.5) { rng.below(jobs.size) } else { none }
   places = List.filled_by(jobs.size, i => {
-    (direction * if rng.chance(0.001) { rng.below(jobs.size) } else { i }) + rng.below(blur)
+    place = if jobs[i].outcome is :succeeded { together else i } else { i }
+    direction * place + rng.below(if direction == 0 { jobs.size } else { blur })
   })
 
   sent = List.filled_by(jobs.size, i => i).sorted_by(i => places[i]).map(i => jobs[i])
@@ -250,4 +252,56 @@ test "in whatever order a backlog comes, a node is sick from as early as if it h
     earliest = min(earliest, twin.fall_sick())
     expect sick_since(late.state, "a", at(late.second)) == earliest
   }
+}
+
+// Sends jobs of a's that all ended at this second, and returns when it's then sick from.
+fn Cluster.report(edit self, count: Size, outcome: Outcome, second: Int) -> Moment? {
+  jobs = List.filled_by(count, i => Job {
+    id: "{outcome} {i}",
+    pipeline: "rnaseq",
+    researcher: "ann",
+    outcome,
+    started_at: at(second),
+    finished_at: at(second),
+  })
+
+  _ = @send("a", CheckIn { running_jobs: 1, jobs: entries_of(jobs) })
+  sick_since(@state, "a", at(@second))
+}
+
+test "successes that ended along with a flood of failures still stop a spell from going back" {
+  var site = Cluster(["a"])
+  site.second = 1_000
+  successes = each(19, 20)
+  site.store("a", List.filled_by(4_000, i => Job {
+    ..site.next_job("rnaseq", if i < successes { :succeeded } else { :failed }),
+    id: i.zero_pad(4),
+    started_at: at(500),
+    finished_at: at(500),
+  }))
+
+  expect site.fall_sick() == at(500)
+  expect site.report(30, :failed, 100) == at(if successes == 20 { 500 } else { 100 })
+}
+
+test "a spell is dated only by the jobs that had ended when it was found, on the node's own clock" {
+  var site = Cluster(["a"])
+  site.second = 1_000
+  is_known = each(true, false)
+  if is_known { _ = site.report(20, :succeeded, 1_030) }
+  _ = site.fall_sick()
+  _ = site.report(20, :succeeded, 1_030)
+  expect site.report(5, :failed, 100) == at(if is_known { 1_000 } else { 100 })
+}
+
+test "late failures don't take a spell back into the one before" {
+  var site = Cluster(["a"])
+  site.state.policy.max_quarantined = 0
+  for (second, is_full) in [(100, true), (200, false), (300, false), (400, true)] {
+    site.second = second
+    _ = site.send("a", if is_full { out_of_disk } else { CheckIn { running_jobs: 0 } })
+  }
+
+  expect site.report(5, :failed, 50) == at(200)
+  expect site.was_sick("a", 100) and not site.was_sick("a", 99)
 }
