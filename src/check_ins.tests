@@ -4,9 +4,10 @@ import server/scenarios { Reply, TestClient, day, power_loss, start, wait }
 import ./cluster { at, Cluster, entries_of }
 import ./job { Outcome }
 import ./scenes {
-  finished, idle, instruction, new_node, new_researcher, overheating, power_cut, ran, report_of,
-  send_entries, send_jobs, signed_in, take_test, with_server,
+  at_temperature, finished, idle, instruction, new_node, new_researcher, overheating, power_cut,
+  ran, report_of, send_entries, send_jobs, signed_in, take_test, with_server,
 }
+import ./three_nodes { Center, orders, restart, told, with_center, with_new_center }
 
 test "a job that's reported again counts once, even after a power loss" with scenarios {
   with_server(() => {
@@ -403,5 +404,48 @@ test "a wrong clock ends a run of clean tests, and a malformed job doesn't" with
     for expected in ["run_diagnostics", "run_diagnostics", "work_on_probation"] {
       expect pass_with(node, ["7"]).text_at("instruction") == expected
     }
+  })
+}
+
+fn with_key(node: TestClient, key: Int) -> TestClient {
+  node.with_header("idempotency-key", "0f8fad5b-d9cb-469f-a165-{key.zero_pad(12)}")
+}
+
+test "a node that repeats a check-in after it's quarantined is told to drain" with scenarios {
+  with_new_center(center => {
+    expect instruction(with_key(center.a, 1), idle) == "work"
+    center.quarantine("a")
+    for _ in 0..2 {
+      expect instruction(with_key(center.a, 1), idle) == "drain"
+      expect center.shows("status") == "draining"
+      restart()
+    }
+  })
+}
+
+test "a node that repeats a check-in after it's slowed is given the pace" with scenarios {
+  with_center(center => {
+    expect told(with_key(center.a, 1), []) == "work"
+    expect told(center.a, center.eight()) == "work every 10"
+    expect told(with_key(center.a, 1), []) == "work every 10"
+    expect center.set("pace_minutes", 0) == 200
+    expect told(with_key(center.a, 1), []) == "work"
+  })
+}
+
+test "a check-in from a maintenance isn't judged when it's repeated afterward" with scenarios {
+  with_new_center(center => {
+    center.begin_maintenance("a")
+    report = at_temperature(95, [json.encode(center.ran("p", :succeeded, 1m, 2m))])
+    expect with_key(center.a, 1).post("/check-ins", report).body
+      == `{"instruction":"drain","new_jobs":1,"rejected_jobs":[]}`
+
+    center.end_maintenance("a")
+    expect with_key(center.a, 1).post("/check-ins", report).body
+      == `{"instruction":"work","new_jobs":1,"rejected_jobs":[]}`
+    expect center.shows("status") == "in_service" and center.shows("reason") is none
+
+    // Without its key, it can't be told from a new one.
+    expect instruction(center.a, report) == "drain"
   })
 }

@@ -2,22 +2,12 @@ import json
 import random
 import tasks
 import server/scenarios { TestClient, anonymous, wait }
-import ./scenes { finished, idle, instruction, report_of, send_jobs, take_test, test_report }
+import ./scenes {
+  at_temperature, finished, idle, instruction, report_of, send_jobs, take_test, test_report,
+}
 import ./three_nodes { Center, restart, times, told, with_center, with_new_center }
 
-// What both views show of a.
-fn Center.view(self) -> Text {
-  shown = @admin.get("/nodes/a").json_at("node")
-  expect @admin.get("/nodes").json_at("nodes.0") == shown
-  shown
-}
-
-fn Center.shows(self, field: Str) -> Text? { json.parse(@view()).at(field).opt_text() }
 fn Center.held(self) -> Int { @admin.get("/nodes").int_at("quarantined_automatically") }
-
-fn at_temperature(degrees: Int, entries: [Text] = []) -> Text {
-  report_of(entries).object("readings", json.object().put("temperature_c", degrees)).finish()
-}
 
 // Reports this many new successes.
 fn succeed(node: TestClient, count: Size) -> Text {

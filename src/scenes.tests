@@ -47,6 +47,10 @@ pub fn report_of(entries: [Text]) -> json.Writer {
   json.object().put("running_jobs", 0).raw_list("jobs", entries)
 }
 
+pub fn at_temperature(degrees: Int, entries: [Text] = []) -> Text {
+  report_of(entries).object("readings", json.object().put("temperature_c", degrees)).finish()
+}
+
 pub fn send_entries(node: TestClient, entries: [Text]) -> Reply {
   node.post("/check-ins", report_of(entries).finish())
 }

@@ -76,6 +76,15 @@ pub fn orders(answer: Reply) -> Text {
 
 pub fn told(node: TestClient, jobs: [Job]) -> Text { orders(send_jobs(node, jobs)) }
 
+// What both views show of a.
+pub fn Center.view(self) -> Text {
+  shown = @admin.get("/nodes/a").json_at("node")
+  expect @admin.get("/nodes").json_at("nodes.0") == shown
+  shown
+}
+
+pub fn Center.shows(self, field: Str) -> Text? { json.parse(@view()).at(field).opt_text() }
+
 pub fn Center.slowed(self) -> Int { @admin.get("/nodes").int_at("slowed") }
 
 // When a's slowing began, by both views of it.
