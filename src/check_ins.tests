@@ -1,13 +1,13 @@
 import random { Rng }
 import tasks
-import server/scenarios { Reply, TestClient, day, power_loss, start, wait }
+import server/scenarios { Reply, TestClient, day, move_clock, power_loss, start, wait }
 import ./cluster { at, Cluster, entries_of }
 import ./job { Outcome }
 import ./scenes {
   at_temperature, finished, idle, instruction, new_node, new_researcher, overheating, power_cut,
   ran, report_of, send_entries, send_jobs, signed_in, take_test, with_server,
 }
-import ./three_nodes { Center, orders, restart, told, with_center, with_new_center }
+import ./three_nodes { pipelines, restart, told, with_center, with_new_center }
 
 test "a job that's reported again counts once, even after a power loss" with scenarios {
   with_server(() => {
@@ -447,5 +447,68 @@ test "a check-in from a maintenance isn't judged when it's repeated afterward" w
 
     // Without its key, it can't be told from a new one.
     expect instruction(center.a, report) == "drain"
+  })
+}
+
+type Step = begin | end | quarantine | days_pass | overheat | pass_test | fail_quickly | repeat
+
+data Sent { key: Int, report: Text, answer: Reply }
+
+table instruction_of(status: Str) -> Str {
+  "in_service"   => "work"
+  "on_probation" => "work_on_probation"
+  "testing"      => "run_diagnostics"
+  else           => "drain"
+}
+
+test "whatever has happened since, a repeat changes nothing and is told what fits now" (seed: u64)
+    with scenarios {
+  with_center(opened => {
+    var center = copy opened, rng = random.new(seed), sent = List<Sent>(), test_id: Text = "unasked"
+    expect center.set("required_clean_tests", 2) == 200
+      and center.set("window_minutes", 1_440) == 200
+    steps: List<Step> = Step.all + [:end, :pass_test, :pass_test, :pass_test, :repeat, :repeat]
+    for key in 0..40 {
+      wait(1s)
+      step = if key == 0 { Step.fail_quickly } else { steps[rng.below(steps.size)] }
+      match step {
+        :begin => center.begin_maintenance("a")
+        :end => center.end_maintenance("a")
+        :quarantine => center.quarantine("a")
+        :days_pass => {
+          // Only its latest key is known for over a day.
+          move_clock(day * 2)
+          center.admin = signed_in("root")
+          sent = [sent[sent.size - 1]]
+        }
+        :overheat | :pass_test | :fail_quickly => {
+          jobs = List.filled_by(4, i => finished("{key}-{i}", pipelines[i % 3], :failed, ago: 0s))
+          test = json.object().put("id", test_id).put("passed", true)
+          report = match step {
+            :overheat => at_temperature(95)
+            :pass_test => report_of([]).object("test", test).finish()
+            else => report_of(jobs.map(it => json.encode(it)) + ["7"]).finish()
+          }
+
+          answer = with_key(center.a, key).post("/check-ins", report)
+          test_id = json.parse(answer.body).at("test_id").opt_text() else test_id
+          sent.push(Sent { key, report, answer })
+        }
+        :repeat => {
+          (first, before) = (sent[rng.below(sent.size)], center.admin.get("/nodes/a"))
+          again = with_key(center.a, first.key).post("/check-ins", first.report)
+          expect center.admin.get("/nodes/a").body == before.body
+          for field in ["new_jobs", "rejected_jobs"] {
+            expect again.json_at(field) == first.answer.json_at(field)
+          }
+
+          status = before.text_at("node.status")
+          expect again.text_at("instruction") == instruction_of(status)
+          expect again.contains("pace_minutes") == before.contains("slowed_since")
+          expect json.parse(again.body).at("test_id").opt_text()
+            == if status == "testing" { some(test_id) } else { none }
+        }
+      }
+    }
   })
 }
