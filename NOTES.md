@@ -1,7 +1,10 @@
 # Notes
 
 ## Open questions
-None.
+- **For how long must every `idempotency-key` be known?** A repeat is to change nothing "whenever the first
+  was sent", but keeping every key for good would fill the store. So here each is kept for a day, as before,
+  and each node's latest 1,000 however old they are, which covers a node that was switched off. A repeat
+  that's both over a day old and behind 1,000 newer keys is judged afresh.
 
 ## Rules that must always hold
 1. A pipeline that fails everywhere never counts against a node, whatever else was running at the time.
@@ -25,11 +28,11 @@ None.
 10. Given the same reports, every node gets the same instruction and status as it would with slowing
     turned off.
 11. A working node whose burst meets either condition in README.md is given the pace in that very answer,
-    however full quarantine is, unless slowing is turned off. A node that's quarantined or in maintenance
-    is never slowed.
+    however full quarantine is, unless slowing is turned off. A check-in that repeats its key isn't judged,
+    and gets the pace that its node has. A node that's quarantined or in maintenance is never slowed.
 12. Once a check-in has left a node slowed, no failure in that burst is ever put down to its job, and
     each that's undecided deserves another run.
-13. A node in maintenance is never told to take jobs.
+13. A node that's quarantined or in maintenance is never told to take jobs, even when it repeats a check-in.
 14. Only an administrator begins or ends a maintenance.
 15. A sick node's failures aren't blamed on their input just because they were reported while it was
     quarantined.
@@ -107,7 +110,8 @@ None.
 - A node in maintenance still shows any `reason` or `probation_successes` that it has. One that's a
   suspect or quarantined is sick throughout, and a test that it reports counts for nothing.
 - Ending a maintenance isn't a return from quarantine, so it gives the node no fresh start.
-- A check-in that repeats an `idempotency-key` gets the first answer, unless its node is in maintenance.
+- A repeat has the same body as well as the same key. For a day, another body under that key gets a 409.
+  A repeat doesn't move `checked_in_at`, and has no pace while `pace_minutes` is 0.
 - A body that isn't JSON in UTF-8 gets a 400 as a whole, even if the bad bytes are inside one job.
 - A report of a job is a repeat if its node, id and finishing time are the same. The first one stands.
 - A job is rejected if it finished before it began, over a minute from now or over 14 days ago, or if

@@ -67,8 +67,8 @@ pages take `limit` (up to 200), and `from`, which is the previous page's `next`.
 | Admin | `GET`, `POST /power-cuts`; `PUT`, `DELETE /power-cuts/:id` | A cut has `from`, `until` and an optional `note` |
 | Admin | `GET`, `PATCH /policy` | See below |
 
-A node checks in regularly, say each minute, even when it has nothing to report. It's safe to send a
-check-in again. Only `running_jobs`, the number of researchers' jobs still on the node, is required.
+A node checks in regularly, say each minute, even when it has nothing to report. Only `running_jobs`,
+the number of researchers' jobs still on the node, is required.
 
 | Field | What it holds |
 |-|-|
@@ -94,6 +94,11 @@ The answer has `new_jobs`, `rejected_jobs` with their reasons, and an `instructi
 
 A slowed node's answer also has `pace_minutes`, and it should start at most one job in that many minutes.
 Both views of it have `slowed_since`, the time of the check-in that began its present slowing.
+
+Give each check-in a new `idempotency-key` header, and send it again under that key if its answer is lost.
+A repeat changes nothing. It gets the first answer's `new_jobs` and `rejected_jobs`, with the `instruction`,
+`test_id` and `pace_minutes` that fit the node now. Every key is known for a day, and a node's latest 1,000
+for good. Without a key, a repeat's jobs and test still count once, but its readings are judged afresh.
 
 ## Maintenance
 A node in maintenance is told to `drain` at every check-in, even when it's idle, until an administrator
@@ -178,9 +183,7 @@ and the server library's for who a caller is. They're about calls that finish, s
 out a panic or running out of CPU time. That the routes pass on reports, instructions and causes
 unchanged is only tested. A *working* node is neither quarantined nor in maintenance.
 
-What's proved of a node's answer doesn't cover a check-in that repeats an `idempotency-key`. For a day,
-that can get the stored answer, so a node that has since been quarantined or slowed may still be told to
-`work`, with no pace. Give each new check-in a new key, or none.
+What's proved of a check-in is about one that's judged. For one that repeats its key, see rule 13.
 
 **1. A pipeline that fails everywhere.** In the proofs, a pipeline *fails everywhere* unless some other
 node succeeded within the window with a job begun no earlier, and failed nothing within the window in the

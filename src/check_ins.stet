@@ -3,17 +3,19 @@ import error
 import json { Json }
 import server/api_keys
 import server/http { Request, Response, SignedIn }
-import server/rules
+import server/members
 import server/saved_state
 import server/verbs { Verbs }
 import ./evidence
 import ./health { Readings }
 import ./job { Entry, Job, Problem }
+import ./policy { Policy }
+import ./receipts { Receipt }
 import ./record
 import ./slowing
 import ./spells
 import ./standing { Findings, Reason, Standing, TestResult }
-import ./state { database, row_of, RunKey, State }
+import ./state { database, Node, row_of, RunKey, State }
 
 // The jobs that are kept for one node, so that a runaway can't fill the store.
 const jobs_per_node = 1_000_000
@@ -70,19 +72,66 @@ fn receive(
   claim if succeeds { saved_state.Database<State>.write returned _ }
 
   report = read_report(body, sent)
+  digest = request.header("idempotency-key").map(key => receipts.digest_of(key, body.bytes))
+  response = database.write(request, caller, (state, tx) => {
+    name = name_of(tx.members, caller)
+    if digest is some(it) and state.receipts.get((name, it)) is some(first) {
+      return answer_again(state, name, first.answer)
+    }
 
-  // The stored answer to a repeated idempotency key may be from before the maintenance.
-  var author = rules.caller(caller)
-  if is_in_maintenance(caller) { author = author.ignore_idempotency_key() }
-  database.write(request, author, (state, tx) => {
-    name = api_keys.team_of(tx.members, caller) else fail error.new(401, code: "key_revoked")
-    http.json_of(200, check_in(edit state, name, report, tx.now, tx.new_id()))
+    answer = json.encode(check_in(edit state, name, report, tx.now, tx.new_id()))
+    if digest is some(it) {
+      receipts.keep(edit state, name, it, Receipt { at: tx.now, answer })
+    }
+
+    http.json(200, answer)
   })
+
+  if not response.is_repeat { return response }
+  first = response.bytes() else panic("a stored answer has a body")
+  answer_again(database.state(), name_of(database.members(), caller), first)
 }
 
-fn is_in_maintenance(caller: SignedIn<Text>) -> Bool {
-  name = api_keys.team_of(database.members(), caller) else return false
-  database.state().nodes.get(name) is some(node) and node.is_in_maintenance()
+fn name_of(all: members.Members, caller: SignedIn<Text>) -> Text {
+  api_keys.team_of(all, caller) else fail error.new(401, code: "key_revoked")
+}
+
+// For a check-in that repeats its key. Of the `first` answer, only what became of its jobs is
+// still true.
+fn answer_again(state: State, name: Str, first: [u8]) -> Response {
+  Answer { new_jobs, rejected_jobs, .. } = json.decode<Answer>(first) catch _ {
+    panic("a stored answer can be read")
+  }
+
+  node = state.nodes.get(name) else panic("a node that has a key is registered")
+  http.json_of(200, answer_for(node, state.policy, new_jobs, rejected_jobs)).as_repeat()
+}
+
+// Every answer is made here, from the node as it's saved.
+fn answer_for(
+  node: Node,
+  limits: Policy,
+  new_jobs: Size,
+  take rejected_jobs: List<Rejection>,
+) -> Answer {
+  claim (result.instruction is :work)
+    == (node.standing is :in_service and node.maintenance_since is none)
+  claim (result.instruction is :drain | :run_diagnostics)
+    == (node.standing.is_quarantined() or node.maintenance_since is not none)
+
+  instruction = instruction_for(node.is_in_maintenance(), node.standing)
+  is_paced = node.slowed_since is not none and limits.pace_minutes > 0
+  Answer {
+    instruction,
+    pace_minutes: if is_paced { limits.pace_minutes } else { none },
+    test_id: if instruction is :run_diagnostics and node.standing is :testing(testing) {
+      testing.test_id
+    } else {
+      none
+    },
+    new_jobs,
+    rejected_jobs,
+  }
 }
 
 // Once all else has passed, the library still refuses a body that repeats a name, or is nested too
@@ -300,19 +349,7 @@ pub fn check_in(
   if not rejected_jobs.is_empty() { node.rejected_at = now }
   node.readings = report.readings
   state.nodes.put(name, node)
-
-  instruction = instruction_for(node.is_in_maintenance(), node.standing)
-  Answer {
-    instruction,
-    pace_minutes: if is_slowed { state.policy.pace_minutes } else { none },
-    test_id: if instruction is :run_diagnostics and node.standing is :testing(testing) {
-      testing.test_id
-    } else {
-      none
-    },
-    new_jobs: added.size,
-    rejected_jobs,
-  }
+  answer_for(node, state.policy, added.size, rejected_jobs)
 }
 
 // Whether one of these is a new job that finished over a minute from now, and not before it began.

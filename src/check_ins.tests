@@ -450,6 +450,47 @@ test "a check-in from a maintenance isn't judged when it's repeated afterward" w
   })
 }
 
+test "a key can't be used for another check-in until a day has passed" with scenarios {
+  with_new_center(center => {
+    expect instruction(with_key(center.a, 1), idle) == "work"
+    expect with_key(center.a, 1).post("/check-ins", overheating).status() == 409
+    expect instruction(with_key(center.b, 1), overheating) == "drain"
+    move_clock(day * 2)
+    expect instruction(with_key(center.a, 1), overheating) == "drain"
+  })
+}
+
+test "the longest list of rejections is given to a repeat too" with scenarios {
+  with_new_center(center => {
+    entry = json.object().put("id", "\u{1}".repeat(165)).finish()
+    first = send_entries(with_key(center.a, 1), List.filled(1_000, entry))
+    expect first.body.size > 1 << 20
+    expect send_entries(with_key(center.a, 1), List.filled(1_000, entry)).body == first.body
+  })
+}
+
+test "whatever fails, a check-in that's sent twice at once counts once, and then fits a quarantine"
+    with scenarios {
+  set_time_limit(5m)
+  with_new_center(center => {
+    (node, jobs) = (with_key(center.a, 1), [center.quick("p", 1m)])
+    replies = simulate(() => tasks.map_index(3, i => if i == 0 {
+      center.admin.post("/nodes/a/quarantine", "")
+    } else {
+      send_jobs(node, jobs)
+    }))
+
+    for reply in replies[1..] {
+      if reply.end is :status(200) { expect reply.int_at("new_jobs") == 1 }
+    }
+
+    again = send_jobs(node, jobs)
+    expect again.int_at("new_jobs") == 1
+    expect (again.text_at("instruction") == "work") == (center.shows("status") == "in_service")
+    expect again.text_at("instruction") != "work" or replies[0].end is not :status(204)
+  })
+}
+
 type Step = begin | end | quarantine | days_pass | overheat | pass_test | fail_quickly | repeat
 
 data Sent { key: Int, report: Text, answer: Reply }
@@ -476,10 +517,8 @@ test "whatever has happened since, a repeat changes nothing and is told what fit
         :end => center.end_maintenance("a")
         :quarantine => center.quarantine("a")
         :days_pass => {
-          // Only its latest key is known for over a day.
           move_clock(day * 2)
           center.admin = signed_in("root")
-          sent = [sent[sent.size - 1]]
         }
         :overheat | :pass_test | :fail_quickly => {
           jobs = List.filled_by(4, i => finished("{key}-{i}", pipelines[i % 3], :failed, ago: 0s))

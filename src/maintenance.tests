@@ -235,7 +235,7 @@ test "a check-in that repeats an idempotency key is told to drain during a maint
 
     center.begin_maintenance("a")
     expect send_jobs(retrying, jobs).body
-      == `{"instruction":"drain","new_jobs":0,"rejected_jobs":[]}`
+      == `{"instruction":"drain","new_jobs":1,"rejected_jobs":[]}`
     center.end_maintenance("a")
     expect told(retrying, jobs) == "work"
   })

@@ -8,6 +8,7 @@ import ./health { Readings }
 import ./job { Job, Outcome }
 import ./onset { Onset }
 import ./policy { Policy }
+import ./receipts { Digest, Receipt, ReceiptIndexes }
 import ./standing { Reason, Standing }
 
 pub const max_nodes = 1_000
@@ -109,6 +110,8 @@ pub type State {
   pub onsets: store.Table<Text, Onset> = store.Table(),
   // The failures that were in their node's burst when a check-in left it slowed.
   pub slowed_failures: store.Table<RunKey, ()> = store.Table(),
+  pub receipts: store.Table<(Text, Digest), Receipt, store.InMemory, ReceiptIndexes> =
+    store.Table(),
 }
 
 pub State is store.Tables
@@ -247,7 +250,16 @@ pub State is saved_state.Stored {
 
   fn rules(before: State, after: State, edit tx: Tx) {
     // A new table won't compile until it's listed here.
-    State { policy: _, nodes, runs, power_cuts, spells: _, onsets: _, slowed_failures } = after
+    State {
+      policy: _,
+      nodes,
+      runs,
+      power_cuts,
+      spells: _,
+      onsets: _,
+      slowed_failures,
+      receipts: _,
+    } = after
 
     kept_limit = tx.keeps_rule(
       "automatic quarantine holds no more than the permitted number of nodes",
