@@ -94,6 +94,31 @@ test "a clean test that's reported again counts once" with scenarios {
   })
 }
 
+fn report_test(node: TestClient, id: Str, passed: Bool) -> Reply {
+  test = json.object().put("id", id).put("passed", passed)
+  node.post("/check-ins", report_of([]).object("test", test).finish())
+}
+
+test "a node that missed an answer, and fails the test that it had passed, starts again"
+    with scenarios {
+  with_new_center(center => {
+    expect instruction(center.a, at_temperature(95)) == "drain"
+    first = send_jobs(center.a, []).text_at("test_id")
+    missed = report_test(center.a, first, passed: true).text_at("test_id")
+    expect center.view().contains(`"clean_tests":1`)
+    if each(false, true) { restart() }
+
+    next = report_test(center.a, first, passed: false).text_at("test_id")
+    expect center.view().contains(`"clean_tests":0`) and next != first and next != missed
+
+    _ = report_test(center.a, next, passed: true)
+    _ = report_test(center.a, first, passed: false)
+    expect center.view().contains(`"clean_tests":1`)
+    expect take_test(center.a, passed: true) == "run_diagnostics"
+    expect take_test(center.a, passed: true) == "work_on_probation"
+  })
+}
+
 test "of four suspects that check in at once, two are drained" with scenarios {
   with_server(() => {
     admin = signed_in("root")
