@@ -127,3 +127,20 @@ fn Testing.after(self, found: Findings, limits: Policy, new_test_id: Str) -> Sta
   if clean_tests >= limits.required_clean_tests { return :on_probation(successes: 0) }
   :testing(Testing { ..from_scratch, clean_tests })
 }
+
+// A node that misses the answer to a pass has only the old id to report its next test under.
+pub proof fn no_failure_is_hidden(
+  was: Standing,
+  first: Findings,
+  second: Findings,
+  limits: Policy,
+  id: Str,
+  next_id: Str,
+) {
+  require passes(was, first)
+  require first.test is some(passed)
+    and second.test is some(failed)
+    and failed.id == passed.id
+    and not failed.passed
+  claim was.after(first, limits, true, id).after(second, limits, true, next_id).clean_tests() == 0
+}

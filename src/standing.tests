@@ -45,3 +45,25 @@ test "a quarantine ends just when the latest tests were all clean" (events: List
     expect if has_run { standing == :on_probation(0) } else { standing is :testing(_) }
   }
 }
+
+data Attempt { passed: Bool, is_answer_lost: Bool }
+
+// This goes by the tests that the node really ran, each under the last id that it heard.
+test "whichever answers are lost, a node returns only if its latest tests were all clean" (
+  attempts: List<Attempt>,
+) {
+  required = each(1, 2, 3)
+  limits = Policy { required_clean_tests: required }
+  var standing: Standing = :testing(Testing { reason: :failed_jobs, test_id: "first" })
+  var id: Text = "first"
+  for at, attempt in attempts {
+    test = TestResult { id, passed: attempt.passed }
+    standing = standing.after(Findings { test }, limits, true, "{at}")
+    :testing(asked) = standing else {
+      expect at + 1 >= required and attempts[..at + 1].last_items(required).all(it => it.passed)
+      return
+    }
+
+    if not attempt.is_answer_lost { id = asked.test_id }
+  }
+}
