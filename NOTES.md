@@ -10,7 +10,8 @@
 1. A pipeline that fails everywhere never counts against a node, whatever else was running at the time.
 2. Automatic quarantine never removes more than the permitted number of nodes, counting those with
    wrong clocks.
-3. A quarantined node returns to full service only after the required run of consecutive clean tests.
+3. A quarantined node returns to full service only after the required run of consecutive clean tests,
+   even when answers are lost.
 4. A job that was lost to a declared power cut counts against neither its node nor its pipeline.
 5. A job or a test that's reported twice counts once, and one that was acknowledged isn't lost.
 6. Researchers see only their own failures, a node speaks only for itself, and only administrators
@@ -82,6 +83,9 @@
   Nor does it end a maintenance.
 - A node is never removed. To retire one, quarantine it by hand and revoke its key.
 - The clean tests that a node needs are those that the policy requires when it reports its last one.
+- Once its last pass has put a node on probation, no test result counts, though it may have missed the answer.
+- A run of clean tests that was saved without the id of its latest pass is ended by a failure under any id,
+  until the next pass.
 - A bad reading during testing ends the run and replaces the test, even in a power cut.
 - Bad readings during a power cut don't make a node a suspect.
 - A check-in that has a job rejected as `in_the_future` acts in every way as one with a bad reading. So

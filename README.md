@@ -92,6 +92,10 @@ The answer has `new_jobs`, `rejected_jobs` with their reasons, and an `instructi
 | `run_diagnostics` | Take no jobs, test itself, and report the result under the answer's `test_id` |
 | `work_on_probation` | Take jobs again. Two failures that count are now enough to drain it |
 
+A node that misses the answer to a pass may test itself again under the same id. So a failure under the id
+of the latest pass in its present run ends that run and replaces the test, as any failed test does. Every
+other result under an old id counts for nothing.
+
 A slowed node's answer also has `pace_minutes`, and it should start at most one job in that many minutes.
 Both views of it have `slowed_since`, the time of the check-in that began its present slowing.
 

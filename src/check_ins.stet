@@ -275,7 +275,7 @@ pub fn check_in(
     }
   }
 
-  // A test counts only under the id that the node was given, and it's then given the new one.
+  // A pass counts only under the id that the node was given, and it's then given the new one.
   claim if (old state).nodes.row(name) is some(was) and state.nodes.row(name) is some(saved) {
     if saved.standing.clean_tests() > was.standing.clean_tests()
         or (was.standing.is_quarantined() and not saved.standing.is_quarantined()) {
@@ -294,7 +294,7 @@ pub fn check_in(
       and was.standing is :testing(asked)
       and was.maintenance_since is none {
     if is_unwell(old state, name, report, now)
-        or (report.test is some(test) and test.id == asked.test_id and not test.passed) {
+        or (report.test is some(test) and asked.is_failed_by(test)) {
       state.nodes.row(name)?.standing is some(:testing(next)) and next.clean_tests == 0
     }
   }

@@ -195,6 +195,7 @@ test "as a history is reported, nodes and researchers are told what the model sa
   policy = Policy { ..history.policy, max_quarantined: pick(edit rng, [0, 1, 2, 50]) }
   var model = Model(policy, history.nodes.size)
   var site = site_of(model), test_ids = List<Text?>.filled(model.nodes.size, none)
+  var passed_ids = copy test_ids
   upkeep = [0.0, 0.15, 0.5][rng.below(3)]
   for now in 30..=540 by 30 {
     site.second = now
@@ -213,8 +214,13 @@ test "as a history is reported, nodes and researchers are told what the model sa
 
       expect site.state.held_automatically() == model.places_taken()
       if rng.chance(if node < 5 { 0.1 } else { 0.7 }) { continue }
-      report = draw_report(edit rng, history.jobs_on(node).filter(it => it.end <= now))
-      sent = check_in_of(report, test_ids[node], now)
+      var report = draw_report(edit rng, history.jobs_on(node).filter(it => it.end <= now))
+      var sent = check_in_of(report, test_ids[node], now)
+      if report.passed is none and passed_ids[node] is some(id) {
+        (report.fails_latest_pass, sent.test) = (true, TestResult { id, passed: false })
+      }
+
+      if report.passed == true { passed_ids[node] = test_ids[node] }
 
       // If the check-in is sent again, its test isn't a new one.
       for news in [report, Report { ..report, passed: none }].first_items(pick(edit rng, [

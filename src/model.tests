@@ -270,7 +270,15 @@ fn Model.sick_from(self, node: Int, found: Int, latest: Int) -> Int {
 pub type Stray = from_the_future | too_old | backward | malformed
 
 // `passed` is the result of the test that the node was last asked to take, if it reports that one.
-pub data Report { jobs: List<Ran>, strays: List<Stray>, is_idle: Bool, is_hot: Bool, passed: Bool? }
+// In its place, it may report a failure under the id of its latest pass.
+pub data Report {
+  jobs: List<Ran>,
+  strays: List<Stray>,
+  is_idle: Bool,
+  is_hot: Bool,
+  passed: Bool?,
+  fails_latest_pass: Bool = false,
+}
 
 fn Machine.is_out(self) -> Bool { @told is :drain | :run_diagnostics }
 
@@ -334,7 +342,7 @@ pub fn Model.check_in(edit self, node: Int, report: Report, now: Int) -> Int {
     :drain => if report.is_idle { machine.begin(:run_diagnostics) }
     :run_diagnostics => {
       if report.passed == true { machine.progress += 1 }
-      if report.passed == false or looks_unwell { machine.progress = 0 }
+      if report.passed == false or report.fails_latest_pass or looks_unwell { machine.progress = 0 }
       if machine.progress >= @policy.required_clean_tests {
         machine.begin(:work_on_probation)
         machine.returned_at = now

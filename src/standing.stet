@@ -5,7 +5,12 @@ import ./policy { Policy }
 
 pub type Reason = failed_jobs | bad_readings | wrong_clock | administrator
 
-pub data Testing { reason: Reason, test_id: Text, clean_tests: Size = 0 }
+pub data Testing {
+  reason: Reason,
+  test_id: Text,
+  clean_tests: Size = 0,
+  passed_id: Text? = none,  // that of the latest pass in its present run
+}
 
 // A node is quarantined while it's draining or testing.
 pub type Standing = in_service | draining(Reason) | testing(Testing) | on_probation(successes: Size)
@@ -56,6 +61,11 @@ spec fn passes(standing: Standing, found: Findings) -> Bool {
     and found.looks_well
 }
 
+// Whether this is a failure of the test that the node was asked to take, or of its latest pass.
+pub spec fn Testing.is_failed_by(self, test: TestResult) -> Bool {
+  not test.passed and (test.id == @test_id or (@passed_id is some(id) and test.id == id))
+}
+
 // Returns the node's standing after a check-in. `has_room` says whether automatic quarantine may
 // take one more node, and `new_test_id` is an id that no test has had.
 pub fn Standing.after(
@@ -82,12 +92,23 @@ pub fn Standing.after(
 
   // Only a clean test lengthens the run, by one, and its id is then used up.
   claim result.clean_tests() <= @clean_tests() + if passes(self, found) { 1 } else { 0 }
-  claim if passes(self, found) and result is :testing(next) { next.test_id == new_test_id }
+  claim if passes(self, found) and self is :testing(asked) and result is :testing(next) {
+    next.test_id == new_test_id and next.passed_id == some(asked.test_id)
+  }
 
   // A failed test, a bad reading or a wrong clock ends the run.
   claim if not found.looks_well { result.clean_tests() == 0 }
-  claim if self is :testing(asked) and found.test is some(test) {
-    if test.id == asked.test_id and not test.passed { result.clean_tests() == 0 }
+  claim if self is :testing(asked) and found.test is some(test) and asked.is_failed_by(test) {
+    result is :testing(next) and next.clean_tests == 0 and next.test_id == new_test_id
+  }
+
+  // Any other result under an old id counts for nothing.
+  claim if self is :testing(asked)
+      and found.looks_well
+      and (asked.passed_id is not none or asked.clean_tests == 0) {
+    if not (found.test is some(test) and (test.id == asked.test_id or asked.is_failed_by(test))) {
+      result == self
+    }
   }
 
   match self {
@@ -115,17 +136,22 @@ pub fn Standing.after(
 
 fn Testing.after(self, found: Findings, limits: Policy, new_test_id: Str) -> Standing {
   // Looking unwell also spoils the test that's under way, so that one is replaced.
-  from_scratch = Testing { reason: @reason, test_id: new_test_id }
+  from_scratch = Testing { reason: @reason, test_id: new_test_id, passed_id: none }
   if not found.looks_well { return :testing(from_scratch) }
 
-  // A result with any other id is a repeat, or is of a test that was replaced.
+  // A node that missed the answer to its latest pass runs its next test under that id. A run from
+  // before that id was kept can't tell it from the others.
   test = found.test else return :testing(self)
+  is_rerun = if @passed_id is some(id) { test.id == id } else { @clean_tests > 0 }
+  if is_rerun and not test.passed { return :testing(from_scratch) }
+
+  // Any other result with an old id is a repeat, or is of a test that was replaced.
   if test.id != @test_id { return :testing(self) }
   if not test.passed { return :testing(from_scratch) }
 
   clean_tests = @clean_tests + 1
   if clean_tests >= limits.required_clean_tests { return :on_probation(successes: 0) }
-  :testing(Testing { ..from_scratch, clean_tests })
+  :testing(Testing { ..from_scratch, clean_tests, passed_id: @test_id })
 }
 
 // A node that misses the answer to a pass has only the old id to report its next test under.

@@ -67,3 +67,14 @@ test "whichever answers are lost, a node returns only if its latest tests were a
     if not attempt.is_answer_lost { id = asked.test_id }
   }
 }
+
+test "a run that was saved without the id of its latest pass is ended by any failure" {
+  (clean_tests, passed) = (each(0, 2), each(true, false))
+  saved: Standing = :testing(Testing { reason: :failed_jobs, test_id: "asked", clean_tests })
+  expect next(saved, Findings { test: TestResult { id: "older", passed } })
+    == if clean_tests > 0 and not passed {
+      :testing(Testing { reason: :failed_jobs, test_id: "new" })
+    } else {
+      saved
+    }
+}
