@@ -5,6 +5,7 @@ import ./scenes {
   finished, idle, instruction, new_node, new_researcher, power_cut, send_jobs, signed_in,
   with_server,
 }
+import ./three_nodes { Center, times, told, with_new_center }
 
 test "a researcher is told which failures to run again" with scenarios {
   with_server(() => {
@@ -208,5 +209,46 @@ test "a power cut isn't mistaken for a bad release" with scenarios {
     ])
     expect site.instructions() == ["drain", "work", "work"]
     expect site.advice() == advice("node true", "power_cut true")
+  })
+}
+
+// Jobs of p with the ids `from` to `through`, which all run between the same two times.
+fn Center.numbered(
+  self,
+  from: Int,
+  through: Int,
+  outcome: Outcome,
+  start: Duration = 1m,
+  end: Duration = 3m,
+) -> List<Job> {
+  List.filled_by(through - from + 1, i => Job {
+    ..@ran("p", outcome, start, end),
+    id: "{from + i}",
+  })
+}
+
+// Node a reports these, and thirty successes since. Then p succeeds on b and c.
+fn Center.recover_from(self, jobs: List<Job>) {
+  expect told(@a, jobs + @numbered(200, 229, :succeeded, 4m, 10m)) == "work"
+  for node in [@b, @c] { _ = send_jobs(node, [@ran("p", :succeeded, 15m, 25m)]) }
+  expect told(@a, []) == "work"
+}
+
+test "a row of failures isn't ended by an earlier success that ended along with them"
+    with scenarios {
+  with_new_center(center => {
+    center.recover_from(center.numbered(100, 100, :succeeded) + center.numbered(101, 130, :failed))
+    expect center.advice() == times(30, :node, rerun: true)
+  })
+}
+
+test "a lone failure isn't part of a row that ended along with it" with scenarios {
+  with_new_center(center => {
+    center.recover_from(
+      center.numbered(101, 105, :failed)
+        + center.numbered(106, 106, :succeeded)
+        + center.numbered(107, 107, :failed)
+    )
+    expect center.advice() == times(1, :job, rerun: false) + times(5, :node, rerun: true)
   })
 }
