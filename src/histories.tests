@@ -640,3 +640,30 @@ test "of a node's runs that were overtaken, the first to end is its run just aft
   expect evidence.cause_of(timeline.site().state, "n0", failure)
     == if ends.min() == good_end { Cause.job } else { Cause.pipeline }
 }
+
+test "jobs that end together get the causes that they would if they ended in the order of their ids" (
+  seed: u64,
+) {
+  var rng = random.new(seed), tied = Timeline { rng: random.new(seed), nodes: ["n0", "n1"] }
+  for pipeline in ["rnaseq", "sarek"] { _ = tied.add("n1", :succeeded, 110, 110, [0], pipeline) }
+  var apart = copy tied
+  last_second = 100 + rng.below(4)
+  for _ in 0..30 {
+    outcome: Outcome = if rng.chance(0.7) { :failed } else { :succeeded }
+    pipeline = if rng.chance(0.8) { "rnaseq" } else { "sarek" }
+    _ = tied.add("n0", outcome, 100, last_second, [0], pipeline)
+  }
+
+  jobs = tied.runs[2..].map(it => it.1).sorted_by(it => it.id[..])
+  moved =
+    List.filled_by(jobs.size, i => Job { ..jobs[i], finished_at: jobs[i].finished_at + 1ms * i })
+  for job in moved { apart.runs.push(("n0", job)) }
+
+  var together = tied.site().state, in_order = apart.site().state
+  together.policy.failure_margin = rng.between(2, 6)
+  in_order.policy = together.policy
+  for i, job in jobs {
+    if job.outcome == :succeeded { continue }
+    expect evidence.cause_of(together, "n0", job) == evidence.cause_of(in_order, "n0", moved[i])
+  }
+}

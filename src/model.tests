@@ -37,7 +37,7 @@ pub fn Model.new(policy: Policy, nodes: Size) -> Model {
 
 fn Model.window(self) -> Int { 60 * @policy.window_minutes }
 
-// In the order that they finished.
+// In the order that they finished, and then of their ids.
 pub fn Model.jobs_on(self, node: Int) -> List<Ran> {
   @runs.filter(it => it.node == node).sorted_by(it => (it.end, it.id))
 }
@@ -219,9 +219,7 @@ pub fn Model.is_slowed(self, node: Int) -> Bool {
 
 fn Model.failures_in_a_row(self, failure: Ran) -> Int {
   runs = @jobs_on(failure.node).filter(it => it.pipeline == failure.pipeline and not @is_lost(it))
-
-  // Of jobs that end together, the row goes on from the first.
-  at = runs.count(it => it.end < failure.end)
+  at = runs.find(failure) else panic("the failure was reported, and wasn't lost")
   from = runs[..at].find_last_where(it => @ends_row(it)).map(it => it + 1) else 0
   (at - from) + (runs[at..].find_where(it => @ends_row(it)) else runs.size - at)
 }
