@@ -56,6 +56,7 @@
 - A lost job is never a node's run just before or after a failure. If it ended during the cut, that run
   is looked for from the cut's far side, so a job that ended well in between is passed over too.
 - A failure that's put down to its pipeline ends the node's failures in a row.
+- Ids are ordered as text, so 100 comes before 99.
 - A node is judged only when it checks in, and a free place goes to the first suspect that does.
 - It's judged by at most 2,000 jobs (200,000 ÷ the nodes, with over 100), found among its latest 10,000
   since it last left quarantine. The count back stops once the failures that don't count are 40 ahead

@@ -178,6 +178,8 @@ A failure's cause is the first of these that fits. It can change as more is repo
 | `job` | No | The node and the pipeline were both working, so look at the job's input |
 | `undecided` | No | There's too little to compare it with so far |
 
+A row follows the order in which jobs ended, and among those that ended together, the order of their ids.
+
 Once a check-in has left a node slowed, each failure in that burst has the cause `node` in place of
 `job`, and deserves a rerun while it's `undecided`. That's for good, even after the node recovers.
 

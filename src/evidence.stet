@@ -7,7 +7,7 @@ import ./blame { Cause, Circumstances, Mark, Peer }
 import ./job { Job, Outcome }
 import ./record
 import ./spells
-import ./state { job_of, key_of, Node, Run, RunKey, RunsOnNode, State }
+import ./state { job_of, key_of, Node, Run, RunKey, RunsBy, State }
 import ./stretch { Stretch }
 
 // The jobs that a node is judged by are looked for among this many of its latest, since other
@@ -402,26 +402,37 @@ pub fn has_failed_too_often(state: State, name: Str, node: Node, now: Moment) ->
 
 // Whether the failure is one of at least `Policy.failure_margin` in a row, of its pipeline on its
 // node. Those that were lost to a power cut neither add to the row nor end it, and one that was
-// failing on the other `nodes` too ends it.
+// failing on the other `nodes` too ends it. Jobs that ended together go in the order of their ids.
 fn is_in_streak(state: State, name: Str, nodes: [Text], failure: Job) -> Bool {
-  (pipeline, time, margin) = (failure.pipeline, failure.finished_at, state.policy.failure_margin)
-  earlier = state.runs_of(pipeline, name).before((pipeline, name, time)).reversed()
-  onward = state.runs_of(pipeline, name).from((pipeline, name, time))
-  needed = margin - leading_failures(state, nodes, onward, most: margin)
-  leading_failures(state, nodes, earlier, most: needed) == needed
+  (pipeline, time, key) = (failure.pipeline, failure.finished_at, key_of(name, failure))
+  var onward = Streak { needed: state.policy.failure_margin }
+  onward.follow(state, nodes, state.runs_ended_at(pipeline, name, time).from(key))
+  onward.follow(state, nodes, state.runs_of(pipeline, name).after((pipeline, name, time)))
+
+  var back = Streak { needed: onward.needed }
+  back.follow(state, nodes, state.runs_ended_at(pipeline, name, time).before(key).reversed())
+  back.follow(state, nodes, state.runs_of(pipeline, name).before((pipeline, name, time)).reversed())
+  back.needed == 0
 }
 
-fn leading_failures(state: State, nodes: [Text], take runs: RunsOnNode, most: Int) -> Int {
-  var count = 0
-  for row in runs.limit(max_jobs_at_once) {
-    run = job_of(row.key(), row.value())
-    if run.outcome is :succeeded or count == most { break }
-    if state.was_lost_to_power_cut(run) { continue }
-    if blame.fails_elsewhere(peers(state, nodes, run, :healthy_nodes, is_rough: true)) { break }
-    count += 1
-  }
+// Follows a row of failures one way, until it ends or has the `needed` number more.
+type Streak { needed: Int, jobs_left: Int = max_jobs_at_once, has_ended: Bool = false }
 
-  count
+fn Streak.follow<Key: store.SavedKey>(
+  edit self,
+  state: State,
+  nodes: [Text],
+  take runs: RunsBy<Key>,
+) {
+  for row in runs.limit(@jobs_left) {
+    if @has_ended or @needed == 0 { return }
+    @jobs_left -= 1
+    run = job_of(row.key(), row.value())
+    if state.was_lost_to_power_cut(run) { continue }
+    @has_ended = run.outcome is :succeeded
+      or blame.fails_elsewhere(peers(state, nodes, run, :healthy_nodes, is_rough: true))
+    if not @has_ended { @needed -= 1 }
+  }
 }
 
 // Why a job failed on the node `name`, as far as is known now.

@@ -138,13 +138,20 @@ pub fn State.is_within_limit(self) -> Bool { @held_automatically() <= @policy.ma
 // `State.rules` keeps this true from then on.
 pub proof fn starts_within_limit() { claim State {}.is_within_limit() }
 
-pub type RunsOnNode = store.Iter<RunKey, Run, store.InMemory, store.ByIndex<(Text, Text, Moment)>>
+pub type RunsBy<Key: store.SavedKey> = store.Iter<RunKey, Run, store.InMemory, store.ByIndex<Key>>
 
 // One pipeline's runs on one node, in the order that they finished.
-pub fn State.runs_of(self, pipeline: Str, node: Str) -> RunsOnNode {
+pub fn State.runs_of(self, pipeline: Str, node: Str) -> RunsBy<(Text, Text, Moment)> {
   claim not result.has_started
 
   @runs.all_by(it => it.by_pipeline).under((pipeline, node))
+}
+
+// Those of them that finished at exactly `time`, in the order of their ids.
+pub fn State.runs_ended_at(self, pipeline: Str, node: Str, time: Moment) -> RunsBy<RunKey> {
+  claim not result.has_started
+
+  @runs.all_with_key(it => it.by_pipeline, (pipeline, node, time))
 }
 
 // The nodes on which a run of the pipeline finished at `since` or later. It reads one row for each
