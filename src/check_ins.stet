@@ -245,6 +245,7 @@ pub fn check_in(
   // A node changes only its own standing, spells and jobs.
   claim state.policy == (old state).policy and identical(state.power_cuts, (old state).power_cuts)
   claim state.nodes.differs_only_at((old state).nodes, name)
+  claim state.onsets.differs_only_at((old state).onsets, name)
   claim every key: (Text, Moment) {
     key.0 == name or state.spells.row(key) == (old state).spells.row(key)
   }

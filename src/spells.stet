@@ -18,6 +18,7 @@ pub fn current_reason(state: State, name: Str) -> Reason? {
 // Starts, continues or ends the node's spell. `reason` is why it's now held to be sick, if it is.
 // A spell goes back at least to the node's previous check-in, but never into the spell before.
 pub fn update(edit state: State, name: Str, node: Node, reason: Reason?, now: Moment) {
+  claim state.onsets.differs_only_at((old state).onsets, name)
   claim every key: (Text, Moment) {
     key.0 == name or state.spells.row(key) == (old state).spells.row(key)
   }
@@ -42,6 +43,7 @@ pub fn update(edit state: State, name: Str, node: Node, reason: Reason?, now: Mo
 // Notes which of the node's new jobs ended before it was found sick, for `redate`.
 pub fn note_jobs(edit state: State, name: Str, added: [Job]) {
   claim identical(state, State { ..old state, onsets: state.onsets })
+  claim state.onsets.differs_only_at((old state).onsets, name)
 
   var onset = state.onsets.get(name) else return
   if onset.note(state, added) { state.onsets.put(name, onset) }
@@ -50,6 +52,7 @@ pub fn note_jobs(edit state: State, name: Str, added: [Job]) {
 // Takes the node's spell back to when it would have begun, had its late jobs been known in time.
 pub fn redate(edit state: State, name: Str, node: Node) {
   claim identical(state, State { ..old state, spells: state.spells, onsets: state.onsets })
+  claim state.onsets.differs_only_at((old state).onsets, name)
   claim every key: (Text, Moment) {
     key.0 == name or state.spells.row(key) == (old state).spells.row(key)
   }
