@@ -15,8 +15,8 @@ of its pipeline run at once. With 128 on each of 1,000 nodes, its check-in can t
 which all other writes wait, and a researcher has to ask for short pages. When 400 of 1,000 nodes had
 each failed 990 jobs in a row, one round of check-ins took 105 seconds, and deciding whether to slow
 them adds about half as much again. After an outage on 1,000 nodes, that decision takes about 10 ms a
-check-in. A sick node's backlog of late jobs is taken about as fast as they can be stored, unless its
-pipelines were failing everywhere. Each check-in of that can then take half a second.
+check-in. A sick node's backlog of late jobs is usually taken as fast as they can be stored. If few of them
+count against it, as after a bad release, each check-in searches them again, in about 0.3 seconds on 100 nodes.
 A check-in that needs over 20 seconds gets a 422, and `pace_minutes` 0 spares it that work.
 
 In this example, n1 fails five jobs of a pipeline that then succeeds on n2 and n3. So n1 is told to
@@ -211,9 +211,10 @@ nobody quarantined one by hand.
 **3. Clean tests.** Proved: no route or background job ends a quarantine except into probation,
 after the required run of clean tests. A run grows only by a pass, with good readings and no wrong
 clock, of the test that was asked for, and a failed test, a bad reading, a wrong clock or beginning a
-maintenance ends it. A node is told `work` only if it's in full service, and `drain` or
-`run_diagnostics` just when it's quarantined or in maintenance. That readings are compared with the
-right limits, and which successes count toward ending a probation, are only tested.
+maintenance ends it. So does a failure under the id of its latest pass. A node is told `work` only if
+it's in full service, and `drain` or `run_diagnostics` just when it's quarantined or in maintenance. That
+readings are compared with the right limits, which successes count toward ending a probation, and that
+no series of lost answers hides a failed test from a node that's still testing, are only tested.
 
 **4. Power cuts.** Proved: a failure is given the cause `power_cut` just when it overlapped a declared
 cut. No such failure is among those that rule 1 needs to drain a node. A node
@@ -267,22 +268,29 @@ the burst, and whether it meets a condition, are only tested. So is what adminis
 route or background job forgets such a failure before it's 15 days old. One that's recorded is never
 put down to its job, and an undecided failure deserves a rerun just when it's recorded.
 
-**13. A node in maintenance.** Proved: whatever it reports, it's told to `drain`, with no test or pace,
+**13. A node that's out.** Proved: an answer that's made from a quarantined node, or one in maintenance,
+never tells it to take jobs. Only tested: that a check-in which repeats its key changes nothing, and has
+its answer made from the node as it is now.
+
+Also proved of a node in maintenance: whatever it reports, it's told to `drain`, with no test or pace,
 and its check-in changes neither the status that it will go back to nor when it was sick. Beginning and
 ending a maintenance change nothing but that node, and not when it was sick. One that isn't quarantined
-goes back to the status and probation successes that it had. Only tested: that a repeated
-`idempotency-key` doesn't get it an answer from before the maintenance, and what administrators see.
+goes back to the status and probation successes that it had. What administrators see is only tested.
 
 **14. Who begins and ends it.** Proved: both routes need an administrator, and no check-in begins or ends
 a maintenance. That nothing else does so without an administrator is checked at every change.
+
+**15. Late reports.** Only tested: drawn backlogs of up to 9,000 jobs, in any order, date a node's sickness
+just as they would have if they'd come in time.
 
 **Advice.** Proved: outside a power cut, a rerun is never advised for a pipeline that's found to
 fail elsewhere, and otherwise always is for a node that's found to have been sick. A pipeline is
 blamed only if another node failed it within the window. When a node was sick is only tested.
 
-Of what's only tested, the drains, slowings, instructions and causes are compared with a plain model,
+Of what's only tested, the drains, slowings, instructions, spells and causes are compared with a plain model,
 which has to give exactly the same answers, on drawn histories of 1 to 45 nodes, with maintenances. It
 leaves out the route that quarantines by hand, a policy that changes, a job's age, and the limits of 200
 to 10,000 jobs on a search.
-The scripts in test/ try 1,000 nodes with 128 jobs at once or with full bursts, and a million jobs on
-one. That there are at most 1,000 nodes is checked at every change.
+The scripts in test/ try 1,000 nodes with 128 jobs at once or with full bursts, a million jobs on one,
+full bursts in busy clusters of 12 to 1,000 nodes, and backlogs of 120,000 late jobs.
+That there are at most 1,000 nodes is checked at every change.

@@ -1,4 +1,5 @@
 # Reviews
+Bugs 1 to 4, and the gaps 1 and 14, have since been fixed. The other gaps stand, by the owner's decision.
 
 ## 2027-01-07, at ae1dcce
 Tried through the built server: maintenance with quarantine, probation, retries and restarts; strangers,
