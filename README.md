@@ -294,3 +294,41 @@ to 10,000 jobs on a search.
 The scripts in test/ try 1,000 nodes with 128 jobs at once or with full bursts, a million jobs on one,
 full bursts in busy clusters of 12 to 1,000 nodes, and backlogs of 120,000 late jobs.
 That there are at most 1,000 nodes is checked at every change.
+
+## Known limits
+**A healthy node can be blamed.**
+- A bad release that's mended within the window counts against the nodes that met it, if they're under a
+  third of those that vote. That can be 30 nodes of 100, since they can't be told from sick ones. A batch of
+  bad inputs that lands on one node can count against it too.
+- A release that fails on every node can still drain one that checks in before the others' slow failures are
+  reported, or that failed more than a window after they did. It stays quarantined even if the causes change.
+- Such a release can also drain a node whose clock is slow, since its failures seem to come before the
+  others' last successes.
+
+**A sick node can keep working.**
+- Sick nodes cover for each other for as long as they make up a third of a node's peers, or half of a sample
+  of them. So 1 of 4 or 3 of 10 are drained for their jobs, but 2 of 4 or 4 of 10 aren't. If they get only one
+  pipeline, they aren't slowed either, and no rerun is advised. Bad readings, wrong clocks and administrators
+  still drain them.
+- Other people's ordinary failures can cover for a dead node in the same way, as when four other nodes take
+  turns to fail a job. Its failures are then `pipeline` or `undecided`, with no rerun.
+- Memory errors that are reported while quarantine is full are forgotten at the node's next check-in, so it's
+  never tested for them.
+- While quarantine is full, a node whose clock is ahead works at full pace. Its failures are rejected as
+  `in_the_future`, so researchers don't see them.
+- A clock that's over 14 days behind hides a node's failures even when there's room, since they're `too_old`.
+- Failures with a start time of 1970, which a script might give to jobs that never started, may neither drain
+  nor slow their node. Any power cut since then gives them the cause `power_cut`.
+- A node that comes back on probation with a slow clock isn't judged by the jobs that seem to have ended
+  before its return.
+- A node that has its quota of 1,000,000 jobs stored isn't judged by any more, since they're `over_quota`.
+
+**Maintenance can mislead.**
+- A node in maintenance votes as a healthy one whatever its readings are, unless it's already held to be
+  sick. So its failures can get a sick node's put down to the pipeline, with no rerun.
+- If a sick node is taken out for maintenance before it's found sick, its failures can have the cause `job`
+  until its first check-in afterward.
+- A quarantined node gives up its place during a maintenance, and stays quarantined afterward. So more nodes
+  than `max_quarantined` can be out, though nobody quarantined one by hand.
+
+**An administrator can't be removed,** even by another. No route shuts out one who has left.
