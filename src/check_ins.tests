@@ -576,3 +576,58 @@ test "whatever has happened since, a repeat changes nothing and is told what fit
     }
   })
 }
+
+test "a key can't be used for another check-in during a maintenance either" with scenarios {
+  with_new_center(center => {
+    center.begin_maintenance("a")
+    expect told(with_key(center.a, 1), []) == "drain"
+
+    jobs = [center.ran("p", :succeeded, 1m, 2m)]
+    refusal = send_jobs(with_key(center.a, 1), jobs)
+    expect refusal.status() == 409 and refusal.text_at("error") == "key_reused"
+    expect send_jobs(with_key(center.a, 2), jobs).body
+      == `{"instruction":"drain","new_jobs":1,"rejected_jobs":[]}`
+  })
+}
+
+test "a failure under the id of its last pass counts for nothing once a node is on probation"
+    with scenarios {
+  with_new_center(center => {
+    expect instruction(center.a, at_temperature(95)) == "drain"
+    for _ in 0..2 { _ = take_test(center.a, passed: true) }
+    third = send_jobs(center.a, []).text_at("test_id")
+    for passed in [true, false] {
+      expect report_test(center.a, third, passed).text_at("instruction") == "work_on_probation"
+    }
+
+    expect center.shows("status") == "on_probation" and center.shows("reason") is none
+  })
+}
+
+test "requiring fewer clean tests frees a node only at its next pass" with scenarios {
+  with_new_center(center => {
+    expect instruction(center.a, at_temperature(95)) == "drain"
+    for _ in 0..2 { _ = take_test(center.a, passed: true) }
+    third = send_jobs(center.a, []).text_at("test_id")
+    expect center.set("required_clean_tests", 1) == 200
+
+    answer = send_jobs(center.a, [])
+    expect answer.text_at("instruction") == "run_diagnostics" and answer.text_at("test_id") == third
+    expect center.view().contains(`"clean_tests":2`)
+    expect report_test(center.a, third, passed: true).text_at("instruction") == "work_on_probation"
+  })
+}
+
+test "a suspect keeps its first reason until it's quarantined for another" with scenarios {
+  with_new_center(center => {
+    expect center.set("max_quarantined", 0) == 200
+    expect told(center.a, [center.ran("p", :succeeded, 299m, 300m)]) == "work"
+    expect center.shows("reason") == "wrong_clock"
+    expect instruction(center.a, at_temperature(95)) == "work"
+    expect center.shows("reason") == "wrong_clock"
+
+    expect center.set("max_quarantined", 1) == 200
+    expect instruction(center.a, at_temperature(95)) == "drain"
+    expect center.shows("reason") == "bad_readings"
+  })
+}

@@ -252,3 +252,27 @@ test "a lone failure isn't part of a row that ended along with it" with scenario
     expect center.advice() == times(1, :job, rerun: false) + times(5, :node, rerun: true)
   })
 }
+
+test "ids are ordered as text, so the success 100 doesn't come between the failures 99 and 101"
+    with scenarios {
+  with_new_center(center => {
+    center.recover_from(
+      center.numbered(95, 99, :failed)
+        + center.numbered(100, 100, :succeeded)
+        + center.numbered(101, 101, :failed)
+    )
+    expect center.advice() == times(6, :node, rerun: true)
+  })
+}
+
+test "an account that's made again has the old one's failures, but not its token" with scenarios {
+  with_new_center(center => {
+    _ = send_jobs(center.a, [center.quick("p", 1m)])
+    expect center.admin.delete("/researchers/ann").status() == 204
+    expect center.ann.get("/failures").status() == 401
+
+    remade = Center { ..center, ann: new_researcher(center.admin, "ann") }
+    expect remade.advice() == times(1, :undecided, rerun: false)
+    expect center.ann.get("/failures").status() == 401
+  })
+}
