@@ -6,22 +6,28 @@ import server/http { Request, Response, SignedIn }
 import server/members
 import server/saved_state
 import server/verbs { Verbs }
-import ./evidence
 import ./health { Readings }
 import ./job { Entry, Job, Problem }
 import ./policy { Policy }
 import ./receipts { Receipt }
 import ./record
+import ./route_limits
 import ./slowing
 import ./spells
 import ./standing { Findings, Reason, Standing, TestResult }
 import ./state { database, Node, row_of, RunKey, State }
+import ./suspects
 
 // The jobs that are kept for one node, so that a runaway can't fill the store.
 const jobs_per_node = 1_000_000
 
 pub fn add_routes(edit router: http.Router<Text>) {
-  for_nodes = http.Options { caller_kinds: ["team_key"], max_body: 1 << 20, cpu: evidence.max_cpu }
+  for_nodes = http.Options {
+    caller_kinds: ["team_key"],
+    max_body: 1 << 20,
+    cpu: route_limits.cpu_for_votes,
+  }
+
   router.with(for_nodes, group => group.write("POST /check-ins", receive))
 }
 
@@ -190,7 +196,7 @@ pub fn check_in(
     (result.instruction is :drain)
       == ((old state).held_automatically() < state.policy.max_quarantined
         and (is_unwell_outside_cut(old state, name, report, now)
-          or evidence.has_failed_too_often(
+          or suspects.has_failed_too_often(
             with_jobs(old state, name, report.jobs, now),
             name,
             was,
@@ -320,7 +326,7 @@ pub fn check_in(
     } else if not looks_well and not state.had_power_cut(now, now) {
       // In a power cut, it may be the cooling or the time server that has failed.
       if has_good_readings { :wrong_clock } else { :bad_readings }
-    } else if evidence.has_failed_too_often(state, name, node, now) {
+    } else if suspects.has_failed_too_often(state, name, node, now) {
       :failed_jobs
     } else {
       none

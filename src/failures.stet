@@ -5,7 +5,7 @@ import server/http { Request, SignedIn }
 import server/members
 import server/verbs { Verbs }
 import ./blame { Cause }
-import ./evidence
+import ./causes
 import ./job
 import ./paging { Wanted }
 import ./state { database, job_of, Run, RunKey, State }
@@ -35,7 +35,7 @@ fn explained(state: State, key: RunKey, run: Run) -> Failure {
     == (result.cause is :power_cut | :node or (result.cause is :undecided and was_in_burst))
 
   (node, finished_at, id) = key
-  cause = evidence.cause_of(state, node, job_of(key, run))
+  cause = causes.cause_of(state, node, job_of(key, run))
   rerun = blame.advises_rerun(cause, was_in_burst: state.slowed_failures.has(key))
   Failure { id, pipeline: run.pipeline, node, finished_at, cause, rerun }
 }

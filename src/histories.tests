@@ -3,9 +3,9 @@
 import json
 import random { Rng }
 import ./blame { Cause }
+import ./causes
 import ./check_ins { Answer, CheckIn }
 import ./cluster { at, Cluster, entries_of }
-import ./evidence
 import ./health { Readings }
 import ./job { Entry, Job, Malformed, Outcome }
 import ./maintenance
@@ -14,6 +14,7 @@ import ./policy { Policy }
 import ./spells
 import ./standing { TestResult }
 import ./state { key_of, row_of, Spell }
+import ./voting
 
 type Host = a | b | c | d
 type Pipeline = rnaseq | sarek
@@ -243,7 +244,7 @@ test "as a history is reported, nodes and researchers are told what the model sa
 
     for failure in rng.sample(model.runs.filter(it => it.failed), 2) {
       (name, job) = (name_of(failure.node), job_of(failure))
-      expect evidence.cause_of(site.state, name, job) == model.cause(failure)
+      expect causes.cause_of(site.state, name, job) == model.cause(failure)
       expect site.state.slowed_failures.has(key_of(name, job))
         == model.nodes[failure.node].in_bursts.has(failure)
     }
@@ -284,9 +285,9 @@ test "a poll's shortcuts change the outcome of no vote" (seed: u64) {
   model = draw_breakdown(edit rng)
   state = site_of(model).state
   for burst in model.jobs_on(0).filter(it => it.failed).chunks(pick(edit rng, [1, 1, 5, 70])) {
-    var poll = evidence.Poll(state, name_of(0), burst.map(job_of))
+    var poll = voting.Poll(state, name_of(0), burst.map(job_of))
     for run in reverse burst {
-      question = evidence.Question.all[rng.below(2)]
+      question = voting.Question.all[rng.below(2)]
       votes = poll.votes(state, job_of(run), question)
       expect blame.works_elsewhere(votes, model.policy.min_peers) == model.counts(run)
       if question == :warns { expect blame.warns(votes) == model.is_warning(run) }
@@ -447,7 +448,7 @@ test "a stretch in which every job failed counts against no node, whatever else 
       if not near.all(((other, _)) => hit.has(other)) {
         may_count += 1
       } else if hit.any(other => not sick.has(other)) {
-        expect evidence.cause_of(site.state, node, failure) == Cause.pipeline
+        expect causes.cause_of(site.state, node, failure) == Cause.pipeline
       }
     }
 
@@ -527,8 +528,8 @@ test "no failure is put down to a node because a pipeline once failed everywhere
 
     site = timeline.overheated(hot)
     for (node, run) in timeline.runs {
-      if run.outcome == :failed and evidence.cause_of(site.state, node, run) == :node {
-        expect evidence.cause_of(without.state, node, run) == Cause.node
+      if run.outcome == :failed and causes.cause_of(site.state, node, run) == :node {
+        expect causes.cause_of(without.state, node, run) == Cause.node
       }
 
       if spells.was_sick(site.state, node, run.finished_at) {
@@ -559,7 +560,7 @@ test "the jobs that a power cut killed change nothing that anyone else is told" 
 
     for failure in rng.sample(spared.filter(it => it.failed), 10) {
       (node, job) = (name_of(failure.node), job_of(failure))
-      expect evidence.cause_of(site.state, node, job) == evidence.cause_of(without.state, node, job)
+      expect causes.cause_of(site.state, node, job) == causes.cause_of(without.state, node, job)
     }
   }
 }
@@ -610,7 +611,7 @@ test "jobs that began after a failure's window don't change its cause" (seed: u6
       _ = timeline.add(node, outcome, 50, 160, lengths: [20, 500])
     }
 
-    cause = evidence.cause_of(timeline.site().state, "n0", failure)
+    cause = causes.cause_of(timeline.site().state, "n0", failure)
     for node in others {
       for _ in 0..timeline.rng.between(0, 3) {
         outcome: Outcome = if timeline.rng.chance(0.5) { :failed } else { :succeeded }
@@ -618,7 +619,7 @@ test "jobs that began after a failure's window don't change its cause" (seed: u6
       }
     }
 
-    expect evidence.cause_of(timeline.site().state, "n0", failure) == cause
+    expect causes.cause_of(timeline.site().state, "n0", failure) == cause
   }
 }
 
@@ -637,7 +638,7 @@ test "of a node's runs that were overtaken, the first to end is its run just aft
     timeline.runs.push(("n2", Job { ..failure, outcome, started_at, finished_at: at(end) }))
   }
 
-  expect evidence.cause_of(timeline.site().state, "n0", failure)
+  expect causes.cause_of(timeline.site().state, "n0", failure)
     == if ends.min() == good_end { Cause.job } else { Cause.pipeline }
 }
 
@@ -664,6 +665,6 @@ test "jobs that end together get the causes that they would if they ended in the
   in_order.policy = together.policy
   for i, job in jobs {
     if job.outcome == :succeeded { continue }
-    expect evidence.cause_of(together, "n0", job) == evidence.cause_of(in_order, "n0", moved[i])
+    expect causes.cause_of(together, "n0", job) == causes.cause_of(in_order, "n0", moved[i])
   }
 }

@@ -7,8 +7,8 @@ import server/auth
 import server/http { Created, Reply, Request, Response, Staff }
 import server/members
 import server/verbs { Verbs }
-import ./evidence
 import ./names { Name }
+import ./route_limits
 import ./spells
 import ./state { database, Node }
 
@@ -16,7 +16,7 @@ import ./state { database, Node }
 const password_grace = 10m
 
 pub fn add_routes(edit router: http.Router<Text>) {
-  router.with(http.Options { cpu: evidence.max_cpu }, group => {
+  router.with(http.Options { cpu: route_limits.cpu_for_votes }, group => {
     group.write("POST /nodes/:name/quarantine", quarantine)
   })
 

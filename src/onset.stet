@@ -1,8 +1,8 @@
 // Finds when a node fell sick, which is some time before it's found out. Its job records may lag,
 // so the search can be made again.
-import ./evidence
 import ./job { Job }
 import ./state { job_of, Node, State }
+import ./voting
 
 // The search ends once it has passed this many more successes than failures.
 const successes_before_spell = 20
@@ -54,7 +54,7 @@ fn Inquiry.excuses(edit self, state: State, others: [Text], failure: Job) -> Boo
   if @votes_left == 0 { return (@leads.get(failure.pipeline) else 0) > 0 }
 
   @votes_left -= 1
-  is_excused = evidence.failed_everywhere(state, others, failure)
+  is_excused = voting.failed_everywhere(state, others, failure)
   @leads.get_or_insert(failure.pipeline, 0) += if is_excused { 1 } else { -1 }
   is_excused
 }
@@ -77,7 +77,7 @@ pub fn Onset.find(
   var began = latest
   if trial.search(state, name, node, latest, far_enough: latest - 1us) < latest {
     if @waypoints.is_empty() {
-      @inquiry = Inquiry { votes_left: evidence.most_compared(state) }
+      @inquiry = Inquiry { votes_left: voting.most_compared(state) }
     }
 
     began = @search(state, name, node, latest, far_enough: earliest)
@@ -94,7 +94,7 @@ fn Onset.search(
   latest: Moment,
   far_enough: Moment?,
 ) -> Moment {
-  others = evidence.other_nodes(state, name)
+  others = voting.other_nodes(state, name)
   var count = @waypoints.last() else Count { reached: @found_at + 1us }
   var began = latest, since_waypoint = 0
 

@@ -1,6 +1,9 @@
 // Puts a burst's failures to the same vote as `peers` does, but asks fewer nodes. Each check-in may
 // need 200 votes, and other writes wait for them.
-part of evidence
+part of voting
+
+// Asking a node for its votes is quicker than reading more of its failures than this.
+const flood_size = 1_000
 
 // None of the failures' windows opens before `since`, so only a node that has run a pipeline since
 // then can vote on it. `voters` has those, for each pipeline that a sample didn't settle.
@@ -119,14 +122,14 @@ fn ask(state: State, edit nodes: [Text], failure: Job, around: Stretch, odds: In
 }
 
 // The nodes but `name` that have finished a job of the pipeline since then. If every such job
-// failed, no node could pass, so none is worth asking. But asking is quicker than reading a flood.
+// failed, no node could pass, so none is worth asking.
 fn voters_on(state: State, name: Str, pipeline: Str, since: Moment) -> List<Text> {
   nodes = state.nodes_that_ran(pipeline, since).filter(other => other != name)
   for other in nodes {
     var seen = 0
     for row in state.runs_of(pipeline, other).from((pipeline, other, since)).reversed() {
       seen += 1
-      if row.value().outcome is :succeeded or seen > max_jobs_at_once { return nodes }
+      if row.value().outcome is :succeeded or seen > flood_size { return nodes }
     }
   }
 

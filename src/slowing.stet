@@ -1,10 +1,11 @@
 // Slows a node that fails jobs quickly. That takes less evidence than draining it does, so nothing
 // that drains a node or holds it to be sick may depend on this.
 import ./blame
-import ./evidence
 import ./job { Job }
 import ./record
 import ./state { job_of, key_of, Node, RunKey, State }
+import ./suspects
+import ./voting
 
 // A burst is found among this many of a node's latest jobs.
 const latest_jobs = 200
@@ -72,7 +73,7 @@ fn is_alarming(state: State, name: Str, burst: [Job], margin: Int) -> Bool {
   if burst.size < margin { return false }
 
   may_spread = are_spread(burst, margin)
-  var poll = evidence.Poll(state, name, burst)
+  var poll = voting.Poll(state, name, burst)
   var warnings = List<Job>(), counted = 0
   for at, failure in burst {
     // Warnings are only gathered from a burst that's spread over pipelines itself.
@@ -127,7 +128,7 @@ pub fn decide(edit state: State, name: Str, node: Node, now: Moment) -> Bool {
   if state.policy.pace_minutes == 0 or not node.is_working() { return false }
 
   burst = burst_of(state, name, node, now)
-  if not is_alarming(state, name, burst, evidence.margin_for(state, node)) { return false }
+  if not is_alarming(state, name, burst, suspects.margin_for(state, node)) { return false }
 
   for failure in burst {
     key = key_of(name, failure)

@@ -1,6 +1,9 @@
+import ./blame { Cause }
+import ./causes { cause_of }
 import ./check_ins { CheckIn, Instruction }
 import ./cluster { at, Cluster, entries_of }
 import ./health { Readings }
+import ./job { Outcome }
 import ./state { row_of, Spell }
 
 const names: List<Str> = ["a", "b", "c", "d", "e", "f"]
