@@ -18,6 +18,9 @@ pub fn Peer.passed(self) -> Bool {
 
 pub fn Peer.passed_since(self) -> Bool { @passed() and @after is not none }
 
+// The vote that the node's runs just before and after would give by themselves.
+pub fn Peer.by_nearest_runs(self) -> Peer { Peer { before: @before, after: @after } }
+
 // Whether the pipeline was working on the other nodes, so that its failure counts against this one.
 // Each has one vote, so a node that fails hundreds of jobs can't make a pipeline look faulty.
 pub fn works_elsewhere(peers: [Peer], min_peers: Int) -> Bool {

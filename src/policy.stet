@@ -36,3 +36,6 @@ pub fn Policy.window(self) -> Duration {
 
   1m * @window_minutes
 }
+
+// The first moment that's beyond the window after `time`. Times are to the microsecond.
+pub fn Policy.past_window(self, time: Moment) -> Moment { time + @window() + 1us }

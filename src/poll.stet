@@ -48,9 +48,7 @@ pub fn Poll.votes(edit self, state: State, failure: Job, question: Question) -> 
 
   around = Stretch(state, failure)
   sample = ask(state, edit @sample, failure, around, odds: 1)
-  if blame.fails_elsewhere(sample) and sample.count(it => it.failed_too()) >= min_votes_in_sample {
-    return sample
-  }
+  if settles_vote(sample) { return sample }
 
   pipeline = failure.pipeline
   edit voters = @voters.get_or_insert_by(pipeline, () => voters_on(state, @name, pipeline, @since))
@@ -67,7 +65,7 @@ type Successes = store.Iter<RunKey, Run, store.InMemory, store.ByIndex<(Text, Mo
 
 // The successes of the failure's pipeline that began no earlier than it did, and within its window.
 fn successes_since(state: State, failure: Job) -> Successes {
-  (pipeline, past_window) = (failure.pipeline, failure.finished_at + state.policy.window() + 1us)
+  (pipeline, past_window) = (failure.pipeline, state.policy.past_window(failure.finished_at))
   state.runs
     .all_by(it => it.successes)
     .from((pipeline, failure.started_at))
@@ -87,7 +85,7 @@ fn has_passed_since(state: State, voters: [Text], failure: Job, around: Stretch)
 
   // A busy cluster has far more successes than nodes, so the rest are looked for node by node.
   if successes_since(state, failure).count() <= voters.size { return false }
-  past_window = failure.finished_at + state.policy.window() + 1us
+  past_window = state.policy.past_window(failure.finished_at)
   voters.any(node => {
     latest = state.last_begun(:succeeded, failure.pipeline, node, past_window, most: 1)
     latest.any(((_, run)) => run.started_at >= failure.started_at)

@@ -15,13 +15,13 @@ pub type Stretch { pipeline: Text, opens: Moment?, closes: Moment, window_from: 
 pub fn Stretch.new(state: State, failure: Job) -> Stretch {
   claim result.is_around(state, failure)
 
-  (pipeline, began, window) = (failure.pipeline, failure.started_at, state.policy.window())
-  past_window = failure.finished_at + window + 1us
+  (pipeline, began) = (failure.pipeline, failure.started_at)
+  past_window = state.policy.past_window(failure.finished_at)
   Stretch {
     pipeline,
     opens: state.good_start_through(pipeline, began),
     closes: state.good_start_between(pipeline, began, past_window) else past_window,
-    window_from: began - window,
+    window_from: began - state.policy.window(),
   }
 }
 

@@ -1,5 +1,5 @@
 // Finds whether a node's failed jobs make it a suspect, by putting each of them to the vote.
-import ./blame { Mark, Peer }
+import ./blame { Mark }
 import ./job { Job }
 import ./record
 import ./state { job_of, Node, State }
@@ -74,8 +74,9 @@ fn last_good_start(state: State, pipeline: Str, name: Str) -> Moment? {
   none
 }
 
-// Marks the jobs one by one, until they show that the node is a suspect.
-fn show_suspect(state: State, name: Str, latest_first: [Job], margin: Int) -> Bool {
+// Whether the failures that count ever outnumber the successes by `margin`. Votes are costly, so
+// the jobs are marked one by one, and only until that's settled.
+fn failures_reach_margin(state: State, name: Str, latest_first: [Job], margin: Int) -> Bool {
   require margin >= 1
   claim if result and every run in latest_first { can_weigh(state, run) } {
     latest_first.count(
@@ -102,7 +103,7 @@ fn show_suspect(state: State, name: Str, latest_first: [Job], margin: Int) -> Bo
       excused_lead += 1
     } else {
       others = voting.peers(state, nodes, run, :all_nodes)
-      if blame.fails_elsewhere(others.map(it => Peer { ..it, failed_in_stretch: false })) {
+      if blame.fails_elsewhere(others.map(it => it.by_nearest_runs())) {
         excused_from[run.pipeline] = run.finished_at - state.policy.window()
       }
 
@@ -137,5 +138,5 @@ pub fn has_failed_too_often(state: State, name: Str, node: Node, now: Moment) ->
 
   margin = margin_for(state, node)
   jobs = jobs_to_judge(state, name, node, now, margin)
-  not jobs.is_empty() and show_suspect(state, name, jobs, margin)
+  not jobs.is_empty() and failures_reach_margin(state, name, jobs, margin)
 }

@@ -5,6 +5,7 @@ part poll
 import server/store
 import ./blame { Peer }
 import ./job { Job }
+import ./policy { Policy }
 import ./record
 import ./spells
 import ./state { job_of, Run, RunKey, State }
@@ -52,9 +53,8 @@ pub spec fn can_weigh(state: State, failure: Job) -> Bool {
   state.is_valid() and failure.started_at <= failure.finished_at
 }
 
-// The times are to the microsecond, so this includes both ends.
-fn is_in_window(run: Job, time: Moment, window: Duration) -> Bool {
-  run.finished_at >= time - window and run.started_at < time + window + 1us
+fn is_in_window(run: Job, time: Moment, limits: Policy) -> Bool {
+  run.finished_at >= time - limits.window() and run.started_at < limits.past_window(time)
 }
 
 // Whether `run` is a stored job of the pipeline on the node `name`, which no power cut accounts
@@ -106,7 +106,7 @@ fn run_after(state: State, name: Str, failure: Job, time: Moment) -> Onward {
       and (run.outcome is :failed or run.started_at >= failure.started_at)
   }
 
-  (pipeline, past_window) = (failure.pipeline, failure.finished_at + state.policy.window() + 1us)
+  (pipeline, past_window) = (failure.pipeline, state.policy.past_window(failure.finished_at))
   var had_older_success = false
   for row in state.runs_of(pipeline, name).from((pipeline, name, time)).limit(runs_searched) {
     run = job_of(row.key(), row.value())
@@ -157,18 +157,18 @@ fn nearest_runs(state: State, name: Str, failure: Job, witnesses: Witnesses) -> 
   claim if can_weigh(state, failure) { is_borne_out(state, name, failure, result) }
 
   // The searches keep to the window too, but a proof can't follow their ranges.
-  (time, window) = (failure.finished_at, state.policy.window())
+  time = failure.finished_at
   var found = Peer {}
   onward = run_after(state, name, failure, time)
   if onward.next is some(run)
-      and is_in_window(run, time, window)
+      and is_in_window(run, time, state.policy)
       and not is_set_aside(state, name, run, witnesses) {
     found.after = run.outcome
     if run.outcome is :failed { return found }  // The run before can't change this vote.
   }
 
   if run_before(state, name, failure, time) is some(run)
-      and is_in_window(run, time, window)
+      and is_in_window(run, time, state.policy)
       and not is_set_aside(state, name, run, witnesses) {
     is_past = run.outcome is :failed and has_succeeded_since(state, name, run, time)
     found.before = if is_past { :succeeded } else { run.outcome }
@@ -216,10 +216,18 @@ fn sample_of(nodes: [Text]) -> List<Text> {
   List.filled_by(size, i => nodes[i * nodes.size / size])
 }
 
+// A sample can show that the pipeline was failing, but it takes all of the nodes to show that it
+// was working. If `is_rough`, it's also enough to show that the pipeline wasn't failing.
+fn settles_vote(sample: [Peer], is_rough: Bool = false) -> Bool {
+  if blame.fails_elsewhere(sample) {
+    sample.count(it => it.failed_too()) >= min_votes_in_sample
+  } else {
+    is_rough and sample.count(it => it.passed()) >= min_votes_in_sample
+  }
+}
+
 // How each of `nodes` did. After an outage, every node has failures to ask about, and asking all
-// the others each time would swamp the server. So a sample is asked first. It can show that the
-// pipeline was failing, but it takes all of the nodes to show that it was working. If `is_rough`,
-// the sample can also show that it wasn't failing.
+// the others each time would swamp the server. So a sample is asked first.
 pub fn peers(
   state: State,
   nodes: [Text],
@@ -236,13 +244,7 @@ pub fn peers(
   around = Stretch(state, failure)
   if nodes.size > sample_size {
     sample = sample_of(nodes).map(other => peer(state, other, failure, around, witnesses))
-    is_enough = if blame.fails_elsewhere(sample) {
-      sample.count(it => it.failed_too()) >= min_votes_in_sample
-    } else {
-      is_rough and sample.count(it => it.passed()) >= min_votes_in_sample
-    }
-
-    if is_enough { return sample }
+    if settles_vote(sample, is_rough) { return sample }
   }
 
   nodes.map(other => peer(state, other, failure, around, witnesses))
