@@ -1,7 +1,8 @@
 // Finds when a node fell sick, which is some time before it's found out. Its job records may lag,
 // so the search can be made again.
+import server/store
 import ./job { Job }
-import ./state { job_of, Node, State }
+import ./state { job_of, Node, PowerCut, State }
 import ./voting
 
 // The search ends once it has passed this many more successes than failures.
@@ -14,6 +15,67 @@ pub data Count {
   reached: Moment,
   behind: Int = 0,               // how far the failures' lead has fallen from its best
   failing_from: Moment? = none,  // where it was at its best
+}
+
+// What a job says about its node. A failure is `excused` if its pipeline was failing everywhere.
+type Sign = success | own_failure | excused | lost_to_power_cut
+
+// The rule for "mostly failing". Counts in one more job, going back in time, and returns whether
+// the node was mostly failing from then. That's wherever its own failures' lead reaches a new best.
+fn Count.add(edit self, sign: Sign, finished_at: Moment, window: Duration) -> Bool {
+  @reached = finished_at
+  match sign {
+    :success => @behind += 1
+    :own_failure if @behind > 0 => @behind -= 1
+    :own_failure => {
+      @failing_from = finished_at
+      return true
+    }
+
+    // If the node's own failures came straight after it, it may have run only on sick nodes.
+    :excused => return @behind == 0 and @failing_from is some(time) and finished_at >= time - window
+    :lost_to_power_cut => {}
+  }
+
+  false
+}
+
+fn Count.has_ended(self) -> Bool { @behind == successes_before_spell }
+
+// The power cuts, walked back along with the jobs, since a million lookups would run out of CPU
+// time.
+type Cuts {
+  current: PowerCut?,
+  earlier: store.Iter<Text, PowerCut, store.InMemory, store.ByIndex<Moment>>,
+}
+
+fn Cuts.new(state: State) -> Cuts {
+  var earlier = state.power_cuts.all_by(it => it.by_end).reversed()
+  current: PowerCut? = earlier.next()?.value()
+  Cuts { current, earlier }
+}
+
+// Moves back to `run`, which ended no later than the last one, and returns its sign before any
+// vote.
+fn Cuts.move_to(edit self, run: Job) -> Sign {
+  while @current is some(cut) and cut.from > run.finished_at { @current = @earlier.next()?.value() }
+  if run.outcome is :succeeded { return :success }
+  if @current is some(cut) and cut.until >= run.started_at { return :lost_to_power_cut }
+  :own_failure
+}
+
+// Picks out the failures of one node whose pipelines were failing everywhere. `leads` says how far
+// those have outnumbered the rest, for each pipeline.
+pub data Inquiry { votes_left: Int = 0, leads: Map<Text, Int> = Map() }
+
+// Once the votes have run out, a failure goes the way that most of its pipeline's did.
+fn Inquiry.excuses(edit self, state: State, others: [Text], failure: Job) -> Bool {
+  if @votes_left == 0 { return (@leads.get(failure.pipeline) else 0) > 0 }
+
+  @votes_left -= 1
+  is_excused = voting.failed_everywhere(state, others, failure)
+  @leads.get_or_insert(failure.pipeline, 0) += if is_excused { 1 } else { -1 }
+  is_excused
 }
 
 pub data Onset {
@@ -45,23 +107,9 @@ pub fn Onset.note(edit self, state: State, added: [Job]) -> Bool {
   true
 }
 
-// Picks out the failures of one node whose pipelines were failing everywhere. `leads` says how far
-// those have outnumbered the rest, for each pipeline.
-pub data Inquiry { votes_left: Int = 0, leads: Map<Text, Int> = Map() }
-
-// Once the votes have run out, a failure goes the way that most of its pipeline's did.
-fn Inquiry.excuses(edit self, state: State, others: [Text], failure: Job) -> Bool {
-  if @votes_left == 0 { return (@leads.get(failure.pipeline) else 0) > 0 }
-
-  @votes_left -= 1
-  is_excused = voting.failed_everywhere(state, others, failure)
-  @leads.get_or_insert(failure.pipeline, 0) += if is_excused { 1 } else { -1 }
-  is_excused
-}
-
-// Goes back from `latest` if the node was mostly failing its jobs by then, apart from those that
-// were lost to power cuts or whose pipelines were failing everywhere. It stops at `earliest`.
-pub fn Onset.find(
+// Brings the search up to date with the stored jobs, and returns when the node fell sick. That's
+// `latest`, unless it was mostly failing before then, and it's never before `earliest`.
+pub fn Onset.catch_up(
   edit self,
   state: State,
   name: Str,
@@ -70,23 +118,31 @@ pub fn Onset.find(
   earliest: Moment?,
 ) -> Moment {
   @has_late_failures = false
-
-  // Most parts of a backlog needn't be searched. They can't move the date if a search from the date
-  // itself wouldn't, even one that excuses nothing.
-  var trial = Onset { found_at: @found_at, waypoints: [Count { reached: latest }] }
-  var began = latest
-  if trial.search(state, name, node, latest, far_enough: latest - 1us) < latest {
-    if @waypoints.is_empty() {
-      @inquiry = Inquiry { votes_left: voting.most_compared(state) }
-    }
-
-    began = @search(state, name, node, latest, far_enough: earliest)
+  began = if may_have_begun_before(state, name, node, latest) {
+    @advance_count(state, name, node, latest, far_enough: earliest)
+  } else {
+    latest
   }
 
   max(began, earliest else began)
 }
 
-fn Onset.search(
+// Spares most parts of a backlog the full search. That can't go back beyond `time` unless a count
+// from `time` itself would, with no failure excused.
+fn may_have_begun_before(state: State, name: Str, node: Node, time: Moment) -> Bool {
+  var count = Count { reached: time }, cuts = Cuts(state)
+  for row in state.runs.all().under(name).before((name, time)).reversed() {
+    run = job_of(row.key(), row.value())
+    if count.has_ended() or not node.is_since_return(run.finished_at) { break }
+    if count.add(cuts.move_to(run), run.finished_at, state.policy.window()) { return true }
+  }
+
+  false
+}
+
+// Counts back from the last waypoint, or afresh if there's none, and leaves more as it goes.
+// Returns when the node began mostly failing, if that's before `latest`.
+fn Onset.advance_count(
   edit self,
   state: State,
   name: Str,
@@ -94,43 +150,38 @@ fn Onset.search(
   latest: Moment,
   far_enough: Moment?,
 ) -> Moment {
-  others = voting.other_nodes(state, name)
-  var count = @waypoints.last() else Count { reached: @found_at + 1us }
-  var began = latest, since_waypoint = 0
+  if @waypoints.is_empty() {
+    @inquiry = Inquiry { votes_left: voting.most_compared(state) }
+  }
 
-  // The cuts are walked along with the jobs, since a million lookups would run out of CPU time.
-  var cuts = state.power_cuts.all_by(it => it.by_end).reversed()
-  var cut = cuts.next()?.value()
+  others = voting.other_nodes(state, name)
+  var count = copy @waypoints.last() else Count { reached: @found_at + 1us }
+  var cuts = Cuts(state), began = latest, since_waypoint = 0
   for row in state.runs.all().under(name).before((name, count.reached)).reversed() {
     run = job_of(row.key(), row.value())
-    if not node.is_since_return(run.finished_at) { break }
+    if count.has_ended() or not node.is_since_return(run.finished_at) { break }
     if far_enough is some(time) and began <= time { break }
-    if since_waypoint >= jobs_between_waypoints
-        and run.finished_at < count.reached
-        and @inquiry.votes_left == 0 {
-      @waypoints.push(count)
-      since_waypoint = 0
-    }
+    @leave_waypoint_if_due(count, run, edit since_waypoint)
 
-    since_waypoint += 1
-    count.reached = run.finished_at
-    while cut is some(later) and later.from > run.finished_at { cut = cuts.next()?.value() }
-    if run.outcome is :succeeded {
-      count.behind += 1
-      if count.behind == successes_before_spell { break }
-    } else if cut is some(last) and last.until >= run.started_at {
-      continue
-    } else if @inquiry.excuses(state, others, run) {
-      // If the node's own failures came straight after it, it may have run only on sick nodes.
-      is_near = count.failing_from is some(time) and run.finished_at >= time - state.policy.window()
-      if is_near and count.behind == 0 { began = min(began, run.finished_at) }
-    } else if count.behind > 0 {
-      count.behind -= 1
-    } else {
-      count.failing_from = run.finished_at
+    var sign = cuts.move_to(run)
+    if sign is :own_failure and @inquiry.excuses(state, others, run) { sign = :excused }
+    if count.add(sign, run.finished_at, state.policy.window()) {
       began = min(began, run.finished_at)
     }
   }
 
   began
+}
+
+// Called before the `next` job is counted. A waypoint can't stand among jobs that ended together,
+// since a search that took it up would skip the rest of them.
+fn Onset.leave_waypoint_if_due(edit self, count: Count, next: Job, edit jobs_since: Int) {
+  if jobs_since >= jobs_between_waypoints
+      and next.finished_at < count.reached
+      and @inquiry.votes_left == 0 {
+    @waypoints.push(count)
+    jobs_since = 0
+  }
+
+  jobs_since += 1
 }

@@ -35,7 +35,8 @@ pub fn update(edit state: State, name: Str, node: Node, reason: Reason?, now: Mo
 
   why = reason else return
   var onset = Onset(state, name, now)
-  from = onset.find(state, name, node, latest: node.checked_in_at else now, earliest: last?.1.until)
+  from =
+    onset.catch_up(state, name, node, latest: node.checked_in_at else now, earliest: last?.1.until)
   state.spells.put((name, from), Spell { reason: why })
   state.onsets.put(name, onset)
 }
@@ -61,7 +62,7 @@ pub fn redate(edit state: State, name: Str, node: Node) {
   if not onset.has_late_failures { return }
   ((_, from), spell) = last_spell(state, name) else panic("a node that has an onset is in a spell")
   earlier = state.spells.all().under(name).before((name, from)).reversed().limit(1).values()
-  began = onset.find(state, name, node, latest: from, earliest: earlier.first()?.until)
+  began = onset.catch_up(state, name, node, latest: from, earliest: earlier.first()?.until)
   state.spells.remove((name, from))
   state.spells.put((name, began), spell)
   state.onsets.put(name, onset)
