@@ -2,7 +2,8 @@ import random { Rng }
 import tasks
 import server/scenarios { Reply, TestClient, day, move_clock, power_loss, start, wait }
 import ./cluster { at, Cluster, entries_of }
-import ./job { Outcome }
+import ./intake { Rejection }
+import ./job { Job, Outcome }
 import ./scenes {
   at_temperature, finished, idle, instruction, new_node, new_researcher, overheating, power_cut,
   ran, report_of, send_entries, send_jobs, signed_in, take_test, with_server,

@@ -1,5 +1,6 @@
 // A cluster without HTTP or a disk, for tests that need many jobs. Its clock counts seconds.
-import ./check_ins { Answer, CheckIn, Instruction }
+import ./answers { Answer, Instruction }
+import ./check_ins { CheckIn }
 import ./job { Entry, Job, Outcome }
 import ./standing { TestResult }
 import ./state { Node, PowerCut, State }

@@ -2,9 +2,10 @@
 // against the plain model in model.tests, and the rest say what must never happen.
 import json
 import random { Rng }
+import ./answers { Answer }
 import ./blame { Cause }
 import ./causes
-import ./check_ins { Answer, CheckIn }
+import ./check_ins { CheckIn }
 import ./cluster { at, Cluster, entries_of }
 import ./health { Readings }
 import ./job { Entry, Job, Malformed, Outcome }

@@ -10,6 +10,7 @@ import server/http
 import server/members
 import server/saved_state
 import ./accounts
+import ./check_in_route
 import ./check_ins
 import ./failures
 import ./maintenance
@@ -30,11 +31,11 @@ claim before http.Router.adds(_, route, _) {
 }
 
 // No other code can speak for a node.
-claim never uses check_ins.check_in except [check_ins.receive]
+claim never uses check_ins.check_in except [check_in_route.receive]
 
 fn add_routes(edit router: http.Router<Text>) {
   accounts.add_routes(edit router)
-  check_ins.add_routes(edit router)
+  check_in_route.add_routes(edit router)
   failures.add_routes(edit router)
   maintenance.add_routes(edit router)
   nodes.add_routes(edit router)

@@ -1,7 +1,7 @@
 // A plain model of the rules in README.md and NOTES.md, which histories.tests compares the service
 // with. It has no indexes or shortcuts, and calls none of the real code. Its times are in seconds.
+import ./answers { Instruction }
 import ./blame { Cause }
-import ./check_ins { Instruction }
 import ./policy { Policy }
 
 // A node is its place in `Model.nodes`, which is also the order of the nodes' names.

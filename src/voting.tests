@@ -1,6 +1,7 @@
+import ./answers { Instruction }
 import ./blame { Cause }
 import ./causes { cause_of }
-import ./check_ins { CheckIn, Instruction }
+import ./check_ins { CheckIn }
 import ./cluster { at, Cluster, entries_of }
 import ./health { Readings }
 import ./job { Outcome }
