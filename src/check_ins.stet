@@ -4,10 +4,11 @@ import ./answers { Answer, answer_for }
 import ./health { Readings }
 import ./intake { accounts_for, adds_only, is_ahead, jobs_per_node, record_jobs }
 import ./job { Entry }
+import ./judging
 import ./record
 import ./slowing
 import ./spells
-import ./standing { Findings, Reason, TestResult }
+import ./standing { TestResult }
 import ./state { RunKey, State }
 import ./suspects
 
@@ -182,42 +183,14 @@ pub fn check_in(
 
   var node = state.nodes.get(name) else panic("a node that has a key is registered")
   (added, rejected_jobs) = record_jobs(edit state, name, report.jobs, now, quota: jobs_per_node)
+  verdict = judging.verdict(state, name, node, report, added, rejected_jobs, now, new_test_id)
+  spells.after_check_in(edit state, name, node, added, verdict.sickness(), now)
 
-  // A node in maintenance isn't judged, so it keeps its standing and any spell that it's in.
-  if node.is_in_maintenance() {
-    spells.note_jobs(edit state, name, added)
-  } else {
-    has_good_readings = report.readings.are_good(state.policy)
-    looks_well = has_good_readings and not rejected_jobs.any(it => it.reason == :in_the_future)
-    suspicion: Reason? = if node.standing.is_quarantined() {
-      none  // Only its tests matter now.
-    } else if not looks_well and not state.had_power_cut(now, now) {
-      // In a power cut, it may be the cooling or the time server that has failed.
-      if has_good_readings { :wrong_clock } else { :bad_readings }
-    } else if suspects.has_failed_too_often(state, name, node, now) {
-      :failed_jobs
-    } else {
-      none
-    }
-
-    found = Findings {
-      suspicion,
-      is_idle: report.running_jobs == 0,
-      looks_well,
-      test: report.test,
-      new_successes: added.count(
-        it => it.outcome is :succeeded and node.is_since_return(it.started_at)
-      ),
-    }
-
-    next = node.standing.after(found, state.policy, state.has_room(), new_test_id)
-    spells.note_jobs(edit state, name, added)
-    spells.redate(edit state, name, node)  // first, since this check-in may end the spell
-    spells.update(edit state, name, node, next.quarantine_reason() else suspicion, now)
-    if node.standing.is_quarantined() and not next.is_quarantined() { node.returned_at = now }
-    node.standing = next
+  if node.standing.is_quarantined() and not verdict.standing.is_quarantined() {
+    node.returned_at = now
   }
 
+  node.standing = verdict.standing
   is_slowed = slowing.decide(edit state, name, node, now)
   node.slowed_since = if is_slowed { node.slowed_since else now } else { none }
   node.checked_in_at = now

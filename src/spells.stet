@@ -41,8 +41,32 @@ pub fn update(edit state: State, name: Str, node: Node, reason: Reason?, now: Mo
   state.onsets.put(name, onset)
 }
 
+// The same for a check-in that `added` these jobs, some of which may be late. A node in maintenance
+// isn't judged, so it keeps any spell that it's in, and its late jobs wait until it's back.
+pub fn after_check_in(
+  edit state: State,
+  name: Str,
+  node: Node,
+  added: [Job],
+  reason: Reason?,
+  now: Moment,
+) {
+  claim identical(state, State { ..old state, spells: state.spells, onsets: state.onsets })
+  claim if node.maintenance_since is not none { identical(state.spells, (old state).spells) }
+  claim state.onsets.differs_only_at((old state).onsets, name)
+  claim every key: (Text, Moment) {
+    key.0 == name or state.spells.row(key) == (old state).spells.row(key)
+  }
+
+  note_jobs(edit state, name, added)
+  if node.is_in_maintenance() { return }
+
+  redate(edit state, name, node)  // first, since this check-in may end the spell
+  update(edit state, name, node, reason, now)
+}
+
 // Notes which of the node's new jobs ended before it was found sick, for `redate`.
-pub fn note_jobs(edit state: State, name: Str, added: [Job]) {
+fn note_jobs(edit state: State, name: Str, added: [Job]) {
   claim identical(state, State { ..old state, onsets: state.onsets })
   claim state.onsets.differs_only_at((old state).onsets, name)
 
@@ -51,7 +75,7 @@ pub fn note_jobs(edit state: State, name: Str, added: [Job]) {
 }
 
 // Takes the node's spell back to when it would have begun, had its late jobs been known in time.
-pub fn redate(edit state: State, name: Str, node: Node) {
+fn redate(edit state: State, name: Str, node: Node) {
   claim identical(state, State { ..old state, spells: state.spells, onsets: state.onsets })
   claim state.onsets.differs_only_at((old state).onsets, name)
   claim every key: (Text, Moment) {
