@@ -6,9 +6,9 @@ import ./intake { Rejection }
 import ./job { Job, Outcome }
 import ./scenes {
   at_temperature, finished, idle, instruction, new_node, new_researcher, overheating, power_cut,
-  ran, report_of, send_entries, send_jobs, signed_in, take_test, with_server,
+  report_of, send_entries, send_jobs, signed_in, take_test, test_report, test_result, with_server,
 }
-import ./three_nodes { pipelines, restart, told, with_center, with_new_center }
+import ./three_nodes { pipelines, restart, times, told, with_center, with_new_center }
 
 test "a job that's reported again counts once, even after a power loss" with scenarios {
   with_server(() => {
@@ -88,7 +88,7 @@ test "a clean test that's reported again counts once" with scenarios {
   with_server(() => {
     node = new_node(signed_in("root"), "n1")
     expect instruction(node, overheating) == "drain"
-    report = scenes.test_report(node, passed: true)
+    report = test_report(node, passed: true)
     for _ in 0..5 { expect instruction(node, report) == "run_diagnostics" }
     expect take_test(node, passed: true) == "run_diagnostics"
     expect take_test(node, passed: true) == "work_on_probation"
@@ -96,8 +96,7 @@ test "a clean test that's reported again counts once" with scenarios {
 }
 
 fn report_test(node: TestClient, id: Str, passed: Bool) -> Reply {
-  test = json.object().put("id", id).put("passed", passed)
-  node.post("/check-ins", report_of([]).object("test", test).finish())
+  node.post("/check-ins", test_result(id, passed))
 }
 
 test "a node that missed an answer, and fails the test that it had passed, starts again"
@@ -164,24 +163,20 @@ fn with_field(good: Job, name: Str, value: Str?) -> Text {
 }
 
 test "a failing node is drained though one of its jobs is malformed" with scenarios {
-  with_server(() => {
-    admin = signed_in("root")
-    for name in ["b", "c"] {
-      _ = send_jobs(new_node(admin, name), [ran(name, :succeeded, 10m, until: 20m)])
-    }
-
-    failures = List.filled_by(5, i => ran("{i}", :failed, 1m * (i + 1), until: 1m * (i + 1) + 1s))
-    of_bob = with_field(ran("x", :failed, 6m, until: 7m), "researcher", `"bob@uct.ac.za"`)
-    a = new_node(admin, "a")
-    reply = send_entries(a, failures.map(it => json.encode(it)) + [of_bob])
+  with_new_center(center => {
+    center.succeed_elsewhere(10m, until: 20m)
+    failures = List.filled_by(5, i => json.encode(center.quick("p", 1m * (i + 1))))
+    of_bob = with_field(
+      Job { ..center.ran("p", :failed, 6m, 7m), id: "x" },
+      "researcher",
+      `"bob@uct.ac.za"`,
+    )
+    reply = send_entries(center.a, failures + [of_bob])
     expect reply.status() == 200 and reply.text_at("instruction") == "drain"
     expect reply.int_at("new_jobs") == 5 and reply.int_at("rejected_jobs.size") == 1
     expect reply.json_at("rejected_jobs.0").starts_with(`{"id":"x","reason":"malformed","index":5,`)
     expect reply.text_at("rejected_jobs.0.message").contains("researcher")
-
-    listed = new_researcher(admin, "ann").get("/failures")
-    expect listed.int_at("failures.size") == 5
-    for i in 0..5 { expect listed.text_at("failures.{i}.cause") == "node" }
+    expect center.advice() == times(5, :node, rerun: true)
   })
 }
 
@@ -189,7 +184,7 @@ test "malformed jobs are listed in the order sent, and can be sent again once me
     with scenarios {
   with_server(() => {
     node = new_node(signed_in("root"), "a")
-    good = ran("good", :succeeded, 0m, until: 1m)
+    good = finished("good", "rnaseq", :succeeded, ago: 3h)
     entries: List<Text> = [
       "7",
       with_field(Job { ..good, id: "1" }, "outcome", `"cancelled"`),
@@ -224,7 +219,7 @@ test "a check-in with over 1,000 entries or a bad field of its own is refused wh
     admin = signed_in("root")
     node = new_node(admin, "a")
     before = admin.get("/nodes/a").body
-    good = List.filled_by(1_000, i => json.encode(ran("{i}", :succeeded, 0m, until: 1m)))
+    good = List.filled_by(1_000, i => json.encode(finished("{i}", "rnaseq", :succeeded, ago: 3h)))
     expect send_entries(node, good + ["7"]).status() == 400
     negative = json.object().put("running_jobs", -1).raw_list("jobs", good[..1]).finish()
     expect node.post("/check-ins", negative).status() == 400
@@ -358,7 +353,7 @@ test "each malformed entry is listed, and the rest counts as if it hadn't been s
 }
 
 fn future_job(id: Str = "early", outcome: Outcome = :succeeded) -> Text {
-  json.encode(ran(id, outcome, 5h, until: 5h))
+  json.encode(finished(id, "rnaseq", outcome, ago: -2h))
 }
 
 test "a node whose clock is ahead is drained, however its jobs ended" with scenarios {
@@ -394,27 +389,18 @@ test "wrong clocks count toward the permitted number, and are let off in a power
 }
 
 test "bad readings come before a wrong clock, and that before failed jobs" with scenarios {
-  with_server(() => {
-    admin = signed_in("root")
-    for name in ["b", "c"] {
-      _ = send_jobs(new_node(admin, name), [ran(name, :succeeded, 10m, until: 20m)])
-    }
-
+  with_new_center(center => {
+    center.succeed_elsewhere(10m, until: 20m)
     (failed, degrees, reason) =
       each((0, 105, "bad_readings"), (5, 105, "bad_readings"), (5, 40, "wrong_clock"))
-    failures = List.filled_by(failed, i => json.encode(ran("{i}", :failed, 1m, until: 2m)))
-    readings = json.object().put("temperature_c", degrees)
-    report = report_of(failures + ["7", future_job()]).object("readings", readings).finish()
-    expect instruction(new_node(admin, "a"), report) == "drain"
-    expect admin.get("/nodes/a").text_at("node.reason") == reason
+    failures = center.numbered(1, failed, :failed, 1m, 2m).map(it => json.encode(it))
+    expect instruction(center.a, at_temperature(degrees, failures + ["7", future_job()])) == "drain"
+    expect center.shows("reason") == reason
   })
 }
 
-// Passes the test that the node is now asked to take, and reports `entries` along with it.
 fn pass_with(node: TestClient, entries: [Text]) -> Reply {
-  test =
-    json.object().put("id", node.post("/check-ins", idle).text_at("test_id")).put("passed", true)
-  node.post("/check-ins", report_of(entries).object("test", test).finish())
+  node.post("/check-ins", test_report(node, passed: true, entries))
 }
 
 test "a wrong clock ends a run of clean tests, and a malformed job doesn't" with scenarios {
@@ -548,10 +534,9 @@ test "whatever has happened since, a repeat changes nothing and is told what fit
         }
         :overheat | :pass_test | :fail_quickly => {
           jobs = List.filled_by(4, i => finished("{key}-{i}", pipelines[i % 3], :failed, ago: 0s))
-          test = json.object().put("id", test_id).put("passed", true)
           report = match step {
             :overheat => at_temperature(95)
-            :pass_test => report_of([]).object("test", test).finish()
+            :pass_test => test_result(test_id, passed: true)
             else => report_of(jobs.map(it => json.encode(it)) + ["7"]).finish()
           }
 

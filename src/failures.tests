@@ -1,6 +1,6 @@
 import server/scenarios { TestClient, anonymous }
 import server/two_worlds
-import ./job { Job, Outcome }
+import ./job { Job }
 import ./scenes {
   finished, idle, instruction, new_node, new_researcher, power_cut, send_jobs, signed_in,
   with_server,
@@ -100,45 +100,25 @@ test "Bo can't tell whose job his was compared with, or which" with scenarios {
   })
 }
 
-// A job of rnaseq, whose times count from three hours before `now`.
-fn rnaseq(now: Moment, outcome: Outcome, from: Duration, until: Duration) -> Job {
-  Job {
-    id: "{from}",
-    pipeline: "rnaseq",
-    researcher: "ann",
-    outcome,
-    started_at: now - 3h + from,
-    finished_at: now - 3h + until,
-  }
-}
-
 // Five jobs that begin a minute apart, and each fail after ten seconds.
-fn quick_failures(now: Moment, from: Duration) -> List<Job> {
-  List.filled_by(5, i => rnaseq(now, :failed, from + 1m * i, until: from + 1m * i + 10s))
-}
-
-data Site { admin: TestClient, ann: TestClient, a: TestClient, b: TestClient, c: TestClient }
-
-fn Site.new() -> Site {
-  admin = signed_in("root")
-  ann = new_researcher(admin, "ann")
-  Site { admin, ann, a: new_node(admin, "a"), b: new_node(admin, "b"), c: new_node(admin, "c") }
+fn Center.five_failures(self, from: Duration) -> List<Job> {
+  List.filled_by(5, i => @ran("p", :failed, from + 1m * i, until: from + 1m * i + 10s))
 }
 
 // b and c make each of these reports. Then a fails from minute 8 to 12, and b succeeds afterward.
-fn Site.fail_on_a_after(self, now: Moment, reports: [List<Job>]) {
+fn Center.fail_on_a_after(self, reports: [List<Job>]) {
   for jobs in reports {
     for node in [@b, @c] { _ = send_jobs(node, jobs) }
   }
 
-  _ = send_jobs(@a, quick_failures(now, from: 8m))
-  _ = send_jobs(@b, [rnaseq(now, :succeeded, 20m, until: 50m)])
+  _ = send_jobs(@a, @five_failures(from: 8m))
+  _ = send_jobs(@b, [@ran("p", :succeeded, 20m, until: 50m)])
 }
 
-fn Site.instructions(self) -> List<Text> { [@a, @b, @c].map(node => instruction(node, idle)) }
+fn Center.instructions(self) -> List<Text> { [@a, @b, @c].map(node => instruction(node, idle)) }
 
 // How many of Ann's failures have each node, cause and advice.
-fn Site.advice(self) -> Map<Text, Int> {
+fn Center.advice_by_node(self) -> Map<Text, Int> {
   page = @ann.get("/failures")
   var counts = Map<Text, Int>()
   for i in 0..page.int_at("failures.size") {
@@ -155,82 +135,62 @@ fn advice(on_a: Str, on_others: Str, each_other: Int = 5) -> Map<Text, Int> {
 
 test "jobs from before a bad release don't hide its failures by ending well" with scenarios {
   until = each(7m, 9m + 30s)
-  with_server(() => {
-    (site, now) = (Site(), Clock.now())
-    site.fail_on_a_after(now, [
-      quick_failures(now, from: 1m),
-      [rnaseq(now, :succeeded, -30m, until)],
+  with_new_center(center => {
+    center.fail_on_a_after([
+      center.five_failures(from: 1m),
+      [center.ran("p", :succeeded, -30m, until)],
     ])
-    expect site.instructions() == ["work", "work", "work"]
-    expect site.advice() == advice("pipeline false", "pipeline false")
+    expect center.instructions() == ["work", "work", "work"]
+    expect center.advice_by_node() == advice("pipeline false", "pipeline false")
   })
 }
 
 test "jobs from after a bad release don't hide its slow failures" with scenarios {
-  with_server(() => {
-    (site, now) = (Site(), Clock.now())
-    _ = send_jobs(site.a, quick_failures(now, from: 1m))
-    jobs = [rnaseq(now, :failed, 6m, until: 45m), rnaseq(now, :succeeded, 20m, until: 40m)]
-    for node in [site.b, site.c] { _ = send_jobs(node, jobs) }
-    expect site.instructions() == ["work", "work", "work"]
-    expect site.advice() == advice("pipeline false", "pipeline false", each_other: 1)
+  with_new_center(center => {
+    _ = send_jobs(center.a, center.five_failures(from: 1m))
+    jobs = [center.ran("p", :failed, 6m, until: 45m), center.ran("p", :succeeded, 20m, until: 40m)]
+    for node in [center.b, center.c] { _ = send_jobs(node, jobs) }
+    expect center.instructions() == ["work", "work", "work"]
+    expect center.advice_by_node() == advice("pipeline false", "pipeline false", each_other: 1)
   })
 }
 
 test "a node that fails alone is drained, whatever else was running" with scenarios {
-  with_server(() => {
-    (site, now) = (Site(), Clock.now())
-    site.fail_on_a_after(now, [[rnaseq(now, :succeeded, -30m, until: 7m)]])
-    expect site.instructions() == ["drain", "work", "work"]
-    expect site.advice() == Map.of_pairs([("a node true", 5)])
+  with_new_center(center => {
+    center.fail_on_a_after([[center.ran("p", :succeeded, -30m, until: 7m)]])
+    expect center.instructions() == ["drain", "work", "work"]
+    expect center.advice_by_node() == Map.of_pairs([("a node true", 5)])
   })
 }
 
 test "a node that fails after a bad release was mended is drained" with scenarios {
-  with_server(() => {
-    (site, now) = (Site(), Clock.now())
-    site.fail_on_a_after(now, [
-      quick_failures(now, from: 1m),
-      [rnaseq(now, :succeeded, -30m, until: 7m)],
-      [rnaseq(now, :succeeded, 6m, until: 7m + 30s)],
+  with_new_center(center => {
+    center.fail_on_a_after([
+      center.five_failures(from: 1m),
+      [center.ran("p", :succeeded, -30m, until: 7m)],
+      [center.ran("p", :succeeded, 6m, until: 7m + 30s)],
     ])
-    expect site.instructions() == ["drain", "work", "work"]
-    expect site.advice() == advice("node true", "pipeline false")
+    expect center.instructions() == ["drain", "work", "work"]
+    expect center.advice_by_node() == advice("node true", "pipeline false")
   })
 }
 
 test "a power cut isn't mistaken for a bad release" with scenarios {
-  with_server(() => {
-    (site, now) = (Site(), Clock.now())
-    expect site.admin.post("/power-cuts", power_cut(30s - 3h, until: 6m - 3h)).status() == 201
-    site.fail_on_a_after(now, [
-      quick_failures(now, from: 1m),
-      [rnaseq(now, :succeeded, -30m, until: 7m)],
+  with_new_center(center => {
+    expect center.admin.post("/power-cuts", power_cut(30s - 3h, until: 6m - 3h)).status() == 201
+    center.fail_on_a_after([
+      center.five_failures(from: 1m),
+      [center.ran("p", :succeeded, -30m, until: 7m)],
     ])
-    expect site.instructions() == ["drain", "work", "work"]
-    expect site.advice() == advice("node true", "power_cut true")
-  })
-}
-
-// Jobs of p with the ids `from` to `through`, which all run between the same two times.
-fn Center.numbered(
-  self,
-  from: Int,
-  through: Int,
-  outcome: Outcome,
-  start: Duration = 1m,
-  end: Duration = 3m,
-) -> List<Job> {
-  List.filled_by(through - from + 1, i => Job {
-    ..@ran("p", outcome, start, end),
-    id: "{from + i}",
+    expect center.instructions() == ["drain", "work", "work"]
+    expect center.advice_by_node() == advice("node true", "power_cut true")
   })
 }
 
 // Node a reports these, and thirty successes since. Then p succeeds on b and c.
 fn Center.recover_from(self, jobs: List<Job>) {
   expect told(@a, jobs + @numbered(200, 229, :succeeded, 4m, 10m)) == "work"
-  for node in [@b, @c] { _ = send_jobs(node, [@ran("p", :succeeded, 15m, 25m)]) }
+  @succeed_elsewhere(15m, until: 25m)
   expect told(@a, []) == "work"
 }
 

@@ -3,7 +3,7 @@ import random
 import tasks
 import server/scenarios { TestClient, anonymous, wait }
 import ./scenes {
-  at_temperature, finished, idle, instruction, report_of, send_jobs, take_test, test_report,
+  at_temperature, finished, idle, instruction, send_jobs, take_test, test_report, test_result,
 }
 import ./three_nodes { Center, restart, times, told, with_center, with_new_center }
 
@@ -66,7 +66,7 @@ test "no reading or clock makes a node in maintenance a suspect" with scenarios 
     expect answer.text_at("instruction") == "drain"
     expect answer.text_at("rejected_jobs.0.reason") == "in_the_future"
     expect center.view().contains(`"readings":{"temperature_c":95}`)
-    expect center.shows("rejected_at") == center.checked_in_at() and center.shows("reason") is none
+    expect center.dates_from_latest_check_in("rejected_at") and center.shows("reason") is none
 
     center.end_maintenance("a")
     expect instruction(center.a, idle) == "work"
@@ -75,10 +75,7 @@ test "no reading or clock makes a node in maintenance a suspect" with scenarios 
 
 test "jobs get their causes during a maintenance, and are judged after it" with scenarios {
   with_new_center(center => {
-    for node in [center.b, center.c] {
-      _ = send_jobs(node, [center.ran("p", :succeeded, 10m, 20m)])
-    }
-
+    center.succeed_elsewhere(10m, until: 20m)
     center.begin_maintenance("a")
     failures = List.filled_by(5, i => center.quick("p", 1m * (i + 1)))
     expect told(center.a, failures[..4]) == "drain"
@@ -96,14 +93,14 @@ test "a maintenance ends a slowing at once, and it begins afresh afterward" with
   with_center(center => {
     expect told(center.a, center.eight()) == "work every 10"
     center.begin_maintenance("a")
-    expect center.slowed() == 0 and center.slowed_since() is none
+    expect center.slowed() == 0 and center.shows("slowed_since") is none
     expect told(center.a, []) == "drain" and center.slowed() == 0
     expect center.advice() == times(8, :undecided, rerun: true)
 
     center.end_maintenance("a")
     wait(1m)
     expect told(center.a, []) == "work every 10"
-    expect center.slowed_since() == center.checked_in_at()
+    expect center.dates_from_latest_check_in("slowed_since")
   })
 }
 
@@ -204,7 +201,7 @@ test "a quarantined node whose place has gone comes back quarantined by hand" wi
 test "a quarantine by hand waits for the maintenance to end" with scenarios {
   with_new_center(center => {
     center.begin_maintenance("a")
-    expect center.admin.post("/nodes/a/quarantine", "").status() == 204
+    center.quarantine("a")
     for _ in 0..2 { expect told(center.a, []) == "drain" }
     expect center.shows("status") == "in_maintenance" and center.shows("reason") == "administrator"
 
@@ -261,15 +258,14 @@ test "no order of steps gets a node work too soon, or overfills quarantine" (see
         :begin => center.begin_maintenance(client.name)
         :end => center.end_maintenance(client.name)
         :quarantine => {
-          expect center.admin.post("/nodes/{client.name}/quarantine", "").status() == 204
+          center.quarantine(client.name)
           seen.owed = 2
         }
         :overheat | :pass_test | :fail_test => {
-          test = json.object().put("id", seen.test_id).put("passed", step == :pass_test)
           report = if step == :overheat {
             at_temperature(95)
           } else {
-            report_of([]).object("test", test).finish()
+            test_result(seen.test_id, passed: step == :pass_test)
           }
 
           answer = json.parse(client.post("/check-ins", report).body)

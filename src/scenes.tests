@@ -36,12 +36,6 @@ pub fn finished(id: Str, pipeline: Str, outcome: Outcome, ago: Duration) -> Job 
   Job { id, pipeline, researcher: "ann", outcome, started_at: finished_at - 1s, finished_at }
 }
 
-// Ann's job of rnaseq, which ran between these times from three hours ago.
-pub fn ran(id: Str, outcome: Outcome, from: Duration, until: Duration) -> Job {
-  job = finished(id, "rnaseq", outcome, ago: 3h - until)
-  Job { ..job, started_at: job.finished_at - (until - from) }
-}
-
 // An idle node's report, with these JSON texts as its jobs.
 pub fn report_of(entries: [Text]) -> json.Writer {
   json.object().put("running_jobs", 0).raw_list("jobs", entries)
@@ -66,11 +60,14 @@ pub fn instruction(node: TestClient, report: Str) -> Text {
   node.post("/check-ins", report).text_at("instruction")
 }
 
-// A report of the test that the node is now asked to take.
-pub fn test_report(node: TestClient, passed: Bool) -> Text {
-  id = node.post("/check-ins", idle).text_at("test_id")
-  test = json.object().put("id", id).put("passed", passed)
-  json.object().put("running_jobs", 0).object("test", test).finish()
+// An idle node's report, with the result of the test that has this id.
+pub fn test_result(id: Str, passed: Bool, entries: [Text] = []) -> Text {
+  report_of(entries).object("test", json.object().put("id", id).put("passed", passed)).finish()
+}
+
+// The same for the test that the node is now asked to take.
+pub fn test_report(node: TestClient, passed: Bool, entries: [Text] = []) -> Text {
+  test_result(node.post("/check-ins", idle).text_at("test_id"), passed, entries)
 }
 
 pub fn take_test(node: TestClient, passed: Bool) -> Text {

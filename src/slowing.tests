@@ -14,14 +14,15 @@ test "a node is slowed by its eighth quick failure of three pipelines" with scen
     expect center.advice() == times(7, :undecided, rerun: false)
 
     expect told(center.a, center.eight()[7..]) == "work every 10"
-    began = center.checked_in_at()
+    expect center.dates_from_latest_check_in("slowed_since")
+    began = center.shows("slowed_since")
     if each(false, true) {
       restart()
       wait(1m)
       expect told(center.a, []) == "work every 10"
     }
 
-    expect center.slowed_since() == began and center.slowed() == 1
+    expect center.shows("slowed_since") == began and center.slowed() == 1
     expect not center.admin.get("/nodes/a").contains("reason")
     expect center.admin.get("/nodes").int_at("quarantined_automatically") == 0
     expect center.advice() == times(8, :undecided, rerun: true)
@@ -36,7 +37,7 @@ test "only a success that began after the burst ends the slowing" with scenarios
     expect told(center.a, center.eight()) == slowed
     expect told(center.a, [center.ran("p", :succeeded, -20m, 9m)]) == slowed
     expect told(center.a, [center.ran("p", :succeeded, 11m, 40m)]) == "work"
-    expect center.slowed_since() is none
+    expect center.shows("slowed_since") is none
 
     restart()
     center.succeed_on([center.b, center.c], 12m, until: 30m)
@@ -81,16 +82,13 @@ test "a suspect is slowed until there's room to drain it" with scenarios {
   with_center(center => {
     expect center.set("max_quarantined", 0) == 200
     expect told(center.a, List.filled_by(5, i => center.quick("p", 1m * (i + 1)))) == "work"
-    for node in [center.b, center.c] {
-      _ = send_jobs(node, [center.ran("p", :succeeded, 10m, 20m)])
-    }
-
+    center.succeed_elsewhere(10m, until: 20m)
     expect told(center.a, []) == "work every 10"
     expect center.admin.get("/nodes/a").text_at("node.reason") == "failed_jobs"
 
     expect center.set("max_quarantined", 1) == 200
     expect told(center.a, []) == "drain"
-    expect center.slowed_since() is none
+    expect center.shows("slowed_since") is none
   })
 }
 
@@ -118,8 +116,8 @@ test "quarantine ends a slowing, and on probation two warnings are enough" with 
   with_center(center => {
     expect center.set("window_minutes", 1_440) == 200
     expect told(center.a, center.eight()) == "work every 10"
-    expect center.admin.post("/nodes/a/quarantine", "").status() == 204
-    expect center.slowed() == 0 and center.slowed_since() is none
+    center.quarantine("a")
+    expect center.slowed() == 0 and center.shows("slowed_since") is none
     expect told(center.a, []) == "run_diagnostics"
     for _ in 0..2 { _ = take_test(center.a, passed: true) }
     expect orders(center.a.post("/check-ins", test_report(center.a, passed: true)))
@@ -129,7 +127,7 @@ test "quarantine ends a slowing, and on probation two warnings are enough" with 
     failures = pipelines.map(it => finished(it, it, :failed, ago: 1s))
     expect told(center.a, failures[..2]) == "work_on_probation"
     expect told(center.a, failures[2..]) == "work_on_probation every 10"
-    expect center.slowed_since() == center.checked_in_at()
+    expect center.dates_from_latest_check_in("slowed_since")
   })
 }
 
@@ -138,11 +136,12 @@ test "the policy sets the pace, and 0 turns slowing off" with scenarios {
     for pace in [-1, 61] { expect center.set("pace_minutes", pace) == 400 }
     for seconds in [0, 3_601] { expect center.set("quick_seconds", seconds) == 400 }
     expect told(center.a, center.eight()) == "work every 10"
-    began = center.checked_in_at()
+    expect center.dates_from_latest_check_in("slowed_since")
+    began = center.shows("slowed_since")
 
     wait(1m)
     expect center.set("pace_minutes", 60) == 200
-    expect told(center.a, []) == "work every 60" and center.slowed_since() == began
+    expect told(center.a, []) == "work every 60" and center.shows("slowed_since") == began
 
     expect center.set("pace_minutes", 0) == 200
     expect told(center.a, []) == "work" and center.slowed() == 0

@@ -5,7 +5,7 @@ import ./check_ins { CheckIn }
 import ./cluster { at, Cluster, entries_of }
 import ./health { Readings }
 import ./job { Outcome }
-import ./scenes { instruction, report_of, send_jobs, take_test }
+import ./scenes { instruction, send_jobs, take_test, test_report }
 import ./state { row_of }
 import ./three_nodes { Center, restart, times, told, with_new_center }
 
@@ -170,9 +170,8 @@ test "late failures count if they come with the last clean test, but not after i
   with_four_pipelines(center => {
     expect center.set("required_clean_tests", 1) == 200 and center.overheat() == "drain"
     is_in_time = each(true, false)
-    test = json.object().put("id", send_jobs(center.a, []).text_at("test_id")).put("passed", true)
     entries = center.sixteen().filter(_ => is_in_time).map(it => json.encode(it))
-    expect instruction(center.a, report_of(entries).object("test", test).finish())
+    expect instruction(center.a, test_report(center.a, passed: true, entries))
       == "work_on_probation"
     expect told(center.a, center.sixteen()) == "work_on_probation"
     expect center.advice() == times(16, if is_in_time { :node } else { :job }, rerun: is_in_time)

@@ -40,6 +40,21 @@ pub fn Center.quick(self, pipeline: Str, from: Duration) -> Job {
   @ran(pipeline, :failed, from, from + 1s)
 }
 
+// Jobs of p with the ids `from` to `through`, which all run between the same two times.
+pub fn Center.numbered(
+  self,
+  from: Int,
+  through: Int,
+  outcome: Outcome,
+  start: Duration = 1m,
+  end: Duration = 3m,
+) -> List<Job> {
+  List.filled_by(through - from + 1, i => Job {
+    ..@ran("p", outcome, start, end),
+    id: "{from + i}",
+  })
+}
+
 pub const pipelines: List<Str> = ["p", "q", "r"]
 
 pub fn Center.eight(self) -> List<Job> {
@@ -50,6 +65,11 @@ pub fn Center.succeed_on(self, nodes: [TestClient], from: Duration, until: Durat
   for node in nodes {
     _ = send_jobs(node, pipelines.map(it => @ran(it, :succeeded, from, until)))
   }
+}
+
+// The pipeline p succeeds on b and c.
+pub fn Center.succeed_elsewhere(self, from: Duration, until: Duration) {
+  for node in [@b, @c] { _ = send_jobs(node, [@ran("p", :succeeded, from, until)]) }
 }
 
 pub fn Center.set(self, field: Str, value: Int) -> Int {
@@ -83,18 +103,18 @@ pub fn Center.view(self) -> Text {
   shown
 }
 
-pub fn Center.shows(self, field: Str) -> Text? { json.parse(@view()).at(field).opt_text() }
-
-pub fn Center.slowed(self) -> Int { @admin.get("/nodes").int_at("slowed") }
-
-// When a's slowing began, by both views of it.
-pub fn Center.slowed_since(self) -> Text? {
-  view = @admin.get("/nodes/a")
-  expect @admin.get("/nodes").json_at("nodes.0") == view.json_at("node")
-  if view.contains("slowed_since") { view.text_at("node.slowed_since") } else { none }
+// It's none only if the field is left out.
+pub fn Center.shows(self, field: Str) -> Text? {
+  shown = @view()
+  if shown.contains(json.quote(field)) { json.parse(shown).at(field).text() } else { none }
 }
 
-pub fn Center.checked_in_at(self) -> Text { @admin.get("/nodes/a").text_at("node.checked_in_at") }
+// Whether this field of a's has the time of its latest check-in.
+pub fn Center.dates_from_latest_check_in(self, field: Str) -> Bool {
+  @shows(field) is some(time) and @shows("checked_in_at") == time
+}
+
+pub fn Center.slowed(self) -> Int { @admin.get("/nodes").int_at("slowed") }
 
 // The cause of each of Ann's failures and whether to run it again, latest first.
 pub fn Center.advice(self) -> List<(Cause, Bool)> {
