@@ -3,7 +3,7 @@ import ./answers { Answer, Instruction }
 import ./check_ins { CheckIn }
 import ./job { Entry, Job, Outcome }
 import ./standing { TestResult }
-import ./state { Node, PowerCut, State }
+import ./state { Node, PowerCut, row_of, State }
 
 pub data Cluster { state: State = State {}, second: Int = 0, check_ins: Int = 0 }
 
@@ -25,18 +25,23 @@ pub fn Cluster.send(edit self, name: Str, report: CheckIn) -> Answer {
   check_ins.check_in(edit @state, name, report, at(@second), "test-{@check_ins}")
 }
 
-// A job of Ann's that takes the next ten seconds.
-pub fn Cluster.next_job(edit self, pipeline: Str, outcome: Outcome) -> Job {
-  started_at = at(@second)
-  @second += 10
-  Job {
-    id: "{@second}",
-    pipeline,
-    researcher: "ann",
-    outcome,
-    started_at,
-    finished_at: at(@second),
+// Stores these jobs, and judges nobody by them yet.
+pub fn Cluster.store(edit self, name: Str, jobs: [Job]) {
+  for job in jobs {
+    (key, run) = row_of(name, job)
+    @state.runs.insert(key, run)
   }
+}
+
+// A job of Ann's that ran between these seconds.
+pub fn job_between(id: Str, pipeline: Str, outcome: Outcome, from: Int, until: Int) -> Job {
+  Job { id, pipeline, researcher: "ann", outcome, started_at: at(from), finished_at: at(until) }
+}
+
+// One that takes the next ten seconds.
+pub fn Cluster.next_job(edit self, pipeline: Str, outcome: Outcome) -> Job {
+  @second += 10
+  job_between("{@second}", pipeline, outcome, @second - 10, until: @second)
 }
 
 // Runs jobs on a node one after another, and then has it check in.

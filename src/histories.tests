@@ -6,7 +6,7 @@ import ./answers { Answer }
 import ./blame { Cause }
 import ./causes
 import ./check_ins { CheckIn }
-import ./cluster { at, Cluster, entries_of }
+import ./cluster { at, Cluster, entries_of, job_between }
 import ./health { Readings }
 import ./job { Entry, Job, Malformed, Outcome }
 import ./maintenance
@@ -14,7 +14,7 @@ import ./model { Model, Ran, Report, Stray }
 import ./policy { Policy }
 import ./spells
 import ./standing { TestResult }
-import ./state { key_of, row_of, Spell }
+import ./state { key_of, Spell }
 import ./voting
 
 type Host = a | b | c | d
@@ -35,14 +35,8 @@ fn ran(id: Int, drawn: Drawn, failed: Bool) -> Ran {
 fn name_of(node: Int) -> Text { "n{node.zero_pad(2)}" }
 
 fn job_of(run: Ran) -> Job {
-  Job {
-    id: run.id.zero_pad(4),
-    pipeline: "pipeline-{run.pipeline}",
-    researcher: "ann",
-    outcome: if run.failed { :failed } else { :succeeded },
-    started_at: at(run.start),
-    finished_at: at(run.end),
-  }
+  outcome: Outcome = if run.failed { :failed } else { :succeeded }
+  job_between(run.id.zero_pad(4), "pipeline-{run.pipeline}", outcome, run.start, run.end)
 }
 
 fn new_site() -> Cluster {
@@ -65,11 +59,7 @@ fn site_of(model: Model) -> Cluster {
   site.second = 1_000
   site.state.policy = model.policy
   for (from, until) in model.cuts { site.cut_power(from, until) }
-  for run in model.runs {
-    (key, row) = row_of(name_of(run.node), job_of(run))
-    site.state.runs.insert(key, row)
-  }
-
+  for run in model.runs { site.store(name_of(run.node), [job_of(run)]) }
   site
 }
 
@@ -375,15 +365,7 @@ fn Timeline.add(
 ) -> Job {
   start = @rng.between(from, through)
   longest = lengths[@rng.below(lengths.size)]
-  job = Job {
-    id: "{@runs.size}",
-    pipeline,
-    researcher: "ann",
-    outcome,
-    started_at: at(start),
-    finished_at: at(start + @rng.between(0, longest)),
-  }
-
+  job = job_between("{@runs.size}", pipeline, outcome, start, start + @rng.between(0, longest))
   @runs.push((node, job))
   job
 }
@@ -393,11 +375,7 @@ fn Timeline.site(self) -> Cluster {
   var site = Cluster(@nodes.map(name => name[..]))
   site.second = 1_000
   site.state.policy = Policy { ..new_site().state.policy, max_quarantined: @nodes.size }
-  for (node, job) in @runs {
-    (key, run) = row_of(node, job)
-    site.state.runs.insert(key, run)
-  }
-
+  for (node, job) in @runs { site.store(node, [job]) }
   site
 }
 
@@ -571,19 +549,8 @@ test "a node that mostly fails is drained, however long the others' jobs take" (
   length = [0, 30, 150, 400][timeline.rng.below(4)]
   for node in timeline.nodes[1..].map(name => copy name) {
     for start in 0..=(950 - length) by 50 {
-      (started_at, finished_at) = (at(start), at(start + length))
       timeline.runs.push(
-        (
-          node,
-          Job {
-            id: "{start}",
-            pipeline: "rnaseq",
-            researcher: "ann",
-            outcome: :succeeded,
-            started_at,
-            finished_at,
-          },
-        )
+        (node, job_between("{start}", "rnaseq", :succeeded, start, start + length))
       )
     }
   }

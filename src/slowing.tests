@@ -3,7 +3,7 @@ import random
 import tasks
 import server/scenarios { wait }
 import ./check_ins { CheckIn }
-import ./cluster { at, Cluster, entries_of }
+import ./cluster { at, Cluster, entries_of, job_between }
 import ./job { Outcome }
 import ./scenes { finished, new_node, send_jobs, take_test, test_report }
 import ./three_nodes { orders, pipelines, restart, times, told, with_center }
@@ -179,14 +179,10 @@ test "whatever fails, nodes that check in at once keep the slowing that they wer
 
 // These jobs run between two seconds of a `Cluster`, and are of p and q in turn.
 fn batch(count: Size, outcome: Outcome, from: Int, until: Int) -> List<Job> {
-  List.filled_by(count, i => Job {
-    id: "{outcome} at {from}, {i}",
-    pipeline: pipelines[i % 2],
-    researcher: "ann",
-    outcome,
-    started_at: at(from),
-    finished_at: at(until),
-  })
+  List.filled_by(
+    count,
+    i => job_between("{outcome} at {from}, {i}", pipelines[i % 2], outcome, from, until),
+  )
 }
 
 // A cluster in which p and q have succeeded on b, and a has then reported these jobs.

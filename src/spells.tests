@@ -2,11 +2,10 @@ import json
 import random { Rng }
 import server/scenarios
 import ./check_ins { CheckIn }
-import ./cluster { at, Cluster, entries_of }
+import ./cluster { at, Cluster, entries_of, job_between }
 import ./health { Readings }
 import ./job { Outcome }
 import ./scenes { instruction, send_jobs, take_test, test_report }
-import ./state { row_of }
 import ./three_nodes { Center, restart, times, told, with_new_center }
 
 const out_of_disk = CheckIn { running_jobs: 0, readings: Readings { free_disk_mb: 0 } }
@@ -188,27 +187,13 @@ fn draw_backlog(edit rng: Rng) -> List<Job> {
     (share, most) = if rng.chance(0.75) { (0.9, longest) } else { (0.1, 40) }
     for _ in 0..rng.between(most / 2, most) {
       failed = pipeline == "broken" or rng.chance(share)
-      (id, time) = (jobs.size.zero_pad(4), at(jobs.size / at_once))
+      (id, second) = (jobs.size.zero_pad(4), jobs.size / at_once)
       outcome: Outcome = if failed { :failed } else { :succeeded }
-      jobs.push(Job {
-        id,
-        pipeline,
-        researcher: "ann",
-        outcome,
-        started_at: time,
-        finished_at: time,
-      })
+      jobs.push(job_between(id, pipeline, outcome, second, second))
     }
   }
 
   jobs
-}
-
-fn Cluster.store(edit self, name: Str, jobs: [Job]) {
-  for job in jobs {
-    (key, run) = row_of(name, job)
-    @state.runs.insert(key, run)
-  }
 }
 
 // When a is sick from, if it runs out of disk now.
@@ -255,15 +240,7 @@ test "in whatever order a backlog comes, a node is sick from as early as if it h
 
 // Sends jobs of a's that all ended at this second, and returns when it's then sick from.
 fn Cluster.report(edit self, count: Size, outcome: Outcome, second: Int) -> Moment? {
-  jobs = List.filled_by(count, i => Job {
-    id: "{outcome} {i}",
-    pipeline: "rnaseq",
-    researcher: "ann",
-    outcome,
-    started_at: at(second),
-    finished_at: at(second),
-  })
-
+  jobs = List.filled_by(count, i => job_between("{outcome} {i}", "rnaseq", outcome, second, second))
   _ = @send("a", CheckIn { running_jobs: 1, jobs: entries_of(jobs) })
   sick_since(@state, "a", at(@second))
 }

@@ -2,10 +2,10 @@ import ./answers { Instruction }
 import ./blame { Cause }
 import ./causes { cause_of }
 import ./check_ins { CheckIn }
-import ./cluster { at, Cluster, entries_of }
+import ./cluster { at, Cluster, entries_of, job_between }
 import ./health { Readings }
 import ./job { Outcome }
-import ./state { row_of, Spell }
+import ./state { Spell }
 
 const names: List<Str> = ["a", "b", "c", "d", "e", "f"]
 
@@ -316,12 +316,10 @@ test "however a broken pipeline's jobs fall, no node is drained" (steps: Steps) 
   expect site.all_work()
 }
 
-// Stores a job of rnaseq that ran between these minutes, and judges nobody by it yet.
-fn Cluster.store(edit self, name: Str, outcome: Outcome, from: Int, until: Int) {
-  (started_at, finished_at) = (at(from * 60), at(until * 60))
-  job = Job { ..@next_job("rnaseq", outcome), started_at, finished_at }
-  (key, run) = row_of(name, job)
-  @state.runs.insert(key, run)
+// Stores a job of rnaseq that ran between these minutes, and moves the clock past it.
+fn Cluster.has_run(edit self, name: Str, outcome: Outcome, from: Int, until: Int) {
+  id = @next_job("rnaseq", outcome).id
+  @store(name, [job_between(id, "rnaseq", outcome, from * 60, until * 60)])
   @second = max(@second, until * 60)
 }
 
@@ -329,10 +327,10 @@ fn Cluster.store(edit self, name: Str, outcome: Outcome, from: Int, until: Int) 
 // are successes, and no job that succeeded began between minutes -200 and 20.
 fn failing_on_a(others: [Str]) -> Cluster {
   var site = Cluster(names)
-  for _ in 0..5 { site.store("a", :failed, 8, until: 8) }
+  for _ in 0..5 { site.has_run("a", :failed, 8, until: 8) }
   for name in others {
-    site.store(name, :succeeded, -200, until: 7)
-    site.store(name, :succeeded, 20, until: 30)
+    site.has_run(name, :succeeded, -200, until: 7)
+    site.has_run(name, :succeeded, 20, until: 30)
   }
 
   site
@@ -352,8 +350,8 @@ test "a failure in the same stretch shields a node if any of its run was within 
 
   var site = failing_on_a(["b", "c"])
   for name in ["b", "c"] {
-    site.store(name, :failed, from, until)
-    site.store(name, :failed, -100, until: -99)
+    site.has_run(name, :failed, from, until)
+    site.has_run(name, :failed, -100, until: -99)
   }
 
   expect (site.ask("a") == :work) == is_within
@@ -362,7 +360,7 @@ test "a failure in the same stretch shields a node if any of its run was within 
 
 test "a node that began no job during a bad release doesn't outvote those that did" {
   var site = failing_on_a(["b", "c", "d"])
-  for name in ["b", "c"] { site.store(name, :failed, 1, until: 1) }
+  for name in ["b", "c"] { site.has_run(name, :failed, 1, until: 1) }
   expect site.all_work() and site.causes("a") == List.filled(5, Cause.pipeline)
 }
 
@@ -371,7 +369,7 @@ test "a power cut or a spell later in a stretch doesn't hide the failures before
   is_cut = each(true, false)
   if is_cut { site.cut_power(3 * 60, until: 6 * 60) }
   for name in ["b", "c"] {
-    for minute in 2..=6 { site.store(name, :failed, minute, until: minute) }
+    for minute in 2..=6 { site.has_run(name, :failed, minute, until: minute) }
     if not is_cut {
       site.state.spells.put((name, at(3 * 60)), Spell { reason: :bad_readings })
     }
@@ -385,8 +383,8 @@ test "any number of jobs that a power cut killed don't hide a failure from befor
   site.cut_power(6 * 60, until: 6 * 60 + 30)
   (killed, at_once) = (each(1, 32, 33, 34, 100), each(1, 100))
   for name in ["b", "c"] {
-    for i in 0..killed { site.store(name, :failed, 5 - i / at_once, until: 6) }
-    site.store(name, :failed, 5 - (killed - 1) / at_once, until: 5)
+    for i in 0..killed { site.has_run(name, :failed, 5 - i / at_once, until: 6) }
+    site.has_run(name, :failed, 5 - (killed - 1) / at_once, until: 5)
   }
 
   expect site.ask("a") == :work and site.causes("a") == List.filled(5, Cause.pipeline)
@@ -396,7 +394,7 @@ test "a bad release is put down to its pipeline if one healthy node failed it to
   var site = failing_on_a(["b", "c", "d"])
   sick = each(2, 3)
   for i, name in ["b", "c", "d"] {
-    site.store(name, :failed, 1, until: 1)
+    site.has_run(name, :failed, 1, until: 1)
     if i < sick {
       site.state.spells.put((name, at(0)), Spell { reason: :bad_readings })
     }
@@ -409,10 +407,10 @@ test "a bad release is put down to its pipeline if one healthy node failed it to
 
 test "a bad release doesn't excuse what a node failed while the pipeline was working" {
   var site = failing_on_a(["b", "c"])
-  for _ in 0..5 { site.store("a", :failed, -10, until: -10) }
+  for _ in 0..5 { site.has_run("a", :failed, -10, until: -10) }
   for name in ["b", "c"] {
-    site.store(name, :succeeded, -5, until: -4)
-    site.store(name, :failed, 1, until: 1)
+    site.has_run(name, :succeeded, -5, until: -4)
+    site.has_run(name, :failed, 1, until: 1)
   }
 
   expect site.ask("a") == :drain
@@ -422,23 +420,23 @@ test "a bad release doesn't excuse what a node failed while the pipeline was wor
 test "an earlier failure doesn't shield a node once a job begun after it has succeeded" {
   var site = Cluster(names)
   until = each(7, 10, 40, 60)
-  for minute in 8..=12 { site.store("a", :failed, minute, until: minute) }
+  for minute in 8..=12 { site.has_run("a", :failed, minute, until: minute) }
   for name in ["b", "c"] {
-    site.store(name, :failed, 5, until: 5)
-    site.store(name, :succeeded, 6, until)
+    site.has_run(name, :failed, 5, until: 5)
+    site.has_run(name, :succeeded, 6, until)
   }
 
-  site.store("b", :succeeded, 20, until: 50)
+  site.has_run("b", :succeeded, 20, until: 50)
   expect site.ask("a") == :drain and site.causes("a") == List.filled(5, Cause.node)
 }
 
 test "an outage that kills every running job counts against no node" {
   var site = Cluster(names)
-  for _ in 0..5 { site.store("a", :failed, 8, until: 11) }
+  for _ in 0..5 { site.has_run("a", :failed, 8, until: 11) }
   for name in ["b", "c"] {
-    site.store(name, :failed, 1, until: 10)
-    site.store(name, :succeeded, 2, until: 3)
-    site.store(name, :succeeded, 20, until: 30)
+    site.has_run(name, :failed, 1, until: 10)
+    site.has_run(name, :succeeded, 2, until: 3)
+    site.has_run(name, :succeeded, 20, until: 30)
   }
 
   expect site.all_work() and site.causes("a") == List.filled(5, Cause.pipeline)
@@ -447,11 +445,11 @@ test "an outage that kills every running job counts against no node" {
 test "a job that was lost to a power cut doesn't hide the success after it" {
   var site = Cluster(names)
   site.cut_power(10 * 60, until: 15 * 60)
-  for _ in 0..5 { site.store("a", :failed, 8, until: 8) }
+  for _ in 0..5 { site.has_run("a", :failed, 8, until: 8) }
   lost_at = each(10, 16)
   for name in ["b", "c"] {
-    site.store(name, :failed, 0, until: lost_at)
-    site.store(name, :succeeded, 20, until: 30)
+    site.has_run(name, :failed, 0, until: lost_at)
+    site.has_run(name, :succeeded, 20, until: 30)
   }
 
   expect site.ask("a") == :drain and site.causes("a") == List.filled(5, Cause.node)
@@ -460,13 +458,13 @@ test "a job that was lost to a power cut doesn't hide the success after it" {
 test "a job that was lost to a power cut doesn't hide the failure before it" {
   var site = Cluster(names)
   site.cut_power(10 * 60, until: 15 * 60)
-  site.store("a", :succeeded, 16, until: 17)
-  for _ in 0..5 { site.store("a", :failed, 18, until: 18) }
+  site.has_run("a", :succeeded, 16, until: 17)
+  for _ in 0..5 { site.has_run("a", :failed, 18, until: 18) }
   lost_at = each(10, 16)
   for name in ["b", "c"] {
-    site.store(name, :failed, 8, until: 8)
-    site.store(name, :failed, 9, until: lost_at)
-    site.store(name, :succeeded, 20, until: 30)
+    site.has_run(name, :failed, 8, until: 8)
+    site.has_run(name, :failed, 9, until: lost_at)
+    site.has_run(name, :succeeded, 20, until: 30)
   }
 
   expect site.ask("a") == :work and site.causes("a") == List.filled(5, Cause.pipeline)
@@ -483,7 +481,7 @@ test "a few quick successes don't hide a node that fails most of its jobs" {
   }
 
   for name in ["b", "c"] {
-    for minute in 0..=120 by 10 { site.store(name, :succeeded, minute, until: minute + 120) }
+    for minute in 0..=120 by 10 { site.has_run(name, :succeeded, minute, until: minute + 120) }
   }
 
   expect site.ask("a") == :drain
@@ -510,10 +508,10 @@ test "the count back stops behind forty failures that don't count" {
 
 test "a long job keeps its vote when one from after the window ends first" {
   var site = Cluster(names)
-  for _ in 0..5 { site.store("a", :failed, 8, until: 8) }
+  for _ in 0..5 { site.has_run("a", :failed, 8, until: 8) }
   for name in ["b", "c"] {
-    site.store(name, :succeeded, 10, until: 300)
-    site.store(name, :succeeded, 200, until: 210)
+    site.has_run(name, :succeeded, 10, until: 300)
+    site.has_run(name, :succeeded, 200, until: 210)
   }
 
   expect site.ask("a") == :drain and site.causes("a") == List.filled(5, Cause.node)
@@ -527,7 +525,7 @@ fn cluster_of(nodes: Int) -> Cluster {
 
 test "a node that mostly fails is drained in a cluster of any size" {
   var site = cluster_of(each(3, 100, 101, 1_000)), jobs = List<Job>()
-  for name in ["b", "c"] { site.store(name, :succeeded, 60, until: 120) }
+  for name in ["b", "c"] { site.has_run(name, :succeeded, 60, until: 120) }
   for minute in 0..=118 by 2 {
     for i in 0..10 {
       quick = site.next_job("rnaseq", if i < 9 { :failed } else { :succeeded })
@@ -545,18 +543,18 @@ test "a node is judged by as many jobs as its cluster's size allows" {
 
   // Counting back, it takes twice its successes and five more jobs to reach the margin.
   times = (judged - 5) / 2 + each(0, 1)
-  for _ in 0..(times + 5) { site.store("a", :failed, 1, until: 1) }
-  for _ in 0..times { site.store("a", :succeeded, 2, until: 2) }
-  for name in ["b", "c"] { site.store(name, :succeeded, 10, until: 20) }
+  for _ in 0..(times + 5) { site.has_run("a", :failed, 1, until: 1) }
+  for _ in 0..times { site.has_run("a", :succeeded, 2, until: 2) }
+  for name in ["b", "c"] { site.has_run(name, :succeeded, 10, until: 20) }
   expect (site.ask("a") == :drain) == (2 * times + 5 <= judged)
 }
 
 test "a success that was overtaken is the run just after, if it ends before a failure that was too" {
   var site = cluster_of(3)
-  site.store("a", :failed, 0, until: 1)
-  site.store("c", :succeeded, 10, until: 20)
-  site.store("b", :succeeded, 50, until: 100)
-  site.store("b", :failed, 55, until: 110)
-  site.store("b", :succeeded, 70, until: 75)
+  site.has_run("a", :failed, 0, until: 1)
+  site.has_run("c", :succeeded, 10, until: 20)
+  site.has_run("b", :succeeded, 50, until: 100)
+  site.has_run("b", :failed, 55, until: 110)
+  site.has_run("b", :succeeded, 70, until: 75)
   expect site.causes("a") == [Cause.job]
 }
