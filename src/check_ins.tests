@@ -42,11 +42,11 @@ test "a job with impossible times is rejected, and the others are kept" with sce
 }
 
 test "a node's jobs beyond its quota are rejected, and other nodes' aren't" {
-  var site = Cluster(["a", "b"])
-  jobs = List.filled_by(3, _ => site.next_job("rnaseq", :failed))
+  var cluster = Cluster(["a", "b"])
+  jobs = List.filled_by(3, _ => cluster.next_job("rnaseq", :failed))
   for name in ["a", "b"] {
     (added, rejected) =
-      record_jobs(edit site.state, name, entries_of(jobs + jobs[..1]), at(60), quota: 2)
+      record_jobs(edit cluster.state, name, entries_of(jobs + jobs[..1]), at(60), quota: 2)
     expect added == jobs[..2] and rejected == [Rejection { id: jobs[2].id, reason: :over_quota }]
   }
 }

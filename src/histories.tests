@@ -39,13 +39,13 @@ fn job_of(run: Ran) -> Job {
   job_between(run.id.zero_pad(4), "pipeline-{run.pipeline}", outcome, run.start, run.end)
 }
 
-fn new_site() -> Cluster {
-  var site = Cluster(["a", "b", "c", "d"])
-  site.second = 200
-  site.state.policy.window_minutes = 1
-  site.state.policy.failure_margin = margin
-  site.state.policy.min_peers = 1
-  site
+fn new_cluster() -> Cluster {
+  var cluster = Cluster(["a", "b", "c", "d"])
+  cluster.second = 200
+  cluster.state.policy.window_minutes = 1
+  cluster.state.policy.failure_margin = margin
+  cluster.state.policy.min_peers = 1
+  cluster
 }
 
 fn Cluster.is_drained_by(edit self, host: Host, jobs: [Job]) -> Bool {
@@ -53,18 +53,18 @@ fn Cluster.is_drained_by(edit self, host: Host, jobs: [Job]) -> Bool {
 }
 
 // The service's cluster, holding what the model holds. It has judged nobody by it yet.
-fn site_of(model: Model) -> Cluster {
+fn cluster_of(model: Model) -> Cluster {
   names = List.filled_by(model.nodes.size, name_of)
-  var site = Cluster(names.map(name => name[..]))
-  site.second = 1_000
-  site.state.policy = model.policy
-  for (from, until) in model.cuts { site.cut_power(from, until) }
-  for run in model.runs { site.store(name_of(run.node), [job_of(run)]) }
-  site
+  var cluster = Cluster(names.map(name => name[..]))
+  cluster.second = 1_000
+  cluster.state.policy = model.policy
+  for (from, until) in model.cuts { cluster.cut_power(from, until) }
+  for run in model.runs { cluster.store(name_of(run.node), [job_of(run)]) }
+  cluster
 }
 
 test "a node is drained just when the model says so" (own: History, others: History, cut: Second?) {
-  var model = Model(new_site().state.policy, Host.all.size)
+  var model = Model(new_cluster().state.policy, Host.all.size)
   if cut is some(second) { model.cuts.push((second, second + 10)) }
 
   // Node a mostly fails and the others mostly succeed, so that both answers come up.
@@ -77,8 +77,8 @@ test "a node is drained just when the model says so" (own: History, others: Hist
     model.runs.push(ran(model.runs.size, drawn, failed: drawn.is_unusual and drawn.length % 4 == 1))
   }
 
-  var site = site_of(model)
-  expect (site.ask(name_of(0)) == :drain) == model.has_failed_too_often(0)
+  var cluster = cluster_of(model)
+  expect (cluster.ask(name_of(0)) == :drain) == model.has_failed_too_often(0)
 }
 
 fn pick(edit rng: Rng, choices: [Int]) -> Int { choices[rng.below(choices.size)] }
@@ -132,9 +132,9 @@ test "in a cluster of any size, the nodes that are drained are those that the mo
   var rng = random.new(seed)
   for _ in 0..5 {
     model = draw_history(edit rng)
-    var site = site_of(model)
+    var cluster = cluster_of(model)
     for node in 0..min(model.nodes.size, 5) {
-      expect (site.ask(name_of(node)) == :drain) == model.has_failed_too_often(node)
+      expect (cluster.ask(name_of(node)) == :drain) == model.has_failed_too_often(node)
     }
   }
 }
@@ -186,25 +186,25 @@ test "as a history is reported, nodes and researchers are told what the model sa
   history = draw_history(edit rng)
   policy = Policy { ..history.policy, max_quarantined: pick(edit rng, [0, 1, 2, 50]) }
   var model = Model(policy, history.nodes.size)
-  var site = site_of(model), test_ids = List<Text?>.filled(model.nodes.size, none)
+  var cluster = cluster_of(model), test_ids = List<Text?>.filled(model.nodes.size, none)
   var passed_ids = copy test_ids
   upkeep = [0.0, 0.15, 0.5][rng.below(3)]
   for now in 30..=540 by 30 {
-    site.second = now
+    cluster.second = now
     for (from, until) in history.cuts {
       if model.cuts.has((from, until)) or rng.chance(0.7) { continue }
       model.cuts.push((from, until))
-      site.cut_power(from, until)
+      cluster.cut_power(from, until)
     }
 
     for node in 0..model.nodes.size {
       if rng.chance(upkeep) {
         is_on = rng.chance(0.3)
-        site.set_maintenance(node, is_on)
+        cluster.set_maintenance(node, is_on)
         if is_on { model.begin_maintenance(node) } else { model.end_maintenance(node) }
       }
 
-      expect site.state.held_automatically() == model.places_taken()
+      expect cluster.state.held_automatically() == model.places_taken()
       if rng.chance(if node < 5 { 0.1 } else { 0.7 }) { continue }
       var report = draw_report(edit rng, history.jobs_on(node).filter(it => it.end <= now))
       var sent = check_in_of(report, test_ids[node], now)
@@ -218,25 +218,25 @@ test "as a history is reported, nodes and researchers are told what the model sa
       for news in [report, Report { ..report, passed: none }].first_items(pick(edit rng, [
         1, 1, 2,
       ])) {
-        answer = site.send(name_of(node), sent)
+        answer = cluster.send(name_of(node), sent)
         expect answer.new_jobs == model.check_in(node, news, now)
         expect answer.instruction == model.nodes[node].instruction()
         slowed_since = model.nodes[node].slowed_since
         expect answer.pace_minutes == slowed_since.map(_ => policy.pace_minutes)
-        expect site.state.nodes.get(name_of(node))?.slowed_since == slowed_since.map(at)
+        expect cluster.state.nodes.get(name_of(node))?.slowed_since == slowed_since.map(at)
         test_ids[node] = answer.test_id
       }
 
       for second in 0..now by 5 {
-        expect spells.was_sick(site.state, name_of(node), at(second))
+        expect spells.was_sick(cluster.state, name_of(node), at(second))
           == model.was_sick(node, second)
       }
     }
 
     for failure in rng.sample(model.runs.filter(it => it.failed), 2) {
       (name, job) = (name_of(failure.node), job_of(failure))
-      expect causes.cause_of(site.state, name, job) == model.cause(failure)
-      expect site.state.slowed_failures.has(key_of(name, job))
+      expect causes.cause_of(cluster.state, name, job) == model.cause(failure)
+      expect cluster.state.slowed_failures.has(key_of(name, job))
         == model.nodes[failure.node].in_bursts.has(failure)
     }
   }
@@ -264,9 +264,9 @@ test "in a cluster of any size, the nodes that are slowed are those that the mod
   var rng = random.new(seed)
   for _ in 0..3 {
     model = draw_breakdown(edit rng)
-    var site = site_of(model)
+    var cluster = cluster_of(model)
     for node in 0..min(model.nodes.size, 5) {
-      expect site.is_slowed(name_of(node)) == model.is_slowed(node)
+      expect cluster.is_slowed(name_of(node)) == model.is_slowed(node)
     }
   }
 }
@@ -274,7 +274,7 @@ test "in a cluster of any size, the nodes that are slowed are those that the mod
 test "a poll's shortcuts change the outcome of no vote" (seed: u64) {
   var rng = random.new(seed)
   model = draw_breakdown(edit rng)
-  state = site_of(model).state
+  state = cluster_of(model).state
   for burst in model.jobs_on(0).filter(it => it.failed).chunks(pick(edit rng, [1, 1, 5, 70])) {
     var poll = voting.Poll(state, name_of(0), burst.map(job_of))
     for run in reverse burst {
@@ -290,30 +290,30 @@ test "slowing changes no instruction, status or spell" (seed: u64) {
   var rng = random.new(seed)
   history = draw_breakdown(edit rng)
   policy = Policy { ..history.policy, max_quarantined: pick(edit rng, [0, 1, 50]) }
-  var site = site_of(Model { ..history, policy, runs: [] })
+  var cluster = cluster_of(Model { ..history, policy, runs: [] })
   var unslowed =
-    site_of(Model { ..history, policy: Policy { ..policy, pace_minutes: 0 }, runs: [] })
+    cluster_of(Model { ..history, policy: Policy { ..policy, pace_minutes: 0 }, runs: [] })
   var test_ids = List<Text?>.filled(history.nodes.size, none)
   upkeep = [0.0, 0.15][rng.below(2)]
   for now in 30..=540 by 30 {
-    (site.second, unslowed.second) = (now, now)
+    (cluster.second, unslowed.second) = (now, now)
     for node in 0..history.nodes.size {
       if rng.chance(upkeep) {
         is_on = rng.chance(0.3)
-        site.set_maintenance(node, is_on)
+        cluster.set_maintenance(node, is_on)
         unslowed.set_maintenance(node, is_on)
       }
 
       if rng.chance(if node < 5 { 0.1 } else { 0.7 }) { continue }
       report = draw_report(edit rng, history.jobs_on(node).filter(it => it.end <= now))
       (name, sent) = (name_of(node), check_in_of(report, test_ids[node], now))
-      answer = site.send(name, sent)
+      answer = cluster.send(name, sent)
       expect unslowed.send(name, sent) == Answer { ..answer, pace_minutes: none }
-      expect unslowed.state.nodes.get(name)?.standing == site.state.nodes.get(name)?.standing
+      expect unslowed.state.nodes.get(name)?.standing == cluster.state.nodes.get(name)?.standing
       test_ids[node] = answer.test_id
     }
 
-    expect unslowed.state.spells.all().to_list() == site.state.spells.all().to_list()
+    expect unslowed.state.spells.all().to_list() == cluster.state.spells.all().to_list()
   }
 }
 
@@ -321,12 +321,12 @@ test "a pipeline that breaks slows no node, whichever reports first" (seed: u64)
   var rng = random.new(seed)
   history = draw_breakdown(edit rng)
   (broke_at, kills_running_jobs) = (rng.below(300), rng.chance(0.5))
-  var site = site_of(Model { ..history, runs: [] })
+  var cluster = cluster_of(Model { ..history, runs: [] })
   for run in rng.sample(history.runs, history.runs.size) {
     failed =
       run.pipeline == 0 and (if kills_running_jobs { run.end } else { run.start }) >= broke_at
     sent = CheckIn { running_jobs: 1, jobs: entries_of([job_of(Ran { ..run, failed })]) }
-    expect site.send(name_of(run.node), sent).pace_minutes is none
+    expect cluster.send(name_of(run.node), sent).pace_minutes is none
   }
 }
 
@@ -335,11 +335,11 @@ test "a pipeline that breaks drains no node, in whatever order its jobs are repo
   broke_at: Second,
   kills_running_jobs: Bool,
 ) {
-  var site = new_site()
+  var cluster = new_cluster()
   for number, drawn in history {
     is_hit = drawn.start + (if kills_running_jobs { drawn.length } else { 0 }) >= broke_at
-    expect not site.is_drained_by(drawn.host, [job_of(ran(number, drawn, failed: is_hit))])
-    expect Host.all.all(host => not site.is_drained_by(host, []))
+    expect not cluster.is_drained_by(drawn.host, [job_of(ran(number, drawn, failed: is_hit))])
+    expect Host.all.all(host => not cluster.is_drained_by(host, []))
   }
 }
 
@@ -371,12 +371,12 @@ fn Timeline.add(
 }
 
 // A cluster that has stored the whole history, and has judged nobody by it yet.
-fn Timeline.site(self) -> Cluster {
-  var site = Cluster(@nodes.map(name => name[..]))
-  site.second = 1_000
-  site.state.policy = Policy { ..new_site().state.policy, max_quarantined: @nodes.size }
-  for (node, job) in @runs { site.store(node, [job]) }
-  site
+fn Timeline.cluster(self) -> Cluster {
+  var cluster = Cluster(@nodes.map(name => name[..]))
+  cluster.second = 1_000
+  cluster.state.policy = Policy { ..new_cluster().state.policy, max_quarantined: @nodes.size }
+  for (node, job) in @runs { cluster.store(node, [job]) }
+  cluster
 }
 
 fn is_lost(run: Job, cut: Int) -> Bool {
@@ -402,12 +402,12 @@ test "a stretch in which every job failed counts against no node, whatever else 
       }
     }
 
-    var site = timeline.site()
+    var cluster = timeline.cluster()
     cut = timeline.rng.between(150, 500)
-    site.cut_power(cut, until: cut + 3)
+    cluster.cut_power(cut, until: cut + 3)
     sick = timeline.nodes[1..].filter(_ => timeline.rng.chance(0.4))
     for node in sick {
-      site.state.spells.put((node, at(0)), Spell { reason: :bad_readings })
+      cluster.state.spells.put((node, at(0)), Spell { reason: :bad_readings })
     }
 
     // The window may be taken from either end of a slow failure.
@@ -427,15 +427,15 @@ test "a stretch in which every job failed counts against no node, whatever else 
       if not near.all(((other, _)) => hit.has(other)) {
         may_count += 1
       } else if hit.any(other => not sick.has(other)) {
-        expect causes.cause_of(site.state, node, failure) == Cause.pipeline
+        expect causes.cause_of(cluster.state, node, failure) == Cause.pipeline
       }
     }
 
     if timeline.rng.chance(0.5) {
-      _ = site.state.nodes.update("n0", node => { node.standing = :on_probation(successes: 0) })
+      _ = cluster.state.nodes.update("n0", node => { node.standing = :on_probation(successes: 0) })
     }
 
-    if may_count < margin { expect site.ask("n0") != :drain }
+    if may_count < margin { expect cluster.ask("n0") != :drain }
   }
 }
 
@@ -458,22 +458,22 @@ test "a sick node is drained if the others have succeeded since they last failed
     for _ in 0..margin { _ = timeline.add("n0", :failed, 221, 230, lengths: [0, 20]) }
     _ = timeline.add("n1", :succeeded, 251, 260)
 
-    var site = timeline.site()
-    site.state.policy.window_minutes = 5
-    expect site.ask("n0") == :drain
+    var cluster = timeline.cluster()
+    cluster.state.policy.window_minutes = 5
+    expect cluster.ask("n0") == :drain
   }
 }
 
 // The cluster once these nodes have overheated, some time after the last job.
 fn Timeline.overheated(self, hot: [Text]) -> Cluster {
-  var site = @site()
-  for node in hot { _ = site.ask(node) }
-  site.second += 10
+  var cluster = @cluster()
+  for node in hot { _ = cluster.ask(node) }
+  cluster.second += 10
   for node in hot {
-    _ = site.send(node, CheckIn { running_jobs: 0, readings: Readings { temperature_c: 99.0 } })
+    _ = cluster.send(node, CheckIn { running_jobs: 0, readings: Readings { temperature_c: 99.0 } })
   }
 
-  site
+  cluster
 }
 
 test "no failure is put down to a node because a pipeline once failed everywhere" (seed: u64) {
@@ -505,13 +505,13 @@ test "no failure is put down to a node because a pipeline once failed everywhere
       }
     }
 
-    site = timeline.overheated(hot)
+    cluster = timeline.overheated(hot)
     for (node, run) in timeline.runs {
-      if run.outcome == :failed and causes.cause_of(site.state, node, run) == :node {
+      if run.outcome == :failed and causes.cause_of(cluster.state, node, run) == :node {
         expect causes.cause_of(without.state, node, run) == Cause.node
       }
 
-      if spells.was_sick(site.state, node, run.finished_at) {
+      if spells.was_sick(cluster.state, node, run.finished_at) {
         expect spells.was_sick(without.state, node, run.finished_at)
       }
     }
@@ -532,14 +532,14 @@ test "the jobs that a power cut killed change nothing that anyone else is told" 
     }
 
     spared = history.runs.filter(it => not it.failed or it.end < from or it.start > until)
-    var site = site_of(history), without = site_of(Model { ..history, runs: spared })
+    var cluster = cluster_of(history), without = cluster_of(Model { ..history, runs: spared })
     for node in 0..min(history.nodes.size, 5) {
-      expect site.ask(name_of(node)) == without.ask(name_of(node))
+      expect cluster.ask(name_of(node)) == without.ask(name_of(node))
     }
 
     for failure in rng.sample(spared.filter(it => it.failed), 10) {
       (node, job) = (name_of(failure.node), job_of(failure))
-      expect causes.cause_of(site.state, node, job) == causes.cause_of(without.state, node, job)
+      expect causes.cause_of(cluster.state, node, job) == causes.cause_of(without.state, node, job)
     }
   }
 }
@@ -565,8 +565,8 @@ test "a node that mostly fails is drained, however long the others' jobs take" (
     }
   }
 
-  var site = timeline.site()
-  expect site.ask("n0") == :drain
+  var cluster = timeline.cluster()
+  expect cluster.ask("n0") == :drain
 }
 
 test "jobs that began after a failure's window don't change its cause" (seed: u64) {
@@ -579,7 +579,7 @@ test "jobs that began after a failure's window don't change its cause" (seed: u6
       _ = timeline.add(node, outcome, 50, 160, lengths: [20, 500])
     }
 
-    cause = causes.cause_of(timeline.site().state, "n0", failure)
+    cause = causes.cause_of(timeline.cluster().state, "n0", failure)
     for node in others {
       for _ in 0..timeline.rng.between(0, 3) {
         outcome: Outcome = if timeline.rng.chance(0.5) { :failed } else { :succeeded }
@@ -587,7 +587,7 @@ test "jobs that began after a failure's window don't change its cause" (seed: u6
       }
     }
 
-    expect causes.cause_of(timeline.site().state, "n0", failure) == cause
+    expect causes.cause_of(timeline.cluster().state, "n0", failure) == cause
   }
 }
 
@@ -606,7 +606,7 @@ test "of a node's runs that were overtaken, the first to end is its run just aft
     timeline.runs.push(("n2", Job { ..failure, outcome, started_at, finished_at: at(end) }))
   }
 
-  expect causes.cause_of(timeline.site().state, "n0", failure)
+  expect causes.cause_of(timeline.cluster().state, "n0", failure)
     == if ends.min() == good_end { Cause.job } else { Cause.pipeline }
 }
 
@@ -628,7 +628,7 @@ test "jobs that end together get the causes that they would if they ended in the
     List.filled_by(jobs.size, i => Job { ..jobs[i], finished_at: jobs[i].finished_at + 1ms * i })
   for job in moved { apart.runs.push(("n0", job)) }
 
-  var together = tied.site().state, in_order = apart.site().state
+  var together = tied.cluster().state, in_order = apart.cluster().state
   together.policy.failure_margin = rng.between(2, 6)
   in_order.policy = together.policy
   for i, job in jobs {

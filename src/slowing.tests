@@ -186,28 +186,28 @@ fn batch(count: Size, outcome: Outcome, from: Int, until: Int) -> List<Job> {
 }
 
 // A cluster in which p and q have succeeded on b, and a has then reported these jobs.
-fn site_after(jobs: [Job]) -> Cluster {
-  var site = Cluster(["a", "b"])
-  site.second = 1_000
-  site.cut_power(500, until: 600)
+fn cluster_after(jobs: [Job]) -> Cluster {
+  var cluster = Cluster(["a", "b"])
+  cluster.second = 1_000
+  cluster.cut_power(500, until: 600)
   for (name, sent) in [("b", batch(2, :succeeded, 0, 10)), ("a", copy jobs)] {
-    _ = site.send(name, CheckIn { running_jobs: 0, jobs: entries_of(sent) })
+    _ = cluster.send(name, CheckIn { running_jobs: 0, jobs: entries_of(sent) })
   }
 
-  site
+  cluster
 }
 
 fn is_slowed_by(jobs: [Job]) -> Bool {
-  var site = site_after(jobs)
-  site.is_slowed("a")
+  var cluster = cluster_after(jobs)
+  cluster.is_slowed("a")
 }
 
 test "a burst lasts fourteen days" {
-  var site = site_after(batch(10, :failed, 100, 110))
-  site.second = 110 + 14 * 86_400
-  expect site.is_slowed("a")
-  site.second += 1
-  expect not site.is_slowed("a")
+  var cluster = cluster_after(batch(10, :failed, 100, 110))
+  cluster.second = 110 + 14 * 86_400
+  expect cluster.is_slowed("a")
+  cluster.second += 1
+  expect not cluster.is_slowed("a")
 }
 
 test "a success among the last 200 jobs clears the failures that began no later" {
@@ -242,9 +242,9 @@ test "jobs that were lost to a power cut never help to slow a node" (seed: u64) 
 }
 
 test "a busy node that failed too doesn't hide a success since on another" {
-  var site = Cluster(["a", "b", "c", "d", "e"])
-  site.second = 5_000
-  site.state.policy.max_quarantined = 0
+  var cluster = Cluster(["a", "b", "c", "d", "e"])
+  cluster.second = 5_000
+  cluster.state.policy.max_quarantined = 0
   (began, is_since) = each((99, false), (300, true), (3_710, true), (3_711, false))
   failures = batch(10, :failed, 100, 110)
   for (name, jobs) in [
@@ -254,10 +254,10 @@ test "a busy node that failed too doesn't hide a success since on another" {
     ("e", batch(2, :succeeded, began, 4_000)),
     ("a", copy failures),
   ] {
-    _ = site.send(name, CheckIn { running_jobs: 0, jobs: entries_of(jobs) })
+    _ = cluster.send(name, CheckIn { running_jobs: 0, jobs: entries_of(jobs) })
   }
 
   // Five warnings remain without either pipeline, so at this margin they have to count.
-  site.state.policy.failure_margin = 6
-  expect site.is_slowed("a") == is_since
+  cluster.state.policy.failure_margin = 6
+  expect cluster.is_slowed("a") == is_since
 }

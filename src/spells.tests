@@ -13,67 +13,67 @@ const out_of_disk = CheckIn { running_jobs: 0, readings: Readings { free_disk_mb
 fn Cluster.was_sick(self, name: Str, second: Int) -> Bool { was_sick(@state, name, at(second)) }
 
 test "a spell runs from the first of the failures to the end of the quarantine" {
-  var site = Cluster(["a", "b", "c"])
-  _ = site.run("a", "rnaseq", :failed)  // at second 10, and long before the trouble
-  _ = site.run("a", "rnaseq", :succeeded, times: 9)
-  _ = site.run("a", "rnaseq", :failed, times: 300)  // from second 110
-  _ = site.run("a", "rnaseq", :succeeded)
-  _ = site.run("a", "rnaseq", :failed, times: 10)
-  for name in ["b", "c"] { _ = site.run(name, "rnaseq", :succeeded) }
-  expect site.ask("a") == :drain
-  site.repair("a")
+  var cluster = Cluster(["a", "b", "c"])
+  _ = cluster.run("a", "rnaseq", :failed)  // at second 10, and long before the trouble
+  _ = cluster.run("a", "rnaseq", :succeeded, times: 9)
+  _ = cluster.run("a", "rnaseq", :failed, times: 300)  // from second 110
+  _ = cluster.run("a", "rnaseq", :succeeded)
+  _ = cluster.run("a", "rnaseq", :failed, times: 10)
+  for name in ["b", "c"] { _ = cluster.run(name, "rnaseq", :succeeded) }
+  expect cluster.ask("a") == :drain
+  cluster.repair("a")
 
-  expect not site.was_sick("a", 109) and site.was_sick("a", 110)
-  expect site.was_sick("a", site.second) and not site.was_sick("a", site.second + 1)
-  expect not site.was_sick("b", 110)
+  expect not cluster.was_sick("a", 109) and cluster.was_sick("a", 110)
+  expect cluster.was_sick("a", cluster.second) and not cluster.was_sick("a", cluster.second + 1)
+  expect not cluster.was_sick("b", 110)
 }
 
 test "a suspect that there's no room for has a spell, from its previous check-in" {
-  var site = Cluster(["a"])
-  site.state.policy.max_quarantined = 0
+  var cluster = Cluster(["a"])
+  cluster.state.policy.max_quarantined = 0
   for (second, is_full) in [(100, false), (200, true), (300, false), (400, false), (500, true)] {
-    site.second = second
-    expect site.send(
+    cluster.second = second
+    expect cluster.send(
       "a",
       if is_full { out_of_disk } else { CheckIn { running_jobs: 0 } },
     ).instruction == :work
   }
 
-  expect [100, 300, 400, 9_000].all(second => site.was_sick("a", second))
-  expect not site.was_sick("a", each(99, 301, 399))
+  expect [100, 300, 400, 9_000].all(second => cluster.was_sick("a", second))
+  expect not cluster.was_sick("a", each(99, 301, 399))
 }
 
 test "jobs that were lost to a power cut don't take a spell back to it" {
-  var site = Cluster(["a"])
-  site.cut_power(0, until: 299)
-  _ = site.run("a", "rnaseq", :failed, times: 30)
-  _ = site.run("a", "rnaseq", :succeeded, times: 10)  // until second 400
-  site.second = 460
-  expect site.send("a", out_of_disk).instruction == :drain
-  expect not site.was_sick("a", 399) and site.was_sick("a", 400)
+  var cluster = Cluster(["a"])
+  cluster.cut_power(0, until: 299)
+  _ = cluster.run("a", "rnaseq", :failed, times: 30)
+  _ = cluster.run("a", "rnaseq", :succeeded, times: 10)  // until second 400
+  cluster.second = 460
+  expect cluster.send("a", out_of_disk).instruction == :drain
+  expect not cluster.was_sick("a", 399) and cluster.was_sick("a", 400)
 }
 
 test "a spell goes back to a failure unless any of its run was in a power cut" {
-  var site = Cluster(["a"])
+  var cluster = Cluster(["a"])
   (from, until, is_lost) =
     each((90, 99, false), (90, 100, true), (110, 120, true), (111, 120, false))
-  for (start, end) in [(0, 10), (from, until), (900, 999)] { site.cut_power(start, end) }
-  site.second = 100
-  _ = site.run("a", "rnaseq", :failed)  // until second 110
-  site.second = 200
-  expect site.ask("a") == :work and site.send("a", out_of_disk).instruction == :drain
-  expect site.was_sick("a", 110) != is_lost
+  for (start, end) in [(0, 10), (from, until), (900, 999)] { cluster.cut_power(start, end) }
+  cluster.second = 100
+  _ = cluster.run("a", "rnaseq", :failed)  // until second 110
+  cluster.second = 200
+  expect cluster.ask("a") == :work and cluster.send("a", out_of_disk).instruction == :drain
+  expect cluster.was_sick("a", 110) != is_lost
 }
 
 test "a flood of failures takes a spell back unless its pipeline was failing everywhere" {
-  var site = Cluster(["a", "b"])
-  site.state.policy.window_minutes = 1_440
+  var cluster = Cluster(["a", "b"])
+  cluster.state.policy.window_minutes = 1_440
   (times, elsewhere) = (each(1, 900), each(Outcome.failed, :succeeded))
-  _ = site.run("b", "rnaseq", elsewhere)
-  for _ in 0..3 { _ = site.run("a", "rnaseq", :failed, times) }  // from second 20
-  site.second += 10
-  expect site.ask("a") == :work and site.send("a", out_of_disk).instruction == :drain
-  expect site.was_sick("a", 20) == (elsewhere == :succeeded)
+  _ = cluster.run("b", "rnaseq", elsewhere)
+  for _ in 0..3 { _ = cluster.run("a", "rnaseq", :failed, times) }  // from second 20
+  cluster.second += 10
+  expect cluster.ask("a") == :work and cluster.send("a", out_of_disk).instruction == :drain
+  expect cluster.was_sick("a", 20) == (elsewhere == :succeeded)
 }
 
 const four_pipelines: List<Str> = ["p", "q", "r", "s"]
@@ -246,38 +246,38 @@ fn Cluster.report(edit self, count: Size, outcome: Outcome, second: Int) -> Mome
 }
 
 test "successes that ended along with a flood of failures still stop a spell from going back" {
-  var site = Cluster(["a"])
-  site.second = 1_000
+  var cluster = Cluster(["a"])
+  cluster.second = 1_000
   successes = each(19, 20)
-  site.store("a", List.filled_by(4_000, i => Job {
-    ..site.next_job("rnaseq", if i < successes { :succeeded } else { :failed }),
+  cluster.store("a", List.filled_by(4_000, i => Job {
+    ..cluster.next_job("rnaseq", if i < successes { :succeeded } else { :failed }),
     id: i.zero_pad(4),
     started_at: at(500),
     finished_at: at(500),
   }))
 
-  expect site.fall_sick() == at(500)
-  expect site.report(30, :failed, 100) == at(if successes == 20 { 500 } else { 100 })
+  expect cluster.fall_sick() == at(500)
+  expect cluster.report(30, :failed, 100) == at(if successes == 20 { 500 } else { 100 })
 }
 
 test "a spell is dated only by the jobs that had ended when it was found, on the node's own clock" {
-  var site = Cluster(["a"])
-  site.second = 1_000
+  var cluster = Cluster(["a"])
+  cluster.second = 1_000
   is_known = each(true, false)
-  if is_known { _ = site.report(20, :succeeded, 1_030) }
-  _ = site.fall_sick()
-  _ = site.report(20, :succeeded, 1_030)
-  expect site.report(5, :failed, 100) == at(if is_known { 1_000 } else { 100 })
+  if is_known { _ = cluster.report(20, :succeeded, 1_030) }
+  _ = cluster.fall_sick()
+  _ = cluster.report(20, :succeeded, 1_030)
+  expect cluster.report(5, :failed, 100) == at(if is_known { 1_000 } else { 100 })
 }
 
 test "late failures don't take a spell back into the one before" {
-  var site = Cluster(["a"])
-  site.state.policy.max_quarantined = 0
+  var cluster = Cluster(["a"])
+  cluster.state.policy.max_quarantined = 0
   for (second, is_full) in [(100, true), (200, false), (300, false), (400, true)] {
-    site.second = second
-    _ = site.send("a", if is_full { out_of_disk } else { CheckIn { running_jobs: 0 } })
+    cluster.second = second
+    _ = cluster.send("a", if is_full { out_of_disk } else { CheckIn { running_jobs: 0 } })
   }
 
-  expect site.report(5, :failed, 50) == at(200)
-  expect site.was_sick("a", 100) and not site.was_sick("a", 99)
+  expect cluster.report(5, :failed, 50) == at(200)
+  expect cluster.was_sick("a", 100) and not cluster.was_sick("a", 99)
 }

@@ -5,45 +5,45 @@ import ./scenes { finished, new_node, new_researcher, send_jobs, signed_in, with
 const one_day = 86_400
 
 test "a sweep removes old jobs a batch at a time, and spells once they've long been over" {
-  var site = Cluster(["a", "b", "c"])
-  _ = site.run("a", "rnaseq", :failed, times: 5)
-  for name in ["b", "c"] { _ = site.run(name, "rnaseq", :succeeded) }
-  expect site.ask("a") == :drain
+  var cluster = Cluster(["a", "b", "c"])
+  _ = cluster.run("a", "rnaseq", :failed, times: 5)
+  for name in ["b", "c"] { _ = cluster.run(name, "rnaseq", :succeeded) }
+  expect cluster.ask("a") == :drain
 
-  sweep(edit site.state, at(15 * one_day), max_rows: 100)
-  expect site.state.runs.size() == 7
-  sweep(edit site.state, at(16 * one_day), max_rows: 6)
-  expect site.state.runs.size() == 1
-  sweep(edit site.state, at(16 * one_day), max_rows: 6)
-  expect site.state.runs.size() == 0 and site.state.spells.size() == 1
+  sweep(edit cluster.state, at(15 * one_day), max_rows: 100)
+  expect cluster.state.runs.size() == 7
+  sweep(edit cluster.state, at(16 * one_day), max_rows: 6)
+  expect cluster.state.runs.size() == 1
+  sweep(edit cluster.state, at(16 * one_day), max_rows: 6)
+  expect cluster.state.runs.size() == 0 and cluster.state.spells.size() == 1
 
-  site.repair("a")
-  sweep(edit site.state, at(16 * one_day), max_rows: 6)
-  expect site.state.spells.size() == 0
+  cluster.repair("a")
+  sweep(edit cluster.state, at(16 * one_day), max_rows: 6)
+  expect cluster.state.spells.size() == 0
 }
 
 test "a slowed node's failures are forgotten along with their jobs" {
-  var site = Cluster(["a", "b"])
+  var cluster = Cluster(["a", "b"])
   for pipeline in ["rnaseq", "sarek"] {
-    _ = site.run("b", pipeline, :succeeded)
-    _ = site.run("a", pipeline, :failed, times: 5)
+    _ = cluster.run("b", pipeline, :succeeded)
+    _ = cluster.run("a", pipeline, :failed, times: 5)
   }
 
-  sweep(edit site.state, at(15 * one_day), max_rows: 100)
-  expect site.state.slowed_failures.size() == 10
-  sweep(edit site.state, at(16 * one_day), max_rows: 100)
-  expect site.state.slowed_failures.size() == 0
+  sweep(edit cluster.state, at(15 * one_day), max_rows: 100)
+  expect cluster.state.slowed_failures.size() == 10
+  sweep(edit cluster.state, at(16 * one_day), max_rows: 100)
+  expect cluster.state.slowed_failures.size() == 0
 }
 
 test "a pipeline that once failed everywhere doesn't count as its runs age" {
-  var site = Cluster(["a", "b", "c"])
-  for name in ["b", "c", "a"] { _ = site.run(name, "rnaseq", :failed, times: 5) }
-  for name in ["b", "c"] { _ = site.run(name, "rnaseq", :succeeded) }
+  var cluster = Cluster(["a", "b", "c"])
+  for name in ["b", "c", "a"] { _ = cluster.run(name, "rnaseq", :failed, times: 5) }
+  for name in ["b", "c"] { _ = cluster.run(name, "rnaseq", :succeeded) }
   for days in [14, 15] {
     for second in 0..200 by 5 {
-      site.second = days * one_day + second
-      sweep(edit site.state, at(site.second), max_rows: 100)
-      expect site.ask("a") == :work
+      cluster.second = days * one_day + second
+      sweep(edit cluster.state, at(cluster.second), max_rows: 100)
+      expect cluster.ask("a") == :work
     }
   }
 }

@@ -16,43 +16,43 @@ fn Cluster.succeed_on(edit self, nodes: [Str], pipeline: Str) {
 fn Cluster.all_work(edit self) -> Bool { names.all(name => @ask(name) == :work) }
 
 test "a node is drained at its fifth failure of pipelines that work elsewhere" {
-  var site = Cluster(names)
-  expect site.run("a", "rnaseq", :succeeded, times: 500) == :work
+  var cluster = Cluster(names)
+  expect cluster.run("a", "rnaseq", :succeeded, times: 500) == :work
   for pipeline in ["rnaseq", "sarek"] {
-    expect site.run("a", pipeline, :failed, times: 2) == :work
-    site.succeed_on(["b", "c"], pipeline)
+    expect cluster.run("a", pipeline, :failed, times: 2) == :work
+    cluster.succeed_on(["b", "c"], pipeline)
   }
 
-  expect site.ask("a") == :work
-  expect site.run("a", "sarek", :failed) == :work
-  site.succeed_on(["b"], "sarek")
-  expect site.ask("a") == :drain
+  expect cluster.ask("a") == :work
+  expect cluster.run("a", "sarek", :failed) == :work
+  cluster.succeed_on(["b"], "sarek")
+  expect cluster.ask("a") == :drain
 }
 
 test "a flood of newer failures doesn't hide those that count" {
-  var site = Cluster(names)
-  _ = site.run("a", "rnaseq", :failed, times: 5)
-  site.succeed_on(["b", "c"], "rnaseq")
-  expect site.run("a", each("rnaseq", "broken"), :failed, times: 900) == :drain
+  var cluster = Cluster(names)
+  _ = cluster.run("a", "rnaseq", :failed, times: 5)
+  cluster.succeed_on(["b", "c"], "rnaseq")
+  expect cluster.run("a", each("rnaseq", "broken"), :failed, times: 900) == :drain
 }
 
 test "two sick nodes don't cover for each other" {
-  var site = Cluster(names)
-  for name in ["a", "b"] { _ = site.run(name, "rnaseq", :failed, times: 50) }
-  site.succeed_on(["c", "d", "e"], "rnaseq")
-  expect site.ask("a") == :drain and site.ask("b") == :drain
+  var cluster = Cluster(names)
+  for name in ["a", "b"] { _ = cluster.run(name, "rnaseq", :failed, times: 50) }
+  cluster.succeed_on(["c", "d", "e"], "rnaseq")
+  expect cluster.ask("a") == :drain and cluster.ask("b") == :drain
 }
 
 // Every ten minutes for five hours, each node that's still working runs a job, which fails if the
 // node is sick. Returns how many nodes were drained, none of which may be healthy.
 fn drained_in_five_hours(nodes: Size, is_sick: fn(Int) -> Bool) -> Int {
   many = List.filled_by(nodes, i => "n{i.zero_pad(2)}")
-  var site = Cluster(many.map(name => name[..])), drained = Set<Int>()
+  var cluster = Cluster(many.map(name => name[..])), drained = Set<Int>()
   for minute in 0..300 by 10 {
     for i, name in many {
       if drained.has(i) { continue }
-      site.second = 60 * minute + i
-      if site.run(name, "rnaseq", if is_sick(i) { :failed } else { :succeeded }) == :work {
+      cluster.second = 60 * minute + i
+      if cluster.run(name, "rnaseq", if is_sick(i) { :failed } else { :succeeded }) == :work {
         continue
       }
 
@@ -76,124 +76,128 @@ test "sick nodes are drained only while more than two thirds of the others are h
 
 test "sick nodes that make up half of a node's sample cover for it" {
   many = List.filled_by(65, i => "n{i.zero_pad(2)}")
-  var site = Cluster(many.map(name => name[..]))
-  _ = site.run("n64", "rnaseq", :failed, times: 5)
+  var cluster = Cluster(many.map(name => name[..]))
+  _ = cluster.run("n64", "rnaseq", :failed, times: 5)
 
   // Every second one of the others is in its sample.
   sick = each(15, 16)
   for i, name in many[..64] {
-    _ = site.run(name, "rnaseq", if i % 2 == 0 and i < 2 * sick { :failed } else { :succeeded })
+    _ = cluster.run(name, "rnaseq", if i % 2 == 0 and i < 2 * sick { :failed } else { :succeeded })
   }
 
-  expect (site.ask("n64") == :drain) == (sick == 15)
+  expect (cluster.ask("n64") == :drain) == (sick == 15)
 }
 
 test "of two sick nodes among four, one is drained once the other has stopped taking jobs" {
-  var site = Cluster(["a", "b", "c", "d"])
-  for name in ["a", "b"] { _ = site.run(name, "rnaseq", :failed, times: 5) }
-  site.succeed_on(["c", "d"], "rnaseq")
-  expect site.ask("a") == :work and site.causes("a") == List.filled(5, Cause.undecided)
+  var cluster = Cluster(["a", "b", "c", "d"])
+  for name in ["a", "b"] { _ = cluster.run(name, "rnaseq", :failed, times: 5) }
+  cluster.succeed_on(["c", "d"], "rnaseq")
+  expect cluster.ask("a") == :work and cluster.causes("a") == List.filled(5, Cause.undecided)
 
-  site.second += 3_600
-  _ = site.run("a", "rnaseq", :failed, times: 5)
-  site.succeed_on(["c", "d"], "rnaseq")
-  expect site.ask("a") == :drain
+  cluster.second += 3_600
+  _ = cluster.run("a", "rnaseq", :failed, times: 5)
+  cluster.succeed_on(["c", "d"], "rnaseq")
+  expect cluster.ask("a") == :drain
 }
 
 test "a sick rack in a large cluster isn't mistaken for a broken pipeline" {
   many = List.filled_by(100, i => "n{i.zero_pad(2)}")
-  var site = Cluster(many.map(name => name[..]))
+  var cluster = Cluster(many.map(name => name[..]))
   sick = each(20, 90)
-  for name in many[..sick] { _ = site.run(name, "rnaseq", :failed) }
-  _ = site.run("n00", "rnaseq", :failed, times: 4)
-  for name in many[sick..] { _ = site.run(name, "rnaseq", :succeeded) }
-  expect (site.ask("n00") == :drain) == (sick == 20)
-  expect site.causes("n00") == List.filled(5, if sick == 20 { Cause.node } else { Cause.pipeline })
+  for name in many[..sick] { _ = cluster.run(name, "rnaseq", :failed) }
+  _ = cluster.run("n00", "rnaseq", :failed, times: 4)
+  for name in many[sick..] { _ = cluster.run(name, "rnaseq", :succeeded) }
+  expect (cluster.ask("n00") == :drain) == (sick == 20)
+  expect cluster.causes("n00")
+    == List.filled(5, if sick == 20 { Cause.node } else { Cause.pipeline })
 }
 
 test "a pipeline that breaks everywhere counts against no node, before or after it's mended" {
-  var site = Cluster(names)
-  site.succeed_on(names, "rnaseq")
-  for name in names { expect site.run(name, "rnaseq", :failed, times: 10) == :work }
+  var cluster = Cluster(names)
+  cluster.succeed_on(names, "rnaseq")
   for name in names {
-    site.succeed_on([name], "rnaseq")
-    expect site.all_work()
+    expect cluster.run(name, "rnaseq", :failed, times: 10) == :work
+  }
+
+  for name in names {
+    cluster.succeed_on([name], "rnaseq")
+    expect cluster.all_work()
   }
 }
 
 test "jobs that were already running when a pipeline broke don't show that it works" {
-  var site = Cluster(names)
-  site.second = 100
-  _ = site.run("a", "rnaseq", :failed, times: 20)
+  var cluster = Cluster(names)
+  cluster.second = 100
+  _ = cluster.run("a", "rnaseq", :failed, times: 20)
   for name in names[1..] {
-    long_job = Job { ..site.next_job("rnaseq", :succeeded), started_at: at(0) }
-    _ = site.send(name, CheckIn { running_jobs: 0, jobs: [:job(long_job)] })
+    long_job = Job { ..cluster.next_job("rnaseq", :succeeded), started_at: at(0) }
+    _ = cluster.send(name, CheckIn { running_jobs: 0, jobs: [:job(long_job)] })
   }
 
-  expect site.all_work()
+  expect cluster.all_work()
 
   // The next job that begins shows whether it does.
   outcome = each(Outcome.succeeded, :failed)
-  _ = site.run("b", "rnaseq", outcome)
-  expect (site.ask("a") == :drain) == (outcome == :succeeded)
+  _ = cluster.run("b", "rnaseq", outcome)
+  expect (cluster.ask("a") == :drain) == (outcome == :succeeded)
 }
 
 test "a broken pipeline doesn't add to the failures that count" {
-  var site = Cluster(names)
-  _ = site.run("a", "rnaseq", :failed, times: 4)
-  site.succeed_on(["b", "c"], "rnaseq")
-  for name in names { _ = site.run(name, "broken", :failed, times: 10) }
-  site.succeed_on(["b", "c", "d"], "broken")
-  expect site.all_work()
+  var cluster = Cluster(names)
+  _ = cluster.run("a", "rnaseq", :failed, times: 4)
+  cluster.succeed_on(["b", "c"], "rnaseq")
+  for name in names { _ = cluster.run(name, "broken", :failed, times: 10) }
+  cluster.succeed_on(["b", "c", "d"], "broken")
+  expect cluster.all_work()
 }
 
 test "only runs within the window are compared with a failure" {
-  var site = Cluster(names)
+  var cluster = Cluster(names)
   gap = each(3_500, 3_700)
-  _ = site.run("a", "rnaseq", :failed, times: 5)
-  site.second += gap
-  site.succeed_on(["b", "c"], "rnaseq")
-  expect (site.ask("a") == :drain) == (gap < 3_600)
+  _ = cluster.run("a", "rnaseq", :failed, times: 5)
+  cluster.second += gap
+  cluster.succeed_on(["b", "c"], "rnaseq")
+  expect (cluster.ask("a") == :drain) == (gap < 3_600)
 
-  site.succeed_on(["e"], "sarek")
-  site.second += gap
-  _ = site.run("d", "sarek", :failed, times: 5)
-  site.succeed_on(["f"], "sarek")
-  expect (site.ask("d") == :drain) == (gap < 3_600)
+  cluster.succeed_on(["e"], "sarek")
+  cluster.second += gap
+  _ = cluster.run("d", "sarek", :failed, times: 5)
+  cluster.succeed_on(["f"], "sarek")
+  expect (cluster.ask("d") == :drain) == (gap < 3_600)
 }
 
 test "a node on probation has a fresh start, and two failures send it back" {
-  var site = Cluster(names)
-  _ = site.run("a", "rnaseq", :failed, times: 5)
-  site.succeed_on(["b", "c"], "rnaseq")
-  expect site.ask("a") == :drain
-  site.repair("a")
+  var cluster = Cluster(names)
+  _ = cluster.run("a", "rnaseq", :failed, times: 5)
+  cluster.succeed_on(["b", "c"], "rnaseq")
+  expect cluster.ask("a") == :drain
+  cluster.repair("a")
 
   for expected in [Instruction.work_on_probation, :drain] {
-    _ = site.run("a", "rnaseq", :failed)
-    site.succeed_on(["b"], "rnaseq")
-    expect site.ask("a") == expected
+    _ = cluster.run("a", "rnaseq", :failed)
+    cluster.succeed_on(["b"], "rnaseq")
+    expect cluster.ask("a") == expected
   }
 }
 
 test "failures in a power cut don't count against a node" {
-  var site = Cluster(names)
-  _ = site.run("a", "rnaseq", :failed, times: 5)
-  site.succeed_on(["b", "c"], "rnaseq")
+  var cluster = Cluster(names)
+  _ = cluster.run("a", "rnaseq", :failed, times: 5)
+  cluster.succeed_on(["b", "c"], "rnaseq")
 
   // The last job ran from second 40 to second 50.
   from = each(45, 50, 51)
-  site.cut_power(from, until: from + 2)
-  expect (site.ask("a") == :drain) == (from > 50)
+  cluster.cut_power(from, until: from + 2)
+  expect (cluster.ask("a") == :drain) == (from > 50)
 }
 
 test "other nodes' failures in a power cut don't cover for a node that stays broken" {
-  var site = Cluster(names)
-  for name in names { _ = site.run(name, "rnaseq", :failed) }
-  site.cut_power(0, until: site.second - 1)
-  _ = site.run("a", "rnaseq", :failed, times: 5)
-  site.succeed_on(["b", "c"], "rnaseq")
-  expect site.ask("a") == :drain
+  var cluster = Cluster(names)
+  for name in names { _ = cluster.run(name, "rnaseq", :failed) }
+  cluster.cut_power(0, until: cluster.second - 1)
+  _ = cluster.run("a", "rnaseq", :failed, times: 5)
+  cluster.succeed_on(["b", "c"], "rnaseq")
+  expect cluster.ask("a") == :drain
 }
 
 // The cause of each of the node's failures, oldest first.
@@ -203,97 +207,97 @@ fn Cluster.causes(self, name: Str) -> List<Cause> {
 }
 
 test "all that a sick node ruined deserves another run, unless its pipeline is broken" {
-  var site = Cluster(names)
-  _ = site.run("a", "rare", :failed)
-  for name in ["a", "b"] { _ = site.run(name, "broken", :failed) }
-  _ = site.run("a", "rnaseq", :failed, times: 100)
-  site.succeed_on(["b", "c"], "rnaseq")
-  expect site.ask("a") == :drain
-  site.repair("a")
-  expect site.causes("a") == [Cause.node, :pipeline] + List.filled(100, Cause.node)
+  var cluster = Cluster(names)
+  _ = cluster.run("a", "rare", :failed)
+  for name in ["a", "b"] { _ = cluster.run(name, "broken", :failed) }
+  _ = cluster.run("a", "rnaseq", :failed, times: 100)
+  cluster.succeed_on(["b", "c"], "rnaseq")
+  expect cluster.ask("a") == :drain
+  cluster.repair("a")
+  expect cluster.causes("a") == [Cause.node, :pipeline] + List.filled(100, Cause.node)
 }
 
 test "a pipeline that only sick nodes ran isn't called faulty" {
-  var site = Cluster(names)
+  var cluster = Cluster(names)
   for name in ["a", "b"] {
-    _ = site.run(name, "rare", :failed)
-    _ = site.run(name, "rnaseq", :failed, times: 5)
+    _ = cluster.run(name, "rare", :failed)
+    _ = cluster.run(name, "rnaseq", :failed, times: 5)
   }
 
-  site.succeed_on(["c", "d", "e"], "rnaseq")
-  expect site.ask("a") == :drain and site.ask("b") == :drain
-  expect site.causes("a") == List.filled(6, Cause.node)
+  cluster.succeed_on(["c", "d", "e"], "rnaseq")
+  expect cluster.ask("a") == :drain and cluster.ask("b") == :drain
+  expect cluster.causes("a") == List.filled(6, Cause.node)
 }
 
 test "bad readings don't make the nodes answer for a pipeline that broke hours before" {
-  var site = Cluster(names)
-  site.succeed_on(names, "broken")
-  for name in names[..each(6, 5)] { _ = site.run(name, "broken", :failed, times: 30) }
-  site.second += 7_200
-  _ = site.run("a", "rnaseq", :failed)
-  for name in names { _ = site.run(name, "rnaseq", :succeeded, times: 10) }
+  var cluster = Cluster(names)
+  cluster.succeed_on(names, "broken")
+  for name in names[..each(6, 5)] { _ = cluster.run(name, "broken", :failed, times: 30) }
+  cluster.second += 7_200
+  _ = cluster.run("a", "rnaseq", :failed)
+  for name in names { _ = cluster.run(name, "rnaseq", :succeeded, times: 10) }
   for name in names {
-    _ = site.send(name, CheckIn { running_jobs: 0, readings: Readings { temperature_c: 99.0 } })
+    _ = cluster.send(name, CheckIn { running_jobs: 0, readings: Readings { temperature_c: 99.0 } })
   }
 
-  expect site.causes("a") == List.filled(30, Cause.pipeline) + [Cause.job]
+  expect cluster.causes("a") == List.filled(30, Cause.pipeline) + [Cause.job]
 }
 
 test "a few failures are put down to their jobs, and a streak to a node that has recovered" {
-  var site = Cluster(names)
+  var cluster = Cluster(names)
   times = each(4, 5)
-  _ = site.run("a", "rnaseq", :failed, times)
-  _ = site.run("a", "sarek", :succeeded, times: 50)
-  expect site.causes("a") == List.filled(times, Cause.undecided)
+  _ = cluster.run("a", "rnaseq", :failed, times)
+  _ = cluster.run("a", "sarek", :succeeded, times: 50)
+  expect cluster.causes("a") == List.filled(times, Cause.undecided)
 
-  site.succeed_on(["b", "c"], "rnaseq")
-  expect site.all_work()
-  expect site.causes("a") == List.filled(times, if times == 5 { Cause.node } else { Cause.job })
+  cluster.succeed_on(["b", "c"], "rnaseq")
+  expect cluster.all_work()
+  expect cluster.causes("a") == List.filled(times, if times == 5 { Cause.node } else { Cause.job })
 }
 
 test "bad readings do show a sick rack's failures for what they were" {
-  var site = Cluster(names)
-  for name in names[..5] { _ = site.run(name, "rnaseq", :failed, times: 5) }
-  site.succeed_on(["f"], "rnaseq")
-  expect site.all_work() and site.causes("a") == List.filled(5, Cause.pipeline)
+  var cluster = Cluster(names)
+  for name in names[..5] { _ = cluster.run(name, "rnaseq", :failed, times: 5) }
+  cluster.succeed_on(["f"], "rnaseq")
+  expect cluster.all_work() and cluster.causes("a") == List.filled(5, Cause.pipeline)
   for name in names[..5] {
-    _ = site.send(name, CheckIn { running_jobs: 0, readings: Readings { temperature_c: 99.0 } })
+    _ = cluster.send(name, CheckIn { running_jobs: 0, readings: Readings { temperature_c: 99.0 } })
   }
 
-  expect site.causes("a") == List.filled(5, Cause.node)
+  expect cluster.causes("a") == List.filled(5, Cause.node)
 }
 
 test "a bad release doesn't make up a node's streak" {
-  var site = Cluster(names)
+  var cluster = Cluster(names)
   met_by = each(4, 6)
-  site.succeed_on(names, "rnaseq")
-  for name in names[..met_by] { _ = site.run(name, "rnaseq", :failed, times: 4) }
-  site.second += 7_200
-  _ = site.run("a", "rnaseq", :failed)
-  site.succeed_on(["b", "c"], "rnaseq")
-  expect site.causes("a") == List.filled(4, Cause.pipeline) + [Cause.job]
+  cluster.succeed_on(names, "rnaseq")
+  for name in names[..met_by] { _ = cluster.run(name, "rnaseq", :failed, times: 4) }
+  cluster.second += 7_200
+  _ = cluster.run("a", "rnaseq", :failed)
+  cluster.succeed_on(["b", "c"], "rnaseq")
+  expect cluster.causes("a") == List.filled(4, Cause.pipeline) + [Cause.job]
 }
 
 test "failures in a power cut don't count against a pipeline" {
-  var site = Cluster(names)
-  for name in names { _ = site.run(name, "rnaseq", :failed) }
-  expect site.causes("f") == [:pipeline]
-  site.cut_power(0, until: 49)
-  expect site.causes("a") == [:power_cut] and site.causes("f") == [:undecided]
+  var cluster = Cluster(names)
+  for name in names { _ = cluster.run(name, "rnaseq", :failed) }
+  expect cluster.causes("f") == [:pipeline]
+  cluster.cut_power(0, until: 49)
+  expect cluster.causes("a") == [:power_cut] and cluster.causes("f") == [:undecided]
 }
 
 test "jobs that were lost to a power cut neither make up a node's streak nor end one" {
-  var site = Cluster(names)
+  var cluster = Cluster(names)
   times = each(1, 2, 3)
-  _ = site.run("a", "rnaseq", :failed, times: 2)
-  _ = site.run("a", "rnaseq", :failed, times: 30)
-  site.cut_power(21, until: site.second - 1)
-  _ = site.run("a", "rnaseq", :failed, times)
-  _ = site.run("a", "sarek", :succeeded, times: 50)
-  site.succeed_on(["b", "c"], "rnaseq")
+  _ = cluster.run("a", "rnaseq", :failed, times: 2)
+  _ = cluster.run("a", "rnaseq", :failed, times: 30)
+  cluster.cut_power(21, until: cluster.second - 1)
+  _ = cluster.run("a", "rnaseq", :failed, times)
+  _ = cluster.run("a", "sarek", :succeeded, times: 50)
+  cluster.succeed_on(["b", "c"], "rnaseq")
 
   cause: Cause = if times == 3 { :node } else { :job }
-  expect site.causes("a")
+  expect cluster.causes("a")
     == List.filled(2, cause) + List.filled(30, Cause.power_cut) + List.filled(times, cause)
 }
 
@@ -302,18 +306,18 @@ type Step = good(Host) | broken(Host, u8) | pause(u16)
 type Steps = List<Step> where it.size <= 40
 
 test "however a broken pipeline's jobs fall, no node is drained" (steps: Steps) {
-  var site = Cluster(names)
-  if each(false, true) { site.succeed_on(names, "broken") }
+  var cluster = Cluster(names)
+  if each(false, true) { cluster.succeed_on(names, "broken") }
   for step in steps {
     match step {
-      :good(host) => site.succeed_on([host.name], "good")
+      :good(host) => cluster.succeed_on([host.name], "good")
       :broken(host, times) =>
-        expect site.run(host.name, "broken", :failed, Int(times % 16)) == :work
-      :pause(seconds) => site.second += seconds
+        expect cluster.run(host.name, "broken", :failed, Int(times % 16)) == :work
+      :pause(seconds) => cluster.second += seconds
     }
   }
 
-  expect site.all_work()
+  expect cluster.all_work()
 }
 
 // Stores a job of rnaseq that ran between these minutes, and moves the clock past it.
@@ -326,14 +330,14 @@ fn Cluster.has_run(edit self, name: Str, outcome: Outcome, from: Int, until: Int
 // Node a fails five jobs at minute 8. On each of the others, the runs that finish nearest to those
 // are successes, and no job that succeeded began between minutes -200 and 20.
 fn failing_on_a(others: [Str]) -> Cluster {
-  var site = Cluster(names)
-  for _ in 0..5 { site.has_run("a", :failed, 8, until: 8) }
+  var cluster = Cluster(names)
+  for _ in 0..5 { cluster.has_run("a", :failed, 8, until: 8) }
   for name in others {
-    site.has_run(name, :succeeded, -200, until: 7)
-    site.has_run(name, :succeeded, 20, until: 30)
+    cluster.has_run(name, :succeeded, -200, until: 7)
+    cluster.has_run(name, :succeeded, 20, until: 30)
   }
 
-  site
+  cluster
 }
 
 test "a failure in the same stretch shields a node if any of its run was within the window" {
@@ -348,213 +352,216 @@ test "a failure in the same stretch shields a node if any of its run was within 
     (-1_000_000_000, 1, false),
   )
 
-  var site = failing_on_a(["b", "c"])
+  var cluster = failing_on_a(["b", "c"])
   for name in ["b", "c"] {
-    site.has_run(name, :failed, from, until)
-    site.has_run(name, :failed, -100, until: -99)
+    cluster.has_run(name, :failed, from, until)
+    cluster.has_run(name, :failed, -100, until: -99)
   }
 
-  expect (site.ask("a") == :work) == is_within
-  expect site.causes("a") == List.filled(5, if is_within { Cause.pipeline } else { Cause.node })
+  expect (cluster.ask("a") == :work) == is_within
+  expect cluster.causes("a") == List.filled(5, if is_within { Cause.pipeline } else { Cause.node })
 }
 
 test "a node that began no job during a bad release doesn't outvote those that did" {
-  var site = failing_on_a(["b", "c", "d"])
-  for name in ["b", "c"] { site.has_run(name, :failed, 1, until: 1) }
-  expect site.all_work() and site.causes("a") == List.filled(5, Cause.pipeline)
+  var cluster = failing_on_a(["b", "c", "d"])
+  for name in ["b", "c"] { cluster.has_run(name, :failed, 1, until: 1) }
+  expect cluster.all_work() and cluster.causes("a") == List.filled(5, Cause.pipeline)
 }
 
 test "a power cut or a spell later in a stretch doesn't hide the failures before it" {
-  var site = failing_on_a(["b", "c"])
+  var cluster = failing_on_a(["b", "c"])
   is_cut = each(true, false)
-  if is_cut { site.cut_power(3 * 60, until: 6 * 60) }
+  if is_cut { cluster.cut_power(3 * 60, until: 6 * 60) }
   for name in ["b", "c"] {
-    for minute in 2..=6 { site.has_run(name, :failed, minute, until: minute) }
+    for minute in 2..=6 { cluster.has_run(name, :failed, minute, until: minute) }
     if not is_cut {
-      site.state.spells.put((name, at(3 * 60)), Spell { reason: :bad_readings })
+      cluster.state.spells.put((name, at(3 * 60)), Spell { reason: :bad_readings })
     }
   }
 
-  expect site.ask("a") == :work and site.causes("a") == List.filled(5, Cause.pipeline)
+  expect cluster.ask("a") == :work and cluster.causes("a") == List.filled(5, Cause.pipeline)
 }
 
 test "any number of jobs that a power cut killed don't hide a failure from before it" {
-  var site = failing_on_a(["b", "c"])
-  site.cut_power(6 * 60, until: 6 * 60 + 30)
+  var cluster = failing_on_a(["b", "c"])
+  cluster.cut_power(6 * 60, until: 6 * 60 + 30)
   (killed, at_once) = (each(1, 32, 33, 34, 100), each(1, 100))
   for name in ["b", "c"] {
-    for i in 0..killed { site.has_run(name, :failed, 5 - i / at_once, until: 6) }
-    site.has_run(name, :failed, 5 - (killed - 1) / at_once, until: 5)
+    for i in 0..killed { cluster.has_run(name, :failed, 5 - i / at_once, until: 6) }
+    cluster.has_run(name, :failed, 5 - (killed - 1) / at_once, until: 5)
   }
 
-  expect site.ask("a") == :work and site.causes("a") == List.filled(5, Cause.pipeline)
+  expect cluster.ask("a") == :work and cluster.causes("a") == List.filled(5, Cause.pipeline)
 }
 
 test "a bad release is put down to its pipeline if one healthy node failed it too" {
-  var site = failing_on_a(["b", "c", "d"])
+  var cluster = failing_on_a(["b", "c", "d"])
   sick = each(2, 3)
   for i, name in ["b", "c", "d"] {
-    site.has_run(name, :failed, 1, until: 1)
+    cluster.has_run(name, :failed, 1, until: 1)
     if i < sick {
-      site.state.spells.put((name, at(0)), Spell { reason: :bad_readings })
+      cluster.state.spells.put((name, at(0)), Spell { reason: :bad_readings })
     }
   }
 
-  expect site.ask("a") == :work
-  expect site.causes("a")
+  expect cluster.ask("a") == :work
+  expect cluster.causes("a")
     == List.filled(5, if sick == 2 { Cause.pipeline } else { Cause.undecided })
 }
 
 test "a bad release doesn't excuse what a node failed while the pipeline was working" {
-  var site = failing_on_a(["b", "c"])
-  for _ in 0..5 { site.has_run("a", :failed, -10, until: -10) }
+  var cluster = failing_on_a(["b", "c"])
+  for _ in 0..5 { cluster.has_run("a", :failed, -10, until: -10) }
   for name in ["b", "c"] {
-    site.has_run(name, :succeeded, -5, until: -4)
-    site.has_run(name, :failed, 1, until: 1)
+    cluster.has_run(name, :succeeded, -5, until: -4)
+    cluster.has_run(name, :failed, 1, until: 1)
   }
 
-  expect site.ask("a") == :drain
-  expect site.causes("a") == List.filled(5, Cause.node) + List.filled(5, Cause.pipeline)
+  expect cluster.ask("a") == :drain
+  expect cluster.causes("a") == List.filled(5, Cause.node) + List.filled(5, Cause.pipeline)
 }
 
 test "an earlier failure doesn't shield a node once a job begun after it has succeeded" {
-  var site = Cluster(names)
+  var cluster = Cluster(names)
   until = each(7, 10, 40, 60)
-  for minute in 8..=12 { site.has_run("a", :failed, minute, until: minute) }
+  for minute in 8..=12 { cluster.has_run("a", :failed, minute, until: minute) }
   for name in ["b", "c"] {
-    site.has_run(name, :failed, 5, until: 5)
-    site.has_run(name, :succeeded, 6, until)
+    cluster.has_run(name, :failed, 5, until: 5)
+    cluster.has_run(name, :succeeded, 6, until)
   }
 
-  site.has_run("b", :succeeded, 20, until: 50)
-  expect site.ask("a") == :drain and site.causes("a") == List.filled(5, Cause.node)
+  cluster.has_run("b", :succeeded, 20, until: 50)
+  expect cluster.ask("a") == :drain and cluster.causes("a") == List.filled(5, Cause.node)
 }
 
 test "an outage that kills every running job counts against no node" {
-  var site = Cluster(names)
-  for _ in 0..5 { site.has_run("a", :failed, 8, until: 11) }
+  var cluster = Cluster(names)
+  for _ in 0..5 { cluster.has_run("a", :failed, 8, until: 11) }
   for name in ["b", "c"] {
-    site.has_run(name, :failed, 1, until: 10)
-    site.has_run(name, :succeeded, 2, until: 3)
-    site.has_run(name, :succeeded, 20, until: 30)
+    cluster.has_run(name, :failed, 1, until: 10)
+    cluster.has_run(name, :succeeded, 2, until: 3)
+    cluster.has_run(name, :succeeded, 20, until: 30)
   }
 
-  expect site.all_work() and site.causes("a") == List.filled(5, Cause.pipeline)
+  expect cluster.all_work() and cluster.causes("a") == List.filled(5, Cause.pipeline)
 }
 
 test "a job that was lost to a power cut doesn't hide the success after it" {
-  var site = Cluster(names)
-  site.cut_power(10 * 60, until: 15 * 60)
-  for _ in 0..5 { site.has_run("a", :failed, 8, until: 8) }
+  var cluster = Cluster(names)
+  cluster.cut_power(10 * 60, until: 15 * 60)
+  for _ in 0..5 { cluster.has_run("a", :failed, 8, until: 8) }
   lost_at = each(10, 16)
   for name in ["b", "c"] {
-    site.has_run(name, :failed, 0, until: lost_at)
-    site.has_run(name, :succeeded, 20, until: 30)
+    cluster.has_run(name, :failed, 0, until: lost_at)
+    cluster.has_run(name, :succeeded, 20, until: 30)
   }
 
-  expect site.ask("a") == :drain and site.causes("a") == List.filled(5, Cause.node)
+  expect cluster.ask("a") == :drain and cluster.causes("a") == List.filled(5, Cause.node)
 }
 
 test "a job that was lost to a power cut doesn't hide the failure before it" {
-  var site = Cluster(names)
-  site.cut_power(10 * 60, until: 15 * 60)
-  site.has_run("a", :succeeded, 16, until: 17)
-  for _ in 0..5 { site.has_run("a", :failed, 18, until: 18) }
+  var cluster = Cluster(names)
+  cluster.cut_power(10 * 60, until: 15 * 60)
+  cluster.has_run("a", :succeeded, 16, until: 17)
+  for _ in 0..5 { cluster.has_run("a", :failed, 18, until: 18) }
   lost_at = each(10, 16)
   for name in ["b", "c"] {
-    site.has_run(name, :failed, 8, until: 8)
-    site.has_run(name, :failed, 9, until: lost_at)
-    site.has_run(name, :succeeded, 20, until: 30)
+    cluster.has_run(name, :failed, 8, until: 8)
+    cluster.has_run(name, :failed, 9, until: lost_at)
+    cluster.has_run(name, :succeeded, 20, until: 30)
   }
 
-  expect site.ask("a") == :work and site.causes("a") == List.filled(5, Cause.pipeline)
+  expect cluster.ask("a") == :work and cluster.causes("a") == List.filled(5, Cause.pipeline)
 }
 
 test "a few quick successes don't hide a node that fails most of its jobs" {
-  var site = Cluster(names)
+  var cluster = Cluster(names)
   quick = each("fastqc", "rnaseq")
 
   // For four hours it fails nine jobs in ten, each of which takes two hours on the others.
   for _ in 0..144 {
-    _ = site.run("a", "rnaseq", :failed, times: 9)
-    _ = site.run("a", quick, :succeeded)
+    _ = cluster.run("a", "rnaseq", :failed, times: 9)
+    _ = cluster.run("a", quick, :succeeded)
   }
 
   for name in ["b", "c"] {
-    for minute in 0..=120 by 10 { site.has_run(name, :succeeded, minute, until: minute + 120) }
+    for minute in 0..=120 by 10 {
+      cluster.has_run(name, :succeeded, minute, until: minute + 120)
+    }
   }
 
-  expect site.ask("a") == :drain
+  expect cluster.ask("a") == :drain
 }
 
 test "a node that has recovered is a suspect until its successes catch up" {
-  var site = Cluster(names)
+  var cluster = Cluster(names)
   times = each(95, 96)
-  _ = site.run("a", "rnaseq", :failed, times: 100)
-  _ = site.run("a", "sarek", :succeeded, times)
-  site.succeed_on(["b", "c"], "rnaseq")
-  expect (site.ask("a") == :drain) == (times == 95)
+  _ = cluster.run("a", "rnaseq", :failed, times: 100)
+  _ = cluster.run("a", "sarek", :succeeded, times)
+  cluster.succeed_on(["b", "c"], "rnaseq")
+  expect (cluster.ask("a") == :drain) == (times == 95)
 }
 
 test "the count back stops behind forty failures that don't count" {
-  var site = Cluster(names)
+  var cluster = Cluster(names)
   times = each(39, 40)
-  _ = site.run("a", "rnaseq", :failed, times: 5)
-  _ = site.run("a", "rare", :failed, times)
-  site.succeed_on(["b"], "rare")
-  site.succeed_on(["b", "c"], "rnaseq")
-  expect (site.ask("a") == :drain) == (times == 39)
+  _ = cluster.run("a", "rnaseq", :failed, times: 5)
+  _ = cluster.run("a", "rare", :failed, times)
+  cluster.succeed_on(["b"], "rare")
+  cluster.succeed_on(["b", "c"], "rnaseq")
+  expect (cluster.ask("a") == :drain) == (times == 39)
 }
 
 test "a long job keeps its vote when one from after the window ends first" {
-  var site = Cluster(names)
-  for _ in 0..5 { site.has_run("a", :failed, 8, until: 8) }
+  var cluster = Cluster(names)
+  for _ in 0..5 { cluster.has_run("a", :failed, 8, until: 8) }
   for name in ["b", "c"] {
-    site.has_run(name, :succeeded, 10, until: 300)
-    site.has_run(name, :succeeded, 200, until: 210)
+    cluster.has_run(name, :succeeded, 10, until: 300)
+    cluster.has_run(name, :succeeded, 200, until: 210)
   }
 
-  expect site.ask("a") == :drain and site.causes("a") == List.filled(5, Cause.node)
+  expect cluster.ask("a") == :drain and cluster.causes("a") == List.filled(5, Cause.node)
 }
 
 // The nodes a, b and c, and enough others to make up the number.
-fn cluster_of(nodes: Int) -> Cluster {
+fn cluster_of_size(nodes: Int) -> Cluster {
   all = List.filled_by(nodes, i => if i < 3 { "{names[i]}" } else { "n{i}" })
   Cluster(all.map(name => name[..]))
 }
 
 test "a node that mostly fails is drained in a cluster of any size" {
-  var site = cluster_of(each(3, 100, 101, 1_000)), jobs = List<Job>()
-  for name in ["b", "c"] { site.has_run(name, :succeeded, 60, until: 120) }
+  var cluster = cluster_of_size(each(3, 100, 101, 1_000)), jobs = List<Job>()
+  for name in ["b", "c"] { cluster.has_run(name, :succeeded, 60, until: 120) }
   for minute in 0..=118 by 2 {
     for i in 0..10 {
-      quick = site.next_job("rnaseq", if i < 9 { :failed } else { :succeeded })
+      quick = cluster.next_job("rnaseq", if i < 9 { :failed } else { :succeeded })
       second = 60 * minute + i
       jobs.push(Job { ..quick, started_at: at(second), finished_at: at(second + 1) })
     }
   }
 
-  expect site.send("a", CheckIn { running_jobs: 0, jobs: entries_of(jobs) }).instruction == :drain
+  expect cluster.send("a", CheckIn { running_jobs: 0, jobs: entries_of(jobs) }).instruction
+    == :drain
 }
 
 test "a node is judged by as many jobs as its cluster's size allows" {
   (nodes, judged) = each((3, 2_000), (101, 1_980), (400, 500), (1_000, 200))
-  var site = cluster_of(nodes)
+  var cluster = cluster_of_size(nodes)
 
   // Counting back, it takes twice its successes and five more jobs to reach the margin.
   times = (judged - 5) / 2 + each(0, 1)
-  for _ in 0..(times + 5) { site.has_run("a", :failed, 1, until: 1) }
-  for _ in 0..times { site.has_run("a", :succeeded, 2, until: 2) }
-  for name in ["b", "c"] { site.has_run(name, :succeeded, 10, until: 20) }
-  expect (site.ask("a") == :drain) == (2 * times + 5 <= judged)
+  for _ in 0..(times + 5) { cluster.has_run("a", :failed, 1, until: 1) }
+  for _ in 0..times { cluster.has_run("a", :succeeded, 2, until: 2) }
+  for name in ["b", "c"] { cluster.has_run(name, :succeeded, 10, until: 20) }
+  expect (cluster.ask("a") == :drain) == (2 * times + 5 <= judged)
 }
 
 test "a success that was overtaken is the run just after, if it ends before a failure that was too" {
-  var site = cluster_of(3)
-  site.has_run("a", :failed, 0, until: 1)
-  site.has_run("c", :succeeded, 10, until: 20)
-  site.has_run("b", :succeeded, 50, until: 100)
-  site.has_run("b", :failed, 55, until: 110)
-  site.has_run("b", :succeeded, 70, until: 75)
-  expect site.causes("a") == [Cause.job]
+  var cluster = cluster_of_size(3)
+  cluster.has_run("a", :failed, 0, until: 1)
+  cluster.has_run("c", :succeeded, 10, until: 20)
+  cluster.has_run("b", :succeeded, 50, until: 100)
+  cluster.has_run("b", :failed, 55, until: 110)
+  cluster.has_run("b", :succeeded, 70, until: 75)
+  expect cluster.causes("a") == [Cause.job]
 }
