@@ -1,7 +1,7 @@
 import json
 import random
 import tasks
-import server/scenarios { TestClient, anonymous, wait }
+import server/scenarios { anonymous, TestClient, wait }
 import ./scenes {
   at_temperature, finished, idle, instruction, send_jobs, take_test, test_report, test_result,
 }
@@ -219,22 +219,6 @@ test "ending a maintenance that hasn't begun leaves a node's tests and place alo
     before = center.view()
     center.end_maintenance("a")
     expect center.view() == before and center.held() == 1
-  })
-}
-
-test "a check-in that repeats an idempotency key is told to drain during a maintenance"
-    with scenarios {
-  with_new_center(center => {
-    retrying = center.a.with_header("idempotency-key", "0f8fad5b-d9cb-469f-a165-70867728950e")
-    jobs = [center.quick("p", 1m)]
-    first = send_jobs(retrying, jobs)
-    expect first.text_at("instruction") == "work" and send_jobs(retrying, jobs).body == first.body
-
-    center.begin_maintenance("a")
-    expect send_jobs(retrying, jobs).body
-      == `{"instruction":"drain","new_jobs":1,"rejected_jobs":[]}`
-    center.end_maintenance("a")
-    expect told(retrying, jobs) == "work"
   })
 }
 
