@@ -1,7 +1,9 @@
 // A cluster without HTTP or a disk, for tests that need many jobs. Its clock counts seconds.
 import ./answers { Answer, Instruction }
 import ./check_ins { CheckIn }
+import ./health { Readings }
 import ./job { Entry, Job, Outcome }
+import ./spells
 import ./standing { TestResult }
 import ./state { Node, PowerCut, row_of, State }
 
@@ -76,4 +78,10 @@ pub fn Cluster.repair(edit self, name: Str) {
 
 pub fn Cluster.cut_power(edit self, from: Int, until: Int) {
   @state.power_cuts.insert("{from}", PowerCut { from: at(from), until: at(until), note: "" })
+}
+
+pub const out_of_disk = CheckIn { running_jobs: 0, readings: Readings { free_disk_mb: 0 } }
+
+pub fn Cluster.was_sick(self, name: Str, second: Int) -> Bool {
+  spells.was_sick(@state, name, at(second))
 }
