@@ -36,6 +36,11 @@ pub fn finished(id: Str, pipeline: Str, outcome: Outcome, ago: Duration) -> Job 
   Job { id, pipeline, researcher: "ann", outcome, started_at: finished_at - 1s, finished_at }
 }
 
+// The JSON of one from a node whose clock is two hours ahead.
+pub fn future_job(id: Str = "early", outcome: Outcome = :succeeded) -> Text {
+  json.encode(finished(id, "rnaseq", outcome, ago: -2h))
+}
+
 // An idle node's report, with these JSON texts as its jobs.
 pub fn report_of(entries: [Text]) -> json.Writer {
   json.object().put("running_jobs", 0).raw_list("jobs", entries)
