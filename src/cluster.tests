@@ -1,11 +1,13 @@
 // A cluster without HTTP or a disk, for tests that need many jobs. Its clock counts seconds.
 import ./answers { Answer, Instruction }
+import ./blame { Cause }
+import ./causes
 import ./check_ins { CheckIn }
 import ./health { Readings }
 import ./job { Entry, Job, Outcome }
 import ./spells
 import ./standing { TestResult }
-import ./state { Node, PowerCut, row_of, State }
+import ./state { job_of, Node, PowerCut, row_of, State }
 
 pub data Cluster { state: State = State {}, second: Int = 0, check_ins: Int = 0 }
 
@@ -46,6 +48,13 @@ pub fn Cluster.next_job(edit self, pipeline: Str, outcome: Outcome) -> Job {
   job_between("{@second}", pipeline, outcome, @second - 10, until: @second)
 }
 
+// Stores a job of rnaseq that ran between these minutes, and moves the clock past it.
+pub fn Cluster.has_run(edit self, name: Str, outcome: Outcome, from: Int, until: Int) {
+  id = @next_job("rnaseq", outcome).id
+  @store(name, [job_between(id, "rnaseq", outcome, from * 60, until * 60)])
+  @second = max(@second, until * 60)
+}
+
 // Runs jobs on a node one after another, and then has it check in.
 pub fn Cluster.run(
   edit self,
@@ -57,6 +66,10 @@ pub fn Cluster.run(
   var jobs = List<Job>()
   for _ in 0..times { jobs.push(@next_job(pipeline, outcome)) }
   @send(name, CheckIn { running_jobs: 0, jobs: entries_of(jobs) }).instruction
+}
+
+pub fn Cluster.succeed_on(edit self, nodes: [Str], pipeline: Str) {
+  for name in nodes { expect @run(name, pipeline, :succeeded) == :work }
 }
 
 pub fn Cluster.ask(edit self, name: Str) -> Instruction {
@@ -84,4 +97,20 @@ pub const out_of_disk = CheckIn { running_jobs: 0, readings: Readings { free_dis
 
 pub fn Cluster.was_sick(self, name: Str, second: Int) -> Bool {
   spells.was_sick(@state, name, at(second))
+}
+
+// The cause of each of the node's failures, oldest first.
+pub fn Cluster.causes(self, name: Str) -> List<Cause> {
+  jobs = @state.runs.all().under(name).map(row => job_of(row.key(), row.value()))
+  jobs.filter(run => run.outcome is :failed).map(run => causes.cause_of(@state, name, run))
+}
+
+pub const six_nodes: List<Str> = ["a", "b", "c", "d", "e", "f"]
+
+pub fn Cluster.all_work(edit self) -> Bool { six_nodes.all(name => @ask(name) == :work) }
+
+// The nodes a, b and c, and enough others to make up the number.
+pub fn cluster_of_size(nodes: Int) -> Cluster {
+  all = List.filled_by(nodes, i => if i < 3 { "{six_nodes[i]}" } else { "n{i}" })
+  Cluster(all.map(name => name[..]))
 }

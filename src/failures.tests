@@ -1,11 +1,11 @@
-import server/scenarios { TestClient, anonymous }
+import server/scenarios { anonymous, TestClient }
 import server/two_worlds
 import ./job { Job }
 import ./scenes {
   finished, idle, instruction, new_node, new_researcher, power_cut, send_jobs, signed_in,
   with_server,
 }
-import ./three_nodes { Center, times, told, with_new_center }
+import ./three_nodes { Center, times, with_new_center }
 
 test "a researcher is told which failures to run again" with scenarios {
   with_server(() => {
@@ -184,44 +184,6 @@ test "a power cut isn't mistaken for a bad release" with scenarios {
     ])
     expect center.instructions() == ["drain", "work", "work"]
     expect center.advice_by_node() == advice("node true", "power_cut true")
-  })
-}
-
-// Node a reports these, and thirty successes since. Then p succeeds on b and c.
-fn Center.recover_from(self, jobs: List<Job>) {
-  expect told(@a, jobs + @numbered(200, 229, :succeeded, 4m, 10m)) == "work"
-  @succeed_elsewhere(15m, until: 25m)
-  expect told(@a, []) == "work"
-}
-
-test "a row of failures isn't ended by an earlier success that ended along with them"
-    with scenarios {
-  with_new_center(center => {
-    center.recover_from(center.numbered(100, 100, :succeeded) + center.numbered(101, 130, :failed))
-    expect center.advice() == times(30, :node, rerun: true)
-  })
-}
-
-test "a lone failure isn't part of a row that ended along with it" with scenarios {
-  with_new_center(center => {
-    center.recover_from(
-      center.numbered(101, 105, :failed)
-        + center.numbered(106, 106, :succeeded)
-        + center.numbered(107, 107, :failed)
-    )
-    expect center.advice() == times(1, :job, rerun: false) + times(5, :node, rerun: true)
-  })
-}
-
-test "ids are ordered as text, so the success 100 doesn't come between the failures 99 and 101"
-    with scenarios {
-  with_new_center(center => {
-    center.recover_from(
-      center.numbered(95, 99, :failed)
-        + center.numbered(100, 100, :succeeded)
-        + center.numbered(101, 101, :failed)
-    )
-    expect center.advice() == times(6, :node, rerun: true)
   })
 }
 

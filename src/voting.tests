@@ -1,43 +1,11 @@
-import ./answers { Instruction }
 import ./blame { Cause }
-import ./causes { cause_of }
 import ./check_ins { CheckIn }
-import ./cluster { at, Cluster, entries_of, job_between }
-import ./health { Readings }
+import ./cluster { at, Cluster, cluster_of_size, six_nodes }
 import ./job { Outcome }
 import ./state { Spell }
 
-const names: List<Str> = ["a", "b", "c", "d", "e", "f"]
-
-fn Cluster.succeed_on(edit self, nodes: [Str], pipeline: Str) {
-  for name in nodes { expect @run(name, pipeline, :succeeded) == :work }
-}
-
-fn Cluster.all_work(edit self) -> Bool { names.all(name => @ask(name) == :work) }
-
-test "a node is drained at its fifth failure of pipelines that work elsewhere" {
-  var cluster = Cluster(names)
-  expect cluster.run("a", "rnaseq", :succeeded, times: 500) == :work
-  for pipeline in ["rnaseq", "sarek"] {
-    expect cluster.run("a", pipeline, :failed, times: 2) == :work
-    cluster.succeed_on(["b", "c"], pipeline)
-  }
-
-  expect cluster.ask("a") == :work
-  expect cluster.run("a", "sarek", :failed) == :work
-  cluster.succeed_on(["b"], "sarek")
-  expect cluster.ask("a") == :drain
-}
-
-test "a flood of newer failures doesn't hide those that count" {
-  var cluster = Cluster(names)
-  _ = cluster.run("a", "rnaseq", :failed, times: 5)
-  cluster.succeed_on(["b", "c"], "rnaseq")
-  expect cluster.run("a", each("rnaseq", "broken"), :failed, times: 900) == :drain
-}
-
 test "two sick nodes don't cover for each other" {
-  var cluster = Cluster(names)
+  var cluster = Cluster(six_nodes)
   for name in ["a", "b"] { _ = cluster.run(name, "rnaseq", :failed, times: 50) }
   cluster.succeed_on(["c", "d", "e"], "rnaseq")
   expect cluster.ask("a") == :drain and cluster.ask("b") == :drain
@@ -113,23 +81,23 @@ test "a sick rack in a large cluster isn't mistaken for a broken pipeline" {
 }
 
 test "a pipeline that breaks everywhere counts against no node, before or after it's mended" {
-  var cluster = Cluster(names)
-  cluster.succeed_on(names, "rnaseq")
-  for name in names {
+  var cluster = Cluster(six_nodes)
+  cluster.succeed_on(six_nodes, "rnaseq")
+  for name in six_nodes {
     expect cluster.run(name, "rnaseq", :failed, times: 10) == :work
   }
 
-  for name in names {
+  for name in six_nodes {
     cluster.succeed_on([name], "rnaseq")
     expect cluster.all_work()
   }
 }
 
 test "jobs that were already running when a pipeline broke don't show that it works" {
-  var cluster = Cluster(names)
+  var cluster = Cluster(six_nodes)
   cluster.second = 100
   _ = cluster.run("a", "rnaseq", :failed, times: 20)
-  for name in names[1..] {
+  for name in six_nodes[1..] {
     long_job = Job { ..cluster.next_job("rnaseq", :succeeded), started_at: at(0) }
     _ = cluster.send(name, CheckIn { running_jobs: 0, jobs: [:job(long_job)] })
   }
@@ -142,17 +110,8 @@ test "jobs that were already running when a pipeline broke don't show that it wo
   expect (cluster.ask("a") == :drain) == (outcome == :succeeded)
 }
 
-test "a broken pipeline doesn't add to the failures that count" {
-  var cluster = Cluster(names)
-  _ = cluster.run("a", "rnaseq", :failed, times: 4)
-  cluster.succeed_on(["b", "c"], "rnaseq")
-  for name in names { _ = cluster.run(name, "broken", :failed, times: 10) }
-  cluster.succeed_on(["b", "c", "d"], "broken")
-  expect cluster.all_work()
-}
-
 test "only runs within the window are compared with a failure" {
-  var cluster = Cluster(names)
+  var cluster = Cluster(six_nodes)
   gap = each(3_500, 3_700)
   _ = cluster.run("a", "rnaseq", :failed, times: 5)
   cluster.second += gap
@@ -166,139 +125,13 @@ test "only runs within the window are compared with a failure" {
   expect (cluster.ask("d") == :drain) == (gap < 3_600)
 }
 
-test "a node on probation has a fresh start, and two failures send it back" {
-  var cluster = Cluster(names)
-  _ = cluster.run("a", "rnaseq", :failed, times: 5)
-  cluster.succeed_on(["b", "c"], "rnaseq")
-  expect cluster.ask("a") == :drain
-  cluster.repair("a")
-
-  for expected in [Instruction.work_on_probation, :drain] {
-    _ = cluster.run("a", "rnaseq", :failed)
-    cluster.succeed_on(["b"], "rnaseq")
-    expect cluster.ask("a") == expected
-  }
-}
-
-test "failures in a power cut don't count against a node" {
-  var cluster = Cluster(names)
-  _ = cluster.run("a", "rnaseq", :failed, times: 5)
-  cluster.succeed_on(["b", "c"], "rnaseq")
-
-  // The last job ran from second 40 to second 50.
-  from = each(45, 50, 51)
-  cluster.cut_power(from, until: from + 2)
-  expect (cluster.ask("a") == :drain) == (from > 50)
-}
-
 test "other nodes' failures in a power cut don't cover for a node that stays broken" {
-  var cluster = Cluster(names)
-  for name in names { _ = cluster.run(name, "rnaseq", :failed) }
+  var cluster = Cluster(six_nodes)
+  for name in six_nodes { _ = cluster.run(name, "rnaseq", :failed) }
   cluster.cut_power(0, until: cluster.second - 1)
   _ = cluster.run("a", "rnaseq", :failed, times: 5)
   cluster.succeed_on(["b", "c"], "rnaseq")
   expect cluster.ask("a") == :drain
-}
-
-// The cause of each of the node's failures, oldest first.
-fn Cluster.causes(self, name: Str) -> List<Cause> {
-  jobs = @state.runs.all().under(name).map(row => job_of(row.key(), row.value()))
-  jobs.filter(run => run.outcome is :failed).map(run => cause_of(@state, name, run))
-}
-
-test "all that a sick node ruined deserves another run, unless its pipeline is broken" {
-  var cluster = Cluster(names)
-  _ = cluster.run("a", "rare", :failed)
-  for name in ["a", "b"] { _ = cluster.run(name, "broken", :failed) }
-  _ = cluster.run("a", "rnaseq", :failed, times: 100)
-  cluster.succeed_on(["b", "c"], "rnaseq")
-  expect cluster.ask("a") == :drain
-  cluster.repair("a")
-  expect cluster.causes("a") == [Cause.node, :pipeline] + List.filled(100, Cause.node)
-}
-
-test "a pipeline that only sick nodes ran isn't called faulty" {
-  var cluster = Cluster(names)
-  for name in ["a", "b"] {
-    _ = cluster.run(name, "rare", :failed)
-    _ = cluster.run(name, "rnaseq", :failed, times: 5)
-  }
-
-  cluster.succeed_on(["c", "d", "e"], "rnaseq")
-  expect cluster.ask("a") == :drain and cluster.ask("b") == :drain
-  expect cluster.causes("a") == List.filled(6, Cause.node)
-}
-
-test "bad readings don't make the nodes answer for a pipeline that broke hours before" {
-  var cluster = Cluster(names)
-  cluster.succeed_on(names, "broken")
-  for name in names[..each(6, 5)] { _ = cluster.run(name, "broken", :failed, times: 30) }
-  cluster.second += 7_200
-  _ = cluster.run("a", "rnaseq", :failed)
-  for name in names { _ = cluster.run(name, "rnaseq", :succeeded, times: 10) }
-  for name in names {
-    _ = cluster.send(name, CheckIn { running_jobs: 0, readings: Readings { temperature_c: 99.0 } })
-  }
-
-  expect cluster.causes("a") == List.filled(30, Cause.pipeline) + [Cause.job]
-}
-
-test "a few failures are put down to their jobs, and a streak to a node that has recovered" {
-  var cluster = Cluster(names)
-  times = each(4, 5)
-  _ = cluster.run("a", "rnaseq", :failed, times)
-  _ = cluster.run("a", "sarek", :succeeded, times: 50)
-  expect cluster.causes("a") == List.filled(times, Cause.undecided)
-
-  cluster.succeed_on(["b", "c"], "rnaseq")
-  expect cluster.all_work()
-  expect cluster.causes("a") == List.filled(times, if times == 5 { Cause.node } else { Cause.job })
-}
-
-test "bad readings do show a sick rack's failures for what they were" {
-  var cluster = Cluster(names)
-  for name in names[..5] { _ = cluster.run(name, "rnaseq", :failed, times: 5) }
-  cluster.succeed_on(["f"], "rnaseq")
-  expect cluster.all_work() and cluster.causes("a") == List.filled(5, Cause.pipeline)
-  for name in names[..5] {
-    _ = cluster.send(name, CheckIn { running_jobs: 0, readings: Readings { temperature_c: 99.0 } })
-  }
-
-  expect cluster.causes("a") == List.filled(5, Cause.node)
-}
-
-test "a bad release doesn't make up a node's streak" {
-  var cluster = Cluster(names)
-  met_by = each(4, 6)
-  cluster.succeed_on(names, "rnaseq")
-  for name in names[..met_by] { _ = cluster.run(name, "rnaseq", :failed, times: 4) }
-  cluster.second += 7_200
-  _ = cluster.run("a", "rnaseq", :failed)
-  cluster.succeed_on(["b", "c"], "rnaseq")
-  expect cluster.causes("a") == List.filled(4, Cause.pipeline) + [Cause.job]
-}
-
-test "failures in a power cut don't count against a pipeline" {
-  var cluster = Cluster(names)
-  for name in names { _ = cluster.run(name, "rnaseq", :failed) }
-  expect cluster.causes("f") == [:pipeline]
-  cluster.cut_power(0, until: 49)
-  expect cluster.causes("a") == [:power_cut] and cluster.causes("f") == [:undecided]
-}
-
-test "jobs that were lost to a power cut neither make up a node's streak nor end one" {
-  var cluster = Cluster(names)
-  times = each(1, 2, 3)
-  _ = cluster.run("a", "rnaseq", :failed, times: 2)
-  _ = cluster.run("a", "rnaseq", :failed, times: 30)
-  cluster.cut_power(21, until: cluster.second - 1)
-  _ = cluster.run("a", "rnaseq", :failed, times)
-  _ = cluster.run("a", "sarek", :succeeded, times: 50)
-  cluster.succeed_on(["b", "c"], "rnaseq")
-
-  cause: Cause = if times == 3 { :node } else { :job }
-  expect cluster.causes("a")
-    == List.filled(2, cause) + List.filled(30, Cause.power_cut) + List.filled(times, cause)
 }
 
 type Host = a | b | c | d | e | f
@@ -306,8 +139,8 @@ type Step = good(Host) | broken(Host, u8) | pause(u16)
 type Steps = List<Step> where it.size <= 40
 
 test "however a broken pipeline's jobs fall, no node is drained" (steps: Steps) {
-  var cluster = Cluster(names)
-  if each(false, true) { cluster.succeed_on(names, "broken") }
+  var cluster = Cluster(six_nodes)
+  if each(false, true) { cluster.succeed_on(six_nodes, "broken") }
   for step in steps {
     match step {
       :good(host) => cluster.succeed_on([host.name], "good")
@@ -320,17 +153,10 @@ test "however a broken pipeline's jobs fall, no node is drained" (steps: Steps) 
   expect cluster.all_work()
 }
 
-// Stores a job of rnaseq that ran between these minutes, and moves the clock past it.
-fn Cluster.has_run(edit self, name: Str, outcome: Outcome, from: Int, until: Int) {
-  id = @next_job("rnaseq", outcome).id
-  @store(name, [job_between(id, "rnaseq", outcome, from * 60, until * 60)])
-  @second = max(@second, until * 60)
-}
-
 // Node a fails five jobs at minute 8. On each of the others, the runs that finish nearest to those
 // are successes, and no job that succeeded began between minutes -200 and 20.
 fn failing_on_a(others: [Str]) -> Cluster {
-  var cluster = Cluster(names)
+  var cluster = Cluster(six_nodes)
   for _ in 0..5 { cluster.has_run("a", :failed, 8, until: 8) }
   for name in others {
     cluster.has_run(name, :succeeded, -200, until: 7)
@@ -422,7 +248,7 @@ test "a bad release doesn't excuse what a node failed while the pipeline was wor
 }
 
 test "an earlier failure doesn't shield a node once a job begun after it has succeeded" {
-  var cluster = Cluster(names)
+  var cluster = Cluster(six_nodes)
   until = each(7, 10, 40, 60)
   for minute in 8..=12 { cluster.has_run("a", :failed, minute, until: minute) }
   for name in ["b", "c"] {
@@ -435,7 +261,7 @@ test "an earlier failure doesn't shield a node once a job begun after it has suc
 }
 
 test "an outage that kills every running job counts against no node" {
-  var cluster = Cluster(names)
+  var cluster = Cluster(six_nodes)
   for _ in 0..5 { cluster.has_run("a", :failed, 8, until: 11) }
   for name in ["b", "c"] {
     cluster.has_run(name, :failed, 1, until: 10)
@@ -447,7 +273,7 @@ test "an outage that kills every running job counts against no node" {
 }
 
 test "a job that was lost to a power cut doesn't hide the success after it" {
-  var cluster = Cluster(names)
+  var cluster = Cluster(six_nodes)
   cluster.cut_power(10 * 60, until: 15 * 60)
   for _ in 0..5 { cluster.has_run("a", :failed, 8, until: 8) }
   lost_at = each(10, 16)
@@ -460,7 +286,7 @@ test "a job that was lost to a power cut doesn't hide the success after it" {
 }
 
 test "a job that was lost to a power cut doesn't hide the failure before it" {
-  var cluster = Cluster(names)
+  var cluster = Cluster(six_nodes)
   cluster.cut_power(10 * 60, until: 15 * 60)
   cluster.has_run("a", :succeeded, 16, until: 17)
   for _ in 0..5 { cluster.has_run("a", :failed, 18, until: 18) }
@@ -474,46 +300,8 @@ test "a job that was lost to a power cut doesn't hide the failure before it" {
   expect cluster.ask("a") == :work and cluster.causes("a") == List.filled(5, Cause.pipeline)
 }
 
-test "a few quick successes don't hide a node that fails most of its jobs" {
-  var cluster = Cluster(names)
-  quick = each("fastqc", "rnaseq")
-
-  // For four hours it fails nine jobs in ten, each of which takes two hours on the others.
-  for _ in 0..144 {
-    _ = cluster.run("a", "rnaseq", :failed, times: 9)
-    _ = cluster.run("a", quick, :succeeded)
-  }
-
-  for name in ["b", "c"] {
-    for minute in 0..=120 by 10 {
-      cluster.has_run(name, :succeeded, minute, until: minute + 120)
-    }
-  }
-
-  expect cluster.ask("a") == :drain
-}
-
-test "a node that has recovered is a suspect until its successes catch up" {
-  var cluster = Cluster(names)
-  times = each(95, 96)
-  _ = cluster.run("a", "rnaseq", :failed, times: 100)
-  _ = cluster.run("a", "sarek", :succeeded, times)
-  cluster.succeed_on(["b", "c"], "rnaseq")
-  expect (cluster.ask("a") == :drain) == (times == 95)
-}
-
-test "the count back stops behind forty failures that don't count" {
-  var cluster = Cluster(names)
-  times = each(39, 40)
-  _ = cluster.run("a", "rnaseq", :failed, times: 5)
-  _ = cluster.run("a", "rare", :failed, times)
-  cluster.succeed_on(["b"], "rare")
-  cluster.succeed_on(["b", "c"], "rnaseq")
-  expect (cluster.ask("a") == :drain) == (times == 39)
-}
-
 test "a long job keeps its vote when one from after the window ends first" {
-  var cluster = Cluster(names)
+  var cluster = Cluster(six_nodes)
   for _ in 0..5 { cluster.has_run("a", :failed, 8, until: 8) }
   for name in ["b", "c"] {
     cluster.has_run(name, :succeeded, 10, until: 300)
@@ -521,39 +309,6 @@ test "a long job keeps its vote when one from after the window ends first" {
   }
 
   expect cluster.ask("a") == :drain and cluster.causes("a") == List.filled(5, Cause.node)
-}
-
-// The nodes a, b and c, and enough others to make up the number.
-fn cluster_of_size(nodes: Int) -> Cluster {
-  all = List.filled_by(nodes, i => if i < 3 { "{names[i]}" } else { "n{i}" })
-  Cluster(all.map(name => name[..]))
-}
-
-test "a node that mostly fails is drained in a cluster of any size" {
-  var cluster = cluster_of_size(each(3, 100, 101, 1_000)), jobs = List<Job>()
-  for name in ["b", "c"] { cluster.has_run(name, :succeeded, 60, until: 120) }
-  for minute in 0..=118 by 2 {
-    for i in 0..10 {
-      quick = cluster.next_job("rnaseq", if i < 9 { :failed } else { :succeeded })
-      second = 60 * minute + i
-      jobs.push(Job { ..quick, started_at: at(second), finished_at: at(second + 1) })
-    }
-  }
-
-  expect cluster.send("a", CheckIn { running_jobs: 0, jobs: entries_of(jobs) }).instruction
-    == :drain
-}
-
-test "a node is judged by as many jobs as its cluster's size allows" {
-  (nodes, judged) = each((3, 2_000), (101, 1_980), (400, 500), (1_000, 200))
-  var cluster = cluster_of_size(nodes)
-
-  // Counting back, it takes twice its successes and five more jobs to reach the margin.
-  times = (judged - 5) / 2 + each(0, 1)
-  for _ in 0..(times + 5) { cluster.has_run("a", :failed, 1, until: 1) }
-  for _ in 0..times { cluster.has_run("a", :succeeded, 2, until: 2) }
-  for name in ["b", "c"] { cluster.has_run(name, :succeeded, 10, until: 20) }
-  expect (cluster.ask("a") == :drain) == (2 * times + 5 <= judged)
 }
 
 test "a success that was overtaken is the run just after, if it ends before a failure that was too" {
