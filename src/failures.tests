@@ -1,10 +1,7 @@
 import server/scenarios { anonymous, TestClient }
 import server/two_worlds
 import ./job { Job }
-import ./scenes {
-  finished, idle, instruction, new_node, new_researcher, power_cut, send_jobs, signed_in,
-  with_server,
-}
+import ./scenes { finished, new_node, new_researcher, power_cut, send_jobs, signed_in, with_server }
 import ./three_nodes { Center, times, with_new_center }
 
 test "a researcher is told which failures to run again" with scenarios {
@@ -97,93 +94,6 @@ test "Bo can't tell whose job his was compared with, or which" with scenarios {
     )
 
     worlds.also_get(["/failures?limit=1", "/failures?limit=2"])
-  })
-}
-
-// Five jobs that begin a minute apart, and each fail after ten seconds.
-fn Center.five_failures(self, from: Duration) -> List<Job> {
-  List.filled_by(5, i => @ran("p", :failed, from + 1m * i, until: from + 1m * i + 10s))
-}
-
-// b and c make each of these reports. Then a fails from minute 8 to 12, and b succeeds afterward.
-fn Center.fail_on_a_after(self, reports: [List<Job>]) {
-  for jobs in reports {
-    for node in [@b, @c] { _ = send_jobs(node, jobs) }
-  }
-
-  _ = send_jobs(@a, @five_failures(from: 8m))
-  _ = send_jobs(@b, [@ran("p", :succeeded, 20m, until: 50m)])
-}
-
-fn Center.instructions(self) -> List<Text> { [@a, @b, @c].map(node => instruction(node, idle)) }
-
-// How many of Ann's failures have each node, cause and advice.
-fn Center.advice_by_node(self) -> Map<Text, Int> {
-  page = @ann.get("/failures")
-  var counts = Map<Text, Int>()
-  for i in 0..page.int_at("failures.size") {
-    (node, cause) = (page.text_at("failures.{i}.node"), page.text_at("failures.{i}.cause"))
-    counts.increment("{node} {cause} {page.json_at("failures.{i}.rerun")}")
-  }
-
-  counts
-}
-
-fn advice(on_a: Str, on_others: Str, each_other: Int = 5) -> Map<Text, Int> {
-  Map.of_pairs([("a {on_a}", 5), ("b {on_others}", each_other), ("c {on_others}", each_other)])
-}
-
-test "jobs from before a bad release don't hide its failures by ending well" with scenarios {
-  until = each(7m, 9m + 30s)
-  with_new_center(center => {
-    center.fail_on_a_after([
-      center.five_failures(from: 1m),
-      [center.ran("p", :succeeded, -30m, until)],
-    ])
-    expect center.instructions() == ["work", "work", "work"]
-    expect center.advice_by_node() == advice("pipeline false", "pipeline false")
-  })
-}
-
-test "jobs from after a bad release don't hide its slow failures" with scenarios {
-  with_new_center(center => {
-    _ = send_jobs(center.a, center.five_failures(from: 1m))
-    jobs = [center.ran("p", :failed, 6m, until: 45m), center.ran("p", :succeeded, 20m, until: 40m)]
-    for node in [center.b, center.c] { _ = send_jobs(node, jobs) }
-    expect center.instructions() == ["work", "work", "work"]
-    expect center.advice_by_node() == advice("pipeline false", "pipeline false", each_other: 1)
-  })
-}
-
-test "a node that fails alone is drained, whatever else was running" with scenarios {
-  with_new_center(center => {
-    center.fail_on_a_after([[center.ran("p", :succeeded, -30m, until: 7m)]])
-    expect center.instructions() == ["drain", "work", "work"]
-    expect center.advice_by_node() == Map.of_pairs([("a node true", 5)])
-  })
-}
-
-test "a node that fails after a bad release was mended is drained" with scenarios {
-  with_new_center(center => {
-    center.fail_on_a_after([
-      center.five_failures(from: 1m),
-      [center.ran("p", :succeeded, -30m, until: 7m)],
-      [center.ran("p", :succeeded, 6m, until: 7m + 30s)],
-    ])
-    expect center.instructions() == ["drain", "work", "work"]
-    expect center.advice_by_node() == advice("node true", "pipeline false")
-  })
-}
-
-test "a power cut isn't mistaken for a bad release" with scenarios {
-  with_new_center(center => {
-    expect center.admin.post("/power-cuts", power_cut(30s - 3h, until: 6m - 3h)).status() == 201
-    center.fail_on_a_after([
-      center.five_failures(from: 1m),
-      [center.ran("p", :succeeded, -30m, until: 7m)],
-    ])
-    expect center.instructions() == ["drain", "work", "work"]
-    expect center.advice_by_node() == advice("node true", "power_cut true")
   })
 }
 

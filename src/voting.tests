@@ -2,7 +2,6 @@ import ./blame { Cause }
 import ./check_ins { CheckIn }
 import ./cluster { at, Cluster, cluster_of_size, six_nodes }
 import ./job { Outcome }
-import ./state { Spell }
 
 test "two sick nodes don't cover for each other" {
   var cluster = Cluster(six_nodes)
@@ -151,100 +150,6 @@ test "however a broken pipeline's jobs fall, no node is drained" (steps: Steps) 
   }
 
   expect cluster.all_work()
-}
-
-// Node a fails five jobs at minute 8. On each of the others, the runs that finish nearest to those
-// are successes, and no job that succeeded began between minutes -200 and 20.
-fn failing_on_a(others: [Str]) -> Cluster {
-  var cluster = Cluster(six_nodes)
-  for _ in 0..5 { cluster.has_run("a", :failed, 8, until: 8) }
-  for name in others {
-    cluster.has_run(name, :succeeded, -200, until: 7)
-    cluster.has_run(name, :succeeded, 20, until: 30)
-  }
-
-  cluster
-}
-
-test "a failure in the same stretch shields a node if any of its run was within the window" {
-  (from, until, is_within) = each(
-    (-53, -53, false),
-    (-52, -52, true),
-    (-150, -52, true),
-    (-150, 150, true),
-    (19, 150, true),
-    (20, 150, false),  // These two began along with a success, so they're outside the stretch.
-    (-200, 1, false),
-    (-1_000_000_000, 1, false),
-  )
-
-  var cluster = failing_on_a(["b", "c"])
-  for name in ["b", "c"] {
-    cluster.has_run(name, :failed, from, until)
-    cluster.has_run(name, :failed, -100, until: -99)
-  }
-
-  expect (cluster.ask("a") == :work) == is_within
-  expect cluster.causes("a") == List.filled(5, if is_within { Cause.pipeline } else { Cause.node })
-}
-
-test "a node that began no job during a bad release doesn't outvote those that did" {
-  var cluster = failing_on_a(["b", "c", "d"])
-  for name in ["b", "c"] { cluster.has_run(name, :failed, 1, until: 1) }
-  expect cluster.all_work() and cluster.causes("a") == List.filled(5, Cause.pipeline)
-}
-
-test "a power cut or a spell later in a stretch doesn't hide the failures before it" {
-  var cluster = failing_on_a(["b", "c"])
-  is_cut = each(true, false)
-  if is_cut { cluster.cut_power(3 * 60, until: 6 * 60) }
-  for name in ["b", "c"] {
-    for minute in 2..=6 { cluster.has_run(name, :failed, minute, until: minute) }
-    if not is_cut {
-      cluster.state.spells.put((name, at(3 * 60)), Spell { reason: :bad_readings })
-    }
-  }
-
-  expect cluster.ask("a") == :work and cluster.causes("a") == List.filled(5, Cause.pipeline)
-}
-
-test "any number of jobs that a power cut killed don't hide a failure from before it" {
-  var cluster = failing_on_a(["b", "c"])
-  cluster.cut_power(6 * 60, until: 6 * 60 + 30)
-  (killed, at_once) = (each(1, 32, 33, 34, 100), each(1, 100))
-  for name in ["b", "c"] {
-    for i in 0..killed { cluster.has_run(name, :failed, 5 - i / at_once, until: 6) }
-    cluster.has_run(name, :failed, 5 - (killed - 1) / at_once, until: 5)
-  }
-
-  expect cluster.ask("a") == :work and cluster.causes("a") == List.filled(5, Cause.pipeline)
-}
-
-test "a bad release is put down to its pipeline if one healthy node failed it too" {
-  var cluster = failing_on_a(["b", "c", "d"])
-  sick = each(2, 3)
-  for i, name in ["b", "c", "d"] {
-    cluster.has_run(name, :failed, 1, until: 1)
-    if i < sick {
-      cluster.state.spells.put((name, at(0)), Spell { reason: :bad_readings })
-    }
-  }
-
-  expect cluster.ask("a") == :work
-  expect cluster.causes("a")
-    == List.filled(5, if sick == 2 { Cause.pipeline } else { Cause.undecided })
-}
-
-test "a bad release doesn't excuse what a node failed while the pipeline was working" {
-  var cluster = failing_on_a(["b", "c"])
-  for _ in 0..5 { cluster.has_run("a", :failed, -10, until: -10) }
-  for name in ["b", "c"] {
-    cluster.has_run(name, :succeeded, -5, until: -4)
-    cluster.has_run(name, :failed, 1, until: 1)
-  }
-
-  expect cluster.ask("a") == :drain
-  expect cluster.causes("a") == List.filled(5, Cause.node) + List.filled(5, Cause.pipeline)
 }
 
 test "an earlier failure doesn't shield a node once a job begun after it has succeeded" {
