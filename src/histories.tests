@@ -150,6 +150,29 @@ fn draw_report(edit rng: Rng, finished: [Ran]) -> Report {
   }
 }
 
+// An administrator may first begin or end the node's maintenance, and then it may check in.
+data Turn { node: Int, maintenance: Bool? = none, report: Report? = none }
+data Round { now: Int, turns: List<Turn> }
+
+// Every thirty seconds, each node has a turn to report the history so far. `upkeep` is the chance
+// that a turn begins or ends a maintenance.
+fn draw_rounds(edit rng: Rng, history: Model, upkeep: F64) -> List<Round> {
+  var rounds = List<Round>()
+  for now in 30..=540 by 30 {
+    var turns = List.filled_by(history.nodes.size, node => Turn { node })
+    for edit turn in turns {
+      if rng.chance(upkeep) { turn.maintenance = rng.chance(0.3) }
+      if rng.chance(if turn.node < 5 { 0.9 } else { 0.3 }) {
+        turn.report = draw_report(edit rng, history.jobs_on(turn.node).filter(it => it.end <= now))
+      }
+    }
+
+    rounds.push(Round { now, turns })
+  }
+
+  rounds
+}
+
 fn entry_of(stray: Stray, now: Int) -> Entry {
   (start, end) = match stray {
     :from_the_future => (now, now + 61)
@@ -189,7 +212,7 @@ test "as a history is reported, nodes and researchers are told what the model sa
   var cluster = cluster_of(model), test_ids = List<Text?>.filled(model.nodes.size, none)
   var passed_ids = copy test_ids
   upkeep = [0.0, 0.15, 0.5][rng.below(3)]
-  for now in 30..=540 by 30 {
+  for Round { now, turns } in draw_rounds(edit rng, history, upkeep) {
     cluster.second = now
     for (from, until) in history.cuts {
       if model.cuts.has((from, until)) or rng.chance(0.7) { continue }
@@ -197,16 +220,15 @@ test "as a history is reported, nodes and researchers are told what the model sa
       cluster.cut_power(from, until)
     }
 
-    for node in 0..model.nodes.size {
-      if rng.chance(upkeep) {
-        is_on = rng.chance(0.3)
+    for turn in turns {
+      node = turn.node
+      if turn.maintenance is some(is_on) {
         cluster.set_maintenance(node, is_on)
         if is_on { model.begin_maintenance(node) } else { model.end_maintenance(node) }
       }
 
       expect cluster.state.held_automatically() == model.places_taken()
-      if rng.chance(if node < 5 { 0.1 } else { 0.7 }) { continue }
-      var report = draw_report(edit rng, history.jobs_on(node).filter(it => it.end <= now))
+      var report = turn.report else continue
       var sent = check_in_of(report, test_ids[node], now)
       if report.passed is none and passed_ids[node] is some(id) {
         (report.fails_latest_pass, sent.test) = (true, TestResult { id, passed: false })
@@ -295,17 +317,16 @@ test "slowing changes no instruction, status or spell" (seed: u64) {
     cluster_of(Model { ..history, policy: Policy { ..policy, pace_minutes: 0 }, runs: [] })
   var test_ids = List<Text?>.filled(history.nodes.size, none)
   upkeep = [0.0, 0.15][rng.below(2)]
-  for now in 30..=540 by 30 {
+  for Round { now, turns } in draw_rounds(edit rng, history, upkeep) {
     (cluster.second, unslowed.second) = (now, now)
-    for node in 0..history.nodes.size {
-      if rng.chance(upkeep) {
-        is_on = rng.chance(0.3)
+    for turn in turns {
+      node = turn.node
+      if turn.maintenance is some(is_on) {
         cluster.set_maintenance(node, is_on)
         unslowed.set_maintenance(node, is_on)
       }
 
-      if rng.chance(if node < 5 { 0.1 } else { 0.7 }) { continue }
-      report = draw_report(edit rng, history.jobs_on(node).filter(it => it.end <= now))
+      report = turn.report else continue
       (name, sent) = (name_of(node), check_in_of(report, test_ids[node], now))
       answer = cluster.send(name, sent)
       expect unslowed.send(name, sent) == Answer { ..answer, pace_minutes: none }
