@@ -5,9 +5,13 @@ import ./causes
 import ./check_ins { CheckIn }
 import ./health { Readings }
 import ./job { Entry, Job, Outcome }
+import ./maintenance
 import ./spells
 import ./standing { TestResult }
 import ./state { job_of, Node, PowerCut, row_of, State }
+
+pub const six_nodes: List<Str> = ["a", "b", "c", "d", "e", "f"]
+pub const out_of_disk = CheckIn { running_jobs: 0, readings: Readings { free_disk_mb: 0 } }
 
 pub data Cluster { state: State = State {}, second: Int = 0, check_ins: Int = 0 }
 
@@ -20,6 +24,12 @@ pub fn Cluster.new(names: [Str]) -> Cluster {
   }
 
   cluster
+}
+
+// The nodes a, b and c, and enough others to make up the number.
+pub fn cluster_of_size(nodes: Int) -> Cluster {
+  all = List.filled_by(nodes, i => if i < 3 { "{six_nodes[i]}" } else { "n{i}" })
+  Cluster(all.map(name => name[..]))
 }
 
 pub fn entries_of(jobs: [Job]) -> List<Entry> { jobs.map(it => Entry.job(it)) }
@@ -89,11 +99,18 @@ pub fn Cluster.repair(edit self, name: Str) {
   }
 }
 
+// Begins or ends a maintenance, whether or not the node is in one.
+pub fn Cluster.set_maintenance(edit self, name: Str, is_on: Bool) {
+  if is_on {
+    maintenance.begin(edit @state, name, at(@second))
+  } else {
+    maintenance.end(edit @state, name)
+  }
+}
+
 pub fn Cluster.cut_power(edit self, from: Int, until: Int) {
   @state.power_cuts.insert("{from}", PowerCut { from: at(from), until: at(until), note: "" })
 }
-
-pub const out_of_disk = CheckIn { running_jobs: 0, readings: Readings { free_disk_mb: 0 } }
 
 pub fn Cluster.was_sick(self, name: Str, second: Int) -> Bool {
   spells.was_sick(@state, name, at(second))
@@ -105,12 +122,4 @@ pub fn Cluster.causes(self, name: Str) -> List<Cause> {
   jobs.filter(run => run.outcome is :failed).map(run => causes.cause_of(@state, name, run))
 }
 
-pub const six_nodes: List<Str> = ["a", "b", "c", "d", "e", "f"]
-
 pub fn Cluster.all_work(edit self) -> Bool { six_nodes.all(name => @ask(name) == :work) }
-
-// The nodes a, b and c, and enough others to make up the number.
-pub fn cluster_of_size(nodes: Int) -> Cluster {
-  all = List.filled_by(nodes, i => if i < 3 { "{six_nodes[i]}" } else { "n{i}" })
-  Cluster(all.map(name => name[..]))
-}

@@ -1,5 +1,5 @@
-// A plain model of the rules in README.md and NOTES.md, which histories.tests compares the service
-// with. It has no indexes or shortcuts, and calls none of the real code. Its times are in seconds.
+// A plain model of the rules in README.md and NOTES.md, which comparisons.tests holds the service
+// to. It has no indexes or shortcuts, and calls none of the real code. Its times are in seconds.
 import ./answers { Instruction }
 import ./blame { Cause }
 import ./policy { Policy }
