@@ -1,15 +1,14 @@
 #!/usr/bin/env python3
 """Among 1,000 nodes, many have bursts of 200 failures, which mostly don't slow them."""
-from service import ADMIN, call, job, print_slowest, start
+from service import job, running
 
 NODES = [f"node-{i:04}" for i in range(1000)]
-ANN = {"name": "ann", "password": "ann's own password"}
 HOUR = 3600
 
 
 def pace(what, node, jobs):
-    answer = call(what, keys[node], "POST", "/check-ins", {"running_jobs": 1, "jobs": jobs})
-    assert answer["new_jobs"] == len(jobs) and answer["instruction"] == "work", answer
+    answer = service.check_in(what, node, jobs)
+    assert answer["instruction"] == "work", answer
     return answer.get("pace_minutes")
 
 
@@ -22,13 +21,7 @@ def succeed(nodes, pipelines, ago):
         assert pace("success", node, [job(p, p, "succeeded", ago) for p in pipelines]) is None
 
 
-server = start()
-try:
-    admin = call("log in", None, "POST", "/login", ADMIN)["token"]
-    call("add a researcher", admin, "POST", "/researchers", ANN)
-    ann = call("log in", None, "POST", "/login", ANN)["token"]
-    keys = {node: call("register", admin, "POST", "/nodes", {"name": node})["key"] for node in NODES}
-
+with running(NODES) as service:
     # Four pipelines break together, and the first nodes are slowed until the others fail too.
     succeed(NODES, "abcd", 12 * HOUR + 60)
     paces = [pace("an outage", node, burst("abcd", 12 * HOUR)) for node in NODES]
@@ -50,9 +43,6 @@ try:
     # With a second pipeline, they're slowed.
     for node in sick[:5]:
         assert pace("two pipelines", node, burst("pq", 6 * HOUR - 400)) == 10
-    assert call("all nodes", admin, "GET", "/nodes")["slowed"] == 5
-    page = call("a page of failures", ann, "GET", "/failures?limit=200")["failures"]
+    assert service.as_admin("all nodes", "GET", "/nodes")["slowed"] == 5
+    page = service.failures()
     assert [(it["cause"], it["rerun"]) for it in page] == [("undecided", True)] * 200
-finally:
-    server.kill()
-    print_slowest()
