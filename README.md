@@ -1,26 +1,23 @@
 # Bad Node or Bad Job
 
-An HTTP service that works out whether failed computations point to a sick machine or a faulty
-pipeline. It slows nodes that fail jobs quickly, tells suspects to drain, test themselves and return
-on probation, and tells researchers which of their failures deserve another run.
+One broken compute node can ruin hundreds of analyses by failing them quickly. This HTTP service works out
+whether failed jobs point to a sick machine or a faulty pipeline. Nodes check in with their jobs' outcomes and
+their health readings, and the service compares each pipeline across nodes and each node across pipelines.
+It slows nodes that fail jobs quickly, and tells suspects to drain, test themselves and return on probation.
+Administrators declare power cuts to leave them out, and researchers see which failures deserve another run.
 
 ## Running it
-Build it with `stet build`, and start it with its first administrator:
+Build it, and start it with its first administrator:
 
-    ADMIN_NAME=root ADMIN_PASSWORD='a long password' tmp/main
+```sh
+stet build
+ADMIN_NAME=root ADMIN_PASSWORD='a long password' tmp/main
+```
 
 It listens on `HOST` and `PORT` (127.0.0.1:8080), and keeps its data in the folder `DATA` (data/).
-A million stored jobs take about 150 MB of memory. Judging a failing node takes longer the more jobs
-of its pipeline run at once. With 128 on each of 1,000 nodes, its check-in can take 8 seconds, for
-which all other writes wait, and a researcher has to ask for short pages. When 400 of 1,000 nodes had
-each failed 990 jobs in a row, one round of check-ins took 105 seconds, and deciding whether to slow
-them adds about half as much again. After an outage on 1,000 nodes, that decision takes about 10 ms a
-check-in. A sick node's backlog of late jobs is usually taken as fast as they can be stored. If few of them
-count against it, as after a bad release, each check-in searches them again, in about 0.3 seconds on 100 nodes.
-A check-in that needs over 20 seconds gets a 422, and `pace_minutes` 0 spares it that work.
 
-In this example, n1 fails five jobs of a pipeline that then succeeds on n2 and n3. So n1 is told to
-drain, and Ann is told to run the five again.
+Run this example in a second terminal, while the data is still empty. The node n1 fails five of Ann's jobs,
+and their pipeline then succeeds on n2 and n3.
 
 ```sh
 api() { curl -s -H "Authorization: Bearer $1" "127.0.0.1:8080$2" ${3:+--json "$3"}; echo; }
@@ -41,9 +38,36 @@ n3=$(api $admin /nodes '{"name":"n3"}' | field key)
 for id in 1 2 3 4 5; do report $n1 $id failed; done
 report $n2 6 succeeded
 report $n3 7 succeeded
+```
+
+Each of those seven check-ins is told to `work`, since nothing showed at first that the pipeline was sound.
+Now something does, so n1 is told to drain when it next checks in.
+
+```sh
 api $n1 /check-ins '{"running_jobs":0}'
+```
+```json
+{"instruction":"drain","new_jobs":0,"rejected_jobs":[]}
+```
+
+Ann is told that the node was the cause, and to run all five again. Her answer comes on one line, and will
+have your own times.
+
+```sh
 api $(log_in ann 'her first password') /failures
 ```
+```json
+{"failures":[
+  {"id":"5","pipeline":"rnaseq","node":"n1","finished_at":"2027-01-08T09:30:00.000Z","cause":"node","rerun":true},
+  {"id":"4","pipeline":"rnaseq","node":"n1","finished_at":"2027-01-08T09:30:00.000Z","cause":"node","rerun":true},
+  {"id":"3","pipeline":"rnaseq","node":"n1","finished_at":"2027-01-08T09:30:00.000Z","cause":"node","rerun":true},
+  {"id":"2","pipeline":"rnaseq","node":"n1","finished_at":"2027-01-08T09:30:00.000Z","cause":"node","rerun":true},
+  {"id":"1","pipeline":"rnaseq","node":"n1","finished_at":"2027-01-08T09:30:00.000Z","cause":"node","rerun":true}
+]}
+```
+
+The rest of this page gives the [routes](#routes), [how it decides](#how-it-decides),
+[what's proved](#whats-proved-and-whats-tested) and the [known limits](#known-limits). NOTES.md has the finer rules.
 
 ## Routes
 Bodies are JSON, times are RFC 3339, and callers send a bearer token or key. The two lists with
@@ -53,7 +77,7 @@ pages take `limit` (up to 200), and `from`, which is the previous page's `next`.
 |-|-|-|
 | Anyone | `POST /login` | Takes `name` and `password`, and returns a `token` |
 | Anyone | `GET /healthz` | Says whether the service is up |
-| A node | `POST /check-ins` | See below |
+| A node | `POST /check-ins` | See [Checking in](#checking-in) |
 | A person | `GET /failures` | Their own failures, latest first, each with a `cause` and `rerun` |
 | A person | `POST /password`, `POST /logout` | The first takes `password` and `new_password` |
 | Admin | `POST /researchers`, `DELETE /researchers/:name` | The first takes `password`, and as `name` their login on the cluster |
@@ -64,9 +88,10 @@ pages take `limit` (up to 200), and `from`, which is the previous page's `next`.
 | Admin | `GET /nodes` | Each node's status. One that's working and has a `reason` is a suspect that there's no room for. `slowed` counts those that have `slowed_since` |
 | Admin | `GET /nodes/:name`, `GET /pipelines/:name` | The last day's outcomes by pipeline, or by node. Send a slash as %2F |
 | Admin | `GET /pipelines?name=…` | The same for any pipeline, even one such as ./main.nf, which a path can't hold |
-| Admin | `GET`, `POST /power-cuts`; `PUT`, `DELETE /power-cuts/:id` | A cut has `from`, `until` and an optional `note` |
-| Admin | `GET`, `PATCH /policy` | See below |
+| Admin | `GET`, `POST /power-cuts`; `PUT`, `DELETE /power-cuts/:id` | A cut has `from`, `until` and an optional `note`. Cuts can't overlap |
+| Admin | `GET`, `PATCH /policy` | See [The policy](#the-policy) |
 
+## Checking in
 A node checks in regularly, say each minute, even when it has nothing to report. Only `running_jobs`,
 the number of researchers' jobs still on the node, is required.
 
@@ -92,7 +117,8 @@ The answer has `new_jobs`, `rejected_jobs` with their reasons, and an `instructi
 | `run_diagnostics` | Take no jobs, test itself, and report the result under the answer's `test_id` |
 | `work_on_probation` | Take jobs again. Two failures that count are now enough to drain it |
 
-A node that misses the answer to a pass may test itself again under the same id. So a failure under the id
+A node is *quarantined* from when it's made to drain, as a suspect or by hand, until it has passed its tests.
+One that misses the answer to a pass may test itself again under the same id. So a failure under the id
 of the latest pass in its present run ends that run and replaces the test, as any failed test does. Every
 other result under an old id counts for nothing.
 
@@ -156,19 +182,7 @@ has three limits:
 - A node that's given only one pipeline still waits for a success elsewhere.
 - A slowed node may take longer to be drained, since it fails fewer jobs.
 
-| Policy | Default | |
-|-|-|-|
-| `max_quarantined` | 2 | The most nodes in automatic quarantine. 0 turns it off |
-| `required_clean_tests` | 3 | The clean tests in a row that lead to probation, from 1 to 100 |
-| `probation_jobs` | 5 | The successes that then lead to full service, from 1 to 100 |
-| `failure_margin` | 5 | From 2 to 20 |
-| `min_peers` | 2 | At least 1 |
-| `window_minutes` | 60 | From 1 to 1,440 |
-| `pace_minutes` | 10 | From 0 to 60. 0 slows nobody |
-| `quick_seconds` | 60 | From 1 to 3,600 |
-| `max_temperature_c`, `min_free_disk_mb`, `max_memory_errors` | 90, 1024, 0 | The limits on readings |
-
-A failure's cause is the first of these that fits. It can change as more is reported.
+**Causes.** A failure's cause is the first of these that fits. It can change as more is reported.
 
 | Cause | Rerun | |
 |-|-|-|
@@ -183,117 +197,123 @@ A row follows the order in which jobs ended, and among those that ended together
 Once a check-in has left a node slowed, each failure in that burst has the cause `node` in place of
 `job`, and deserves a rerun while it's `undecided`. That's for good, even after the node recovers.
 
+## The policy
+An administrator changes any of these with `PATCH /policy`, which keeps those that are left out.
+
+| Policy | Default | |
+|-|-|-|
+| `max_quarantined` | 2 | The most nodes in automatic quarantine. 0 turns it off |
+| `required_clean_tests` | 3 | The clean tests in a row that lead to probation, from 1 to 100 |
+| `probation_jobs` | 5 | The successes that then lead to full service, from 1 to 100 |
+| `failure_margin` | 5 | From 2 to 20 |
+| `min_peers` | 2 | At least 1 |
+| `window_minutes` | 60 | From 1 to 1,440 |
+| `pace_minutes` | 10 | From 0 to 60. 0 slows nobody |
+| `quick_seconds` | 60 | From 1 to 3,600 |
+| `max_temperature_c`, `min_free_disk_mb`, `max_memory_errors` | 90, 1024, 0 | The limits on readings |
+
 ## What's proved, and what's tested
-The numbers are those of the rules in NOTES.md. The proofs take the store's word for what it does,
-and the server library's for who a caller is. They're about calls that finish, so they don't rule
-out a panic or running out of CPU time. That the routes pass on reports, instructions and causes
-unchanged is only tested. A *working* node is neither quarantined nor in maintenance.
+`stet prove --thorough` checks the proofs, and `stet test --thorough --scripts` runs the tests. In short,
+SPEC.md's three rules stand like this:
 
-What's proved of a check-in is about one that's judged. For one that repeats its key, see rule 13.
+- **A pipeline that fails everywhere never counts against a node.** It's proved that a node is drained for its
+  jobs only if it has enough failures of pipelines that weren't failing everywhere. That goes by the jobs
+  reported so far, so it doesn't cover every bad release, as the [known limits](#known-limits) show.
+- **Automatic quarantine never removes more than the permitted number of nodes.** That's proved of every route
+  and background job. Nodes in maintenance, and those that lose their place during one, aren't counted.
+- **A quarantined node returns to full service only after the required run of consecutive clean tests.** It's
+  proved that no route or background job ends a quarantine before that run is complete. That no series of lost
+  answers hides a failed test from a node that's still testing is only tested.
 
-**1. A pipeline that fails everywhere.** In the proofs, a pipeline *fails everywhere* unless some other
-node succeeded within the window with a job begun no earlier, and failed nothing within the window in the
-same stretch, outside a power cut. So they don't cover a bad release that even one such node escaped.
+It's only tested that the service does find a node that keeps failing, that it dates the sickness rightly,
+and that what it has saved survives a crash or a power loss.
 
-Proved from the stored jobs to the instruction: a check-in with good readings and no wrong clock drains a
-working node only if it has `failure_margin` stored failures (two on probation) whose pipelines weren't
-failing everywhere. A failure whose pipeline fails everywhere is never put down to its job, nor to its
-node unless that was held to be sick then. Only tested: that the failures which drain a node are recent,
-outnumber its successes, and each take `min_peers` and over two thirds of the votes. It's also only tested
-that a bad release is given the cause `pipeline`, and neither makes a node sick from any earlier nor adds
-to its failures in a row.
+### What the proofs assume
+The proofs take the store's word for what it does, and the server library's for who a caller is. They're about
+calls that finish, so they don't rule out a panic or running out of CPU time. It's only tested that the routes
+pass on reports, instructions and causes unchanged.
 
-**2. The limit.** Proved: no route or background job puts more nodes in automatic quarantine than
-the policy permits, counting those with wrong clocks. That leaves out nodes in maintenance, and those
-that come back from it still quarantined and find no place. So more than the limit can be out, though
-nobody quarantined one by hand.
+Below, a check-in means one that doesn't repeat its key, and a *working* node is neither quarantined nor in
+maintenance. A pipeline *fails everywhere* unless some other node succeeded within the window with a job begun
+no earlier, and failed nothing within the window in the same stretch, outside a power cut. So the proofs don't
+cover a bad release that even one such node escaped.
 
-**3. Clean tests.** Proved: no route or background job ends a quarantine except into probation,
-after the required run of clean tests. A run grows only by a pass, with good readings and no wrong
-clock, of the test that was asked for, and a failed test, a bad reading, a wrong clock or beginning a
-maintenance ends it. So does a failure under the id of its latest pass. A node is told `work` only if
-it's in full service, and `drain` or `run_diagnostics` just when it's quarantined or in maintenance. That
-readings are compared with the right limits, which successes count toward ending a probation, and that
-no series of lost answers hides a failed test from a node that's still testing, are only tested.
+### Draining
+- It's proved that a working node is told to drain just when there's room, and it either has a bad reading or a
+  wrong clock outside a power cut, or is found to have failed too often. It's found so only if it has
+  `failure_margin` stored failures (two on probation), outside any cut, whose pipelines weren't failing
+  everywhere. A vote finds that a pipeline works if enough nodes voted, all passed, and each has succeeded since.
+- It's only tested that the search finds those votes, and that the failures are recent, outnumber the node's
+  successes, and each take `min_peers` and over two thirds of the votes. So are the limits on readings, and
+  which reason a suspect is given.
 
-**4. Power cuts.** Proved: a failure is given the cause `power_cut` just when it overlapped a declared
-cut. No such failure is among those that rule 1 needs to drain a node. A node
-votes that a pipeline failed only if it has a failure within the window that wasn't in a cut. Bad
-readings or a wrong clock in a cut drain nobody. That lost jobs don't add to a node's failures in a
-row, make it sick from any earlier, or hide another run from a vote, is only tested. That cuts never
-overlap each other is checked at every change.
+### Tests and probation
+- It's proved that a quarantine ends only in probation. A run of clean tests grows only by a pass of the test
+  that was asked for, with good readings and no wrong clock. A failed test, a failure under the id of the latest
+  pass, a bad reading, a wrong clock or beginning a maintenance ends it. A node is told to `work` only if it's in
+  full service, and to `drain` or `run_diagnostics` just when it's quarantined or in maintenance.
+- It's only tested which successes count toward ending a probation.
 
-**5. Repeats and losses.** Proved: a check-in is answered only after the store has saved it. A job
-that's stored already changes no row and isn't counted as new, and a probation moves on by no more
-than the new jobs. No route or background job alters a stored job, or removes one before it's 15
-days old. A clean test counts only under the id that the node was given, and that id is then
-replaced. That new ids never repeat, and that what's saved survives crashes and power losses, are
-only tested.
+### Causes and reruns
+- It's proved that a failure has the cause `power_cut` just when it overlapped a declared cut. A node votes
+  against a pipeline, and a pipeline is blamed, only for a failure within the window and outside any cut. A
+  failure whose pipeline fails everywhere is never put down to its job, nor to its node unless that was held to
+  be sick then. Outside a cut, a rerun is never advised for a pipeline that's found to fail elsewhere, and
+  otherwise always is for a node that's found to have been sick.
+- It's only tested that a bad release gets the cause `pipeline`, that lost jobs hide no other run from a vote,
+  and that neither adds to a node's failures in a row or makes it sick from any earlier. So is when a node was
+  sick, including that backlogs of up to 9,000 jobs, in any order, date it as if they'd come in time.
 
-**6. Who may do and see what.** Proved: every route needs an administrator, except to log in or out,
-change a password, check in, list failures and ask `/healthz`. A check-in is made for the node whose
-key was sent, and changes no other node, nor the policy or a cut. Each failure in a list was
-reported under the name of the caller's account. That only administrators change the policy or a cut
-is also checked at every change. Only tested: that researchers aren't taken for administrators, that
-a node's key does nothing else, that a list leaves nothing out, and that no cursor, cause or refusal
-tells a researcher another's job id or name. Causes do reflect how others' jobs ended.
+### Slowing
+- It's proved that a node is given a pace only if it has `failure_margin` quick failures (two on probation)
+  outside any power cut. Either that many remain when any one pipeline is left out, or that many are of
+  pipelines that weren't failing everywhere.
+- It's proved that an answer has the policy's pace just when slowing is on, the check-in leaves the node working,
+  and its burst is found to meet a condition. The node is then saved as slowed, since the check-in that began
+  it. No route or background job leaves a node slowed that isn't working.
+- It's proved that deciding on a slowing changes nothing, except to record the burst that was found. A recorded
+  failure is remembered until it's 15 days old, and is never put down to its job. An undecided failure deserves
+  a rerun just when it's recorded.
+- It's only tested that the right burst and warnings are found, that a burst which meets a condition is seen to,
+  and that lost jobs don't help by hiding a success. It's also only tested that nodes get the same instructions
+  and statuses with slowing turned off.
 
-**7. Draining.** Proved: a working node is told to drain just when there's room, and it either has a
-bad reading or a wrong clock outside a power cut or is found to have failed too often. A vote finds
-that a pipeline works if enough nodes voted, all of them passed, and each has succeeded since. That
-the search finds those votes, and so finds a node that has failed too often, is only tested. So are
-where the rule stops, and which reason a suspect is given.
+### Maintenance
+- It's proved that a node in maintenance is told to `drain`, with no test or pace, whatever it reports. Its
+  check-in changes neither the status that it will go back to nor when it was sick, and no check-in begins or
+  ends a maintenance. Beginning or ending one changes nothing but that node, and not when it was sick. A node
+  that isn't quarantined goes back to the status and probation successes that it had.
+- That only an administrator begins or ends a maintenance is checked at every change.
 
-**8. Malformed jobs.** Proved, once the body has been read: each entry is stored or listed as
-rejected. Only well-formed jobs are stored, and one of those is left out only for its own times or
-the quota. Reading the body, what a rejection says, and that a malformed entry leaves the
-instruction as it would have been, are only tested.
+### Stored jobs and repeats
+- It's proved that a check-in is answered only after the store has saved it. Once the body has been read, each
+  entry is stored or listed as rejected. Only well-formed jobs are stored, and one of those is left out only for
+  its own times or the quota. No route or background job alters a stored job, or removes one before it's 15
+  days old.
+- It's proved that a job that's stored already changes no row and isn't counted as new, and that a probation
+  moves on by no more than the new jobs. A clean test counts only under the id that the node was given, and that
+  id is then replaced. An answer that's made from a node that isn't working never tells it to take jobs.
+- It's only tested that a check-in which repeats its key changes nothing and is answered from the node as it is
+  now, and that new test ids never repeat. So are reading the body, what a rejection says, and that a malformed
+  entry leaves the instruction as it would have been.
+- That power cuts never overlap, and that there are at most 1,000 nodes, is checked at every change.
 
-**9. What can't slow a node.** Proved from the stored jobs to the answer: a node is given a pace only
-if it has `failure_margin` quick failures outside any power cut (two on probation). Either that many
-remain when any one pipeline is left out, or that many are of pipelines that weren't failing everywhere.
-Only tested: that they're in its burst, that the first kind are warnings, and that lost jobs don't help
-by hiding a success.
+### Who may do and see what
+- It's proved that every route needs an administrator, except to log in or out, change a password, check in, list
+  failures and ask `/healthz`. A check-in is made for the node whose key was sent, and changes no other node, nor
+  the policy or a cut. Each failure in a list was reported under the name of the caller's account.
+- That only administrators change the policy or a cut is also checked at every change.
+- It's only tested that researchers aren't taken for administrators, that a node's key does nothing else, that a
+  list leaves nothing out, and that no cursor, cause or refusal tells a researcher another's job id or name.
+  Causes do reflect how others' jobs ended. What administrators see is only tested too.
 
-**10. The same instruction.** Proved: the step that decides on slowing changes nothing but the record
-of slowed nodes' failures. That nodes get the same instructions and statuses with slowing turned off is
-only tested, by sending the same drawn reports to two clusters.
+### How the rest is tested
+Drains, slowings, instructions, times of sickness and causes are compared with a plain model, which has to give
+exactly the same answers on drawn histories of 1 to 45 nodes, with maintenances. The model leaves out
+quarantines by hand, a policy that changes, a job's age, and the limits of 200 to 10,000 jobs on a search.
 
-**11. The pace.** Proved: an answer has the policy's pace just when slowing is on, the check-in leaves
-the node working, and its burst is found to meet a condition. The node is then saved as slowed, since
-the check-in that began it. No route or background job leaves a node slowed that isn't working. Finding
-the burst, and whether it meets a condition, are only tested. So is what administrators see.
-
-**12. A slowed node's failures.** Proved: slowing a node records just the burst that was found, and no
-route or background job forgets such a failure before it's 15 days old. One that's recorded is never
-put down to its job, and an undecided failure deserves a rerun just when it's recorded.
-
-**13. A node that's out.** Proved: an answer that's made from a quarantined node, or one in maintenance,
-never tells it to take jobs. Only tested: that a check-in which repeats its key changes nothing, and has
-its answer made from the node as it is now.
-
-Also proved of a node in maintenance: whatever it reports, it's told to `drain`, with no test or pace,
-and its check-in changes neither the status that it will go back to nor when it was sick. Beginning and
-ending a maintenance change nothing but that node, and not when it was sick. One that isn't quarantined
-goes back to the status and probation successes that it had. What administrators see is only tested.
-
-**14. Who begins and ends it.** Proved: both routes need an administrator, and no check-in begins or ends
-a maintenance. That nothing else does so without an administrator is checked at every change.
-
-**15. Late reports.** Only tested: drawn backlogs of up to 9,000 jobs, in any order, date a node's sickness
-just as they would have if they'd come in time.
-
-**Advice.** Proved: outside a power cut, a rerun is never advised for a pipeline that's found to
-fail elsewhere, and otherwise always is for a node that's found to have been sick. A pipeline is
-blamed only if another node failed it within the window. When a node was sick is only tested.
-
-Of what's only tested, the drains, slowings, instructions, spells and causes are compared with a plain model,
-which has to give exactly the same answers, on drawn histories of 1 to 45 nodes, with maintenances. It
-leaves out the route that quarantines by hand, a policy that changes, a job's age, and the limits of 200
-to 10,000 jobs on a search.
-The scripts in test/ try 1,000 nodes with 128 jobs at once or with full bursts, a million jobs on one,
-full bursts in busy clusters of 12 to 1,000 nodes, and backlogs of 120,000 late jobs.
-That there are at most 1,000 nodes is checked at every change.
+The scripts in test/ try the built server on 1,000 nodes with 128 jobs at once or with full bursts, a million
+jobs on one node, full bursts in busy clusters of 12 to 1,000 nodes, and backlogs of 120,000 late jobs.
 
 ## Known limits
 **A healthy node can be blamed.**
@@ -332,3 +352,14 @@ That there are at most 1,000 nodes is checked at every change.
   than `max_quarantined` can be out, though nobody quarantined one by hand.
 
 **An administrator can't be removed,** even by another. No route shuts out one who has left.
+
+**A very large cluster can be slow.** All other writes wait while a check-in is judged.
+- Judging a failing node takes longer the more jobs of its pipeline run at once. With 128 on each of 1,000 nodes,
+  its check-in can take 8 seconds, and a researcher has to ask for short pages.
+- When 400 of 1,000 nodes had each failed 990 jobs in a row, one round of check-ins took 105 seconds, and
+  deciding whether to slow them adds about half as much again. After an outage on 1,000 nodes, that decision
+  takes about 10 ms a check-in.
+- A sick node's backlog of late jobs is usually taken as fast as they can be stored. If few of them count against
+  it, as after a bad release, each check-in searches them again, in about 0.3 seconds on 100 nodes.
+- A check-in that needs over 20 seconds gets a 422. Setting `pace_minutes` to 0 spares it the decision on slowing.
+- A million stored jobs take about 150 MB of memory.
